@@ -1,0 +1,40 @@
+# Notes
+
+## Open questions
+The brief leaves these open. Each says what the app does until the owner decides.
+
+- **How many days are "enough"?** Three whole working days. Staff can choose from 1 to 10.
+- **What does a renewal buy?** It clears the flag, and nobody can flag that container for seven days. Without that pause, a second flag a minute later would make the renewal worthless.
+- **May someone mark a day away after it has passed?** Yes, up to 60 days back, since nobody plans to be ill. Days away are taken on trust, so an owner who lies can stall a countdown.
+- **What about someone on long leave, or who has left?** Their food stays for as long as they're marked away, and nobody can overrule that. They can take it off the list from home. A disabled account's countdowns run as usual.
+- **What about food that nobody listed?** It has no owner to warn, so it's on neither list, and the cleaner is asked to leave it.
+
+## Rules that must always hold
+Who may see and do what:
+
+- A visitor sees nothing but the sign-in form.
+- Every colleague sees each container in the fridge, whose it is, and how its countdown stands. Any of them may flag a container, and any of them may clean the fridge.
+- Only its owner can list a container, edit it, renew it or take it out.
+- Only you can mark your days away or open your calendar. Others see just what a countdown shows: whether it's paused today, and the day that it ends.
+- Only staff and admins can change the office's settings and closed days. They have no more power over food than anyone else.
+
+Countdowns:
+
+- Food is thrown out only after it was flagged, and its owner has since had all of the countdown's working days.
+- Weekends, the owner's days away and days when the office is closed never count. Nor does the day of the flag, or a day that isn't over.
+- A countdown keeps the start and the length that it began with.
+- A container is renewed at most once, and can't be flagged in the seven days after that.
+- A flag is cleared only by the owner's renewal, or by the colleague who raised it.
+- Nobody is shown who flagged a container, not even an admin. You're only shown which flags on other people's food are yours.
+
+Cleaning:
+
+- Every container in the fridge is on exactly one of the cleaner's two lists.
+- A container is marked as thrown out only from the list that its cleaner has open, and only if it was there to throw out when she opened it.
+- A container that was renewed after she opened her list can't be marked as thrown out from that list, even if a second countdown has run out since.
+
+## Other rules that a user would notice
+- Days change at midnight in the office's time zone, which is UTC until staff choose one.
+- An owner can still renew a container or take it out after its countdown has ended, until it's thrown out.
+- A container has one flag at a time. Editing its label doesn't affect the flag.
+- You may flag your own food, but can't take that flag back, since that would be a second way to renew.
