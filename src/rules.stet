@@ -1,0 +1,31 @@
+// The rules that every change has to follow, whichever mutation, job or sign-up makes it. A change
+// that breaks one saves nothing, and each `proved require` shows that no code here can break it.
+part of state
+
+pub State is saved_state.Stored {
+  keeps_members = true
+  keeps_jobs = true
+  staff_role = Role.staff.rank()  // The lowest rank for an export that takes `Staff`.
+
+  fn rules(before: State, after: State, edit tx: Tx) {
+    // A new table won't compile until it's listed here.
+    State { names, containers } = after
+    is_staff = tx.role >= Role.staff.rank()
+
+    only_own_name = names.all_changes(before.names, (id, _, _) => id == tx.user_id)
+    tx.guard_rule("only staff can set someone else's name", only_own_name or is_staff)
+
+    by_owner = containers.all_changes(
+      before.containers,
+      (_, was, now) => respects_owner(was, now, tx.user_id),
+    )
+    kept_owners = tx.keeps_rule("only its owner can list or edit a container", by_owner)
+    proved require kept_owners
+  }
+}
+
+fn respects_owner(before: Container?, after: Container?, user_id: Str) -> Bool {
+  now = after else return true
+  was = before else return now.owner_id == user_id
+  now.owner_id == was.owner_id and (was.owner_id == user_id or now.label == was.label)
+}
