@@ -1,0 +1,75 @@
+// The countdown that a flag starts. Only whole days count, so the day of the flag doesn't, and
+// today doesn't until it's over.
+import time { Date }
+import ../share/calendar { Calendar }
+
+pub type RescueDays = Int where 1 <= it <= 10, "Choose from 1 to 10 days."
+
+// `calendar` is the owner's.
+pub data Countdown { flagged_on: Date, length: RescueDays, calendar: Calendar }
+
+// The working days that the owner has had since the flag.
+fn Countdown.days_used(self, today: Date) -> Size {
+  claim result == days_at_work(self, today)
+
+  @flagged_on.through(today).count(day => {
+    day != @flagged_on and day != today and @calendar.kind(day) is :working
+  })
+}
+
+// This includes today, if it's a working day that counts.
+pub fn Countdown.days_left(self, today: Date) -> Int {
+  claim result == max(0, @length - days_at_work(self, today))
+
+  max(0, @length - @days_used(today))
+}
+
+pub fn Countdown.has_run_out(self, today: Date) -> Bool {
+  claim result == (days_at_work(self, today) >= @length)
+
+  @days_left(today) == 0
+}
+
+// The owner's last day to rescue the food, unless their calendar changes.
+pub fn Countdown.last_day(self) -> Date {
+  var day = @flagged_on, counted = 0
+  while counted < @length {
+    day = day.plus_days(1) else break
+    if @calendar.kind(day) is :working { counted += 1 }
+  }
+
+  day
+}
+
+// ## What's promised
+
+// The brief's rule, written without the code's helpers.
+spec fn days_at_work(countdown: Countdown, today: Date) -> Int {
+  countdown.flagged_on.through(today).count(day => {
+    day != countdown.flagged_on
+      and day != today
+      and day.weekday() is 1..=5
+      and not countdown.calendar.away.has(day)
+      and not countdown.calendar.closed.has(day)
+  })
+}
+
+// Food is safe for as long as its owner hasn't been back to work, however long that is.
+pub proof fn safe_until_the_owner_is_back(countdown: Countdown, today: Date) {
+  require every day in countdown.flagged_on.through(today) {
+    day == countdown.flagged_on
+      or day == today
+      or day.weekday() is 6 | 7
+      or countdown.calendar.away.has(day)
+  }
+
+  claim not countdown.has_run_out(today)
+}
+
+// Marking more days away never costs an owner any time.
+pub proof fn days_away_never_hurt(before: Countdown, after: Countdown, today: Date) {
+  require after.flagged_on == before.flagged_on and after.length == before.length
+  require every day in before.calendar.away { after.calendar.away.has(day) }
+  require every day in before.calendar.closed { after.calendar.closed.has(day) }
+  claim after.days_left(today) >= before.days_left(today)
+}

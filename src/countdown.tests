@@ -1,0 +1,65 @@
+// March 1, 2027 is a Monday, and it's the day on which every scene starts. A number outside the
+// month runs on into the months around it.
+pub fn march(day: Int) -> Date {
+  Date { year: 2027, month: 3, day: 1 }.plus_days(day - 1) else panic("that's too far away")
+}
+
+fn flagged(day: Int, away: [Int] = [], closed: [Int] = [], length: RescueDays = 3) -> Countdown {
+  Countdown {
+    flagged_on: march(day),
+    length,
+    calendar: Calendar { away: Set.of(away.map(march)), closed: Set.of(closed.map(march)) },
+  }
+}
+
+fn left_on(countdown: Countdown, days: [Int]) -> List<Int> {
+  days.map(day => countdown.days_left(march(day)))
+}
+
+test "a flag on Monday leaves all of Tuesday, Wednesday and Thursday" {
+  expect left_on(flagged(1), [1, 2, 3, 4, 5, 30]) == [3, 3, 2, 1, 0, 0]
+  expect flagged(1).last_day() == march(4)
+}
+
+test "a weekend doesn't count" {
+  expect left_on(flagged(4), [5, 6, 7, 8, 9, 10]) == [3, 2, 2, 2, 1, 0]
+  expect flagged(each(5, 6, 7)).last_day() == march(10)
+}
+
+test "days away and closed days don't count, and a day that's both is skipped once" {
+  countdown = flagged(1, away: [8, 3, 6, 4], closed: [4, 9])
+  expect left_on(countdown, [3, 5, 6, 10, 11]) == [2, 2, 1, 1, 0]
+  expect countdown.last_day() == march(10)
+}
+
+test "a countdown waits through a year of leave" {
+  countdown = flagged(1, away: List.filled_by(365, i => i + 2))
+  expect countdown.days_left(march(367)) == 3
+  expect countdown.last_day() == Date { year: 2028, month: 3, day: 3 }
+}
+
+test "nothing has counted if the clock is set back to before the flag" {
+  expect flagged(15).days_left(march(1)) == 3
+}
+
+type SpringDay = Int where 1 <= it <= 45
+
+test "a countdown runs out just when its last day is over" (
+  start: SpringDay,
+  today: SpringDay,
+  away: List<SpringDay>,
+  closed: List<SpringDay>,
+  length: RescueDays,
+) {
+  countdown = flagged(start, away, closed, length)
+  expect countdown.has_run_out(march(today)) == (march(today) > countdown.last_day())
+
+  // This model knows nothing of dates, but only that day 1 is a Monday.
+  var left: Int = length
+  for day in 1..today {
+    is_off = (day - 1) % 7 >= 5 or away.has(day) or closed.has(day)
+    if day > start and not is_off and left > 0 { left -= 1 }
+  }
+
+  expect countdown.days_left(march(today)) == left
+}
