@@ -1,5 +1,5 @@
 import test_tabs { css, open_tab }
-import server/scenarios { TestClient, anonymous, kill, start, wait }
+import server/scenarios { TestClient, anonymous, becomes_true, kill, start, wait }
 import ./account { join_by_form, joined }
 import ./main { play }
 
@@ -35,5 +35,54 @@ test "a newcomer finds an empty fridge, and a sign-out clears every tab" with te
     other.click("Account")
     other.click("Sign out")
     expect tab.is_visible("Sign in") and not tab.is_visible("0 containers")
+  })
+}
+
+test "a container is drawn on its shelf, in its shape and color, for everyone" with test_tabs {
+  play(() => {
+    (ann, bo) = (joined("Ann").open_tab("/"), joined("Bo").open_tab("/"))
+    ann.click("Add a container")
+    ann.type("What's in it", " ")
+    ann.click("Jar")
+    ann.click("Red")
+    ann.type("Where", "door")
+    ann.click("Put it in")
+    expect ann.is_visible("Say what's in it, in up to 40 characters.")
+    ann.type("What's in it", "Kimchi")
+    ann.click("Put it in")
+
+    expect ann.texts(css(".shelf-door .tape span")) == ["Kimchi", "You"]
+    expect becomes_true(15s, () => bo.texts(css(".tape span")) == ["Kimchi", "Ann"])
+    expect bo.count(css(".shelf-door .jar")) == 1
+    expect bo.attribute(css(".tile .drawing"), "fill") == "#e2544b"
+    bo.click(css(".food", text: "Kimchi"))
+    expect bo.is_visible("Red jar · Door")
+  })
+}
+
+test "a search finds containers by their food, owner and looks" with test_tabs {
+  play(() => {
+    (ann, bo) = (joined("Ann"), joined("Bo"))
+    _ = (put_in(ann, "Crème fraîche"), put_in(bo, "Soup"))
+    _ = ann.send(Server.containers.add(Label { food: "Salad", color: :green }))
+    tab = bo.open_tab("/")
+    tab.type("Search", "ann")
+    expect tab.texts(css(".food")) == ["Crème fraîche", "Salad"]
+    expect tab.is_visible("2 of 3 containers")
+    tab.type("Search", each("creme", "blue ann"))
+    expect tab.texts(css(".food")) == ["Crème fraîche"]
+  })
+}
+
+test "a container is added once, whatever the network does" with test_tabs {
+  play(() => {
+    ann = joined("Ann")
+    tab = ann.open_tab("/")
+    tab.click("Add a container")
+    tab.type("What's in it", "Curry")
+    tab.set_network(each(:lost_request(1), :lost_reply(1), :repeat(5s)))
+    tab.click("Put it in")
+    wait(45s)
+    expect foods_in_fridge(ann) == ["Curry"]
   })
 }

@@ -1,21 +1,44 @@
 // The first screen, which shows everything that's in the fridge.
-import ../../src/containers
+import text_search
+import ../../src/containers { Card }
+import ./container_dialog { ContainerDialog }
+import ./fridge { Fridge }
+import ./label_forms { AddButton }
 import ./layout { Shell }
 
-view FridgeScreen() at "/" in Shell {
+view FridgeScreen(edit search: Text = "") at "/" in Shell {
   live cards = await Server.containers.in_fridge()
+  live found = @cards.filter(card => matches(card, @search))
+  var open_id = ""
 
   <title>"The fridge"</title>
   <main class="flow">
     <header>
       <hgroup>
-        <h1>"The fridge"</h1><p>{@cards.size.with_noun("container", "containers")}</p>
+        <h1>"The fridge"</h1>
+        <p role="status">
+          if not @search.is_blank() { "{@found.size} of " }
+          {@cards.size.with_noun("container", "containers")}
+        </p>
       </hgroup>
+      <div class="row">
+        <input
+          type="search"
+          aria-label="Search"
+          placeholder="Food, owner or color"
+          value={edit @search}
+        />
+        <AddButton/>
+      </div>
     </header>
-    <ul class="list">
-      for card in @cards {
-        <li><div>{card.label.food}<small>{card.owner}</small></div></li>
-      }
-    </ul>
+    <Fridge cards={@found} on.pick={@open_id = value}/>
+    if @cards.first_where(card => card.id == @open_id) is some(card) {
+      <ContainerDialog key={card.id} card={card} on.close={@open_id = ""}/>
+    }
   </main>
+}
+
+fn matches(card: Card, search: Str) -> Bool {
+  words = "{card.label.food} {card.label.looks()} {card.label.note} {card.owner}"
+  search.split(' ').list().all(word => text_search.contains(words, word))
 }

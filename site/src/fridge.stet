@@ -1,0 +1,41 @@
+// The fridge with its door open, and each container on its shelf.
+import ../../share/labels { Shelf }
+import ../../src/containers { Card }
+import ./drawing { Drawing }
+
+// `on.pick` is given the id of the container that's pressed.
+pub view Fridge(cards: List<Card>, on.pick: Text) {
+  <div class="fridge">
+    <div class="cabinet">
+      for shelf in Shelf.all if shelf is not :door {
+        <ShelfView shelf={shelf} cards={cards} on.pick={on.pick(value)}/>
+      }
+    </div>
+    <div class="cabinet hinged">
+      <ShelfView shelf={:door} cards={cards} on.pick={on.pick(value)}/>
+    </div>
+  </div>
+}
+
+view ShelfView(shelf: Shelf, cards: List<Card>, on.pick: Text) {
+  <div class="shelf shelf-{shelf.name}">
+    <h2>{shelf.title}</h2>
+    <ul>
+      for card in cards if card.label.shelf == shelf {
+        <li><Tile card={card} on.click={on.pick(card.id)}/></li>
+      }
+    </ul>
+  </div>
+}
+
+view Tile(card: Card, ...button) {
+  <button class="plain tile" class.mine={card.is_mine} ...>
+    <Drawing shape={card.label.shape} color={card.label.color}/>
+    <span class="tape">
+      <span class="food">{card.label.food}</span>
+      <span class="owner">
+        if card.is_mine { "You" } else { {card.owner} }
+      </span>
+    </span>
+  </button>
+}

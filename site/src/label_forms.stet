@@ -1,0 +1,79 @@
+// The forms in which an owner describes a container.
+import editing { Draft }
+import icons { Icon }
+import widgets/dialog
+import ../../share/labels { Color, Label, Shape, Shelf }
+import ../../src/containers
+import ./drawing { Drawing }
+import ./layout { Field }
+
+pub view AddButton() {
+  var is_open = false
+
+  <button class="primary" on.click={@is_open = true}>
+    <Icon name={icons.plus}/>"Add a container"
+  </button>
+  if @is_open { <AddDialog on.close={@is_open = false}/> }
+}
+
+view AddDialog(on.close) {
+  var draft = Draft<Label>.blank()
+
+  <dialog.Dialog aria-label="New container" on.close={on.close()}>
+    <form
+      edits={edit @draft}
+      key={1}
+      on.submit={
+        _ = await Server.containers.add(form)
+        form.reset()
+        await on.close()
+      }
+    >
+      <h2>"What are you leaving in the fridge?"</h2>
+      <LabelFields label={edit @draft}/>
+      <footer>
+        <button type="button" on.click={on.close()}>"Cancel"</button>
+        <button class="primary">"Put it in"</button>
+      </footer>
+    </form>
+  </dialog.Dialog>
+}
+
+view LabelFields(edit label: Draft<Label>) {
+  <Field
+    label="What's in it"
+    value={edit @label.food}
+    placeholder="Lentil curry"
+    required
+    autofocus
+  />
+  <fieldset>
+    <legend>"Container"</legend>
+    <div class="shapes">
+      for shape in Shape.all {
+        <label class="choice">
+          <input type="radio" aria-label={shape.title} value={shape} checked={edit @label.shape}/>
+          <Drawing shape={shape} color={@label.color.value() else :blue}/>
+          {shape.title}
+        </label>
+      }
+    </div>
+  </fieldset>
+  <fieldset>
+    <legend>"Color"</legend>
+    <div class="colors">
+      for color in Color.all {
+        <label class="choice swatch" title={color.title} style.background-color={color.paint}>
+          <input type="radio" aria-label={color.title} value={color} checked={edit @label.color}/>
+        </label>
+      }
+    </div>
+  </fieldset>
+  <label>
+    "Where"
+    <select value={edit @label.shelf}>
+      for shelf in Shelf.all { <option value={shelf.name}>{shelf.title}</option> }
+    </select>
+  </label>
+  <Field label="Note (optional)" value={edit @label.note} placeholder="My initials are on the lid"/>
+}
