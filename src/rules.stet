@@ -9,11 +9,17 @@ pub State is saved_state.Stored {
 
   fn rules(before: State, after: State, edit tx: Tx) {
     // A new table won't compile until it's listed here.
-    State { names, containers } = after
+    State { settings, names, containers } = after
     is_staff = tx.role >= Role.staff.rank()
 
     only_own_name = names.all_changes(before.names, (id, _, _) => id == tx.user_id)
     tx.guard_rule("only staff can set someone else's name", only_own_name or is_staff)
+
+    kept_settings = tx.keeps_rule(
+      "only staff can change the office's settings",
+      is_staff or settings == before.settings,
+    )
+    proved require kept_settings
 
     by_owner = containers.all_changes(
       before.containers,

@@ -6,6 +6,7 @@ import server/members
 import server/saved_state { Tx }
 import server/store
 import ../share/labels { Label }
+import ./countdown { RescueDays }
 import ./roles { Role }
 
 // A form shows the message that follows each `where`.
@@ -14,7 +15,11 @@ pub type UserName = Text
 
 pub data Container { owner_id: Text, label: Label, added_at: Moment }
 
+pub data Settings { time_zone: Text = "UTC", rescue_days: RescueDays = 3 }
+
 pub type State {
+  pub settings: Settings = Settings {},
+
   // By user id. Show these to others, and not email addresses.
   pub names: store.Table<Text, UserName> = store.Table(),
   pub containers: store.Table<Text, Container> = store.Table(),

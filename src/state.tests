@@ -1,9 +1,6 @@
 // These tests break each rule in rules.stet on purpose. The mutations never do, so nothing else
 // would notice if a rule were weakened or removed.
-import time
-
-// March 1, 2027 is a Monday.
-fn march(day: Int) -> time.Date { time.Date.of(2027, 3, day) else panic("March has 31 days") }
+import ./countdown { march }
 
 fn noon(day: Int) -> Moment { march(day).start_of_day() + 12h }
 
@@ -48,4 +45,10 @@ test "only its owner can list or edit a container" {
   expect with_curry().allows(user, db => db.edit_curry(it => { it.label.shelf = :door }))
     == (user == "ann")
   expect not with_curry().allows(user, db => db.edit_curry(it => { it.owner_id = "bo" }))
+}
+
+test "only staff can change the office's settings" {
+  role = each(Role.member, Role.staff)
+  expect State {}.allows("bo", role: role, db => { db.settings.rescue_days = 1 })
+    == (role is :staff)
 }

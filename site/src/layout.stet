@@ -55,6 +55,7 @@ view AccountMenu(name: Str, is_staff: Bool) {
     }
     <menus.MenuLink href="/account">"Your password"</menus.MenuLink>
     if is_staff {
+      <menus.MenuLink href="/office">"Office settings"</menus.MenuLink>
       <menus.MenuLink href="/people">"People"</menus.MenuLink>
     }
     <menus.MenuItem on.click={Server.sign_out("/")}>"Sign out"</menus.MenuItem>

@@ -1,0 +1,69 @@
+// The staff's settings. For anyone else a query is refused, and they get the error page.
+import editing { Draft }
+import text_search
+import widgets/combobox
+import widgets/toasts
+import ../../src/office { Settings }
+import ./layout { Shell }
+
+view OfficeScreen() at "/office" in Shell {
+  live settings = await Server.office.settings()
+  live zones = await Server.office.time_zones()
+
+  <title>"Office settings"</title>
+  <main class="flow">
+    <h1>"Office settings"</h1>
+    <div class="columns">
+      <SettingsForm settings={@settings} zones={@zones}/>
+    </div>
+  </main>
+}
+
+view SettingsForm(settings: Settings, zones: List<Text>) {
+  var draft = Draft.of(settings)
+  var search = ""
+  live options =
+    zones.map(zone_option).filter(option => text_search.contains(option.label, @search))
+
+  <form
+    class="card"
+    edits={edit @draft}
+    key={1}
+    on.submit={
+      await Server.office.update(form)
+      toasts.show("The settings are saved.", kind: :success)
+    }
+  >
+    <div>
+      <label>
+        "Working days to rescue food"
+        <input
+          type="number"
+          aria-label="Working days to rescue food"
+          value={edit @draft.rescue_days}
+          required
+        />
+        <small>"Countdowns that have begun keep their length."</small>
+      </label>
+    </div>
+    <div>
+      <label>
+        "Time zone"
+        <combobox.SelectField
+          aria-label="Time zone"
+          value={edit @draft.time_zone}
+          options={@options}
+          saved={zone_option(settings.time_zone)}
+          on.search={@search = value}
+          required
+        />
+        <small>"A day ends at midnight there. Type the nearest large city."</small>
+      </label>
+    </div>
+    <footer><button class="primary">"Save"</button></footer>
+  </form>
+}
+
+fn zone_option(name: Text) -> combobox.Option {
+  combobox.Option { value: name, label: name.replace("_", " ") }
+}

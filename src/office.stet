@@ -1,0 +1,27 @@
+// The settings that staff choose for the whole office.
+import calls { Edit }
+import tzdata
+import server/backend { Staff }
+import ./countdown { RescueDays }
+import ./state { State }
+
+pub data Settings { time_zone: Text = "UTC", rescue_days: RescueDays = 3 }
+
+fn shown(saved: state.Settings) -> Settings {
+  Settings { time_zone: saved.time_zone, rescue_days: saved.rescue_days }
+}
+
+export query settings(_staff: Staff, db: State) -> Settings { shown(db.settings) }
+
+// An open page asks every two seconds for a query that doesn't take the State.
+export query time_zones(_staff: Staff, _db: State) -> List<Text> { tzdata.names() }
+
+export mutation update(_staff: Staff, edit db: State, change: Edit<Settings>) -> Settings {
+  Settings { time_zone, rescue_days } = change.over(shown(db.settings))
+  if tzdata.load(time_zone) is none {
+    fail calls.invalid("Choose a time zone from the list.", field: "time_zone")
+  }
+
+  db.settings = state.Settings { time_zone, rescue_days }
+  shown(db.settings)
+}

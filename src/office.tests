@@ -1,0 +1,35 @@
+import test_tabs { role }
+import server/scenarios { TestClient }
+import ./account { joined, signed_in }
+import ./main { play }
+
+with scenarios
+
+pub fn set_settings(staff: TestClient, chosen: Settings) {
+  _ = staff.send(Server.office.update(Edit.of(staff.send(Server.office.settings()), chosen)))
+}
+
+test "staff choose the time zone and a countdown's length" with test_tabs {
+  play(() => {
+    admin = signed_in("admin")
+    tab = admin.open_tab("/office")
+    tab.type("Time zone", "new york")
+    tab.click(role(:option, "America/New York"))
+    tab.type("Working days to rescue food", "0")
+    tab.click("Save")
+    expect tab.is_visible("Choose from 1 to 10 days.")
+    tab.type("Working days to rescue food", "5")
+    tab.click("Save")
+    expect admin.send(Server.office.settings())
+      == Settings { time_zone: "America/New_York", rescue_days: 5 }
+  })
+}
+
+test "settings are refused from a member, or with a zone that doesn't exist" {
+  play(() => {
+    shortening = Server.office.update(Edit.of(Settings {}, Settings { rescue_days: 1 }))
+    expect joined("Ann").send(shortening) fails e and e.kind is :forbidden
+    expect set_settings(signed_in("admin"), Settings { time_zone: "Mars/Olympus" }) fails e
+      and e.message == "Choose a time zone from the list."
+  })
+}
