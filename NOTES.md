@@ -38,3 +38,4 @@ Cleaning:
 - An owner can still renew a container or take it out after its countdown has ended, until it's thrown out.
 - A container has one flag at a time. Editing its label doesn't affect the flag.
 - You may flag your own food, but can't take that flag back, since that would be a second way to renew.
+- Days can be marked up to a year ahead. A closed day can't be reopened once it has begun, since that would shorten countdowns.

@@ -13,3 +13,11 @@ pub fn Calendar.kind(self, day: Date) -> DayKind {
   if @closed.has(day) { return :closed }
   if @away.has(day) { :away } else { :working }
 }
+
+// A day can be marked after it has passed, since nobody plans to be ill.
+pub const max_days_back = 60
+pub const max_days_ahead = 366
+
+pub fn can_mark(day: Date, today: Date) -> Bool {
+  -max_days_back <= time.days_between(today, day) <= max_days_ahead
+}

@@ -9,17 +9,21 @@ pub State is saved_state.Stored {
 
   fn rules(before: State, after: State, edit tx: Tx) {
     // A new table won't compile until it's listed here.
-    State { settings, names, containers } = after
+    State { settings, closed_days, names, containers, days_away } = after
     is_staff = tx.role >= Role.staff.rank()
 
     only_own_name = names.all_changes(before.names, (id, _, _) => id == tx.user_id)
     tx.guard_rule("only staff can set someone else's name", only_own_name or is_staff)
 
     kept_settings = tx.keeps_rule(
-      "only staff can change the office's settings",
-      is_staff or settings == before.settings,
+      "only staff can change the office's settings and closed days",
+      is_staff or (settings == before.settings and closed_days == before.closed_days),
     )
     proved require kept_settings
+
+    only_own_days = days_away.all_changes(before.days_away, (id, _, _) => id == tx.user_id)
+    kept_days_away = tx.keeps_rule("only you can change your days away", only_own_days)
+    proved require kept_days_away
 
     by_owner = containers.all_changes(
       before.containers,

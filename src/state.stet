@@ -1,10 +1,16 @@
 // What the server saves. Rows are held in memory, and each change is synced to a log on disk before
 // the reply is sent. rules.stet says which changes are allowed.
 part rules
+part secrets
 
+import time { Date }
+import tzdata
+import zone
+import server/backend { User }
 import server/members
 import server/saved_state { Tx }
 import server/store
+import ../share/calendar { Calendar }
 import ../share/labels { Label }
 import ./countdown { RescueDays }
 import ./roles { Role }
@@ -19,13 +25,25 @@ pub data Settings { time_zone: Text = "UTC", rescue_days: RescueDays = 3 }
 
 pub type State {
   pub settings: Settings = Settings {},
+  pub closed_days: Set<Date> = Set(),
 
   // By user id. Show these to others, and not email addresses.
   pub names: store.Table<Text, UserName> = store.Table(),
   pub containers: store.Table<Text, Container> = store.Table(),
+
+  // Other modules reach what follows only through secrets.stet.
+  days_away: store.Table<Text, Set<Date>> = store.Table(),  // by user id
 }
 
 pub State is store.Tables
+
+// What the office's clocks show at that moment.
+pub fn Settings.local_time(self, at: Moment) -> zone.LocalTime {
+  local = tzdata.load(@time_zone) else panic("a zone is looked up before it's saved")
+  local.to_local(at)
+}
+
+pub fn State.date_of(self, at: Moment) -> Date { @settings.local_time(at).date }
 
 pub const database = saved_state.Database<State>.new()
 

@@ -47,8 +47,16 @@ test "only its owner can list or edit a container" {
   expect not with_curry().allows(user, db => db.edit_curry(it => { it.owner_id = "bo" }))
 }
 
-test "only staff can change the office's settings" {
+test "only staff can change the office's settings and closed days" {
   role = each(Role.member, Role.staff)
   expect State {}.allows("bo", role: role, db => { db.settings.rescue_days = 1 })
     == (role is :staff)
+  expect State {}.allows("bo", role: role, db => db.closed_days.add(march(2))) == (role is :staff)
+}
+
+test "only you can change your days away" {
+  var on_leave = State {}
+  on_leave.days_away.put("ann", Set.of([march(2)]))
+  user = each("ann", "bo")
+  expect on_leave.allows(user, role: :admin, db => db.days_away.remove("ann")) == (user == "ann")
 }

@@ -1,0 +1,73 @@
+// Marking the days when a colleague is away, or the whole office is closed.
+import calls
+import time { Date }
+import server/backend { Now, Staff, User }
+import ../share/calendar { Calendar, can_mark, is_weekend, max_days_back }
+import ./state { State }
+
+pub data MyDays { today: Date, time_zone: Text, calendar: Calendar }
+
+export query mine(user: User, db: State, now: Now) -> MyDays {
+  MyDays {
+    today: db.date_of(now),
+    time_zone: db.settings.time_zone,
+    calendar: db.own_calendar(user),
+  }
+}
+
+export mutation set_away(user: User, edit db: State, now: Now, day: Date, is_away: Bool) {
+  check_markable(day, db.date_of(now))
+  db.set_away(user, [day], is_away)
+}
+
+// Monday is 1.
+pub type Weekday = Int where 1 <= it <= 5
+
+// Both `first` and `last` are included. With a `weekday`, it's just that day of each week.
+pub data Stretch { first: Date, last: Date, weekday: Weekday? = none }
+
+// Returns how many weekdays the stretch has.
+export mutation set_stretch(
+  user: User,
+  edit db: State,
+  now: Now,
+  stretch: Stretch,
+  is_away: Bool,
+) -> Int {
+  Stretch { first, last, weekday } = stretch
+  check_markable(first, db.date_of(now), field: "first")
+  check_markable(last, db.date_of(now), field: "last")
+  if last < first {
+    fail calls.invalid("The last day can't be before the first.", field: "last")
+  }
+
+  days = first.through(last)
+    .filter(day => not is_weekend(day) and (weekday is none or weekday == day.weekday()))
+  if days.is_empty() {
+    fail calls.invalid("There's no such weekday between those dates.")
+  }
+
+  db.set_away(user, days, is_away)
+  days.size
+}
+
+export mutation set_closed(_staff: Staff, edit db: State, now: Now, day: Date, is_closed: Bool) {
+  today = db.date_of(now)
+  check_markable(day, today)
+  if not is_closed and day <= today {
+    fail calls.invalid(
+      "A day that has begun can't be reopened, since that would shorten people's countdowns."
+    )
+  }
+
+  if is_closed { db.closed_days.add(day) } else { db.closed_days.swap_remove(day) }
+}
+
+fn check_markable(day: Date, today: Date, field: Str? = none) {
+  if not can_mark(day, today) {
+    fail calls.invalid(
+      "Choose a day between {max_days_back} days ago and a year from now.",
+      field: field,
+    )
+  }
+}

@@ -1,0 +1,60 @@
+import server/scenarios { TestClient, move_clock }
+import ./account { joined, signed_in }
+import ./countdown { march }
+import ./main { play }
+import ./office { Settings, set_settings }
+
+with scenarios
+
+// Marks them as away from one day of March through another.
+pub fn go_away(colleague: TestClient, first: Int, last: Int) {
+  _ = colleague.send(
+    Server.days.set_stretch(Stretch { first: march(first), last: march(last) }, true)
+  )
+}
+
+// The days of March that are of this kind for them.
+fn days_that_are(kind: calendar.DayKind, colleague: TestClient) -> List<Int> {
+  days = colleague.send(Server.days.mine())
+  march(1)
+    .through(march(31))
+    .filter(day => days.calendar.kind(day) == kind)
+    .map(day => Int(day.day))
+}
+
+test "days away are marked and cleared for one person, and closed days for everyone" {
+  play(() => {
+    (ann, bo) = (joined("Ann"), joined("Bo"))
+    go_away(ann, 4, 9)
+    ann.send(Server.days.set_away(march(5), false))
+    signed_in("admin").send(Server.days.set_closed(march(26), true))
+    expect days_that_are(:away, ann) == [4, 8, 9] and days_that_are(:away, bo) == []
+    expect days_that_are(:closed, bo) == [26]
+    expect bo.send(Server.days.set_closed(march(26), false)) fails e and e.kind is :forbidden
+  })
+}
+
+test "a stretch is refused if it's backwards, too far off or all weekend" {
+  play(() => {
+    ann = joined("Ann")
+    expect go_away(ann, 9, 4) fails e and e.message == "The last day can't be before the first."
+    expect go_away(ann, -60, 1) fails e and e.message.contains("60 days ago")
+    expect go_away(ann, 1, 368) fails e and e.message.contains("a year from now")
+    expect ann.send(Server.days.set_away(march(368), true)) fails e and e.kind is :invalid
+    expect go_away(ann, 6, 7) fails e and e.message.contains("no such weekday")
+    go_away(ann, -59, 367)
+  })
+}
+
+test "a closed day can be reopened only until it begins, by the office's clocks" {
+  play(() => {
+    admin = signed_in("admin")
+    set_settings(admin, Settings { time_zone: "Asia/Tokyo" })
+    for day in [2, 3] { admin.send(Server.days.set_closed(march(day), true)) }
+    move_clock(7h)  // It's now 1 a.m. on March 2 in Tokyo, but still March 1 in UTC.
+    expect admin.send(Server.days.set_closed(march(2), false)) fails e
+      and e.message.contains("has begun")
+    admin.send(Server.days.set_closed(march(3), false))
+    expect days_that_are(:closed, admin) == [2]
+  })
+}

@@ -1,0 +1,24 @@
+// The only ways in which other modules can reach State's private tables. A User can't be forged, so
+// these can't be asked about anyone but the caller.
+part of state
+
+fn State.calendar_of(self, person_id: Str) -> Calendar {
+  // The rules and the code both rely on this, so only its claim would notice a mistake in it.
+  claim result.closed == @closed_days
+  claim every day: Date {
+    result.away.has(day) == (@days_away.row(person_id)?.has(day) == true)
+  }
+
+  Calendar { away: @days_away.get(person_id) else Set(), closed: @closed_days }
+}
+
+pub fn State.own_calendar(self, user: User) -> Calendar { @calendar_of(user.id) }
+
+pub fn State.set_away(edit self, user: User, days: [Date], is_away: Bool) {
+  var away = @days_away.get(user.id) else Set()
+  for day in days {
+    if is_away { away.add(day) } else { away.swap_remove(day) }
+  }
+
+  @days_away.put(user.id, away)
+}
