@@ -21,6 +21,10 @@
   }
 }
 
+.with-aside { display: grid; grid-template-columns: minmax(0, 1fr) 20rem; gap: 1.5rem; align-items: start }
+@media (max-width: 60rem) {
+  .with-aside { grid-template-columns: minmax(0, 1fr) }
+}
 .top-aligned { flex-wrap: nowrap; align-items: start }
 
 .sign-in { width: 100%; max-width: 24rem; margin-inline: auto }

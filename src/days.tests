@@ -1,3 +1,4 @@
+import test_tabs { css }
 import server/scenarios { TestClient, move_clock }
 import ./account { joined, signed_in }
 import ./countdown { march }
@@ -56,5 +57,42 @@ test "a closed day can be reopened only until it begins, by the office's clocks"
       and e.message.contains("has begun")
     admin.send(Server.days.set_closed(march(3), false))
     expect days_that_are(:closed, admin) == [2]
+  })
+}
+
+// ## Through the page
+
+test "a colleague marks every Friday, changes single days, and clears a stretch" with test_tabs {
+  play(() => {
+    tab = joined("Ann").open_tab("/away")
+    tab.type("First day", "2027-03-01")
+    tab.type("Last day", "2027-04-09")
+    tab.type("Which days", "5")
+    tab.click("Mark as away")
+    expect tab.is_visible("6 days marked as away.")
+    tab.click("Tuesday, March 2, 2027")
+    tab.click("Friday, March 12, 2027")
+    expect tab.texts(css(".day-away span")) == ["2", "5", "19", "26"]
+
+    tab.click("Next month")
+    expect tab.texts(css(".day-away span")) == ["2", "9"]
+    expect tab.attribute("Thursday, April 1, 2027", "style")?.contains("grid-column-start: 4")
+      == true
+    tab.type("First day", "2027-04-05")
+    tab.type("Last day", "2027-04-30")
+    tab.click("Clear these days")
+    expect tab.texts(css(".day-away span")) == ["2"]
+  })
+}
+
+test "a day that staff close shows on everyone's calendar" with test_tabs {
+  play(() => {
+    office = signed_in("admin").open_tab("/office")
+    office.click("Friday, March 26, 2027")
+    office.click("Monday, March 1, 2027")
+    office.click("Mark as closed")
+    tab = joined("Ann").open_tab("/away")
+    expect tab.texts(css(".day-closed span")) == ["1", "26"]
+    expect tab.is_disabled("Friday, March 26, 2027")
   })
 }

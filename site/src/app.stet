@@ -4,6 +4,7 @@ import calls { CallError }
 import site
 import ./layout { VisitorLayout }
 import ./account_screen
+import ./away_screen
 import ./fridge_screen
 import ./office_screen
 import ./people_screen

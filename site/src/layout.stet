@@ -2,6 +2,7 @@
 import avatar { Avatar }
 import icons { Icon }
 import router
+import widgets/dialog
 import widgets/menus
 import widgets/toasts
 import ../../src/account
@@ -38,11 +39,15 @@ pub view Shell(children: view()) in Layout {
         <a href="/" aria-current={if is_at("") { "page" }}>
           <Icon name={icons.refrigerator}/>"Fridge"
         </a>
+        <a href="/away" aria-current={if is_at("away") { "page" }}>
+          <Icon name={icons.calendar_days}/>"Days away"
+        </a>
       </nav>
       <div class="row"><AccountMenu name={@name} is_staff={@is_staff}/></div>
     </header>
     children()
   </div>
+  <dialog.ConfirmDialog/>
   <toasts.ToastList/>
 }
 

@@ -1,22 +1,57 @@
 // The staff's settings. For anyone else a query is refused, and they get the error page.
 import editing { Draft }
 import text_search
+import time { Date }
 import widgets/combobox
+import widgets/dialog
 import widgets/toasts
+import ../../share/calendar { Calendar }
+import ../../src/days
 import ../../src/office { Settings }
+import ./dates { short_date }
 import ./layout { Shell }
+import ./month_picker { MonthPicker }
 
 view OfficeScreen() at "/office" in Shell {
   live settings = await Server.office.settings()
   live zones = await Server.office.time_zones()
+  live mine = await Server.days.mine()
 
   <title>"Office settings"</title>
   <main class="flow">
     <h1>"Office settings"</h1>
-    <div class="columns">
+    <div class="with-aside">
+      <ClosedDays closed={@mine.calendar.closed} today={@mine.today}/>
       <SettingsForm settings={@settings} zones={@zones}/>
     </div>
   </main>
+}
+
+view ClosedDays(closed: Set<Date>, today: Date) {
+  fn set_closed(day: Date, is_closed: Bool) {
+    if is_closed and day <= today {
+      is_sure = await dialog.confirm(
+        "Mark {short_date(day)} as closed?",
+        detail: "That day has begun, so this can't be undone.",
+        accept: "Mark as closed",
+      )
+      if not is_sure { return }
+    }
+
+    await Server.days.set_closed(day, is_closed)
+  }
+
+  <div class="card stack">
+    <MonthPicker
+      days={Calendar { closed }}
+      today={today}
+      marks={:closed}
+      on.mark={await set_closed(value.0, value.1)}
+    />
+    <p class="muted">
+      "Press the days when the office is closed, such as public holidays. They count toward nobody's countdown."
+    </p>
+  </div>
 }
 
 view SettingsForm(settings: Settings, zones: List<Text>) {
