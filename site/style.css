@@ -25,6 +25,7 @@
 @media (max-width: 60rem) {
   .with-aside { grid-template-columns: minmax(0, 1fr) }
 }
+.reading-width { width: 100%; max-width: 54rem; margin-inline: auto }
 .top-aligned { flex-wrap: nowrap; align-items: start }
 
 .sign-in { width: 100%; max-width: 24rem; margin-inline: auto }

@@ -1,12 +1,43 @@
 // Who may see and do what. Queries and mutations get their rows from these functions, and don't
 // test the user themselves.
+import calls
 import server/backend { User }
 import ./state { Container, State }
 
 // Every colleague sees all that's in the fridge. This gives each container with its id, oldest
 // first.
 pub fn in_fridge(db: State, _user: User) -> List<(Text, Container)> {
-  db.containers.all().to_list()
+  db.containers.all().to_list().filter(((_, container)) => container.exit is none)
+}
+
+// This includes the ones that have lately left the fridge.
+pub fn own_containers(db: State, user: User) -> List<(Text, Container)> {
+  db.containers.all().to_list().filter(((_, container)) => is_owner(user, container))
 }
 
 pub fn is_owner(user: User, container: Container) -> Bool { container.owner_id == user.id }
+
+// Returns anyone's container, as long as it's in the fridge.
+pub fn container(db: State, _user: User, id: Str) -> Container {
+  saved = db.containers.get(id) else fail calls.not_found("That's no longer in the fridge.")
+  match saved.exit?.way {
+    none => saved
+    some(:taken_out) => fail calls.invalid("That has already been taken out.")
+    some(:thrown_out) => fail calls.invalid("That has already been thrown out.")
+  }
+}
+
+pub fn own_container(db: State, user: User, id: Str) -> Container {
+  saved = container(db, user, id)
+  if not is_owner(user, saved) { fail calls.forbidden("That isn't your container.") }
+  saved
+}
+
+pub fn container_to_put_back(db: State, user: User, id: Str) -> Container {
+  saved = db.containers.get(id) else fail calls.not_found("That left the fridge too long ago.")
+  if not is_owner(user, saved) and saved.exit?.by != user.id {
+    fail calls.forbidden("Only its owner, or whoever threw it out, can put that back.")
+  }
+
+  saved
+}

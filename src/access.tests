@@ -1,7 +1,10 @@
 import server/access_test { Customer }
-import server/scenarios { anonymous }
+import server/scenarios { TestClient, anonymous }
 import server/two_worlds
 import ./account { joined, signed_in }
+import ./containers { put_in, taking_out }
+import ./countdown { march }
+import ./days { Stretch }
 import ./main { play }
 import ./people { invited }
 
@@ -45,6 +48,7 @@ fn set_up_users(name: Str) -> Customer {
   expect signed_out.post("/_calls/sign_out", "").status() == 204
   ((clerk, _), (leaver, leaver_id)) =
     (invited("clerk-{name}", :staff), invited("left-{name}", :staff))
+  for owner in [copy user, copy leaver] { use_the_fridge(owner, name) }
   Customer {
     people: [user],
     staff: [copy admin, copy clerk],  // They may see every user's data.
@@ -52,4 +56,12 @@ fn set_up_users(name: Str) -> Customer {
     refused: [(signed_out, "/_calls/account/my_name"), (clerk, only_for_admins)],
     leavers: [(leaver, admin.new_call(Server.people.set_disabled(leaver_id, true)))],
   }
+}
+
+// This gives each route something of theirs to show or change.
+fn use_the_fridge(owner: TestClient, name: Str) {
+  _ = put_in(owner, "{name}'s soup")
+  owner.send(taking_out(put_in(owner, "{name}'s pie"), "{name}'s pie"))
+  fridays = Stretch { first: march(15), last: march(31), weekday: 5 }
+  _ = owner.send(Server.days.set_stretch(fridays, true))
 }

@@ -1,20 +1,15 @@
-// Listing the containers that people leave in the fridge.
-import server/backend { Tx, User }
+// Listing the containers that people leave in the fridge, and taking them out again.
+import calls { Edit, Seen }
+import time { Date }
+import server/backend { Now, Tx, User }
 import ../share/labels { Label }
 import ./access
-import ./account
-import ./state { Container, State }
+import ./cards { Card, Item, card_for }
+import ./state { Container, Exit, State }
 
-// A container as one person is shown it.
-pub data Card { key id: Text, label: Label, owner: Text, is_mine: Bool }
-
-export query in_fridge(user: User, db: State) -> List<Card> {
-  access.in_fridge(db, user).map(((id, container)) => Card {
-    id,
-    label: container.label,
-    owner: account.name_of(db, container.owner_id),
-    is_mine: access.is_owner(user, container),
-  })
+export query in_fridge(user: User, db: State, now: Now) -> List<Card> {
+  today = db.date_of(now)
+  access.in_fridge(db, user).map(((id, container)) => card_for(db, user, today, id, container))
 }
 
 // Returns the new container's id.
@@ -22,4 +17,48 @@ export mutation add(user: User, edit db: State, edit tx: Tx, label: Label) -> Te
   id = tx.new_id()
   db.containers.insert(id, Container { owner_id: user.id, label, added_at: tx.now })
   id
+}
+
+export mutation relabel(user: User, edit db: State, id: Text, change: Edit<Label>) -> Label {
+  saved = access.own_container(db, user, id)
+  label = change.over(saved.label)
+  db.containers.put(id, Container { ..saved, label })
+  label
+}
+
+export mutation take_out(user: User, edit db: State, edit tx: Tx, seen: Seen<Item>) {
+  id = seen.value.id
+  saved = access.own_container(db, user, id)
+  seen.check_unchanged(Item { id, label: saved.label })
+  db.containers.put(id, Container {
+    ..saved,
+    exit: Exit { way: :taken_out, at: tx.now, by: user.id },
+  })
+}
+
+// This undoes a mistake, so the container comes back just as it was.
+export mutation put_back(user: User, edit db: State, id: Text) {
+  db.containers.put(id, Container { ..access.container_to_put_back(db, user, id), exit: none })
+}
+
+pub data Gone { key id: Text, label: Label, left_on: Date, was_thrown_out: Bool }
+
+// The user's containers that have left the fridge, starting with the latest.
+export query my_gone(user: User, db: State) -> List<Gone> {
+  gone = access.own_containers(db, user).filter_map(((id, container)) => {
+    exit = try container.exit
+    Gone {
+      id,
+      label: container.label,
+      left_on: db.date_of(exit.at),
+      was_thrown_out: exit.way is :thrown_out,
+    }
+  })
+
+  gone.sorted_by(it => it.left_on).reversed()
+}
+
+// A job calls this once a container has been gone for `history_length`.
+pub fn forget(edit db: State, edit _tx: Tx, id: Str) {
+  if db.containers.get(id)?.exit is not none { db.containers.remove(id) }
 }

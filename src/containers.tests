@@ -1,6 +1,6 @@
 import test_tabs { css, open_tab }
-import server/scenarios { TestClient, anonymous, becomes_true, kill, start, wait }
-import ./account { join_by_form, joined }
+import server/scenarios { TestClient, anonymous, becomes_true, kill, move_clock, start, wait }
+import ./account { join_by_form, joined, signed_in }
 import ./main { play }
 
 with scenarios
@@ -8,6 +8,13 @@ with scenarios
 // Lists a container, and returns its id.
 pub fn put_in(owner: TestClient, food: Str) -> Text {
   owner.send(Server.containers.add(Label { food }))
+}
+
+// A container from `put_in`, as a page would have seen it.
+pub fn seen(id: Str, food: Str) -> Seen<Item> { Seen.of(Item { id, label: Label { food } }) }
+
+pub fn taking_out(id: Str, food: Str) -> calls.ExportCall<()> {
+  Server.containers.take_out(seen(id, food))
 }
 
 pub fn foods_in_fridge(colleague: TestClient) -> List<Text> {
@@ -84,5 +91,55 @@ test "a container is added once, whatever the network does" with test_tabs {
     tab.click("Put it in")
     wait(45s)
     expect foods_in_fridge(ann) == ["Curry"]
+  })
+}
+
+test "an owner moves a container, takes it out, and undoes that" with test_tabs {
+  play(() => {
+    ann = joined("Ann")
+    _ = (put_in(ann, "Curry"), put_in(joined("Bo"), "Soup"))
+    move_clock(48h)
+    tab = ann.open_tab("/mine")
+    expect tab.texts(css(".safe h3")) == ["Curry"] and tab.is_visible("Put in 2 days ago")
+    tab.click("Edit Curry")
+    tab.type("Where", "top")
+    tab.click("Save")
+    expect tab.is_visible("Blue tub · Top shelf")
+
+    tab.click("Take out Curry")
+    expect tab.is_visible("You have nothing in the fridge.")
+      and tab.is_visible("Taken out on Wed, Mar 3")
+    expect foods_in_fridge(ann) == ["Soup"]
+    tab.click(each("Undo", "Put back Curry"))
+    expect foods_in_fridge(ann) == ["Curry", "Soup"]
+  })
+}
+
+test "nobody else can edit a container, take it out or put it back, not even an admin" {
+  play(() => {
+    (ann, admin) = (joined("Ann"), signed_in("admin"))
+    curry = put_in(ann, "Curry")
+    change = Edit.of(Label { food: "Curry" }, Label { food: "Mold" })
+    expect admin.send(Server.containers.relabel(curry, change)) fails e and e.kind is :forbidden
+    expect admin.send(taking_out(curry, "Curry")) fails e
+      and e.message == "That isn't your container."
+    ann.send(taking_out(curry, "Curry"))
+    expect admin.send(Server.containers.put_back(curry)) fails e and e.kind is :forbidden
+    expect admin.send(Server.containers.my_gone()).is_empty()
+  })
+}
+
+test "a container is forgotten 30 days after it has left, and never while it's in the fridge" {
+  play(() => {
+    ann = joined("Ann")
+    _ = put_in(ann, "Mustard")
+    ann.send(taking_out(put_in(ann, "Curry"), "Curry"))
+    move_clock(24h * 29)
+    wait(5s)
+    expect ann.send(Server.containers.my_gone()).size == 1
+    move_clock(24h)
+    wait(5s)
+    expect signed_in("Ann").send(Server.containers.my_gone()).is_empty()
+    expect foods_in_fridge(signed_in("Ann")) == ["Mustard"]
   })
 }

@@ -29,13 +29,18 @@ pub State is saved_state.Stored {
       before.containers,
       (_, was, now) => respects_owner(was, now, tx.user_id),
     )
-    kept_owners = tx.keeps_rule("only its owner can list or edit a container", by_owner)
+    kept_owners = tx.keeps_rule("only its owner can list, edit or take out a container", by_owner)
     proved require kept_owners
   }
 }
 
+// ## The rules for one container
+// Each is given the container before and after a change, or none where it doesn't exist.
+
 fn respects_owner(before: Container?, after: Container?, user_id: Str) -> Bool {
-  now = after else return true
-  was = before else return now.owner_id == user_id
-  now.owner_id == was.owner_id and (was.owner_id == user_id or now.label == was.label)
+  was = before else return after?.owner_id == user_id
+  now = after else return was.exit is not none
+  is_taken_out = now.exit != was.exit and now.exit?.way == :taken_out
+  needs_owner = now.label != was.label or is_taken_out
+  now.owner_id == was.owner_id and (was.owner_id == user_id or not needs_owner)
 }

@@ -19,7 +19,23 @@ import ./roles { Role }
 pub type UserName = Text
   where not it.is_blank() and it.char_count() <= 100, "Enter a name of up to 100 characters."
 
-pub data Container { owner_id: Text, label: Label, added_at: Moment }
+pub type WayOut = taken_out | thrown_out
+
+// How a container left the fridge. `by` is a user's id.
+pub data Exit { way: WayOut, at: Moment, by: Text }
+
+pub data Container { owner_id: Text, label: Label, added_at: Moment, exit: Exit? = none }
+
+// How long a container is remembered after it has left the fridge.
+const history_length = 24h * 30
+
+pub data ContainerIndexes { forget_at: store.Due }
+
+pub ContainerIndexes is store.Indexes<Text, Container> {
+  fn add_keys(edit self, _id: Text, container: Container) {
+    if container.exit is some(exit) { @forget_at.add(exit.at + history_length) }
+  }
+}
 
 pub data Settings { time_zone: Text = "UTC", rescue_days: RescueDays = 3 }
 
@@ -29,7 +45,7 @@ pub type State {
 
   // By user id. Show these to others, and not email addresses.
   pub names: store.Table<Text, UserName> = store.Table(),
-  pub containers: store.Table<Text, Container> = store.Table(),
+  pub containers: store.Table<Text, Container, store.InMemory, ContainerIndexes> = store.Table(),
 
   // Other modules reach what follows only through secrets.stet.
   days_away: store.Table<Text, Set<Date>> = store.Table(),  // by user id

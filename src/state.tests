@@ -39,12 +39,15 @@ test "only staff can set someone else's name" {
   expect State {}.allows("bo", role: :staff, db => db.names.put("ann", "Ann"))
 }
 
-test "only its owner can list or edit a container" {
+test "only its owner can list, edit or take out a container" {
   user = each("ann", "bo")
   expect State {}.allows(user, db => db.containers.put("curry", curry())) == (user == "ann")
   expect with_curry().allows(user, db => db.edit_curry(it => { it.label.shelf = :door }))
     == (user == "ann")
   expect not with_curry().allows(user, db => db.edit_curry(it => { it.owner_id = "bo" }))
+  expect not with_curry().allows(user, db => db.containers.remove("curry"))
+  exit = Exit { way: :taken_out, at: noon(1), by: user }
+  expect with_curry().allows(user, db => db.edit_curry(it => { it.exit = exit })) == (user == "ann")
 }
 
 test "only staff can change the office's settings and closed days" {

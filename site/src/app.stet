@@ -6,6 +6,7 @@ import ./layout { VisitorLayout }
 import ./account_screen
 import ./away_screen
 import ./fridge_screen
+import ./my_food_screen
 import ./office_screen
 import ./people_screen
 import ./reset_screens

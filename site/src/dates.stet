@@ -6,3 +6,7 @@ import time { Date }
 pub fn short_date(day: Date) -> Text {
   "{locale.date(day, :short_weekday)}, {locale.date(day, :month_and_day)}"
 }
+
+pub fn days_ago(days: Int) -> Text {
+  if days <= 0 { "today" } else if days == 1 { "yesterday" } else { "{days} days ago" }
+}

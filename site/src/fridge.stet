@@ -1,6 +1,6 @@
 // The fridge with its door open, and each container on its shelf.
 import ../../share/labels { Shelf }
-import ../../src/containers { Card }
+import ../../src/cards { Card }
 import ./drawing { Drawing }
 
 // `on.pick` is given the id of the container that's pressed.

@@ -1,6 +1,7 @@
 // The first screen, which shows everything that's in the fridge.
 import text_search
-import ../../src/containers { Card }
+import ../../src/cards { Card }
+import ../../src/containers
 import ./container_dialog { ContainerDialog }
 import ./fridge { Fridge }
 import ./label_forms { AddButton }
@@ -10,6 +11,14 @@ view FridgeScreen(edit search: Text = "") at "/" in Shell {
   live cards = await Server.containers.in_fridge()
   live found = @cards.filter(card => matches(card, @search))
   var open_id = ""
+  live open_card = @cards.first_where(card => card.id == @open_id)
+
+  // Otherwise the dialog would open again by itself if its container were put back.
+  task close_when_gone {
+    run while @open_card is none
+
+    @open_id = ""
+  }
 
   <title>"The fridge"</title>
   <main class="flow">
@@ -32,7 +41,7 @@ view FridgeScreen(edit search: Text = "") at "/" in Shell {
       </div>
     </header>
     <Fridge cards={@found} on.pick={@open_id = value}/>
-    if @cards.first_where(card => card.id == @open_id) is some(card) {
+    if @open_card is some(card) {
       <ContainerDialog key={card.id} card={card} on.close={@open_id = ""}/>
     }
   </main>

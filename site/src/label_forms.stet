@@ -3,6 +3,7 @@ import editing { Draft }
 import icons { Icon }
 import widgets/dialog
 import ../../share/labels { Color, Label, Shape, Shelf }
+import ../../src/cards { Card }
 import ../../src/containers
 import ./drawing { Drawing }
 import ./layout { Field }
@@ -34,6 +35,28 @@ view AddDialog(on.close) {
       <footer>
         <button type="button" on.click={on.close()}>"Cancel"</button>
         <button class="primary">"Put it in"</button>
+      </footer>
+    </form>
+  </dialog.Dialog>
+}
+
+pub view EditDialog(card: Card, on.close) {
+  var draft = Draft.of(card.label)
+
+  <dialog.Dialog aria-label="Edit container" on.close={on.close()}>
+    <form
+      edits={edit @draft}
+      key={card.id}
+      on.submit={
+        await Server.containers.relabel(card.id, form)
+        await on.close()
+      }
+    >
+      <h2>"Edit {card.label.food}"</h2>
+      <LabelFields label={edit @draft}/>
+      <footer>
+        <button type="button" on.click={on.close()}>"Cancel"</button>
+        <button class="primary">"Save"</button>
       </footer>
     </form>
   </dialog.Dialog>

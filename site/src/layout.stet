@@ -39,6 +39,9 @@ pub view Shell(children: view()) in Layout {
         <a href="/" aria-current={if is_at("") { "page" }}>
           <Icon name={icons.refrigerator}/>"Fridge"
         </a>
+        <a href="/mine" aria-current={if is_at("mine") { "page" }}>
+          <Icon name={icons.sandwich}/>"My food"
+        </a>
         <a href="/away" aria-current={if is_at("away") { "page" }}>
           <Icon name={icons.calendar_days}/>"Days away"
         </a>

@@ -1,0 +1,34 @@
+// What an owner can do to their own container.
+import calls
+import icons { Icon }
+import widgets/toasts
+import ../../src/cards { Card, Item }
+import ../../src/containers
+import ./label_forms { EditDialog }
+
+pub view OwnerButtons(card: Card) {
+  live food = card.label.food
+  live decision = calls.deciding_on(Item { id: card.id, label: card.label })
+  var is_editing = false
+
+  <div class="row">
+    <button
+      aria-label="Take out {@food}"
+      on.click={
+        await Server.containers.take_out(@decision.seen)
+        offer_undo(card.id, "{card.label.food} is off the list.")
+      }
+    >
+      <Icon name={icons.utensils}/>"Take out"
+    </button>
+    <button class="ghost" aria-label="Edit {@food}" on.click={@is_editing = true}>"Edit"</button>
+    if @is_editing { <EditDialog card={card} on.close={@is_editing = false}/> }
+  </div>
+}
+
+// This is outside the view, which is gone by the time that Undo is pressed.
+action offer_undo(id: Text, message: Text) {
+  overlap if running
+
+  if await toasts.show_with_button(message, "Undo") { await Server.containers.put_back(id) }
+}

@@ -1,0 +1,23 @@
+// A container as one person is shown it.
+import time { Date }
+import server/backend { User }
+import ../share/labels { Label }
+import ./access
+import ./account
+import ./state { Container, State }
+
+pub data Card { key id: Text, label: Label, owner: Text, is_mine: Bool, days_in_fridge: Int }
+
+// What someone saw when they chose to act on a container. Their screen may be out of date, so the
+// mutation refuses if its owner has relabeled it since.
+pub data Item { id: Text, label: Label }
+
+pub fn card_for(db: State, user: User, today: Date, id: Text, container: Container) -> Card {
+  Card {
+    id,
+    label: container.label,
+    owner: account.name_of(db, container.owner_id),
+    is_mine: access.is_owner(user, container),
+    days_in_fridge: time.days_between(db.date_of(container.added_at), today),
+  }
+}
