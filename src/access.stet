@@ -41,3 +41,23 @@ pub fn container_to_put_back(db: State, user: User, id: Str) -> Container {
 
   saved
 }
+
+// An owner who could take back their own flag could renew for ever.
+pub fn may_take_back_flag(db: State, user: User, id: Str, saved: Container) -> Bool {
+  not is_owner(user, saved) and db.is_flagger(user, id)
+}
+
+pub fn container_they_flagged(db: State, user: User, id: Str) -> Container {
+  saved = container(db, user, id)
+  if not may_take_back_flag(db, user, id, saved) {
+    fail calls.forbidden(
+      if saved.flag is none {
+        "That flag has already been cleared."
+      } else {
+        "You can only take back a flag that you put on someone else's food."
+      }
+    )
+  }
+
+  saved
+}

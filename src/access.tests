@@ -1,10 +1,12 @@
 import server/access_test { Customer }
 import server/scenarios { TestClient, anonymous }
 import server/two_worlds
+import ../share/labels { Label }
 import ./account { joined, signed_in }
 import ./containers { put_in, taking_out }
 import ./countdown { march }
 import ./days { Stretch }
+import ./flags { put_in_flagged }
 import ./main { play }
 import ./people { invited }
 
@@ -16,6 +18,7 @@ test "each route keeps users apart" with scenarios {
     :shared("/_calls/account/join"),
     :shared("/_calls/reset/*"),
     :shared("/_calls/containers/in_fridge"),
+    :shared("/_calls/flags/raise"),
   ])
 }
 
@@ -49,6 +52,8 @@ fn set_up_users(name: Str) -> Customer {
   ((clerk, _), (leaver, leaver_id)) =
     (invited("clerk-{name}", :staff), invited("left-{name}", :staff))
   for owner in [copy user, copy leaver] { use_the_fridge(owner, name) }
+  user.send(Server.flags.renew(put_in_flagged(user, "{name}'s rice", leaver)))
+  user.send(Server.flags.take_back(put_in_flagged(leaver, "{name}'s jam", user)))
   Customer {
     people: [user],
     staff: [copy admin, copy clerk],  // They may see every user's data.
@@ -60,7 +65,9 @@ fn set_up_users(name: Str) -> Customer {
 
 // This gives each route something of theirs to show or change.
 fn use_the_fridge(owner: TestClient, name: Str) {
-  _ = put_in(owner, "{name}'s soup")
+  soup = Label { food: "{name}'s soup" }
+  moving = calls.Edit.of(soup, Label { ..soup, shelf: :door })
+  _ = owner.send(Server.containers.relabel(put_in(owner, soup.food), moving))
   owner.send(taking_out(put_in(owner, "{name}'s pie"), "{name}'s pie"))
   fridays = Stretch { first: march(15), last: march(31), weekday: 5 }
   _ = owner.send(Server.days.set_stretch(fridays, true))

@@ -4,9 +4,20 @@ import server/backend { User }
 import ../share/labels { Label }
 import ./access
 import ./account
+import ./countdown { Progress }
 import ./state { Container, State }
 
-pub data Card { key id: Text, label: Label, owner: Text, is_mine: Bool, days_in_fridge: Int }
+pub data Card {
+  key id: Text,
+  label: Label,
+  owner: Text,
+  is_mine: Bool,
+  days_in_fridge: Int,
+  countdown: Progress?,  // This is none unless it's flagged.
+  is_my_flag: Bool,
+  is_renewed: Bool,
+  protected_through: Date?,
+}
 
 // What someone saw when they chose to act on a container. Their screen may be out of date, so the
 // mutation refuses if its owner has relabeled it since.
@@ -19,5 +30,9 @@ pub fn card_for(db: State, user: User, today: Date, id: Text, container: Contain
     owner: account.name_of(db, container.owner_id),
     is_mine: access.is_owner(user, container),
     days_in_fridge: time.days_between(db.date_of(container.added_at), today),
+    countdown: db.progress_of(container, today),
+    is_my_flag: access.may_take_back_flag(db, user, id, container),
+    is_renewed: container.is_renewed(),
+    protected_through: container.protected_through(today),
   }
 }

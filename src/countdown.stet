@@ -1,7 +1,7 @@
 // The countdown that a flag starts. Only whole days count, so the day of the flag doesn't, and
 // today doesn't until it's over.
 import time { Date }
-import ../share/calendar { Calendar }
+import ../share/calendar { Calendar, DayKind }
 
 pub type RescueDays = Int where 1 <= it <= 10, "Choose from 1 to 10 days."
 
@@ -39,6 +39,25 @@ pub fn Countdown.last_day(self) -> Date {
   }
 
   day
+}
+
+// All that colleagues are told about a countdown, which leaves out the owner's calendar.
+pub data Progress {
+  flagged_on: Date,
+  length: Int,
+  days_left: Int,
+  last_day: Date,
+  today_is: DayKind,
+}
+
+pub fn Countdown.progress(self, today: Date) -> Progress {
+  Progress {
+    flagged_on: @flagged_on,
+    length: @length,
+    days_left: @days_left(today),
+    last_day: @last_day(),
+    today_is: @calendar.kind(today),
+  }
 }
 
 // ## What's promised

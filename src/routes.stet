@@ -6,6 +6,7 @@ import ./account
 import ./account_mail
 import ./containers
 import ./days
+import ./flags
 import ./office
 import ./people
 import ./reset
@@ -23,6 +24,7 @@ pub fn add(edit router: backend.Router) {
   account.add_routes(edit router)
   containers.add_routes(edit router)
   days.add_routes(edit router)
+  flags.add_routes(edit router)
   office.add_routes(edit router)
   people.add_routes(edit router)
   reset.add_routes(edit router)

@@ -9,7 +9,7 @@ pub State is saved_state.Stored {
 
   fn rules(before: State, after: State, edit tx: Tx) {
     // A new table won't compile until it's listed here.
-    State { settings, closed_days, names, containers, days_away } = after
+    State { settings, closed_days, names, containers, days_away, flaggers } = after
     is_staff = tx.role >= Role.staff.rank()
 
     only_own_name = names.all_changes(before.names, (id, _, _) => id == tx.user_id)
@@ -29,8 +29,43 @@ pub State is saved_state.Stored {
       before.containers,
       (_, was, now) => respects_owner(was, now, tx.user_id),
     )
-    kept_owners = tx.keeps_rule("only its owner can list, edit or take out a container", by_owner)
+    kept_owners =
+      tx.keeps_rule("only its owner can list, edit, renew or take out a container", by_owner)
     proved require kept_owners
+
+    starts_fairly = containers.all_changes(
+      before.containers,
+      (_, was, now) => before.starts_fairly(was, now, tx.now),
+    )
+    kept_starts = tx.keeps_rule(
+      "a countdown starts now, at full length, and never in a renewal's week",
+      starts_fairly,
+    )
+    proved require kept_starts
+
+    flags_stay = containers.all_changes(
+      before.containers,
+      (id, was, now) => keeps_flag(
+        was,
+        now,
+        tx.user_id,
+        is_flagger: before.flaggers.get(id) == tx.user_id,
+      ),
+    )
+    kept_flags = tx.keeps_rule("only a renewal or its flagger clears a flag", flags_stay)
+    proved require kept_flags
+
+    only_own_flags = flaggers.all_changes(before.flaggers, (id, _, flagger) => {
+      flagger is none or (flagger == tx.user_id and before.containers.get(id)?.flag is none)
+    })
+
+    kept_flaggers = tx.keeps_rule("a flag stays in the name of whoever raised it", only_own_flags)
+    proved require kept_flaggers
+
+    renewed_once =
+      containers.all_changes(before.containers, (_, was, now) => renews_at_most_once(was, now))
+    kept_renewals = tx.keeps_rule("a container is renewed at most once", renewed_once)
+    proved require kept_renewals
   }
 }
 
@@ -41,6 +76,25 @@ fn respects_owner(before: Container?, after: Container?, user_id: Str) -> Bool {
   was = before else return after?.owner_id == user_id
   now = after else return was.exit is not none
   is_taken_out = now.exit != was.exit and now.exit?.way == :taken_out
-  needs_owner = now.label != was.label or is_taken_out
+  needs_owner = now.label != was.label or now.renewed_on != was.renewed_on or is_taken_out
   now.owner_id == was.owner_id and (was.owner_id == user_id or not needs_owner)
+}
+
+fn State.starts_fairly(self, before: Container?, after: Container?, at: Moment) -> Bool {
+  now = after else return true
+  if now.flag is none or now.flag == before?.flag { return true }
+  before?.flag is none
+    and now.flag == Flag { raised_at: at, length: @settings.rescue_days }
+    and now.protected_through(@date_of(at)) is none
+}
+
+fn keeps_flag(before: Container?, after: Container?, user_id: Str, is_flagger: Bool) -> Bool {
+  was = before else return true
+  now = after else return true
+  is_cleared = was.flag is not none and now.flag is none
+  not is_cleared or now.renewed_on != was.renewed_on or (is_flagger and user_id != was.owner_id)
+}
+
+fn renews_at_most_once(before: Container?, after: Container?) -> Bool {
+  before?.renewed_on is none or after is none or after?.renewed_on == before?.renewed_on
 }

@@ -1,6 +1,8 @@
 // The only ways in which other modules can reach State's private tables. A User can't be forged, so
-// these can't be asked about anyone but the caller.
+// a function that takes one can't be asked about anyone but the caller.
 part of state
+
+// ## Days away
 
 fn State.calendar_of(self, person_id: Str) -> Calendar {
   // The rules and the code both rely on this, so only its claim would notice a mistake in it.
@@ -22,3 +24,32 @@ pub fn State.set_away(edit self, user: User, days: [Date], is_away: Bool) {
 
   @days_away.put(user.id, away)
 }
+
+// ## Countdowns
+
+// This is none if the container isn't flagged.
+fn State.countdown_of(self, container: Container) -> Countdown? {
+  flag = try container.flag
+  Countdown {
+    flagged_on: @date_of(flag.raised_at),
+    length: flag.length,
+    calendar: @calendar_of(container.owner_id),
+  }
+}
+
+pub fn State.progress_of(self, container: Container, today: Date) -> Progress? {
+  @countdown_of(container)?.progress(today)
+}
+
+// ## Who flagged what
+// Nothing here returns a flagger's id.
+
+pub fn State.is_flagger(self, user: User, container_id: Str) -> Bool {
+  @flaggers.get(container_id) == user.id
+}
+
+pub fn State.set_flagger(edit self, user: User, container_id: Str) {
+  @flaggers.put(container_id, user.id)
+}
+
+pub fn State.forget_flagger(edit self, container_id: Str) { @flaggers.remove(container_id) }

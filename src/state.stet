@@ -12,7 +12,7 @@ import server/saved_state { Tx }
 import server/store
 import ../share/calendar { Calendar }
 import ../share/labels { Label }
-import ./countdown { RescueDays }
+import ./countdown { Countdown, Progress, RescueDays }
 import ./roles { Role }
 
 // A form shows the message that follows each `where`.
@@ -24,7 +24,27 @@ pub type WayOut = taken_out | thrown_out
 // How a container left the fridge. `by` is a user's id.
 pub data Exit { way: WayOut, at: Moment, by: Text }
 
-pub data Container { owner_id: Text, label: Label, added_at: Moment, exit: Exit? = none }
+// A flag doesn't say who raised it. That's in State's private table `flaggers`.
+pub data Flag { raised_at: Moment, length: RescueDays }
+
+pub data Container {
+  owner_id: Text,
+  label: Label,
+  added_at: Moment,
+  flag: Flag? = none,
+  renewed_on: Date? = none,
+  exit: Exit? = none,
+}
+
+pub fn Container.is_renewed(self) -> Bool { @renewed_on is not none }
+
+const days_protected = 7
+
+// The last day on which a renewal keeps flags off this container, unless that's before `today`.
+pub fn Container.protected_through(self, today: Date) -> Date? {
+  last_day = try (try @renewed_on).plus_days(days_protected)
+  if today <= last_day { last_day } else { none }
+}
 
 // How long a container is remembered after it has left the fridge.
 const history_length = 24h * 30
@@ -49,6 +69,7 @@ pub type State {
 
   // Other modules reach what follows only through secrets.stet.
   days_away: store.Table<Text, Set<Date>> = store.Table(),  // by user id
+  flaggers: store.Table<Text, Text> = store.Table(),        // the flagger's id, by container id
 }
 
 pub State is store.Tables

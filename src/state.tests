@@ -15,6 +15,22 @@ fn with_curry() -> State {
   db
 }
 
+// Bo has flagged it on Monday, March 1.
+fn with_flagged_curry() -> State {
+  var db = with_curry()
+  db.flag_curry(1)
+  db.flaggers.put("curry", "bo")
+  db
+}
+
+fn State.flag_curry(edit self, day: Int, length: RescueDays = 3) {
+  @edit_curry(it => { it.flag = Flag { raised_at: noon(day), length } })
+}
+
+fn State.renew_curry(edit self, day: Int) {
+  @edit_curry(it => { (it.flag, it.renewed_on) = (none, march(day)) })
+}
+
 fn State.edit_curry(edit self, change: fn(edit Container)) {
   _ = @containers.update("curry", container => change(edit container))
 }
@@ -39,13 +55,15 @@ test "only staff can set someone else's name" {
   expect State {}.allows("bo", role: :staff, db => db.names.put("ann", "Ann"))
 }
 
-test "only its owner can list, edit or take out a container" {
+test "only its owner can list, edit, renew or take out a container" {
   user = each("ann", "bo")
   expect State {}.allows(user, db => db.containers.put("curry", curry())) == (user == "ann")
   expect with_curry().allows(user, db => db.edit_curry(it => { it.label.shelf = :door }))
     == (user == "ann")
   expect not with_curry().allows(user, db => db.edit_curry(it => { it.owner_id = "bo" }))
   expect not with_curry().allows(user, db => db.containers.remove("curry"))
+  expect with_curry().allows(user, db => db.edit_curry(it => { it.renewed_on = march(1) }))
+    == (user == "ann")
   exit = Exit { way: :taken_out, at: noon(1), by: user }
   expect with_curry().allows(user, db => db.edit_curry(it => { it.exit = exit })) == (user == "ann")
 }
@@ -62,4 +80,43 @@ test "only you can change your days away" {
   on_leave.days_away.put("ann", Set.of([march(2)]))
   user = each("ann", "bo")
   expect on_leave.allows(user, role: :admin, db => db.days_away.remove("ann")) == (user == "ann")
+}
+
+test "a countdown starts now, at full length, and never in a renewal's week" {
+  expect with_curry().allows("bo", day: 5, db => db.flag_curry(5))
+  expect not with_curry().allows("bo", day: 5, db => db.flag_curry(1))
+  expect not with_curry().allows("bo", day: 5, db => db.flag_curry(5, length: 1))
+  expect not with_flagged_curry().allows("ann", day: 5, db => db.flag_curry(5))
+
+  var renewed = with_curry()
+  renewed.renew_curry(2)
+  expect not renewed.allows("bo", day: 9, db => db.flag_curry(9))
+  expect renewed.allows("bo", day: 10, db => db.flag_curry(10))
+}
+
+test "only a renewal or its flagger clears a flag" {
+  user = each("ann", "bo", "cy")
+  expect with_flagged_curry().allows(user, db => db.edit_curry(it => { it.flag = none }))
+    == (user == "bo")
+  expect with_flagged_curry().allows("ann", db => db.renew_curry(1))
+
+  var own_flag = with_flagged_curry()
+  own_flag.flaggers.put("curry", "ann")
+  expect not own_flag.allows("ann", db => db.edit_curry(it => { it.flag = none }))
+}
+
+test "a flag stays in the name of whoever raised it" {
+  expect with_curry().allows("cy", db => db.flaggers.put("curry", "cy"))
+  expect not with_curry().allows("cy", db => db.flaggers.put("curry", "bo"))
+  expect not with_flagged_curry().allows("cy", db => db.flaggers.put("curry", "cy"))
+}
+
+test "a container is renewed at most once" {
+  var flagged_again = with_curry()
+  flagged_again.renew_curry(2)
+  flagged_again.flag_curry(10)
+  expect not flagged_again.allows("ann", day: 11, db => db.renew_curry(11))
+  expect not flagged_again.allows("ann", day: 11, db => db.edit_curry(it => {
+    it.renewed_on = none
+  }))
 }

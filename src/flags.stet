@@ -1,0 +1,46 @@
+// Flagging a container as old, and the two ways in which a flag is cleared.
+import calls { Seen }
+import zone
+import server/backend { Now, User }
+import ./access
+import ./cards { Item }
+import ./state { Container, Flag, State }
+
+export mutation raise(user: User, edit db: State, now: Now, seen: Seen<Item>) {
+  id = seen.value.id
+  saved = access.container(db, user, id)
+  seen.check_unchanged(Item { id, label: saved.label })
+  if saved.flag is not none {
+    fail calls.invalid("That's already flagged, so its countdown has begun.")
+  }
+
+  if saved.protected_through(db.date_of(now)) is some(day) {
+    fail calls.invalid(
+      "That was renewed, so it can't be flagged until after {zone.format("%B %-d", day.start_of_day())}."
+    )
+  }
+
+  flag = Flag { raised_at: now, length: db.settings.rescue_days }
+  db.containers.put(id, Container { ..saved, flag })
+  db.set_flagger(user, id)
+}
+
+export mutation take_back(user: User, edit db: State, id: Text) {
+  saved = access.container_they_flagged(db, user, id)
+  db.containers.put(id, Container { ..saved, flag: none })
+  db.forget_flagger(id)
+}
+
+export mutation renew(user: User, edit db: State, now: Now, id: Text) {
+  saved = access.own_container(db, user, id)
+  if saved.is_renewed() {
+    fail calls.invalid("You've already renewed that once. To save it, take it out of the fridge.")
+  }
+
+  if saved.flag is none {
+    fail calls.invalid("That isn't flagged, so you can keep your renewal for later.")
+  }
+
+  db.containers.put(id, Container { ..saved, flag: none, renewed_on: db.date_of(now) })
+  db.forget_flagger(id)
+}

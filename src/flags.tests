@@ -1,0 +1,152 @@
+import tasks
+import server/scenarios { TestClient, anonymous, kill, move_clock, start }
+import ./account { joined, signed_in }
+import ./cards { Card }
+import ./containers { put_in, seen, taking_out }
+import ./countdown { march }
+import ./days { go_away }
+import ./main { play }
+import ./office { Settings, set_settings }
+
+with scenarios
+
+pub fn card_of(colleague: TestClient, id: Str) -> Card {
+  in_fridge = colleague.send(Server.containers.in_fridge())
+  in_fridge.first_where(card => card.id == id) else panic("it isn't in the fridge")
+}
+
+pub fn as_seen_by(colleague: TestClient, id: Str) -> Seen<Item> {
+  Seen.of(Item { id, label: card_of(colleague, id).label })
+}
+
+pub fn flag_as_old(colleague: TestClient, id: Str) {
+  colleague.send(Server.flags.raise(as_seen_by(colleague, id)))
+}
+
+// Lists a container and has it flagged. Returns its id.
+pub fn put_in_flagged(owner: TestClient, food: Str, flagger: TestClient) -> Text {
+  id = put_in(owner, food)
+  flag_as_old(flagger, id)
+  id
+}
+
+pub fn skip_days(days: Int) { move_clock(24h * days) }
+
+fn days_left(colleague: TestClient, id: Str) -> Int? { card_of(colleague, id).countdown?.days_left }
+
+test "a countdown runs on its owner's working days, whoever else is away, and through a restart" {
+  play(() => {
+    (ann, bo) = (joined("Ann"), joined("Bo"))
+    go_away(ann, 3, 4)
+    go_away(bo, 1, 31)
+    curry = put_in_flagged(ann, "Curry", bo)
+    kill()
+    start([])
+
+    // These are Monday the 1st to Tuesday the 9th. The 2nd, 5th and 8th count.
+    for expected in [3, 3, 2, 2, 2, 1, 1, 1, 0] {
+      expect days_left(bo, curry) == expected
+      skip_days(1)
+    }
+  })
+}
+
+test "an owner who was ill gets those days back, even after the countdown has run out" {
+  play(() => {
+    ann = joined("Ann")
+    curry = put_in_flagged(ann, "Curry", joined("Bo"))
+    skip_days(4)
+    expect days_left(ann, curry) == 0
+    go_away(ann, 3, 4)
+    expect days_left(ann, curry) == 2
+  })
+}
+
+test "days begin and end by the office's clocks" {
+  play(() => {
+    (ann, admin) = (joined("Ann"), signed_in("admin"))
+    set_settings(admin, Settings { time_zone: "America/Los_Angeles", rescue_days: 1 })
+    move_clock(16h)  // It's 5 p.m. on Monday there, but Tuesday in UTC.
+    curry = put_in_flagged(ann, "Curry", admin)
+    move_clock(30h + 58m)
+    expect days_left(ann, curry) == 1
+    move_clock(2m)
+    expect days_left(ann, curry) == 0
+  })
+}
+
+test "neither a new setting nor taking it out and putting it back changes a countdown" {
+  play(() => {
+    (ann, admin) = (joined("Ann"), signed_in("admin"))
+    curry = put_in_flagged(ann, "Curry", admin)
+    skip_days(2)
+    set_settings(admin, Settings { rescue_days: 1 })
+    ann.send(taking_out(curry, "Curry"))
+    ann.send(Server.containers.put_back(curry))
+    expect days_left(ann, curry) == 2
+  })
+}
+
+test "a renewal clears the flag for a week, and there's only one" {
+  play(() => {
+    (ann, bo) = (joined("Ann"), joined("Bo"))
+    curry = put_in(ann, "Curry")
+    renewing = Server.flags.renew(curry)
+    expect ann.send(renewing) fails e and e.message.contains("isn't flagged")
+    flag_as_old(bo, curry)
+    expect bo.send(renewing) fails e and e.kind is :forbidden
+    ann.send(renewing)
+    expect days_left(bo, curry) is none
+
+    skip_days(7)
+    expect flag_as_old(bo, curry) fails e and e.message.contains("until after March 8")
+    skip_days(1)
+    flag_as_old(bo, curry)
+    expect card_of(bo, curry).countdown?.last_day == march(12)
+    expect ann.send(renewing) fails e and e.message.contains("already renewed that once")
+  })
+}
+
+test "only whoever raised a flag can take it back, and never from their own food" {
+  play(() => {
+    (ann, bo, admin) = (joined("Ann"), joined("Bo"), signed_in("admin"))
+    curry = put_in_flagged(ann, "Curry", bo)
+    taking_back = Server.flags.take_back(curry)
+    expect ann.send(taking_back) fails e and e.kind is :forbidden
+    expect admin.send(taking_back) fails e and e.kind is :forbidden
+    bo.send(taking_back)
+    expect days_left(ann, curry) is none
+
+    flag_as_old(ann, curry)
+    expect ann.send(taking_back) fails e and e.kind is :forbidden
+    expect bo.send(taking_back) fails e and e.kind is :forbidden
+  })
+}
+
+test "a flag is refused from a visitor, or from a screen that's out of date" {
+  play(() => {
+    (ann, bo) = (joined("Ann"), joined("Bo"))
+    curry = put_in(ann, "Curry")
+    flagging = Server.flags.raise(seen(curry, "Curry"))
+    expect anonymous().send(flagging) fails e and e.kind is :signed_out
+    expect bo.send(Server.flags.raise(seen(curry, "Old stew"))) fails e
+      and e.code == "changed_elsewhere"
+    ann.send(taking_out(curry, "Curry"))
+    expect bo.send(flagging) fails e and e.message == "That has already been taken out."
+  })
+}
+
+test "when three people flag a container at once, just one flag is raised" {
+  play(() => {
+    curry = put_in(joined("Ann"), "Curry")
+    flaggers = ["Bo", "Cy", "Di"].map(joined)
+    simulate(only: [], () => {
+      replies =
+        tasks.map_index(3, i => flaggers[i].post_call(Server.flags.raise(seen(curry, "Curry"))))
+      expect replies.count(reply => reply.status() == 200) == 1
+      for i, flagger in flaggers {
+        expect card_of(flagger, curry).is_my_flag == (replies[i].status() == 200)
+      }
+    })
+  })
+}
