@@ -1,5 +1,6 @@
 import tasks
-import server/scenarios { TestClient, anonymous, kill, move_clock, start }
+import test_tabs { css }
+import server/scenarios { TestClient, anonymous, kill, move_clock, start, wait }
 import ./account { joined, signed_in }
 import ./cards { Card }
 import ./containers { put_in, seen, taking_out }
@@ -148,5 +149,40 @@ test "when three people flag a container at once, just one flag is raised" {
         expect card_of(flagger, curry).is_my_flag == (replies[i].status() == 200)
       }
     })
+  })
+}
+
+// ## Through the page
+
+test "a colleague flags a container, sees when it's safe through, and takes the flag back"
+    with test_tabs {
+  play(() => {
+    ann = joined("Ann")
+    _ = put_in(ann, "Curry")
+    go_away(ann, 1, 3)
+    tab = joined("Bo").open_tab("/")
+    tab.click(css(".food", text: "Curry"))
+    expect not tab.is_visible("Take out Curry")
+    tab.set_network(each(:ok, :lost_reply(1)))
+    tab.click("Flag as old")
+    wait(45s)
+    expect tab.is_visible("Paused while its owner is away. Safe through Mon, Mar 8.")
+    expect not tab.has_text(css("body"), "already flagged")
+    tab.click("Take back my flag")
+    expect tab.is_visible("Not flagged.") and tab.count(css(".badge")) == 0
+  })
+}
+
+test "the fridge marks what's flagged, and lists it with the most urgent first" with test_tabs {
+  play(() => {
+    (ann, bo) = (joined("Ann"), joined("Bo"))
+    go_away(ann, 2, 3)
+    _ = (put_in_flagged(ann, "Curry", bo), put_in(ann, "Milk"), put_in_flagged(bo, "Soup", ann))
+    skip_days(4)
+    tab = bo.open_tab("/")
+    expect tab.texts(css(".tile .food, .tile .badge"))
+      == ["Curry", "2 days left", "Milk", "Soup", "Time's up"]
+    expect tab.texts(css(".flagged-row strong, .flagged-row small, .flagged-row .badge"))
+      == ["Soup", "You", "Time's up", "Curry", "Ann", "2 days left"]
   })
 }

@@ -1,9 +1,12 @@
 // One container, with whatever this person may do to it.
+import calls
 import icons { Icon }
 import widgets/dialog
-import ../../src/cards { Card }
+import ../../src/cards { Card, Item }
+import ../../src/flags
 import ./dates { days_ago }
 import ./owner_buttons { OwnerButtons }
+import ./standing { CountdownBadge, owner_of, standing }
 import ./summary { Summary }
 
 pub view ContainerDialog(card: Card, on.close) {
@@ -11,15 +14,38 @@ pub view ContainerDialog(card: Card, on.close) {
     <div class="stack">
       <div class="row top-aligned">
         <Summary label={card.label}>
-          <p class="muted">
-            "{if card.is_mine { "You" } else { card.owner }} put it in {days_ago(card.days_in_fridge)}"
-          </p>
+          <p class="muted">"{owner_of(card)} put it in {days_ago(card.days_in_fridge)}"</p>
         </Summary>
         <button class="ghost icon" aria-label="Close" on.click={on.close()}>
           <Icon name={icons.x}/>
         </button>
       </div>
+      <div class="row">
+        if card.countdown is some(countdown) { <CountdownBadge countdown={countdown}/> }
+        <p role="status">{standing(card)}</p>
+      </div>
       if card.is_mine { <OwnerButtons card={card}/> }
+      <FlagButtons card={card}/>
     </div>
   </dialog.Dialog>
+}
+
+view FlagButtons(card: Card) {
+  live decision = calls.deciding_on(Item { id: card.id, label: card.label })
+
+  if card.is_my_flag {
+    <button on.click={await Server.flags.take_back(card.id)}>"Take back my flag"</button>
+    <small class="muted">"Only you can see that the flag is yours."</small>
+  } else if card.countdown is none and card.protected_through is none {
+    <button class.primary={not card.is_mine} on.click={await Server.flags.raise(@decision.seen)}>
+      <Icon name={icons.flag}/>"Flag as old"
+    </button>
+    <small class="muted">
+      if card.is_mine {
+        "You can't take back a flag on your own food."
+      } else {
+        "{card.owner} will see the flag, but not who raised it."
+      }
+    </small>
+  }
 }

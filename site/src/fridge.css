@@ -47,6 +47,7 @@
 .tile { position: relative; display: flex; flex-direction: column; align-items: center; gap: 0.625rem; width: 100%; padding: 0.25rem }
 .tile :global(.drawing) { transition: translate 120ms }
 .tile:hover :global(.drawing) { translate: 0 -0.25rem }
+.tile :global(.badge) { position: absolute; top: 0.375rem; rotate: -6deg; box-shadow: 0 1px 2px #0004 }
 .tape {
   display: grid;
   max-width: 100%;

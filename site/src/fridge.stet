@@ -2,6 +2,7 @@
 import ../../share/labels { Shelf }
 import ../../src/cards { Card }
 import ./drawing { Drawing }
+import ./standing { CountdownBadge, owner_of }
 
 // `on.pick` is given the id of the container that's pressed.
 pub view Fridge(cards: List<Card>, on.pick: Text) {
@@ -33,9 +34,8 @@ view Tile(card: Card, ...button) {
     <Drawing shape={card.label.shape} color={card.label.color}/>
     <span class="tape">
       <span class="food">{card.label.food}</span>
-      <span class="owner">
-        if card.is_mine { "You" } else { {card.owner} }
-      </span>
+      <span class="owner">{owner_of(card)}</span>
     </span>
+    if card.countdown is some(countdown) { <CountdownBadge countdown={countdown}/> }
   </button>
 }

@@ -4,6 +4,7 @@ import ../../src/cards { Card }
 import ../../src/containers
 import ./container_dialog { ContainerDialog }
 import ./fridge { Fridge }
+import ./fridge_aside { FridgeAside }
 import ./label_forms { AddButton }
 import ./layout { Shell }
 
@@ -40,7 +41,10 @@ view FridgeScreen(edit search: Text = "") at "/" in Shell {
         <AddButton/>
       </div>
     </header>
-    <Fridge cards={@found} on.pick={@open_id = value}/>
+    <div class="with-aside">
+      <Fridge cards={@found} on.pick={@open_id = value}/>
+      <FridgeAside cards={@cards} on.pick={@open_id = value}/>
+    </div>
     if @open_card is some(card) {
       <ContainerDialog key={card.id} card={card} on.close={@open_id = ""}/>
     }
