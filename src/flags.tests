@@ -1,6 +1,6 @@
 import tasks
 import test_tabs { css }
-import server/scenarios { TestClient, anonymous, kill, move_clock, start, wait }
+import server/scenarios { TestClient, anonymous, becomes_true, kill, move_clock, start, wait }
 import ./account { joined, signed_in }
 import ./cards { Card }
 import ./containers { put_in, seen, taking_out }
@@ -184,5 +184,54 @@ test "the fridge marks what's flagged, and lists it with the most urgent first" 
       == ["Curry", "2 days left", "Milk", "Soup", "Time's up"]
     expect tab.texts(css(".flagged-row strong, .flagged-row small, .flagged-row .badge"))
       == ["Soup", "You", "Time's up", "Curry", "Ann", "2 days left"]
+  })
+}
+
+test "an owner is alerted to a flag at once, and renews the container" with test_tabs {
+  play(() => {
+    (ann, bo) = (joined("Ann"), joined("Bo"))
+    tab = ann.open_tab("/")
+    curry = put_in_flagged(ann, "Curry", bo)
+    _ = put_in_flagged(bo, "Soup", ann)
+    expect becomes_true(15s, () => tab.is_visible("Soup"))
+    expect tab.has_text(css(".alert"), "Your Curry has been flagged as old.")
+    expect tab.texts(css("nav .badge")) == ["1"]
+
+    tab.click("Go to the rescue")
+    tab.click("Renew Curry")
+    tab.set_network(each(:ok, :lost_reply(1)))
+    tab.click("Renew it")
+    wait(45s)
+    expect tab.is_visible("Renewed. It can't be flagged until after Mon, Mar 8.")
+    expect tab.count(css(".badge")) == 0 and not tab.has_text(css("body"), "already")
+
+    skip_days(8)
+    flag_as_old(bo, curry)
+    expect becomes_true(15s, () => tab.has_text(css("body"), "You've renewed this once already."))
+    expect tab.is_visible("Take out Curry") and not tab.is_visible("Renew Curry")
+    tab.click("Fridge")
+    expect tab.address() == "/"
+  })
+}
+
+test "an owner sees day by day which days count" with test_tabs {
+  play(() => {
+    (ann, admin) = (joined("Ann"), signed_in("admin"))
+    set_settings(admin, Settings { rescue_days: 4 })
+    admin.send(Server.days.set_closed(march(4), true))
+    go_away(ann, 9, 16)
+    skip_days(1)
+    _ = put_in_flagged(ann, "Curry", admin)
+    skip_days(4)
+
+    tab = ann.open_tab("/mine")
+    expect tab.texts(css(".day-strip strong"))
+      == ["Flagged", "Day 1", "Closed", "Day 2", "Weekend", "Day 3", "Away", "Day 4"]
+    expect tab.texts(css(".day-strip small"))
+      == ["Tue 2", "Wed 3", "Thu 4", "Fri 5", "Mar 6 – Mar 7", "Mon 8", "Mar 9 – Mar 16", "Wed 17"]
+    expect tab.texts(css(".counts.over strong")) == ["Day 1", "Day 2"]
+    expect tab.texts(css("li[aria-current] strong")) == ["Weekend"]
+    expect tab.is_visible("2 days left")
+      and tab.is_visible("Paused for the weekend. Safe through Wed, Mar 17.")
   })
 }

@@ -1,4 +1,6 @@
 // The first screen, which shows everything that's in the fridge.
+import icons { Icon }
+import locale
 import text_search
 import ../../src/cards { Card }
 import ../../src/containers
@@ -7,6 +9,7 @@ import ./fridge { Fridge }
 import ./fridge_aside { FridgeAside }
 import ./label_forms { AddButton }
 import ./layout { Shell }
+import ./standing { needs_my_rescue }
 
 view FridgeScreen(edit search: Text = "") at "/" in Shell {
   live cards = await Server.containers.in_fridge()
@@ -41,6 +44,7 @@ view FridgeScreen(edit search: Text = "") at "/" in Shell {
         <AddButton/>
       </div>
     </header>
+    <RescueAlert cards={@cards}/>
     <div class="with-aside">
       <Fridge cards={@found} on.pick={@open_id = value}/>
       <FridgeAside cards={@cards} on.pick={@open_id = value}/>
@@ -49,6 +53,20 @@ view FridgeScreen(edit search: Text = "") at "/" in Shell {
       <ContainerDialog key={card.id} card={card} on.close={@open_id = ""}/>
     }
   </main>
+}
+
+view RescueAlert(cards: List<Card>) {
+  live foods = cards.filter(needs_my_rescue).map(card => Text(card.label.food))
+
+  if not @foods.is_empty() {
+    <div class="alert warning">
+      <Icon name={icons.flag}/>
+      <p>
+        "Your {locale.list(@foods)} {if @foods.size == 1 { "has" } else { "have" }} been flagged as old. "
+        <a href="/mine">"Go to the rescue"</a>
+      </p>
+    </div>
+  }
 }
 
 fn matches(card: Card, search: Str) -> Bool {

@@ -6,7 +6,9 @@ import widgets/dialog
 import widgets/menus
 import widgets/toasts
 import ../../src/account
+import ../../src/containers
 import ./sign_in { SignInAgain }
+import ./standing { needs_my_rescue }
 
 // Goes around every screen.
 pub view Layout(children: view()) {
@@ -29,23 +31,14 @@ pub view VisitorLayout(children: view()) in Layout {
 pub view Shell(children: view()) in Layout {
   live name = await Server.account.my_name()
   live is_staff = await Server.account.is_staff()
+  live cards = await Server.containers.in_fridge()
 
   task live { await Server.follow_changes() }
 
   <div class="shell">
     <header>
       <a class="brand" href="/"><Icon name={icons.refrigerator}/>"Fair Fridge"</a>
-      <nav>
-        <a href="/" aria-current={if is_at("") { "page" }}>
-          <Icon name={icons.refrigerator}/>"Fridge"
-        </a>
-        <a href="/mine" aria-current={if is_at("mine") { "page" }}>
-          <Icon name={icons.sandwich}/>"My food"
-        </a>
-        <a href="/away" aria-current={if is_at("away") { "page" }}>
-          <Icon name={icons.calendar_days}/>"Days away"
-        </a>
-      </nav>
+      <MainNav to_rescue={@cards.count(needs_my_rescue)}/>
       <div class="row"><AccountMenu name={@name} is_staff={@is_staff}/></div>
     </header>
     children()
@@ -54,7 +47,25 @@ pub view Shell(children: view()) in Layout {
   <toasts.ToastList/>
 }
 
-fn is_at(section: Str) -> Bool { (router.segments().first() else "") == section }
+view MainNav(to_rescue: Int) {
+  <nav>
+    <NavLink href="/" section=""><Icon name={icons.milk}/>"Fridge"</NavLink>
+    <NavLink href="/mine" section="mine">
+      <Icon name={icons.sandwich}/>"My food"
+      if to_rescue > 0 {
+        <span class="badge warning" aria-label="{to_rescue} flagged">"{to_rescue}"</span>
+      }
+    </NavLink>
+    <NavLink href="/away" section="away"><Icon name={icons.calendar_days}/>"Days away"</NavLink>
+  </nav>
+}
+
+// `section` is the first part of the addresses at which this link is the current one.
+view NavLink(section: Str, children: view(), ...a) {
+  <a aria-current={if (router.segments().first() else "") == section { "page" }} ...>
+    children()
+  </a>
+}
 
 view AccountMenu(name: Str, is_staff: Bool) {
   <menus.Menu class="ghost" aria-label="Account">

@@ -1,25 +1,31 @@
-// An owner's containers, and what became of the ones that have gone.
+// An owner's containers, starting with those that need rescuing, and what became of the ones that
+// have gone.
 import ../../src/cards { Card }
 import ../../src/containers { Gone }
+import ../../src/days { MyDays }
 import ./dates { days_ago, short_date }
+import ./day_strip { DayStrip }
 import ./label_forms { AddButton }
 import ./layout { Shell }
 import ./owner_buttons { OwnerButtons }
+import ./standing { CountdownBadge, flagged, standing }
 import ./summary { Summary }
 
 view MyFoodScreen() at "/mine" in Shell {
   live cards = await Server.containers.in_fridge()
   live gone = await Server.containers.my_gone()
+  live my_days = await Server.days.mine()
   live mine = @cards.filter(card => card.is_mine)
+  live safe = @mine.filter(card => card.countdown is none)
 
   <title>"My food"</title>
   <main class="flow reading-width">
     <header><h1>"My food"</h1><AddButton/></header>
-    if @mine.is_empty() {
-      <p class="empty">"You have nothing in the fridge."</p>
-    } else {
+    if @mine.is_empty() { <p class="empty">"You have nothing in the fridge."</p> }
+    for card in flagged(@mine) { <FlaggedCard card={card} my_days={@my_days}/> }
+    if not @safe.is_empty() {
       <ul class="list safe">
-        for card in @mine { <SafeRow card={card}/> }
+        for card in @safe { <SafeRow card={card}/> }
       </ul>
     }
     if not @gone.is_empty() {
@@ -33,10 +39,31 @@ view MyFoodScreen() at "/mine" in Shell {
   </main>
 }
 
+view FlaggedCard(card: Card, my_days: MyDays) {
+  <article class="card stack">
+    countdown = card.countdown else return
+    <div class="row top-aligned">
+      <Summary label={card.label}><p>{standing(card)}</p></Summary>
+      <CountdownBadge countdown={countdown}/>
+    </div>
+    <DayStrip countdown={countdown} days={my_days.calendar} today={my_days.today}/>
+    if card.is_renewed {
+      <p class="muted">
+        "You've renewed this once already. To save it, take it out of the fridge."
+      </p>
+    }
+    <div class="row">
+      <OwnerButtons card={card}/>
+      <a class="end" href="/away">"Away on one of these days?"</a>
+    </div>
+  </article>
+}
+
 view SafeRow(card: Card) {
   <li>
     <Summary label={card.label}>
       <p class="muted">"Put in {days_ago(card.days_in_fridge)}"</p>
+      if card.is_renewed { <p class="success">{standing(card)}</p> }
     </Summary>
     <OwnerButtons card={card}/>
   </li>

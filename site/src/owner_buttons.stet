@@ -1,15 +1,24 @@
 // What an owner can do to their own container.
 import calls
 import icons { Icon }
+import widgets/dialog
 import widgets/toasts
 import ../../src/cards { Card, Item }
 import ../../src/containers
+import ../../src/flags
 import ./label_forms { EditDialog }
 
 pub view OwnerButtons(card: Card) {
   live food = card.label.food
   live decision = calls.deciding_on(Item { id: card.id, label: card.label })
   var is_editing = false
+
+  fn renew() {
+    detail = "That clears the flag, and nobody can flag it for a week. You can renew a container only once."
+    if await dialog.confirm("Renew {@food}?", detail: detail, accept: "Renew it") {
+      await Server.flags.renew(card.id)
+    }
+  }
 
   <div class="row">
     <button
@@ -21,6 +30,11 @@ pub view OwnerButtons(card: Card) {
     >
       <Icon name={icons.utensils}/>"Take out"
     </button>
+    if card.countdown is not none and not card.is_renewed {
+      <button aria-label="Renew {@food}" on.click={await renew()}>
+        <Icon name={icons.refresh_cw}/>"Renew"
+      </button>
+    }
     <button class="ghost" aria-label="Edit {@food}" on.click={@is_editing = true}>"Edit"</button>
     if @is_editing { <EditDialog card={card} on.close={@is_editing = false}/> }
   </div>

@@ -52,3 +52,5 @@ pub fn flagged(cards: [Card]) -> List<Card> {
     .filter(card => card.countdown is not none)
     .sorted_by(card => card.countdown?.last_day.day_number() else 0)
 }
+
+pub fn needs_my_rescue(card: Card) -> Bool { card.is_mine and card.countdown is not none }
