@@ -2,7 +2,7 @@
 // test the user themselves.
 import calls
 import server/backend { User }
-import ./state { Container, State }
+import ./state { Cleanout, Container, State }
 
 // Every colleague sees all that's in the fridge. This gives each container with its id, oldest
 // first.
@@ -60,4 +60,23 @@ pub fn container_they_flagged(db: State, user: User, id: Str) -> Container {
   }
 
   saved
+}
+
+pub fn own_cleanout(db: State, user: User) -> Cleanout? { db.cleanouts.get(user.id) }
+
+pub fn open_cleanout(db: State, user: User, list_id: Str) -> Cleanout {
+  claim if succeeds { result.id == list_id and db.cleanouts.row(user.id) == result }
+
+  if own_cleanout(db, user) is some(list) and list.id == list_id { return list }
+  fail calls.invalid("That list is no longer open, so nothing was marked as thrown out.")
+}
+
+// A cleaner sees what's in the fridge, and what she has thrown out from her list.
+pub fn to_clean(db: State, user: User, list: Cleanout) -> List<(Text, Container)> {
+  db.containers.all().to_list().filter(((id, container)) => {
+    exit = container.exit else return true
+    exit.way is :thrown_out
+      and exit.by == user.id
+      and list.to_throw_out.any(listed => listed.id == id)
+  })
 }

@@ -3,10 +3,11 @@ import server/scenarios { TestClient, anonymous }
 import server/two_worlds
 import ../share/labels { Label }
 import ./account { joined, signed_in }
+import ./cleanouts { throwing_out }
 import ./containers { put_in, taking_out }
 import ./countdown { march }
 import ./days { Stretch }
-import ./flags { put_in_flagged }
+import ./flags { put_in_flagged, skip_days }
 import ./main { play }
 import ./people { invited }
 
@@ -19,6 +20,8 @@ test "each route keeps users apart" with scenarios {
     :shared("/_calls/reset/*"),
     :shared("/_calls/containers/in_fridge"),
     :shared("/_calls/flags/raise"),
+    :shared_reply("/_calls/cleanouts/lists"),
+    :shared("/_calls/cleanouts/throw_out"),
   ])
 }
 
@@ -54,6 +57,7 @@ fn set_up_users(name: Str) -> Customer {
   for owner in [copy user, copy leaver] { use_the_fridge(owner, name) }
   user.send(Server.flags.renew(put_in_flagged(user, "{name}'s rice", leaver)))
   user.send(Server.flags.take_back(put_in_flagged(leaver, "{name}'s jam", user)))
+  clean_the_fridge(user, name)
   Customer {
     people: [user],
     staff: [copy admin, copy clerk],  // They may see every user's data.
@@ -71,4 +75,10 @@ fn use_the_fridge(owner: TestClient, name: Str) {
   owner.send(taking_out(put_in(owner, "{name}'s pie"), "{name}'s pie"))
   fridays = Stretch { first: march(15), last: march(31), weekday: 5 }
   _ = owner.send(Server.days.set_stretch(fridays, true))
+}
+
+fn clean_the_fridge(cleaner: TestClient, name: Str) {
+  stew = put_in_flagged(cleaner, "{name}'s stew", cleaner)
+  skip_days(7)
+  cleaner.send(throwing_out(cleaner.send(Server.cleanouts.open()), stew, "{name}'s stew"))
 }

@@ -4,6 +4,7 @@ import server/http
 import server/jobs
 import ./account
 import ./account_mail
+import ./cleanouts
 import ./containers
 import ./days
 import ./flags
@@ -22,6 +23,7 @@ pub fn config() -> http.Config {
 // A file's add_routes serves its queries and mutations.
 pub fn add(edit router: backend.Router) {
   account.add_routes(edit router)
+  cleanouts.add_routes(edit router)
   containers.add_routes(edit router)
   days.add_routes(edit router)
   flags.add_routes(edit router)

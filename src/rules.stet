@@ -9,7 +9,7 @@ pub State is saved_state.Stored {
 
   fn rules(before: State, after: State, edit tx: Tx) {
     // A new table won't compile until it's listed here.
-    State { settings, closed_days, names, containers, days_away, flaggers } = after
+    State { settings, closed_days, names, containers, cleanouts, days_away, flaggers } = after
     is_staff = tx.role >= Role.staff.rank()
 
     only_own_name = names.all_changes(before.names, (id, _, _) => id == tx.user_id)
@@ -66,6 +66,34 @@ pub State is saved_state.Stored {
       containers.all_changes(before.containers, (_, was, now) => renews_at_most_once(was, now))
     kept_renewals = tx.keeps_rule("a container is renewed at most once", renewed_once)
     proved require kept_renewals
+
+    had_time = containers.all_changes(before.containers, (_, was, now) => {
+      not is_thrown_out(was, now)
+        or (was is some(container) and before.is_due(container, before.date_of(tx.now)))
+    })
+
+    kept_time = tx.keeps_rule("food is thrown out only after its countdown has run out", had_time)
+    proved require kept_time
+
+    lists_are_true = cleanouts.all_changes(before.cleanouts, (cleaner_id, _, list) => {
+      cleaner_id == tx.user_id and before.is_fresh_list(list, tx.now)
+    })
+
+    kept_lists =
+      tx.keeps_rule("a cleaner's list has only what was due when she opened it", lists_are_true)
+    proved require kept_lists
+
+    from_own_list = containers.all_changes(before.containers, (id, was, now) => {
+      listed = Listed { id, renewed_on: was?.renewed_on }
+      not is_thrown_out(was, now)
+        or before.cleanouts.get(tx.user_id)?.to_throw_out.has(listed) == true
+    })
+
+    kept_listed = tx.keeps_rule(
+      "a cleaner throws out only what's on her list and wasn't renewed since",
+      from_own_list,
+    )
+    proved require kept_listed
   }
 }
 
@@ -97,4 +125,20 @@ fn keeps_flag(before: Container?, after: Container?, user_id: Str, is_flagger: B
 
 fn renews_at_most_once(before: Container?, after: Container?) -> Bool {
   before?.renewed_on is none or after is none or after?.renewed_on == before?.renewed_on
+}
+
+fn is_thrown_out(before: Container?, after: Container?) -> Bool {
+  after?.exit?.way == :thrown_out and after?.exit != before?.exit
+}
+
+// ## The rule for one list
+
+fn State.is_fresh_list(self, saved: Cleanout?, at: Moment) -> Bool {
+  list = saved else return true
+  today = @date_of(at)
+  list.opened_at == at and list.to_throw_out.all(listed => {
+    @containers.get(listed.id) is some(container)
+      and container.renewed_on == listed.renewed_on
+      and @is_due(container, today)
+  })
 }

@@ -41,6 +41,25 @@ pub fn State.progress_of(self, container: Container, today: Date) -> Progress? {
   @countdown_of(container)?.progress(today)
 }
 
+// Whether the container is in the fridge with a countdown that has run out.
+pub fn State.is_due(self, container: Container, today: Date) -> Bool {
+  claim result
+    == (container.exit is none
+      and container.flag is some(flag)
+      and Countdown {
+        flagged_on: @date_of(flag.raised_at),
+        length: flag.length,
+        calendar: @calendar_of(container.owner_id),
+      }.has_run_out(today))
+
+  container.exit is none and @countdown_of(container)?.has_run_out(today) == true
+}
+
+pub fn State.all_due(self, today: Date) -> List<Listed> {
+  due = @containers.all().to_list().filter(((_, container)) => @is_due(container, today))
+  due.map(((id, container)) => Listed { id, renewed_on: container.renewed_on })
+}
+
 // ## Who flagged what
 // Nothing here returns a flagger's id.
 

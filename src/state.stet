@@ -57,6 +57,13 @@ pub ContainerIndexes is store.Indexes<Text, Container> {
   }
 }
 
+// A container as it was when a list was opened. It can be renewed only once, so it has been renewed
+// since then just if its `renewed_on` is no longer this one. No clocks have to be compared.
+pub data Listed { id: Text, renewed_on: Date? }
+
+// The list that a cleaner has open.
+pub data Cleanout { id: Text, opened_at: Moment, to_throw_out: List<Listed> }
+
 pub data Settings { time_zone: Text = "UTC", rescue_days: RescueDays = 3 }
 
 pub type State {
@@ -66,6 +73,7 @@ pub type State {
   // By user id. Show these to others, and not email addresses.
   pub names: store.Table<Text, UserName> = store.Table(),
   pub containers: store.Table<Text, Container, store.InMemory, ContainerIndexes> = store.Table(),
+  pub cleanouts: store.Table<Text, Cleanout> = store.Table(),  // by the cleaner's id
 
   // Other modules reach what follows only through secrets.stet.
   days_away: store.Table<Text, Set<Date>> = store.Table(),  // by user id

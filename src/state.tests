@@ -120,3 +120,41 @@ test "a container is renewed at most once" {
     it.renewed_on = none
   }))
 }
+
+fn State.open_list(edit self, cleaner_id: Str, day: Int, renewed_on: Date? = none) {
+  to_throw_out: List<Listed> = [Listed { id: "curry", renewed_on }]
+  @cleanouts.put(cleaner_id, Cleanout { id: "list", opened_at: noon(day), to_throw_out })
+}
+
+fn State.lets_throw_out(self, user_id: Str, day: Int) -> Bool {
+  exit = Exit { way: :thrown_out, at: noon(day), by: user_id }
+  @allows(user_id, day: day, db => db.edit_curry(it => { it.exit = exit }))
+}
+
+test "food is thrown out only after its countdown has run out" {
+  var db = with_curry()
+  db.open_list("cy", 1)
+  expect not db.lets_throw_out("cy", day: 31)
+  db.flag_curry(1)
+  expect not db.lets_throw_out("cy", day: 4) and db.lets_throw_out("cy", day: 5)
+  db.days_away.put("ann", Set.of([march(2), march(3)]))
+  expect not db.lets_throw_out("cy", day: 8) and db.lets_throw_out("cy", day: 9)
+}
+
+test "a cleaner's list has only what was due when she opened it" {
+  flagged = with_flagged_curry()
+  expect flagged.allows("cy", day: 5, db => db.open_list("cy", 5))
+  expect not flagged.allows("cy", day: 4, db => db.open_list("cy", 4))
+  expect not flagged.allows("bo", day: 5, db => db.open_list("cy", 5))
+  expect not flagged.allows("cy", day: 8, db => db.open_list("cy", 5))
+  expect not flagged.allows("cy", day: 5, db => db.open_list("cy", 5, renewed_on: march(5)))
+}
+
+test "a cleaner throws out only what's on her list and wasn't renewed since" {
+  var db = with_flagged_curry()
+  db.open_list("cy", 5)
+  expect db.lets_throw_out("cy", day: 19) and not db.lets_throw_out("bo", day: 19)
+  db.renew_curry(5)
+  db.flag_curry(15)
+  expect not db.lets_throw_out("cy", day: 19)
+}

@@ -1,0 +1,100 @@
+// Cleaning the fridge. Opening a list saves what may be thrown out at that moment. Afterward a
+// container can be spared, but none is ever added.
+import calls { Seen }
+import server/backend { Now, Tx, User }
+import ./access
+import ./cards { Card, Item, card_for }
+import ./state { Cleanout, Container, Exit, Listed, State }
+
+// What a list says about a container now. Every case but the first means that it's left alone.
+pub type Verdict =
+  | throw_out
+  | not_due
+  | ran_out_since  // Its countdown ended after the list was opened.
+  | renewed_since
+  | spared_since  // Its flag was taken back, or some of its days turned out not to count.
+
+fn verdict(list: Cleanout, id: Str, container: Container, is_due: Bool) -> Verdict {
+  claim (result is :throw_out)
+    == (is_due and list.to_throw_out.has(Listed { id, renewed_on: container.renewed_on }))
+
+  if list.to_throw_out.has(Listed { id, renewed_on: container.renewed_on }) {
+    return if is_due { :throw_out } else { :spared_since }
+  }
+
+  if list.to_throw_out.any(listed => listed.id == id) { return :renewed_since }
+  if is_due { :ran_out_since } else { :not_due }
+}
+
+table Verdict.refusal(self) -> Str? {
+  :throw_out     => none
+  :not_due       => "Leave that alone. Its owner still has time to rescue it."
+  :ran_out_since => "That wasn't on your list when you opened it. Open a new list to throw it out."
+  :renewed_since => "Leave that alone. Its owner renewed it after you opened your list."
+  :spared_since  => "Leave that alone. It has been given more time since you opened your list."
+}
+
+pub data Task { key id: Text, card: Card, is_done: Bool }
+pub data Spared { key id: Text, card: Card, why: Verdict }
+
+pub data Lists {
+  id: Text,
+  opened_at: Moment,
+  is_from_today: Bool,
+  throw_out: List<Task>,
+  leave_alone: List<Spared>,
+}
+
+// This is none unless the user is cleaning. Both lists go through the fridge shelf by shelf.
+export query lists(user: User, db: State, now: Now) -> Lists? {
+  list = try access.own_cleanout(db, user)
+  today = db.date_of(now)
+  containers = access.to_clean(db, user, list).sorted_by(((_, it)) => Int(it.label.shelf))
+  var lists = Lists {
+    id: list.id,
+    opened_at: list.opened_at,
+    is_from_today: db.date_of(list.opened_at) == today,
+    throw_out: [],
+    leave_alone: [],
+  }
+
+  for (id, container) in containers {
+    card = card_for(db, user, today, id, container)
+    why = verdict(list, id, container, is_due: db.is_due(container, today))
+    is_done = container.exit is not none
+    if is_done or why is :throw_out {
+      lists.throw_out.push(Task { id, card, is_done })
+    } else {
+      lists.leave_alone.push(Spared { id, card, why })
+    }
+  }
+
+  lists
+}
+
+// Opens a list in place of any that the user had, and returns its id.
+export mutation open(user: User, edit db: State, edit tx: Tx) -> Text {
+  id = tx.new_id()
+  to_throw_out = db.all_due(db.date_of(tx.now))
+  db.cleanouts.put(user.id, Cleanout { id, opened_at: tx.now, to_throw_out })
+  id
+}
+
+export mutation throw_out(user: User, edit db: State, now: Now, list_id: Text, seen: Seen<Item>) {
+  list = access.open_cleanout(db, user, list_id)
+  id = seen.value.id
+  saved = access.container(db, user, id)
+  is_due = db.is_due(saved, db.date_of(now))
+  if verdict(list, id, saved, is_due).refusal() is some(reason) { fail calls.invalid(reason) }
+
+  seen.check_unchanged(Item { id, label: saved.label })
+  db.containers.put(id, Container {
+    ..saved,
+    exit: Exit { way: :thrown_out, at: now, by: user.id },
+  })
+}
+
+// A late call leaves a newer list open.
+export mutation finish(user: User, edit db: State, list_id: Text) {
+  if access.own_cleanout(db, user)?.id == list_id { db.cleanouts.remove(user.id) }
+}
