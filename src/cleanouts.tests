@@ -1,5 +1,7 @@
 import tasks
-import server/scenarios { TestClient, anonymous, kill, start }
+import test_tabs { css }
+import server/scenarios { TestClient, anonymous, becomes_true, kill, start, wait }
+import ../share/labels { Label }
 import ./account { joined, signed_in }
 import ./containers { foods_in_fridge, put_in, seen, taking_out }
 import ./days { go_away }
@@ -105,5 +107,72 @@ test "when an owner renews as two cleaners throw out, exactly one of the three s
       expect statuses.sorted() == [200, 400, 400]
       expect foods_in_fridge(ann).has("Curry") == (statuses[0] == 200)
     })
+  })
+}
+
+// ## Through the page
+
+test "a cleaner gets two lists in shelf order, and the owner sees what was thrown out"
+    with test_tabs {
+  play(() => {
+    (ann, bo) = (joined("Ann"), joined("Bo"))
+    go_away(bo, 2, 3)
+    _ = (put_in_flagged(ann, "Curry", bo), put_in_flagged(bo, "Soup", ann), put_in(ann, "Milk"))
+    flag_as_old(bo, ann.send(Server.containers.add(Label { food: "Jam", shelf: :top })))
+    skip_days(4)
+
+    tab = joined("Cy").open_tab("/clean")
+    expect tab.texts(css("h2")) == ["2 to throw out", "2 to leave alone"]
+    tab.click("Open my list")
+    expect tab.texts(css(".throw-out h3")) == ["Jam", "Curry"]
+    expect tab.texts(css(".leave-alone h3, .leave-alone .badge")) == ["Soup", "2 days left", "Milk"]
+    expect tab.count(css("p", text: "Ann had until Thu, Mar 4")) == 2
+
+    tab.click("Throw out Jam")
+    tab.set_network(each(:ok, :lost_reply(1)))
+    tab.click("Throw out Curry")
+    wait(45s)
+    expect tab.is_visible("2 of 2 done") and not tab.has_text(css("body"), "already")
+    tab.click("Undo Jam")
+    expect tab.texts(css(".done h3")) == ["Curry"]
+    tab.click("Finish")
+    expect tab.is_visible("Thanks for cleaning! You threw out 1 container.")
+    expect tab.texts(css("h2")) == ["1 to throw out", "2 to leave alone"]
+
+    history = ann.open_tab("/mine")
+    expect history.texts(css(".gone h3, .gone .danger")) == ["Curry", "Thrown out on Fri, Mar 5"]
+  })
+}
+
+test "a cleaner whose press is overtaken by a renewal is told to leave the container"
+    with test_tabs {
+  play(() => {
+    Friday { ann, cy, curry, .. } = friday()
+    tab = cy.open_tab("/clean")
+    tab.set_network(:late_request(2s))
+    tab.click("Throw out Curry")
+    ann.send(Server.flags.renew(curry))
+    expect becomes_true(
+      15s,
+      () => tab.has_text(css("body"), "Its owner renewed it after you opened your list."),
+    )
+    expect becomes_true(15s, () => tab.has_text(css("body"), "Curry has been rescued"))
+    expect tab.texts(css(".leave-alone h3, .leave-alone .badge"))
+      == ["Curry", "Renewed since you began"]
+    expect tab.count(css(".throw-out h3")) == 0
+  })
+}
+
+test "a list that's left open doesn't grow, and says that it's old" with test_tabs {
+  play(() => {
+    Friday { ann, bo, cy, .. } = friday()
+    _ = put_in_flagged(bo, "Soup", ann)
+    skip_days(7)
+    tab = cy.open_tab("/clean")
+    expect tab.has_text(css("main"), "from an earlier day")
+    expect tab.texts(css(".leave-alone h3, .leave-alone .badge")) == ["Soup", "For the next list"]
+    tab.click("Open a new list")
+    expect tab.texts(css(".throw-out h3")) == ["Curry", "Soup"]
+    expect not tab.has_text(css("main"), "from an earlier day")
   })
 }

@@ -5,6 +5,7 @@ import site
 import ./layout { VisitorLayout }
 import ./account_screen
 import ./away_screen
+import ./clean_screen
 import ./fridge_screen
 import ./my_food_screen
 import ./office_screen

@@ -57,6 +57,7 @@ view MainNav(to_rescue: Int) {
       }
     </NavLink>
     <NavLink href="/away" section="away"><Icon name={icons.calendar_days}/>"Days away"</NavLink>
+    <NavLink href="/clean" section="clean"><Icon name={icons.sparkles}/>"Cleanout"</NavLink>
   </nav>
 }
 
