@@ -57,6 +57,7 @@ fn set_up_users(name: Str) -> Customer {
   for owner in [copy user, copy leaver] { use_the_fridge(owner, name) }
   user.send(Server.flags.renew(put_in_flagged(user, "{name}'s rice", leaver)))
   user.send(Server.flags.take_back(put_in_flagged(leaver, "{name}'s jam", user)))
+  _ = put_in_flagged(leaver, "{name}'s milk", user)
   clean_the_fridge(user, name)
   Customer {
     people: [user],

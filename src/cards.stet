@@ -14,7 +14,6 @@ pub data Card {
   is_mine: Bool,
   days_in_fridge: Int,
   countdown: Progress?,  // This is none unless it's flagged.
-  is_my_flag: Bool,
   is_renewed: Bool,
   protected_through: Date?,
 }
@@ -31,7 +30,6 @@ pub fn card_for(db: State, user: User, today: Date, id: Text, container: Contain
     is_mine: access.is_owner(user, container),
     days_in_fridge: time.days_between(db.date_of(container.added_at), today),
     countdown: db.progress_of(container, today),
-    is_my_flag: access.may_take_back_flag(db, user, id, container),
     is_renewed: container.is_renewed(),
     protected_through: container.protected_through(today),
   }

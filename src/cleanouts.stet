@@ -34,42 +34,42 @@ table Verdict.refusal(self) -> Str? {
   :spared_since  => "Leave that alone. It has been given more time since you opened your list."
 }
 
-pub data Task { key id: Text, card: Card, is_done: Bool }
-pub data Spared { key id: Text, card: Card, why: Verdict }
+// One container on one of the two lists. It's done once the cleaner has thrown it out.
+pub data Line { key id: Text, card: Card, verdict: Verdict, is_done: Bool }
+
+fn Line.is_to_throw_out(self) -> Bool { @is_done or @verdict is :throw_out }
 
 pub data Lists {
   id: Text,
   opened_at: Moment,
   is_from_today: Bool,
-  throw_out: List<Task>,
-  leave_alone: List<Spared>,
+  throw_out: List<Line>,
+  leave_alone: List<Line>,
 }
 
-// This is none unless the user is cleaning. Both lists go through the fridge shelf by shelf.
+// This is none unless the user is cleaning.
 export query lists(user: User, db: State, now: Now) -> Lists? {
   list = try access.own_cleanout(db, user)
   today = db.date_of(now)
-  containers = access.to_clean(db, user, list).sorted_by(((_, it)) => Int(it.label.shelf))
-  var lists = Lists {
-    id: list.id,
-    opened_at: list.opened_at,
-    is_from_today: db.date_of(list.opened_at) == today,
-    throw_out: [],
-    leave_alone: [],
-  }
+  lines = access.to_clean(db, user, list).map(((id, container)) => Line {
+    id,
+    card: card_for(db, user, today, id, container),
+    verdict: verdict(list, id, container, is_due: db.is_due(container, today)),
+    is_done: container.exit is not none,
+  })
 
-  for (id, container) in containers {
-    card = card_for(db, user, today, id, container)
-    why = verdict(list, id, container, is_due: db.is_due(container, today))
-    is_done = container.exit is not none
-    if is_done or why is :throw_out {
-      lists.throw_out.push(Task { id, card, is_done })
-    } else {
-      lists.leave_alone.push(Spared { id, card, why })
-    }
-  }
+  (throw_out, leave_alone) = two_lists(lines)
+  is_from_today = db.date_of(list.opened_at) == today
+  Lists { id: list.id, opened_at: list.opened_at, is_from_today, throw_out, leave_alone }
+}
 
-  lists
+// Both lists go through the fridge shelf by shelf.
+fn two_lists(lines: [Line]) -> (List<Line>, List<Line>) {
+  by_shelf = lines.sorted_by(line => Int(line.card.label.shelf))
+  (
+    by_shelf.filter(line => line.is_to_throw_out()),
+    by_shelf.filter(line => not line.is_to_throw_out()),
+  )
 }
 
 // Opens a list in place of any that the user had, and returns its id.

@@ -25,6 +25,13 @@ export mutation raise(user: User, edit db: State, now: Now, seen: Seen<Item>) {
   db.set_flagger(user, id)
 }
 
+// The ids of the containers whose flags the user may take back.
+export query mine(user: User, db: State) -> List<Text> {
+  answers = access.in_fridge(db, user)
+    .map(((id, container)) => (id, access.may_take_back_flag(db, user, id, container)))
+  answers.filter(((_, is_mine)) => is_mine).map(((id, _)) => id)
+}
+
 export mutation take_back(user: User, edit db: State, id: Text) {
   saved = access.container_they_flagged(db, user, id)
   db.containers.put(id, Container { ..saved, flag: none })

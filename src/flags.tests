@@ -146,7 +146,7 @@ test "when three people flag a container at once, just one flag is raised" {
         tasks.map_index(3, i => flaggers[i].post_call(Server.flags.raise(seen(curry, "Curry"))))
       expect replies.count(reply => reply.status() == 200) == 1
       for i, flagger in flaggers {
-        expect card_of(flagger, curry).is_my_flag == (replies[i].status() == 200)
+        expect flagger.send(Server.flags.mine()).has(curry) == (replies[i].status() == 200)
       }
     })
   })

@@ -2,13 +2,13 @@
 import calls
 import icons { Icon }
 import ../../src/cards { Card, Item }
-import ../../src/cleanouts { Spared, Task }
+import ../../src/cleanouts { Line }
 import ../../src/containers
 import ./dates { short_date }
 import ./standing { CountdownBadge }
 import ./summary { Summary }
 
-pub view ThrowOutList(list_id: Text, tasks: List<Task>) {
+pub view ThrowOutList(list_id: Text, tasks: List<Line>) {
   <div class="card stack throw-out">
     <div class="row">
       <Icon name={icons.trash_2} class="danger"/>
@@ -60,7 +60,7 @@ view TaskRow(list_id: Text, card: Card, is_done: Bool) {
   </li>
 }
 
-pub view LeaveAloneList(containers: List<Spared>) {
+pub view LeaveAloneList(containers: List<Line>) {
   <div class="card stack leave-alone">
     <div class="row">
       <Icon name={icons.shield_check} class="success"/>
@@ -79,10 +79,10 @@ pub view LeaveAloneList(containers: List<Spared>) {
   </div>
 }
 
-view Reason(spared: Spared) {
-  if spared.why is :renewed_since {
+view Reason(spared: Line) {
+  if spared.verdict is :renewed_since {
     <span class="badge success">"Renewed since you began"</span>
-  } else if spared.why is :ran_out_since {
+  } else if spared.verdict is :ran_out_since {
     <span class="badge">"For the next list"</span>
   } else if spared.card.countdown is some(countdown) {
     <CountdownBadge countdown={countdown}/>

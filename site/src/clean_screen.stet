@@ -77,7 +77,7 @@ view OpenLists(lists: Lists) {
         "This list is from an earlier day. Open a new one to include what has run out since."
       </p>
     }
-    for spared in lists.leave_alone if spared.why is :renewed_since | :spared_since {
+    for spared in lists.leave_alone if spared.verdict is :renewed_since | :spared_since {
       <p class="alert success" role="alert">
         "{spared.card.label.food} has been rescued since you opened this list. Leave it in the fridge."
       </p>

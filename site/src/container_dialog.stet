@@ -9,7 +9,7 @@ import ./owner_buttons { OwnerButtons }
 import ./standing { CountdownBadge, owner_of, standing }
 import ./summary { Summary }
 
-pub view ContainerDialog(card: Card, on.close) {
+pub view ContainerDialog(card: Card, is_my_flag: Bool, on.close) {
   <dialog.Dialog aria-label={card.label.food} on.close={on.close()}>
     <div class="stack">
       <div class="row top-aligned">
@@ -25,15 +25,15 @@ pub view ContainerDialog(card: Card, on.close) {
         <p role="status">{standing(card)}</p>
       </div>
       if card.is_mine { <OwnerButtons card={card}/> }
-      <FlagButtons card={card}/>
+      <FlagButtons card={card} is_my_flag={is_my_flag}/>
     </div>
   </dialog.Dialog>
 }
 
-view FlagButtons(card: Card) {
+view FlagButtons(card: Card, is_my_flag: Bool) {
   live decision = calls.deciding_on(Item { id: card.id, label: card.label })
 
-  if card.is_my_flag {
+  if is_my_flag {
     <button on.click={await Server.flags.take_back(card.id)}>"Take back my flag"</button>
     <small class="muted">"Only you can see that the flag is yours."</small>
   } else if card.countdown is none and card.protected_through is none {

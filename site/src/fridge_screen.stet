@@ -4,6 +4,7 @@ import locale
 import text_search
 import ../../src/cards { Card }
 import ../../src/containers
+import ../../src/flags
 import ./container_dialog { ContainerDialog }
 import ./fridge { Fridge }
 import ./fridge_aside { FridgeAside }
@@ -13,6 +14,7 @@ import ./standing { needs_my_rescue }
 
 view FridgeScreen(edit search: Text = "") at "/" in Shell {
   live cards = await Server.containers.in_fridge()
+  live my_flags = await Server.flags.mine()
   live found = @cards.filter(card => matches(card, @search))
   var open_id = ""
   live open_card = @cards.first_where(card => card.id == @open_id)
@@ -50,7 +52,12 @@ view FridgeScreen(edit search: Text = "") at "/" in Shell {
       <FridgeAside cards={@cards} on.pick={@open_id = value}/>
     </div>
     if @open_card is some(card) {
-      <ContainerDialog key={card.id} card={card} on.close={@open_id = ""}/>
+      <ContainerDialog
+        key={card.id}
+        card={card}
+        is_my_flag={@my_flags.has(card.id)}
+        on.close={@open_id = ""}
+      />
     }
   </main>
 }
