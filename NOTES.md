@@ -41,3 +41,4 @@ Cleaning:
 - Days can be marked up to a year ahead. A closed day can't be reopened once it has begun, since that would shorten countdowns.
 - A container that has left the fridge stays in its owner's history for 30 days. Its owner, or the cleaner who threw it out, can put it back, with the flag and the renewal that it had.
 - A cleaner has one list open at a time, on all her devices. Several people can clean at once.
+- An owner is mailed at 8 a.m. on each day that counts toward one of their countdowns, and at no other time. The countdown runs whether or not the mail arrives.

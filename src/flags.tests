@@ -235,3 +235,16 @@ test "an owner sees day by day which days count" with test_tabs {
       and tab.is_visible("Paused for the weekend. Safe through Wed, Mar 17.")
   })
 }
+
+test "a page that's left open follows the countdown past midnight" with test_tabs {
+  play(() => {
+    ann = joined("Ann")
+    _ = put_in_flagged(ann, "Curry", joined("Bo"))
+    move_clock(24h * 3 + 14h + 57m)
+    tab = ann.open_tab("/mine")
+    wait(2m)
+    expect tab.is_visible("1 day left")
+    wait(90s)
+    expect tab.is_visible("Its last day was Thu, Mar 4, so it can be thrown out.")
+  })
+}

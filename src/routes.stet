@@ -10,6 +10,7 @@ import ./days
 import ./flags
 import ./office
 import ./people
+import ./reminders
 import ./reset
 import ./state { database }
 
@@ -31,11 +32,19 @@ pub fn add(edit router: backend.Router) {
   people.add_routes(edit router)
   reset.add_routes(edit router)
   backend.add_sign_out(edit router, database)
+  add_jobs(edit router)
+}
+
+fn add_jobs(edit router: backend.Router) {
   router.background(() => account_mail.send_codes(database))
   router.background(() => account_mail.send_links(database))
   router.background(
     () => jobs.when_due(database, db => db.containers.times(it => it.forget_at), containers.forget)
   )
+  router.background(() => reminders.send_queued())
+
+  // Each run is a change, so this also brings open pages up to date when the office's day ends.
+  router.background(() => jobs.every(database, "queue reminders", 15m, reminders.queue_if_due))
 }
 
 // Says who sent each request.

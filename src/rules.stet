@@ -9,7 +9,17 @@ pub State is saved_state.Stored {
 
   fn rules(before: State, after: State, edit tx: Tx) {
     // A new table won't compile until it's listed here.
-    State { settings, closed_days, names, containers, cleanouts, days_away, flaggers } = after
+    State {
+      settings,
+      closed_days,
+      reminded_on: _,
+      names,
+      containers,
+      cleanouts,
+      days_away,
+      flaggers,
+    } = after
+
     is_staff = tx.role >= Role.staff.rank()
 
     only_own_name = names.all_changes(before.names, (id, _, _) => id == tx.user_id)

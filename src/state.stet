@@ -69,6 +69,7 @@ pub data Settings { time_zone: Text = "UTC", rescue_days: RescueDays = 3 }
 pub type State {
   pub settings: Settings = Settings {},
   pub closed_days: Set<Date> = Set(),
+  pub reminded_on: Date? = none,  // the last day on which reminders were queued
 
   // By user id. Show these to others, and not email addresses.
   pub names: store.Table<Text, UserName> = store.Table(),

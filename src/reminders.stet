@@ -1,0 +1,78 @@
+// The mail that tells an owner about their flagged food. It's sent on the morning of each day that
+// counts, so it never disturbs a day off, and its timing says nothing about who raised the flag.
+import error
+import smtp
+import time { Date }
+import zone
+import server/backend { Tx }
+import server/jobs
+import server/mail
+import ./countdown { Progress }
+import ./mail_settings { Mailer }
+import ./state { Container, State, database }
+
+// This is by the office's clocks.
+const sending_hour = 8
+
+// A job holds just its owner's id, so that a mail which is late still tells the truth.
+data Reminders {}
+Reminders is jobs.Queue { name = "reminders" }
+
+// A job calls this every quarter of an hour, and the first call of each morning queues the mail.
+pub fn queue_if_due(edit db: State, edit tx: Tx) {
+  local = db.settings.local_time(tx.now)
+  if local.time.hour < sending_hour or db.reminded_on == local.date { return }
+
+  db.reminded_on = local.date
+  owner_ids = Set.of(counting_on(db, local.date).map(((container, _)) => container.owner_id))
+  for owner_id in owner_ids { Reminders {}.add(edit tx, owner_id, owner_id) }
+}
+
+// The containers for which this is one of the countdown's working days.
+fn counting_on(db: State, today: Date) -> List<(Container, Progress)> {
+  db.containers.all().values().filter_map(container => {
+    progress = try db.progress_of(container, today)
+    counts =
+      progress.today_is is :working and progress.flagged_on < today and progress.days_left > 0
+    if counts and container.exit is none { (container, progress) } else { none }
+  })
+}
+
+// Sends what's queued until the server stops. account_mail.stet logs any fault in the settings.
+pub fn send_queued() {
+  (mailer, site_url) = (mail_settings.mailer(), mail_settings.site_url()) catch _ { return }
+  Reminders {}.run_calls(database, :one_peer, job => send(mailer, site_url, job.value))
+}
+
+fn send(mailer: Mailer, site_url: Href, owner_id: Str) {
+  owner = database.members().get(owner_id) else return
+  lines = lines_for(database.state(), owner_id, Clock.now())
+  if owner.disabled or lines.is_empty() { return }
+
+  address =
+    smtp.Address.parse_international(owner.name) else fail jobs.give_up(error.other("bad address"))
+  link: Href = "{site_url}/mine"
+  message = smtp.Mail {
+    sender: smtp.Mailbox { name: "Fair Fridge", address: mailer.sender },
+    to: [smtp.Mailbox { name: "", address }],
+    subject: "Your food in the office fridge needs rescuing",
+    text: """
+      This has been flagged as old:
+
+      {lines.join("\n")}
+
+      To rescue it, or to say that you're away today, go to {link}
+      """,
+  }
+
+  with mail.Transport = mailer.relay { jobs.require_sent(mail.try_send("", message)) }
+}
+
+fn lines_for(db: State, owner_id: Str, now: Moment) -> List<Text> {
+  theirs =
+    counting_on(db, db.date_of(now)).filter(((container, _)) => container.owner_id == owner_id)
+  theirs.map(((container, progress)) => {
+    last_day = zone.format("%A, %B %-d", progress.last_day.start_of_day())
+    "- {container.label.food} is safe through {last_day}."
+  })
+}
