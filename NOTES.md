@@ -7,6 +7,7 @@ The brief leaves these open. Each says what the app does until the owner decides
 - **What does a renewal buy?** It clears the flag, and nobody can flag that container for seven days. Without that pause, a second flag a minute later would make the renewal worthless.
 - **May someone mark a day away after it has passed?** Yes, up to 60 days back, since nobody plans to be ill. Days away are taken on trust, so an owner who lies can stall a countdown.
 - **What about someone on long leave, or who has left?** Their food stays for as long as they're marked away, and nobody can overrule that. They can take it off the list from home. A disabled account's countdowns run as usual.
+- **Who counts as a colleague?** Anyone who can reach the site and confirm an email address, until staff set a work email domain. After that, other addresses need an invitation.
 - **What about food that nobody listed?** It has no owner to warn, so it's on neither list, and the cleaner is asked to leave it.
 
 ## Rules that must always hold

@@ -4,6 +4,13 @@ import calls
 import server/backend { User }
 import ./state { Cleanout, Container, State }
 
+pub fn check_may_join(db: State, email: Str) {
+  domain = db.settings.email_domain else return
+  if not email.trim().lower_ascii().ends_with("@{domain.lower_ascii()}") {
+    fail calls.forbidden("Join with your {domain} address, or ask for an invitation.")
+  }
+}
+
 // Every colleague sees all that's in the fridge. This gives each container with its id, oldest
 // first.
 pub fn in_fridge(db: State, _user: User) -> List<(Text, Container)> {

@@ -143,3 +143,14 @@ test "a container is forgotten 30 days after it has left, and never while it's i
     expect foods_in_fridge(signed_in("Ann")) == ["Mustard"]
   })
 }
+
+test "containers carry their owner's new name" with test_tabs {
+  play(() => {
+    admin = signed_in("admin")
+    _ = put_in(admin, "Curry")
+    tab = admin.open_tab("/account")
+    tab.type("The name on your containers", "Maria")
+    tab.click("Change name")
+    expect joined("Bo").send(Server.containers.in_fridge())[0].owner == "Maria"
+  })
+}

@@ -3,12 +3,20 @@ import calls { Edit }
 import tzdata
 import server/backend { Staff }
 import ./countdown { RescueDays }
-import ./state { State }
+import ./state { EmailDomain, State }
 
-pub data Settings { time_zone: Text = "UTC", rescue_days: RescueDays = 3 }
+pub data Settings {
+  time_zone: Text = "UTC",
+  rescue_days: RescueDays = 3,
+  email_domain: EmailDomain? = none,
+}
 
 fn shown(saved: state.Settings) -> Settings {
-  Settings { time_zone: saved.time_zone, rescue_days: saved.rescue_days }
+  Settings {
+    time_zone: saved.time_zone,
+    rescue_days: saved.rescue_days,
+    email_domain: saved.email_domain,
+  }
 }
 
 export query settings(_staff: Staff, db: State) -> Settings { shown(db.settings) }
@@ -17,11 +25,11 @@ export query settings(_staff: Staff, db: State) -> Settings { shown(db.settings)
 export query time_zones(_staff: Staff, _db: State) -> List<Text> { tzdata.names() }
 
 export mutation update(_staff: Staff, edit db: State, change: Edit<Settings>) -> Settings {
-  Settings { time_zone, rescue_days } = change.over(shown(db.settings))
+  Settings { time_zone, rescue_days, email_domain } = change.over(shown(db.settings))
   if tzdata.load(time_zone) is none {
     fail calls.invalid("Choose a time zone from the list.", field: "time_zone")
   }
 
-  db.settings = state.Settings { time_zone, rescue_days }
+  db.settings = state.Settings { time_zone, rescue_days, email_domain }
   shown(db.settings)
 }

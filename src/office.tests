@@ -1,7 +1,8 @@
 import test_tabs { role }
-import server/scenarios { TestClient }
+import server/scenarios { TestClient, anonymous }
 import ./account { joined, signed_in }
 import ./main { play }
+import ./people { invited }
 
 with scenarios
 
@@ -31,5 +32,20 @@ test "settings are refused from a member, or with a zone that doesn't exist" {
     expect joined("Ann").send(shortening) fails e and e.kind is :forbidden
     expect set_settings(signed_in("admin"), Settings { time_zone: "Mars/Olympus" }) fails e
       and e.message == "Choose a time zone from the list."
+  })
+}
+
+test "once there's a work domain, any other address needs an invitation" {
+  play(() => {
+    admin = signed_in("admin")
+    set_settings(admin, Settings { email_domain: "Example.com" })
+    _ = joined("Ann")
+    for email in ["mal@notexample.com", "mal@example.com.example.net", "example.com@example.net"] {
+      expect anonymous().send(Server.account.join("Mal", email, "a-password", none)) fails e
+        and e.message.contains("ask for an invitation")
+    }
+
+    set_settings(admin, Settings { email_domain: "example.net" })
+    _ = invited("cleaner")
   })
 }

@@ -64,7 +64,16 @@ pub data Listed { id: Text, renewed_on: Date? }
 // The list that a cleaner has open.
 pub data Cleanout { id: Text, opened_at: Moment, to_throw_out: List<Listed> }
 
-pub data Settings { time_zone: Text = "UTC", rescue_days: RescueDays = 3 }
+pub type EmailDomain = Text
+  where it.size <= 253 and it.has('.') and not it.has('@') and not it.has(' '),
+    "Enter just the part after the @, such as example.com."
+
+// With an `email_domain`, anyone whose address is elsewhere needs an invitation.
+pub data Settings {
+  time_zone: Text = "UTC",
+  rescue_days: RescueDays = 3,
+  email_domain: EmailDomain? = none,
+}
 
 pub type State {
   pub settings: Settings = Settings {},

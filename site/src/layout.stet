@@ -73,7 +73,7 @@ view AccountMenu(name: Str, is_staff: Bool) {
     view label() {
       <Avatar name={name}/> <span class="wide-only">{name}</span>
     }
-    <menus.MenuLink href="/account">"Your password"</menus.MenuLink>
+    <menus.MenuLink href="/account">"Your account"</menus.MenuLink>
     if is_staff {
       <menus.MenuLink href="/office">"Office settings"</menus.MenuLink>
       <menus.MenuLink href="/people">"People"</menus.MenuLink>

@@ -95,6 +95,19 @@ view SettingsForm(settings: Settings, zones: List<Text>) {
         <small>"A day ends at midnight there. Type the nearest large city."</small>
       </label>
     </div>
+    <div>
+      <label>
+        "Work email domain"
+        <input
+          aria-label="Work email domain"
+          value={edit @draft.email_domain}
+          placeholder="example.com"
+        />
+        <small>
+          "Other addresses will need an invitation. While this is blank, anyone who finds the site can join."
+        </small>
+      </label>
+    </div>
     <footer><button class="primary">"Save"</button></footer>
   </form>
 }
