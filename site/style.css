@@ -5,6 +5,7 @@
 :root {
   --radius: 0.625rem;
   --font-size: 0.9375rem;
+  --glass: color-mix(in srgb, #5aa5c8 34%, var(--background));
   --outline: #2c4250;
   --clear-plastic: #fbfeff;
   --fridge-lamp: #fffef6;
@@ -26,6 +27,11 @@
   .with-aside { grid-template-columns: minmax(0, 1fr) }
 }
 .reading-width { width: 100%; max-width: 54rem; margin-inline: auto }
+.list > li > .row { flex: none }
+.list > li > .summary + * { margin-inline-start: auto }
+label [role=combobox] { width: 100% }
+.alert { max-width: none; overflow-wrap: anywhere }
+nav .badge { border-radius: 1rem; background: var(--masking-tape); color: var(--foreground); font-weight: 600 }
 .top-aligned { flex-wrap: nowrap; align-items: start }
 
 .sign-in { width: 100%; max-width: 24rem; margin-inline: auto }

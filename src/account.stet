@@ -19,6 +19,12 @@ export query my_name(user: User, db: State) -> UserName {
 export query is_staff(user: User, _db: State) -> Bool { user.role >= Role.staff.rank() }
 export query is_admin(user: User, _db: State) -> Bool { user.role >= Role.admin.rank() }
 
+// Staff are prompted until they've chosen some settings, since days end at the wrong hour in the
+// wrong time zone.
+export query should_set_up(user: User, db: State) -> Bool {
+  is_staff(user, db) and db.settings == state.Settings {}
+}
+
 // The page calls this twice: the first call mails a code, and the second brings it. Without that, a
 // stranger could take someone's address, and be given their records by staff who go by it. The
 // function that's passed last runs in the transaction that adds the user. It can refuse them or

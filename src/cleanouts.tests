@@ -176,3 +176,24 @@ test "a list that's left open doesn't grow, and says that it's old" with test_ta
     expect not tab.has_text(css("main"), "from an earlier day")
   })
 }
+
+test "every screen fits a phone, even with the longest labels" with test_tabs {
+  set_time_limit(120s)
+  play(() => {
+    ann = joined("Ann")
+    _ = ann.send(Server.account.rename(calls.Edit.of("Ann", "W".repeat(100))))
+    flag_as_old(ann, ann.send(Server.containers.add(Label {
+      food: "W".repeat(40),
+      note: "W".repeat(120),
+    })))
+
+    skip_days(4)
+    _ = ann.send(Server.cleanouts.open())
+    tab = ann.open_tab("/")
+    tab.resize(360, 740)
+    for screen in ["/", "/mine", "/away", "/clean"] {
+      tab.visit(screen)
+      expect not tab.overflows_horizontally(css("html"))
+    }
+  })
+}

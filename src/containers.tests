@@ -154,3 +154,16 @@ test "containers carry their owner's new name" with test_tabs {
     expect joined("Bo").send(Server.containers.in_fridge())[0].owner == "Maria"
   })
 }
+
+test "an owner takes a container out from the fridge's own screen, and undoes that" with test_tabs {
+  play(() => {
+    ann = joined("Ann")
+    _ = put_in(ann, "Curry")
+    tab = ann.open_tab("/")
+    tab.click(css(".food", text: "Curry"))
+    tab.click("Take out Curry")
+    expect tab.count(css(".tile, dialog")) == 0
+    tab.click("Undo")
+    expect tab.texts(css(".food")) == ["Curry"] and tab.count(css("dialog")) == 0
+  })
+}

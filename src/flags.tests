@@ -197,7 +197,7 @@ test "an owner is alerted to a flag at once, and renews the container" with test
     expect tab.has_text(css(".alert"), "Your Curry has been flagged as old.")
     expect tab.texts(css("nav .badge")) == ["1"]
 
-    tab.click("Go to the rescue")
+    tab.click("See how long you have")
     tab.click("Renew Curry")
     tab.set_network(each(:ok, :lost_reply(1)))
     tab.click("Renew it")

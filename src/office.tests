@@ -13,7 +13,9 @@ pub fn set_settings(staff: TestClient, chosen: Settings) {
 test "staff choose the time zone and a countdown's length" with test_tabs {
   play(() => {
     admin = signed_in("admin")
-    tab = admin.open_tab("/office")
+    expect not joined("Ann").open_tab("/").is_visible("Set up your office")
+    tab = admin.open_tab("/")
+    tab.click("Set up your office")
     tab.type("Time zone", "new york")
     tab.click(role(:option, "America/New York"))
     tab.type("Working days to rescue food", "0")
@@ -23,6 +25,8 @@ test "staff choose the time zone and a countdown's length" with test_tabs {
     tab.click("Save")
     expect admin.send(Server.office.settings())
       == Settings { time_zone: "America/New_York", rescue_days: 5 }
+    tab.click("Fridge")
+    expect not tab.is_visible("Set up your office")
   })
 }
 

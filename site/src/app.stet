@@ -12,6 +12,7 @@ import ./office_screen
 import ./people_screen
 import ./reset_screens
 import ./sign_in { SignInForm }
+import ./welcome { Welcome }
 
 // The page's settings, which an ordinary app leaves as they are.
 const config = site.Config {}
@@ -21,6 +22,7 @@ const config = site.Config {}
 view ErrorPage(error: CallError) at else in VisitorLayout {
   // If a session has just ended, the layout is already offering a sign-in.
   if error.kind is :signed_out and not Server.session_ended {
+    <Welcome/>
     <SignInForm/>
   } else {
     <h1>{error.message}</h1>

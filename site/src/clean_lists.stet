@@ -71,7 +71,9 @@ pub view LeaveAloneList(containers: List<Line>) {
     <ul class="list">
       for spared in containers {
         <li>
-          <Summary label={spared.card.label}><p class="muted">{spared.card.owner}</p></Summary>
+          <Summary label={spared.card.label}>
+            <p class="muted">"Belongs to {spared.card.owner}"</p>
+          </Summary>
           <Reason spared={spared}/>
         </li>
       }

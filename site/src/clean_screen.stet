@@ -66,9 +66,7 @@ view OpenLists(lists: Lists) {
         <p>"Opened {locale.date_time(lists.opened_at)}"</p>
       </hgroup>
       <div class="row">
-        <button class="ghost" on.click={_ = await Server.cleanouts.open()}>
-          "Open a new list"
-        </button>
+        <button on.click={_ = await Server.cleanouts.open()}>"Open a new list"</button>
         <button class="primary" on.click={await finish()}>"Finish"</button>
       </div>
     </header>

@@ -1,7 +1,6 @@
 .fridge {
   --drawing-size: 4rem;
   --casing: color-mix(in srgb, #35a7a0 42%, var(--background));
-  --glass: color-mix(in srgb, #5aa5c8 34%, var(--background));
   display: grid;
   grid-template-columns: minmax(0, 1fr) 10.5rem;
   gap: 0.375rem;
@@ -47,7 +46,7 @@
 .tile { position: relative; display: flex; flex-direction: column; align-items: center; gap: 0.625rem; width: 100%; padding: 0.25rem }
 .tile :global(.drawing) { transition: translate 120ms }
 .tile:hover :global(.drawing) { translate: 0 -0.25rem }
-.tile :global(.badge) { position: absolute; top: 0.375rem; rotate: -6deg; box-shadow: 0 1px 2px #0004 }
+.tile :global(.badge) { margin-top: -0.625rem; rotate: -3deg; font-size: 0.75rem; font-weight: 600; box-shadow: 0 1px 2px #0004 }
 .tape {
   display: grid;
   max-width: 100%;

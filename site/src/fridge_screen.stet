@@ -2,6 +2,7 @@
 import icons { Icon }
 import locale
 import text_search
+import ../../src/account
 import ../../src/cards { Card }
 import ../../src/containers
 import ../../src/flags
@@ -15,6 +16,7 @@ import ./standing { needs_my_rescue }
 view FridgeScreen(edit search: Text = "") at "/" in Shell {
   live cards = await Server.containers.in_fridge()
   live my_flags = await Server.flags.mine()
+  live should_set_up = await Server.account.should_set_up()
   live found = @cards.filter(card => matches(card, @search))
   var open_id = ""
   live open_card = @cards.first_where(card => card.id == @open_id)
@@ -36,16 +38,15 @@ view FridgeScreen(edit search: Text = "") at "/" in Shell {
           {@cards.size.with_noun("container", "containers")}
         </p>
       </hgroup>
-      <div class="row">
-        <input
-          type="search"
-          aria-label="Search"
-          placeholder="Food, owner or color"
-          value={edit @search}
-        />
+      <div class="row tools">
+        <input type="search" aria-label="Search" placeholder="Food or owner" value={edit @search}/>
         <AddButton/>
       </div>
     </header>
+    if @should_set_up { <SetUpPrompt/> }
+    if @cards.is_empty() {
+      <p class="alert">"The fridge is empty. Add a container when you leave one in it."</p>
+    }
     <RescueAlert cards={@cards}/>
     <div class="with-aside">
       <Fridge cards={@found} on.pick={@open_id = value}/>
@@ -62,6 +63,14 @@ view FridgeScreen(edit search: Text = "") at "/" in Shell {
   </main>
 }
 
+view SetUpPrompt() {
+  <p class="alert">
+    <span>
+      "Days end at midnight UTC, and anyone can join. " <a href="/office">"Set up your office"</a>
+    </span>
+  </p>
+}
+
 view RescueAlert(cards: List<Card>) {
   live foods = cards.filter(needs_my_rescue).map(card => Text(card.label.food))
 
@@ -70,7 +79,7 @@ view RescueAlert(cards: List<Card>) {
       <Icon name={icons.flag}/>
       <p>
         "Your {locale.list(@foods)} {if @foods.size == 1 { "has" } else { "have" }} been flagged as old. "
-        <a href="/mine">"Go to the rescue"</a>
+        <a href="/mine">"See how long you have"</a>
       </p>
     </div>
   }

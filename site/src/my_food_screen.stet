@@ -24,17 +24,20 @@ view MyFoodScreen() at "/mine" in Shell {
     if @mine.is_empty() { <p class="empty">"You have nothing in the fridge."</p> }
     for card in flagged(@mine) { <FlaggedCard card={card} my_days={@my_days}/> }
     if not @safe.is_empty() {
-      <ul class="list safe">
-        for card in @safe { <SafeRow card={card}/> }
-      </ul>
+      <div class="card stack">
+        <h2>"Not flagged"</h2>
+        <ul class="list safe">
+          for card in @safe { <SafeRow card={card}/> }
+        </ul>
+      </div>
     }
     if not @gone.is_empty() {
-      <section>
+      <div class="card stack">
         <h2>"Gone in the last 30 days"</h2>
         <ul class="list gone">
           for container in @gone { <GoneRow gone={container}/> }
         </ul>
-      </section>
+      </div>
     }
   </main>
 }
@@ -42,10 +45,8 @@ view MyFoodScreen() at "/mine" in Shell {
 view FlaggedCard(card: Card, my_days: MyDays) {
   <article class="card stack">
     countdown = card.countdown else return
-    <div class="row top-aligned">
-      <Summary label={card.label}><p>{standing(card)}</p></Summary>
-      <CountdownBadge countdown={countdown}/>
-    </div>
+    <div class="row"><Summary label={card.label}><Age card={card}/></Summary></div>
+    <div class="row"><CountdownBadge countdown={countdown}/><p>{standing(card)}</p></div>
     <DayStrip countdown={countdown} days={my_days.calendar} today={my_days.today}/>
     if card.is_renewed {
       <p class="muted">
@@ -62,11 +63,15 @@ view FlaggedCard(card: Card, my_days: MyDays) {
 view SafeRow(card: Card) {
   <li>
     <Summary label={card.label}>
-      <p class="muted">"Put in {days_ago(card.days_in_fridge)}"</p>
+      <Age card={card}/>
       if card.is_renewed { <p class="success">{standing(card)}</p> }
     </Summary>
     <OwnerButtons card={card}/>
   </li>
+}
+
+view Age(card: Card) {
+  <p class="muted">"Put in {days_ago(card.days_in_fridge)}"</p>
 }
 
 view GoneRow(gone: Gone) {
