@@ -35,11 +35,11 @@ Cleaning:
 - A container that was renewed after she opened her list can't be marked as thrown out from that list, even if a second countdown has run out since.
 
 ## Other rules that a user would notice
-- Days change at midnight in the office's time zone, which is UTC until staff choose one.
+- Days change at midnight in the office's time zone, which is UTC until staff choose one. A new zone applies to countdowns that have begun, so it can move a flag's date by a day.
 - An owner can still renew a container or take it out after its countdown has ended, until it's thrown out.
 - A container has one flag at a time. Editing its label doesn't affect the flag.
 - You may flag your own food, but can't take that flag back, since that would be a second way to renew.
 - Days can be marked up to a year ahead. A closed day can't be reopened once it has begun, since that would shorten countdowns.
-- A container that has left the fridge stays in its owner's history for 30 days. Its owner, or the cleaner who threw it out, can put it back, with the flag and the renewal that it had.
+- A container that has left the fridge stays in its owner's history for 30 days. Its owner, or the cleaner who threw it out, can undo that on the same day, and it keeps its flag and its renewal. "Add again" lists it as a new container, on trust that the food is new.
 - A cleaner has one list open at a time, on all her devices. Several people can clean at once.
 - An owner is mailed at 8 a.m. on each day that counts toward one of their countdowns, and at no other time. The countdown runs whether or not the mail arrives.

@@ -36,9 +36,16 @@ export mutation take_out(user: User, edit db: State, edit tx: Tx, seen: Seen<Ite
   })
 }
 
-// This undoes a mistake, so the container comes back just as it was.
-export mutation put_back(user: User, edit db: State, id: Text) {
-  db.containers.put(id, Container { ..access.container_to_put_back(db, user, id), exit: none })
+// This undoes a mistake, so the container comes back with its flag. That's why it works only on the
+// same day: later, the days that it had spent at home would have counted against it.
+export mutation put_back(user: User, edit db: State, now: Now, id: Text) {
+  saved = access.container_to_put_back(db, user, id)
+  exit = saved.exit else return
+  if db.date_of(exit.at) != db.date_of(now) {
+    fail calls.invalid("It's too late to undo that. Its owner can add it to the fridge again.")
+  }
+
+  db.containers.put(id, Container { ..saved, exit: none })
 }
 
 pub data Gone { key id: Text, label: Label, left_on: Date, was_thrown_out: Bool }

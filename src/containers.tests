@@ -110,7 +110,7 @@ test "an owner moves a container, takes it out, and undoes that" with test_tabs 
     expect tab.is_visible("You have nothing in the fridge.")
       and tab.is_visible("Taken out on Wed, Mar 3")
     expect foods_in_fridge(ann) == ["Soup"]
-    tab.click(each("Undo", "Put back Curry"))
+    tab.click(each("Undo", "Undo Curry"))
     expect foods_in_fridge(ann) == ["Curry", "Soup"]
   })
 }

@@ -248,3 +248,17 @@ test "a page that's left open follows the countdown past midnight" with test_tab
     expect tab.is_visible("Its last day was Thu, Mar 4, so it can be thrown out.")
   })
 }
+
+test "a tub that's refilled a week later doesn't come back with its old countdown" with test_tabs {
+  play(() => {
+    ann = joined("Ann")
+    curry = put_in_flagged(ann, "Curry", joined("Bo"))
+    ann.send(taking_out(curry, "Curry"))
+    skip_days(7)
+    expect ann.send(Server.containers.put_back(curry)) fails e and e.message.contains("too late")
+    tab = ann.open_tab("/mine")
+    expect not tab.is_visible("Undo Curry")
+    tab.click("Add Curry again")
+    expect tab.texts(css(".safe h3")) == ["Curry"] and tab.is_visible("Put in today")
+  })
+}

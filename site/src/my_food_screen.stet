@@ -1,5 +1,7 @@
 // An owner's containers, starting with those that need rescuing, and what became of the ones that
 // have gone.
+import time { Date }
+import widgets/toasts
 import ../../src/cards { Card }
 import ../../src/containers { Gone }
 import ../../src/days { MyDays }
@@ -35,7 +37,7 @@ view MyFoodScreen() at "/mine" in Shell {
       <div class="card stack">
         <h2>"Gone in the last 30 days"</h2>
         <ul class="list gone">
-          for container in @gone { <GoneRow gone={container}/> }
+          for container in @gone { <GoneRow gone={container} today={@my_days.today}/> }
         </ul>
       </div>
     }
@@ -74,19 +76,32 @@ view Age(card: Card) {
   <p class="muted">"Put in {days_ago(card.days_in_fridge)}"</p>
 }
 
-view GoneRow(gone: Gone) {
+view GoneRow(gone: Gone, today: Date) {
   <li>
     <Summary label={gone.label}>
       <p class={if gone.was_thrown_out { "danger" } else { "muted" }}>
         "{if gone.was_thrown_out { "Thrown" } else { "Taken" }} out on {short_date(gone.left_on)}"
       </p>
     </Summary>
-    <button
-      class="ghost"
-      aria-label="Put back {gone.label.food}"
-      on.click={await Server.containers.put_back(gone.id)}
-    >
-      "Put back"
-    </button>
+    <div class="row">
+      if gone.left_on == today {
+        <button
+          class="ghost"
+          aria-label="Undo {gone.label.food}"
+          on.click={await Server.containers.put_back(gone.id)}
+        >
+          "Undo"
+        </button>
+      }
+      <button
+        aria-label="Add {gone.label.food} again"
+        on.click={
+          _ = await Server.containers.add(gone.label)
+          toasts.show("{gone.label.food} is in the fridge again, as a new container.")
+        }
+      >
+        "Add again"
+      </button>
+    </div>
   </li>
 }
