@@ -8,20 +8,19 @@ pub State is saved_state.Stored {
   staff_role = Role.staff.rank()  // The lowest rank for an export that takes `Staff`.
 
   fn rules(before: State, after: State, edit tx: Tx) {
-    // A new table won't compile until it's listed here.
+    // A new table won't compile until it's listed here, which is a reminder to give it a rule.
     State {
       settings,
       closed_days,
       reminded_on: _,
       names,
-      containers,
-      cleanouts,
+      containers: _,
+      cleanouts: _,
       days_away,
-      flaggers,
+      flaggers: _,
     } = after
 
     is_staff = tx.role >= Role.staff.rank()
-
     only_own_name = names.all_changes(before.names, (id, _, _) => id == tx.user_id)
     tx.guard_rule("only staff can set someone else's name", only_own_name or is_staff)
 
@@ -31,124 +30,133 @@ pub State is saved_state.Stored {
     )
     proved require kept_settings
 
-    only_own_days = days_away.all_changes(before.days_away, (id, _, _) => id == tx.user_id)
-    kept_days_away = tx.keeps_rule("only you can change your days away", only_own_days)
+    kept_days_away = tx.keeps_rule(
+      "only you can change your days away",
+      days_away.all_changes(before.days_away, (id, _, _) => id == tx.user_id),
+    )
     proved require kept_days_away
 
-    by_owner = containers.all_changes(
-      before.containers,
-      (_, was, now) => respects_owner(was, now, tx.user_id),
+    kept_owners = tx.keeps_rule(
+      "only its owner can list, edit, renew or take out a container",
+      respects_owners(before, after, tx.user_id),
     )
-    kept_owners =
-      tx.keeps_rule("only its owner can list, edit, renew or take out a container", by_owner)
     proved require kept_owners
 
-    starts_fairly = containers.all_changes(
-      before.containers,
-      (_, was, now) => before.starts_fairly(was, now, tx.now),
-    )
     kept_starts = tx.keeps_rule(
       "a countdown starts now, at full length, and never in a renewal's week",
-      starts_fairly,
+      starts_fairly(before, after, tx.now),
     )
     proved require kept_starts
 
-    flags_stay = containers.all_changes(
-      before.containers,
-      (id, was, now) => keeps_flag(
-        was,
-        now,
-        tx.user_id,
-        is_flagger: before.flaggers.get(id) == tx.user_id,
-      ),
+    kept_flags = tx.keeps_rule(
+      "only a renewal or its flagger clears a flag",
+      keeps_flags(before, after, tx.user_id),
     )
-    kept_flags = tx.keeps_rule("only a renewal or its flagger clears a flag", flags_stay)
     proved require kept_flags
 
-    only_own_flags = flaggers.all_changes(before.flaggers, (id, _, flagger) => {
-      flagger is none or (flagger == tx.user_id and before.containers.get(id)?.flag is none)
-    })
-
-    kept_flaggers = tx.keeps_rule("a flag stays in the name of whoever raised it", only_own_flags)
+    kept_flaggers = tx.keeps_rule(
+      "a flag stays in the name of whoever raised it",
+      keeps_flaggers(before, after, tx.user_id),
+    )
     proved require kept_flaggers
 
-    renewed_once =
-      containers.all_changes(before.containers, (_, was, now) => renews_at_most_once(was, now))
-    kept_renewals = tx.keeps_rule("a container is renewed at most once", renewed_once)
+    kept_renewals =
+      tx.keeps_rule("a container is renewed at most once", keeps_renewals(before, after))
     proved require kept_renewals
 
-    had_time = containers.all_changes(before.containers, (_, was, now) => {
-      not is_thrown_out(was, now)
-        or (was is some(container) and before.is_due(container, before.date_of(tx.now)))
-    })
-
-    kept_time = tx.keeps_rule("food is thrown out only after its countdown has run out", had_time)
+    kept_time = tx.keeps_rule(
+      "food is thrown out only after its countdown has run out",
+      throws_out_only_due(before, after, tx.now),
+    )
     proved require kept_time
 
-    lists_are_true = cleanouts.all_changes(before.cleanouts, (cleaner_id, _, list) => {
-      cleaner_id == tx.user_id and before.is_fresh_list(list, tx.now)
-    })
-
-    kept_lists =
-      tx.keeps_rule("a cleaner's list has only what was due when she opened it", lists_are_true)
+    kept_lists = tx.keeps_rule(
+      "a cleaner's list has only what was due when she opened it",
+      lists_only_due(before, after, tx.user_id, tx.now),
+    )
     proved require kept_lists
-
-    from_own_list = containers.all_changes(before.containers, (id, was, now) => {
-      listed = Listed { id, renewed_on: was?.renewed_on }
-      not is_thrown_out(was, now)
-        or before.cleanouts.get(tx.user_id)?.to_throw_out.has(listed) == true
-    })
 
     kept_listed = tx.keeps_rule(
       "a cleaner throws out only what's on her list and wasn't renewed since",
-      from_own_list,
+      throws_out_only_listed(before, after, tx.user_id),
     )
     proved require kept_listed
   }
 }
 
-// ## The rules for one container
-// Each is given the container before and after a change, or none where it doesn't exist.
+// In these, `old_row` is none for a row that's being added, and `new_row` for one that's removed.
 
-fn respects_owner(before: Container?, after: Container?, user_id: Str) -> Bool {
-  was = before else return after?.owner_id == user_id
-  now = after else return was.exit is not none
-  is_taken_out = now.exit != was.exit and now.exit?.way == :taken_out
-  needs_owner = now.label != was.label or now.renewed_on != was.renewed_on or is_taken_out
-  now.owner_id == was.owner_id and (was.owner_id == user_id or not needs_owner)
-}
-
-fn State.starts_fairly(self, before: Container?, after: Container?, at: Moment) -> Bool {
-  now = after else return true
-  if now.flag is none or now.flag == before?.flag { return true }
-  before?.flag is none
-    and now.flag == Flag { raised_at: at, length: @settings.rescue_days }
-    and now.protected_through(@date_of(at)) is none
-}
-
-fn keeps_flag(before: Container?, after: Container?, user_id: Str, is_flagger: Bool) -> Bool {
-  was = before else return true
-  now = after else return true
-  is_cleared = was.flag is not none and now.flag is none
-  not is_cleared or now.renewed_on != was.renewed_on or (is_flagger and user_id != was.owner_id)
-}
-
-fn renews_at_most_once(before: Container?, after: Container?) -> Bool {
-  before?.renewed_on is none or after is none or after?.renewed_on == before?.renewed_on
-}
-
-fn is_thrown_out(before: Container?, after: Container?) -> Bool {
-  after?.exit?.way == :thrown_out and after?.exit != before?.exit
-}
-
-// ## The rule for one list
-
-fn State.is_fresh_list(self, saved: Cleanout?, at: Moment) -> Bool {
-  list = saved else return true
-  today = @date_of(at)
-  list.opened_at == at and list.to_throw_out.all(listed => {
-    @containers.get(listed.id) is some(container)
-      and container.renewed_on == listed.renewed_on
-      and @is_due(container, today)
+fn respects_owners(before: State, after: State, user_id: Str) -> Bool {
+  after.containers.all_changes(before.containers, (_, old_row, new_row) => {
+    was = old_row else return new_row?.owner_id == user_id
+    saved = new_row else return was.exit is not none
+    is_taken_out = saved.exit != was.exit and saved.exit?.way == :taken_out
+    needs_owner = saved.label != was.label or saved.renewed_on != was.renewed_on or is_taken_out
+    saved.owner_id == was.owner_id and (was.owner_id == user_id or not needs_owner)
   })
+}
+
+fn starts_fairly(before: State, after: State, now: Moment) -> Bool {
+  after.containers.all_changes(before.containers, (_, old_row, new_row) => {
+    saved = new_row else return true
+    if saved.flag is none or saved.flag == old_row?.flag { return true }
+    old_row?.flag is none
+      and saved.flag == Flag { raised_at: now, length: before.settings.rescue_days }
+      and saved.protected_through(before.date_of(now)) is none
+  })
+}
+
+fn keeps_flags(before: State, after: State, user_id: Str) -> Bool {
+  after.containers.all_changes(before.containers, (id, old_row, new_row) => {
+    was = old_row else return true
+    saved = new_row else return true
+    is_cleared = was.flag is not none and saved.flag is none
+    is_taken_back = before.flaggers.get(id) == user_id and user_id != was.owner_id
+    not is_cleared or is_taken_back or saved.renewed_on != was.renewed_on
+  })
+}
+
+fn keeps_flaggers(before: State, after: State, user_id: Str) -> Bool {
+  after.flaggers.all_changes(before.flaggers, (id, _, flagger) => {
+    flagger is none or (flagger == user_id and before.containers.get(id)?.flag is none)
+  })
+}
+
+fn keeps_renewals(before: State, after: State) -> Bool {
+  after.containers.all_changes(before.containers, (_, old_row, new_row) => {
+    old_row?.renewed_on is none or new_row is none or new_row?.renewed_on == old_row?.renewed_on
+  })
+}
+
+fn throws_out_only_due(before: State, after: State, now: Moment) -> Bool {
+  after.containers.all_changes(before.containers, (_, old_row, new_row) => {
+    not is_thrown_out(old_row, new_row)
+      or (old_row is some(was) and before.is_due(was, before.date_of(now)))
+  })
+}
+
+fn lists_only_due(before: State, after: State, user_id: Str, now: Moment) -> Bool {
+  after.cleanouts.all_changes(before.cleanouts, (cleaner_id, _, new_row) => {
+    list = new_row else return cleaner_id == user_id
+    today = before.date_of(now)
+    are_due = list.to_throw_out.all(listed => {
+      before.containers.get(listed.id) is some(container)
+        and container.renewed_on == listed.renewed_on
+        and before.is_due(container, today)
+    })
+
+    cleaner_id == user_id and list.opened_at == now and are_due
+  })
+}
+
+fn throws_out_only_listed(before: State, after: State, user_id: Str) -> Bool {
+  after.containers.all_changes(before.containers, (id, old_row, new_row) => {
+    listed = Listed { id, renewed_on: old_row?.renewed_on }
+    not is_thrown_out(old_row, new_row)
+      or before.cleanouts.get(user_id)?.to_throw_out.has(listed) == true
+  })
+}
+
+fn is_thrown_out(old_row: Container?, new_row: Container?) -> Bool {
+  new_row?.exit?.way == :thrown_out and new_row?.exit != old_row?.exit
 }
