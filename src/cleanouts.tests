@@ -5,7 +5,7 @@ import ../share/labels { Label }
 import ./account { joined, signed_in }
 import ./containers { foods_in_fridge, put_in, seen, taking_out }
 import ./days { go_away }
-import ./flags { flag_as_old, put_in_flagged, skip_days }
+import ./flags { as_seen_by, flag_as_old, put_in_flagged, skip_days }
 import ./main { play }
 
 with scenarios
@@ -107,6 +107,25 @@ test "when an owner renews as two cleaners throw out, exactly one of the three s
       expect statuses.sorted() == [200, 400, 400]
       expect foods_in_fridge(ann).has("Curry") == (statuses[0] == 200)
     })
+  })
+}
+
+test "a cleaner has to look again at a container that was moved since she saw it" {
+  play(() => {
+    Friday { ann, cy, curry, list, .. } = friday()
+    moving = calls.Edit.of(Label { food: "Curry" }, Label { food: "Curry", shelf: :door })
+    _ = ann.send(Server.containers.relabel(curry, moving))
+    expect cy.send(throwing_out(list, curry)) fails e and e.code == "changed_elsewhere"
+    cy.send(Server.cleanouts.throw_out(list, as_seen_by(cy, curry)))
+  })
+}
+
+test "what another cleaner threw out leaves her list, and isn't hers to undo" {
+  play(() => {
+    Friday { bo, cy, curry, .. } = friday()
+    bo.send(throwing_out(bo.send(Server.cleanouts.open()), curry))
+    expect cy.send(Server.cleanouts.lists())?.throw_out.size == 0
+    expect cy.send(Server.containers.put_back(curry)) fails e and e.kind is :forbidden
   })
 }
 

@@ -167,3 +167,27 @@ test "an owner takes a container out from the fridge's own screen, and undoes th
     expect tab.texts(css(".food")) == ["Curry"] and tab.count(css("dialog")) == 0
   })
 }
+
+test "an owner's history starts with what left last" with test_tabs {
+  play(() => {
+    ann = joined("Ann")
+    (curry, soup, pie) = (put_in(ann, "Curry"), put_in(ann, "Soup"), put_in(ann, "Pie"))
+    for call in [taking_out(soup, "Soup"), taking_out(pie, "Pie"), taking_out(curry, "Curry")] {
+      ann.send(call)
+      move_clock(24h)
+    }
+
+    expect ann.open_tab("/mine").texts(css(".gone h3")) == ["Curry", "Pie", "Soup"]
+  })
+}
+
+test "a device that's behind can't take out or edit a container that was relabeled" {
+  play(() => {
+    ann = joined("Ann")
+    (id, curry) = (put_in(ann, "Curry"), Label { food: "Curry" })
+    _ = ann.send(Server.containers.relabel(id, Edit.of(curry, Label { food: "Soup" })))
+    expect ann.send(taking_out(id, "Curry")) fails e and e.code == "changed_elsewhere"
+    expect ann.send(Server.containers.relabel(id, Edit.of(curry, Label { food: "Pie" }))) fails _
+    expect foods_in_fridge(ann) == ["Soup"]
+  })
+}

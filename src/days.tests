@@ -65,6 +65,7 @@ test "a closed day can be reopened only until it begins, by the office's clocks"
 test "a colleague marks every Friday, changes single days, and clears a stretch" with test_tabs {
   play(() => {
     tab = joined("Ann").open_tab("/away")
+    expect tab.texts(css(".day[aria-current] span")) == ["1"]
     tab.type("First day", "2027-03-01")
     tab.type("Last day", "2027-04-09")
     tab.type("Which days", "5")

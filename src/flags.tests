@@ -262,3 +262,23 @@ test "a tub that's refilled a week later doesn't come back with its old countdow
     expect tab.texts(css(".safe h3")) == ["Curry"] and tab.is_visible("Put in today")
   })
 }
+
+test "an owner is told why a countdown is paused, and a long weekend shows as one break"
+    with test_tabs {
+  play(() => {
+    (ann, admin) = (joined("Ann"), signed_in("admin"))
+    admin.send(Server.days.set_closed(march(9), true))
+    go_away(ann, 8, 8)
+    skip_days(4)
+    _ = put_in_flagged(ann, "Curry", admin)
+    skip_days(3)
+    tab = ann.open_tab("/mine")
+    expect tab.texts(css(".day-strip strong")) == ["Flagged", "Away", "Day 1", "Day 2", "Day 3"]
+    expect tab.is_visible("Paused while you're away. Safe through Fri, Mar 12.")
+    skip_days(1)
+    tab.visit("/")
+    tab.click(css(".flagged-row"))
+    expect tab.is_visible("Paused while the office is closed. Safe through Fri, Mar 12.")
+    expect tab.is_visible("You put it in 4 days ago")
+  })
+}
