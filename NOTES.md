@@ -16,7 +16,7 @@ Who may see and do what:
 - A visitor sees nothing but the sign-in form.
 - Every colleague sees each container in the fridge, whose it is, and how its countdown stands. Any of them may flag a container, and any of them may clean the fridge.
 - Only its owner can list a container, edit it, renew it or take it out.
-- Only you can mark your days away or open your calendar. Others see just what a countdown shows: whether it's paused today, and the day that it ends.
+- Only you can mark your days away or open your calendar. Others see just what a countdown shows: the days that are left, whether its owner is away today, and the day that it ends.
 - Only staff and admins can change the office's settings and closed days. They have no more power over food than anyone else.
 
 Countdowns:
