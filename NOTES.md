@@ -23,7 +23,7 @@ Countdowns:
 
 - Food is thrown out only after it was flagged, and its owner has since had all of the countdown's working days.
 - Weekends, the owner's days away and days when the office is closed never count. Nor does the day of the flag, or a day that isn't over.
-- A countdown keeps the start and the length that it began with.
+- A countdown keeps the day and the length that it began with. No change of settings makes it end sooner than it would have under those that it began with.
 - A container is renewed at most once, and can't be flagged in the seven days after that.
 - A flag is cleared only by the owner's renewal, or by the colleague who raised it.
 - Nobody is shown who flagged a container, not even an admin. You're only shown which flags on other people's food are yours.
@@ -35,7 +35,7 @@ Cleaning:
 - A container that was renewed after she opened her list can't be marked as thrown out from that list, even if a second countdown has run out since.
 
 ## Other rules that a user would notice
-- Days change at midnight in the office's time zone, which is UTC until staff choose one. A new zone applies to countdowns that have begun, so it can move a flag's date by a day.
+- Days change at midnight in the office's time zone, which is UTC until staff choose one. If they change it during a countdown, the flag keeps its date, and a day counts once it's over in both the old zone and the new one.
 - An owner can still renew a container or take it out after its countdown has ended, until it's thrown out.
 - A container has one flag at a time. Editing its label doesn't affect the flag.
 - You may flag your own food, but can't take that flag back, since that would be a second way to renew.

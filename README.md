@@ -19,7 +19,7 @@ Start reading at src/state.stet, src/rules.stet and src/countdown.stet. src/acce
 These hold for every mutation and job, and are checked again as each change is saved:
 
 - Food is marked as thrown out only if it's flagged, and its owner has since had all of the countdown's days. Weekends, their days away, closed days, the day of the flag and today are never counted. Turning a moment into the office's date is only tested, and so is saving the days that someone marks. The proof trusts Stet's calendar and store.
-- A countdown starts when the flag is raised, at the office's full length, and keeps that start and length.
+- A countdown starts when the flag is raised, at the office's full length, and keeps that day and length, even if the time zone changes.
 - A cleaner can throw out only what was due when she opened her list, and nothing that has been renewed since.
 - A container is renewed at most once. Only a renewal or its flagger clears a flag.
 - Only its owner can list, edit, renew or take out a container. Only you can change your days away, and only staff can change the office's settings and closed days.

@@ -5,7 +5,7 @@ import ../share/labels { Label }
 import ./access
 import ./account
 import ./countdown { Progress }
-import ./state { Container, State }
+import ./state { Container, Present, State }
 
 pub data Card {
   key id: Text,
@@ -22,15 +22,15 @@ pub data Card {
 // mutation refuses if its owner has relabeled it since.
 pub data Item { id: Text, label: Label }
 
-pub fn card_for(db: State, user: User, today: Date, id: Text, container: Container) -> Card {
+pub fn card_for(db: State, user: User, present: Present, id: Text, container: Container) -> Card {
   Card {
     id,
     label: container.label,
     owner: account.name_of(db, container.owner_id),
     is_mine: access.is_owner(user, container),
-    days_in_fridge: time.days_between(db.date_of(container.added_at), today),
-    countdown: db.progress_of(container, today),
+    days_in_fridge: time.days_between(db.date_of(container.added_at), present.today),
+    countdown: db.progress_of(container, present),
     is_renewed: container.is_renewed(),
-    protected_through: container.protected_through(today),
+    protected_through: container.protected_through(present.today),
   }
 }

@@ -50,16 +50,16 @@ pub data Lists {
 // This is none unless the user is cleaning.
 export query lists(user: User, db: State, now: Now) -> Lists? {
   list = try access.own_cleanout(db, user)
-  today = db.date_of(now)
+  present = db.present(now)
   lines = access.to_clean(db, user, list).map(((id, container)) => Line {
     id,
-    card: card_for(db, user, today, id, container),
-    verdict: verdict(list, id, container, is_due: db.is_due(container, today)),
+    card: card_for(db, user, present, id, container),
+    verdict: verdict(list, id, container, is_due: db.is_due(container, present)),
     is_done: container.exit is not none,
   })
 
   (throw_out, leave_alone) = two_lists(lines)
-  is_from_today = db.date_of(list.opened_at) == today
+  is_from_today = db.date_of(list.opened_at) == present.today
   Lists { id: list.id, opened_at: list.opened_at, is_from_today, throw_out, leave_alone }
 }
 
@@ -75,7 +75,7 @@ fn two_lists(lines: [Line]) -> (List<Line>, List<Line>) {
 // Opens a list in place of any that the user had, and returns its id.
 export mutation open(user: User, edit db: State, edit tx: Tx) -> Text {
   id = tx.new_id()
-  to_throw_out = db.all_due(db.date_of(tx.now))
+  to_throw_out = db.all_due(db.present(tx.now))
   db.cleanouts.put(user.id, Cleanout { id, opened_at: tx.now, to_throw_out })
   id
 }
@@ -84,7 +84,7 @@ export mutation throw_out(user: User, edit db: State, now: Now, list_id: Text, s
   list = access.open_cleanout(db, user, list_id)
   id = seen.value.id
   saved = access.container(db, user, id)
-  is_due = db.is_due(saved, db.date_of(now))
+  is_due = db.is_due(saved, db.present(now))
   if verdict(list, id, saved, is_due).refusal() is some(reason) { fail calls.invalid(reason) }
 
   seen.check_unchanged(Item { id, label: saved.label })

@@ -8,8 +8,8 @@ import ./cards { Card, Item, card_for }
 import ./state { Container, Exit, State }
 
 export query in_fridge(user: User, db: State, now: Now) -> List<Card> {
-  today = db.date_of(now)
-  access.in_fridge(db, user).map(((id, container)) => card_for(db, user, today, id, container))
+  present = db.present(now)
+  access.in_fridge(db, user).map(((id, container)) => card_for(db, user, present, id, container))
 }
 
 // Returns the new container's id.

@@ -50,13 +50,14 @@ pub data Progress {
   today_is: DayKind,
 }
 
-pub fn Countdown.progress(self, today: Date) -> Progress {
+// `office_day` can be ahead of `today` for some hours, if the office has changed its time zone.
+pub fn Countdown.progress(self, today: Date, office_day: Date) -> Progress {
   Progress {
     flagged_on: @flagged_on,
     length: @length,
     days_left: @days_left(today),
     last_day: @last_day(),
-    today_is: @calendar.kind(today),
+    today_is: @calendar.kind(office_day),
   }
 }
 

@@ -20,7 +20,7 @@ export mutation raise(user: User, edit db: State, now: Now, seen: Seen<Item>) {
     )
   }
 
-  flag = Flag { raised_at: now, length: db.settings.rescue_days }
+  flag = Flag { raised_at: now, length: db.settings.rescue_days, time_zone: db.settings.time_zone }
   db.containers.put(id, Container { ..saved, flag })
   db.set_flagger(user, id)
 }

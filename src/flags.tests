@@ -3,6 +3,7 @@ import test_tabs { css }
 import server/scenarios { TestClient, anonymous, becomes_true, kill, move_clock, start, wait }
 import ./account { joined, signed_in }
 import ./cards { Card }
+import ./cleanouts
 import ./containers { put_in, seen, taking_out }
 import ./countdown { march }
 import ./days { go_away }
@@ -73,6 +74,44 @@ test "days begin and end by the office's clocks" {
     expect days_left(ann, curry) == 1
     move_clock(2m)
     expect days_left(ann, curry) == 0
+  })
+}
+
+// Whether a list that's opened now has this container to throw out.
+fn is_listed(cleaner: TestClient, id: Str) -> Bool {
+  _ = cleaner.send(Server.cleanouts.open())
+  cleaner.send(Server.cleanouts.lists())?.throw_out.any(line => line.id == id) == true
+}
+
+test "a time zone to the west doesn't move the day of a flag" {
+  play(() => {
+    (ann, admin) = (joined("Ann"), signed_in("admin"))
+    move_clock(16h)  // It's 01:00 UTC on Tuesday, but still Monday in Los Angeles.
+    curry = put_in_flagged(ann, "Curry", admin)
+    expect card_of(ann, curry).countdown?.last_day == march(5)
+
+    move_clock(24h * 3 + 16h)  // It's 9 a.m. on Friday there.
+    set_settings(admin, Settings { time_zone: "America/Los_Angeles" })
+    expect not is_listed(admin, curry)
+    expect card_of(ann, curry).countdown?.last_day == march(5)
+    move_clock(14h + 58m)  // Friday is over in UTC, but has two minutes to go there.
+    expect not is_listed(admin, curry) and days_left(ann, curry) == 1
+    move_clock(2m)
+    expect is_listed(admin, curry)
+  })
+}
+
+test "a time zone to the east doesn't cut a countdown's last day short" {
+  play(() => {
+    (ann, admin) = (joined("Ann"), signed_in("admin"))
+    curry = put_in_flagged(ann, "Curry", admin)
+    move_clock(24h * 3 + 3h)  // It's noon UTC on Thursday, but already Friday in Auckland.
+    set_settings(admin, Settings { time_zone: "Pacific/Auckland" })
+    expect not is_listed(admin, curry)
+    move_clock(11h + 58m)
+    expect not is_listed(admin, curry) and days_left(ann, curry) == 1
+    move_clock(2m)
+    expect is_listed(admin, curry)
   })
 }
 

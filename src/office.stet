@@ -30,6 +30,6 @@ export mutation update(_staff: Staff, edit db: State, change: Edit<Settings>) ->
     fail calls.invalid("Choose a time zone from the list.", field: "time_zone")
   }
 
-  db.settings = state.Settings { time_zone, rescue_days, email_domain }
+  db.set_settings(state.Settings { time_zone, rescue_days, email_domain })
   shown(db.settings)
 }

@@ -2,7 +2,6 @@
 // counts, so it never disturbs a day off, and its timing says nothing about who raised the flag.
 import error
 import smtp
-import time { Date }
 import zone
 import server/backend { Tx }
 import server/jobs
@@ -20,20 +19,21 @@ Reminders is jobs.Queue { name = "reminders" }
 
 // A job calls this every quarter of an hour, and the first call of each morning queues the mail.
 pub fn queue_if_due(edit db: State, edit tx: Tx) {
-  local = db.settings.local_time(tx.now)
+  local = state.local_time(db.settings.time_zone, tx.now)
   if local.time.hour < sending_hour or db.reminded_on == local.date { return }
 
   db.reminded_on = local.date
-  owner_ids = Set.of(counting_on(db, local.date).map(((container, _)) => container.owner_id))
+  owner_ids = Set.of(counting_at(db, tx.now).map(((container, _)) => container.owner_id))
   for owner_id in owner_ids { Reminders {}.add(edit tx, owner_id, owner_id) }
 }
 
-// The containers for which this is one of the countdown's working days.
-fn counting_on(db: State, today: Date) -> List<(Container, Progress)> {
+// The containers for which today is one of the countdown's working days.
+fn counting_at(db: State, now: Moment) -> List<(Container, Progress)> {
+  present = db.present(now)
   db.containers.all().values().filter_map(container => {
-    progress = try db.progress_of(container, today)
+    progress = try db.progress_of(container, present)
     counts =
-      progress.today_is is :working and progress.flagged_on < today and progress.days_left > 0
+      progress.today_is is :working and progress.flagged_on < present.today <= progress.last_day
     if counts and container.exit is none { (container, progress) } else { none }
   })
 }
@@ -69,8 +69,7 @@ fn send(mailer: Mailer, site_url: Href, owner_id: Str) {
 }
 
 fn lines_for(db: State, owner_id: Str, now: Moment) -> List<Text> {
-  theirs =
-    counting_on(db, db.date_of(now)).filter(((container, _)) => container.owner_id == owner_id)
+  theirs = counting_at(db, now).filter(((container, _)) => container.owner_id == owner_id)
   theirs.map(((container, progress)) => {
     last_day = zone.format("%A, %B %-d", progress.last_day.start_of_day())
     "- {container.label.food} is safe through {last_day}."

@@ -48,3 +48,19 @@ test "one mail goes at eight, office time, and lists just the owner's flagged fo
     ]
   })
 }
+
+test "after a change of time zone, mail still goes on just the days that count" {
+  play(() => {
+    admin = signed_in("admin")
+    _ = put_in_flagged(joined("Ann"), "Curry", admin)
+    set_settings(admin, Settings { time_zone: "Pacific/Auckland" })
+
+    // These are 9 a.m. there from Tuesday to Friday, when it's still the day before in UTC.
+    for day, expected in [1, 1, 1, 0] {
+      since = checkpoint()
+      move_clock(if day == 0 { 11h } else { 24h })
+      wait(30s)
+      expect since.outgoing_calls("MAIL").size == expected
+    }
+  })
+}

@@ -16,6 +16,7 @@ pub State is saved_state.Stored {
       names,
       containers: _,
       cleanouts: _,
+      zone_of_old_flags: _,
       days_away,
       flaggers: _,
     } = after
@@ -47,6 +48,12 @@ pub State is saved_state.Stored {
       starts_fairly(before, after, tx.now),
     )
     proved require kept_starts
+
+    kept_zones = tx.keeps_rule(
+      "a flag that was saved without a time zone keeps the one that it has had",
+      keeps_zones(before, after),
+    )
+    proved require kept_zones
 
     kept_flags = tx.keeps_rule(
       "only a renewal or its flagger clears a flag",
@@ -84,6 +91,18 @@ pub State is saved_state.Stored {
   }
 }
 
+fn keeps_zones(before: State, after: State) -> Bool {
+  after.old_flags_zone() == before.old_flags_zone()
+}
+
+// So whatever happens to the settings, the day of a flag never moves.
+pub proof fn flags_keep_their_day(before: State, after: State, flag: Flag) {
+  require keeps_zones(before, after)
+  claim if before.date_for(flag, flag.raised_at) returns day {
+    after.date_for(flag, flag.raised_at) == day
+  }
+}
+
 // In these, `old_row` is none for a row that's being added, and `new_row` for one that's removed.
 
 fn respects_owners(before: State, after: State, user_id: Str) -> Bool {
@@ -100,8 +119,9 @@ fn starts_fairly(before: State, after: State, now: Moment) -> Bool {
   after.containers.all_changes(before.containers, (_, old_row, new_row) => {
     saved = new_row else return true
     if saved.flag is none or saved.flag == old_row?.flag { return true }
+    Settings { time_zone, rescue_days, .. } = before.settings
     old_row?.flag is none
-      and saved.flag == Flag { raised_at: now, length: before.settings.rescue_days }
+      and saved.flag == Flag { raised_at: now, length: rescue_days, time_zone }
       and saved.protected_through(before.date_of(now)) is none
   })
 }
@@ -131,18 +151,18 @@ fn keeps_renewals(before: State, after: State) -> Bool {
 fn throws_out_only_due(before: State, after: State, now: Moment) -> Bool {
   after.containers.all_changes(before.containers, (_, old_row, new_row) => {
     not is_thrown_out(old_row, new_row)
-      or (old_row is some(was) and before.is_due(was, before.date_of(now)))
+      or (old_row is some(was) and before.is_due(was, before.present(now)))
   })
 }
 
 fn lists_only_due(before: State, after: State, user_id: Str, now: Moment) -> Bool {
   after.cleanouts.all_changes(before.cleanouts, (cleaner_id, _, new_row) => {
     list = new_row else return cleaner_id == user_id
-    today = before.date_of(now)
+    present = before.present(now)
     are_due = list.to_throw_out.all(listed => {
       before.containers.get(listed.id) is some(container)
         and container.renewed_on == listed.renewed_on
-        and before.is_due(container, today)
+        and before.is_due(container, present)
     })
 
     cleaner_id == user_id and list.opened_at == now and are_due

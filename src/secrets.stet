@@ -31,32 +31,50 @@ pub fn State.set_away(edit self, user: User, days: [Date], is_away: Bool) {
 fn State.countdown_of(self, container: Container) -> Countdown? {
   flag = try container.flag
   Countdown {
-    flagged_on: @date_of(flag.raised_at),
+    flagged_on: @date_for(flag, flag.raised_at),
     length: flag.length,
     calendar: @calendar_of(container.owner_id),
   }
 }
 
-pub fn State.progress_of(self, container: Container, today: Date) -> Progress? {
-  @countdown_of(container)?.progress(today)
+// The first day that isn't over. If the office has changed its zone since the flag, a day has to be
+// over in both, so that the change can't cut it short.
+fn State.unfinished_day(self, flag: Flag, present: Present) -> Date {
+  claim if @zone_of(flag) == @settings.time_zone {
+    result == present.today
+  } else {
+    time.epoch_day(result)
+      == min(time.epoch_day(present.today), time.epoch_day(@date_for(flag, present.now)))
+  }
+
+  if @zone_of(flag) == @settings.time_zone { return present.today }
+  by_old_clocks = @date_for(flag, present.now)
+  if by_old_clocks < present.today { by_old_clocks } else { present.today }
+}
+
+pub fn State.progress_of(self, container: Container, present: Present) -> Progress? {
+  flag = try container.flag
+  @countdown_of(container)?.progress(@unfinished_day(flag, present), office_day: present.today)
 }
 
 // Whether the container is in the fridge with a countdown that has run out.
-pub fn State.is_due(self, container: Container, today: Date) -> Bool {
+pub fn State.is_due(self, container: Container, present: Present) -> Bool {
   claim result
     == (container.exit is none
       and container.flag is some(flag)
       and Countdown {
-        flagged_on: @date_of(flag.raised_at),
+        flagged_on: @date_for(flag, flag.raised_at),
         length: flag.length,
         calendar: @calendar_of(container.owner_id),
-      }.has_run_out(today))
+      }.has_run_out(@unfinished_day(flag, present)))
 
-  container.exit is none and @countdown_of(container)?.has_run_out(today) == true
+  flag = container.flag else return false
+  container.exit is none
+    and @countdown_of(container)?.has_run_out(@unfinished_day(flag, present)) == true
 }
 
-pub fn State.all_due(self, today: Date) -> List<Listed> {
-  due = @containers.all().to_list().filter(((_, container)) => @is_due(container, today))
+pub fn State.all_due(self, present: Present) -> List<Listed> {
+  due = @containers.all().to_list().filter(((_, container)) => @is_due(container, present))
   due.map(((id, container)) => Listed { id, renewed_on: container.renewed_on })
 }
 

@@ -25,7 +25,11 @@ pub type WayOut = taken_out | thrown_out
 pub data Exit { way: WayOut, at: Moment, by: Text }
 
 // A flag doesn't say who raised it. That's in State's private table `flaggers`.
-pub data Flag { raised_at: Moment, length: RescueDays }
+pub data Flag {
+  raised_at: Moment,
+  length: RescueDays,
+  time_zone: Text? = none,  // the office's at the time, which the first release didn't save
+}
 
 pub data Container {
   owner_id: Text,
@@ -85,6 +89,9 @@ pub type State {
   pub containers: store.Table<Text, Container, store.InMemory, ContainerIndexes> = store.Table(),
   pub cleanouts: store.Table<Text, Cleanout> = store.Table(),  // by the cleaner's id
 
+  // The zone of each flag that doesn't have its own. It's none until the settings are next saved.
+  pub readonly zone_of_old_flags: Text? = none,
+
   // Other modules reach what follows only through secrets.stet.
   days_away: store.Table<Text, Set<Date>> = store.Table(),  // by user id
   flaggers: store.Table<Text, Text> = store.Table(),        // the flagger's id, by container id
@@ -92,13 +99,31 @@ pub type State {
 
 pub State is store.Tables
 
-// What the office's clocks show at that moment.
-pub fn Settings.local_time(self, at: Moment) -> zone.LocalTime {
-  local = tzdata.load(@time_zone) else panic("a zone is looked up before it's saved")
+// What a zone's clocks show at that moment.
+pub fn local_time(time_zone: Str, at: Moment) -> zone.LocalTime {
+  local = tzdata.load(time_zone) else panic("a zone is looked up before it's saved")
   local.to_local(at)
 }
 
-pub fn State.date_of(self, at: Moment) -> Date { @settings.local_time(at).date }
+// This is by the office's clocks.
+pub fn State.date_of(self, at: Moment) -> Date { local_time(@settings.time_zone, at).date }
+
+// A moment with the office's date, which is slow enough to be worth looking up just once.
+pub type Present { pub readonly now: Moment, pub readonly today: Date }
+
+pub fn State.present(self, now: Moment) -> Present { Present { now, today: @date_of(now) } }
+
+fn State.old_flags_zone(self) -> Text { @zone_of_old_flags else @settings.time_zone }
+
+fn State.zone_of(self, flag: Flag) -> Text { flag.time_zone else @old_flags_zone() }
+
+// The date by the clocks that the office had when this flag was raised.
+fn State.date_for(self, flag: Flag, at: Moment) -> Date { local_time(@zone_of(flag), at).date }
+
+pub fn State.set_settings(edit self, take settings: Settings) {
+  @zone_of_old_flags = @old_flags_zone()
+  @settings = settings
+}
 
 pub const database = saved_state.Database<State>.new()
 

@@ -23,8 +23,8 @@ fn with_flagged_curry() -> State {
   db
 }
 
-fn State.flag_curry(edit self, day: Int, length: RescueDays = 3) {
-  @edit_curry(it => { it.flag = Flag { raised_at: noon(day), length } })
+fn State.flag_curry(edit self, day: Int, length: RescueDays = 3, time_zone: Text? = "UTC") {
+  @edit_curry(it => { it.flag = Flag { raised_at: noon(day), length, time_zone } })
 }
 
 fn State.renew_curry(edit self, day: Int) {
@@ -86,12 +86,28 @@ test "a countdown starts now, at full length, and never in a renewal's week" {
   expect with_curry().allows("bo", day: 5, db => db.flag_curry(5))
   expect not with_curry().allows("bo", day: 5, db => db.flag_curry(1))
   expect not with_curry().allows("bo", day: 5, db => db.flag_curry(5, length: 1))
+  expect not with_curry().allows("bo", day: 5, db => db.flag_curry(5, time_zone: none))
+  expect not with_curry().allows("bo", day: 5, db => db.flag_curry(5, time_zone: "Asia/Tokyo"))
   expect not with_flagged_curry().allows("ann", day: 5, db => db.flag_curry(5))
 
   var renewed = with_curry()
   renewed.renew_curry(2)
   expect not renewed.allows("bo", day: 9, db => db.flag_curry(9))
   expect renewed.allows("bo", day: 10, db => db.flag_curry(10))
+}
+
+test "a flag that was saved without a time zone keeps the one that it has had" {
+  var db = with_curry()
+  db.flag_curry(1, time_zone: none)
+  auckland = Settings { time_zone: "Pacific/Auckland" }  // Noon in UTC is the next day there.
+  expect not db.allows("bo", role: :staff, it => { it.settings = auckland })
+  expect db.allows("bo", role: :staff, it => it.set_settings(auckland))
+
+  db.set_settings(auckland)
+  db.set_settings(Settings { ..auckland, rescue_days: 1 })
+  flagged = db.containers.get("curry") else panic("it's in the fridge")
+  expect db.progress_of(flagged, db.present(noon(2)))?.flagged_on == march(1)
+  expect not db.is_due(flagged, db.present(noon(4))) and db.is_due(flagged, db.present(noon(5)))
 }
 
 test "only a renewal or its flagger clears a flag" {
