@@ -31,6 +31,12 @@ pub State is saved_state.Stored {
     )
     proved require kept_settings
 
+    kept_closed_days = tx.keeps_rule(
+      "a closed day that has begun stays closed",
+      keeps_closed_days(before, after, tx.now),
+    )
+    proved require kept_closed_days
+
     kept_days_away = tx.keeps_rule(
       "only you can change your days away",
       days_away.all_changes(before.days_away, (id, _, _) => id == tx.user_id),
@@ -42,6 +48,18 @@ pub State is saved_state.Stored {
       respects_owners(before, after, tx.user_id),
     )
     proved require kept_owners
+
+    kept_exits = tx.keeps_rule(
+      "a container leaves now, in the name of whoever removes it",
+      records_exits(before, after, tx.user_id, tx.now),
+    )
+    proved require kept_exits
+
+    kept_returns = tx.keeps_rule(
+      "only its owner or whoever removed it puts a container back, as it was and on the same day",
+      puts_back_fairly(before, after, tx.user_id, tx.now),
+    )
+    proved require kept_returns
 
     kept_starts = tx.keeps_rule(
       "a countdown starts now, at full length, and never in a renewal's week",
@@ -70,6 +88,12 @@ pub State is saved_state.Stored {
     kept_renewals =
       tx.keeps_rule("a container is renewed at most once", keeps_renewals(before, after))
     proved require kept_renewals
+
+    kept_fair_renewals = tx.keeps_rule(
+      "a renewal is dated today, and clears a flag",
+      renews_fairly(before, after, tx.now),
+    )
+    proved require kept_fair_renewals
 
     kept_time = tx.keeps_rule(
       "food is thrown out only after its countdown has run out",
@@ -103,6 +127,10 @@ pub proof fn flags_keep_their_day(before: State, after: State, flag: Flag) {
   }
 }
 
+fn keeps_closed_days(before: State, after: State, now: Moment) -> Bool {
+  before.closed_days.all(day => after.closed_days.has(day) or day > before.date_of(now))
+}
+
 // In these, `old_row` is none for a row that's being added, and `new_row` for one that's removed.
 
 fn respects_owners(before: State, after: State, user_id: Str) -> Bool {
@@ -112,6 +140,26 @@ fn respects_owners(before: State, after: State, user_id: Str) -> Bool {
     is_taken_out = saved.exit != was.exit and saved.exit?.way == :taken_out
     needs_owner = saved.label != was.label or saved.renewed_on != was.renewed_on or is_taken_out
     saved.owner_id == was.owner_id and (was.owner_id == user_id or not needs_owner)
+  })
+}
+
+// An exit that could be rewritten would let anyone put a container back, at any time.
+fn records_exits(before: State, after: State, user_id: Str, now: Moment) -> Bool {
+  after.containers.all_changes(before.containers, (_, old_row, new_row) => {
+    exit = new_row?.exit else return true
+    exit == old_row?.exit or (old_row?.exit is none and exit.at == now and exit.by == user_id)
+  })
+}
+
+// Nothing else can be done to a container that has left, until it's forgotten.
+fn puts_back_fairly(before: State, after: State, user_id: Str, now: Moment) -> Bool {
+  after.containers.all_changes(before.containers, (_, old_row, new_row) => {
+    was = old_row else return true
+    exit = was.exit else return true
+    saved = new_row else return true
+    saved == Container { ..was, exit: none }
+      and (user_id == was.owner_id or user_id == exit.by)
+      and before.date_of(exit.at) == before.date_of(now)
   })
 }
 
@@ -137,14 +185,30 @@ fn keeps_flags(before: State, after: State, user_id: Str) -> Bool {
 }
 
 fn keeps_flaggers(before: State, after: State, user_id: Str) -> Bool {
-  after.flaggers.all_changes(before.flaggers, (id, _, flagger) => {
-    flagger is none or (flagger == user_id and before.containers.get(id)?.flag is none)
+  are_named = after.containers.all_changes(before.containers, (id, old_row, new_row) => {
+    is_raised = old_row?.flag is none and new_row?.flag is not none
+    not is_raised or after.flaggers.get(id) == user_id
+  })
+
+  are_named and after.flaggers.all_changes(before.flaggers, (id, _, flagger) => {
+    if flagger is none { return after.containers.get(id)?.flag is none }
+    flagger == user_id and before.containers.get(id)?.flag is none
   })
 }
 
 fn keeps_renewals(before: State, after: State) -> Bool {
   after.containers.all_changes(before.containers, (_, old_row, new_row) => {
     old_row?.renewed_on is none or new_row is none or new_row?.renewed_on == old_row?.renewed_on
+  })
+}
+
+fn renews_fairly(before: State, after: State, now: Moment) -> Bool {
+  after.containers.all_changes(before.containers, (_, old_row, new_row) => {
+    saved = new_row else return true
+    saved.renewed_on == old_row?.renewed_on
+      or (saved.renewed_on == before.date_of(now)
+        and old_row?.flag is not none
+        and saved.flag is none)
   })
 }
 

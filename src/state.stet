@@ -46,6 +46,13 @@ const days_protected = 7
 
 // The last day on which a renewal keeps flags off this container, unless that's before `today`.
 pub fn Container.protected_through(self, today: Date) -> Date? {
+  // The rules and the code both rely on this, so only its claim would notice a mistake in it.
+  claim (result is not none)
+    == (@renewed_on is some(day)
+      and time.days_between(day, today) <= 7
+      and day.plus_days(7) is not none)
+  claim if result is some(last) { @renewed_on?.plus_days(7) == last }
+
   last_day = try (try @renewed_on).plus_days(days_protected)
   if today <= last_day { last_day } else { none }
 }

@@ -19,12 +19,12 @@ fn with_curry() -> State {
 fn with_flagged_curry() -> State {
   var db = with_curry()
   db.flag_curry(1)
-  db.flaggers.put("curry", "bo")
   db
 }
 
 fn State.flag_curry(edit self, day: Int, length: RescueDays = 3, time_zone: Text? = "UTC") {
   @edit_curry(it => { it.flag = Flag { raised_at: noon(day), length, time_zone } })
+  @flaggers.put("curry", "bo")
 }
 
 fn State.renew_curry(edit self, day: Int) {
@@ -62,8 +62,7 @@ test "only its owner can list, edit, renew or take out a container" {
     == (user == "ann")
   expect not with_curry().allows(user, db => db.edit_curry(it => { it.owner_id = "bo" }))
   expect not with_curry().allows(user, db => db.containers.remove("curry"))
-  expect with_curry().allows(user, db => db.edit_curry(it => { it.renewed_on = march(1) }))
-    == (user == "ann")
+  expect with_flagged_curry().allows(user, db => db.renew_curry(1)) == (user == "ann")
   exit = Exit { way: :taken_out, at: noon(1), by: user }
   expect with_curry().allows(user, db => db.edit_curry(it => { it.exit = exit })) == (user == "ann")
 }
@@ -73,6 +72,38 @@ test "only staff can change the office's settings and closed days" {
   expect State {}.allows("bo", role: role, db => { db.settings.rescue_days = 1 })
     == (role is :staff)
   expect State {}.allows("bo", role: role, db => db.closed_days.add(march(2))) == (role is :staff)
+}
+
+test "a closed day that has begun stays closed" {
+  var db = State {}
+  db.closed_days.add(march(2))
+  reopen = each(1, 2, 3)
+  expect db.allows("bo", day: reopen, role: :admin, it => it.closed_days.clear()) == (reopen == 1)
+
+  db.set_settings(Settings { time_zone: "Pacific/Auckland" })  // It's already March 2 there.
+  expect not db.allows("bo", role: :admin, it => it.closed_days.clear())
+}
+
+fn State.remove_curry(edit self, way: WayOut, day: Int, by: Str) {
+  @edit_curry(it => { it.exit = Exit { way, at: noon(day), by } })
+}
+
+test "a container leaves now, in the name of whoever removes it" {
+  expect with_curry().allows("ann", db => db.remove_curry(:taken_out, 1, "ann"))
+  expect not with_curry().allows("ann", db => db.remove_curry(:taken_out, 2, "ann"))
+  expect not with_curry().allows("ann", db => db.remove_curry(:taken_out, 1, "bo"))
+}
+
+test "only its owner or whoever removed it puts a container back, as it was and on the same day" {
+  var db = with_flagged_curry()
+  db.remove_curry(:thrown_out, 5, "cy")
+  (user, day) = (each("ann", "bo", "cy"), each(4, 5, 6))
+  expect db.allows(user, day: day, role: :admin, it => it.edit_curry(row => { row.exit = none }))
+    == (user != "bo" and day == 5)
+  expect not db.allows("ann", day: day, it => it.remove_curry(:taken_out, day, "ann"))
+  expect not db.allows("ann", day: 5, it => it.edit_curry(row => {
+    (row.exit, row.label.shelf) = (none, :door)
+  }))
 }
 
 test "only you can change your days away" {
@@ -88,7 +119,7 @@ test "a countdown starts now, at full length, and never in a renewal's week" {
   expect not with_curry().allows("bo", day: 5, db => db.flag_curry(5, length: 1))
   expect not with_curry().allows("bo", day: 5, db => db.flag_curry(5, time_zone: none))
   expect not with_curry().allows("bo", day: 5, db => db.flag_curry(5, time_zone: "Asia/Tokyo"))
-  expect not with_flagged_curry().allows("ann", day: 5, db => db.flag_curry(5))
+  expect not with_flagged_curry().allows(each("ann", "bo"), day: 5, db => db.flag_curry(5))
 
   var renewed = with_curry()
   renewed.renew_curry(2)
@@ -125,6 +156,11 @@ test "a flag stays in the name of whoever raised it" {
   expect with_curry().allows("cy", db => db.flaggers.put("curry", "cy"))
   expect not with_curry().allows("cy", db => db.flaggers.put("curry", "bo"))
   expect not with_flagged_curry().allows("cy", db => db.flaggers.put("curry", "cy"))
+  expect not with_flagged_curry().allows("cy", db => db.flaggers.remove("curry"))
+
+  var left_over = with_curry()
+  left_over.flaggers.put("curry", "bo")
+  expect not left_over.allows("cy", db => db.flag_curry(1))
 }
 
 test "a container is renewed at most once" {
@@ -134,6 +170,18 @@ test "a container is renewed at most once" {
   expect not flagged_again.allows("ann", day: 11, db => db.renew_curry(11))
   expect not flagged_again.allows("ann", day: 11, db => db.edit_curry(it => {
     it.renewed_on = none
+  }))
+}
+
+test "a renewal is dated today, and clears a flag" {
+  dated = each(1, 2, 3)
+  expect with_flagged_curry().allows("ann", day: 2, db => db.renew_curry(dated)) == (dated == 2)
+  expect not with_flagged_curry()
+    .allows("ann", db => db.edit_curry(it => { it.renewed_on = march(1) }))
+  expect not with_curry().allows("ann", db => db.renew_curry(1))
+  expect not State {}.allows("ann", db => db.containers.put("curry", Container {
+    ..curry(),
+    renewed_on: march(1),
   }))
 }
 
