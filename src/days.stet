@@ -16,6 +16,12 @@ export query mine(user: User, db: State, now: Now) -> MyDays {
 }
 
 export mutation set_away(user: User, edit db: State, now: Now, day: Date, is_away: Bool) {
+  claim succeeds == is_in_reach(day, (old db).date_of(now))
+  claim every other: Date {
+    db.is_away(user.id, other)
+      == if succeeds and other == day { is_away } else { (old db).is_away(user.id, other) }
+  }
+
   check_markable(day, db.date_of(now))
   db.set_away(user, [day], is_away)
 }
@@ -34,6 +40,16 @@ export mutation set_stretch(
   stretch: Stretch,
   is_away: Bool,
 ) -> Int {
+  spec today = (old db).date_of(now)
+  claim succeeds
+    == (is_in_reach(stretch.first, today)
+      and is_in_reach(stretch.last, today)
+      and any day: Date { stretch.covers(day) })
+  claim every day: Date {
+    db.is_away(user.id, day)
+      == if succeeds and stretch.covers(day) { is_away } else { (old db).is_away(user.id, day) }
+  }
+
   Stretch { first, last, weekday } = stretch
   check_markable(first, db.date_of(now), field: "first")
   check_markable(last, db.date_of(now), field: "last")
@@ -52,6 +68,13 @@ export mutation set_stretch(
 }
 
 export mutation set_closed(_staff: Staff, edit db: State, now: Now, day: Date, is_closed: Bool) {
+  claim succeeds
+    == (is_in_reach(day, (old db).date_of(now)) and (is_closed or day > (old db).date_of(now)))
+  claim every other: Date {
+    db.closed_days.has(other)
+      == if succeeds and other == day { is_closed } else { (old db).closed_days.has(other) }
+  }
+
   today = db.date_of(now)
   check_markable(day, today)
   if not is_closed and day <= today {
@@ -70,4 +93,15 @@ fn check_markable(day: Date, today: Date, field: Str? = none) {
       field: field,
     )
   }
+}
+
+// ## For the claims above, written without the code's helpers
+
+spec fn is_in_reach(day: Date, today: Date) -> Bool {
+  -60 <= time.epoch_day(day) - time.epoch_day(today) <= 366
+}
+
+spec fn Stretch.covers(self, day: Date) -> Bool {
+  @first <= day <= @last
+    and if @weekday is some(only) { day.weekday() == only } else { day.weekday() is 1..=5 }
 }

@@ -12,6 +12,7 @@ import server/earlier_pages
 import server/http
 import server/saved_state
 import ./anonymity  // A release proves the modules that are imported.
+import ./days
 import ./flags
 import ./people
 import ./routes
@@ -19,6 +20,9 @@ import ./state { database }
 
 // Nothing else can find out who flagged a container, apart from State's rules.
 claim never uses state.State.is_flagger except [flags.mine, flags.take_back]
+
+// Nothing else changes anyone's days away, and these two claim just which days they change.
+claim never uses state.State.set_away except [days.set_away, days.set_stretch]
 
 fn main() {
   system.private_file_modes()  // so that this machine's other users can't read what it saves

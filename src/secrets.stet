@@ -4,12 +4,15 @@ part of state
 
 // ## Days away
 
+// What's saved, for the claims of other modules.
+pub spec fn State.is_away(self, person_id: Str, day: Date) -> Bool {
+  @days_away.row(person_id)?.has(day) == true
+}
+
 fn State.calendar_of(self, person_id: Str) -> Calendar {
   // The rules and the code both rely on this, so only its claim would notice a mistake in it.
   claim result.closed == @closed_days
-  claim every day: Date {
-    result.away.has(day) == (@days_away.row(person_id)?.has(day) == true)
-  }
+  claim every day: Date { result.away.has(day) == @is_away(person_id, day) }
 
   Calendar { away: @days_away.get(person_id) else Set(), closed: @closed_days }
 }
@@ -17,8 +20,16 @@ fn State.calendar_of(self, person_id: Str) -> Calendar {
 pub fn State.own_calendar(self, user: User) -> Calendar { @calendar_of(user.id) }
 
 pub fn State.set_away(edit self, user: User, days: [Date], is_away: Bool) {
+  claim every day: Date {
+    @is_away(user.id, day) == if days.has(day) { is_away } else { (old self).is_away(user.id, day) }
+  }
+
   var away = @days_away.get(user.id) else Set()
-  for day in days {
+  for done, day in days {
+    invariant every other: Date {
+      away.has(other) == if days[..done].has(other) { is_away } else { @is_away(user.id, other) }
+    }
+
     if is_away { away.add(day) } else { away.swap_remove(day) }
   }
 
