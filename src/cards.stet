@@ -23,6 +23,9 @@ pub data Card {
 pub data Item { id: Text, label: Label }
 
 pub fn card_for(db: State, user: User, present: Present, id: Text, container: Container) -> Card {
+  claim result.id == id and result.label == container.label
+  claim result.countdown == db.progress_of(container, present)
+
   Card {
     id,
     label: container.label,
@@ -33,4 +36,8 @@ pub fn card_for(db: State, user: User, present: Present, id: Text, container: Co
     is_renewed: container.is_renewed(),
     protected_through: container.protected_through(present.today),
   }
+}
+
+pub spec fn Card.shows(self, db: State, container: Container, now: Moment) -> Bool {
+  @label == container.label and @countdown == db.progress_of(container, db.present(now))
 }

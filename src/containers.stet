@@ -8,6 +8,17 @@ import ./cards { Card, Item, card_for }
 import ./state { Container, Exit, State }
 
 export query in_fridge(user: User, db: State, now: Now) -> List<Card> {
+  // Every container in the fridge is shown, with its own countdown.
+  claim succeeds
+    and result.map(card => card.id)
+      == db.containers.entries().filter(row => row.1.exit is none).map(row => row.0)
+
+  claim succeeds and every card in result {
+    db.containers.row(card.id) is some(container)
+      and container.exit is none
+      and card.shows(db, container, now)
+  }
+
   present = db.present(now)
   access.in_fridge(db, user).map(((id, container)) => card_for(db, user, present, id, container))
 }

@@ -32,10 +32,22 @@ pub fn Countdown.has_run_out(self, today: Date) -> Bool {
 
 // The owner's last day to rescue the food, unless their calendar changes.
 pub fn Countdown.last_day(self) -> Date {
+  claim every today: Date { (days_at_work(self, today) >= @length) == (today > result) }
+
   var day = @flagged_on, counted = 0
   while counted < @length {
+    invariant day >= @flagged_on and counted == worked_through(self, day)
+    invariant days_at_work(self, day) < @length
+
+    spec yesterday = day
     day = day.plus_days(1) else break
+    proof next_morning(self, yesterday, day)
     if @calendar.kind(day) is :working { counted += 1 }
+  }
+
+  prove every today: Date { (days_at_work(self, today) >= @length) == (today > day) } by {
+    days_only_add_up(self, today, day)
+    days_only_add_up(self, day, today)
   }
 
   day
@@ -92,4 +104,61 @@ pub proof fn days_away_never_hurt(before: Countdown, after: Countdown, today: Da
   require every day in before.calendar.away { after.calendar.away.has(day) }
   require every day in before.calendar.closed { after.calendar.closed.has(day) }
   claim after.days_left(today) >= before.days_left(today)
+}
+
+// So the last day that an owner was shown is still safe after that.
+pub proof fn last_day_stays_safe(before: Countdown, after: Countdown, today: Date) {
+  require after.flagged_on == before.flagged_on and after.length == before.length
+  require every day in before.calendar.away { after.calendar.away.has(day) }
+  require every day in before.calendar.closed { after.calendar.closed.has(day) }
+  claim if after.has_run_out(today) { today > before.last_day() }
+
+  days_away_never_hurt(before, after, today)
+}
+
+// ## Steps for the proof of `last_day`
+
+spec fn counts(countdown: Countdown, day: Date) -> Bool {
+  day != countdown.flagged_on and countdown.calendar.kind(day) is :working
+}
+
+// Unlike `days_at_work`, this includes the day itself.
+spec fn worked_through(countdown: Countdown, last: Date) -> Int {
+  countdown.flagged_on.through(last).count(day => counts(countdown, day))
+}
+
+proof fn is_a_prefix(first: Date, earlier: Date, later: Date) {
+  require earlier <= later
+  claim first.through(earlier) == first.through(later)[..first.through(earlier).size]
+}
+
+proof fn leaves_out_today(countdown: Countdown, today: Date) {
+  claim worked_through(countdown, today)
+    == days_at_work(countdown, today)
+      + Int(today >= countdown.flagged_on and counts(countdown, today))
+}
+
+proof fn next_morning(countdown: Countdown, yesterday: Date, today: Date) {
+  require yesterday.plus_days(1) == today
+  claim days_at_work(countdown, today) == worked_through(countdown, yesterday)
+  claim worked_through(countdown, today)
+    == days_at_work(countdown, today)
+      + Int(today >= countdown.flagged_on and counts(countdown, today))
+
+  is_a_prefix(countdown.flagged_on, yesterday, today)
+  leaves_out_today(countdown, today)
+}
+
+proof fn days_only_add_up(countdown: Countdown, earlier: Date, later: Date) {
+  claim if earlier < later {
+    days_at_work(countdown, earlier)
+      <= worked_through(countdown, earlier)
+      <= days_at_work(countdown, later)
+  }
+
+  if earlier < later {
+    is_a_prefix(countdown.flagged_on, earlier, later)
+    leaves_out_today(countdown, earlier)
+    leaves_out_today(countdown, later)
+  }
 }

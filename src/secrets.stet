@@ -64,6 +64,11 @@ fn State.unfinished_day(self, flag: Flag, present: Present) -> Date {
 }
 
 pub fn State.progress_of(self, container: Container, present: Present) -> Progress? {
+  claim (result is none) == (container.flag is none)
+
+  // "Time's up" is shown for just the containers that are due.
+  claim if container.exit is none { (result?.days_left == 0) == @is_due(container, present) }
+
   flag = try container.flag
   @countdown_of(container)?.progress(@unfinished_day(flag, present), office_day: present.today)
 }
