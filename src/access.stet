@@ -80,6 +80,11 @@ pub fn open_cleanout(db: State, user: User, list_id: Str) -> Cleanout {
 
 // A cleaner sees what's in the fridge, and what she has thrown out from her list.
 pub fn to_clean(db: State, user: User, list: Cleanout) -> List<(Text, Container)> {
+  claim every row in result { db.containers.row(row.0) == row.1 }
+  claim every id, container in db.containers.contents() {
+    if container.exit is none { result.count(row => row.0 == id) == 1 }
+  }
+
   db.containers.all().to_list().filter(((id, container)) => {
     exit = container.exit else return true
     exit.way is :thrown_out

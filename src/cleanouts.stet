@@ -49,6 +49,32 @@ pub data Lists {
 
 // This is none unless the user is cleaning.
 export query lists(user: User, db: State, now: Now) -> Lists? {
+  claim succeeds and (result is none) == (db.cleanouts.row(user.id) is none)
+
+  // Every container in the fridge is on exactly one of the two lists, and is there just once.
+  claim if succeeds and result is some(shown) {
+    every id, container in db.containers.contents() {
+      if container.exit is none {
+        shown.throw_out.count(line => line.id == id)
+            + shown.leave_alone.count(line => line.id == id)
+          == 1
+      }
+    }
+  }
+
+  // She's told to throw out just what she may, and to leave the rest alone.
+  claim if succeeds and result is some(shown) {
+    every line in shown.throw_out {
+      line.is_true(db, now) and (line.is_done or may_throw_out(db, user.id, line.id, now))
+    }
+  }
+
+  claim if succeeds and result is some(shown) {
+    every line in shown.leave_alone {
+      line.is_true(db, now) and not line.is_done and not may_throw_out(db, user.id, line.id, now)
+    }
+  }
+
   list = try access.own_cleanout(db, user)
   present = db.present(now)
   lines = access.to_clean(db, user, list).map(((id, container)) => Line {
@@ -65,6 +91,14 @@ export query lists(user: User, db: State, now: Now) -> Lists? {
 
 // Both lists go through the fridge shelf by shelf.
 fn two_lists(lines: [Line]) -> (List<Line>, List<Line>) {
+  claim every id: Text {
+    result.0.count(line => line.id == id) + result.1.count(line => line.id == id)
+      == lines.count(line => line.id == id)
+  }
+
+  claim every line in result.0 { lines.has(line) and line.is_to_throw_out() }
+  claim every line in result.1 { lines.has(line) and not line.is_to_throw_out() }
+
   by_shelf = lines.sorted_by(line => Int(line.card.label.shelf))
   (
     by_shelf.filter(line => line.is_to_throw_out()),
@@ -74,6 +108,12 @@ fn two_lists(lines: [Line]) -> (List<Line>, List<Line>) {
 
 // Opens a list in place of any that the user had, and returns its id.
 export mutation open(user: User, edit db: State, edit tx: Tx) -> Text {
+  // State's rules say what's on it.
+  claim succeeds
+    and db.cleanouts.row(user.id) is some(list)
+    and list.id == result
+    and list.opened_at == tx.now
+
   id = tx.new_id()
   to_throw_out = db.all_due(db.present(tx.now))
   db.cleanouts.put(user.id, Cleanout { id, opened_at: tx.now, to_throw_out })
@@ -81,6 +121,12 @@ export mutation open(user: User, edit db: State, edit tx: Tx) -> Text {
 }
 
 export mutation throw_out(user: User, edit db: State, now: Now, list_id: Text, seen: Seen<Item>) {
+  claim succeeds
+    == (may_throw_out(old db, user.id, seen.value.id, now)
+      and (old db).cleanouts.row(user.id)?.id == list_id
+      and (old db).containers.row(seen.value.id)?.label == seen.value.label)
+  claim if succeeds { db.containers.row(seen.value.id)?.exit?.way == :thrown_out }
+
   list = access.open_cleanout(db, user, list_id)
   id = seen.value.id
   saved = access.container(db, user, id)
@@ -97,4 +143,21 @@ export mutation throw_out(user: User, edit db: State, now: Now, list_id: Text, s
 // A late call leaves a newer list open.
 export mutation finish(user: User, edit db: State, list_id: Text) {
   if access.own_cleanout(db, user)?.id == list_id { db.cleanouts.remove(user.id) }
+}
+
+// ## For the claims above
+
+// It's due, it's on her list, and it hasn't been renewed since she opened that.
+spec fn may_throw_out(db: State, cleaner_id: Str, id: Str, now: Moment) -> Bool {
+  db.containers.row(id) is some(container)
+    and db.cleanouts.row(cleaner_id) is some(list)
+    and list.to_throw_out.has(Listed { id, renewed_on: container.renewed_on })
+    and db.is_due(container, db.present(now))
+}
+
+spec fn Line.is_true(self, db: State, now: Moment) -> Bool {
+  db.containers.row(@id) is some(container)
+    and @card.id == @id
+    and @card.shows(db, container, now)
+    and @is_done == (container.exit is not none)
 }

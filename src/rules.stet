@@ -107,6 +107,10 @@ pub State is saved_state.Stored {
     )
     proved require kept_lists
 
+    kept_full_lists =
+      tx.keeps_rule("a cleaner's new list has all that's due", lists_all_due(before, after, tx.now))
+    proved require kept_full_lists
+
     kept_listed = tx.keeps_rule(
       "a cleaner throws out only what's on her list and wasn't renewed since",
       throws_out_only_listed(before, after, tx.user_id),
@@ -230,6 +234,17 @@ fn lists_only_due(before: State, after: State, user_id: Str, now: Moment) -> Boo
     })
 
     cleaner_id == user_id and list.opened_at == now and are_due
+  })
+}
+
+fn lists_all_due(before: State, after: State, now: Moment) -> Bool {
+  after.cleanouts.all_changes(before.cleanouts, (_, _, new_row) => {
+    list = new_row else return true
+    present = before.present(now)
+    before.containers.all().to_list().all(((id, container)) => {
+      not before.is_due(container, present)
+        or list.to_throw_out.has(Listed { id, renewed_on: container.renewed_on })
+    })
   })
 }
 

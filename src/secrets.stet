@@ -90,6 +90,10 @@ pub fn State.is_due(self, container: Container, present: Present) -> Bool {
 }
 
 pub fn State.all_due(self, present: Present) -> List<Listed> {
+  claim every (id, container) in @containers.entries() {
+    if @is_due(container, present) { result.has(Listed { id, renewed_on: container.renewed_on }) }
+  }
+
   due = @containers.all().to_list().filter(((_, container)) => @is_due(container, present))
   due.map(((id, container)) => Listed { id, renewed_on: container.renewed_on })
 }

@@ -214,6 +214,17 @@ test "a cleaner's list has only what was due when she opened it" {
   expect not flagged.allows("cy", day: 5, db => db.open_list("cy", 5, renewed_on: march(5)))
 }
 
+test "a cleaner's new list has all that's due" {
+  day = each(4, 5)
+  empty = Cleanout { id: "list", opened_at: noon(day), to_throw_out: [] }
+  expect with_flagged_curry().allows("cy", day: day, db => db.cleanouts.put("cy", empty))
+    == (day == 4)
+
+  var two_due = with_flagged_curry()
+  two_due.containers.put("stew", two_due.containers.get("curry") else panic("it's in the fridge"))
+  expect not two_due.allows("cy", day: 5, db => db.open_list("cy", 5))
+}
+
 test "a cleaner throws out only what's on her list and wasn't renewed since" {
   var db = with_flagged_curry()
   db.open_list("cy", 5)
