@@ -25,6 +25,9 @@ export query in_fridge(user: User, db: State, now: Now) -> List<Card> {
 
 // Returns the new container's id.
 export mutation add(user: User, edit db: State, edit tx: Tx, label: Label) -> Text {
+  claim succeeds
+    and db.containers.row(result) == Container { owner_id: user.id, label, added_at: tx.now }
+
   id = tx.new_id()
   db.containers.insert(id, Container { owner_id: user.id, label, added_at: tx.now })
   id
@@ -38,6 +41,14 @@ export mutation relabel(user: User, edit db: State, id: Text, change: Edit<Label
 }
 
 export mutation take_out(user: User, edit db: State, edit tx: Tx, seen: Seen<Item>) {
+  // An owner can always rescue food that's still there, however its countdown stands.
+  claim succeeds
+    == ((old db).containers.row(seen.value.id) is some(was)
+      and was.owner_id == user.id
+      and was.exit is none
+      and was.label == seen.value.label)
+  claim if succeeds { db.containers.row(seen.value.id)?.exit?.way == :taken_out }
+
   id = seen.value.id
   saved = access.own_container(db, user, id)
   seen.check_unchanged(Item { id, label: saved.label })
@@ -50,6 +61,14 @@ export mutation take_out(user: User, edit db: State, edit tx: Tx, seen: Seen<Ite
 // This undoes a mistake, so the container comes back with its flag. That's why it works only on the
 // same day: later, the days that it had spent at home would have counted against it.
 export mutation put_back(user: User, edit db: State, now: Now, id: Text) {
+  claim if (old db).containers.row(id) is some(was) and was.exit is some(left) {
+    succeeds
+      == ((user.id == was.owner_id or user.id == left.by)
+        and (old db).date_of(left.at) == (old db).date_of(now))
+  }
+
+  claim if succeeds { db.containers.row(id) is some(back) and back.exit is none }
+
   saved = access.container_to_put_back(db, user, id)
   exit = saved.exit else return
   if db.date_of(exit.at) != db.date_of(now) {

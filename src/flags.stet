@@ -7,6 +7,15 @@ import ./cards { Item }
 import ./state { Container, Flag, State }
 
 export mutation raise(user: User, edit db: State, now: Now, seen: Seen<Item>) {
+  // Who is asking makes no difference. State's rules say what the flag has in it.
+  claim succeeds
+    == ((old db).containers.row(seen.value.id) is some(was)
+      and was.exit is none
+      and was.label == seen.value.label
+      and was.flag is none
+      and was.protected_through((old db).date_of(now)) is none)
+  claim if succeeds { db.containers.row(seen.value.id)?.flag is not none }
+
   id = seen.value.id
   saved = access.container(db, user, id)
   seen.check_unchanged(Item { id, label: saved.label })
@@ -33,12 +42,34 @@ export query mine(user: User, db: State) -> List<Text> {
 }
 
 export mutation take_back(user: User, edit db: State, id: Text) {
+  claim succeeds
+    == ((old db).containers.row(id) is some(was)
+      and was.exit is none
+      and was.owner_id != user.id
+      and (old db).is_flagger(user, id))
+  claim if succeeds {
+    db.containers.row(id) is some(cleared) and cleared.flag is none
+  }
+
   saved = access.container_they_flagged(db, user, id)
   db.containers.put(id, Container { ..saved, flag: none })
   db.forget_flagger(id)
 }
 
 export mutation renew(user: User, edit db: State, now: Now, id: Text) {
+  // An owner can use their renewal until the food is gone, even once its countdown has run out.
+  claim succeeds
+    == ((old db).containers.row(id) is some(was)
+      and was.owner_id == user.id
+      and was.exit is none
+      and was.flag is not none
+      and was.renewed_on is none)
+  claim if succeeds {
+    db.containers.row(id) is some(renewed)
+      and renewed.flag is none
+      and renewed.renewed_on is not none
+  }
+
   saved = access.own_container(db, user, id)
   if saved.is_renewed() {
     fail calls.invalid("You've already renewed that once. To save it, take it out of the fridge.")
