@@ -1,7 +1,13 @@
-// Proves that no query gives away who flagged a container. A claim in main.stet says that
-// `flags.mine` is the only one that looks, and this shows that its answer is about the caller
-// alone. Nothing calls this code.
-import server/backend { User }
+// Proves that no reply gives away who flagged a container. Each proof makes the same call in two
+// worlds that differ only in that, and compares what comes of it. The exports that aren't here have
+// nothing to do with containers, and a claim in main.stet says that they never ask. Nothing calls
+// this code.
+import calls { Edit, Seen }
+import server/backend { Now, Tx, User }
+import ../share/labels { Label }
+import ./cards { Item }
+import ./cleanouts
+import ./containers
 import ./flags
 import ./state { State }
 
@@ -23,9 +29,144 @@ pub fn hides_the_flagger(
   proof_only(identical(before, after))
 }
 
+// Nor does it show in the fridge, in an owner's history or on a cleaner's lists.
+pub fn screens_hide_the_flagger(
+  edit db: State,
+  viewer: User,
+  now: Now,
+  container_id: Str,
+  one: User,
+  other: User,
+) -> ProofOnly<Bool> fails nothing {
+  claim result
+
+  db.set_flagger(one, container_id)
+  before = outcome(
+    () => (
+      containers.in_fridge(viewer, db, now),
+      containers.my_gone(viewer, db),
+      cleanouts.lists(viewer, db, now),
+    )
+  )
+  db.set_flagger(other, container_id)
+  after = outcome(
+    () => (
+      containers.in_fridge(viewer, db, now),
+      containers.my_gone(viewer, db),
+      cleanouts.lists(viewer, db, now),
+    )
+  )
+  proof_only(identical(before, after))
+}
+
 // A refusal could give the secret away too, so those are compared as well.
 type Outcome<T, E> = replied(T) | refused(E)
 
-fn outcome<T, E>(query: fn() -> T fails E) -> Outcome<T, E> {
-  :replied(query() catch refusal { return :refused(refusal) })
+fn outcome<T, E>(call: fn() -> T fails E) -> Outcome<T, E> {
+  :replied(call() catch refusal { return :refused(refusal) })
+}
+
+// ## Mutations
+// Add a proof for each new mutation of a container, a flag or a list.
+
+// In one world `one` flagged the container, and in the other it was `other`.
+pub data Worlds { db: State, tx: Tx, container_id: Text, one: User, other: User }
+
+// Whether a third person gets the same reply or refusal in both worlds. The same has to be saved
+// too, or a later call could show it.
+inline fn Worlds.agree<T, E>(
+  self,
+  caller: User,
+  mutation: fn(edit State, edit Tx) -> T fails E,
+) -> ProofOnly<Bool> {
+  if caller.id == @one.id or caller.id == @other.id { return proof_only(true) }
+  (reply, saved, _) = @run_with(@one, mutation)
+  (other_reply, other_saved, _) = @run_with(@other, mutation)
+  proof_only(
+    identical(reply, other_reply) and saved.differs_only_in_flagger(other_saved, @container_id)
+  )
+}
+
+inline fn Worlds.run_with<T, E>(
+  self,
+  flagger: User,
+  mutation: fn(edit State, edit Tx) -> T fails E,
+) -> (Outcome<T, E>, State, Tx) {
+  var db = copy @db, tx = copy @tx
+  db.set_flagger(flagger, @container_id)
+  reply = mutation(edit db, edit tx) catch refusal { return (:refused(refusal), db, tx) }
+  (:replied(reply), db, tx)
+}
+
+pub fn hidden_by_add(worlds: Worlds, user: User, label: Label) -> ProofOnly<Bool> {
+  claim result
+
+  worlds.agree(user, (edit db, edit tx) => containers.add(user, edit db, edit tx, label))
+}
+
+pub fn hidden_by_relabel(
+  worlds: Worlds,
+  user: User,
+  id: Text,
+  change: Edit<Label>,
+) -> ProofOnly<Bool> {
+  claim result
+
+  worlds.agree(user, (edit db, _) => containers.relabel(user, edit db, id, change))
+}
+
+pub fn hidden_by_take_out(worlds: Worlds, user: User, seen: Seen<Item>) -> ProofOnly<Bool> {
+  claim result
+
+  worlds.agree(user, (edit db, edit tx) => containers.take_out(user, edit db, edit tx, seen))
+}
+
+pub fn hidden_by_put_back(worlds: Worlds, user: User, id: Text) -> ProofOnly<Bool> {
+  claim result
+
+  worlds.agree(user, (edit db, edit tx) => containers.put_back(user, edit db, tx.now, id))
+}
+
+pub fn hidden_by_raise(worlds: Worlds, user: User, seen: Seen<Item>) -> ProofOnly<Bool> {
+  claim result
+
+  worlds.agree(user, (edit db, edit tx) => flags.raise(user, edit db, tx.now, seen))
+}
+
+pub fn hidden_by_take_back(worlds: Worlds, user: User, id: Text) -> ProofOnly<Bool> {
+  claim result
+
+  worlds.agree(user, (edit db, _) => flags.take_back(user, edit db, id))
+}
+
+pub fn hidden_by_renew(worlds: Worlds, user: User, id: Text) -> ProofOnly<Bool> {
+  claim result
+
+  worlds.agree(user, (edit db, edit tx) => flags.renew(user, edit db, tx.now, id))
+}
+
+pub fn hidden_by_open(worlds: Worlds, user: User) -> ProofOnly<Bool> {
+  claim result
+
+  worlds.agree(user, (edit db, edit tx) => cleanouts.open(user, edit db, edit tx))
+}
+
+pub fn hidden_by_throw_out(
+  worlds: Worlds,
+  user: User,
+  list_id: Text,
+  seen: Seen<Item>,
+) -> ProofOnly<Bool> {
+  claim result
+
+  worlds.agree(
+    user,
+    (edit db, edit tx) => cleanouts.throw_out(user, edit db, tx.now, list_id, seen),
+  )
+}
+
+pub fn hidden_by_finish(worlds: Worlds, user: User, list_id: Text) -> ProofOnly<Bool> {
+  claim result
+
+  worlds.agree(user, (edit db, _) => cleanouts.finish(user, edit db, list_id))
 }

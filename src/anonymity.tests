@@ -1,14 +1,14 @@
 // Each of these plays a scene twice, changing only a secret, and fails if any route then sends an
 // outsider something different.
-import server/scenarios { anonymous }
+import server/scenarios { Reply, TestClient, anonymous }
 import server/two_worlds
 import ./account { joined, signed_in }
-import ./containers { put_in, seen }
+import ./containers { put_in, seen, taking_out }
 import ./countdown { march }
 import ./days
-import ./flags { skip_days }
+import ./flags { flag_as_old, skip_days }
 import ./main { play }
-import ./cleanouts
+import ./cleanouts { throwing_out }
 
 with scenarios
 
@@ -30,6 +30,43 @@ test "neither the owner nor an admin can tell who flagged a container" {
       expect outsider.send(flagging) fails e and e.message.contains("already flagged")
       expect outsider.send(Server.flags.take_back(curry)) fails e and e.kind is :forbidden
       _ = outsider.send(Server.cleanouts.open())
+    }
+  })
+}
+
+fn flag_everything(flagger: TestClient) -> Reply {
+  for card in flagger.send(Server.containers.in_fridge()) { flag_as_old(flagger, card.id) }
+  flagger.post_call(Server.flags.mine())
+}
+
+test "nor can they tell once the food has been renewed, taken out, thrown out or put back" {
+  set_time_limit(5m)
+  two_worlds.run(play, worlds => {
+    (ann, bo, cy, admin) = (joined("Ann"), joined("Bo"), joined("Cy"), signed_in("admin"))
+    (rice, pie, stew, jam) =
+      (put_in(ann, "Rice"), put_in(ann, "Pie"), put_in(ann, "Stew"), put_in(ann, "Jam"))
+    _ = worlds.secretly_either(
+      owner: bo,
+      outsiders: [copy ann, copy admin],
+      () => flag_everything(bo),
+      () => flag_everything(cy),
+    )
+
+    skip_days(4)
+    list = admin.send(Server.cleanouts.open())
+    ann.send(Server.flags.renew(rice))
+    ann.send(taking_out(pie, "Pie"))
+    admin.send(throwing_out(list, stew, "Stew"))
+    admin.send(throwing_out(list, jam, "Jam"))
+    ann.send(Server.containers.put_back(jam))
+    expect ann.send(Server.containers.my_gone()).size == 2
+
+    // Each of these refusals is compared too.
+    for (id, food) in [(rice, "Rice"), (pie, "Pie"), (stew, "Stew")] {
+      expect admin.send(throwing_out(list, id, food)) fails e and e.kind is :invalid
+      expect ann.send(Server.flags.renew(id)) fails e and e.kind is :invalid
+      expect ann.send(Server.flags.raise(seen(id, food))) fails e and e.kind is :invalid
+      expect ann.send(Server.flags.take_back(id)) fails e and e.message.contains("already been")
     }
   })
 }

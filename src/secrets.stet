@@ -110,3 +110,12 @@ pub fn State.set_flagger(edit self, user: User, container_id: Str) {
 }
 
 pub fn State.forget_flagger(edit self, container_id: Str) { @flaggers.remove(container_id) }
+
+pub spec fn State.differs_only_in_flagger(self, other: State, container_id: Str) -> Bool {
+  rest = State { ..other, containers: @containers, cleanouts: @cleanouts, flaggers: @flaggers }
+  identical(self, rest) and every id: Text {
+    @containers.row(id) == other.containers.row(id)
+      and @cleanouts.row(id) == other.cleanouts.row(id)
+      and (id == container_id or @flaggers.row(id) == other.flaggers.row(id))
+  }
+}
