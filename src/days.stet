@@ -8,6 +8,10 @@ import ./state { State }
 pub data MyDays { today: Date, time_zone: Text, calendar: Calendar }
 
 export query mine(user: User, db: State, now: Now) -> MyDays {
+  // You're shown your own days, just as they're saved.
+  claim succeeds and result.calendar.closed == db.closed_days
+  claim succeeds and every day: Date { result.calendar.away.has(day) == db.is_away(user.id, day) }
+
   MyDays {
     today: db.date_of(now),
     time_zone: db.settings.time_zone,

@@ -83,6 +83,31 @@ fn is_listed(cleaner: TestClient, id: Str) -> Bool {
   cleaner.send(Server.cleanouts.lists())?.throw_out.any(line => line.id == id) == true
 }
 
+test "a countdown ends at the office's midnight after the clocks have gone forward" {
+  play(() => {
+    (ann, admin) = (joined("Ann"), signed_in("admin"))
+    set_settings(admin, Settings { time_zone: "America/New_York", rescue_days: 1 })
+    skip_days(11)  // It's Friday, and the clocks change on Sunday, March 14.
+    curry = put_in_flagged(ann, "Curry", admin)
+    move_clock(24h * 3 + 18h + 58m)  // Monday ends at 04:00 UTC, an hour sooner than Friday did.
+    expect not is_listed(admin, curry)
+    move_clock(2m)
+    expect is_listed(admin, curry)
+  })
+}
+
+test "reopening a closed day that's still ahead brings the last day forward, but takes no working day" {
+  play(() => {
+    (ann, admin) = (joined("Ann"), signed_in("admin"))
+    admin.send(Server.days.set_closed(march(4), true))
+    curry = put_in_flagged(ann, "Curry", admin)
+    skip_days(2)
+    expect card_of(ann, curry).countdown?.last_day == march(5) and days_left(ann, curry) == 2
+    admin.send(Server.days.set_closed(march(4), false))
+    expect card_of(ann, curry).countdown?.last_day == march(4) and days_left(ann, curry) == 2
+  })
+}
+
 test "a time zone to the west doesn't move the day of a flag" {
   play(() => {
     (ann, admin) = (joined("Ann"), signed_in("admin"))
@@ -92,6 +117,8 @@ test "a time zone to the west doesn't move the day of a flag" {
 
     move_clock(24h * 3 + 16h)  // It's 9 a.m. on Friday there.
     set_settings(admin, Settings { time_zone: "America/Los_Angeles" })
+    kill()
+    start([])
     expect not is_listed(admin, curry)
     expect card_of(ann, curry).countdown?.last_day == march(5)
     move_clock(14h + 58m)  // Friday is over in UTC, but has two minutes to go there.
