@@ -178,6 +178,12 @@ fn starts_fairly(before: State, after: State, now: Moment) -> Bool {
   })
 }
 
+// So the day of a flag is the office's date when it's raised.
+pub proof fn flags_start_on_the_office_day(db: State, flag: Flag) {
+  require flag.time_zone == db.settings.time_zone
+  claim if db.date_of(flag.raised_at) returns day { db.date_for(flag, flag.raised_at) == day }
+}
+
 fn keeps_flags(before: State, after: State, user_id: Str) -> Bool {
   after.containers.all_changes(before.containers, (id, old_row, new_row) => {
     was = old_row else return true
