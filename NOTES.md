@@ -6,6 +6,7 @@ The brief leaves these open. Each says what the app does until the owner decides
 - **How many days are "enough"?** Three whole working days. Staff can choose from 1 to 10.
 - **What does a renewal buy?** It clears the flag, and nobody can flag that container for seven days. Without that pause, a second flag a minute later would make the renewal worthless.
 - **May someone mark a day away after it has passed?** Yes, up to 60 days back, since nobody plans to be ill. Days away are taken on trust, so an owner who lies can stall a countdown.
+- **May staff reopen a closed day that a "safe through" date relies on?** Yes, until that day begins. The date then comes forward, though the owner still gets all of their working days, and the next reminder has the new date.
 - **What about someone on long leave, or who has left?** Their food stays for as long as they're marked away, and nobody can overrule that. They can take it off the list from home. A disabled account's countdowns run as usual.
 - **Who counts as a colleague?** Anyone who can reach the site and confirm an email address, until staff set a work email domain. After that, other addresses need an invitation.
 - **What about food that nobody listed?** It has no owner to warn, so it's on neither list, and the cleaner is asked to leave it.
@@ -16,6 +17,7 @@ Who may see and do what:
 - A visitor sees nothing but the sign-in form.
 - Every colleague sees each container in the fridge, whose it is, and how its countdown stands. Any of them may flag a container, and any of them may clean the fridge.
 - Only its owner can list a container, edit it, renew it or take it out.
+- Only its owner, or the cleaner who threw it out, can put a container back, and only on the day that it left. It keeps its flag and its renewal.
 - Only you can mark your days away or open your calendar. Others see just what a countdown shows: the days that are left, whether its owner is away today, and the day that it ends.
 - Only staff and admins can change the office's settings and closed days. They have no more power over food than anyone else.
 
@@ -24,13 +26,15 @@ Countdowns:
 - Food is thrown out only after it was flagged, and its owner has since had all of the countdown's working days.
 - Weekends, the owner's days away and days when the office is closed never count. Nor does the day of the flag, or a day that isn't over.
 - A countdown keeps the day and the length that it began with. No change of settings makes it end sooner than it would have under those that it began with.
-- A container is renewed at most once, and can't be flagged in the seven days after that.
+- Food is never due on or before its "safe through" date. That date comes forward only if the owner clears a day away, or staff reopen a closed day.
+- Marking or clearing days changes just those days. A closed day can't be reopened once it has begun, since that would shorten countdowns.
+- A container is renewed at most once, and only while it's flagged. A renewal is dated today and clears the flag, and the container can't be flagged in the seven days after that.
 - A flag is cleared only by the owner's renewal, or by the colleague who raised it.
 - Nobody is shown who flagged a container, not even an admin. You're only shown which flags on other people's food are yours.
 
 Cleaning:
 
-- Every container in the fridge is on exactly one of the cleaner's two lists.
+- Every container in the fridge is on exactly one of the cleaner's two lists, and a new list has all that's due.
 - A container is marked as thrown out only from the list that its cleaner has open, and only if it was there to throw out when she opened it.
 - A container that was renewed after she opened her list can't be marked as thrown out from that list, even if a second countdown has run out since.
 
@@ -39,7 +43,7 @@ Cleaning:
 - An owner can still renew a container or take it out after its countdown has ended, until it's thrown out.
 - A container has one flag at a time. Editing its label doesn't affect the flag.
 - You may flag your own food, but can't take that flag back, since that would be a second way to renew.
-- Days can be marked up to a year ahead. A closed day can't be reopened once it has begun, since that would shorten countdowns.
-- A container that has left the fridge stays in its owner's history for 30 days. Its owner, or the cleaner who threw it out, can undo that on the same day, and it keeps its flag and its renewal. "Add again" lists it as a new container, on trust that the food is new.
+- Days can be marked up to a year ahead.
+- A container that has left the fridge stays in its owner's history for 30 days. "Add again" lists it as a new container, on trust that the food is new.
 - A cleaner has one list open at a time, on all her devices. Several people can clean at once.
 - An owner is mailed at 8 a.m. on each day that counts toward one of their countdowns, and at no other time. The countdown runs whether or not the mail arrives.

@@ -16,23 +16,33 @@ With no mail settings, it prints each mail, including the codes to join. It also
 Start reading at src/state.stet, src/rules.stet and src/countdown.stet. src/access.stet says who may do what, and the screens are in site/src.
 
 ## What's proved
-These hold for every mutation and job, and are checked again as each change is saved:
+These hold for every mutation and job, and are checked again as each change is saved (src/rules.stet):
 
-- Food is marked as thrown out only if it's flagged, and its owner has since had all of the countdown's days. Weekends, their days away, closed days, the day of the flag and today are never counted. Turning a moment into the office's date is only tested, and so is saving the days that someone marks. The proof trusts Stet's calendar and store.
-- A countdown starts when the flag is raised, at the office's full length, and keeps that day and length, even if the time zone changes.
-- A cleaner can throw out only what was due when she opened her list, and nothing that has been renewed since.
-- A container is renewed at most once. Only a renewal or its flagger clears a flag.
-- Only its owner can list, edit, renew or take out a container. Only you can change your days away, and only staff can change the office's settings and closed days.
+- Food is marked as thrown out only if it's flagged, and its owner has since had all of the countdown's days. Weekends, their days away, closed days, the day of the flag and today are never counted.
+- A countdown starts on the day that the flag is raised, at the office's full length. It keeps that day and length, even if the time zone changes.
+- A cleaner's new list has all that's due, and nothing else. She can throw out only what's on it, and nothing that has been renewed since.
+- A container is renewed at most once. A renewal is dated today and clears a flag, and the container can't be flagged in the next seven days. Otherwise, only its flagger clears a flag, and never from their own food.
+- Only its owner can list, edit, renew or take out a container. Only its owner, or the cleaner who threw it out, can put it back, just as it was and on the day that it left.
+- Only you can change your days away, and only staff can change the office's settings and closed days. A closed day can't be reopened once it has begun. That, and the day for putting back, go by the time zone that the office has at that moment.
 
-So are these:
+These are proved of the queries and mutations that there are now, so a new one needs claims of its own:
 
-- A countdown doesn't run out while its owner hasn't been back to work, and more days away never shorten it.
-- Only one query, `flags.mine`, asks who raised a flag, and its answer is the same whichever of two other people did. That no mutation's reply or refusal tells is only tested.
+- **Days.** Marking or clearing a day or a stretch changes just those days, and keeps the rest. So does closing or reopening a day. The calendar that you're sent is your own, as it's saved.
+- **Countdowns.** One doesn't run out while its owner hasn't been back to work, and more days away never shorten it. The fridge shows every container that's in it, with no days left for just those that are due.
+- **"Safe through".** Food is never due on or before the date that was sent with it, whatever then happens to the settings. That lasts for as long as it has the same flag, its owner clears no day away, and staff reopen no closed day.
+- **The two lists.** Every container in the fridge is on exactly one of them, once. It's to throw out just if it's on the saved list, is still due and hasn't been renewed since.
+- **What's allowed succeeds.** That covers adding, taking out, putting back, flagging, taking a flag back, renewing, marking days, opening a list and throwing out.
+- **Who flagged.** Whichever of two other people flagged a container, each query and mutation about containers, flags or lists gives you the same reply or refusal, and saves the same things. The other exports and the mail never call `is_flagger`, which is the only way that src/secrets.stet has of asking. Nothing is proved about how long a reply takes.
 
-## What's only tested
-- That what's allowed succeeds, and that the cleaner's two lists have everything in the fridge between them.
-- The "safe through" date, the length of a renewal's week, Undo, the reminder mail and the limit on who may join.
-- That visitors see nothing, and that nobody can open someone else's calendar.
+All of these trust Stet's calendar, time zones, store and sign-in, and say nothing of a call that panics. They stop at what the server sends. The stored rules are about changes, so they don't vouch for rows that an earlier release saved.
+
+## What's only checked or tested
+That only staff can set someone else's name is checked as each change is saved. These are only tested:
+
+- Turning a moment into a zone's date, including when the clocks change.
+- That editing a label, saving the settings and finishing a list succeed, the order of the lists, and an owner's 30 days of history.
+- The reminder mail, with the date in it, and the limit on who may join.
+- That visitors see nothing, and that no other reply shows a day away which no countdown reaches.
 - Everything that the page shows. Its tests include screens that are out of date and replies that are lost, and the server's include people acting at once and restarts.
 
 Whoever can read the server's data or its log can see who flagged what. In a very small office, an owner may also guess.
