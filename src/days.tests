@@ -1,7 +1,8 @@
 import test_tabs { css }
-import server/scenarios { TestClient, move_clock }
+import server/scenarios { TestClient, kill, move_clock, start }
 import ./account { joined, signed_in }
 import ./countdown { march }
+import ./flags { card_of, put_in_flagged }
 import ./main { play }
 import ./office { Settings, set_settings }
 
@@ -57,6 +58,25 @@ test "a closed day can be reopened only until it begins, by the office's clocks"
       and e.message.contains("has begun")
     admin.send(Server.days.set_closed(march(3), false))
     expect days_that_are(:closed, admin) == [2]
+  })
+}
+
+test "a closed day that has begun can't be reopened from a time zone where it hasn't" {
+  play(() => {
+    (ann, admin) = (joined("Ann"), signed_in("admin"))
+    tokyo = Settings { time_zone: "Asia/Tokyo", rescue_days: 1 }
+    set_settings(admin, tokyo)
+    admin.send(Server.days.set_closed(march(2), true))
+    curry = put_in_flagged(ann, "Curry", admin)
+    move_clock(25h)  // It's 7 p.m. on the closed day in Tokyo, but still March 1 in Pago Pago.
+    set_settings(admin, Settings { ..tokyo, time_zone: "Pacific/Pago_Pago" })
+    kill()
+    start([])
+    reply = admin.post_call(Server.days.set_closed(march(2), false))
+    set_settings(admin, tokyo)
+    move_clock(6h)
+    expect card_of(ann, curry).countdown?.days_left == 1
+    expect reply.contains("has begun")
   })
 }
 
