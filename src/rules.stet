@@ -31,6 +31,12 @@ pub State is saved_state.Stored {
     )
     proved require kept_settings
 
+    kept_begun_days = tx.keeps_rule(
+      "a day that has begun stays begun, whatever happens to the settings",
+      after.latest_day_begun(tx.now) >= before.latest_day_begun(tx.now),
+    )
+    proved require kept_begun_days
+
     kept_closed_days = tx.keeps_rule(
       "a closed day that has begun stays closed",
       keeps_closed_days(before, after, tx.now),
@@ -132,7 +138,7 @@ pub proof fn flags_keep_their_day(before: State, after: State, flag: Flag) {
 }
 
 fn keeps_closed_days(before: State, after: State, now: Moment) -> Bool {
-  before.closed_days.all(day => after.closed_days.has(day) or day > before.date_of(now))
+  before.closed_days.all(day => after.closed_days.has(day) or day > before.latest_day_begun(now))
 }
 
 // In these, `old_row` is none for a row that's being added, and `new_row` for one that's removed.

@@ -116,6 +116,8 @@ pub fn local_time(time_zone: Str, at: Moment) -> zone.LocalTime {
 // This is by the office's clocks.
 pub fn State.date_of(self, at: Moment) -> Date { local_time(@settings.time_zone, at).date }
 
+pub fn State.latest_day_begun(self, now: Moment) -> Date { @date_of(now) }
+
 // A moment with the office's date, which is slow enough to be worth looking up just once.
 pub type Present { pub readonly now: Moment, pub readonly today: Date }
 
