@@ -73,15 +73,15 @@ export mutation set_stretch(
 
 export mutation set_closed(_staff: Staff, edit db: State, now: Now, day: Date, is_closed: Bool) {
   claim succeeds
-    == (is_in_reach(day, (old db).date_of(now)) and (is_closed or day > (old db).date_of(now)))
+    == (is_in_reach(day, (old db).date_of(now))
+      and (is_closed or day > (old db).latest_day_begun(now)))
   claim every other: Date {
     db.closed_days.has(other)
       == if succeeds and other == day { is_closed } else { (old db).closed_days.has(other) }
   }
 
-  today = db.date_of(now)
-  check_markable(day, today)
-  if not is_closed and day <= today {
+  check_markable(day, db.date_of(now))
+  if not is_closed and day <= db.latest_day_begun(now) {
     fail calls.invalid(
       "A day that has begun can't be reopened, since that would shorten people's countdowns."
     )

@@ -1,7 +1,7 @@
 // The settings that staff choose for the whole office.
 import calls { Edit }
 import tzdata
-import server/backend { Staff }
+import server/backend { Now, Staff }
 import ./countdown { RescueDays }
 import ./state { EmailDomain, State }
 
@@ -24,12 +24,17 @@ export query settings(_staff: Staff, db: State) -> Settings { shown(db.settings)
 // An open page asks every two seconds for a query that doesn't take the State.
 export query time_zones(_staff: Staff, _db: State) -> List<Text> { tzdata.names() }
 
-export mutation update(_staff: Staff, edit db: State, change: Edit<Settings>) -> Settings {
+export mutation update(
+  _staff: Staff,
+  edit db: State,
+  now: Now,
+  change: Edit<Settings>,
+) -> Settings {
   Settings { time_zone, rescue_days, email_domain } = change.over(shown(db.settings))
   if tzdata.load(time_zone) is none {
     fail calls.invalid("Choose a time zone from the list.", field: "time_zone")
   }
 
-  db.set_settings(state.Settings { time_zone, rescue_days, email_domain })
+  db.set_settings(state.Settings { time_zone, rescue_days, email_domain }, now)
   shown(db.settings)
 }

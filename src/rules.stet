@@ -17,6 +17,7 @@ pub State is saved_state.Stored {
       containers: _,
       cleanouts: _,
       zone_of_old_flags: _,
+      day_reached: _,
       days_away,
       flaggers: _,
     } = after

@@ -100,6 +100,9 @@ pub type State {
   // The zone of each flag that doesn't have its own. It's none until the settings are next saved.
   pub readonly zone_of_old_flags: Text? = none,
 
+  // The latest day that had begun when the settings were last saved.
+  pub readonly day_reached: Date? = none,
+
   // Other modules reach what follows only through secrets.stet.
   days_away: store.Table<Text, Set<Date>> = store.Table(),  // by user id
   flaggers: store.Table<Text, Text> = store.Table(),        // the flagger's id, by container id
@@ -116,7 +119,13 @@ pub fn local_time(time_zone: Str, at: Moment) -> zone.LocalTime {
 // This is by the office's clocks.
 pub fn State.date_of(self, at: Moment) -> Date { local_time(@settings.time_zone, at).date }
 
-pub fn State.latest_day_begun(self, now: Moment) -> Date { @date_of(now) }
+// This is today, unless a change of time zone has lately put the office's date back.
+pub fn State.latest_day_begun(self, now: Moment) -> Date {
+  claim result >= @date_of(now)
+
+  today = @date_of(now)
+  if @day_reached is some(reached) and reached > today { reached } else { today }
+}
 
 // A moment with the office's date, which is slow enough to be worth looking up just once.
 pub type Present { pub readonly now: Moment, pub readonly today: Date }
@@ -130,7 +139,8 @@ fn State.zone_of(self, flag: Flag) -> Text { flag.time_zone else @old_flags_zone
 // The date by the clocks that the office had when this flag was raised.
 fn State.date_for(self, flag: Flag, at: Moment) -> Date { local_time(@zone_of(flag), at).date }
 
-pub fn State.set_settings(edit self, take settings: Settings) {
+pub fn State.set_settings(edit self, take settings: Settings, now: Moment) {
+  @day_reached = @latest_day_begun(now)
   @zone_of_old_flags = @old_flags_zone()
   @settings = settings
 }

@@ -80,8 +80,23 @@ test "a closed day that has begun stays closed" {
   reopen = each(1, 2, 3)
   expect db.allows("bo", day: reopen, role: :admin, it => it.closed_days.clear()) == (reopen == 1)
 
-  db.set_settings(Settings { time_zone: "Pacific/Auckland" })  // It's already March 2 there.
+  // It's already March 2 there.
+  db.set_settings(Settings { time_zone: "Pacific/Auckland" }, noon(1))
   expect not db.allows("bo", role: :admin, it => it.closed_days.clear())
+}
+
+test "a day that has begun stays begun, whatever happens to the settings" {
+  var db = State {}
+  db.closed_days = Set.of([march(2), march(3)])
+  db.set_settings(Settings { time_zone: "Pacific/Auckland" }, noon(1))  // It's March 2 there.
+  expect not db.allows("bo", role: :staff, it => { it.settings = Settings {} })
+  expect db.allows("bo", role: :staff, it => it.set_settings(Settings {}, noon(1)))
+
+  db.set_settings(Settings {}, noon(1))
+  db.set_settings(Settings { rescue_days: 1 }, noon(1))
+  day = each(2, 3)
+  expect db.allows("bo", role: :staff, it => { it.closed_days.swap_remove(march(day)) })
+    == (day == 3)
 }
 
 fn State.remove_curry(edit self, way: WayOut, day: Int, by: Str) {
@@ -132,10 +147,10 @@ test "a flag that was saved without a time zone keeps the one that it has had" {
   db.flag_curry(1, time_zone: none)
   auckland = Settings { time_zone: "Pacific/Auckland" }  // Noon in UTC is the next day there.
   expect not db.allows("bo", role: :staff, it => { it.settings = auckland })
-  expect db.allows("bo", role: :staff, it => it.set_settings(auckland))
+  expect db.allows("bo", role: :staff, it => it.set_settings(auckland, noon(1)))
 
-  db.set_settings(auckland)
-  db.set_settings(Settings { ..auckland, rescue_days: 1 })
+  db.set_settings(auckland, noon(1))
+  db.set_settings(Settings { ..auckland, rescue_days: 1 }, noon(1))
   flagged = db.containers.get("curry") else panic("it's in the fridge")
   expect db.progress_of(flagged, db.present(noon(2)))?.flagged_on == march(1)
   expect not db.is_due(flagged, db.present(noon(4))) and db.is_due(flagged, db.present(noon(5)))
