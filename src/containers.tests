@@ -2,6 +2,7 @@ import test_tabs { css, open_tab }
 import server/scenarios { TestClient, anonymous, becomes_true, kill, move_clock, start, wait }
 import ./account { join_by_form, joined, signed_in }
 import ./main { play }
+import ./office { Settings, set_settings }
 
 with scenarios
 
@@ -126,6 +127,18 @@ test "nobody else can edit a container, take it out or put it back, not even an 
     ann.send(taking_out(curry, "Curry"))
     expect admin.send(Server.containers.put_back(curry)) fails e and e.kind is :forbidden
     expect admin.send(Server.containers.my_gone()).is_empty()
+  })
+}
+
+test "a change of time zone doesn't take away an Undo" {
+  play(() => {
+    ann = joined("Ann")
+    curry = put_in(ann, "Curry")
+    ann.send(taking_out(curry, "Curry"))
+    move_clock(3h)  // It's noon on Monday in UTC, but already Tuesday in Auckland.
+    set_settings(signed_in("admin"), Settings { time_zone: "Pacific/Auckland" })
+    ann.send(Server.containers.put_back(curry))
+    expect foods_in_fridge(ann) == ["Curry"]
   })
 }
 
