@@ -1,6 +1,7 @@
 import test_tabs { css, open_tab }
 import server/scenarios { TestClient, anonymous, becomes_true, kill, move_clock, start, wait }
 import ./account { join_by_form, joined, signed_in }
+import ./countdown { march }
 import ./main { play }
 import ./office { Settings, set_settings }
 
@@ -139,6 +140,37 @@ test "a change of time zone doesn't take away an Undo" {
     set_settings(signed_in("admin"), Settings { time_zone: "Pacific/Auckland" })
     ann.send(Server.containers.put_back(curry))
     expect foods_in_fridge(ann) == ["Curry"]
+  })
+}
+
+type HoursEast = Int where -12 <= it <= 14
+type Hours = Int where 0 <= it < 24
+
+// These zones' names count hours to the west.
+fn zone_at(east: HoursEast) -> Settings {
+  Settings { time_zone: if east > 0 { "Etc/GMT-{east}" } else { "Etc/GMT+{-east}" } }
+}
+
+test "a container keeps the date that it left, and Undo works until just that day ends" (
+  first: HoursEast,
+  second: HoursEast,
+  until_exit: Hours,
+) {
+  set_time_limit(120s)
+  play(() => {
+    admin = signed_in("admin")
+    set_settings(admin, zone_at(first))
+    (curry, soup) = (put_in(admin, "Curry"), put_in(admin, "Soup"))
+    move_clock(1h * until_exit)
+    for call in [taking_out(curry, "Curry"), taking_out(soup, "Soup")] { admin.send(call) }
+    set_settings(admin, zone_at(second))
+
+    exit_hour = 9 + first + until_exit  // from the start of March 1 at the office
+    move_clock(1h * (24 - exit_hour.floor_mod(24)) - 2m)
+    admin.send(Server.containers.put_back(curry))
+    move_clock(2m)
+    expect admin.send(Server.containers.put_back(soup)) fails e and e.message.contains("too late")
+    expect admin.send(Server.containers.my_gone())[0].left_on == march(1 + exit_hour.floor_div(24))
   })
 }
 
