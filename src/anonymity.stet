@@ -44,7 +44,7 @@ pub fn screens_hide_the_flagger(
   before = outcome(
     () => (
       containers.in_fridge(viewer, db, now),
-      containers.my_gone(viewer, db),
+      containers.my_gone(viewer, db, now),
       cleanouts.lists(viewer, db, now),
     )
   )
@@ -52,7 +52,7 @@ pub fn screens_hide_the_flagger(
   after = outcome(
     () => (
       containers.in_fridge(viewer, db, now),
-      containers.my_gone(viewer, db),
+      containers.my_gone(viewer, db, now),
       cleanouts.lists(viewer, db, now),
     )
   )

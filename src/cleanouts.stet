@@ -136,7 +136,7 @@ export mutation throw_out(user: User, edit db: State, now: Now, list_id: Text, s
   seen.check_unchanged(Item { id, label: saved.label })
   db.containers.put(id, Container {
     ..saved,
-    exit: Exit { way: :thrown_out, at: now, by: user.id },
+    exit: Exit { way: :thrown_out, at: now, by: user.id, time_zone: db.settings.time_zone },
   })
 }
 

@@ -54,41 +54,46 @@ export mutation take_out(user: User, edit db: State, edit tx: Tx, seen: Seen<Ite
   seen.check_unchanged(Item { id, label: saved.label })
   db.containers.put(id, Container {
     ..saved,
-    exit: Exit { way: :taken_out, at: tx.now, by: user.id },
+    exit: Exit { way: :taken_out, at: tx.now, by: user.id, time_zone: db.settings.time_zone },
   })
 }
 
-// This undoes a mistake, so the container comes back with its flag. That's why it works only on the
-// same day: later, the days that it had spent at home would have counted against it.
+// A container that's put back keeps its flag. That's why it works only on the same day: later, the
+// days that it had spent at home would have counted against it.
+pub fn can_undo(db: State, exit: Exit, now: Moment) -> Bool {
+  db.date_for_exit(exit, exit.at) == db.date_for_exit(exit, now)
+}
+
 export mutation put_back(user: User, edit db: State, now: Now, id: Text) {
   claim if (old db).containers.row(id) is some(was) and was.exit is some(left) {
     succeeds
       == ((user.id == was.owner_id or user.id == left.by)
-        and (old db).date_of(left.at) == (old db).date_of(now))
+        and (old db).date_for_exit(left, left.at) == (old db).date_for_exit(left, now))
   }
 
   claim if succeeds { db.containers.row(id) is some(back) and back.exit is none }
 
   saved = access.container_to_put_back(db, user, id)
   exit = saved.exit else return
-  if db.date_of(exit.at) != db.date_of(now) {
+  if not can_undo(db, exit, now) {
     fail calls.invalid("It's too late to undo that. Its owner can add it to the fridge again.")
   }
 
   db.containers.put(id, Container { ..saved, exit: none })
 }
 
-pub data Gone { key id: Text, label: Label, left_on: Date, was_thrown_out: Bool }
+pub data Gone { key id: Text, label: Label, left_on: Date, was_thrown_out: Bool, can_undo: Bool }
 
 // The user's containers that have left the fridge, starting with the latest.
-export query my_gone(user: User, db: State) -> List<Gone> {
+export query my_gone(user: User, db: State, now: Now) -> List<Gone> {
   gone = access.own_containers(db, user).filter_map(((id, container)) => {
     exit = try container.exit
     Gone {
       id,
       label: container.label,
-      left_on: db.date_of(exit.at),
+      left_on: db.date_for_exit(exit, exit.at),
       was_thrown_out: exit.way is :thrown_out,
+      can_undo: can_undo(db, exit, now),
     }
   })
 

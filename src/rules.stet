@@ -158,7 +158,8 @@ fn respects_owners(before: State, after: State, user_id: Str) -> Bool {
 fn records_exits(before: State, after: State, user_id: Str, now: Moment) -> Bool {
   after.containers.all_changes(before.containers, (_, old_row, new_row) => {
     exit = new_row?.exit else return true
-    exit == old_row?.exit or (old_row?.exit is none and exit.at == now and exit.by == user_id)
+    expected = Exit { way: exit.way, at: now, by: user_id, time_zone: before.settings.time_zone }
+    exit == old_row?.exit or (old_row?.exit is none and exit == expected)
   })
 }
 
@@ -170,7 +171,7 @@ fn puts_back_fairly(before: State, after: State, user_id: Str, now: Moment) -> B
     saved = new_row else return true
     saved == Container { ..was, exit: none }
       and (user_id == was.owner_id or user_id == exit.by)
-      and before.date_of(exit.at) == before.date_of(now)
+      and before.date_for_exit(exit, exit.at) == before.date_for_exit(exit, now)
   })
 }
 

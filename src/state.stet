@@ -23,7 +23,12 @@ pub type UserName = Text
 pub type WayOut = taken_out | thrown_out
 
 // How a container left the fridge. `by` is a user's id.
-pub data Exit { way: WayOut, at: Moment, by: Text }
+pub data Exit {
+  way: WayOut,
+  at: Moment,
+  by: Text,
+  time_zone: Text? = none,  // the office's at the time, which early releases didn't save
+}
 
 // A flag doesn't say who raised it. That's in State's private table `flaggers`.
 pub data Flag {
@@ -138,6 +143,11 @@ fn State.zone_of(self, flag: Flag) -> Text { flag.time_zone else @old_flags_zone
 
 // The date by the clocks that the office had when this flag was raised.
 fn State.date_for(self, flag: Flag, at: Moment) -> Date { local_time(@zone_of(flag), at).date }
+
+// The date by the clocks that the office had when a container left.
+pub fn State.date_for_exit(self, exit: Exit, at: Moment) -> Date {
+  local_time(exit.time_zone else @settings.time_zone, at).date
+}
 
 pub fn State.set_settings(edit self, take settings: Settings, now: Moment) {
   @day_reached = @latest_day_begun(now)

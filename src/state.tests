@@ -63,7 +63,7 @@ test "only its owner can list, edit, renew or take out a container" {
   expect not with_curry().allows(user, db => db.edit_curry(it => { it.owner_id = "bo" }))
   expect not with_curry().allows(user, db => db.containers.remove("curry"))
   expect with_flagged_curry().allows(user, db => db.renew_curry(1)) == (user == "ann")
-  exit = Exit { way: :taken_out, at: noon(1), by: user }
+  exit = Exit { way: :taken_out, at: noon(1), by: user, time_zone: "UTC" }
   expect with_curry().allows(user, db => db.edit_curry(it => { it.exit = exit })) == (user == "ann")
 }
 
@@ -99,19 +99,20 @@ test "a day that has begun stays begun, whatever happens to the settings" {
     == (day == 3)
 }
 
-fn State.remove_curry(edit self, way: WayOut, day: Int, by: Str) {
-  @edit_curry(it => { it.exit = Exit { way, at: noon(day), by } })
+fn State.remove_curry(edit self, way: WayOut, day: Int, by: Str, time_zone: Text? = "UTC") {
+  @edit_curry(it => { it.exit = Exit { way, at: noon(day), by, time_zone } })
 }
 
 test "a container leaves now, in the name of whoever removes it" {
   expect with_curry().allows("ann", db => db.remove_curry(:taken_out, 1, "ann"))
   expect not with_curry().allows("ann", db => db.remove_curry(:taken_out, 2, "ann"))
   expect not with_curry().allows("ann", db => db.remove_curry(:taken_out, 1, "bo"))
+  expect not with_curry().allows("ann", db => db.remove_curry(:taken_out, 1, "ann", none))
 }
 
 test "only its owner or whoever removed it puts a container back, as it was and on the same day" {
   var db = with_flagged_curry()
-  db.remove_curry(:thrown_out, 5, "cy")
+  db.remove_curry(:thrown_out, 5, "cy", time_zone: if each(true, false) { "UTC" } else { none })
   (user, day) = (each("ann", "bo", "cy"), each(4, 5, 6))
   expect db.allows(user, day: day, role: :admin, it => it.edit_curry(row => { row.exit = none }))
     == (user != "bo" and day == 5)
@@ -206,7 +207,7 @@ fn State.open_list(edit self, cleaner_id: Str, day: Int, renewed_on: Date? = non
 }
 
 fn State.lets_throw_out(self, user_id: Str, day: Int) -> Bool {
-  exit = Exit { way: :thrown_out, at: noon(day), by: user_id }
+  exit = Exit { way: :thrown_out, at: noon(day), by: user_id, time_zone: "UTC" }
   @allows(user_id, day: day, db => db.edit_curry(it => { it.exit = exit }))
 }
 

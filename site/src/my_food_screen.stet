@@ -1,6 +1,5 @@
 // An owner's containers, starting with those that need rescuing, and what became of the ones that
 // have gone.
-import time { Date }
 import widgets/toasts
 import ../../src/cards { Card }
 import ../../src/containers { Gone }
@@ -37,7 +36,7 @@ view MyFoodScreen() at "/mine" in Shell {
       <div class="card stack">
         <h2>"Gone in the last 30 days"</h2>
         <ul class="list gone">
-          for container in @gone { <GoneRow gone={container} today={@my_days.today}/> }
+          for container in @gone { <GoneRow gone={container}/> }
         </ul>
       </div>
     }
@@ -76,7 +75,7 @@ view Age(card: Card) {
   <p class="muted">"Put in {days_ago(card.days_in_fridge)}"</p>
 }
 
-view GoneRow(gone: Gone, today: Date) {
+view GoneRow(gone: Gone) {
   <li>
     <Summary label={gone.label}>
       <p class={if gone.was_thrown_out { "danger" } else { "muted" }}>
@@ -84,7 +83,7 @@ view GoneRow(gone: Gone, today: Date) {
       </p>
     </Summary>
     <div class="row">
-      if gone.left_on == today {
+      if gone.can_undo {
         <button
           class="ghost"
           aria-label="Undo {gone.label.food}"
