@@ -196,6 +196,19 @@ test "a list that's left open doesn't grow, and says that it's old" with test_ta
   })
 }
 
+test "a list that's left open stops offering Undo once it's too late" with test_tabs {
+  play(() => {
+    Friday { cy, .. } = friday()
+    tab = cy.open_tab("/clean")
+    tab.click("Throw out Curry")
+    expect tab.is_visible("Undo Curry")
+    skip_days(1)
+    tab.reload()
+    expect tab.is_visible("1 of 1 done")
+    expect not tab.is_visible("Undo Curry")
+  })
+}
+
 test "every screen fits a phone, even with the longest labels" with test_tabs {
   set_time_limit(120s)
   play(() => {
