@@ -35,7 +35,7 @@ table Verdict.refusal(self) -> Str? {
 }
 
 // One container on one of the two lists. It's done once the cleaner has thrown it out.
-pub data Line { key id: Text, card: Card, verdict: Verdict, is_done: Bool }
+pub data Line { key id: Text, card: Card, verdict: Verdict, is_done: Bool, can_undo: Bool }
 
 fn Line.is_to_throw_out(self) -> Bool { @is_done or @verdict is :throw_out }
 
@@ -82,6 +82,7 @@ export query lists(user: User, db: State, now: Now) -> Lists? {
     card: card_for(db, user, present, id, container),
     verdict: verdict(list, id, container, is_due: db.is_due(container, present)),
     is_done: container.exit is not none,
+    can_undo: container.exit is not none,
   })
 
   (throw_out, leave_alone) = two_lists(lines)
@@ -160,4 +161,7 @@ spec fn Line.is_true(self, db: State, now: Moment) -> Bool {
     and @card.id == @id
     and @card.shows(db, container, now)
     and @is_done == (container.exit is not none)
+    and @can_undo
+      == (container.exit is some(left)
+        and db.date_for_exit(left, left.at) == db.date_for_exit(left, now))
 }

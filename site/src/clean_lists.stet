@@ -23,14 +23,19 @@ pub view ThrowOutList(list_id: Text, tasks: List<Line>) {
       </p>
       <ul class="list">
         for task in tasks {
-          <TaskRow list_id={list_id} card={task.card} is_done={task.is_done}/>
+          <TaskRow
+            list_id={list_id}
+            card={task.card}
+            is_done={task.is_done}
+            can_undo={task.can_undo}
+          />
         }
       </ul>
     }
   </div>
 }
 
-view TaskRow(list_id: Text, card: Card, is_done: Bool) {
+view TaskRow(list_id: Text, card: Card, is_done: Bool, can_undo: Bool) {
   live decision = calls.deciding_on(Item { id: card.id, label: card.label })
 
   <li class.done={is_done}>
@@ -41,13 +46,15 @@ view TaskRow(list_id: Text, card: Card, is_done: Bool) {
     </Summary>
     if is_done {
       <span class="badge"><Icon name={icons.check}/>"Thrown out"</span>
-      <button
-        class="ghost small"
-        aria-label="Undo {card.label.food}"
-        on.click={await Server.containers.put_back(card.id)}
-      >
-        "Undo"
-      </button>
+      if can_undo {
+        <button
+          class="ghost small"
+          aria-label="Undo {card.label.food}"
+          on.click={await Server.containers.put_back(card.id)}
+        >
+          "Undo"
+        </button>
+      }
     } else {
       <button
         class="danger"
