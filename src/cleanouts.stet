@@ -4,6 +4,7 @@ import calls { Seen }
 import server/backend { Now, Tx, User }
 import ./access
 import ./cards { Card, Item, card_for }
+import ./containers { can_undo }
 import ./state { Cleanout, Container, Exit, Listed, State }
 
 // What a list says about a container now. Every case but the first means that it's left alone.
@@ -82,7 +83,7 @@ export query lists(user: User, db: State, now: Now) -> Lists? {
     card: card_for(db, user, present, id, container),
     verdict: verdict(list, id, container, is_due: db.is_due(container, present)),
     is_done: container.exit is not none,
-    can_undo: container.exit is not none,
+    can_undo: container.exit is some(exit) and can_undo(db, exit, now),
   })
 
   (throw_out, leave_alone) = two_lists(lines)
