@@ -329,6 +329,20 @@ test "a tub that's refilled a week later doesn't come back with its old countdow
   })
 }
 
+test "Add again and Undo can't put one tub on both of the cleaner's lists" with test_tabs {
+  play(() => {
+    (ann, bo) = (joined("Ann"), joined("Bo"))
+    _ = put_in_flagged(ann, "Curry", bo)
+    skip_days(4)
+    tab = ann.open_tab("/mine")
+    for button in ["Take out Curry", "Add Curry again", "Undo Curry"] {
+      if tab.is_visible(button) { tab.click(button) }
+    }
+
+    expect bo.open_tab("/clean").texts(css("h2")) == ["1 to throw out", "0 to leave alone"]
+  })
+}
+
 test "an owner is told why a countdown is paused, and a long weekend shows as one break"
     with test_tabs {
   play(() => {
