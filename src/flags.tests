@@ -343,6 +343,30 @@ test "Add again and Undo can't put one tub on both of the cleaner's lists" with 
   })
 }
 
+type HoursLater = Int where 0 <= it <= 48
+
+test "an owner's history always offers just one way to bring a container back" (
+  is_thrown_out: Bool,
+  hours: HoursLater,
+) with test_tabs {
+  set_time_limit(120s)
+  play(() => {
+    ann = joined("Ann")
+    curry = put_in_flagged(ann, "Curry", ann)
+    skip_days(4)
+    list = ann.send(Server.cleanouts.open())
+    ann.send(
+      if is_thrown_out { cleanouts.throwing_out(list, curry) } else { taking_out(curry, "Curry") }
+    )
+    move_clock(1h * hours)
+
+    tab = ann.open_tab("/mine")
+    expect tab.texts(css(".gone button")) == [if 9 + hours < 24 { "Undo" } else { "Add again" }]
+    tab.click(css(".gone button"))
+    expect ann.send(Server.containers.in_fridge()).size == 1
+  })
+}
+
 test "an owner is told why a countdown is paused, and a long weekend shows as one break"
     with test_tabs {
   play(() => {
