@@ -91,16 +91,18 @@ view GoneRow(gone: Gone) {
         >
           "Undo"
         </button>
+      } else {
+        // If both were offered, one tub could come back twice, and be on both of a cleaner's lists.
+        <button
+          aria-label="Add {gone.label.food} again"
+          on.click={
+            _ = await Server.containers.add(gone.label)
+            toasts.show("{gone.label.food} is in the fridge again, as a new container.")
+          }
+        >
+          "Add again"
+        </button>
       }
-      <button
-        aria-label="Add {gone.label.food} again"
-        on.click={
-          _ = await Server.containers.add(gone.label)
-          toasts.show("{gone.label.food} is in the fridge again, as a new container.")
-        }
-      >
-        "Add again"
-      </button>
     </div>
   </li>
 }
