@@ -1,5 +1,5 @@
 import tasks
-import test_tabs { css }
+import test_tabs { BrowserTab, css }
 import server/scenarios { TestClient, anonymous, becomes_true, kill, move_clock, start, wait }
 import ./account { joined, signed_in }
 import ./cards { Card }
@@ -384,5 +384,25 @@ test "an owner is told why a countdown is paused, and a long weekend shows as on
     tab.click(css(".flagged-row"))
     expect tab.is_visible("Paused while the office is closed. Safe through Fri, Mar 12.")
     expect tab.is_visible("You put it in 4 days ago")
+  })
+}
+
+// Ann's tab, with a note half typed into her curry's label.
+fn typing_a_note(ann: TestClient, screen: Str) -> BrowserTab {
+  tab = ann.open_tab(screen)
+  if screen == "/" { tab.click(css(".food", text: "Curry")) }
+  tab.click("Edit Curry")
+  tab.type("Note (optional)", "Made today")
+  tab
+}
+
+test "a flag doesn't close the label that its owner is editing" with test_tabs {
+  play(() => {
+    ann = joined("Ann")
+    curry = put_in(ann, "Curry")
+    tab = typing_a_note(ann, "/mine")
+    flag_as_old(joined("Bo"), curry)
+    wait(15s)
+    expect tab.count(css("dialog")) == 1 and tab.value("Note (optional)") == "Made today"
   })
 }
