@@ -5,11 +5,14 @@ import widgets/dialog
 import ../../src/cards { Card, Item }
 import ../../src/flags
 import ./dates { days_ago }
+import ./label_forms { EditDialog }
 import ./owner_buttons { OwnerButtons }
 import ./standing { CountdownBadge, owner_of, standing }
 import ./summary { Summary }
 
 pub view ContainerDialog(card: Card, is_my_flag: Bool, on.close) {
+  var is_editing = false
+
   <dialog.Dialog aria-label={card.label.food} on.close={on.close()}>
     <div class="stack">
       <div class="row top-aligned">
@@ -24,7 +27,8 @@ pub view ContainerDialog(card: Card, is_my_flag: Bool, on.close) {
         if card.countdown is some(countdown) { <CountdownBadge countdown={countdown}/> }
         <p role="status">{standing(card)}</p>
       </div>
-      if card.is_mine { <OwnerButtons card={card}/> }
+      if card.is_mine { <OwnerButtons card={card} on.relabel={@is_editing = true}/> }
+      if @is_editing { <EditDialog card={card} on.close={@is_editing = false}/> }
       <FlagButtons card={card} is_my_flag={is_my_flag}/>
     </div>
   </dialog.Dialog>

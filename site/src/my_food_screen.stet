@@ -6,7 +6,7 @@ import ../../src/containers { Gone }
 import ../../src/days { MyDays }
 import ./dates { days_ago, short_date }
 import ./day_strip { DayStrip }
-import ./label_forms { AddButton }
+import ./label_forms { AddButton, EditDialog }
 import ./layout { Shell }
 import ./owner_buttons { OwnerButtons }
 import ./standing { CountdownBadge, flagged, standing }
@@ -19,16 +19,26 @@ view MyFoodScreen() at "/mine" in Shell {
   live mine = @cards.filter(card => card.is_mine)
   live safe = @mine.filter(card => card.countdown is none)
 
+  // The dialog isn't in its container's row, since that's replaced when a flag comes or goes.
+  var editing_id = ""
+  live editing = @mine.first_where(card => card.id == @editing_id)
+
+  task close_when_gone {
+    run while @editing is none
+
+    @editing_id = ""
+  }
+
   <title>"My food"</title>
   <main class="flow reading-width">
     <header><h1>"My food"</h1><AddButton/></header>
     if @mine.is_empty() { <p class="empty">"You have nothing in the fridge."</p> }
-    for card in flagged(@mine) { <FlaggedCard card={card} my_days={@my_days}/> }
+    for card in flagged(@mine) { <FlaggedCard card={card} my_days={@my_days} on.relabel={@editing_id = card.id}/> }
     if not @safe.is_empty() {
       <div class="card stack">
         <h2>"Not flagged"</h2>
         <ul class="list safe">
-          for card in @safe { <SafeRow card={card}/> }
+          for card in @safe { <SafeRow card={card} on.relabel={@editing_id = card.id}/> }
         </ul>
       </div>
     }
@@ -40,10 +50,11 @@ view MyFoodScreen() at "/mine" in Shell {
         </ul>
       </div>
     }
+    if @editing is some(card) { <EditDialog key={card.id} card={card} on.close={@editing_id = ""}/> }
   </main>
 }
 
-view FlaggedCard(card: Card, my_days: MyDays) {
+view FlaggedCard(card: Card, my_days: MyDays, on.relabel) {
   <article class="card stack">
     countdown = card.countdown else return
     <div class="row"><Summary label={card.label}><Age card={card}/></Summary></div>
@@ -55,19 +66,19 @@ view FlaggedCard(card: Card, my_days: MyDays) {
       </p>
     }
     <div class="row">
-      <OwnerButtons card={card}/>
+      <OwnerButtons card={card} on.relabel={on.relabel()}/>
       <a class="end" href="/away">"Away on one of these days?"</a>
     </div>
   </article>
 }
 
-view SafeRow(card: Card) {
+view SafeRow(card: Card, on.relabel) {
   <li>
     <Summary label={card.label}>
       <Age card={card}/>
       if card.is_renewed { <p class="success">{standing(card)}</p> }
     </Summary>
-    <OwnerButtons card={card}/>
+    <OwnerButtons card={card} on.relabel={on.relabel()}/>
   </li>
 }
 

@@ -6,12 +6,10 @@ import widgets/toasts
 import ../../src/cards { Card, Item }
 import ../../src/containers
 import ../../src/flags
-import ./label_forms { EditDialog }
 
-pub view OwnerButtons(card: Card) {
+pub view OwnerButtons(card: Card, on.relabel) {
   live food = card.label.food
   live decision = calls.deciding_on(Item { id: card.id, label: card.label })
-  var is_editing = false
 
   fn renew() {
     detail = "That clears the flag, and nobody can flag it for a week. You can renew a container only once."
@@ -35,8 +33,7 @@ pub view OwnerButtons(card: Card) {
         <Icon name={icons.refresh_cw}/>"Renew"
       </button>
     }
-    <button class="ghost" aria-label="Edit {@food}" on.click={@is_editing = true}>"Edit"</button>
-    if @is_editing { <EditDialog card={card} on.close={@is_editing = false}/> }
+    <button class="ghost" aria-label="Edit {@food}" on.click={on.relabel()}>"Edit"</button>
   </div>
 }
 
