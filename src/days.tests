@@ -117,3 +117,21 @@ test "a day that staff close shows on everyone's calendar" with test_tabs {
     expect tab.is_disabled("Friday, March 26, 2027")
   })
 }
+
+test "a closed day in someone's vacation doesn't count against them if it's reopened"
+    with test_tabs {
+  play(() => {
+    (ann, admin) = (joined("Ann"), signed_in("admin"))
+    set_settings(admin, Settings { rescue_days: 1 })
+    admin.send(Server.days.set_closed(march(3), true))
+    tab = ann.open_tab("/away")
+    for day in ["Tuesday, March 2, 2027", "Wednesday, March 3, 2027", "Thursday, March 4, 2027"] {
+      if not tab.is_disabled(day) { tab.click(day) }
+    }
+
+    curry = put_in_flagged(ann, "Curry", admin)
+    admin.send(Server.days.set_closed(march(3), false))
+    move_clock(72h)
+    expect card_of(ann, curry).countdown?.days_left == 1
+  })
+}
