@@ -135,3 +135,19 @@ test "a closed day in someone's vacation doesn't count against them if it's reop
     expect card_of(ann, curry).countdown?.days_left == 1
   })
 }
+
+test "a colleague can see and change whether they're away on any weekday" with test_tabs {
+  play(() => {
+    admin = signed_in("admin")
+    move_clock(48h)
+    (day, is_closed, was_away) = (each(2, 3, 4), each(false, true), each(false, true))
+    if is_closed { admin.send(Server.days.set_closed(march(day), true)) }
+    admin.send(Server.days.set_away(march(day), was_away))
+
+    tab = admin.open_tab("/away")
+    expect tab.count(css(".day-away[aria-pressed=true]")) == Int(was_away)
+    tab.click(css(".day span", text: "{day}"))
+    expect tab.count(css(".day-away[aria-pressed=true]")) == Int(not was_away)
+    expect admin.send(Server.days.mine()).calendar.away.has(march(day)) != was_away
+  })
+}
