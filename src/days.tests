@@ -114,7 +114,8 @@ test "a day that staff close shows on everyone's calendar" with test_tabs {
     office.click("Mark as closed")
     tab = joined("Ann").open_tab("/away")
     expect tab.texts(css(".day-closed span")) == ["1", "26"]
-    expect tab.is_disabled("Friday, March 26, 2027")
+    expect not tab.is_disabled("Friday, March 26, 2027")
+      and tab.is_disabled("Saturday, March 27, 2027")
   })
 }
 

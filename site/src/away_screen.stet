@@ -27,7 +27,7 @@ view AwayScreen() at "/away" in Shell {
           on.mark={await Server.days.set_away(value.0, value.1)}
         />
         <p class="muted">
-          "Press a day to mark it, even one that has passed. Weekends never count. Days end at midnight, {@mine.time_zone.replace("_", " ")} time."
+          "Press a day to mark it, even one that has passed. Mark closed days too if you couldn't come in, since they may be reopened. Weekends never count. Days end at midnight, {@mine.time_zone.replace("_", " ")} time."
         </p>
       </div>
       <StretchForm/>

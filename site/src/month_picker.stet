@@ -38,18 +38,24 @@ pub view MonthPicker(days: Calendar, today: Date, marks: DayKind, on.mark: (Date
         <span class="weekday">{locale.weekday_name(weekday, short: true)}</span>
       }
       for day in @first.through(@last) key day.day_number() {
-        kind = days.kind(day)
+        kind = shown_kind(days, day)
         <DayButton
           day={day}
           kind={kind}
           aria-current={if day == today { "date" }}
           aria-pressed={kind == marks}
-          disabled={is_beyond(day) or (kind != :working and kind != marks)}
+          disabled={is_beyond(day) or kind is :weekend}
           on.click={await on.mark((day, kind != marks))}
         />
       }
     </div>
   </div>
+}
+
+// A closed day can be a day away too, which matters if staff reopen it.
+fn shown_kind(days: Calendar, day: Date) -> DayKind {
+  kind = days.kind(day)
+  if kind is :closed and days.away.has(day) { :away } else { kind }
 }
 
 view DayButton(day: Date, kind: DayKind, ...button) {
