@@ -1,4 +1,4 @@
-import server/scenarios { checkpoint, kill, last_as_reply, move_clock, start, wait }
+import server/scenarios { checkpoint, kill, last_as_reply, move_clock, set_peer, start, wait }
 import ./account { joined, signed_in }
 import ./containers { put_in, taking_out }
 import ./days { go_away }
@@ -63,4 +63,34 @@ test "after a change of time zone, mail still goes on just the days that count" 
       expect since.outgoing_calls("MAIL").size == expected
     }
   })
+}
+
+test "a time zone to the west doesn't repeat an owner's reminders" {
+  play(() => {
+    admin = signed_in("admin")
+    _ = put_in_flagged(joined("Ann"), "Curry", admin)
+    set_settings(admin, Settings { time_zone: "Pacific/Auckland" })
+
+    // It's then 9 a.m. on Wednesday there, and 8 p.m. on Tuesday in UTC.
+    for hours in [11, 24] { expect mails_in_next(1h * hours) == 1 }
+    set_settings(admin, Settings {})
+    expect [1h, 12h, 24h].map(mails_in_next) == [0, 0, 1]
+  })
+}
+
+test "reminders don't pile up while the mail relay is down" {
+  play(() => {
+    _ = put_in_flagged(joined("Ann"), "Curry", joined("Bo"))
+    set_peer("smtp", :down)
+    for _ in 0..3 { _ = mails_in_next(24h) }
+    set_peer("smtp", :ok)
+    expect mails_in_next(1h) + mails_in_next(1h) == 1
+  })
+}
+
+fn mails_in_next(span: Duration) -> Int {
+  since = checkpoint()
+  move_clock(span)
+  wait(30s)
+  since.outgoing_calls("MAIL").size
 }
