@@ -3,7 +3,7 @@ import server/scenarios { TestClient, anonymous, becomes_true, kill, move_clock,
 import ./account { join_by_form, joined, signed_in }
 import ./countdown { march }
 import ./main { play }
-import ./office { Settings, set_settings }
+import ./office { HoursEast, Settings, set_settings, zone_at }
 
 with scenarios
 
@@ -143,13 +143,7 @@ test "a change of time zone doesn't take away an Undo" {
   })
 }
 
-type HoursEast = Int where -12 <= it <= 14
 type Hours = Int where 0 <= it < 24
-
-// These zones' names count hours to the west.
-fn zone_at(east: HoursEast) -> Settings {
-  Settings { time_zone: if east > 0 { "Etc/GMT-{east}" } else { "Etc/GMT+{-east}" } }
-}
 
 test "a container keeps the date that it left, and Undo works until just that day ends" (
   first: HoursEast,

@@ -4,7 +4,7 @@ import ./containers { put_in, taking_out }
 import ./days { go_away }
 import ./flags { put_in_flagged, skip_days }
 import ./main { play }
-import ./office { Settings, set_settings }
+import ./office { HoursEast, Settings, set_settings, zone_at }
 
 with scenarios
 
@@ -93,4 +93,37 @@ fn mails_in_next(span: Duration) -> Int {
   move_clock(span)
   wait(30s)
   since.outgoing_calls("MAIL").size
+}
+
+// A scene below has 16 steps of six hours, and one of them begins with a surprise.
+type Step = Int where 1 <= it <= 16
+type Surprise = new_zone(HoursEast) | relay_is_back
+
+test "an owner gets each day's reminder once, and not before eight" (
+  first_zone: HoursEast,
+  surprise: Surprise,
+  surprise_at: Step,
+) {
+  set_time_limit(120s)
+  play(() => {
+    admin = signed_in("admin")
+    _ = put_in_flagged(admin, "Curry", admin)
+    var east = first_zone, can_send = surprise is not :relay_is_back, mailed_days = Set<Int>()
+    set_settings(admin, zone_at(east))
+    if not can_send { set_peer("smtp", :down) }
+    for step in 1..=16 {
+      if step == surprise_at {
+        if surprise is :new_zone(new_east) { east = new_east }
+        set_settings(admin, zone_at(east))
+        set_peer("smtp", :ok)
+        can_send = true
+      }
+
+      hour = 9 + 6 * step + east  // from the start of March 1 at the office
+      day = 1 + hour / 24
+      is_sent = can_send and day is 2..=4 and hour % 24 >= 8 and not mailed_days.has(day)
+      expect mails_in_next(6h) == Int(is_sent)
+      if is_sent { mailed_days.add(day) }
+    }
+  })
 }
