@@ -2,6 +2,7 @@
 // counts, so it never disturbs a day off, and its timing says nothing about who raised the flag.
 import error
 import smtp
+import time
 import zone
 import server/backend { Tx }
 import server/jobs
@@ -20,11 +21,17 @@ Reminders is jobs.Queue { name = "reminders" }
 // A job calls this every quarter of an hour, and the first call of each morning queues the mail.
 pub fn queue_if_due(edit db: State, edit tx: Tx) {
   local = state.local_time(db.settings.time_zone, tx.now)
-  if local.time.hour < sending_hour or db.reminded_on == local.date { return }
+  if local.time.hour < sending_hour { return }
+
+  // A change of time zone can put the date back by a day. Any more means that the clock was wrong.
+  if db.reminded_on is some(day) and time.days_between(local.date, day) is 0 | 1 { return }
 
   db.reminded_on = local.date
   owner_ids = Set.of(counting_at(db, tx.now).map(((container, _)) => container.owner_id))
-  for owner_id in owner_ids { Reminders {}.add(edit tx, owner_id, owner_id) }
+  for owner_id in owner_ids {
+    Reminders {}.remove_for(edit tx, owner_id)  // One may still be waiting from an earlier day.
+    Reminders {}.add(edit tx, owner_id, owner_id)
+  }
 }
 
 // The containers for which today is one of the countdown's working days.
@@ -69,6 +76,9 @@ fn send(mailer: Mailer, site_url: Href, owner_id: Str) {
 }
 
 fn lines_for(db: State, owner_id: Str, now: Moment) -> List<Text> {
+  // A mail that's left over from yesterday would only be repeated this morning.
+  if state.local_time(db.settings.time_zone, now).time.hour < sending_hour { return [] }
+
   theirs = counting_at(db, now).filter(((container, _)) => container.owner_id == owner_id)
   theirs.map(((container, progress)) => {
     last_day = zone.format("%A, %B %-d", progress.last_day.start_of_day())
