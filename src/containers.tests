@@ -220,6 +220,17 @@ test "an owner's history starts with what left last" with test_tabs {
   })
 }
 
+test "an owner's history is in order within a day too" {
+  play(() => {
+    ann = joined("Ann")
+    (curry, soup) = (put_in(ann, "Curry"), put_in(ann, "Soup"))
+    ann.send(taking_out(soup, "Soup"))
+    move_clock(1h)
+    ann.send(taking_out(curry, "Curry"))
+    expect ann.send(Server.containers.my_gone()).map(gone => gone.id) == [curry, soup]
+  })
+}
+
 test "a device that's behind can't take out or edit a container that was relabeled" {
   play(() => {
     ann = joined("Ann")
