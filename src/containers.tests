@@ -231,6 +231,23 @@ test "an owner's history is in order within a day too" {
   })
 }
 
+test "an owner's history is the reverse of the order in which things left" (
+  exits: [(u8, Hours); 4],
+) {
+  play(() => {
+    ann = joined("Ann")
+    var inside = exits.map(_ => put_in(ann, "Curry")), left = List<Text>()
+    for (pick, hours) in exits {
+      id = inside.remove(Int(pick) % inside.size)
+      move_clock(1m + 1h * hours)
+      ann.send(taking_out(id, "Curry"))
+      left.push(id)
+    }
+
+    expect ann.send(Server.containers.my_gone()).map(gone => gone.id) == left.reversed()
+  })
+}
+
 test "a device that's behind can't take out or edit a container that was relabeled" {
   play(() => {
     ann = joined("Ann")
