@@ -86,7 +86,8 @@ pub data Gone { key id: Text, label: Label, left_on: Date, was_thrown_out: Bool,
 
 // The user's containers that have left the fridge, starting with the latest.
 export query my_gone(user: User, db: State, now: Now) -> List<Gone> {
-  gone = access.own_containers(db, user).filter_map(((id, container)) => {
+  by_exit = access.own_containers(db, user).sorted_by(((_, it)) => it.exit?.at else it.added_at)
+  by_exit.reversed().filter_map(((id, container)) => {
     exit = try container.exit
     Gone {
       id,
@@ -96,8 +97,6 @@ export query my_gone(user: User, db: State, now: Now) -> List<Gone> {
       can_undo: can_undo(db, exit, now),
     }
   })
-
-  gone.sorted_by(it => it.left_on).reversed()
 }
 
 // A job calls this once a container has been gone for `history_length`.
