@@ -1,3 +1,4 @@
+import tasks
 import test_tabs { css, open_tab }
 import server/scenarios { TestClient, anonymous, becomes_true, kill, move_clock, start, wait }
 import ./account { join_by_form, joined, signed_in }
@@ -256,5 +257,22 @@ test "a device that's behind can't take out or edit a container that was relabel
     expect ann.send(taking_out(id, "Curry")) fails e and e.code == "changed_elsewhere"
     expect ann.send(Server.containers.relabel(id, Edit.of(curry, Label { food: "Pie" }))) fails _
     expect foods_in_fridge(ann) == ["Soup"]
+  })
+}
+
+test "one person can list 500 containers and no more, until some are forgotten" {
+  set_time_limit(120s)
+  play(() => {
+    ann = joined("Ann")
+    for _ in 0..498 { _ = put_in(ann, "Yogurt") }
+    ann.send(taking_out(put_in(ann, "Curry"), "Curry"))
+    adding = Server.containers.add(Label { food: "Jam" })
+    expect tasks.map_index(3, _ => Int(ann.post_call(adding).status())).sorted() == [200, 400, 400]
+    expect ann.send(adding) fails e and e.message.contains("500 containers")
+    _ = put_in(joined("Bo"), "Soup")
+
+    move_clock(24h * 30)
+    wait(5s)
+    _ = put_in(signed_in("Ann"), "Jam")
   })
 }
