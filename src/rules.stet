@@ -56,6 +56,12 @@ pub State is saved_state.Stored {
     )
     proved require kept_owners
 
+    kept_shares = tx.keeps_rule(
+      "nobody lists more than 500 containers, counting their history",
+      keeps_shares(before, after),
+    )
+    proved require kept_shares
+
     kept_exits = tx.keeps_rule(
       "a container leaves now, in the name of whoever removes it",
       records_exits(before, after, tx.user_id, tx.now),
@@ -140,6 +146,14 @@ pub proof fn flags_keep_their_day(before: State, after: State, flag: Flag) {
 
 fn keeps_closed_days(before: State, after: State, now: Moment) -> Bool {
   before.closed_days.all(day => after.closed_days.has(day) or day > before.latest_day_begun(now))
+}
+
+fn keeps_shares(before: State, after: State) -> Bool {
+  after.containers.all_new_values(
+    before.containers,
+    container => container.owner_id,
+    owner_id => after.containers.count_by(it => it.owner, owner_id) <= 500,
+  )
 }
 
 // In these, `old_row` is none for a row that's being added, and `new_row` for one that's removed.

@@ -66,10 +66,11 @@ pub fn Container.protected_through(self, today: Date) -> Date? {
 // How long a container is remembered after it has left the fridge.
 const history_length = 24h * 30
 
-pub data ContainerIndexes { forget_at: store.Due }
+pub data ContainerIndexes { owner: store.Index<Text>, forget_at: store.Due }
 
 pub ContainerIndexes is store.Indexes<Text, Container> {
   fn add_keys(edit self, _id: Text, container: Container) {
+    @owner.add(container.owner_id)
     if container.exit is some(exit) { @forget_at.add(exit.at + history_length) }
   }
 }

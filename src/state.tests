@@ -67,6 +67,17 @@ test "only its owner can list, edit, renew or take out a container" {
   expect with_curry().allows(user, db => db.edit_curry(it => { it.exit = exit })) == (user == "ann")
 }
 
+test "nobody lists more than 500 containers, counting their history" {
+  var db = State {}
+  count = each(499, 500, 600)
+  for i in 0..count { db.containers.insert("{i}", curry()) }
+  expect db.allows("ann", it => it.containers.insert("curry", curry())) == (count == 499)
+
+  // Someone who is already over the limit can still take theirs out.
+  db.containers.insert("curry", curry())
+  expect db.allows("ann", it => it.remove_curry(:taken_out, 1, "ann"))
+}
+
 test "only staff can change the office's settings and closed days" {
   role = each(Role.member, Role.staff)
   expect State {}.allows("bo", role: role, db => { db.settings.rescue_days = 1 })
