@@ -23,10 +23,21 @@ export query in_fridge(user: User, db: State, now: Now) -> List<Card> {
   access.in_fridge(db, user).map(((id, container)) => card_for(db, user, present, id, container))
 }
 
+// Every screen loads the whole fridge, so one person mustn't be able to fill it.
+const max_per_owner = 500
+
 // Returns the new container's id.
 export mutation add(user: User, edit db: State, edit tx: Tx, label: Label) -> Text {
-  claim succeeds
-    and db.containers.row(result) == Container { owner_id: user.id, label, added_at: tx.now }
+  claim succeeds == ((old db).containers.count_by(it => it.owner, user.id) < 500)
+  claim if succeeds {
+    db.containers.row(result) == Container { owner_id: user.id, label, added_at: tx.now }
+  }
+
+  if db.containers.count_by(it => it.owner, user.id) >= max_per_owner {
+    fail calls.invalid(
+      "You can list up to {max_per_owner} containers, counting those that left in the last 30 days."
+    )
+  }
 
   id = tx.new_id()
   db.containers.insert(id, Container { owner_id: user.id, label, added_at: tx.now })
