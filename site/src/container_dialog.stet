@@ -27,7 +27,9 @@ pub view ContainerDialog(card: Card, is_my_flag: Bool, on.close) {
         if card.countdown is some(countdown) { <CountdownBadge countdown={countdown}/> }
         <p role="status">{standing(card)}</p>
       </div>
-      if card.is_mine { <OwnerButtons card={card} on.relabel={@is_editing = true}/> }
+      if card.is_mine {
+        <OwnerButtons card={card} on.relabel={@is_editing = true}/>
+      }
       if @is_editing { <EditDialog card={card} on.close={@is_editing = false}/> }
       <FlagButtons card={card} is_my_flag={is_my_flag}/>
     </div>

@@ -33,12 +33,16 @@ view MyFoodScreen() at "/mine" in Shell {
   <main class="flow reading-width">
     <header><h1>"My food"</h1><AddButton/></header>
     if @mine.is_empty() { <p class="empty">"You have nothing in the fridge."</p> }
-    for card in flagged(@mine) { <FlaggedCard card={card} my_days={@my_days} on.relabel={@editing_id = card.id}/> }
+    for card in flagged(@mine) {
+      <FlaggedCard card={card} my_days={@my_days} on.relabel={@editing_id = card.id}/>
+    }
     if not @safe.is_empty() {
       <div class="card stack">
         <h2>"Not flagged"</h2>
         <ul class="list safe">
-          for card in @safe { <SafeRow card={card} on.relabel={@editing_id = card.id}/> }
+          for card in @safe {
+            <SafeRow card={card} on.relabel={@editing_id = card.id}/>
+          }
         </ul>
       </div>
     }
@@ -50,7 +54,9 @@ view MyFoodScreen() at "/mine" in Shell {
         </ul>
       </div>
     }
-    if @editing is some(card) { <EditDialog key={card.id} card={card} on.close={@editing_id = ""}/> }
+    if @editing is some(card) {
+      <EditDialog key={card.id} card={card} on.close={@editing_id = ""}/>
+    }
   </main>
 }
 
