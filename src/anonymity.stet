@@ -170,3 +170,31 @@ pub fn hidden_by_finish(worlds: Worlds, user: User, list_id: Text) -> ProofOnly<
 
   worlds.agree(user, (edit db, _) => cleanouts.finish(user, edit db, list_id))
 }
+
+// ## The flagger's own calls
+// The proofs above start from worlds that differ only in the private table. These show that real
+// ones do, so that neither call leaves a trace of its caller anywhere else in the State.
+
+pub fn raising_leaves_no_trace(worlds: Worlds, seen: Seen<Item>) -> ProofOnly<Bool> fails nothing {
+  claim result
+
+  (db, other_db) = (worlds.raised_by(worlds.one, seen), worlds.raised_by(worlds.other, seen))
+  proof_only(db.differs_only_in_flagger(other_db, seen.value.id))
+}
+
+inline fn Worlds.raised_by(self, flagger: User, seen: Seen<Item>) -> State {
+  var db = copy @db
+  flags.raise(flagger, edit db, @tx.now, seen) catch _ { return db }
+  db
+}
+
+pub fn taking_back_leaves_no_trace(worlds: Worlds) -> ProofOnly<Bool> fails nothing {
+  claim result
+
+  Worlds { container_id: id, one, other, .. } = worlds
+  owner_id = worlds.db.containers.get(id)?.owner_id
+  if owner_id == one.id or owner_id == other.id { return proof_only(true) }  // An owner can't.
+  (_, db, _) = worlds.run_with(one, (edit it, _) => flags.take_back(one, edit it, id))
+  (_, other_db, _) = worlds.run_with(other, (edit it, _) => flags.take_back(other, edit it, id))
+  proof_only(db.differs_only_in_flagger(other_db, id))
+}
