@@ -38,6 +38,10 @@ pub fn card_for(db: State, user: User, present: Present, id: Text, container: Co
   }
 }
 
-pub spec fn Card.shows(self, db: State, container: Container, now: Moment) -> Bool {
-  @label == container.label and @countdown == db.progress_of(container, db.present(now))
+pub spec fn Card.shows(self, db: State, user: User, container: Container, now: Moment) -> Bool {
+  // The page goes by `is_mine` to alert an owner, and by `is_renewed` to offer the renewal.
+  @label == container.label
+    and @is_mine == (container.owner_id == user.id)
+    and @is_renewed == (container.renewed_on is not none)
+    and @countdown == db.progress_of(container, db.present(now))
 }

@@ -66,13 +66,15 @@ export query lists(user: User, db: State, now: Now) -> Lists? {
   // She's told to throw out just what she may, and to leave the rest alone.
   claim if succeeds and result is some(shown) {
     every line in shown.throw_out {
-      line.is_true(db, now) and (line.is_done or may_throw_out(db, user.id, line.id, now))
+      line.is_true(db, user, now) and (line.is_done or may_throw_out(db, user.id, line.id, now))
     }
   }
 
   claim if succeeds and result is some(shown) {
     every line in shown.leave_alone {
-      line.is_true(db, now) and not line.is_done and not may_throw_out(db, user.id, line.id, now)
+      line.is_true(db, user, now)
+        and not line.is_done
+        and not may_throw_out(db, user.id, line.id, now)
     }
   }
 
@@ -157,10 +159,10 @@ spec fn may_throw_out(db: State, cleaner_id: Str, id: Str, now: Moment) -> Bool 
     and db.is_due(container, db.present(now))
 }
 
-spec fn Line.is_true(self, db: State, now: Moment) -> Bool {
+spec fn Line.is_true(self, db: State, user: User, now: Moment) -> Bool {
   db.containers.row(@id) is some(container)
     and @card.id == @id
-    and @card.shows(db, container, now)
+    and @card.shows(db, user, container, now)
     and @is_done == (container.exit is not none)
     and @can_undo
       == (container.exit is some(left)

@@ -16,7 +16,7 @@ export query in_fridge(user: User, db: State, now: Now) -> List<Card> {
   claim succeeds and every card in result {
     db.containers.row(card.id) is some(container)
       and container.exit is none
-      and card.shows(db, container, now)
+      and card.shows(db, user, container, now)
   }
 
   present = db.present(now)
