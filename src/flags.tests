@@ -409,29 +409,24 @@ test "a flag doesn't close the label that its owner is editing" with test_tabs {
 
 type Meanwhile = flagged | taken_back | renewed | another_added | day_ends
 
-test "an owner can finish editing a label, whatever happens to its flag meanwhile" (
-  starts_flagged: Bool,
-  events: [Meanwhile; 3],
-) with test_tabs {
+test "an owner can finish editing a label, whatever happens to its flag meanwhile" with test_tabs {
   set_time_limit(120s)
   play(() => {
     (ann, bo) = (joined("Ann"), joined("Bo"))
     curry = put_in(ann, "Curry")
-    if starts_flagged { flag_as_old(bo, curry) }
+    if each(false, true) { flag_as_old(bo, curry) }
     tab = typing_a_note(ann, each("/", "/mine"))
-    for happening in events {
-      // Some of these are refused, as when there's no flag to take back.
-      match happening {
-        :flagged => _ = bo.post_call(Server.flags.raise(seen(curry, "Curry")))
-        :taken_back => _ = bo.post_call(Server.flags.take_back(curry))
-        :renewed => _ = ann.post_call(Server.flags.renew(curry))
-        :another_added => _ = put_in_flagged(ann, "Jam", bo)
-        :day_ends => skip_days(1)
-      }
 
-      wait(15s)
+    // Some of these are refused, as when there's no flag to take back.
+    match each(Meanwhile.all) {
+      :flagged => _ = bo.post_call(Server.flags.raise(seen(curry, "Curry")))
+      :taken_back => _ = bo.post_call(Server.flags.take_back(curry))
+      :renewed => _ = ann.post_call(Server.flags.renew(curry))
+      :another_added => _ = put_in_flagged(ann, "Jam", bo)
+      :day_ends => skip_days(1)
     }
 
+    wait(15s)
     tab.click("Save")
     expect card_of(ann, curry).label.note == "Made today"
   })
