@@ -1,6 +1,9 @@
 import test_tabs { open_tab }
 import server/scenarios { TestClient, anonymous, checkpoint }
-import ./account { mailed_code, signed_in }
+import ./account { joined, mailed_code, signed_in }
+import ./cleanouts { throwing_out }
+import ./containers { put_in }
+import ./flags { flag_as_old, skip_days }
 import ./main { play }
 import ./people
 import ./reset
@@ -57,5 +60,29 @@ test "an admin can disable another, even the first, but not themselves" with sce
     ann.send(Server.people.set_disabled(id_of(ann, "admin"), true))
     expect first.send(Server.people.list()) fails e and e.kind is :signed_out
     expect ann.send(Server.people.set_disabled(ann_id, true)) fails e and e.kind is :forbidden
+  })
+}
+
+// ## The pause that disabling starts
+
+// It's Monday, March 1, and Ann has listed a curry.
+data Monday { admin: TestClient, ann: TestClient, ann_id: Text, bo: TestClient, curry: Text }
+
+fn monday() -> Monday {
+  (admin, ann, bo) = (signed_in("admin"), joined("ann"), joined("bo"))
+  Monday { admin, ann, ann_id: id_of(admin, "ann"), bo, curry: put_in(ann, "Curry") }
+}
+
+fn Monday.disable_ann(self) { @admin.send(Server.people.set_disabled(@ann_id, true)) }
+
+test "food isn't thrown out in the week that its owner was locked out" with scenarios {
+  play(() => {
+    office = monday()
+    office.disable_ann()
+    flag_as_old(office.admin, office.curry)
+    skip_days(4)
+    list = office.admin.send(Server.cleanouts.open())
+    expect office.admin.send(throwing_out(list, office.curry)) fails e
+      and e.message.contains("still has time")
   })
 }
