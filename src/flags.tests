@@ -78,7 +78,7 @@ test "days begin and end by the office's clocks" {
 }
 
 // Whether a list that's opened now has this container to throw out.
-fn is_listed(cleaner: TestClient, id: Str) -> Bool {
+pub fn is_listed(cleaner: TestClient, id: Str) -> Bool {
   _ = cleaner.send(Server.cleanouts.open())
   cleaner.send(Server.cleanouts.lists())?.throw_out.any(line => line.id == id) == true
 }

@@ -10,6 +10,7 @@ import server/compression
 import server/config
 import server/earlier_pages
 import server/http
+import server/members
 import server/saved_state
 import ./anonymity  // A release proves the modules that are imported.
 import ./days
@@ -23,6 +24,9 @@ claim never uses state.State.is_flagger except [flags.mine, flags.take_back]
 
 // Nothing else changes anyone's days away, and these two claim just which days they change.
 claim never uses state.State.set_away except [days.set_away, days.set_stretch]
+
+// Nothing else disables an account, and this one claims that its owner's food stays safe.
+claim never uses members.disable except [people.set_disabled]
 
 fn main() {
   system.private_file_modes()  // so that this machine's other users can't read what it saves

@@ -9,6 +9,11 @@ pub spec fn State.is_away(self, person_id: Str, day: Date) -> Bool {
   @days_away.row(person_id)?.has(day) == true
 }
 
+// A countdown counts no other days.
+pub spec fn State.is_working_day(self, person_id: Str, day: Date) -> Bool {
+  @calendar_of(person_id).kind(day) is :working
+}
+
 fn State.calendar_of(self, person_id: Str) -> Calendar {
   // The rules and the code both rely on this, so only its claim would notice a mistake in it.
   claim result.closed == @closed_days
