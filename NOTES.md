@@ -3,7 +3,6 @@
 ## Open questions
 The brief leaves these open. Each says what the app does until the owner decides.
 
-- **Should a countdown run while its owner's account is disabled?** It does, so that a leaver's food can go. But staff can therefore disable a member, flag their food and throw it out, and the owner gets no mail and can't see the flag, renew or mark days away. Pausing it would need another way to clear a leaver's food. Settle this before a release.
 - **May an owner list the same food again?** Yes, on trust. Taking it out and adding it sheds its flag and gives it a new renewal, so "renew once" binds only the honest. The app can't tell old food from new, though it could show colleagues what was relisted.
 - **Is the flagger a secret from whoever runs the server?** No. Its data says who flagged what, and its log says who flagged when. So it should be run by someone with no food in this fridge. A flag also shows at once, which can give away whoever is standing at the fridge, and could be held until morning instead.
 - **How many days are "enough"?** Three whole working days. Staff can choose from 1 to 10.
@@ -29,13 +28,22 @@ Who may see and do what:
 Countdowns:
 
 - Food is thrown out only after it was flagged, and its owner has since had all of the countdown's working days.
-- Weekends, the owner's days away and days when the office is closed never count. Nor does the day of the flag, or a day that isn't over.
+- Weekends, the owner's days away, their paused days and days when the office is closed never count. Nor does the day of the flag, or a day that isn't over.
 - A countdown keeps the day and the length that it began with. No change of settings makes it end sooner than it would have under those that it began with.
 - Food is never due on or before its "safe through" date. That date comes forward only if the owner clears a day away, or staff reopen a closed day.
 - Marking or clearing days changes just those days. A closed day can't be reopened once it has begun, even if a change of time zone puts the date back, since that would shorten countdowns.
 - A container is renewed at most once, and only while it's flagged. A renewal is dated today and clears the flag, and the container can't be flagged in the seven days after that.
 - A flag is cleared only by the owner's renewal, or by the colleague who raised it.
 - Nobody is shown who flagged a container, not even an admin. You're only shown which flags on other people's food are yours.
+
+Disabled accounts:
+
+- The day on which my account is disabled, and the 13 days after it, never count against my food, whether the flag came before or after. This **pause** starts on the office's date at that moment.
+- Disabling or enabling an account never brings anyone's "safe through" date forward, and changes nobody else's countdown.
+- Days before a pause still count, so food that was due stays due. Days after it count too, even if the account is still disabled.
+- A pause always runs its full length. Enabling the account, clearing days away, changing the settings and restarting don't move or shorten it.
+- Disabling an account that's already disabled starts no pause, and nor does an attempt that's refused. Enabling it and disabling it again starts another, and the earlier one's days still don't count.
+- Colleagues see a paused day just as they see a day away. A pause leaves its owner's own days away as they were.
 
 Cleaning:
 

@@ -1,17 +1,22 @@
 // Which days are someone's working days.
 import time { Date }
 
-pub type DayKind = working | weekend | closed | away
+pub type DayKind = working | weekend | closed | away | paused
 
-// `closed` has the days when the whole office is shut.
-pub data Calendar { away: Set<Date> = Set(), closed: Set<Date> = Set() }
+// `closed` has the days when the whole office is shut, and `paused` has those of each pause that
+// began when this person's account was disabled.
+pub data Calendar { away: Set<Date> = Set(), closed: Set<Date> = Set(), paused: Set<Date> = Set() }
+
+// These are calendar days, starting with the one on which the account is disabled.
+pub const days_in_pause = 14
 
 pub fn is_weekend(day: Date) -> Bool { day.weekday() > 5 }
 
 pub fn Calendar.kind(self, day: Date) -> DayKind {
   if is_weekend(day) { return :weekend }
   if @closed.has(day) { return :closed }
-  if @away.has(day) { :away } else { :working }
+  if @away.has(day) { return :away }
+  if @paused.has(day) { :paused } else { :working }
 }
 
 // A day can be marked after it has passed, since nobody plans to be ill.

@@ -64,12 +64,13 @@ pub data Progress {
 
 // `office_day` can be ahead of `today` for some hours, if the office has changed its time zone.
 pub fn Countdown.progress(self, today: Date, office_day: Date) -> Progress {
+  kind = @calendar.kind(office_day)
   Progress {
     flagged_on: @flagged_on,
     length: @length,
     days_left: @days_left(today),
     last_day: @last_day(),
-    today_is: @calendar.kind(office_day),
+    today_is: if kind is :paused { :away } else { kind },  // so that it doesn't say who is disabled
   }
 }
 
@@ -83,6 +84,7 @@ spec fn days_at_work(countdown: Countdown, today: Date) -> Int {
       and day.weekday() is 1..=5
       and not countdown.calendar.away.has(day)
       and not countdown.calendar.closed.has(day)
+      and not countdown.calendar.paused.has(day)
   })
 }
 
@@ -93,16 +95,18 @@ pub proof fn safe_until_the_owner_is_back(countdown: Countdown, today: Date) {
       or day == today
       or day.weekday() is 6 | 7
       or countdown.calendar.away.has(day)
+      or countdown.calendar.paused.has(day)
   }
 
   claim not countdown.has_run_out(today)
 }
 
-// Marking more days away never costs an owner any time.
+// More days that are away, closed or paused never cost an owner any time.
 pub proof fn days_away_never_hurt(before: Countdown, after: Countdown, today: Date) {
   require after.flagged_on == before.flagged_on and after.length == before.length
   require every day in before.calendar.away { after.calendar.away.has(day) }
   require every day in before.calendar.closed { after.calendar.closed.has(day) }
+  require every day in before.calendar.paused { after.calendar.paused.has(day) }
   claim after.days_left(today) >= before.days_left(today)
 }
 
@@ -111,6 +115,7 @@ pub proof fn last_day_stays_safe(before: Countdown, after: Countdown, today: Dat
   require after.flagged_on == before.flagged_on and after.length == before.length
   require every day in before.calendar.away { after.calendar.away.has(day) }
   require every day in before.calendar.closed { after.calendar.closed.has(day) }
+  require every day in before.calendar.paused { after.calendar.paused.has(day) }
   claim if after.has_run_out(today) { today > before.last_day() }
 
   days_away_never_hurt(before, after, today)

@@ -49,15 +49,17 @@ test "a countdown runs out just when its last day is over" (
   today: SpringDay,
   away: List<SpringDay>,
   closed: List<SpringDay>,
+  paused: List<SpringDay>,
   length: RescueDays,
 ) {
-  countdown = flagged(start, away, closed, length)
+  var countdown = flagged(start, away, closed, length)
+  countdown.calendar.paused = Set.of(paused.map(march))
   expect countdown.has_run_out(march(today)) == (march(today) > countdown.last_day())
 
   // This model knows nothing of dates, but only that day 1 is a Monday.
   var left: Int = length
   for day in 1..today {
-    is_off = (day - 1) % 7 >= 5 or away.has(day) or closed.has(day)
+    is_off = (day - 1) % 7 >= 5 or away.has(day) or closed.has(day) or paused.has(day)
     if day > start and not is_off and left > 0 { left -= 1 }
   }
 

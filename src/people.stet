@@ -80,7 +80,8 @@ export mutation set_role(staff: Staff, edit _db: State, edit tx: Tx, id: Text, r
   members.set_role(edit tx, id, role.rank(), members.as_staff(staff), database)
 }
 
-// For someone who has left. They're signed out and can't sign in, and their rows stay.
+// For someone who has left. They're signed out and can't sign in, and their rows stay. They can't
+// rescue their food either, so their countdowns pause, though not for ever, or it would never go.
 export mutation set_disabled(
   staff: Staff,
   edit db: State,
@@ -99,7 +100,9 @@ export mutation set_disabled(
   }
 
   if is_disabled {
+    was_enabled = tx.members.get(id)?.disabled == false
     members.disable(edit tx, id, members.as_staff(staff), database)
+    if was_enabled { db.start_pause(id, tx.now) }
   } else {
     members.enable(edit tx, id, members.as_staff(staff), database)
   }

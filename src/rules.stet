@@ -19,6 +19,7 @@ pub State is saved_state.Stored {
       zone_of_old_flags: _,
       day_reached: _,
       days_away,
+      paused_days: _,
       flaggers: _,
     } = after
 
@@ -49,6 +50,15 @@ pub State is saved_state.Stored {
       days_away.all_changes(before.days_away, (id, _, _) => id == tx.user_id),
     )
     proved require kept_days_away
+
+    kept_pauses = tx.keeps_rule("a pause always runs its full length", keeps_pauses(before, after))
+    proved require kept_pauses
+
+    kept_pause_starts = tx.keeps_rule(
+      "only staff start a pause, and only for today and the 13 days after it",
+      pauses_fairly(before, after, is_staff, tx.now),
+    )
+    proved require kept_pause_starts
 
     kept_owners = tx.keeps_rule(
       "only its owner can list, edit, renew or take out a container",
@@ -157,6 +167,22 @@ fn keeps_shares(before: State, after: State) -> Bool {
 }
 
 // In these, `old_row` is none for a row that's being added, and `new_row` for one that's removed.
+
+fn keeps_pauses(before: State, after: State) -> Bool {
+  after.paused_days.all_changes(before.paused_days, (_, old_row, new_row) => {
+    was = old_row else return true
+    was.all(day => new_row?.has(day) == true)
+  })
+}
+
+fn pauses_fairly(before: State, after: State, is_staff: Bool, now: Moment) -> Bool {
+  after.paused_days.all_changes(before.paused_days, (_, old_row, new_row) => {
+    saved = new_row else return true
+    today = before.date_of(now)
+    is_staff
+      and saved.all(day => old_row?.has(day) == true or 0 <= time.days_between(today, day) <= 13)
+  })
+}
 
 fn respects_owners(before: State, after: State, user_id: Str) -> Bool {
   after.containers.all_changes(before.containers, (_, old_row, new_row) => {

@@ -10,7 +10,7 @@ pub proof fn never_due_while_safe(
   later: State,
   now: Moment,
 ) {
-  require keeps_zones(db, later)  // Every change has to.
+  require keeps_zones(db, later) and keeps_pauses(db, later)  // Every change has to.
   require every day in db.closed_days { later.closed_days.has(day) }
   require every day: Date {
     if db.is_away(container.owner_id, day) { later.is_away(container.owner_id, day) }

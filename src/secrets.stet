@@ -2,11 +2,15 @@
 // a function that takes one can't be asked about anyone but the caller.
 part of state
 
-// ## Days away
+// ## Days away, and paused days
 
 // What's saved, for the claims of other modules.
 pub spec fn State.is_away(self, person_id: Str, day: Date) -> Bool {
   @days_away.row(person_id)?.has(day) == true
+}
+
+pub spec fn State.is_paused(self, person_id: Str, day: Date) -> Bool {
+  @paused_days.row(person_id)?.has(day) == true
 }
 
 // A countdown counts no other days.
@@ -18,8 +22,13 @@ fn State.calendar_of(self, person_id: Str) -> Calendar {
   // The rules and the code both rely on this, so only its claim would notice a mistake in it.
   claim result.closed == @closed_days
   claim every day: Date { result.away.has(day) == @is_away(person_id, day) }
+  claim every day: Date { result.paused.has(day) == @is_paused(person_id, day) }
 
-  Calendar { away: @days_away.get(person_id) else Set(), closed: @closed_days }
+  Calendar {
+    away: @days_away.get(person_id) else Set(),
+    closed: @closed_days,
+    paused: @paused_days.get(person_id) else Set(),
+  }
 }
 
 pub fn State.own_calendar(self, user: User) -> Calendar { @calendar_of(user.id) }
@@ -39,6 +48,20 @@ pub fn State.set_away(edit self, user: User, days: [Date], is_away: Bool) {
   }
 
   @days_away.put(user.id, away)
+}
+
+// A pause is saved as its dates, so that no later change of time zone can move it.
+pub fn State.start_pause(edit self, person_id: Str, now: Moment) {
+  spec today = (old self).date_of(now)
+  claim every day: Date {
+    @is_paused(person_id, day)
+      == ((old self).is_paused(person_id, day) or 0 <= time.days_between(today, day) <= 13)
+  }
+
+  first = @date_of(now)
+  last = first.plus_days(days_in_pause - 1) else panic("the clock is before the end of 9999")
+  earlier = @paused_days.get(person_id) else Set()
+  @paused_days.put(person_id, earlier.union(Set.of(first.through(last))))
 }
 
 // ## Countdowns

@@ -11,7 +11,7 @@ import server/backend { User }
 import server/members
 import server/saved_state { Tx }
 import server/store
-import ../share/calendar { Calendar }
+import ../share/calendar { Calendar, days_in_pause }
 import ../share/labels { Label }
 import ./countdown { Countdown, Progress, RescueDays }
 import ./roles { Role }
@@ -110,8 +110,9 @@ pub type State {
   pub readonly day_reached: Date? = none,
 
   // Other modules reach what follows only through secrets.stet.
-  days_away: store.Table<Text, Set<Date>> = store.Table(),  // by user id
-  flaggers: store.Table<Text, Text> = store.Table(),        // the flagger's id, by container id
+  days_away: store.Table<Text, Set<Date>> = store.Table(),    // by user id
+  paused_days: store.Table<Text, Set<Date>> = store.Table(),  // by user id
+  flaggers: store.Table<Text, Text> = store.Table(),          // the flagger's id, by container id
 }
 
 pub State is store.Tables

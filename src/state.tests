@@ -140,6 +140,25 @@ test "only you can change your days away" {
   expect on_leave.allows(user, role: :admin, db => db.days_away.remove("ann")) == (user == "ann")
 }
 
+test "a pause always runs its full length" {
+  var db = State {}
+  db.start_pause("ann", noon(1))
+  (user, day) = (each("ann", "bo"), each(1, 8, 40))
+  expect db.allows(user, day: day, role: :admin, it => it.start_pause("ann", noon(day)))
+  expect not db.allows(user, day: day, role: :admin, it => it.paused_days.remove("ann"))
+  for shorter in [march(1).through(march(13)), march(2).through(march(14))] {
+    expect not db.allows(user, day: day, role: :admin, it => {
+      it.paused_days.put("ann", Set.of(shorter))
+    })
+  }
+}
+
+test "only staff start a pause, and only for today and the 13 days after it" {
+  (role, first) = (each(Role.member, Role.staff), each(1, 2, 3))
+  expect State {}.allows("bo", day: 2, role: role, db => db.start_pause("ann", noon(first)))
+    == (role is :staff and first == 2)
+}
+
 test "a countdown starts now, at full length, and never in a renewal's week" {
   expect with_curry().allows("bo", day: 5, db => db.flag_curry(5))
   expect not with_curry().allows("bo", day: 5, db => db.flag_curry(1))

@@ -55,10 +55,10 @@ fn steps(countdown: Progress, days: Calendar) -> List<Step> {
   found
 }
 
-// A run is named for its days away if it has any, and otherwise for its closed days.
+// A run is named for its paused days if it has any, or else its days away, or else its closed days.
 fn Step.extend_to(edit self, day: Date, kind: DayKind) {
   @last = day
-  if kind is :away or @kind is :weekend { @kind = kind }
+  if @kind is not :paused and (kind is :paused | :away or @kind is :weekend) { @kind = kind }
 }
 
 fn Step.caption(self) -> Text {
@@ -67,5 +67,6 @@ fn Step.caption(self) -> Text {
     :weekend => "Weekend"
     :closed => "Closed"
     :away => "Away"
+    :paused => "Paused"
   }
 }

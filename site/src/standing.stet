@@ -35,11 +35,11 @@ fn deadline(countdown: Progress, is_mine: Bool) -> Text {
 }
 
 table pause(today: DayKind, is_mine: Bool) -> Str {
-  :working | _     => ""
-  :weekend | _     => "Paused for the weekend. "
-  :closed  | _     => "Paused while the office is closed. "
-  :away    | true  => "Paused while you're away. "
-  :away    | false => "Paused while its owner is away. "
+  :working         | _     => ""
+  :weekend         | _     => "Paused for the weekend. "
+  :closed          | _     => "Paused while the office is closed. "
+  :away or :paused | true  => "Paused while you're away. "
+  :away or :paused | false => "Paused while its owner is away. "
 }
 
 pub fn owner_of(card: Card) -> Text {
