@@ -16,7 +16,7 @@ pub fn go_away(colleague: TestClient, first: Int, last: Int) {
 }
 
 // The days of March that are of this kind for them.
-fn days_that_are(kind: calendar.DayKind, colleague: TestClient) -> List<Int> {
+pub fn days_that_are(kind: calendar.DayKind, colleague: TestClient) -> List<Int> {
   days = colleague.send(Server.days.mine())
   march(1)
     .through(march(31))

@@ -1,16 +1,18 @@
-import test_tabs { open_tab }
+import tasks
+import test_tabs { css, open_tab }
 import server/scenarios { TestClient, anonymous, checkpoint, kill, move_clock, start }
 import ./account { joined, mailed_code, signed_in }
 import ./cleanouts { throwing_out }
-import ./containers { put_in }
+import ./containers { put_in, seen }
 import ./countdown { march }
-import ./flags { card_of, flag_as_old, is_listed, skip_days }
+import ./flags { card_of, flag_as_old, is_listed, put_in_flagged, skip_days }
 import ./main { play }
-import ./office { HoursEast, set_settings, zone_at }
+import ./office { HoursEast, Settings, set_settings, zone_at }
 import ./people
+import ./reminders { mails_in_next }
 import ./reset
 import ./roles { Role }
-import ./days
+import ./days { Stretch, days_that_are, go_away }
 
 // Returns someone whom the admin has invited, and their account's id.
 pub fn invited(name: Str, role: Role = :member) -> (TestClient, Text) {
@@ -69,25 +71,178 @@ test "an admin can disable another, even the first, but not themselves" with sce
 // ## The pause that disabling starts
 
 // It's Monday, March 1, and Ann has listed a curry.
-data Monday { admin: TestClient, ann: TestClient, ann_id: Text, bo: TestClient, curry: Text }
+data Monday { admin: TestClient, ann_id: Text, bo: TestClient, curry: Text }
 
 fn monday() -> Monday {
   (admin, ann, bo) = (signed_in("admin"), joined("ann"), joined("bo"))
-  Monday { admin, ann, ann_id: id_of(admin, "ann"), bo, curry: put_in(ann, "Curry") }
+  Monday { admin, ann_id: id_of(admin, "ann"), bo, curry: put_in(ann, "Curry") }
 }
 
 fn Monday.disable_ann(self) { @admin.send(Server.people.set_disabled(@ann_id, true)) }
 fn Monday.enable_ann(self) { @admin.send(Server.people.set_disabled(@ann_id, false)) }
 
+// The admin has then disabled her, and flagged it.
+fn locked_out() -> Monday {
+  office = monday()
+  office.disable_ann()
+  flag_as_old(office.admin, office.curry)
+  office
+}
+
+// The days that are left, and the date that it's safe through.
+fn time_left(colleague: TestClient, id: Str) -> (Int, Date) {
+  shown = card_of(colleague, id).countdown else panic("it isn't flagged")
+  (shown.days_left, shown.last_day)
+}
+
 test "food isn't thrown out in the week that its owner was locked out" with scenarios {
   play(() => {
-    office = monday()
-    office.disable_ann()
-    flag_as_old(office.admin, office.curry)
+    office = locked_out()
     skip_days(4)
     list = office.admin.send(Server.cleanouts.open())
     expect office.admin.send(throwing_out(list, office.curry)) fails e
       and e.message.contains("still has time")
+  })
+}
+
+test "a leaver's food can go once the pause and then its countdown are over"
+    with scenarios, test_tabs {
+  play(() => {
+    Monday { bo, curry, .. } = locked_out()
+    expect time_left(bo, curry) == (3, march(17))
+    skip_days(1)
+    tab = bo.open_tab("/")
+    tab.click(css(".food", text: "Curry"))
+    expect tab.is_visible("Paused while its owner is away. Safe through Wed, Mar 17.")
+
+    // These lead to March 5 and March 17.
+    for days in [3, 12] {
+      skip_days(days)
+      list = bo.send(Server.cleanouts.open())
+      expect bo.send(Server.cleanouts.lists())?.leave_alone.map(line => line.id) == [curry]
+      expect bo.send(throwing_out(list, curry)) fails e and e.message.contains("still has time")
+    }
+
+    skip_days(1)
+    bo.send(throwing_out(bo.send(Server.cleanouts.open()), curry))
+  })
+}
+
+test "a pause keeps the days that have counted, and leaves other people's food alone"
+    with scenarios {
+  play(() => {
+    office = monday()
+    Monday { bo, curry, .. } = office
+    flag_as_old(bo, curry)
+    soup = put_in_flagged(joined("cy"), "Soup", bo)
+    move_clock(24h * 2 + 7h)
+    office.disable_ann()
+    expect time_left(bo, curry) == (2, march(18)) and time_left(bo, soup) == (2, march(4))
+  })
+}
+
+test "a pause that starts in a countdown's last hour gives that day back" with scenarios {
+  play(() => {
+    office = monday()
+    flag_as_old(office.bo, office.curry)
+    move_clock(24h * 3 + 14h)
+    office.disable_ann()
+    expect time_left(office.bo, office.curry) == (1, march(18))
+  })
+}
+
+test "food that was due stays due when its owner is disabled" with scenarios {
+  play(() => {
+    office = monday()
+    Monday { bo, curry, .. } = office
+    flag_as_old(bo, curry)
+    skip_days(4)
+    list = bo.send(Server.cleanouts.open())
+    move_clock(1h)
+    office.disable_ann()
+    expect time_left(bo, curry) == (0, march(4))
+    bo.send(throwing_out(list, curry))
+  })
+}
+
+test "disabling someone again starts a new pause only if they were enabled between" with scenarios {
+  play(() => {
+    office = locked_out()
+    skip_days(7)
+    office.disable_ann()
+    expect time_left(office.bo, office.curry) == (3, march(17))
+    office.enable_ann()
+    office.disable_ann()
+    expect time_left(office.bo, office.curry) == (3, march(24))
+  })
+}
+
+test "an owner who is back keeps the whole pause, and is reminded once it's over" with scenarios {
+  play(() => {
+    office = locked_out()
+    skip_days(1)
+    office.enable_ann()
+    ann = signed_in("ann")
+    expect time_left(ann, office.curry) == (3, march(17)) and days_that_are(:away, ann) == []
+    _ = ann.send(Server.days.set_stretch(Stretch { first: march(2), last: march(12) }, false))
+    expect time_left(ann, office.curry) == (3, march(17))
+
+    for _ in 3..=14 { expect mails_in_next(24h) == 0 }
+    expect mails_in_next(22h + 50m) == 0  // With the waits, it's then 07:56 on March 15.
+    expect mails_in_next(4m) == 1
+    go_away(ann, 16, 16)
+    expect time_left(ann, office.curry) == (3, march(18))
+  })
+}
+
+test "neither a new time zone nor a restart moves a pause" with scenarios {
+  play(() => {
+    Monday { admin, bo, curry, .. } = locked_out()
+    skip_days(1)
+
+    // It was still February in Honolulu when Ann was disabled.
+    set_settings(admin, Settings { time_zone: each("Asia/Tokyo", "Pacific/Honolulu") })
+    kill()
+    start([])
+    expect time_left(bo, curry) == (3, march(17))
+  })
+}
+
+test "a pause starts on the office's date, even if a change of zone has put that back"
+    with scenarios {
+  play(() => {
+    office = monday()
+    flag_as_old(office.bo, office.curry)
+    move_clock(16h)  // It's Tuesday in UTC, but still Monday in Los Angeles.
+    set_settings(office.admin, Settings { time_zone: "America/Los_Angeles" })
+    office.disable_ann()
+    expect time_left(office.bo, office.curry) == (3, march(17))
+  })
+}
+
+test "an attempt to disable someone that's refused starts no pause" with scenarios {
+  play(() => {
+    (admin, bo, (clerk, _)) = (signed_in("admin"), joined("bo"), invited("clerk", :staff))
+    yogurt = put_in_flagged(admin, "Yogurt", bo)
+    expect clerk.send(Server.people.set_disabled(id_of(admin, "admin"), true)) fails e
+      and e.kind is :forbidden
+    expect time_left(bo, yogurt) == (3, march(4))
+  })
+}
+
+test "when two people disable an owner as a third flags her food, it gets one pause"
+    with scenarios {
+  play(() => {
+    Monday { admin, ann_id, bo, curry, .. } = monday()
+    attempts = [
+      (copy admin, Server.people.set_disabled(ann_id, true)),
+      (invited("clerk", :staff).0, Server.people.set_disabled(ann_id, true)),
+      (copy bo, Server.flags.raise(seen(curry, "Curry"))),
+    ]
+    simulate(only: [], () => {
+      statuses = tasks.map_index(3, i => Int(attempts[i].0.post_call(attempts[i].1).status()))
+      expect statuses == [200, 200, 200] and time_left(bo, curry) == (3, march(17))
+    })
   })
 }
 
@@ -180,9 +335,7 @@ test "a countdown skips just the 14 days from each time that its owner was disab
       unfinished = min(model.day_at(model.east), model.day_at(east_at_flag))
       for (id, owner) in [(copy curry, copy model), (copy soup, Model {})] {
         days = owner.days_that_count(flagged_on)
-        shown = card_of(bo, id).countdown else panic("it's flagged")
-        expect shown.last_day == march(days[2])
-        expect shown.days_left == days.count(day => day >= unfinished)
+        expect time_left(bo, id) == (days.count(day => day >= unfinished), march(days[2]))
         expect is_listed(admin, id) == (days[2] < unfinished)
       }
     }

@@ -88,7 +88,7 @@ test "reminders don't pile up while the mail relay is down" {
   })
 }
 
-fn mails_in_next(span: Duration) -> Int {
+pub fn mails_in_next(span: Duration) -> Int {
   since = checkpoint()
   move_clock(span)
   wait(30s)
