@@ -14,6 +14,7 @@ pub data Card {
   is_mine: Bool,
   days_in_fridge: Int,
   countdown: Progress?,  // This is none unless it's flagged.
+  is_in_my_pause: Bool,  // Only its owner is told that today is one of their paused days.
   is_renewed: Bool,
   protected_through: Date?,
 }
@@ -26,13 +27,15 @@ pub fn card_for(db: State, user: User, present: Present, id: Text, container: Co
   claim result.id == id and result.label == container.label
   claim result.countdown == db.progress_of(container, present)
 
+  is_mine = access.is_owner(user, container)
   Card {
     id,
     label: container.label,
     owner: account.name_of(db, container.owner_id),
-    is_mine: access.is_owner(user, container),
+    is_mine,
     days_in_fridge: time.days_between(db.date_of(container.added_at), present.today),
     countdown: db.progress_of(container, present),
+    is_in_my_pause: is_mine and db.is_own_pause(user, present.today),
     is_renewed: container.is_renewed(),
     protected_through: container.protected_through(present.today),
   }
@@ -43,5 +46,6 @@ pub spec fn Card.shows(self, db: State, user: User, container: Container, now: M
   @label == container.label
     and @is_mine == (container.owner_id == user.id)
     and @is_renewed == (container.renewed_on is not none)
+    and @is_in_my_pause == (@is_mine and db.is_paused(user.id, db.date_of(now)))
     and @countdown == db.progress_of(container, db.present(now))
 }

@@ -246,6 +246,53 @@ test "when two people disable an owner as a third flags her food, it gets one pa
   })
 }
 
+test "staff are told of the pause, and an owner who is back is told why" with scenarios, test_tabs {
+  play(() => {
+    Monday { admin, bo, curry, .. } = monday()
+    staff_tab = admin.open_tab("/people")
+    expect staff_tab.has_text(css("main"), "Disabling someone pauses their countdowns for 14 days.")
+    staff_tab.click("Disable ann@example.com")
+    flag_as_old(admin, curry)
+    _ = put_in_flagged(bo, "Soup", admin)
+    skip_days(1)
+    staff_tab.click("Enable ann@example.com")
+
+    tab = signed_in("ann").open_tab("/")
+    tab.click(css(".food", text: "Soup"))
+    expect tab.is_visible("Safe through Thu, Mar 4.")
+    tab.visit("/mine")
+    why = "Paused because your account was disabled. Safe through Wed, Mar 17."
+    expect tab.is_visible("3 days left") and tab.is_visible(why)
+    expect tab.texts(css(".day-strip strong")) == ["Flagged", "Paused", "Day 1", "Day 2", "Day 3"]
+    expect tab.texts(css(".day-strip small"))
+      == ["Mon 1", "Mar 2 – Mar 14", "Mon 15", "Tue 16", "Wed 17"]
+
+    skip_days(12)
+    tab.reload()
+    expect tab.is_visible(why)
+    skip_days(1)
+    tab.reload()
+    expect tab.is_visible("Safe through Wed, Mar 17.")
+  })
+}
+
+test "an owner's calendar shows just their own days away, which they can change during a pause"
+    with scenarios, test_tabs {
+  play(() => {
+    office = monday()
+    go_away(signed_in("ann"), 12, 15)
+    office.disable_ann()
+    flag_as_old(office.bo, office.curry)
+    office.enable_ann()
+    tab = signed_in("ann").open_tab("/away")
+    expect tab.texts(css(".day-away span")) == ["12", "15"]
+    tab.click("Friday, March 12, 2027")
+    tab.click("Wednesday, March 3, 2027")
+    expect tab.texts(css(".day-away span")) == ["3", "15"]
+    expect time_left(office.bo, office.curry) == (3, march(18))
+  })
+}
+
 type Hours = Int where 0 <= it <= 120
 type MarchDay = Int where 1 <= it <= 31
 

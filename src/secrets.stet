@@ -33,6 +33,10 @@ fn State.calendar_of(self, person_id: Str) -> Calendar {
 
 pub fn State.own_calendar(self, user: User) -> Calendar { @calendar_of(user.id) }
 
+pub fn State.is_own_pause(self, user: User, day: Date) -> Bool {
+  @paused_days.get(user.id)?.has(day) == true
+}
+
 pub fn State.set_away(edit self, user: User, days: [Date], is_away: Bool) {
   claim every day: Date {
     @is_away(user.id, day) == if days.has(day) { is_away } else { (old self).is_away(user.id, day) }

@@ -1,4 +1,5 @@
 // The staff's list of accounts. For anyone else the query is refused, and they get the error page.
+import ../../share/calendar { days_in_pause }
 import ../../src/account
 import ../../src/people { Person }
 import ../../src/roles { Role }
@@ -11,6 +12,9 @@ view PeopleScreen() at "/people" in Shell {
   <title>"People"</title>
   <main class="flow narrow">
     <h1>"People"</h1>
+    <p class="muted">
+      "Disabling someone pauses their countdowns for {days_in_pause} days. After that they run again, even if the account is still disabled."
+    </p>
     <ul class="list">
       for person in @everyone { <PersonRow person={person} is_admin={@is_admin}/> }
     </ul>

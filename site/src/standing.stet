@@ -17,7 +17,7 @@ pub view CountdownBadge(countdown: Progress) {
 }
 
 pub fn standing(card: Card) -> Text {
-  if card.countdown is some(countdown) { return deadline(countdown, card.is_mine) }
+  if card.countdown is some(countdown) { return deadline(card, countdown) }
   if card.protected_through is some(day) {
     return "Renewed. It can't be flagged until after {short_date(day)}."
   }
@@ -25,21 +25,23 @@ pub fn standing(card: Card) -> Text {
   if card.is_renewed { "Not flagged. Its one renewal has been used." } else { "Not flagged." }
 }
 
-fn deadline(countdown: Progress, is_mine: Bool) -> Text {
+fn deadline(card: Card, countdown: Progress) -> Text {
   last_day = short_date(countdown.last_day)
   if countdown.days_left == 0 {
     return "Its last day was {last_day}, so it can be thrown out."
   }
 
-  "{pause(countdown.today_is, is_mine)}Safe through {last_day}."
+  today: DayKind = if card.is_in_my_pause { :paused } else { countdown.today_is }
+  "{pause(today, card.is_mine)}Safe through {last_day}."
 }
 
 table pause(today: DayKind, is_mine: Bool) -> Str {
-  :working         | _     => ""
-  :weekend         | _     => "Paused for the weekend. "
-  :closed          | _     => "Paused while the office is closed. "
-  :away or :paused | true  => "Paused while you're away. "
-  :away or :paused | false => "Paused while its owner is away. "
+  :working | _     => ""
+  :weekend | _     => "Paused for the weekend. "
+  :closed  | _     => "Paused while the office is closed. "
+  :away    | true  => "Paused while you're away. "
+  :away    | false => "Paused while its owner is away. "
+  :paused  | _     => "Paused because your account was disabled. "
 }
 
 pub fn owner_of(card: Card) -> Text {
