@@ -121,6 +121,23 @@ pub proof fn last_day_stays_safe(before: Countdown, after: Countdown, today: Dat
   days_away_never_hurt(before, after, today)
 }
 
+// Colleagues are told the same, whichever of an owner's days off are paused and whichever are away.
+pub proof fn paused_looks_like_away(
+  one: Countdown,
+  other: Countdown,
+  today: Date,
+  office_day: Date,
+) {
+  require one.flagged_on == other.flagged_on and one.length == other.length
+  require every day: Date {
+    one.calendar.closed.has(day) == other.calendar.closed.has(day)
+      and (one.calendar.away.has(day) or one.calendar.paused.has(day))
+        == (other.calendar.away.has(day) or other.calendar.paused.has(day))
+  }
+
+  claim one.progress(today, office_day) == other.progress(today, office_day)
+}
+
 // ## Steps for the proof of `last_day`
 
 spec fn counts(countdown: Countdown, day: Date) -> Bool {

@@ -11,6 +11,9 @@ export query mine(user: User, db: State, now: Now) -> MyDays {
   // You're shown your own days, just as they're saved.
   claim succeeds and result.calendar.closed == db.closed_days
   claim succeeds and every day: Date { result.calendar.away.has(day) == db.is_away(user.id, day) }
+  claim succeeds and every day: Date {
+    result.calendar.paused.has(day) == db.is_paused(user.id, day)
+  }
 
   MyDays {
     today: db.date_of(now),

@@ -25,8 +25,9 @@ claim never uses state.State.is_flagger except [flags.mine, flags.take_back]
 // Nothing else changes anyone's days away, and these two claim just which days they change.
 claim never uses state.State.set_away except [days.set_away, days.set_stretch]
 
-// Nothing else disables an account, and this one claims that its owner's food stays safe.
+// Nothing else disables an account or starts a pause, and this one claims that they go together.
 claim never uses members.disable except [people.set_disabled]
+claim never uses state.State.start_pause except [people.set_disabled]
 
 fn main() {
   system.private_file_modes()  // so that this machine's other users can't read what it saves

@@ -99,6 +99,14 @@ export mutation set_disabled(
     }
   }
 
+  // No other day is paused, and nothing else changes. safe_through.stet shows what follows.
+  claim db.only_adds_paused_days(old db, id)
+  claim every day: Date {
+    if db.is_paused(id, day) and not (old db).is_paused(id, day) {
+      succeeds and locks_out and 0 <= time.days_between(today, day) <= 13
+    }
+  }
+
   if is_disabled {
     was_enabled = tx.members.get(id)?.disabled == false
     members.disable(edit tx, id, members.as_staff(staff), database)

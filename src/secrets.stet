@@ -68,6 +68,15 @@ pub fn State.start_pause(edit self, person_id: Str, now: Moment) {
   @paused_days.put(person_id, earlier.union(Set.of(first.through(last))))
 }
 
+// Nothing has changed since `before`, except that this person may have more paused days.
+pub spec fn State.only_adds_paused_days(self, before: State, person_id: Str) -> Bool {
+  identical(self, State { ..before, paused_days: @paused_days })
+    and @paused_days.differs_only_at(before.paused_days, person_id)
+    and every day: Date {
+      if before.is_paused(person_id, day) { @is_paused(person_id, day) }
+    }
+}
+
 // ## Countdowns
 
 // This is none if the container isn't flagged.
