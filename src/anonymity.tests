@@ -5,9 +5,10 @@ import server/two_worlds
 import ./account { joined, signed_in }
 import ./containers { put_in, seen, taking_out }
 import ./countdown { march }
-import ./days
-import ./flags { flag_as_old, skip_days }
+import ./days { Stretch }
+import ./flags { flag_as_old, put_in_flagged, skip_days }
 import ./main { play }
+import ./people { invited }
 import ./cleanouts { throwing_out }
 
 with scenarios
@@ -82,4 +83,31 @@ test "nobody else can tell of a day away that no countdown reaches" {
       () => ann.post_call(Server.days.set_away(march(17), true)),
     )
   })
+}
+
+// Signing in is left out, since the test tries Ann's own password, which is meant to tell her.
+test "a colleague can't tell whether an owner was disabled or is away for those days" {
+  set_time_limit(5m)
+  two_worlds.run(
+    play,
+    worlds => {
+      ((ann, ann_id), bo, admin) = (invited("ann"), joined("Bo"), signed_in("admin"))
+      (curry, stew) = (put_in_flagged(ann, "Curry", bo), put_in_flagged(bo, "Stew", bo))
+      _ = worlds.secretly_either(
+        owner: admin,
+        outsiders: [copy bo, anonymous()],
+        () => admin.post_call(Server.people.set_disabled(ann_id, true)),
+        () => ann.post_call(
+          Server.days.set_stretch(Stretch { first: march(1), last: march(14) }, true)
+        ),
+      )
+
+      skip_days(4)
+      list = bo.send(Server.cleanouts.open())
+      bo.send(throwing_out(list, stew, "Stew"))
+      bo.send(Server.flags.renew(put_in_flagged(bo, "Rice", bo)))
+      expect bo.send(throwing_out(list, curry)) fails e and e.kind is :invalid
+    },
+    except: ["POST /_calls/account/sign_in"],
+  )
 }
