@@ -59,4 +59,5 @@ Cleaning:
 - Days can be marked up to a year ahead. A closed day can be marked as away too.
 - A container that has left the fridge stays in its owner's history for 30 days. Once it's too late for Undo, "Add again" lists it as a new container, on trust that the food is new.
 - A cleaner has one list open at a time, on all her devices. Several people can clean at once.
-- An owner is mailed at 8 a.m. on each day that counts toward one of their countdowns. A mail that's held up goes later that day, or is dropped. The countdown runs whether or not the mail arrives.
+- On every day of a pause, even a weekend or a day away, an owner who is back is told that it's because their account was disabled. The People screen tells staff of the pause.
+- An owner is mailed at 8 a.m. on each day that counts toward one of their countdowns, unless their account is disabled. A mail that's held up goes later that day, or is dropped. The countdown runs whether or not the mail arrives.
