@@ -3,24 +3,17 @@
 ## Open questions
 The brief leaves these open. Each says what the app does until the owner decides.
 
-- **May an owner list the same food again?** Yes, on trust. Taking it out and adding it sheds its flag and gives it a new renewal, so "renew once" binds only the honest. The app can't tell old food from new, though it could show colleagues what was relisted.
-- **Is the flagger a secret from whoever runs the server?** No. Its data says who flagged what, and its log says who flagged when. So it should be run by someone with no food in this fridge. A flag also shows at once, which can give away whoever is standing at the fridge, and could be held until morning instead.
-- **How many days are "enough"?** Three whole working days. Staff can choose from 1 to 10.
-- **What does a renewal buy?** It clears the flag, and nobody can flag that container for seven days. Without that pause, a second flag a minute later would make the renewal worthless.
-- **May someone mark a day away after it has passed?** Yes, up to 60 days back, since nobody plans to be ill. Days away are taken on trust, so an owner who lies can stall a countdown.
-- **May staff reopen a closed day that a "safe through" date relies on?** Yes, until that day begins. The date then comes forward, and the next reminder has the new one. The day counts for everyone who hasn't marked it as away, including anyone who didn't bother because it was closed. The alternative is that it never counts toward a countdown that has begun.
-- **Does a flag keep its date if the time zone moves east?** Yes. If it was already the next day there, that day counts though part of it had gone, so a one-day countdown can give just an afternoon at work. The alternative is to add a day to such countdowns.
-- **What about someone on long leave, or who has left?** Their food stays for as long as they're marked away, and nobody can overrule that. They can take it off the list from home.
-- **Who counts as a colleague?** Anyone who can reach the site and confirm an email address, until staff set a work email domain. After that, other addresses need an invitation. Staff are warned of this only until they change any setting. Someone with two accounts can flag their own food and take the flag back, again and again.
-- **How many containers may one person list?** 500, counting those in their history. There's no limit for the whole office.
+- **What about someone on long leave?** Their food stays for as long as they're marked away, and nobody can overrule that, even by disabling them. They can take it off the list from home.
 - **What about food that nobody listed?** It has no owner to warn, so it's on neither list, and the cleaner is asked to leave it.
 
 ## Rules that must always hold
 Who may see and do what:
 
 - A visitor sees nothing but the sign-in form.
+- Anyone who can reach the site and confirm an email address can join, until staff set a work email domain. After that, other addresses need an invitation.
 - Every colleague sees each container in the fridge, whose it is, and how its countdown stands. Any of them may flag a container, and any of them may clean the fridge.
 - Only its owner can list a container, edit it, renew it or take it out.
+- Nobody lists more than 500 containers, counting those in their history. There's no limit for the whole office.
 - Only its owner, or the cleaner who threw it out, can put a container back, and only on the day that it left. It keeps its flag and its renewal.
 - Only you can mark your days away or open your calendar. Others see just what a countdown shows: the days that are left, whether its owner is away today, and the day that it ends.
 - Only staff and admins can change the office's settings and closed days. Apart from disabling its owner, they have no more power over food than anyone else.
@@ -28,13 +21,16 @@ Who may see and do what:
 Countdowns:
 
 - Food is thrown out only after it was flagged, and its owner has since had all of the countdown's working days.
+- A countdown is three whole working days, unless staff choose another length from 1 to 10.
 - Weekends, the owner's days away, their paused days and days when the office is closed never count. Nor does the day of the flag, or a day that isn't over.
-- A countdown keeps the day and the length that it began with. No change of settings makes it end sooner than it would have under those that it began with.
+- A countdown keeps the day and the length that it began with, even if the time zone moves east. No change of settings makes it end sooner than it would have under those that it began with.
 - Food is never due on or before its "safe through" date. That date comes forward only if the owner clears a day away, or staff reopen a closed day.
 - Marking or clearing days changes just those days. A closed day can't be reopened once it has begun, even if a change of time zone puts the date back, since that would shorten countdowns.
+- Staff may reopen a closed day that hasn't begun. It then counts for everyone who isn't away or paused that day, so "safe through" comes forward, and the next reminder has the new date.
 - A container is renewed at most once, and only while it's flagged. A renewal is dated today and clears the flag, and the container can't be flagged in the seven days after that.
-- A flag is cleared only by the owner's renewal, or by the colleague who raised it.
-- Nobody is shown who flagged a container, not even an admin. You're only shown which flags on other people's food are yours.
+- An owner may list the same food again, on trust. It's then a new container, with no flag and a renewal of its own.
+- A flag shows at once. It's cleared only by the owner's renewal, or by the colleague who raised it.
+- Nobody is shown who flagged a container, not even an admin. You're only shown which flags on other people's food are yours. It's no secret from whoever can read the server's data or log.
 
 Disabled accounts:
 
@@ -56,8 +52,9 @@ Cleaning:
 - An owner can still renew a container or take it out after its countdown has ended, until it's thrown out.
 - A container has one flag at a time. Editing its label doesn't affect the flag.
 - You may flag your own food, but can't take that flag back, since that would be a second way to renew.
-- Days can be marked up to a year ahead. A closed day can be marked as away too.
+- Days away are taken on trust, and can be marked from 60 days back to a year ahead. A closed day can be marked as away too.
 - A container that has left the fridge stays in its owner's history for 30 days. Once it's too late for Undo, "Add again" lists it as a new container, on trust that the food is new.
+- Staff are warned that anyone can join only until they change any setting.
 - A cleaner has one list open at a time, on all her devices. Several people can clean at once.
 - On every day of a pause, even a weekend or a day away, an owner who is back is told that it's because their account was disabled. The People screen tells staff of the pause.
 - An owner is mailed at 8 a.m. on each day that counts toward one of their countdowns, unless their account is disabled. A mail that's held up goes later that day, or is dropped. The countdown runs whether or not the mail arrives.

@@ -7,6 +7,11 @@ Colleagues list their containers and mark their days away. Anyone can flag a con
 ## Limits that an office should know of
 - **Disabling an account pauses its owner's countdowns for 14 days, and no longer.** Those are the office's date at that moment and the 13 calendar days after it. The app can't know who has left, so later days count even if they're still locked out, and their food can then be flagged and thrown out with no warning. Food that was already due stays due. An account that was disabled before the app had pauses gets none.
 - Colleagues see a pause as days away, though they may guess from its length.
+- Whoever can read the server's data or its log can see who flagged what, so it's best run by someone with no food in this fridge. A flag shows at once, so an owner may guess from who is at the fridge, or in a very small office.
+- Owners are trusted. They can stall a countdown by marking days away, up to 60 days back. "Renewed at most once" is about an entry on the list, and doesn't stop them from listing the same food again. With two accounts, they can flag their own food and take the flag back.
+- If the time zone moves east, a flag keeps its date. A day can then count though part of it had gone, so a one-day countdown may give just an afternoon.
+- If staff reopen a closed day that hasn't begun, "safe through" dates come forward.
+- Each person can list 500 containers, counting their 30 days of history. The whole office has no limit, so set the work email domain.
 
 ## Starting it
 It's written in Stet, and its tests and `stet run --watch` need Node 22.15 or later.
@@ -52,8 +57,6 @@ That only staff can set someone else's name is checked as each change is saved. 
 - The reminder mail, with the date in it, and the limit on who may join.
 - That visitors see nothing, and that no other reply shows a day away which no countdown reaches, or tells a member who is disabled.
 - Everything that the page shows. Its tests include screens that are out of date and replies that are lost, and the server's include people acting at once and restarts.
-
-Whoever can read the server's data or its log can see who flagged what. In a very small office, an owner may also guess. "Renewed at most once" is about an entry on the list, and doesn't stop an owner from listing the same food again.
 
 ## Stet's parts
 The page uses the starter's look, icons, avatars, dialogs, toasts, a menu and a combobox. It leaves out extra/data_table, since its lists have pictures and a fixed order, with no columns to sort or filter.
