@@ -329,7 +329,7 @@ fn Model.days_that_count(self, flagged_on: Int) -> List<Int> {
   days
 }
 
-fn Monday.act(self, edit model: Model, event: Event, hours: Hours) {
+fn Monday.act(edit self, edit model: Model, event: Event, hours: Hours) {
   match event {
     :disable => {
       @disable_ann()
@@ -359,6 +359,9 @@ fn Monday.act(self, edit model: Model, event: Event, hours: Hours) {
 
   move_clock(1h * hours)
   model.hour += hours
+
+  // A session lasts 30 days.
+  if model.hour >= 24 * 30 { (@admin, @bo) = (signed_in("admin"), signed_in("bo")) }
 }
 
 test "a countdown skips just the 14 days from each time that its owner was disabled" (
@@ -368,12 +371,10 @@ test "a countdown skips just the 14 days from each time that its owner was disab
 ) with scenarios {
   set_time_limit(120s)
   play(() => {
-    office = monday()
-    Monday { admin, bo, curry, .. } = office
-    soup = put_in(bo, "Soup")
-    var model = Model {}
+    var office = monday(), model = Model {}
+    (curry, soup) = (copy office.curry, put_in(office.bo, "Soup"))
     for (event, hours) in before_flag { office.act(edit model, event, hours) }
-    for id in [copy curry, copy soup] { flag_as_old(admin, id) }
+    for id in [copy curry, copy soup] { flag_as_old(office.admin, id) }
     (flagged_on, east_at_flag) = (model.day_at(model.east), model.east)
 
     // Whatever is drawn, Ann is disabled at least once.
@@ -382,8 +383,8 @@ test "a countdown skips just the 14 days from each time that its owner was disab
       unfinished = min(model.day_at(model.east), model.day_at(east_at_flag))
       for (id, owner) in [(copy curry, copy model), (copy soup, Model {})] {
         days = owner.days_that_count(flagged_on)
-        expect time_left(bo, id) == (days.count(day => day >= unfinished), march(days[2]))
-        expect is_listed(admin, id) == (days[2] < unfinished)
+        expect time_left(office.bo, id) == (days.count(day => day >= unfinished), march(days[2]))
+        expect is_listed(office.admin, id) == (days[2] < unfinished)
       }
     }
   })
