@@ -1,10 +1,10 @@
 # Notes
 
 ## Open questions
-The brief leaves these open. Each says what the app does until the owner decides.
+The ticket on unlisted food leaves these open. Each says what the app does until the owner decides.
 
-- **What about someone on long leave?** Their food stays for as long as they're marked away, and nobody can overrule that, even by disabling them. They can take it off the list from home.
-- **What about food that nobody listed?** It has no owner to warn, so it's on neither list, and the cleaner is asked to leave it.
+- **Is someone who hasn't accepted their invitation a possible owner?** No, since they can't sign in. But disabling an invitation starts a pause, and anyone in a pause is one. Withdrawing the invitation instead holds up nothing.
+- **May Undo bring back a 101st unclaimed container?** Yes. The limit refuses only reports, so that a cleaner can always correct a slip.
 
 ## Rules that must always hold
 Who may see and do what:
@@ -12,24 +12,24 @@ Who may see and do what:
 - A visitor sees nothing but the sign-in form.
 - Anyone who can reach the site and confirm an email address can join, until staff set a work email domain. After that, other addresses need an invitation.
 - Every colleague sees each container in the fridge, whose it is, and how its countdown stands. Any of them may flag a container, and any of them may clean the fridge.
-- Only its owner can list a container, edit it, renew it or take it out.
-- Nobody lists more than 500 containers, counting those in their history. There's no limit for the whole office.
+- Only its owner can list a container as theirs, edit it, renew it or take it out. Its owner never changes.
+- Nobody lists or claims more than 500 containers, counting those in their history. There's no limit for the whole office.
 - Only its owner, or the cleaner who threw it out, can put a container back, and only on the day that it left. It keeps its flag and its renewal.
 - Only you can mark your days away or open your calendar. Others see just what a countdown shows: the days that are left, whether its owner is away today, and the day that it ends.
 - Only staff and admins can change the office's settings and closed days. Apart from disabling its owner, they have no more power over food than anyone else.
 
 Countdowns:
 
-- Food is thrown out only after it was flagged, and its owner has since had all of the countdown's working days.
+- Food is thrown out only after it was flagged, and its owner has since had all of the countdown's working days. So the listed food of someone on long leave stays, and nobody can overrule that.
 - A countdown is three whole working days, unless staff choose another length from 1 to 10.
 - Weekends, the owner's days away, their paused days and days when the office is closed never count. Nor does the day of the flag, or a day that isn't over.
 - A countdown keeps the day and the length that it began with, even if the time zone moves east. No change of settings makes it end sooner than it would have under those that it began with.
-- Food is never due on or before its "safe through" date. That date comes forward only if the owner clears a day away, or staff reopen a closed day.
+- Food is never due on or before its "safe through" date. That date comes forward only if its owner or a possible owner clears a day away, a possible owner answers "Not mine", or staff reopen a closed day.
 - Marking or clearing days changes just those days. A closed day can't be reopened once it has begun, even if a change of time zone puts the date back, since that would shorten countdowns.
 - Staff may reopen a closed day that hasn't begun. It then counts for everyone who isn't away or paused that day, so "safe through" comes forward, and the next reminder has the new date.
 - A container is renewed at most once, and only while it's flagged. A renewal is dated today and clears the flag, and the container can't be flagged in the seven days after that.
 - An owner may list the same food again, on trust. It's then a new container, with no flag and a renewal of its own.
-- A flag shows at once. It's cleared only by the owner's renewal, or by the colleague who raised it.
+- A flag shows at once. It's cleared only by a renewal, which a claim is too, or by the colleague who raised it.
 - Nobody is shown who flagged a container, not even an admin. You're only shown which flags on other people's food are yours. It's no secret from whoever can read the server's data or log.
 
 Disabled accounts:
@@ -41,11 +41,24 @@ Disabled accounts:
 - Disabling an account that's already disabled starts no pause, and nor does an attempt that's refused. Enabling it and disabling it again starts another, and the earlier one's days still don't count.
 - Colleagues see a paused day just as they see a day away. A pause leaves its owner's own days away as they were.
 
+Unlisted food:
+
+- Unclaimed food is thrown out only after every possible owner has had all of their working days, or has said that it isn't theirs. Nobody can answer for anyone else, not even an admin.
+- Any colleague can **report** a container, unless 100 unclaimed ones are in the fridge. It's flagged at once, has no owner, and counts toward nobody's 500.
+- Nobody is shown who reported a container. Only they can withdraw it, while it's unclaimed and in the fridge, and it then vanishes.
+- Until it's claimed, nobody can edit it, renew it, take it out or clear its flag.
+- Its **possible owners** are fixed when it's reported: everyone who can sign in then, and anyone whose pause covers that day. Each has their own countdown from the report.
+- "Not mine" drops that person's countdown for good. However many answer, it still waits for the countdown of someone who is never away.
+- Only you can set your switch "No unlisted food is mine", which starts off. It answers all present reports, and each new one while it's on. Turning it off takes no answer back.
+- Its card shows the latest "safe through" and the most days left among the countdowns that remain. Nobody is shown who else has answered, who is being waited for, or that a possible owner is away today.
+- Any colleague with fewer than 500 containers can **claim** it while it's in the fridge, and the first claim wins. It's then their ordinary container, and the claim was its one renewal.
+- Only the cleaner who threw it out can put it back, and it keeps its answers. Thrown out, it's in nobody's history, and is forgotten after 30 days.
+
 Cleaning:
 
 - Every container in the fridge is on exactly one of the cleaner's two lists, and a new list has all that's due.
 - A container is marked as thrown out only from the list that its cleaner has open, and only if it was there to throw out when she opened it.
-- A container that was renewed after she opened her list can't be marked as thrown out from that list, even if a second countdown has run out since.
+- A container that was renewed or claimed after she opened her list can't be marked as thrown out from that list, even if a second countdown has run out since.
 
 ## Other rules that a user would notice
 - Days change at midnight in the office's time zone, which is UTC until staff choose one. If they change it during a countdown, the flag keeps its date, and a day counts once it's over in both the old zone and the new one. Undo lasts until midnight in the zone that the office had when the container left. A renewal's week ends by the current zone.
@@ -58,3 +71,6 @@ Cleaning:
 - A cleaner has one list open at a time, on all her devices. Several people can clean at once.
 - On every day of a pause, even a weekend or a day away, an owner who is back is told that it's because their account was disabled. The People screen tells staff of the pause.
 - An owner is mailed at 8 a.m. on each day that counts toward one of their countdowns, unless their account is disabled. A mail that's held up goes later that day, or is dropped. The countdown runs whether or not the mail arrives.
+- A possible owner who hasn't answered is asked on My food, with their own last day, even once that has passed. Their reminder describes the container only on the first day that counts for them, as their calendar stands that morning, and leaves out its note. Nobody gets two reminders in a morning.
+- "Not mine" changes nothing, and isn't refused, if you've already answered or were never asked. The switch also answers for what's been thrown out, in case that's undone.
+- A claimed container's days in the fridge count from its report.
