@@ -74,6 +74,27 @@ pub fn Countdown.progress(self, today: Date, office_day: Date) -> Progress {
   }
 }
 
+// All the countdowns that one container waits for. `main` is its owner's. If it's unclaimed, that's
+// the countdown of someone who is never away, and `others` are those of its possible owners.
+pub data Wait { main: Countdown, others: List<Countdown> }
+
+pub fn Wait.has_run_out(self, today: Date) -> Bool {
+  @main.has_run_out(today) and @others.all(other => other.has_run_out(today))
+}
+
+// The most days left and the latest last day may be two people's. `today_is` comes from `main`
+// alone, so that it doesn't tell of a possible owner who is away.
+pub fn Wait.progress(self, today: Date, office_day: Date) -> Progress {
+  var shown = @main.progress(today, office_day)
+  for other in @others {
+    last_day = other.last_day()
+    if last_day > shown.last_day { shown.last_day = last_day }
+    shown.days_left = max(shown.days_left, other.days_left(today))
+  }
+
+  shown
+}
+
 // ## What's promised
 
 // The brief's rule, written without the code's helpers.

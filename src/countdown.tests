@@ -65,3 +65,18 @@ test "a countdown runs out just when its last day is over" (
 
   expect countdown.days_left(march(today)) == left
 }
+
+test "a wait has the most days left and the latest last day, even if they're two people's" {
+  (late_start, late_end) = (flagged(1, away: [2, 3, 4, 5]), flagged(1, away: [3, 4, 5, 8, 9, 10]))
+  wait = Wait { main: flagged(1), others: [late_start, late_end] }
+  shown = wait.progress(march(4), march(4))
+  expect (shown.days_left, shown.last_day, shown.today_is) == (3, march(12), :working)
+  expect not wait.has_run_out(march(12)) and wait.has_run_out(march(13))
+}
+
+test "a wait for nobody else is just its main countdown" (today: SpringDay, away: List<SpringDay>) {
+  (main, day) = (flagged(1, away), march(today))
+  wait = Wait { main, others: [] }
+  expect wait.progress(day, day) == main.progress(day, day)
+  expect wait.has_run_out(day) == main.has_run_out(day)
+}
