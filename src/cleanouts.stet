@@ -83,7 +83,7 @@ export query lists(user: User, db: State, now: Now) -> Lists? {
   lines = access.to_clean(db, user, list).map(((id, container)) => Line {
     id,
     card: card_for(db, user, present, id, container),
-    verdict: verdict(list, id, container, is_due: db.is_due(container, present)),
+    verdict: verdict(list, id, container, is_due: db.is_due(id, container, present)),
     is_done: container.exit is not none,
     can_undo: container.exit is some(exit) and can_undo(db, exit, now),
   })
@@ -134,7 +134,7 @@ export mutation throw_out(user: User, edit db: State, now: Now, list_id: Text, s
   list = access.open_cleanout(db, user, list_id)
   id = seen.value.id
   saved = access.container(db, user, id)
-  is_due = db.is_due(saved, db.present(now))
+  is_due = db.is_due(id, saved, db.present(now))
   if verdict(list, id, saved, is_due).refusal() is some(reason) { fail calls.invalid(reason) }
 
   seen.check_unchanged(Item { id, label: saved.label })
@@ -156,7 +156,7 @@ spec fn may_throw_out(db: State, cleaner_id: Str, id: Str, now: Moment) -> Bool 
   db.containers.row(id) is some(container)
     and db.cleanouts.row(cleaner_id) is some(list)
     and list.to_throw_out.has(Listed { id, renewed_on: container.renewed_on })
-    and db.is_due(container, db.present(now))
+    and db.is_due(id, container, db.present(now))
 }
 
 spec fn Line.is_true(self, db: State, user: User, now: Moment) -> Bool {

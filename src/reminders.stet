@@ -27,7 +27,7 @@ pub fn queue_if_due(edit db: State, edit tx: Tx) {
   if db.reminded_on is some(day) and time.days_between(local.date, day) is 0 | 1 { return }
 
   db.reminded_on = local.date
-  owner_ids = Set.of(counting_at(db, tx.now).map(((container, _)) => container.owner_id))
+  owner_ids = Set.of(counting_at(db, tx.now).filter_map(((container, _)) => container.owner_id))
   for owner_id in owner_ids {
     Reminders {}.remove_for(edit tx, owner_id)  // One may still be waiting from an earlier day.
     Reminders {}.add(edit tx, owner_id, owner_id)
@@ -37,8 +37,8 @@ pub fn queue_if_due(edit db: State, edit tx: Tx) {
 // The containers for which today is one of the countdown's working days.
 fn counting_at(db: State, now: Moment) -> List<(Container, Progress)> {
   present = db.present(now)
-  db.containers.all().values().filter_map(container => {
-    progress = try db.progress_of(container, present)
+  db.containers.all().to_list().filter_map(((id, container)) => {
+    progress = try db.progress_of(id, container, present)
     counts =
       progress.today_is is :working and progress.flagged_on < present.today <= progress.last_day
     if counts and container.exit is none { (container, progress) } else { none }

@@ -21,6 +21,7 @@ pub State is saved_state.Stored {
       days_away,
       paused_days: _,
       flaggers: _,
+      possible_owners: _,
     } = after
 
     is_staff = tx.role >= Role.staff.rank()
@@ -162,7 +163,10 @@ fn keeps_shares(before: State, after: State) -> Bool {
   after.containers.all_new_values(
     before.containers,
     container => container.owner_id,
-    owner_id => after.containers.count_by(it => it.owner, owner_id) <= 500,
+    owner => {
+      owner_id = owner else return true
+      after.containers.count_by(it => it.owner, owner_id) <= 500
+    },
   )
 }
 
@@ -271,9 +275,9 @@ fn renews_fairly(before: State, after: State, now: Moment) -> Bool {
 }
 
 fn throws_out_only_due(before: State, after: State, now: Moment) -> Bool {
-  after.containers.all_changes(before.containers, (_, old_row, new_row) => {
+  after.containers.all_changes(before.containers, (id, old_row, new_row) => {
     not is_thrown_out(old_row, new_row)
-      or (old_row is some(was) and before.is_due(was, before.present(now)))
+      or (old_row is some(was) and before.is_due(id, was, before.present(now)))
   })
 }
 
@@ -284,7 +288,7 @@ fn lists_only_due(before: State, after: State, user_id: Str, now: Moment) -> Boo
     are_due = list.to_throw_out.all(listed => {
       before.containers.get(listed.id) is some(container)
         and container.renewed_on == listed.renewed_on
-        and before.is_due(container, present)
+        and before.is_due(listed.id, container, present)
     })
 
     cleaner_id == user_id and list.opened_at == now and are_due
@@ -296,7 +300,7 @@ fn lists_all_due(before: State, after: State, now: Moment) -> Bool {
     list = new_row else return true
     present = before.present(now)
     before.containers.all().to_list().all(((id, container)) => {
-      not before.is_due(container, present)
+      not before.is_due(id, container, present)
         or list.to_throw_out.has(Listed { id, renewed_on: container.renewed_on })
     })
   })

@@ -79,14 +79,23 @@ pub spec fn State.only_adds_paused_days(self, before: State, person_id: Str) -> 
 
 // ## Countdowns
 
-// This is none if the container isn't flagged.
-fn State.countdown_of(self, container: Container) -> Countdown? {
-  flag = try container.flag
-  Countdown {
-    flagged_on: @date_for(flag, flag.raised_at),
-    length: flag.length,
-    calendar: @calendar_of(container.owner_id),
+// Whether this person's days count for the container.
+pub spec fn State.waits_for(self, id: Str, container: Container, person_id: Str) -> Bool {
+  if container.is_unclaimed() { @may_own(person_id, id) } else { container.owner_id == person_id }
+}
+
+fn State.countdown_on(self, flag: Flag, calendar: Calendar) -> Countdown {
+  Countdown { flagged_on: @date_for(flag, flag.raised_at), length: flag.length, calendar }
+}
+
+fn State.wait_of(self, id: Str, container: Container, flag: Flag) -> Wait {
+  if container.owner_id is some(owner_id) {
+    return Wait { main: @countdown_on(flag, @calendar_of(owner_id)), others: [] }
   }
+
+  main = @countdown_on(flag, Calendar { closed: @closed_days })
+  people = (@possible_owners.get(id) else Set()).keys()
+  Wait { main, others: people.map(person => Countdown { ..main, calendar: @calendar_of(person) }) }
 }
 
 // The first day that isn't over. If the office has changed its zone since the flag, a day has to be
@@ -104,39 +113,59 @@ fn State.unfinished_day(self, flag: Flag, present: Present) -> Date {
   if by_old_clocks < present.today { by_old_clocks } else { present.today }
 }
 
-pub fn State.progress_of(self, container: Container, present: Present) -> Progress? {
+pub fn State.progress_of(self, id: Str, container: Container, present: Present) -> Progress? {
   claim (result is none) == (container.flag is none)
 
   // "Time's up" is shown for just the containers that are due.
-  claim if container.exit is none { (result?.days_left == 0) == @is_due(container, present) }
+  claim if container.exit is none { (result?.days_left == 0) == @is_due(id, container, present) }
 
   flag = try container.flag
-  @countdown_of(container)?.progress(@unfinished_day(flag, present), office_day: present.today)
+  @wait_of(id, container, flag).progress(@unfinished_day(flag, present), office_day: present.today)
 }
 
-// Whether the container is in the fridge with a countdown that has run out.
-pub fn State.is_due(self, container: Container, present: Present) -> Bool {
+// Whether the container is in the fridge, and every countdown that it waits for has run out.
+pub fn State.is_due(self, id: Str, container: Container, present: Present) -> Bool {
   claim result
     == (container.exit is none
       and container.flag is some(flag)
-      and Countdown {
-        flagged_on: @date_for(flag, flag.raised_at),
-        length: flag.length,
-        calendar: @calendar_of(container.owner_id),
-      }.has_run_out(@unfinished_day(flag, present)))
+      and if container.owner_id is some(owner_id) {
+        @has_run_out(flag, @calendar_of(owner_id), present)
+      } else {
+        @has_run_out(flag, Calendar { closed: @closed_days }, present) and every person: Text {
+          if @may_own(person, id) { @has_run_out(flag, @calendar_of(person), present) }
+        }
+      })
 
   flag = container.flag else return false
   container.exit is none
-    and @countdown_of(container)?.has_run_out(@unfinished_day(flag, present)) == true
+    and @wait_of(id, container, flag).has_run_out(@unfinished_day(flag, present))
+}
+
+spec fn State.has_run_out(self, flag: Flag, calendar: Calendar, present: Present) -> Bool {
+  Countdown {
+    flagged_on: @date_for(flag, flag.raised_at),
+    length: flag.length,
+    calendar,
+  }.has_run_out(@unfinished_day(flag, present))
 }
 
 pub fn State.all_due(self, present: Present) -> List<Listed> {
   claim every (id, container) in @containers.entries() {
-    if @is_due(container, present) { result.has(Listed { id, renewed_on: container.renewed_on }) }
+    if @is_due(id, container, present) {
+      result.has(Listed { id, renewed_on: container.renewed_on })
+    }
   }
 
-  due = @containers.all().to_list().filter(((_, container)) => @is_due(container, present))
+  due = @containers.all().to_list().filter(((id, container)) => @is_due(id, container, present))
   due.map(((id, container)) => Listed { id, renewed_on: container.renewed_on })
+}
+
+// ## Possible owners
+// Nothing here returns their ids.
+
+// Whether they're a possible owner who hasn't answered.
+pub spec fn State.may_own(self, person_id: Str, container_id: Str) -> Bool {
+  @possible_owners.row(container_id)?.has(person_id) == true
 }
 
 // ## Who flagged what

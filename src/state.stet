@@ -13,7 +13,7 @@ import server/saved_state { Tx }
 import server/store
 import ../share/calendar { Calendar, days_in_pause }
 import ../share/labels { Label }
-import ./countdown { Countdown, Progress, RescueDays }
+import ./countdown { Countdown, Progress, RescueDays, Wait }
 import ./roles { Role }
 
 // A form shows the message that follows each `where`.
@@ -38,7 +38,7 @@ pub data Flag {
 }
 
 pub data Container {
-  owner_id: Text,
+  owner_id: Text?,  // none if it was reported, and nobody has claimed it
   label: Label,
   added_at: Moment,
   flag: Flag? = none,
@@ -46,6 +46,7 @@ pub data Container {
   exit: Exit? = none,
 }
 
+pub fn Container.is_unclaimed(self) -> Bool { @owner_id is none }
 pub fn Container.is_renewed(self) -> Bool { @renewed_on is not none }
 
 const days_protected = 7
@@ -70,7 +71,7 @@ pub data ContainerIndexes { owner: store.Index<Text>, forget_at: store.Due }
 
 pub ContainerIndexes is store.Indexes<Text, Container> {
   fn add_keys(edit self, _id: Text, container: Container) {
-    @owner.add(container.owner_id)
+    if container.owner_id is some(owner_id) { @owner.add(owner_id) }
     if container.exit is some(exit) { @forget_at.add(exit.at + history_length) }
   }
 }
@@ -113,6 +114,9 @@ pub type State {
   days_away: store.Table<Text, Set<Date>> = store.Table(),    // by user id
   paused_days: store.Table<Text, Set<Date>> = store.Table(),  // by user id
   flaggers: store.Table<Text, Text> = store.Table(),          // the flagger's id, by container id
+
+  // By the id of an unclaimed container. Someone who answers "Not mine" is removed.
+  possible_owners: store.Table<Text, Set<Text>> = store.Table(),
 }
 
 pub State is store.Tables

@@ -183,8 +183,9 @@ test "a flag that was saved without a time zone keeps the one that it has had" {
   db.set_settings(auckland, noon(1))
   db.set_settings(Settings { ..auckland, rescue_days: 1 }, noon(1))
   flagged = db.containers.get("curry") else panic("it's in the fridge")
-  expect db.progress_of(flagged, db.present(noon(2)))?.flagged_on == march(1)
-  expect not db.is_due(flagged, db.present(noon(4))) and db.is_due(flagged, db.present(noon(5)))
+  expect db.progress_of("curry", flagged, db.present(noon(2)))?.flagged_on == march(1)
+  expect not db.is_due("curry", flagged, db.present(noon(4)))
+    and db.is_due("curry", flagged, db.present(noon(5)))
 }
 
 test "only a renewal or its flagger clears a flag" {
@@ -278,4 +279,30 @@ test "a cleaner throws out only what's on her list and wasn't renewed since" {
   db.renew_curry(5)
   db.flag_curry(15)
   expect not db.lets_throw_out("cy", day: 19)
+}
+
+// ## Unlisted food
+
+// Bo has reported a curry on Monday, March 1, and it may be his or Ann's.
+fn with_reported_curry() -> State {
+  var db = State {}
+  db.report_curry()
+  db.possible_owners.put("curry", Set.of([Text("ann"), Text("bo")]))
+  db
+}
+
+fn State.report_curry(edit self) {
+  @containers.insert("curry", Container { ..curry(), owner_id: none })
+  @flag_curry(1)
+}
+
+test "unclaimed food is thrown out only after each possible owner has had their days" {
+  var db = with_reported_curry()
+  db.open_list("cy", 1)
+  db.days_away.put("cy", Set.of(march(2).through(march(31))))
+  expect not db.lets_throw_out("cy", day: 4) and db.lets_throw_out("cy", day: 5)
+  db.days_away.put(each("ann", "bo"), Set.of([march(2), march(3)]))
+  expect not db.lets_throw_out("cy", day: 8) and db.lets_throw_out("cy", day: 9)
+  db.possible_owners.put("curry", Set())
+  expect not db.lets_throw_out("cy", day: 4) and db.lets_throw_out("cy", day: 5)
 }

@@ -41,7 +41,8 @@ view TaskRow(list_id: Text, card: Card, is_done: Bool, can_undo: Bool) {
   <li class.done={is_done}>
     <Summary label={card.label}>
       if card.countdown is some(countdown) {
-        <p class="muted">"{card.owner} had until {short_date(countdown.last_day)}"</p>
+        whose = card.owner else "Owner unknown. They"
+        <p class="muted">"{whose} had until {short_date(countdown.last_day)}"</p>
       }
     </Summary>
     if is_done {
@@ -79,7 +80,9 @@ pub view LeaveAloneList(containers: List<Line>) {
       for spared in containers {
         <li>
           <Summary label={spared.card.label}>
-            <p class="muted">"Belongs to {spared.card.owner}"</p>
+            <p class="muted">
+              if spared.card.owner is some(owner) { "Belongs to {owner}" } else { "Owner unknown" }
+            </p>
           </Summary>
           <Reason spared={spared}/>
         </li>

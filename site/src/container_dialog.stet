@@ -17,7 +17,10 @@ pub view ContainerDialog(card: Card, is_my_flag: Bool, on.close) {
     <div class="stack">
       <div class="row top-aligned">
         <Summary label={card.label}>
-          <p class="muted">"{owner_of(card)} put it in {days_ago(card.days_in_fridge)}"</p>
+          <p class="muted">
+            if card.owner is none { "Owner unknown. Reported " } else { "{owner_of(card)} put it in " }
+            {days_ago(card.days_in_fridge)}
+          </p>
         </Summary>
         <button class="ghost icon" aria-label="Close" on.click={on.close()}>
           <Icon name={icons.x}/>
@@ -50,7 +53,7 @@ view FlagButtons(card: Card, is_my_flag: Bool) {
       if card.is_mine {
         "You can't take back a flag on your own food."
       } else {
-        "{card.owner} will see the flag, but not who raised it."
+        "{owner_of(card)} will see the flag, but not who raised it."
       }
     </small>
   }

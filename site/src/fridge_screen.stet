@@ -11,7 +11,7 @@ import ./fridge { Fridge }
 import ./fridge_aside { FridgeAside }
 import ./label_forms { AddButton }
 import ./layout { Shell }
-import ./standing { needs_my_rescue }
+import ./standing { needs_my_rescue, owner_name }
 
 view FridgeScreen(edit search: Text = "") at "/" in Shell {
   live cards = await Server.containers.in_fridge()
@@ -86,6 +86,6 @@ view RescueAlert(cards: List<Card>) {
 }
 
 fn matches(card: Card, search: Str) -> Bool {
-  words = "{card.label.food} {card.label.looks()} {card.label.note} {card.owner}"
+  words = "{card.label.food} {card.label.looks()} {card.label.note} {owner_name(card)}"
   search.split(' ').list().all(word => text_search.contains(words, word))
 }

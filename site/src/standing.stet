@@ -44,8 +44,10 @@ table pause(today: DayKind, is_mine: Bool) -> Str {
   :paused  | _     => "Paused because your account was disabled. "
 }
 
+pub fn owner_name(card: Card) -> Text { card.owner else "Owner unknown" }
+
 pub fn owner_of(card: Card) -> Text {
-  if card.is_mine { "You" } else { card.owner }
+  if card.is_mine { "You" } else { owner_name(card) }
 }
 
 // The flagged cards, starting with the one whose time ends first.
