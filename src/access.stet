@@ -51,7 +51,7 @@ pub fn container_to_put_back(db: State, user: User, id: Str) -> Container {
 
 // An owner who could take back their own flag could renew for ever.
 pub fn may_take_back_flag(db: State, user: User, id: Str, saved: Container) -> Bool {
-  not is_owner(user, saved) and db.is_flagger(user, id)
+  not saved.is_unclaimed() and not is_owner(user, saved) and db.is_flagger(user, id)
 }
 
 pub fn container_they_flagged(db: State, user: User, id: Str) -> Container {

@@ -4,7 +4,7 @@ import zone
 import server/backend { Now, User }
 import ./access
 import ./cards { Item }
-import ./state { Container, Flag, State }
+import ./state { Container, State }
 
 export mutation raise(user: User, edit db: State, now: Now, seen: Seen<Item>) {
   // Who is asking makes no difference. State's rules say what the flag has in it.
@@ -29,8 +29,7 @@ export mutation raise(user: User, edit db: State, now: Now, seen: Seen<Item>) {
     )
   }
 
-  flag = Flag { raised_at: now, length: db.settings.rescue_days, time_zone: db.settings.time_zone }
-  db.containers.put(id, Container { ..saved, flag })
+  db.containers.put(id, Container { ..saved, flag: db.new_flag(now) })
   db.set_flagger(user, id)
 }
 
@@ -45,7 +44,8 @@ export mutation take_back(user: User, edit db: State, id: Text) {
   claim succeeds
     == ((old db).containers.row(id) is some(was)
       and was.exit is none
-      and was.owner_id != user.id
+      and was.owner_id is some(owner_id)
+      and owner_id != user.id
       and (old db).is_flagger(user, id))
   claim if succeeds {
     db.containers.row(id) is some(cleared) and cleared.flag is none

@@ -22,7 +22,7 @@ pub fn invited(name: Str, role: Role = :member) -> (TestClient, Text) {
   (signed_in(name), id_of(admin, name))
 }
 
-fn id_of(staff: TestClient, name: Str) -> Text {
+pub fn id_of(staff: TestClient, name: Str) -> Text {
   everyone = staff.send(Server.people.list())
   copy (everyone.first_where(it => it.email == "{name}@example.com") else panic("not listed")).id
 }
@@ -90,7 +90,7 @@ fn locked_out() -> Monday {
 }
 
 // The days that are left, and the date that it's safe through.
-fn time_left(colleague: TestClient, id: Str) -> (Int, Date) {
+pub fn time_left(colleague: TestClient, id: Str) -> (Int, Date) {
   shown = card_of(colleague, id).countdown else panic("it isn't flagged")
   (shown.days_left, shown.last_day)
 }

@@ -11,6 +11,7 @@ import ./flags
 import ./office
 import ./people
 import ./reminders
+import ./reports
 import ./reset
 import ./state { database }
 
@@ -30,6 +31,7 @@ pub fn add(edit router: backend.Router) {
   flags.add_routes(edit router)
   office.add_routes(edit router)
   people.add_routes(edit router)
+  reports.add_routes(edit router)
   reset.add_routes(edit router)
   backend.add_sign_out(edit router, database)
   add_jobs(edit router)

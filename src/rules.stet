@@ -140,6 +140,18 @@ pub State is saved_state.Stored {
       throws_out_only_listed(before, after, tx.user_id),
     )
     proved require kept_listed
+
+    kept_reports = tx.keeps_rule(
+      "a report is flagged, and waits for just those who can sign in or are in a pause",
+      reports_fairly(before, after, tx.members, tx.now),
+    )
+    proved require kept_reports
+
+    kept_room = tx.keeps_rule(
+      "nothing is reported while 100 unclaimed containers are in the fridge",
+      limits_reports(before, after),
+    )
+    proved require kept_room
   }
 }
 
@@ -190,7 +202,7 @@ fn pauses_fairly(before: State, after: State, is_staff: Bool, now: Moment) -> Bo
 
 fn respects_owners(before: State, after: State, user_id: Str) -> Bool {
   after.containers.all_changes(before.containers, (_, old_row, new_row) => {
-    was = old_row else return new_row?.owner_id == user_id
+    was = old_row else return new_row?.owner_id is none or new_row?.owner_id == user_id
     saved = new_row else return was.exit is not none
     is_taken_out = saved.exit != was.exit and saved.exit?.way == :taken_out
     needs_owner = saved.label != was.label or saved.renewed_on != was.renewed_on or is_taken_out
@@ -241,7 +253,8 @@ fn keeps_flags(before: State, after: State, user_id: Str) -> Bool {
     was = old_row else return true
     saved = new_row else return true
     is_cleared = was.flag is not none and saved.flag is none
-    is_taken_back = before.flaggers.get(id) == user_id and user_id != was.owner_id
+    is_taken_back =
+      before.flaggers.get(id) == user_id and user_id != was.owner_id and was.owner_id is not none
     not is_cleared or is_taken_back or saved.renewed_on != was.renewed_on
   })
 }
@@ -316,4 +329,34 @@ fn throws_out_only_listed(before: State, after: State, user_id: Str) -> Bool {
 
 fn is_thrown_out(old_row: Container?, new_row: Container?) -> Bool {
   new_row?.exit?.way == :thrown_out and new_row?.exit != old_row?.exit
+}
+
+// ## Unlisted food
+
+fn is_reported(old_row: Container?, new_row: Container?) -> Bool {
+  old_row is none and new_row is some(saved) and saved.owner_id is none
+}
+
+fn reports_fairly(before: State, after: State, everyone: members.Members, now: Moment) -> Bool {
+  after.containers.all_changes(before.containers, (id, old_row, new_row) => {
+    if not is_reported(old_row, new_row) { return true }
+    waited_for = after.possible_owners.get(id) else return false
+    new_row?.flag is not none
+      and are_possible_owners(before, waited_for, everyone.list().items, now)
+  })
+}
+
+fn are_possible_owners(db: State, ids: Set<Text>, everyone: [Member], now: Moment) -> Bool {
+  today = db.date_of(now)
+  expected = everyone.filter(person => {
+    not (person.disabled or person.invited) or db.paused_days.get(person.id)?.has(today) == true
+  })
+
+  ids == Set.of(expected.map(person => person.id))
+}
+
+fn limits_reports(before: State, after: State) -> Bool {
+  after.containers.all_changes(before.containers, (_, old_row, new_row) => {
+    not is_reported(old_row, new_row) or after.unclaimed_in_fridge() <= 100
+  })
 }

@@ -33,9 +33,11 @@ fn State.calendar_of(self, person_id: Str) -> Calendar {
 
 pub fn State.own_calendar(self, user: User) -> Calendar { @calendar_of(user.id) }
 
-pub fn State.is_own_pause(self, user: User, day: Date) -> Bool {
-  @paused_days.get(user.id)?.has(day) == true
+fn State.is_in_pause(self, person_id: Str, day: Date) -> Bool {
+  @paused_days.get(person_id)?.has(day) == true
 }
+
+pub fn State.is_own_pause(self, user: User, day: Date) -> Bool { @is_in_pause(user.id, day) }
 
 pub fn State.set_away(edit self, user: User, days: [Date], is_away: Bool) {
   claim every day: Date {
@@ -168,8 +170,18 @@ pub spec fn State.may_own(self, person_id: Str, container_id: Str) -> Bool {
   @possible_owners.row(container_id)?.has(person_id) == true
 }
 
+pub fn State.set_possible_owners(edit self, container_id: Str, everyone: [Member], now: Moment) {
+  today = @date_of(now)
+  people = everyone.filter(person => {
+    can_sign_in = not person.disabled and not person.invited
+    can_sign_in or @is_in_pause(person.id, today)
+  })
+
+  @possible_owners.put(container_id, Set.of(people.map(person => person.id)))
+}
+
 // ## Who flagged what
-// Nothing here returns a flagger's id.
+// Nothing here returns a flagger's id. Whoever reports a container is its flagger.
 
 pub fn State.is_flagger(self, user: User, container_id: Str) -> Bool {
   @flaggers.get(container_id) == user.id

@@ -8,7 +8,7 @@ import time { Date }
 import tzdata
 import zone
 import server/backend { User }
-import server/members
+import server/members { Member }
 import server/saved_state { Tx }
 import server/store
 import ../share/calendar { Calendar, days_in_pause }
@@ -67,11 +67,20 @@ pub fn Container.protected_through(self, today: Date) -> Date? {
 // How long a container is remembered after it has left the fridge.
 const history_length = 24h * 30
 
-pub data ContainerIndexes { owner: store.Index<Text>, forget_at: store.Due }
+pub data ContainerIndexes {
+  owner: store.Index<Text>,
+  unclaimed: store.Index<Bool>,  // by whether it's in the fridge
+  forget_at: store.Due,
+}
 
 pub ContainerIndexes is store.Indexes<Text, Container> {
   fn add_keys(edit self, _id: Text, container: Container) {
-    if container.owner_id is some(owner_id) { @owner.add(owner_id) }
+    if container.owner_id is some(owner_id) {
+      @owner.add(owner_id)
+    } else {
+      @unclaimed.add(container.exit is none)
+    }
+
     if container.exit is some(exit) { @forget_at.add(exit.at + history_length) }
   }
 }
@@ -111,15 +120,17 @@ pub type State {
   pub readonly day_reached: Date? = none,
 
   // Other modules reach what follows only through secrets.stet.
-  days_away: store.Table<Text, Set<Date>> = store.Table(),    // by user id
+  days_away: store.Table<Text, Set<Date>> = store.Table(),  // by user id
   paused_days: store.Table<Text, Set<Date>> = store.Table(),  // by user id
-  flaggers: store.Table<Text, Text> = store.Table(),          // the flagger's id, by container id
+  flaggers: store.Table<Text, Text> = store.Table(),  // who flagged or reported, by container
 
   // By the id of an unclaimed container. Someone who answers "Not mine" is removed.
   possible_owners: store.Table<Text, Set<Text>> = store.Table(),
 }
 
 pub State is store.Tables
+
+pub fn State.unclaimed_in_fridge(self) -> Int { @containers.count_by(it => it.unclaimed, true) }
 
 // What a zone's clocks show at that moment.
 pub fn local_time(time_zone: Str, at: Moment) -> zone.LocalTime {
@@ -142,6 +153,10 @@ pub fn State.latest_day_begun(self, now: Moment) -> Date {
 pub type Present { pub readonly now: Moment, pub readonly today: Date }
 
 pub fn State.present(self, now: Moment) -> Present { Present { now, today: @date_of(now) } }
+
+pub fn State.new_flag(self, now: Moment) -> Flag {
+  Flag { raised_at: now, length: @settings.rescue_days, time_zone: @settings.time_zone }
+}
 
 fn State.old_flags_zone(self) -> Text { @zone_of_old_flags else @settings.time_zone }
 

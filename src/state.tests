@@ -294,6 +294,7 @@ fn with_reported_curry() -> State {
 fn State.report_curry(edit self) {
   @containers.insert("curry", Container { ..curry(), owner_id: none })
   @flag_curry(1)
+  @possible_owners.put("curry", Set())
 }
 
 test "unclaimed food is thrown out only after each possible owner has had their days" {
@@ -305,4 +306,52 @@ test "unclaimed food is thrown out only after each possible owner has had their 
   expect not db.lets_throw_out("cy", day: 8) and db.lets_throw_out("cy", day: 9)
   db.possible_owners.put("curry", Set())
   expect not db.lets_throw_out("cy", day: 4) and db.lets_throw_out("cy", day: 5)
+}
+
+test "a report is flagged, and waits for just those who can sign in or are in a pause" {
+  expect State {}.allows("bo", db => db.report_curry())
+  expect not State {}.allows("bo", db => {
+    db.report_curry()
+    match each(1, 2, 3) {
+      1 => db.edit_curry(it => { it.flag = none })
+      2 => db.possible_owners.remove("curry")
+      else => db.possible_owners.put("curry", Set.of([Text("a stranger")]))
+    }
+  })
+
+  // A fake Tx has no members, so this asks the rule's own test.
+  var db = State {}
+  db.start_pause("bo", noon(1))
+  everyone = [
+    Member { id: "ann", name: "", role: 0 },
+    Member { id: "bo", name: "", role: 0, disabled: true },
+    Member { id: "cy", name: "", role: 0, disabled: true },
+    Member { id: "di", name: "", role: 0, invited: true },
+  ]
+  for names in ["ann bo", "ann", "bo", "ann bo cy", "ann bo di"] {
+    ids = Set.of(names.split(' ').list().map(name => Text(name)))
+    expect are_possible_owners(db, ids, everyone, noon(1)) == (names == "ann bo")
+  }
+}
+
+test "nothing is reported while 100 unclaimed containers are in the fridge" {
+  var db = State {}
+  (count, unclaimed) = (each(99, 100), Container { ..curry(), owner_id: none })
+  for i in 0..count { db.containers.insert("{i}", unclaimed) }
+  db.containers.insert("listed", curry())
+  db.containers.insert("gone", Container {
+    ..unclaimed,
+    exit: Exit { way: :thrown_out, at: noon(1), by: "cy" },
+  })
+
+  expect db.allows("bo", it => it.report_curry()) == (count == 99)
+}
+
+test "nobody can disown a container, or edit, renew, unflag or take out one that's unclaimed" {
+  (reported, user) = (with_reported_curry(), each("ann", "bo"))
+  expect not with_flagged_curry().allows(user, db => db.edit_curry(it => { it.owner_id = none }))
+  expect not reported.allows(user, db => db.edit_curry(it => { it.label.shelf = :door }))
+  expect not reported.allows(user, db => db.renew_curry(1))
+  expect not reported.allows(user, db => db.edit_curry(it => { it.flag = none }))
+  expect not reported.allows(user, db => db.remove_curry(:taken_out, 1, user))
 }

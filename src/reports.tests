@@ -1,0 +1,103 @@
+import server/scenarios { TestClient, anonymous }
+import ./account { joined, signed_in }
+import ./cleanouts { throwing_out }
+import ./containers { foods_in_fridge, taking_out }
+import ./countdown { march }
+import ./days { go_away }
+import ./flags { card_of, flag_as_old, skip_days }
+import ./main { play }
+import ./people { id_of, time_left }
+
+with scenarios
+
+// The people of the ticket's cases.
+pub data Office { ann: TestClient, bo: TestClient, cy: TestClient, admin: TestClient }
+
+pub fn new_office() -> Office {
+  Office { ann: joined("ann"), bo: joined("bo"), cy: joined("cy"), admin: signed_in("admin") }
+}
+
+// Reports a container, and returns its id.
+pub fn report(reporter: TestClient, food: Str = "Pasta") -> Text {
+  reporter.send(Server.reports.add(Label { food }))
+}
+
+fn throw_out_pasta(cleaner: TestClient, id: Str) {
+  cleaner.send(throwing_out(cleaner.send(Server.cleanouts.open()), id, "Pasta"))
+}
+
+test "a report waits for those who were there, and then only its cleaner can undo throwing it out" {
+  play(() => {
+    Office { ann, bo, cy, admin } = new_office()
+    pasta = report(bo)
+    expect card_of(ann, pasta).owner is none and time_left(ann, pasta) == (3, march(4))
+
+    skip_days(1)
+    di = joined("di")
+    go_away(di, 3, 26)
+    expect time_left(di, pasta) == (3, march(4))
+
+    skip_days(2)
+    expect throw_out_pasta(cy, pasta) fails e and e.message.contains("still has time")
+    expect cy.send(Server.cleanouts.lists())?.leave_alone.map(line => line.id) == [pasta]
+
+    skip_days(1)
+    throw_out_pasta(cy, pasta)
+    for other in [copy bo, copy admin] {
+      expect other.send(Server.containers.put_back(pasta)) fails e and e.kind is :forbidden
+    }
+
+    cy.send(Server.containers.put_back(pasta))
+    expect time_left(ann, pasta) == (0, march(4))
+    throw_out_pasta(cy, pasta)
+    skip_days(1)
+    expect cy.send(Server.containers.put_back(pasta)) fails e and e.message.contains("too late")
+    expect [ann, bo, cy, admin].all(person => person.send(Server.containers.my_gone()).is_empty())
+  })
+}
+
+test "nobody can edit, renew, flag, unflag or take out what's unclaimed" {
+  play(() => {
+    Office { bo, admin, .. } = new_office()
+    pasta = report(bo)
+    change = calls.Edit.of(Label { food: "Pasta" }, Label { food: "Mold" })
+    for person in [bo, admin] {
+      expect person.send(Server.containers.relabel(pasta, change)) fails e and e.kind is :forbidden
+      expect person.send(Server.flags.renew(pasta)) fails e and e.kind is :forbidden
+      expect person.send(Server.flags.take_back(pasta)) fails e and e.kind is :forbidden
+      expect person.send(taking_out(pasta, "Pasta")) fails e and e.kind is :forbidden
+      expect flag_as_old(person, pasta) fails e and e.message.contains("already flagged")
+    }
+  })
+}
+
+test "a visitor can't report anything" {
+  play(() => {
+    expect report(anonymous()) fails e and e.kind is :signed_out
+    expect foods_in_fridge(signed_in("admin")).is_empty()
+  })
+}
+
+test "a report waits for someone who is disabled, just if their pause covers its day" {
+  play(() => {
+    Office { ann, bo, admin, .. } = new_office()
+    (day, last_day) = each((1, 17), (14, 30), (15, 18))
+    if day > 1 { go_away(ann, 16, 26) }
+    admin.send(Server.people.set_disabled(id_of(admin, "ann"), true))
+    skip_days(day - 1)
+    expect time_left(bo, report(bo)) == (3, march(last_day))
+  })
+}
+
+test "a report doesn't wait for someone who had only been invited" {
+  play(() => {
+    admin = signed_in("admin")
+    admin.send(Server.people.invite("di", "di@example.com", :member))
+    pasta = report(admin)
+    admin.send(Server.people.set_disabled(id_of(admin, "di"), true))
+    expect time_left(admin, pasta) == (3, march(4))
+
+    // Her pause covers this one.
+    expect time_left(admin, report(admin, "Soup")) == (3, march(17))
+  })
+}
