@@ -69,6 +69,30 @@ pub fn container_they_flagged(db: State, user: User, id: Str) -> Container {
   saved
 }
 
+// The part of `in_fridge` that has no owner.
+pub fn unclaimed(db: State, _user: User) -> List<(Text, Container)> {
+  db.containers.all_with_key(it => it.unclaimed, true).to_list()
+}
+
+pub fn unclaimed_container(db: State, user: User, id: Str) -> Container {
+  saved = container(db, user, id)
+  if not saved.is_unclaimed() { fail calls.invalid("That has already been claimed.") }
+  saved
+}
+
+pub fn may_withdraw(db: State, user: User, id: Str, saved: Container) -> Bool {
+  saved.is_unclaimed() and db.is_flagger(user, id)
+}
+
+pub fn container_they_reported(db: State, user: User, id: Str) -> Container {
+  saved = unclaimed_container(db, user, id)
+  if not may_withdraw(db, user, id, saved) {
+    fail calls.forbidden("You can only withdraw a report that you made.")
+  }
+
+  saved
+}
+
 pub fn own_cleanout(db: State, user: User) -> Cleanout? { db.cleanouts.get(user.id) }
 
 pub fn open_cleanout(db: State, user: User, list_id: Str) -> Cleanout {

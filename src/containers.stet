@@ -113,6 +113,5 @@ export query my_gone(user: User, db: State, now: Now) -> List<Gone> {
 // A job calls this once a container has been gone for `history_length`.
 pub fn forget(edit db: State, edit _tx: Tx, id: Str) {
   if db.containers.get(id)?.exit is none { return }
-  db.containers.remove(id)
-  db.forget_flagger(id)
+  db.forget_container(id)
 }

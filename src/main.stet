@@ -16,11 +16,12 @@ import ./anonymity  // A release proves the modules that are imported.
 import ./days
 import ./flags
 import ./people
+import ./reports
 import ./routes
 import ./state { database }
 
-// Nothing else can find out who flagged a container, apart from State's rules.
-claim never uses state.State.is_flagger except [flags.mine, flags.take_back]
+// Nothing else can find out who flagged or reported a container, apart from State's rules.
+claim never uses state.State.is_flagger except [flags.mine, flags.take_back, reports.mine, reports.withdraw]
 
 // Nothing else changes anyone's days away, and these two claim just which days they change.
 claim never uses state.State.set_away except [days.set_away, days.set_stretch]

@@ -3,6 +3,7 @@
 import calls
 import server/backend { Tx, User }
 import ../share/labels { Label }
+import ./access
 import ./state { Container, State }
 
 // These count toward nobody's 500, so they need a limit of their own.
@@ -29,4 +30,26 @@ export mutation add(user: User, edit db: State, edit tx: Tx, label: Label) -> Te
   db.set_possible_owners(id, tx.members.list().items, tx.now)
   db.set_flagger(user, id)
   id
+}
+
+// The ids of the reports that the user may withdraw.
+export query mine(user: User, db: State) -> List<Text> {
+  answers = access.unclaimed(db, user)
+    .map(((id, container)) => (id, access.may_withdraw(db, user, id, container)))
+  answers.filter(((_, is_mine)) => is_mine).map(((id, _)) => id)
+}
+
+export mutation withdraw(user: User, edit db: State, id: Text) {
+  claim succeeds == (is_open(old db, id) and (old db).is_flagger(user, id))
+  claim if succeeds { db.containers.row(id) is none }
+
+  _ = access.container_they_reported(db, user, id)
+  db.forget_container(id)
+}
+
+// ## For the claims above
+
+// It's unclaimed, and in the fridge.
+spec fn is_open(db: State, id: Str) -> Bool {
+  db.containers.row(id) is some(container) and container.owner_id is none and container.exit is none
 }

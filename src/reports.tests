@@ -1,4 +1,4 @@
-import server/scenarios { TestClient, anonymous }
+import server/scenarios { TestClient, anonymous, wait }
 import ./account { joined, signed_in }
 import ./cleanouts { throwing_out }
 import ./containers { foods_in_fridge, taking_out }
@@ -99,5 +99,45 @@ test "a report doesn't wait for someone who had only been invited" {
 
     // Her pause covers this one.
     expect time_left(admin, report(admin, "Soup")) == (3, march(17))
+  })
+}
+
+// ## Withdrawing
+
+test "only its reporter can withdraw a report, and it then leaves the fridge and every list" {
+  play(() => {
+    Office { ann, bo, cy, admin } = new_office()
+    pasta = report(bo)
+    _ = ann.send(Server.cleanouts.open())
+    skip_days(4)
+    list = cy.send(Server.cleanouts.open())
+    for other in [copy ann, admin] {
+      expect other.send(Server.reports.mine()).is_empty()
+      expect other.send(Server.reports.withdraw(pasta)) fails e and e.kind is :forbidden
+    }
+
+    expect bo.send(Server.reports.mine()) == [pasta]
+    bo.send(Server.reports.withdraw(pasta))
+    expect foods_in_fridge(ann).is_empty() and bo.send(Server.containers.my_gone()).is_empty()
+    expect cy.send(throwing_out(list, pasta, "Pasta")) fails e and e.kind is :not_found
+    for cleaner in [ann, cy] {
+      lists = cleaner.send(Server.cleanouts.lists()) else panic("it's open")
+      expect lists.throw_out.is_empty() and lists.leave_alone.is_empty()
+    }
+  })
+}
+
+test "a report that's thrown out can't be withdrawn, and is forgotten after 30 days" {
+  play(() => {
+    bo = joined("bo")
+    pasta = report(bo)
+    skip_days(4)
+    throw_out_pasta(bo, pasta)
+    for (days, reason) in [(29, "already been thrown out"), (1, "no longer in the fridge")] {
+      skip_days(days)
+      wait(5s)
+      expect signed_in("bo").send(Server.reports.withdraw(pasta)) fails e
+        and e.message.contains(reason)
+    }
   })
 }

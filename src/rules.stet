@@ -201,9 +201,10 @@ fn pauses_fairly(before: State, after: State, is_staff: Bool, now: Moment) -> Bo
 }
 
 fn respects_owners(before: State, after: State, user_id: Str) -> Bool {
-  after.containers.all_changes(before.containers, (_, old_row, new_row) => {
+  after.containers.all_changes(before.containers, (id, old_row, new_row) => {
     was = old_row else return new_row?.owner_id is none or new_row?.owner_id == user_id
-    saved = new_row else return was.exit is not none
+    is_own_report = was.owner_id is none and before.flaggers.get(id) == user_id
+    saved = new_row else return was.exit is not none or is_own_report
     is_taken_out = saved.exit != was.exit and saved.exit?.way == :taken_out
     needs_owner = saved.label != was.label or saved.renewed_on != was.renewed_on or is_taken_out
     saved.owner_id == was.owner_id and (was.owner_id == user_id or not needs_owner)

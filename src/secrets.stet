@@ -193,6 +193,13 @@ pub fn State.set_flagger(edit self, user: User, container_id: Str) {
 
 pub fn State.forget_flagger(edit self, container_id: Str) { @flaggers.remove(container_id) }
 
+// Removes a container, and all that the private tables have about it.
+pub fn State.forget_container(edit self, id: Str) {
+  @containers.remove(id)
+  @flaggers.remove(id)
+  @possible_owners.remove(id)
+}
+
 pub spec fn State.differs_only_in_flagger(self, other: State, container_id: Str) -> Bool {
   rest = State { ..other, containers: @containers, cleanouts: @cleanouts, flaggers: @flaggers }
   identical(self, rest) and every id: Text {

@@ -355,3 +355,16 @@ test "nobody can disown a container, or edit, renew, unflag or take out one that
   expect not reported.allows(user, db => db.edit_curry(it => { it.flag = none }))
   expect not reported.allows(user, db => db.remove_curry(:taken_out, 1, user))
 }
+
+test "only its reporter withdraws a container, and only one that's unclaimed" {
+  user = each("ann", "bo", "cy")
+  expect with_reported_curry().allows(user, role: :admin, db => db.forget_container("curry"))
+    == (user == "bo")
+  expect not with_flagged_curry().allows(user, db => db.forget_container("curry"))
+}
+
+test "nothing is kept of a report that's forgotten" {
+  var db = with_reported_curry()
+  db.forget_container("curry")
+  expect [db.containers.size(), db.flaggers.size(), db.possible_owners.size()] == [0, 0, 0]
+}
