@@ -22,6 +22,7 @@ test "each route keeps users apart" with scenarios {
     :shared("/_calls/flags/raise"),
     :shared_reply("/_calls/cleanouts/lists"),
     :shared("/_calls/cleanouts/throw_out"),
+    :shared_input("POST /_calls/reports/say_mine", "id"),
   ])
 }
 

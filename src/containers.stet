@@ -26,6 +26,14 @@ export query in_fridge(user: User, db: State, now: Now) -> List<Card> {
 // Every screen loads the whole fridge, so one person mustn't be able to fill it.
 const max_per_owner = 500
 
+pub fn check_has_room(db: State, user: User) {
+  if db.containers.count_by(it => it.owner, user.id) >= max_per_owner {
+    fail calls.invalid(
+      "You can list up to {max_per_owner} containers, counting those that left in the last 30 days."
+    )
+  }
+}
+
 // Returns the new container's id.
 export mutation add(user: User, edit db: State, edit tx: Tx, label: Label) -> Text {
   claim succeeds == ((old db).containers.count_by(it => it.owner, user.id) < 500)
@@ -33,12 +41,7 @@ export mutation add(user: User, edit db: State, edit tx: Tx, label: Label) -> Te
     db.containers.row(result) == Container { owner_id: user.id, label, added_at: tx.now }
   }
 
-  if db.containers.count_by(it => it.owner, user.id) >= max_per_owner {
-    fail calls.invalid(
-      "You can list up to {max_per_owner} containers, counting those that left in the last 30 days."
-    )
-  }
-
+  check_has_room(db, user)
   id = tx.new_id()
   db.containers.insert(id, Container { owner_id: user.id, label, added_at: tx.now })
   id

@@ -1,9 +1,10 @@
 // Food that nobody listed. A report is a flagged container with no owner, which waits for everyone
 // who may own it.
 import calls
-import server/backend { Tx, User }
+import server/backend { Now, Tx, User }
 import ../share/labels { Label }
 import ./access
+import ./containers
 import ./state { Container, State }
 
 // These count toward nobody's 500, so they need a limit of their own.
@@ -45,6 +46,32 @@ export mutation withdraw(user: User, edit db: State, id: Text) {
 
   _ = access.container_they_reported(db, user, id)
   db.forget_container(id)
+}
+
+// A claim is the container's one renewal, which also takes it off every list that's open.
+export mutation say_mine(user: User, edit db: State, now: Now, id: Text) {
+  claim succeeds
+    == (is_open(old db, id) and (old db).containers.count_by(it => it.owner, user.id) < 500)
+  claim if succeeds and (old db).containers.row(id) is some(was) {
+    db.containers.row(id)
+      == Container { ..was, owner_id: user.id, flag: none, renewed_on: (old db).date_of(now) }
+  }
+
+  saved = access.unclaimed_container(db, user, id)
+  if saved.flag is none or saved.is_renewed() {
+    panic("only a claim renews a report or clears its flag")
+  }
+
+  containers.check_has_room(db, user)
+  db.containers.put(id, Container {
+    ..saved,
+    owner_id: user.id,
+    flag: none,
+    renewed_on: db.date_of(now),
+  })
+
+  db.forget_flagger(id)
+  db.forget_possible_owners(id)
 }
 
 // ## For the claims above

@@ -1,7 +1,8 @@
-import server/scenarios { TestClient, anonymous, wait }
+import tasks
+import server/scenarios { TestClient, anonymous, move_clock, wait }
 import ./account { joined, signed_in }
 import ./cleanouts { throwing_out }
-import ./containers { foods_in_fridge, taking_out }
+import ./containers { foods_in_fridge, put_in, taking_out }
 import ./countdown { march }
 import ./days { go_away }
 import ./flags { card_of, flag_as_old, skip_days }
@@ -139,5 +140,81 @@ test "a report that's thrown out can't be withdrawn, and is forgotten after 30 d
       expect signed_in("bo").send(Server.reports.withdraw(pasta)) fails e
         and e.message.contains(reason)
     }
+  })
+}
+
+// ## Claiming
+
+test "a claim is the one renewal, so the food can't be thrown out from an older list" {
+  play(() => {
+    Office { ann, bo, cy, admin } = new_office()
+    pasta = report(bo)
+    skip_days(4)
+    from_old_list = throwing_out(cy.send(Server.cleanouts.open()), pasta, "Pasta")
+    move_clock(1h)
+    ann.send(Server.reports.say_mine(pasta))
+    expect cy.send(from_old_list) fails e and e.message.contains("renewed it after")
+    expect admin.send(Server.reports.say_mine(pasta)) fails e and e.message.contains("claimed")
+    expect bo.send(Server.reports.withdraw(pasta)) fails e and e.message.contains("claimed")
+    expect card_of(bo, pasta).owner == "ann" and card_of(bo, pasta).countdown is none
+    expect flag_as_old(bo, pasta) fails e and e.message.contains("until after March 12")
+
+    skip_days(10)
+    go_away(cy, 16, 26)
+    flag_as_old(bo, pasta)
+    expect ann.send(Server.flags.renew(pasta)) fails e and e.message.contains("already renewed")
+    expect bo.send(Server.reports.withdraw(pasta)) fails e and e.message.contains("claimed")
+
+    skip_days(4)
+    expect cy.send(from_old_list) fails e and e.message.contains("renewed it after")
+    throw_out_pasta(cy, pasta)
+    expect ann.send(Server.containers.my_gone()).map(gone => gone.id) == [pasta]
+  })
+}
+
+test "of two claims, a withdrawal and a throwing out at once, exactly one succeeds" {
+  play(() => {
+    Office { ann, bo, cy, admin } = new_office()
+    pasta = report(bo)
+    skip_days(4)
+    attempts = [
+      (copy ann, Server.reports.say_mine(pasta)),
+      (copy admin, Server.reports.say_mine(pasta)),
+      (copy bo, Server.reports.withdraw(pasta)),
+      (copy cy, throwing_out(cy.send(Server.cleanouts.open()), pasta, "Pasta")),
+    ]
+    simulate(only: [], () => {
+      statuses = tasks.map_index(4, i => Int(attempts[i].0.post_call(attempts[i].1).status()))
+      refusal = if statuses[2] == 200 { 404 } else { 400 }
+      expect statuses.sorted() == [200, refusal, refusal, refusal]
+      for i in 0..2 {
+        cards = attempts[i].0.send(Server.containers.in_fridge())
+        expect cards.any(card => card.is_mine) == (statuses[i] == 200)
+      }
+    })
+  })
+}
+
+test "the fridge takes 100 reports, and someone with 500 containers can report but not claim" {
+  set_time_limit(120s)
+  play(() => {
+    (ann, bo) = (joined("ann"), joined("bo"))
+    reported = List.filled_by(99, _ => report(ann))
+    for _ in 0..499 { _ = put_in(ann, "Yogurt") }
+    reporting = Server.reports.add(Label { food: "Jam" })
+    expect tasks.map_index(3, _ => Int(bo.post_call(reporting).status())).sorted()
+      == [200, 400, 400]
+    expect report(ann) fails e and e.message.contains("100 unclaimed")
+
+    ann.send(Server.reports.say_mine(reported[0]))
+    expect ann.send(Server.reports.say_mine(report(ann))) fails e
+      and e.message.contains("500 containers")
+
+    // Throwing one out makes room too, and that can be undone even once the room has been taken.
+    skip_days(4)
+    throw_out_pasta(bo, reported[1])
+    _ = report(ann)
+    bo.send(Server.containers.put_back(reported[1]))
+    expect report(ann) fails e and e.message.contains("100 unclaimed")
   })
 }

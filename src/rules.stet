@@ -152,6 +152,12 @@ pub State is saved_state.Stored {
       limits_reports(before, after),
     )
     proved require kept_room
+
+    kept_claims = tx.keeps_rule(
+      "a claim is a container's one renewal, and changes nothing else but its owner",
+      claims_fairly(before, after, tx.now),
+    )
+    proved require kept_claims
   }
 }
 
@@ -205,6 +211,8 @@ fn respects_owners(before: State, after: State, user_id: Str) -> Bool {
     was = old_row else return new_row?.owner_id is none or new_row?.owner_id == user_id
     is_own_report = was.owner_id is none and before.flaggers.get(id) == user_id
     saved = new_row else return was.exit is not none or is_own_report
+    if is_claimed(was, saved) { return saved.owner_id == user_id }
+
     is_taken_out = saved.exit != was.exit and saved.exit?.way == :taken_out
     needs_owner = saved.label != was.label or saved.renewed_on != was.renewed_on or is_taken_out
     saved.owner_id == was.owner_id and (was.owner_id == user_id or not needs_owner)
@@ -359,5 +367,25 @@ fn are_possible_owners(db: State, ids: Set<Text>, everyone: [Member], now: Momen
 fn limits_reports(before: State, after: State) -> Bool {
   after.containers.all_changes(before.containers, (_, old_row, new_row) => {
     not is_reported(old_row, new_row) or after.unclaimed_in_fridge() <= 100
+  })
+}
+
+fn is_claimed(was: Container, saved: Container) -> Bool {
+  was.owner_id is none and saved.owner_id is not none
+}
+
+// So by `throws_out_only_listed`, it can't be thrown out from a list that was opened earlier.
+fn claims_fairly(before: State, after: State, now: Moment) -> Bool {
+  after.containers.all_changes(before.containers, (_, old_row, new_row) => {
+    was = old_row else return true
+    saved = new_row else return true
+    if not is_claimed(was, saved) { return true }
+    was.renewed_on is none
+      and saved == Container {
+        ..was,
+        owner_id: saved.owner_id,
+        flag: none,
+        renewed_on: before.date_of(now),
+      }
   })
 }

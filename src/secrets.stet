@@ -180,6 +180,10 @@ pub fn State.set_possible_owners(edit self, container_id: Str, everyone: [Member
   @possible_owners.put(container_id, Set.of(people.map(person => person.id)))
 }
 
+pub fn State.forget_possible_owners(edit self, container_id: Str) {
+  @possible_owners.remove(container_id)
+}
+
 // ## Who flagged what
 // Nothing here returns a flagger's id. Whoever reports a container is its flagger.
 

@@ -368,3 +368,24 @@ test "nothing is kept of a report that's forgotten" {
   db.forget_container("curry")
   expect [db.containers.size(), db.flaggers.size(), db.possible_owners.size()] == [0, 0, 0]
 }
+
+fn State.claim_curry(edit self, owner_id: Str) {
+  @edit_curry(it => { it.owner_id = owner_id })
+  @renew_curry(1)
+}
+
+test "a claim is your own, and is a container's one renewal, and changes nothing else" {
+  var db = with_reported_curry()
+  expect db.allows("cy", it => it.claim_curry("cy"))
+  expect not db.allows("cy", role: :admin, it => it.claim_curry("ann"))
+  expect not db.allows("cy", it => it.edit_curry(row => { row.owner_id = "cy" }))
+  expect not db.allows("cy", it => {
+    it.claim_curry("cy")
+    it.edit_curry(row => { row.label.shelf = :door })
+  })
+
+  for i in 0..500 { db.containers.insert("{i}", curry()) }
+  expect not db.allows("ann", it => it.claim_curry("ann"))
+  db.remove_curry(:thrown_out, 1, "cy")
+  expect not db.allows("cy", it => it.claim_curry("cy"))
+}
