@@ -23,6 +23,8 @@ test "each route keeps users apart" with scenarios {
     :shared_reply("/_calls/cleanouts/lists"),
     :shared("/_calls/cleanouts/throw_out"),
     :shared_input("POST /_calls/reports/say_mine", "id"),
+    :shared_reply("/_calls/answers/questions"),
+    :shared_input("POST /_calls/answers/say_not_mine", "id"),
   ])
 }
 

@@ -41,7 +41,7 @@ export query mine(user: User, db: State) -> List<Text> {
 }
 
 export mutation withdraw(user: User, edit db: State, id: Text) {
-  claim succeeds == (is_open(old db, id) and (old db).is_flagger(user, id))
+  claim succeeds == ((old db).is_open_report(id) and (old db).is_flagger(user, id))
   claim if succeeds { db.containers.row(id) is none }
 
   _ = access.container_they_reported(db, user, id)
@@ -51,7 +51,7 @@ export mutation withdraw(user: User, edit db: State, id: Text) {
 // A claim is the container's one renewal, which also takes it off every list that's open.
 export mutation say_mine(user: User, edit db: State, now: Now, id: Text) {
   claim succeeds
-    == (is_open(old db, id) and (old db).containers.count_by(it => it.owner, user.id) < 500)
+    == ((old db).is_open_report(id) and (old db).containers.count_by(it => it.owner, user.id) < 500)
   claim if succeeds and (old db).containers.row(id) is some(was) {
     db.containers.row(id)
       == Container { ..was, owner_id: user.id, flag: none, renewed_on: (old db).date_of(now) }
@@ -72,11 +72,4 @@ export mutation say_mine(user: User, edit db: State, now: Now, id: Text) {
 
   db.forget_flagger(id)
   db.forget_possible_owners(id)
-}
-
-// ## For the claims above
-
-// It's unclaimed, and in the fridge.
-spec fn is_open(db: State, id: Str) -> Bool {
-  db.containers.row(id) is some(container) and container.owner_id is none and container.exit is none
 }

@@ -8,6 +8,7 @@ import ./days { go_away }
 import ./flags { card_of, flag_as_old, skip_days }
 import ./main { play }
 import ./people { id_of, time_left }
+import ./answers
 
 with scenarios
 
@@ -23,7 +24,7 @@ pub fn report(reporter: TestClient, food: Str = "Pasta") -> Text {
   reporter.send(Server.reports.add(Label { food }))
 }
 
-fn throw_out_pasta(cleaner: TestClient, id: Str) {
+pub fn throw_out_pasta(cleaner: TestClient, id: Str) {
   cleaner.send(throwing_out(cleaner.send(Server.cleanouts.open()), id, "Pasta"))
 }
 
@@ -36,7 +37,7 @@ test "a report waits for those who were there, and then only its cleaner can und
     skip_days(1)
     di = joined("di")
     go_away(di, 3, 26)
-    expect time_left(di, pasta) == (3, march(4))
+    expect time_left(di, pasta) == (3, march(4)) and di.send(Server.answers.questions()).is_empty()
 
     skip_days(2)
     expect throw_out_pasta(cy, pasta) fails e and e.message.contains("still has time")

@@ -4,6 +4,7 @@ import server/http
 import server/jobs
 import ./account
 import ./account_mail
+import ./answers
 import ./cleanouts
 import ./containers
 import ./days
@@ -25,6 +26,7 @@ pub fn config() -> http.Config {
 // A file's add_routes serves its queries and mutations.
 pub fn add(edit router: backend.Router) {
   account.add_routes(edit router)
+  answers.add_routes(edit router)
   cleanouts.add_routes(edit router)
   containers.add_routes(edit router)
   days.add_routes(edit router)

@@ -158,6 +158,12 @@ pub State is saved_state.Stored {
       claims_fairly(before, after, tx.now),
     )
     proved require kept_claims
+
+    kept_answers = tx.keeps_rule(
+      "possible owners are fixed, and only you can say that unclaimed food isn't yours",
+      keeps_possible_owners(before, after, tx.user_id),
+    )
+    proved require kept_answers
   }
 }
 
@@ -387,5 +393,14 @@ fn claims_fairly(before: State, after: State, now: Moment) -> Bool {
         flag: none,
         renewed_on: before.date_of(now),
       }
+  })
+}
+
+fn keeps_possible_owners(before: State, after: State, user_id: Str) -> Bool {
+  after.possible_owners.all_changes(before.possible_owners, (id, old_row, new_row) => {
+    was = old_row else return is_reported(before.containers.get(id), after.containers.get(id))
+    saved = new_row else return after.containers.get(id)?.is_unclaimed() != true
+    saved.all(person => was.has(person))
+      and was.all(person => saved.has(person) or person == user_id)
   })
 }

@@ -180,6 +180,20 @@ pub fn State.set_possible_owners(edit self, container_id: Str, everyone: [Member
   @possible_owners.put(container_id, Set.of(people.map(person => person.id)))
 }
 
+// This is none unless they're a possible owner who hasn't answered.
+fn State.countdown_for(self, person_id: Str, id: Str, container: Container) -> Countdown? {
+  if @possible_owners.read(id, people => people.has(person_id)) != true { return none }
+  @countdown_on(try container.flag, @calendar_of(person_id))
+}
+
+pub fn State.own_last_day(self, user: User, id: Str, container: Container) -> Date? {
+  @countdown_for(user.id, id, container)?.last_day()
+}
+
+pub fn State.answer_not_mine(edit self, user: User, container_id: Str) {
+  _ = @possible_owners.update(container_id, people => { people.swap_remove(user.id) })
+}
+
 pub fn State.forget_possible_owners(edit self, container_id: Str) {
   @possible_owners.remove(container_id)
 }

@@ -132,6 +132,11 @@ pub State is store.Tables
 
 pub fn State.unclaimed_in_fridge(self) -> Int { @containers.count_by(it => it.unclaimed, true) }
 
+// It's unclaimed, and in the fridge.
+pub spec fn State.is_open_report(self, id: Str) -> Bool {
+  @containers.row(id) is some(container) and container.owner_id is none and container.exit is none
+}
+
 // What a zone's clocks show at that moment.
 pub fn local_time(time_zone: Str, at: Moment) -> zone.LocalTime {
   local = tzdata.load(time_zone) else panic("a zone is looked up before it's saved")

@@ -389,3 +389,16 @@ test "a claim is your own, and is a container's one renewal, and changes nothing
   db.remove_curry(:thrown_out, 1, "cy")
   expect not db.allows("cy", it => it.claim_curry("cy"))
 }
+
+test "possible owners are fixed, and only you can say that unclaimed food isn't yours" {
+  (db, user) = (with_reported_curry(), each("ann", "bo", "cy"))
+  just_bo = Set.of([Text("bo")])
+  expect db.allows(user, role: :admin, it => it.possible_owners.put("curry", just_bo))
+    == (user == "ann")
+  expect not db.allows(user, role: :admin, it => it.forget_possible_owners("curry"))
+  expect not db.allows(user, it => {
+    _ = it.possible_owners.update("curry", people => { people.add("cy") })
+  })
+
+  expect not with_flagged_curry().allows(user, it => it.possible_owners.put("curry", just_bo))
+}

@@ -1,0 +1,29 @@
+// Asking possible owners "Is this yours?", and their answer "Not mine". reports.stet has the other.
+import time { Date }
+import server/backend { User }
+import ../share/labels { Label }
+import ./access
+import ./state { State }
+
+// `id` is the container's, and `last_day` is the user's own.
+pub data Question { key id: Text, label: Label, last_day: Date }
+
+// The reports that the user may own and hasn't answered, oldest first.
+export query questions(user: User, db: State) -> List<Question> {
+  with_days = access.unclaimed(db, user)
+    .map(((id, container)) => (id, container.label, db.own_last_day(user, id, container)))
+  with_days.filter_map(((id, label, last_day)) => Question { id, label, last_day: try last_day })
+}
+
+// This does nothing if they've already answered, or were never asked.
+export mutation say_not_mine(user: User, edit db: State, id: Text) {
+  claim succeeds == (old db).is_open_report(id)
+  claim every person: Text, other_id: Text {
+    db.may_own(person, other_id)
+      == ((old db).may_own(person, other_id)
+        and not (succeeds and person == user.id and other_id == id))
+  }
+
+  _ = access.unclaimed_container(db, user, id)
+  db.answer_not_mine(user, id)
+}

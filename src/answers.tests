@@ -1,0 +1,98 @@
+import tasks
+import server/scenarios { TestClient, kill, move_clock, start }
+import ./account { joined }
+import ./cleanouts { throwing_out }
+import ./countdown { march }
+import ./days { go_away }
+import ./flags { card_of, skip_days }
+import ./main { play }
+import ./people { time_left }
+import ./reminders { mails_in_next }
+import ./reports { Office, new_office, report, throw_out_pasta }
+import ./containers
+
+with scenarios
+
+// Their own last day for each report that they're asked about.
+fn last_days(person: TestClient) -> List<Date> {
+  person.send(Server.answers.questions()).map(question => question.last_day)
+}
+
+test "a report waits for the last of its possible owners, until they say that it isn't theirs" {
+  play(() => {
+    Office { ann, bo, cy, admin } = new_office()
+    go_away(ann, 2, 5)
+    go_away(cy, 3, 12)
+    pasta = report(bo)
+    expect time_left(bo, pasta) == (3, march(16))
+    expect last_days(ann) == [march(10)] and last_days(bo) == [march(4)]
+
+    skip_days(3)
+    expect time_left(bo, pasta) == (3, march(16))
+    expect card_of(bo, pasta).countdown?.today_is == :working
+    skip_days(7)
+    expect time_left(bo, pasta) == (2, march(16))
+    early = admin.send(Server.cleanouts.open())
+
+    move_clock(1h)
+    cy.send(Server.answers.say_not_mine(pasta))
+    kill()
+    start([])
+    expect time_left(bo, pasta) == (0, march(10)) and last_days(cy).is_empty()
+    expect admin.send(throwing_out(early, pasta, "Pasta")) fails e
+      and e.message.contains("wasn't on your list")
+    throw_out_pasta(admin, pasta)
+    expect last_days(ann).is_empty()
+
+    admin.send(Server.containers.put_back(pasta))
+    expect time_left(bo, pasta) == (0, march(10))
+    expect last_days(cy).is_empty() and last_days(ann) == [march(10)]
+  })
+}
+
+test "when everyone has answered, it waits as for someone who is never away, and can be claimed" {
+  play(() => {
+    Office { ann, bo, cy, admin } = new_office()
+    pasta = report(bo)
+    for person in [copy ann, copy bo, cy, copy admin] {
+      person.send(Server.answers.say_not_mine(pasta))
+    }
+
+    admin.send(Server.days.set_closed(march(3), true))
+    expect time_left(bo, pasta) == (3, march(5))
+    for _ in 2..=8 { expect mails_in_next(24h) == 0 }
+    ann.send(Server.reports.say_mine(pasta))
+    expect card_of(ann, pasta).is_mine
+    expect bo.send(Server.answers.say_not_mine(pasta)) fails e and e.message.contains("claimed")
+  })
+}
+
+test "an answer is about one report, and a repeat or a newcomer's changes nothing" {
+  play(() => {
+    (ann, bo) = (joined("ann"), joined("bo"))
+    go_away(ann, 2, 5)
+    (pasta, soup) = (report(bo), report(bo, "Soup"))
+    for person in [copy bo, copy bo, joined("di")] {
+      person.send(Server.answers.say_not_mine(pasta))
+    }
+
+    expect time_left(bo, pasta) == (3, march(10))
+    expect bo.send(Server.answers.questions()).map(question => question.id) == [soup]
+  })
+}
+
+test "when three people answer at once, no answer is lost" {
+  play(() => {
+    Office { ann, bo, cy, admin } = new_office()
+    (pasta, absent) = (report(bo), [ann, bo, cy])
+    for person in absent { go_away(person, 2, 26) }
+    go_away(admin, 2, 2)
+    simulate(only: [], () => {
+      statuses = tasks.map_index(
+        3,
+        i => Int(absent[i].post_call(Server.answers.say_not_mine(pasta)).status()),
+      )
+      expect statuses == [200, 200, 200] and time_left(admin, pasta) == (3, march(5))
+    })
+  })
+}
