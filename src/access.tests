@@ -25,6 +25,7 @@ test "each route keeps users apart" with scenarios {
     :shared_input("POST /_calls/reports/say_mine", "id"),
     :shared_reply("/_calls/answers/questions"),
     :shared_input("POST /_calls/answers/say_not_mine", "id"),
+    :shared_table("possible_owners"),  // A stored rule lets each of them remove only themselves.
   ])
 }
 

@@ -27,3 +27,15 @@ export mutation say_not_mine(user: User, edit db: State, id: Text) {
   _ = access.unclaimed_container(db, user, id)
   db.answer_not_mine(user, id)
 }
+
+// Whether the user's switch "No unlisted food is mine" is on.
+export query is_on_long_leave(user: User, db: State) -> Bool { db.is_on_long_leave(user) }
+
+export mutation set_long_leave(user: User, edit db: State, is_on: Bool) {
+  claim succeeds and db.is_on_long_leave(user) == is_on
+  claim every person: Text, id: Text {
+    db.may_own(person, id) == ((old db).may_own(person, id) and not (is_on and person == user.id))
+  }
+
+  db.set_long_leave(user, is_on)
+}

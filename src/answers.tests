@@ -4,7 +4,7 @@ import ./account { joined }
 import ./cleanouts { throwing_out }
 import ./countdown { march }
 import ./days { go_away }
-import ./flags { card_of, skip_days }
+import ./flags { card_of, put_in_flagged, skip_days }
 import ./main { play }
 import ./people { time_left }
 import ./reminders { mails_in_next }
@@ -94,5 +94,41 @@ test "when three people answer at once, no answer is lost" {
       )
       expect statuses == [200, 200, 200] and time_left(admin, pasta) == (3, march(5))
     })
+  })
+}
+
+// ## The switch for long leave
+
+test "the switch answers present and new reports, and turning it off takes no answer back" {
+  play(() => {
+    Office { ann, bo, cy, .. } = new_office()
+    expect not cy.send(Server.answers.is_on_long_leave())
+    go_away(cy, 2, 26)
+    curry = put_in_flagged(cy, "Curry", bo)
+    cy.send(Server.answers.set_long_leave(true))
+    pasta = report(bo)
+    expect time_left(bo, pasta) == (3, march(4))
+
+    skip_days(1)
+    cy.send(Server.answers.set_long_leave(false))
+    soup = report(ann, "Soup")
+    expect time_left(bo, pasta) == (3, march(4)) and time_left(bo, soup) == (3, march(31))
+    cy.send(Server.answers.set_long_leave(true))
+    expect time_left(bo, soup) == (3, march(5)) and last_days(cy).is_empty()
+
+    // What he has listed still waits for him.
+    expect time_left(bo, curry) == (3, march(31))
+  })
+}
+
+test "the switch also answers for what was thrown out, and is then put back" {
+  play(() => {
+    (ann, bo) = (joined("ann"), joined("bo"))
+    pasta = report(bo)
+    skip_days(4)
+    throw_out_pasta(bo, pasta)
+    ann.send(Server.answers.set_long_leave(true))
+    bo.send(Server.containers.put_back(pasta))
+    expect last_days(ann).is_empty() and last_days(bo) == [march(4)]
   })
 }

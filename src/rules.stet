@@ -22,6 +22,7 @@ pub State is saved_state.Stored {
       paused_days: _,
       flaggers: _,
       possible_owners: _,
+      long_leave,
     } = after
 
     is_staff = tx.role >= Role.staff.rank()
@@ -164,6 +165,12 @@ pub State is saved_state.Stored {
       keeps_possible_owners(before, after, tx.user_id),
     )
     proved require kept_answers
+
+    kept_long_leave = tx.keeps_rule(
+      "only you can say that no unlisted food is yours",
+      long_leave.all_changes(before.long_leave, (id, _, _) => id == tx.user_id),
+    )
+    proved require kept_long_leave
   }
 }
 
@@ -367,7 +374,8 @@ fn are_possible_owners(db: State, ids: Set<Text>, everyone: [Member], now: Momen
     not (person.disabled or person.invited) or db.paused_days.get(person.id)?.has(today) == true
   })
 
-  ids == Set.of(expected.map(person => person.id))
+  unanswered = expected.filter(person => db.long_leave.get(person.id) != true)
+  ids == Set.of(unanswered.map(person => person.id))
 }
 
 fn limits_reports(before: State, after: State) -> Bool {

@@ -170,11 +170,12 @@ pub spec fn State.may_own(self, person_id: Str, container_id: Str) -> Bool {
   @possible_owners.row(container_id)?.has(person_id) == true
 }
 
+// Anyone on long leave is left out, since they've answered already.
 pub fn State.set_possible_owners(edit self, container_id: Str, everyone: [Member], now: Moment) {
   today = @date_of(now)
   people = everyone.filter(person => {
     can_sign_in = not person.disabled and not person.invited
-    can_sign_in or @is_in_pause(person.id, today)
+    (can_sign_in or @is_in_pause(person.id, today)) and @long_leave.get(person.id) != true
   })
 
   @possible_owners.put(container_id, Set.of(people.map(person => person.id)))
@@ -192,6 +193,15 @@ pub fn State.own_last_day(self, user: User, id: Str, container: Container) -> Da
 
 pub fn State.answer_not_mine(edit self, user: User, container_id: Str) {
   _ = @possible_owners.update(container_id, people => { people.swap_remove(user.id) })
+}
+
+pub fn State.is_on_long_leave(self, user: User) -> Bool { @long_leave.get(user.id) == true }
+
+// Turning it on answers for what's been thrown out too, since that may be put back.
+pub fn State.set_long_leave(edit self, user: User, is_on: Bool) {
+  @long_leave.put(user.id, is_on)
+  if not is_on { return }
+  for id in @possible_owners.keys_in(:all) { @answer_not_mine(user, id) }
 }
 
 pub fn State.forget_possible_owners(edit self, container_id: Str) {

@@ -126,6 +126,9 @@ pub type State {
 
   // By the id of an unclaimed container. Someone who answers "Not mine" is removed.
   possible_owners: store.Table<Text, Set<Text>> = store.Table(),
+
+  // By user id. This is the switch "No unlisted food is mine".
+  long_leave: store.Table<Text, Bool> = store.Table(),
 }
 
 pub State is store.Tables

@@ -402,3 +402,9 @@ test "possible owners are fixed, and only you can say that unclaimed food isn't 
 
   expect not with_flagged_curry().allows(user, it => it.possible_owners.put("curry", just_bo))
 }
+
+test "only you can say that no unlisted food is yours" {
+  user = each("ann", "bo")
+  expect State {}.allows(user, role: :admin, db => db.long_leave.put("ann", true))
+    == (user == "ann")
+}
