@@ -53,6 +53,9 @@ pub fn Countdown.last_day(self) -> Date {
   day
 }
 
+// The first day that counts.
+pub fn Countdown.first_day(self) -> Date { Countdown { ..self, length: 1 }.last_day() }
+
 // All that colleagues are told about a countdown, which leaves out the owner's calendar.
 pub data Progress {
   flagged_on: Date,

@@ -16,12 +16,16 @@ import ./anonymity  // A release proves the modules that are imported.
 import ./days
 import ./flags
 import ./people
+import ./reminders
 import ./reports
 import ./routes
 import ./state { database }
 
 // Nothing else can find out who flagged or reported a container, apart from State's rules.
 claim never uses state.State.is_flagger except [flags.mine, flags.take_back, reports.mine, reports.withdraw]
+
+// Nothing else can ask whether someone other than the caller is a possible owner.
+claim never uses state.State.last_day_to_mail except [reminders.queue_if_due, reminders.send_queued]
 
 // Nothing else changes anyone's days away, and these two claim just which days they change.
 claim never uses state.State.set_away except [days.set_away, days.set_stretch]

@@ -2,9 +2,13 @@ import server/scenarios { checkpoint, kill, last_as_reply, move_clock, set_peer,
 import ./account { joined, signed_in }
 import ./containers { put_in, taking_out }
 import ./days { go_away }
+import ./countdown { march }
 import ./flags { put_in_flagged, skip_days }
 import ./main { play }
 import ./office { HoursEast, Settings, set_settings, zone_at }
+import ./people { time_left }
+import ./reports { Office, new_office, report }
+import ./answers
 
 with scenarios
 
@@ -125,5 +129,73 @@ test "an owner gets each day's reminder once, and not before eight" (
       expect mails_in_next(6h) == Int(is_sent)
       if is_sent { mailed_days.add(day) }
     }
+  })
+}
+
+// ## Unlisted food
+
+// Each mail of the next 24 hours, as whom it's for and its lines about food.
+fn next_mornings_mail() -> List<Text> {
+  since = checkpoint()
+  count = mails_in_next(24h)
+  found = ["ann", "bo", "cy", "admin"].filter_map(name => {
+    mails = since.outgoing_calls("MAIL {name}@example.com")
+    if mails.is_empty() { return none }
+    "{name} {last_as_reply(mails).body.lines().filter(line => line.starts_with("- ")).join(" ")}"
+  })
+
+  expect found.size == count
+  found
+}
+
+test "a possible owner is mailed once, on their first day, along with their own flagged food" {
+  play(() => {
+    Office { ann, bo, cy, admin } = new_office()
+    _ = put_in_flagged(ann, "Curry", bo)
+    go_away(cy, 2, 5)
+    id = report(bo)
+    admin.send(Server.answers.say_not_mine(id))
+    expect time_left(bo, id) == (3, march(10))
+
+    curry = "- Curry is safe through Thursday, March 4."
+    pasta = "- Pasta (Blue tub, Middle shelf). Your last day to claim it is"
+    for day in 2..=11 {
+      expected: List<Text> = match day {
+        2 => ["ann {curry} {pasta} Thursday, March 4.", "bo {pasta} Thursday, March 4."]
+        3 | 4 => ["ann {curry}"]
+        8 => ["cy {pasta} Wednesday, March 10."]
+        else => []
+      }
+
+      expect next_mornings_mail() == expected
+    }
+  })
+}
+
+test "a change of time zone doesn't repeat the mail about a report" {
+  play(() => {
+    admin = signed_in("admin")
+    _ = report(admin)
+    set_settings(admin, Settings { time_zone: "Pacific/Auckland" })
+
+    // These are 9 a.m. there from Tuesday, when it's still the day before in UTC.
+    expect [11h, 24h, 24h].map(mails_in_next) == [1, 0, 0]
+  })
+}
+
+test "nobody is mailed about a report that was claimed or withdrawn" {
+  play(() => {
+    (ann, bo) = (joined("ann"), joined("bo"))
+    ann.send(Server.reports.say_mine(report(bo)))
+    bo.send(Server.reports.withdraw(report(bo)))
+    expect mails_in_next(24h) == 0
+  })
+}
+
+test "an odd label in a report can't stop someone else's reminder" {
+  play(() => {
+    (ann, admin) = (joined("ann"), signed_in("admin"))
+    _ = (put_in_flagged(ann, "Curry", admin), report(admin, "a\u{0}\r\n.\r\n\rb🍝"))
+    expect next_mornings_mail()[0].starts_with("ann - Curry is safe through Thursday, March 4.")
   })
 }

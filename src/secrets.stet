@@ -191,6 +191,12 @@ pub fn State.own_last_day(self, user: User, id: Str, container: Container) -> Da
   @countdown_for(user.id, id, container)?.last_day()
 }
 
+// Their last day, if `today` is the first that counts for them. It's only for their own reminder.
+pub fn State.last_day_to_mail(self, person_id: Str, id: Str, container: Container, today: Date) -> Date? {
+  theirs = try @countdown_for(person_id, id, container)
+  if theirs.first_day() == today { theirs.last_day() } else { none }
+}
+
 pub fn State.answer_not_mine(edit self, user: User, container_id: Str) {
   _ = @possible_owners.update(container_id, people => { people.swap_remove(user.id) })
 }

@@ -135,7 +135,11 @@ pub State is store.Tables
 
 pub fn State.unclaimed_in_fridge(self) -> Int { @containers.count_by(it => it.unclaimed, true) }
 
-// It's unclaimed, and in the fridge.
+// A report is open while it's unclaimed and in the fridge. This gives each with its id.
+pub fn State.open_reports(self) -> List<(Text, Container)> {
+  @containers.all_with_key(it => it.unclaimed, true).to_list()
+}
+
 pub spec fn State.is_open_report(self, id: Str) -> Bool {
   @containers.row(id) is some(container) and container.owner_id is none and container.exit is none
 }
