@@ -1,4 +1,5 @@
 import tasks
+import test_tabs { css }
 import server/scenarios { TestClient, anonymous, move_clock, wait }
 import ./account { joined, signed_in }
 import ./cleanouts { throwing_out }
@@ -217,5 +218,70 @@ test "the fridge takes 100 reports, and someone with 500 containers can report b
     _ = report(ann)
     bo.send(Server.containers.put_back(reported[1]))
     expect report(ann) fails e and e.message.contains("100 unclaimed")
+  })
+}
+
+// ## Through the page
+
+test "a container is reported once, from the Fridge or Cleanout screen, and is then withdrawn"
+    with test_tabs {
+  play(() => {
+    (ann, bo) = (joined("ann"), joined("bo"))
+    go_away(ann, 1, 3)
+    (screen, is_cleaning) = each(("/", false), ("/clean", false), ("/clean", true))
+    tab = bo.open_tab(screen)
+    if is_cleaning { tab.click("Open my list") }
+    tab.click("Report unlisted food")
+    tab.type("What's in it", "Pasta")
+    tab.type("Where", "door")
+    tab.set_network(each(:ok, :lost_reply(1)))
+    tab.click("Report it")
+    wait(45s)
+    expect tab.count(css("dialog")) == 0
+
+    tab.visit("/?search=unknown")
+    expect tab.texts(css(".shelf-door .tape span, .tile .badge"))
+      == ["Pasta", "Owner unknown", "3 days left"]
+    tab.click(css(".food", text: "Pasta"))
+    expect tab.is_visible("Owner unknown. Reported today")
+      and tab.is_visible("Safe through Mon, Mar 8.")
+    tab.click("Withdraw my report")
+    expect tab.count(css(".tile, dialog")) == 0
+  })
+}
+
+test "a colleague can only claim what someone else reported, and it's then theirs" with test_tabs {
+  play(() => {
+    (ann, bo) = (joined("ann"), joined("bo"))
+    _ = report(bo)
+    tab = ann.open_tab("/")
+    tab.click(css(".food", text: "Pasta"))
+    expect tab.texts(css("dialog button:not(.icon)")) == ["That's mine"]
+    tab.click("That's mine: Pasta")
+    tab.set_network(each(:ok, :lost_reply(1)))
+    tab.click("Claim it")
+    wait(45s)
+    expect tab.is_visible("Renewed. It can't be flagged until after Mon, Mar 8.")
+    expect tab.texts(css("dialog button:not(.icon)")) == ["Take out", "Edit"]
+    expect not tab.has_text(css("body"), "already")
+  })
+}
+
+test "reports are on the cleaner's two lists, like any container" with test_tabs {
+  play(() => {
+    bo = joined("bo")
+    _ = report(bo)
+    skip_days(4)
+    _ = report(bo, "Soup")
+    tab = bo.open_tab("/clean")
+    expect tab.texts(css("h2")) == ["1 to throw out", "1 to leave alone"]
+    tab.click("Open my list")
+    expect tab.has_text(css(".throw-out"), "Owner unknown. They had until Thu, Mar 4")
+    expect tab.texts(css(".leave-alone li h3, .leave-alone li p, .leave-alone .badge"))
+      == ["Soup", "Blue tub · Middle shelf", "Owner unknown", "3 days left"]
+    tab.click("Throw out Pasta")
+    expect foods_in_fridge(bo) == ["Soup"]
+    tab.click("Undo Pasta")
+    expect foods_in_fridge(bo) == ["Pasta", "Soup"]
   })
 }

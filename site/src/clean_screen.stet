@@ -7,6 +7,7 @@ import ../../src/cleanouts { Lists }
 import ../../src/containers
 import ./clean_lists { LeaveAloneList, ThrowOutList }
 import ./drawing { Drawing }
+import ./label_forms { ReportButton }
 import ./layout { Shell }
 
 view CleanScreen() at "/clean" in Shell {
@@ -28,9 +29,12 @@ view Preview(cards: List<Card>) {
         <h1>"Cleaning the fridge?"</h1>
         <p>"Thank you! Open your list when you're standing in front of it."</p>
       </hgroup>
-      <button class="primary" on.click={_ = await Server.cleanouts.open()}>
-        <Icon name={icons.clipboard_list}/>"Open my list"
-      </button>
+      <div class="row">
+        <ReportButton/>
+        <button class="primary" on.click={_ = await Server.cleanouts.open()}>
+          <Icon name={icons.clipboard_list}/>"Open my list"
+        </button>
+      </div>
     </header>
     <div class="columns">
       <Pile fate="to throw out" cards={cards.filter(card => card.countdown?.days_left == 0)}/>
@@ -66,6 +70,7 @@ view OpenLists(lists: Lists) {
         <p>"Opened {locale.date_time(lists.opened_at)}"</p>
       </hgroup>
       <div class="row">
+        <ReportButton/>
         <button on.click={_ = await Server.cleanouts.open()}>"Open a new list"</button>
         <button class="primary" on.click={await finish()}>"Finish"</button>
       </div>

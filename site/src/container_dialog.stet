@@ -4,13 +4,15 @@ import icons { Icon }
 import widgets/dialog
 import ../../src/cards { Card, Item }
 import ../../src/flags
+import ../../src/reports
+import ./claim_button { ClaimButton }
 import ./dates { days_ago }
 import ./label_forms { EditDialog }
 import ./owner_buttons { OwnerButtons }
 import ./standing { CountdownBadge, owner_of, standing }
 import ./summary { Summary }
 
-pub view ContainerDialog(card: Card, is_my_flag: Bool, on.close) {
+pub view ContainerDialog(card: Card, is_my_report: Bool, is_my_flag: Bool, on.close) {
   var is_editing = false
 
   <dialog.Dialog aria-label={card.label.food} on.close={on.close()}>
@@ -34,9 +36,21 @@ pub view ContainerDialog(card: Card, is_my_flag: Bool, on.close) {
         <OwnerButtons card={card} on.relabel={@is_editing = true}/>
       }
       if @is_editing { <EditDialog card={card} on.close={@is_editing = false}/> }
-      <FlagButtons card={card} is_my_flag={is_my_flag}/>
+      if card.owner is none {
+        <UnclaimedButtons card={card} is_my_report={is_my_report}/>
+      } else {
+        <FlagButtons card={card} is_my_flag={is_my_flag}/>
+      }
     </div>
   </dialog.Dialog>
+}
+
+view UnclaimedButtons(card: Card, is_my_report: Bool) {
+  <ClaimButton id={card.id} food={card.label.food}/>
+  if is_my_report {
+    <button on.click={await Server.reports.withdraw(card.id)}>"Withdraw my report"</button>
+    <small class="muted">"Only you can see that the report is yours."</small>
+  }
 }
 
 view FlagButtons(card: Card, is_my_flag: Bool) {

@@ -26,6 +26,7 @@ pub view FridgeAside(cards: List<Card>, on.pick: Text) {
           "The countdown runs only on the owner's days at work. They can take the food out, or renew it once."
         </li>
         <li>"When time's up, the cleaner may throw it out."</li>
+        <li>"Anyone can report unlisted food. It waits for everyone who may own it."</li>
       </ol>
     </div>
   </aside>

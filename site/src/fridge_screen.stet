@@ -6,16 +6,18 @@ import ../../src/account
 import ../../src/cards { Card }
 import ../../src/containers
 import ../../src/flags
+import ../../src/reports
 import ./container_dialog { ContainerDialog }
 import ./fridge { Fridge }
 import ./fridge_aside { FridgeAside }
-import ./label_forms { AddButton }
+import ./label_forms { AddButton, ReportButton }
 import ./layout { Shell }
 import ./standing { needs_my_rescue, owner_name }
 
 view FridgeScreen(edit search: Text = "") at "/" in Shell {
   live cards = await Server.containers.in_fridge()
   live my_flags = await Server.flags.mine()
+  live my_reports = await Server.reports.mine()
   live should_set_up = await Server.account.should_set_up()
   live found = @cards.filter(card => matches(card, @search))
   var open_id = ""
@@ -38,6 +40,7 @@ view FridgeScreen(edit search: Text = "") at "/" in Shell {
           {@cards.size.with_noun("container", "containers")}
         </p>
       </hgroup>
+      <ReportButton/>
       <div class="row tools">
         <input type="search" aria-label="Search" placeholder="Food or owner" value={edit @search}/>
         <AddButton/>
@@ -56,6 +59,7 @@ view FridgeScreen(edit search: Text = "") at "/" in Shell {
       <ContainerDialog
         key={card.id}
         card={card}
+        is_my_report={@my_reports.has(card.id)}
         is_my_flag={@my_flags.has(card.id)}
         on.close={@open_id = ""}
       />

@@ -1,10 +1,11 @@
-// The forms in which an owner describes a container.
+// The forms in which an owner, or whoever reports it, describes a container.
 import editing { Draft }
 import icons { Icon }
 import widgets/dialog
 import ../../share/labels { Color, Label, Shape, Shelf }
 import ../../src/cards { Card }
 import ../../src/containers
+import ../../src/reports
 import ./drawing { Drawing }
 import ./layout { Field }
 
@@ -14,27 +15,41 @@ pub view AddButton() {
   <button class="primary" on.click={@is_open = true}>
     <Icon name={icons.plus}/>"Add a container"
   </button>
-  if @is_open { <AddDialog on.close={@is_open = false}/> }
+  if @is_open { <AddDialog is_report={false} on.close={@is_open = false}/> }
 }
 
-view AddDialog(on.close) {
+pub view ReportButton() {
+  var is_open = false
+
+  <button on.click={@is_open = true}><Icon name={icons.flag}/>"Report unlisted food"</button>
+  if @is_open { <AddDialog is_report={true} on.close={@is_open = false}/> }
+}
+
+view AddDialog(is_report: Bool, on.close) {
   var draft = Draft<Label>.blank()
 
-  <dialog.Dialog aria-label="New container" on.close={on.close()}>
+  <dialog.Dialog aria-label={if is_report { "New report" } else { "New container" }} on.close={on.close()}>
     <form
       edits={edit @draft}
-      key={1}
+      key={if is_report { 2 } else { 1 }}
       on.submit={
-        _ = await Server.containers.add(form)
+        _ = if is_report { await Server.reports.add(form) } else { await Server.containers.add(form) }
         form.reset()
         await on.close()
       }
     >
-      <h2>"What are you leaving in the fridge?"</h2>
-      <LabelFields label={edit @draft}/>
+      if is_report {
+        <h2>"What has nobody listed?"</h2>
+        <p class="muted">
+          "Check that it isn't listed already. Everyone will be asked if it's theirs, but not told who reported it."
+        </p>
+      } else {
+        <h2>"What are you leaving in the fridge?"</h2>
+      }
+      <LabelFields label={edit @draft} is_report={is_report}/>
       <footer>
         <button type="button" on.click={on.close()}>"Cancel"</button>
-        <button class="primary">"Put it in"</button>
+        <button class="primary">if is_report { "Report it" } else { "Put it in" }</button>
       </footer>
     </form>
   </dialog.Dialog>
@@ -62,7 +77,7 @@ pub view EditDialog(card: Card, on.close) {
   </dialog.Dialog>
 }
 
-view LabelFields(edit label: Draft<Label>) {
+view LabelFields(edit label: Draft<Label>, is_report: Bool = false) {
   <Field
     label="What's in it"
     value={edit @label.food}
@@ -98,5 +113,5 @@ view LabelFields(edit label: Draft<Label>) {
       for shelf in Shelf.all { <option value={shelf.name}>{shelf.title}</option> }
     </select>
   </label>
-  <Field label="Note (optional)" value={edit @label.note} placeholder="My initials are on the lid"/>
+  <Field label="Note (optional)" value={edit @label.note} placeholder={if is_report { "Behind the milk" } else { "My initials are on the lid" }}/>
 }
