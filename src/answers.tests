@@ -1,5 +1,6 @@
 import tasks
-import server/scenarios { TestClient, kill, move_clock, start }
+import test_tabs { css }
+import server/scenarios { TestClient, becomes_true, kill, move_clock, start, wait }
 import ./account { joined }
 import ./cleanouts { throwing_out }
 import ./countdown { march }
@@ -130,5 +131,63 @@ test "the switch also answers for what was thrown out, and is then put back" {
     ann.send(Server.answers.set_long_leave(true))
     bo.send(Server.containers.put_back(pasta))
     expect last_days(ann).is_empty() and last_days(bo) == [march(4)]
+  })
+}
+
+// ## Through the page
+
+test "My food asks about each unanswered report, with the reader's own last day" with test_tabs {
+  play(() => {
+    (ann, bo) = (joined("ann"), joined("bo"))
+    go_away(bo, 2, 26)
+    _ = report(bo)
+    skip_days(4)
+    _ = report(bo, "Soup")
+    expect not joined("di").open_tab("/mine").is_visible("Is this yours?")
+
+    tab = ann.open_tab("/mine")
+    expect tab.is_visible("Is this yours?")
+    expect tab.texts(css(".questions h3, .last-day"))
+      == ["Pasta", "Your last day was Thu, Mar 4.", "Soup", "Your last day is Wed, Mar 10."]
+    tab.click("Not mine: Pasta")
+    tab.click("It isn't mine")
+    expect tab.texts(css(".questions h3")) == ["Soup"]
+    tab.click("That's mine: Soup")
+    tab.click("Claim it")
+    expect tab.texts(css(".safe h3")) == ["Soup"] and not tab.is_visible("Is this yours?")
+  })
+}
+
+test "someone whose claim is overtaken is told so" with test_tabs {
+  play(() => {
+    (ann, bo) = (joined("ann"), joined("bo"))
+    pasta = report(bo)
+    tab = ann.open_tab("/mine")
+    tab.click("That's mine: Pasta")
+    tab.set_network(:late_request(2s))
+    tab.click("Claim it")
+    bo.send(Server.reports.say_mine(pasta))
+    expect becomes_true(15s, () => tab.has_text(css("body"), "That has already been claimed."))
+  })
+}
+
+test "the Days away screen has the switch, which shows what's saved" with test_tabs {
+  play(() => {
+    (ann, switch) = (joined("ann"), "No unlisted food is mine")
+    _ = report(ann)
+    tab = ann.open_tab("/away")
+    expect not tab.is_checked(switch)
+    tab.click(switch)
+    tab.reload()
+    expect tab.is_checked(switch) and last_days(ann).is_empty()
+
+    tab.set_network(:offline)
+    tab.click(switch)
+    wait(45s)
+    expect tab.is_checked(switch)
+    tab.set_network(:ok)
+    tab.reload()
+    tab.click(switch)
+    expect not tab.is_checked(switch) and not ann.send(Server.answers.is_on_long_leave())
   })
 }

@@ -1,12 +1,14 @@
 // Where a colleague marks the days that they aren't at the office.
 import locale
 import widgets/toasts
+import ../../src/answers
 import ../../src/days { Stretch }
 import ./layout { Field, Shell }
 import ./month_picker { MonthPicker }
 
 view AwayScreen() at "/away" in Shell {
   live mine = await Server.days.mine()
+  live is_on_long_leave = await Server.answers.is_on_long_leave()
 
   <title>"Days away"</title>
   <main class="flow">
@@ -30,7 +32,10 @@ view AwayScreen() at "/away" in Shell {
           "Press a day to mark it, even one that has passed. Mark closed days too if you couldn't come in, since they may be reopened. Weekends never count. Days end at midnight, {@mine.time_zone.replace("_", " ")} time."
         </p>
       </div>
-      <StretchForm/>
+      <div class="stack">
+        <StretchForm/>
+        <LongLeave is_on={@is_on_long_leave}/>
+      </div>
     </div>
   </main>
 }
@@ -67,4 +72,22 @@ view StretchForm() {
       <button name="is_away" value="false">"Clear these days"</button>
     </div>
   </form>
+}
+
+view LongLeave(is_on: Bool) {
+  <div class="card stack">
+    <h2>"Long leave"</h2>
+    <label>
+      <input
+        type="checkbox"
+        role="switch"
+        checked={Server.answers.set_long_leave.pending.last()?.args.is_on else is_on}
+        on.change={Server.answers.set_long_leave(checked)}
+      />
+      "No unlisted food is mine"
+    </label>
+    <p class="muted">
+      "This answers “Not mine” to every report, and to each new one while it's on. Turning it off takes no answer back. Food that you've listed still waits for you."
+    </p>
+  </div>
 }

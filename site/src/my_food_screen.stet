@@ -1,6 +1,7 @@
 // An owner's containers, starting with those that need rescuing, and what became of the ones that
-// have gone.
+// have gone. It also asks about unlisted food that may be theirs.
 import widgets/toasts
+import ../../src/answers
 import ../../src/cards { Card }
 import ../../src/containers { Gone }
 import ../../src/days { MyDays }
@@ -9,6 +10,7 @@ import ./day_strip { DayStrip }
 import ./label_forms { AddButton, EditDialog }
 import ./layout { Shell }
 import ./owner_buttons { OwnerButtons }
+import ./questions { Questions }
 import ./standing { CountdownBadge, flagged, standing }
 import ./summary { Summary }
 
@@ -16,6 +18,7 @@ view MyFoodScreen() at "/mine" in Shell {
   live cards = await Server.containers.in_fridge()
   live gone = await Server.containers.my_gone()
   live my_days = await Server.days.mine()
+  live asked = await Server.answers.questions()
   live mine = @cards.filter(card => card.is_mine)
   live safe = @mine.filter(card => card.countdown is none)
 
@@ -32,10 +35,11 @@ view MyFoodScreen() at "/mine" in Shell {
   <title>"My food"</title>
   <main class="flow reading-width">
     <header><h1>"My food"</h1><AddButton/></header>
-    if @mine.is_empty() { <p class="empty">"You have nothing in the fridge."</p> }
+    if @mine.is_empty() and @asked.is_empty() { <p class="empty">"You have nothing in the fridge."</p> }
     for card in flagged(@mine) {
       <FlaggedCard card={card} my_days={@my_days} on.relabel={@editing_id = card.id}/>
     }
+    if not @asked.is_empty() { <Questions questions={@asked} today={@my_days.today}/> }
     if not @safe.is_empty() {
       <div class="card stack">
         <h2>"Not flagged"</h2>
