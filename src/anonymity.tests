@@ -2,14 +2,17 @@
 // outsider something different.
 import server/scenarios { Reply, TestClient, anonymous }
 import server/two_worlds
+import ../share/labels { Label }
 import ./account { joined, signed_in }
 import ./containers { put_in, seen, taking_out }
 import ./countdown { march }
-import ./days { Stretch }
+import ./days { Stretch, go_away }
 import ./flags { flag_as_old, put_in_flagged, skip_days }
 import ./main { play }
 import ./people { invited }
 import ./cleanouts { throwing_out }
+import ./answers
+import ./reports { Office, new_office, report, throw_out_pasta }
 
 with scenarios
 
@@ -110,4 +113,55 @@ test "a colleague can't tell whether an owner was disabled or is away for those 
     },
     except: ["POST /_calls/account/sign_in"],
   )
+}
+
+// ## Unlisted food
+
+fn report_three(reporter: TestClient) -> Reply {
+  for _ in 0..3 { _ = report(reporter) }
+  reporter.post_call(Server.reports.mine())
+}
+
+test "nobody can tell who made a report, even once it's claimed, thrown out or put back" {
+  set_time_limit(5m)
+  two_worlds.run(play, worlds => {
+    Office { ann, bo, cy, admin } = new_office()
+    _ = worlds.secretly_either(
+      owner: bo,
+      outsiders: [copy ann, copy admin, anonymous()],
+      () => report_three(bo),
+      () => report_three(cy),
+    )
+
+    ids = ann.send(Server.answers.questions()).map(question => question.id)
+    skip_days(4)
+    ann.send(Server.reports.say_mine(ids[0]))
+    for id in ids[1..] { throw_out_pasta(admin, id) }
+    admin.send(Server.containers.put_back(ids[2]))
+    for outsider in [ann, admin] {
+      for i, id in ids {
+        expect outsider.send(Server.reports.withdraw(id)) fails e
+          and e.kind == if i == 2 { :forbidden } else { :invalid }
+      }
+    }
+  })
+}
+
+test "nobody can tell who has answered, who is waited for, or that they're away today" {
+  set_time_limit(5m)
+  two_worlds.run(play, worlds => {
+    Office { ann, bo, cy, admin } = new_office()
+
+    // The card's date is meant to show, so the same days count for both. Only Bo is away today.
+    go_away(bo, 1, 5)
+    go_away(cy, 2, 5)
+    answering = Server.answers.say_not_mine(report(ann))
+    _ = admin.send(Server.cleanouts.open())
+    _ = worlds.secretly_either(
+      owner: bo,
+      outsiders: [ann, admin],
+      () => bo.post_call(answering),
+      () => cy.post_call(Server.answers.set_long_leave(true)),
+    )
+  })
 }

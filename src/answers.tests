@@ -1,13 +1,13 @@
 import tasks
 import test_tabs { css }
 import server/scenarios { TestClient, becomes_true, kill, move_clock, start, wait }
-import ./account { joined }
+import ./account { joined, signed_in }
 import ./cleanouts { throwing_out }
 import ./countdown { march }
 import ./days { go_away }
-import ./flags { card_of, put_in_flagged, skip_days }
+import ./flags { card_of, is_listed, put_in_flagged, skip_days }
 import ./main { play }
-import ./people { time_left }
+import ./people { id_of, time_left }
 import ./reminders { mails_in_next }
 import ./reports { Office, new_office, report, throw_out_pasta }
 import ./containers
@@ -189,5 +189,124 @@ test "the Days away screen has the switch, which shows what's saved" with test_t
     tab.reload()
     tab.click(switch)
     expect not tab.is_checked(switch) and not ann.send(Server.answers.is_on_long_leave())
+  })
+}
+
+// ## Against a model
+
+type Person = Int where 0 <= it <= 2
+type MarchDay = Int where 1 <= it <= 20
+type FewDays = Int where 0 <= it <= 2
+
+type Deed = reports | answers | switches(Bool) | goes_away(MarchDay) | is_disabled | is_enabled
+
+// Each deed is followed by a wait.
+type Deeds = List<(Person, Deed, FewDays)> where it.size <= 6
+
+// These know nothing of dates, but only that day 1 is a Monday.
+type Colleague {
+  is_disabled: Bool = false,
+  has_switch_on: Bool = false,
+  away: Set<Int> = Set(),
+  paused: Set<Int> = Set(),
+}
+
+type Reported { id: Text, day: Int, waits_for: List<Int> }
+
+fn Colleague.days_that_count(self, reported_on: Int) -> List<Int> {
+  var days = List<Int>(), day = reported_on
+  while days.size < 3 {
+    day += 1
+    if (day - 1) % 7 < 5 and not @away.has(day) and not @paused.has(day) { days.push(day) }
+  }
+
+  days
+}
+
+type Model {
+  admin: TestClient,
+  clients: List<TestClient>,
+  people: List<Colleague>,
+  reports: List<Reported> = [],
+  today: Int = 1,
+}
+
+fn Model.act(edit self, person: Person, deed: Deed) {
+  if @people[person].is_disabled and deed is :answers | :switches(_) | :goes_away(_) { return }
+  match deed {
+    :reports => {
+      waits_for = [0, 1, 2].filter(i => {
+        (not @people[i].is_disabled or @people[i].paused.has(@today))
+          and not @people[i].has_switch_on
+      })
+
+      @reports.push(Reported { id: report(@admin), day: @today, waits_for })
+    }
+    :answers => if not @reports.is_empty() {
+      @clients[person].send(Server.answers.say_not_mine(@reports[0].id))
+      @reports[0].waits_for.retain(other => other != person)
+    }
+    :switches(is_on) => {
+      @clients[person].send(Server.answers.set_long_leave(is_on))
+      @people[person].has_switch_on = is_on
+      for edit reported in @reports {
+        reported.waits_for.retain(other => other != person or not is_on)
+      }
+    }
+    :goes_away(first) => {
+      go_away(@clients[person], first, first + 4)
+      for day in first..=first + 4 { @people[person].away.add(day) }
+    }
+    :is_disabled | :is_enabled => {
+      is_disabled = deed is :is_disabled
+      @admin.send(Server.people.set_disabled(id_of(@admin, "p{person}"), is_disabled))
+      if is_disabled and not @people[person].is_disabled {
+        for day in 0..14 { @people[person].paused.add(@today + day) }
+      }
+
+      @people[person].is_disabled = is_disabled
+      if not is_disabled { @clients[person] = signed_in("p{person}") }
+    }
+  }
+}
+
+fn Model.check(self) {
+  for reported in @reports {
+    calendars = reported.waits_for.map(i => @people[i]) + [Colleague {}]
+    countdowns = calendars.map(person => person.days_that_count(reported.day))
+    days_left = countdowns.map(days => days.count(day => day >= @today)).max()
+    (shown_days, shown_date) = time_left(@admin, reported.id)
+    expect days_left == shown_days
+      and countdowns.map(days => days[2]).max().map(march) == shown_date
+    expect is_listed(@admin, reported.id) == (days_left == 0)
+  }
+
+  for i, person in @people {
+    if person.is_disabled { continue }
+    asked = @reports.filter(reported => reported.waits_for.has(i))
+    expect last_days(@clients[i])
+      == asked.map(reported => march(person.days_that_count(reported.day)[2]))
+  }
+}
+
+test "each report waits for just the possible owners who haven't answered" (
+  before: Deeds,
+  after: Deeds,
+) {
+  set_time_limit(120s)
+  play(() => {
+    var model = Model {
+      admin: signed_in("admin"),
+      clients: ["p0", "p1", "p2"].map(joined),
+      people: List.filled(3, Colleague {}),
+    }
+
+    // Whatever is drawn, there's at least one report.
+    for (person, deed, days) in before + [(0, :reports, 1)] + after {
+      model.act(person, deed)
+      skip_days(days)
+      model.today += days
+      model.check()
+    }
   })
 }
