@@ -155,13 +155,14 @@ test "nobody can tell who has answered, who is waited for, or that they're away 
     // The card's date is meant to show, so the same days count for both. Only Bo is away today.
     go_away(bo, 1, 5)
     go_away(cy, 2, 5)
-    answering = Server.answers.say_not_mine(report(ann))
-    _ = admin.send(Server.cleanouts.open())
+    pasta = report(ann)
     _ = worlds.secretly_either(
       owner: bo,
-      outsiders: [ann, admin],
-      () => bo.post_call(answering),
+      outsiders: [ann, copy admin],
+      () => bo.post_call(Server.answers.say_not_mine(pasta)),
       () => cy.post_call(Server.answers.set_long_leave(true)),
     )
+
+    expect throw_out_pasta(admin, pasta) fails e and e.message.contains("still has time")
   })
 }
