@@ -70,9 +70,7 @@ pub fn container_they_flagged(db: State, user: User, id: Str) -> Container {
 }
 
 // The part of `in_fridge` that has no owner.
-pub fn unclaimed(db: State, _user: User) -> List<(Text, Container)> {
-  db.open_reports()
-}
+pub fn unclaimed(db: State, _user: User) -> List<(Text, Container)> { db.open_reports() }
 
 pub fn unclaimed_container(db: State, user: User, id: Str) -> Container {
   saved = container(db, user, id)

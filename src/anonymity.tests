@@ -2,7 +2,6 @@
 // outsider something different.
 import server/scenarios { Reply, TestClient, anonymous }
 import server/two_worlds
-import ../share/labels { Label }
 import ./account { joined, signed_in }
 import ./containers { put_in, seen, taking_out }
 import ./countdown { march }

@@ -22,7 +22,12 @@ import ./routes
 import ./state { database }
 
 // Nothing else can find out who flagged or reported a container, apart from State's rules.
-claim never uses state.State.is_flagger except [flags.mine, flags.take_back, reports.mine, reports.withdraw]
+claim never uses state.State.is_flagger except [
+  flags.mine,
+  flags.take_back,
+  reports.mine,
+  reports.withdraw,
+]
 
 // Nothing else can ask whether someone other than the caller is a possible owner.
 claim never uses state.State.last_day_to_mail except [reminders.queue_if_due, reminders.send_queued]

@@ -192,7 +192,13 @@ pub fn State.own_last_day(self, user: User, id: Str, container: Container) -> Da
 }
 
 // Their last day, if `today` is the first that counts for them. It's only for their own reminder.
-pub fn State.last_day_to_mail(self, person_id: Str, id: Str, container: Container, today: Date) -> Date? {
+pub fn State.last_day_to_mail(
+  self,
+  person_id: Str,
+  id: Str,
+  container: Container,
+  today: Date,
+) -> Date? {
   theirs = try @countdown_for(person_id, id, container)
   if theirs.first_day() == today { theirs.last_day() } else { none }
 }

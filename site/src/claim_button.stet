@@ -5,7 +5,8 @@ import ../../src/reports
 
 pub view ClaimButton(id: Text, food: Text) {
   fn say_mine() {
-    detail = "It's then listed as yours, and nobody can flag it for a week. That uses its one renewal."
+    detail =
+      "It's then listed as yours, and nobody can flag it for a week. That uses its one renewal."
     if await dialog.confirm("Claim {food}?", detail: detail, accept: "Claim it") {
       await Server.reports.say_mine(id)
     }

@@ -75,7 +75,9 @@ pub view LeaveAloneList(containers: List<Line>) {
       <h2>"Leave alone"</h2>
       <span class="muted end">{containers.size.with_noun("container", "containers")}</span>
     </div>
-    <p class="muted">"Leave anything that isn't listed, too. Report it, so that its owner is warned."</p>
+    <p class="muted">
+      "Leave anything that isn't listed, too. Report it, so that its owner is warned."
+    </p>
     <ul class="list">
       for spared in containers {
         <li>

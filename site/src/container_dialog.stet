@@ -20,7 +20,11 @@ pub view ContainerDialog(card: Card, is_my_report: Bool, is_my_flag: Bool, on.cl
       <div class="row top-aligned">
         <Summary label={card.label}>
           <p class="muted">
-            if card.owner is none { "Owner unknown. Reported " } else { "{owner_of(card)} put it in " }
+            if card.owner is none {
+              "Owner unknown. Reported "
+            } else {
+              "{owner_of(card)} put it in "
+            }
             {days_ago(card.days_in_fridge)}
           </p>
         </Summary>

@@ -15,25 +15,36 @@ pub view AddButton() {
   <button class="primary" on.click={@is_open = true}>
     <Icon name={icons.plus}/>"Add a container"
   </button>
-  if @is_open { <AddDialog is_report={false} on.close={@is_open = false}/> }
+  if @is_open {
+    <AddDialog is_report={false} on.close={@is_open = false}/>
+  }
 }
 
 pub view ReportButton() {
   var is_open = false
 
   <button on.click={@is_open = true}><Icon name={icons.flag}/>"Report unlisted food"</button>
-  if @is_open { <AddDialog is_report={true} on.close={@is_open = false}/> }
+  if @is_open {
+    <AddDialog is_report={true} on.close={@is_open = false}/>
+  }
 }
 
 view AddDialog(is_report: Bool, on.close) {
   var draft = Draft<Label>.blank()
 
-  <dialog.Dialog aria-label={if is_report { "New report" } else { "New container" }} on.close={on.close()}>
+  <dialog.Dialog
+    aria-label={if is_report { "New report" } else { "New container" }}
+    on.close={on.close()}
+  >
     <form
       edits={edit @draft}
       key={if is_report { 2 } else { 1 }}
       on.submit={
-        _ = if is_report { await Server.reports.add(form) } else { await Server.containers.add(form) }
+        _ = if is_report {
+          await Server.reports.add(form)
+        } else {
+          await Server.containers.add(form)
+        }
         form.reset()
         await on.close()
       }
@@ -49,7 +60,9 @@ view AddDialog(is_report: Bool, on.close) {
       <LabelFields label={edit @draft} is_report={is_report}/>
       <footer>
         <button type="button" on.click={on.close()}>"Cancel"</button>
-        <button class="primary">if is_report { "Report it" } else { "Put it in" }</button>
+        <button class="primary">
+          if is_report { "Report it" } else { "Put it in" }
+        </button>
       </footer>
     </form>
   </dialog.Dialog>
@@ -113,5 +126,9 @@ view LabelFields(edit label: Draft<Label>, is_report: Bool = false) {
       for shelf in Shelf.all { <option value={shelf.name}>{shelf.title}</option> }
     </select>
   </label>
-  <Field label="Note (optional)" value={edit @label.note} placeholder={if is_report { "Behind the milk" } else { "My initials are on the lid" }}/>
+  <Field
+    label="Note (optional)"
+    value={edit @label.note}
+    placeholder={if is_report { "Behind the milk" } else { "My initials are on the lid" }}
+  />
 }

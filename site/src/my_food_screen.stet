@@ -35,7 +35,9 @@ view MyFoodScreen() at "/mine" in Shell {
   <title>"My food"</title>
   <main class="flow reading-width">
     <header><h1>"My food"</h1><AddButton/></header>
-    if @mine.is_empty() and @asked.is_empty() { <p class="empty">"You have nothing in the fridge."</p> }
+    if @mine.is_empty() and @asked.is_empty() {
+      <p class="empty">"You have nothing in the fridge."</p>
+    }
     for card in flagged(@mine) {
       <FlaggedCard card={card} my_days={@my_days} on.relabel={@editing_id = card.id}/>
     }

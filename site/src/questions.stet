@@ -9,7 +9,9 @@ import ./summary { Summary }
 pub view Questions(questions: List<Question>, today: Date) {
   <div class="card stack">
     <h2>"Is this yours?"</h2>
-    <p class="muted">"Nobody listed this food, so it will be thrown out unless someone claims it."</p>
+    <p class="muted">
+      "Nobody listed this food, so it will be thrown out unless someone claims it."
+    </p>
     <ul class="list questions">
       for question in questions { <QuestionRow question={question} today={today}/> }
     </ul>
