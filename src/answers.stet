@@ -10,6 +10,21 @@ pub data Question { key id: Text, label: Label, last_day: Date }
 
 // The reports that the user may own and hasn't answered, oldest first.
 export query questions(user: User, db: State) -> List<Question> {
+  claim succeeds and every question in result {
+    db.is_open_report(question.id)
+      and db.containers.row(question.id) is some(container)
+      and question.label == container.label
+      and db.own_last_day(user, question.id, container) == question.last_day
+  }
+
+  claim succeeds and every id: Text {
+    if db.is_open_report(id)
+        and db.containers.row(id)?.flag is not none
+        and db.may_own(user.id, id) {
+      any question in result { question.id == id }
+    }
+  }
+
   with_days = access.unclaimed(db, user)
     .map(((id, container)) => (id, container.label, db.own_last_day(user, id, container)))
   with_days.filter_map(((id, label, last_day)) => Question { id, label, last_day: try last_day })

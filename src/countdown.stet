@@ -82,17 +82,41 @@ pub fn Countdown.progress(self, today: Date, office_day: Date) -> Progress {
 pub data Wait { main: Countdown, others: List<Countdown> }
 
 pub fn Wait.has_run_out(self, today: Date) -> Bool {
+  claim result == @has_at_most(0, today)
+
   @main.has_run_out(today) and @others.all(other => other.has_run_out(today))
 }
 
 // The most days left and the latest last day may be two people's. `today_is` comes from `main`
 // alone, so that it doesn't tell of a possible owner who is away.
 pub fn Wait.progress(self, today: Date, office_day: Date) -> Progress {
+  claim every day: Date { (day > result.last_day) == @has_at_most(0, day) }
+  claim every days: Int {
+    (result.days_left <= days) == (days >= 0 and @has_at_most(days, today))
+  }
+
+  claim result.flagged_on == @main.flagged_on and result.length == @main.length
+  spec kind = @main.calendar.kind(office_day)
+  claim result.today_is == if kind is :paused { :away } else { kind }
+
   var shown = @main.progress(today, office_day)
-  for other in @others {
+  for done, other in @others {
+    invariant every day: Date {
+      (day > shown.last_day) == all_have_at_most(@main, @others[..done], 0, day)
+    }
+
+    invariant every days: Int {
+      (shown.days_left <= days)
+        == (days >= 0 and all_have_at_most(@main, @others[..done], days, today))
+    }
+
     last_day = other.last_day()
     if last_day > shown.last_day { shown.last_day = last_day }
-    shown.days_left = max(shown.days_left, other.days_left(today))
+
+    // One person can hold a report up for months, so this doesn't count everyone else's days.
+    if today <= last_day {
+      shown.days_left = max(shown.days_left, other.days_left(today))
+    }
   }
 
   shown
@@ -110,6 +134,19 @@ spec fn days_at_work(countdown: Countdown, today: Date) -> Int {
       and not countdown.calendar.closed.has(day)
       and not countdown.calendar.paused.has(day)
   })
+}
+
+// Whether no more than this many of its working days are still to come.
+pub spec fn Countdown.has_at_most(self, days: Int, today: Date) -> Bool {
+  @length - days_at_work(self, today) <= days
+}
+
+spec fn all_have_at_most(main: Countdown, others: [Countdown], days: Int, today: Date) -> Bool {
+  main.has_at_most(days, today) and every other in others { other.has_at_most(days, today) }
+}
+
+pub spec fn Wait.has_at_most(self, days: Int, today: Date) -> Bool {
+  all_have_at_most(@main, @others, days, today)
 }
 
 // Food is safe for as long as its owner hasn't been back to work, however long that is.

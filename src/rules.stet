@@ -370,12 +370,13 @@ fn reports_fairly(before: State, after: State, everyone: members.Members, now: M
 
 fn are_possible_owners(db: State, ids: Set<Text>, everyone: [Member], now: Moment) -> Bool {
   today = db.date_of(now)
-  expected = everyone.filter(person => {
-    not (person.disabled or person.invited) or db.paused_days.get(person.id)?.has(today) == true
-  })
+  everyone.all(person => ids.has(person.id) or not is_waited_for(db, person, today))
+    and ids.all(id => everyone.any(person => person.id == id and is_waited_for(db, person, today)))
+}
 
-  unanswered = expected.filter(person => db.long_leave.get(person.id) != true)
-  ids == Set.of(unanswered.map(person => person.id))
+fn is_waited_for(db: State, person: Member, today: Date) -> Bool {
+  if db.long_leave.get(person.id) == true { return false }
+  not (person.disabled or person.invited) or db.paused_days.get(person.id)?.has(today) == true
 }
 
 fn limits_reports(before: State, after: State) -> Bool {

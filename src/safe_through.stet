@@ -11,13 +11,7 @@ pub proof fn never_due_while_safe(
   later: State,
   now: Moment,
 ) {
-  require keeps_zones(db, later)  // Every change has to.
-  require every day in db.closed_days { later.closed_days.has(day) }
-  require every person: Text {
-    if db.waits_for(id, container, person) {
-      later.waits_for(id, container, person) and keeps_days_off(db, later, person)
-    }
-  }
+  require takes_no_day(db, later, id, container)
 
   // If it's due, that date is over, by the office's clocks and by those that it had at the flag.
   claim if container.flag is some(flag)
@@ -28,20 +22,36 @@ pub proof fn never_due_while_safe(
   }
 
   if container.flag is some(flag)
-      and db.wait_of(id, container, flag) returns before
-      and later.wait_of(id, container, flag) returns after
+      and db.date_for(flag, flag.raised_at) returns _
       and later.present(now) returns present
       and later.unfinished_day(flag, present) returns today {
-    flags_keep_their_day(db, later, flag)
-    countdown.last_day_stays_safe(before.main, after.main, today)
+    waits_no_less(db, later, id, container, flag, 0, today)
   }
 }
 
-// Every change has to keep the paused days, by `keeps_pauses`.
-spec fn keeps_days_off(db: State, later: State, person_id: Str) -> Bool {
-  every day: Date {
-    (later.is_away(person_id, day) or not db.is_away(person_id, day))
-      and (later.is_paused(person_id, day) or not db.is_paused(person_id, day))
+// A possible owner can rely on their own last day until they answer, whatever the others do.
+pub proof fn never_due_by_own_last_day(
+  db: State,
+  user: User,
+  id: Text,
+  container: Container,
+  later: State,
+  now: Moment,
+) {
+  require container.is_unclaimed() and later.may_own(user.id, id)
+  require keeps_office_days(db, later) and keeps_days_off(db, later, user.id)
+
+  claim if db.own_last_day(user, id, container) returns some(last_day)
+      and later.present(now) returns present
+      and later.is_due(id, container, present) returns true {
+    later.date_of(now) > last_day
+  }
+
+  if container.flag is some(flag)
+      and db.date_for(flag, flag.raised_at) returns _
+      and later.present(now) returns present
+      and later.unfinished_day(flag, present) returns today {
+    has_no_less(db, later, user.id, flag, 0, today)
   }
 }
 
@@ -62,13 +72,91 @@ pub proof fn disabling_never_hurts(
   }
 
   if container.flag is some(flag)
-      and db.wait_of(id, container, flag) returns before
-      and later.wait_of(id, container, flag) returns after
-      and db.unfinished_day(flag, present) returns today
-      and before.main.last_day() returns last_day {
-    countdown.last_day_stays_safe(before.main, after.main, last_day)
+      and db.progress_of(id, container, present) returns some(was)
+      and later.progress_of(id, container, present) returns some(shown)
+      and db.unfinished_day(flag, present) returns today {
+    waits_no_less(db, later, id, container, flag, 0, was.last_day)
+    prove shown.last_day >= was.last_day
     if not db.waits_for(id, container, person_id) {
-      countdown.paused_looks_like_away(before.main, after.main, today, present.today)
+      waits_no_less(later, db, id, container, flag, 0, shown.last_day)
+      waits_no_less(db, later, id, container, flag, shown.days_left, today)
+      waits_no_less(later, db, id, container, flag, was.days_left, today)
+      prove shown.last_day == was.last_day
+      prove shown.days_left == was.days_left
+      prove shown.today_is == was.today_is
+    }
+  }
+}
+
+// ## What those assume
+
+// Every change has to keep the zones.
+spec fn keeps_office_days(db: State, later: State) -> Bool {
+  keeps_zones(db, later) and every day in db.closed_days { later.closed_days.has(day) }
+}
+
+// Every change has to keep the paused days, by `keeps_pauses`.
+spec fn keeps_days_off(db: State, later: State, person_id: Str) -> Bool {
+  every day: Date {
+    (later.is_away(person_id, day) or not db.is_away(person_id, day))
+      and (later.is_paused(person_id, day) or not db.is_paused(person_id, day))
+  }
+}
+
+spec fn takes_no_day(db: State, later: State, id: Str, container: Container) -> Bool {
+  keeps_office_days(db, later) and every person: Text {
+    if db.waits_for(id, container, person) {
+      later.waits_for(id, container, person) and keeps_days_off(db, later, person)
+    }
+  }
+}
+
+// ## Steps
+
+proof fn has_no_less(db: State, later: State, person_id: Text, flag: Flag, days: Int, today: Date) {
+  require days >= 0 and db.date_for(flag, flag.raised_at) returns _
+  require keeps_office_days(db, later) and keeps_days_off(db, later, person_id)
+  claim if later.countdown_on(flag, later.calendar_of(person_id)).has_at_most(days, today) {
+    db.countdown_on(flag, db.calendar_of(person_id)).has_at_most(days, today)
+  }
+
+  flags_keep_their_day(db, later, flag)
+  countdown.days_away_never_hurt(
+    db.countdown_on(flag, db.calendar_of(person_id)),
+    later.countdown_on(flag, later.calendar_of(person_id)),
+    today,
+  )
+}
+
+proof fn waits_no_less(
+  db: State,
+  later: State,
+  id: Text,
+  container: Container,
+  flag: Flag,
+  days: Int,
+  today: Date,
+) {
+  require days >= 0 and db.date_for(flag, flag.raised_at) returns _
+  require takes_no_day(db, later, id, container)
+  claim if later.has_at_most(id, container, flag, days, today) {
+    db.has_at_most(id, container, flag, days, today)
+  }
+
+  flags_keep_their_day(db, later, flag)
+  countdown.days_away_never_hurt(
+    db.countdown_on(flag, Calendar { closed: db.closed_days }),
+    later.countdown_on(flag, Calendar { closed: later.closed_days }),
+    today,
+  )
+
+  if later.has_at_most(id, container, flag, days, today) {
+    prove every person: Text {
+      if db.waits_for(id, container, person) {
+        db.countdown_on(flag, db.calendar_of(person)).has_at_most(days, today)
+      }
+    } by {
+      if db.waits_for(id, container, person) { has_no_less(db, later, person, flag, days, today) }
     }
   }
 }

@@ -90,14 +90,40 @@ fn State.countdown_on(self, flag: Flag, calendar: Calendar) -> Countdown {
   Countdown { flagged_on: @date_for(flag, flag.raised_at), length: flag.length, calendar }
 }
 
+// Whether none of the countdowns that it waits for has more than this many days to come.
+spec fn State.has_at_most(
+  self,
+  id: Str,
+  container: Container,
+  flag: Flag,
+  days: Int,
+  today: Date,
+) -> Bool {
+  never_away = @countdown_on(flag, Calendar { closed: @closed_days })
+  (not container.is_unclaimed() or never_away.has_at_most(days, today)) and every person: Text {
+    if @waits_for(id, container, person) {
+      @countdown_on(flag, @calendar_of(person)).has_at_most(days, today)
+    }
+  }
+}
+
 fn State.wait_of(self, id: Str, container: Container, flag: Flag) -> Wait {
+  claim every days: Int, today: Date {
+    result.has_at_most(days, today) == @has_at_most(id, container, flag, days, today)
+  }
+
   if container.owner_id is some(owner_id) {
     return Wait { main: @countdown_on(flag, @calendar_of(owner_id)), others: [] }
   }
 
   main = @countdown_on(flag, Calendar { closed: @closed_days })
   people = (@possible_owners.get(id) else Set()).keys()
-  Wait { main, others: people.map(person => Countdown { ..main, calendar: @calendar_of(person) }) }
+  others = people.map(person => Countdown { ..main, calendar: @calendar_of(person) })
+  prove every person in people {
+    any other in others { identical(other, @countdown_on(flag, @calendar_of(person))) }
+  }
+
+  Wait { main, others }
 }
 
 // The first day that isn't over. If the office has changed its zone since the flag, a day has to be
@@ -120,6 +146,23 @@ pub fn State.progress_of(self, id: Str, container: Container, present: Present) 
 
   // "Time's up" is shown for just the containers that are due.
   claim if container.exit is none { (result?.days_left == 0) == @is_due(id, container, present) }
+
+  // It shows the latest last day and the most days left, and never that a possible owner is away.
+  claim if result is some(shown) and container.flag is some(raised) {
+    every day: Date {
+      (day > shown.last_day) == @has_at_most(id, container, raised, 0, day)
+    }
+  }
+
+  claim if result is some(shown) and container.flag is some(raised) {
+    every days: Int {
+      (shown.days_left <= days)
+        == (days >= 0
+          and @has_at_most(id, container, raised, days, @unfinished_day(raised, present)))
+    }
+  }
+
+  claim if container.is_unclaimed() { result?.today_is != :away and result?.today_is != :paused }
 
   flag = try container.flag
   @wait_of(id, container, flag).progress(@unfinished_day(flag, present), office_day: present.today)
@@ -152,6 +195,12 @@ spec fn State.has_run_out(self, flag: Flag, calendar: Calendar, present: Present
 }
 
 pub fn State.all_due(self, present: Present) -> List<Listed> {
+  claim every listed in result {
+    @containers.row(listed.id) is some(container)
+      and container.renewed_on == listed.renewed_on
+      and @is_due(listed.id, container, present)
+  }
+
   claim every (id, container) in @containers.entries() {
     if @is_due(id, container, present) {
       result.has(Listed { id, renewed_on: container.renewed_on })
@@ -178,7 +227,7 @@ pub fn State.set_possible_owners(edit self, container_id: Str, everyone: [Member
     (can_sign_in or @is_in_pause(person.id, today)) and @long_leave.get(person.id) != true
   })
 
-  @possible_owners.put(container_id, Set.of(people.map(person => person.id)))
+  @possible_owners.insert(container_id, Set.of(people.map(person => person.id)))
 }
 
 // This is none unless they're a possible owner who hasn't answered.
@@ -188,6 +237,13 @@ fn State.countdown_for(self, person_id: Str, id: Str, container: Container) -> C
 }
 
 pub fn State.own_last_day(self, user: User, id: Str, container: Container) -> Date? {
+  claim (result is not none) == (@may_own(user.id, id) and container.flag is not none)
+  claim if result is some(last_day) and container.flag is some(flag) {
+    every day: Date {
+      (day > last_day) == @countdown_on(flag, @calendar_of(user.id)).has_at_most(0, day)
+    }
+  }
+
   @countdown_for(user.id, id, container)?.last_day()
 }
 
@@ -213,7 +269,17 @@ pub fn State.is_on_long_leave(self, user: User) -> Bool { @long_leave.get(user.i
 pub fn State.set_long_leave(edit self, user: User, is_on: Bool) {
   @long_leave.put(user.id, is_on)
   if not is_on { return }
-  for id in @possible_owners.keys_in(:all) { @answer_not_mine(user, id) }
+  spec before = self
+  ids = @possible_owners.keys_in(:all)
+  for done, id in ids {
+    invariant every person: Text, other_id: Text {
+      @may_own(person, other_id)
+        == (before.may_own(person, other_id)
+          and not (person == user.id and ids[..done].has(other_id)))
+    }
+
+    @answer_not_mine(user, id)
+  }
 }
 
 pub fn State.forget_possible_owners(edit self, container_id: Str) {
