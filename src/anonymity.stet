@@ -1,14 +1,16 @@
-// Proves that no reply gives away who flagged a container. Each proof makes the same call in two
-// worlds that differ only in that, and compares what comes of it. The exports that aren't here have
-// nothing to do with containers, and a claim in main.stet says that they never ask. Nothing calls
-// this code.
+// Proves that no reply gives away who flagged a container, or who reported one, since a reporter is
+// saved as its flagger. Each proof makes the same call in two worlds that differ only in that, and
+// compares what comes of it. The exports that aren't here have nothing to do with containers, and a
+// claim in main.stet says that they never ask. Nothing calls this code.
 import calls { Edit, Seen }
 import server/backend { Now, Tx, User }
 import ../share/labels { Label }
+import ./answers
 import ./cards { Item }
 import ./cleanouts
 import ./containers
 import ./flags
+import ./reports
 import ./state { State }
 
 // A viewer gets the same answer whichever of two other people flagged a container.
@@ -23,13 +25,13 @@ pub fn hides_the_flagger(
 
   if viewer.id == one.id or viewer.id == other.id { return proof_only(true) }
   db.set_flagger(one, container_id)
-  before = outcome(() => flags.mine(viewer, db))
+  before = outcome(() => (flags.mine(viewer, db), reports.mine(viewer, db)))
   db.set_flagger(other, container_id)
-  after = outcome(() => flags.mine(viewer, db))
+  after = outcome(() => (flags.mine(viewer, db), reports.mine(viewer, db)))
   proof_only(identical(before, after))
 }
 
-// Nor does it show in the fridge, in an owner's history or on a cleaner's lists.
+// Nor does it show in the fridge, in an owner's history, on a cleaner's lists or in a question.
 pub fn screens_hide_the_flagger(
   edit db: State,
   viewer: User,
@@ -46,6 +48,7 @@ pub fn screens_hide_the_flagger(
       containers.in_fridge(viewer, db, now),
       containers.my_gone(viewer, db, now),
       cleanouts.lists(viewer, db, now),
+      answers.questions(viewer, db),
     )
   )
   db.set_flagger(other, container_id)
@@ -54,6 +57,7 @@ pub fn screens_hide_the_flagger(
       containers.in_fridge(viewer, db, now),
       containers.my_gone(viewer, db, now),
       cleanouts.lists(viewer, db, now),
+      answers.questions(viewer, db),
     )
   )
   proof_only(identical(before, after))
@@ -171,6 +175,36 @@ pub fn hidden_by_finish(worlds: Worlds, user: User, list_id: Text) -> ProofOnly<
   worlds.agree(user, (edit db, _) => cleanouts.finish(user, edit db, list_id))
 }
 
+pub fn hidden_by_report(worlds: Worlds, user: User, label: Label) -> ProofOnly<Bool> {
+  claim result
+
+  worlds.agree(user, (edit db, edit tx) => reports.add(user, edit db, edit tx, label))
+}
+
+pub fn hidden_by_withdraw(worlds: Worlds, user: User, id: Text) -> ProofOnly<Bool> {
+  claim result
+
+  worlds.agree(user, (edit db, _) => reports.withdraw(user, edit db, id))
+}
+
+pub fn hidden_by_say_mine(worlds: Worlds, user: User, id: Text) -> ProofOnly<Bool> {
+  claim result
+
+  worlds.agree(user, (edit db, edit tx) => reports.say_mine(user, edit db, tx.now, id))
+}
+
+pub fn hidden_by_say_not_mine(worlds: Worlds, user: User, id: Text) -> ProofOnly<Bool> {
+  claim result
+
+  worlds.agree(user, (edit db, _) => answers.say_not_mine(user, edit db, id))
+}
+
+pub fn hidden_by_set_long_leave(worlds: Worlds, user: User, is_on: Bool) -> ProofOnly<Bool> {
+  claim result
+
+  worlds.agree(user, (edit db, _) => answers.set_long_leave(user, edit db, is_on))
+}
+
 // ## The flagger's own calls
 // The proofs above start from worlds that differ only in the private table. These show that real
 // ones do, so that neither call leaves a trace of its caller anywhere else in the State.
@@ -196,5 +230,29 @@ pub fn taking_back_leaves_no_trace(worlds: Worlds) -> ProofOnly<Bool> fails noth
   if owner_id == one.id or owner_id == other.id { return proof_only(true) }  // An owner can't.
   (_, db, _) = worlds.run_with(one, (edit it, _) => flags.take_back(one, edit it, id))
   (_, other_db, _) = worlds.run_with(other, (edit it, _) => flags.take_back(other, edit it, id))
+  proof_only(db.differs_only_in_flagger(other_db, id))
+}
+
+pub fn reporting_leaves_no_trace(worlds: Worlds, label: Label) -> ProofOnly<Bool> fails nothing {
+  claim result
+
+  (id, db, _) = worlds.reported_by(worlds.one, label)
+  (other_id, other_db, _) = worlds.reported_by(worlds.other, label)
+  proof_only(id == other_id and db.differs_only_in_flagger(other_db, id))
+}
+
+// The id is empty if the report is refused.
+inline fn Worlds.reported_by(self, reporter: User, label: Label) -> (Text, State, Tx) {
+  var db = copy @db, tx = copy @tx
+  id = reports.add(reporter, edit db, edit tx, label) catch _ { "" }
+  (id, db, tx)
+}
+
+pub fn withdrawing_leaves_no_trace(worlds: Worlds) -> ProofOnly<Bool> fails nothing {
+  claim result
+
+  Worlds { container_id: id, one, other, .. } = worlds
+  (_, db, _) = worlds.run_with(one, (edit it, _) => reports.withdraw(one, edit it, id))
+  (_, other_db, _) = worlds.run_with(other, (edit it, _) => reports.withdraw(other, edit it, id))
   proof_only(db.differs_only_in_flagger(other_db, id))
 }

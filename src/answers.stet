@@ -48,6 +48,7 @@ export query is_on_long_leave(user: User, db: State) -> Bool { db.is_on_long_lea
 
 export mutation set_long_leave(user: User, edit db: State, is_on: Bool) {
   claim succeeds and db.is_on_long_leave(user) == is_on
+  claim db.only_answers_differ(old db, user.id)
   claim every person: Text, id: Text {
     db.may_own(person, id) == ((old db).may_own(person, id) and not (is_on and person == user.id))
   }

@@ -13,6 +13,7 @@ import server/http
 import server/members
 import server/saved_state
 import ./anonymity  // A release proves the modules that are imported.
+import ./answers
 import ./days
 import ./flags
 import ./people
@@ -31,6 +32,9 @@ claim never uses state.State.is_flagger except [
 
 // Nothing else can ask whether someone other than the caller is a possible owner.
 claim never uses state.State.last_day_to_mail except [reminders.queue_if_due, reminders.send_queued]
+
+// Nothing else answers "Not mine", and these two claim just what they answer.
+claim never uses state.State.answer_not_mine except [answers.say_not_mine, answers.set_long_leave]
 
 // Nothing else changes anyone's days away, and these two claim just which days they change.
 claim never uses state.State.set_away except [days.set_away, days.set_stretch]

@@ -221,6 +221,12 @@ pub spec fn State.may_own(self, person_id: Str, container_id: Str) -> Bool {
 
 // Anyone on long leave is left out, since they've answered already.
 pub fn State.set_possible_owners(edit self, container_id: Str, everyone: [Member], now: Moment) {
+  claim every id: Text {
+    @may_own(id, container_id) == any person in everyone {
+      person.id == id and is_waited_for(old self, person, (old self).date_of(now))
+    }
+  }
+
   today = @date_of(now)
   people = everyone.filter(person => {
     can_sign_in = not person.disabled and not person.invited
@@ -282,6 +288,12 @@ pub fn State.set_long_leave(edit self, user: User, is_on: Bool) {
   }
 }
 
+// Nothing has changed since `before`, except possible owners and this person's switch.
+pub spec fn State.only_answers_differ(self, before: State, person_id: Str) -> Bool {
+  identical(self, State { ..before, possible_owners: @possible_owners, long_leave: @long_leave })
+    and @long_leave.differs_only_at(before.long_leave, person_id)
+}
+
 pub fn State.forget_possible_owners(edit self, container_id: Str) {
   @possible_owners.remove(container_id)
 }
@@ -307,10 +319,20 @@ pub fn State.forget_container(edit self, id: Str) {
 }
 
 pub spec fn State.differs_only_in_flagger(self, other: State, container_id: Str) -> Bool {
-  rest = State { ..other, containers: @containers, cleanouts: @cleanouts, flaggers: @flaggers }
+  rest = State {
+    ..other,
+    containers: @containers,
+    cleanouts: @cleanouts,
+    flaggers: @flaggers,
+    possible_owners: @possible_owners,
+    long_leave: @long_leave,
+  }
+
   identical(self, rest) and every id: Text {
     @containers.row(id) == other.containers.row(id)
       and @cleanouts.row(id) == other.cleanouts.row(id)
+      and (@long_leave.row(id) == true) == (other.long_leave.row(id) == true)
       and (id == container_id or @flaggers.row(id) == other.flaggers.row(id))
+      and every person: Text { @may_own(person, id) == other.may_own(person, id) }
   }
 }
