@@ -35,7 +35,7 @@ Countdowns:
 Disabled accounts:
 
 - The day on which my account is disabled, and the 13 days after it, never count against my food, whether the flag came before or after. This **pause** starts on the office's date at that moment.
-- Disabling or enabling an account never brings anyone's "safe through" date forward, and changes nobody else's countdown.
+- Disabling or enabling an account never brings anyone's "safe through" date forward, and changes nobody else's countdown. A report that's waiting for that person waits out their pause too.
 - Days before a pause still count, so food that was due stays due. Days after it count too, even if the account is still disabled.
 - A pause always runs its full length. Enabling the account, clearing days away, changing the settings and restarting don't move or shorten it.
 - Disabling an account that's already disabled starts no pause, and nor does an attempt that's refused. Enabling it and disabling it again starts another, and the earlier one's days still don't count.

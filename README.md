@@ -11,7 +11,7 @@ Anyone can also report food that nobody listed. It then waits for everyone who m
 - Colleagues see a pause as days away, though they may guess from its length.
 - **One absent person who doesn't answer holds up every report.** Before long leave, turn on "No unlisted food is mine" on the Days away screen, since nobody can do it for you.
 - Colleagues aren't shown who a report is waiting for, but may guess who from its date.
-- The app can't tell whether a reported container is already listed. Such a report waits for its owner as it does for anyone, but gives them no more time for having listed or renewed it, and none of their own if they've answered "Not mine".
+- The app can't tell whether a reported container is already listed. If it is, it has two entries, and the report can fall due while the owner's entry is still safe.
 - Whoever can read the server's data or its log can see who flagged or reported what, so it's best run by someone with no food in this fridge. A flag shows at once, so an owner may guess from who is at the fridge, or in a very small office.
 - Owners are trusted. They can stall a countdown by marking days away, up to 60 days back. "Renewed at most once" is about an entry on the list, and doesn't stop them from listing the same food again. With two accounts, they can flag their own food and take the flag back.
 - If the time zone moves east, a flag keeps its date. A day can then count though part of it had gone, so a one-day countdown may give just an afternoon.
@@ -50,7 +50,7 @@ These are proved of the queries and mutations that there are now, so a new one n
 - **Countdowns.** One doesn't run out while its owner hasn't been back to work, and more days away never shorten it. The fridge shows every container that's in it, with no days left for just those that are due. It says which are yours, which are unclaimed, and which have been renewed.
 - **Reports.** A report's card has the latest date and the most days left among the countdowns that remain, and never says that someone is away today. You're asked about just the reports in the fridge that you may own and haven't answered, with your own last day. "Not mine" answers just that report, turning the switch on answers them all, and turning it off takes nothing back.
 - **"Safe through".** Food is never due on or before the date that was sent with it, whatever then happens to the settings. That lasts for as long as it has the same flag, nobody that it waits for clears a day away or answers "Not mine", and staff reopen no closed day. A possible owner's own last day is safe too, whatever the other possible owners answer or clear.
-- **Pauses.** The day on which your account is disabled, and the 13 after it, never count against your food. Nothing else pauses a day, not even a repeat or a refused attempt. Disabling or enabling an account brings no "safe through" date forward, and changes no card that isn't waiting for that person. An owned container's countdown is the same whether a day is paused or away, and only its owner's card says that it's a pause.
+- **Pauses.** The day on which your account is disabled, and the 13 after it, never count against your food. Nothing else pauses a day, not even a repeat or a refused attempt. Disabling or enabling an account brings no "safe through" date forward, and changes no card that isn't waiting for that person. Each person's countdown is the same whether a day is paused or away, and only its owner's card says that it's a pause.
 - **The two lists.** Every container in the fridge is on exactly one of them, once. It's to throw out just if it's on the saved list, is still due and hasn't been renewed or claimed since.
 - **What's allowed succeeds.** That covers adding, taking out, putting back, flagging, taking a flag back, renewing, reporting, withdrawing, claiming, answering, setting the switch, marking days, opening a list and throwing out.
 - **Who flagged or reported.** Whichever of two other people flagged or reported a container, each query and mutation about containers, flags, reports or lists gives you the same reply or refusal, and saves the same things. Raising a flag, making a report or taking either back leaves no trace of who did it in the app's other rows. The other exports and the mail never call `is_flagger`, which is the only way that src/secrets.stet has of asking. Nothing is proved about how long a reply takes.
