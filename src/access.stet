@@ -107,10 +107,24 @@ pub fn to_clean(db: State, user: User, list: Cleanout) -> List<(Text, Container)
     if container.exit is none { result.count(row => row.0 == id) == 1 }
   }
 
-  db.containers.all().to_list().filter(((id, container)) => {
-    exit = container.exit else return true
-    exit.way is :thrown_out
-      and exit.by == user.id
-      and list.to_throw_out.any(listed => listed.id == id)
-  })
+  rows = db.containers.all().to_list()
+  prove every id, container in db.containers.contents() {
+    if container.exit is none {
+      rows.count(row => is_for_cleaner(user, list, row) and row.0 == id) == 1
+    }
+  } by {
+    if container.exit is none {
+      count_same(rows, row => is_for_cleaner(user, list, row) and row.0 == id, row => row.0 == id)
+    }
+  }
+
+  rows.filter(row => is_for_cleaner(user, list, row))
+}
+
+fn is_for_cleaner(user: User, list: Cleanout, row: (Text, Container)) -> Bool {
+  (id, container) = row
+  exit = container.exit else return true
+  exit.way is :thrown_out
+    and exit.by == user.id
+    and list.to_throw_out.any(listed => listed.id == id)
 }
