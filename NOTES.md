@@ -1,10 +1,10 @@
 # Notes
 
 ## Open questions
-The ticket on unlisted food leaves these open. Each says what the app does until the owner decides.
+On a few inputs, the ticket on giving food away clashes with a rule below that it doesn't name. The app keeps that rule until the owner decides.
 
-- **Is someone who hasn't accepted their invitation a possible owner?** No, since they can't sign in. But disabling an invitation starts a pause, and anyone in a pause is one. Withdrawing the invitation instead holds up nothing.
-- **May Undo bring back a 101st unclaimed container?** Yes. The limit refuses only reports, so that a cleaner can always correct a slip.
+- **May taking flagged food bring its "safe through" date forward?** No. If Ann is on leave and Cy isn't, Cy's working days may be used up already, and the milk would be due the moment that he took it. So it keeps the date that it had, whenever the taker's own would be sooner.
+- **May someone who has 500 containers take another?** No. They're refused, and the offer stays.
 
 ## Rules that must always hold
 Who may see and do what:
@@ -12,9 +12,9 @@ Who may see and do what:
 - A visitor sees nothing but the sign-in form.
 - Anyone who can reach the site and confirm an email address can join, until staff set a work email domain. After that, other addresses need an invitation.
 - Every colleague sees each container in the fridge, whose it is, and how its countdown stands. Any of them may flag a container, and any of them may clean the fridge.
-- Only its owner can list a container as theirs, edit it, renew it or take it out. Its owner never changes.
-- Nobody lists or claims more than 500 containers, counting those in their history. There's no limit for the whole office.
-- Only its owner, or the cleaner who threw it out, can put a container back, and only on the day that it left. It keeps its flag and its renewal.
+- Only its owner can list a container as theirs, edit it, renew it or take it out.
+- Nobody lists, claims or takes more than 500 containers, counting those in their history. There's no limit for the whole office.
+- Only its owner, or the cleaner who threw it out, can put a container back, and only on the day that it left. It keeps its flag, its renewal and any offer.
 - Only you can mark your days away or open your calendar. Others see just what a countdown shows: the days that are left, whether its owner is away today, and the day that it ends.
 - Only staff and admins can change the office's settings and closed days. Apart from disabling its owner, they have no more power over food than anyone else.
 
@@ -27,7 +27,7 @@ Countdowns:
 - Food is never due on or before its "safe through" date. That date comes forward only if its owner or a possible owner clears a day away, a possible owner answers "Not mine", or staff reopen a closed day.
 - Marking or clearing days changes just those days. A closed day can't be reopened once it has begun, even if a change of time zone puts the date back, since that would shorten countdowns.
 - Staff may reopen a closed day that hasn't begun. It then counts for everyone who isn't away or paused that day, so "safe through" comes forward, and the next reminder has the new date.
-- A container is renewed at most once, and only while it's flagged. A renewal is dated today and clears the flag, and the container can't be flagged in the seven days after that.
+- A container is renewed at most once, however often it changes hands, and only while it's flagged. A renewal is dated today and clears the flag, and the container can't be flagged in the seven days after that.
 - An owner may list the same food again, on trust. It's then a new container, with no flag and a renewal of its own.
 - A flag shows at once. It's cleared only by a renewal, which a claim is too, or by the colleague who raised it.
 - Nobody is shown who flagged a container, not even an admin. You're only shown which flags on other people's food are yours. It's no secret from whoever can read the server's data or log.
@@ -44,15 +44,24 @@ Disabled accounts:
 Unlisted food:
 
 - Unclaimed food is thrown out only after every possible owner has had all of their working days, or has said that it isn't theirs. Nobody can answer for anyone else, not even an admin.
-- Any colleague can **report** a container, unless 100 unclaimed ones are in the fridge. It's flagged at once, has no owner, and counts toward nobody's 500.
+- Any colleague can **report** a container, unless 100 unclaimed ones are in the fridge. It's flagged at once, has no owner, and counts toward nobody's 500. Undo may bring back a 101st.
 - Nobody is shown who reported a container. Only they can withdraw it, while it's unclaimed and in the fridge, and it then vanishes.
-- Until it's claimed, nobody can edit it, renew it, take it out or clear its flag.
-- Its **possible owners** are fixed when it's reported: everyone who can sign in then, and anyone whose pause covers that day. Each has their own countdown from the report.
+- Until it's claimed, nobody can edit it, renew it, offer it, take it out or clear its flag.
+- Its **possible owners** are fixed when it's reported: everyone who can sign in then, and anyone whose pause covers that day. Someone who is only invited isn't one, unless they're in a pause. Each has their own countdown from the report.
 - "Not mine" drops that person's countdown for good. However many answer, it still waits for the countdown of someone who is never away.
 - Only you can set your switch "No unlisted food is mine", which starts off. It answers all present reports, and each new one while it's on. Turning it off takes no answer back.
 - Its card shows the latest "safe through" and the most days left among the countdowns that remain. Nobody is shown who else has answered, who is being waited for, or that a possible owner is away today.
 - Any colleague with fewer than 500 containers can **claim** it while it's in the fridge, and the first claim wins. It's then their ordinary container, and the claim was its one renewal.
 - Only the cleaner who threw it out can put it back, and it keeps its answers. Thrown out, it's in nobody's history, and is forgotten after 30 days.
+
+Giving food away:
+
+- Listed food changes hands only when its owner has offered it, and the taker has asked for it themselves. Not even an admin can do either for someone else.
+- A container starts as not offered. While it's in the fridge, its owner can **offer** it as "Up for grabs" or take that back, and repeating either does nothing. Every colleague sees the offer.
+- Until it's taken it's still its owner's. Editing, flagging, renewing, taking out and throwing out don't end the offer.
+- While it's offered and in the fridge, any other colleague with fewer than 500 containers can **take** it. The first wins, and the offer ends.
+- It's then the taker's as it stands, with its label, its days in the fridge, any flag, and its renewal, used or unused. Taking it isn't a renewal. It isn't in the giver's history, and the taker may offer it again.
+- Its countdown then runs on the taker's working days since the flag, and the reminders go to them. If that would bring "safe through" forward, it keeps the date that it had.
 
 Cleaning:
 
@@ -64,7 +73,7 @@ Cleaning:
 - Days change at midnight in the office's time zone, which is UTC until staff choose one. If they change it during a countdown, the flag keeps its date, and a day counts once it's over in both the old zone and the new one. Undo lasts until midnight in the zone that the office had when the container left. A renewal's week ends by the current zone.
 - An owner can still renew a container or take it out after its countdown has ended, until it's thrown out.
 - A container has one flag at a time. Editing its label doesn't affect the flag.
-- You may flag your own food, but can't take that flag back, since that would be a second way to renew.
+- You may flag your own food, but can't take that flag back, since that would be a second way to renew. That goes by who owns it now, so a flagger who takes the food can't either, and one who gives it away can.
 - Days away are taken on trust, and can be marked from 60 days back to a year ahead. A closed day can be marked as away too.
 - A container that has left the fridge stays in its owner's history for 30 days. Once it's too late for Undo, "Add again" lists it as a new container, on trust that the food is new.
 - Staff are warned that anyone can join only until they change any setting.
@@ -74,3 +83,6 @@ Cleaning:
 - A possible owner who hasn't answered is asked on My food, with their own last day, even once that has passed. Their reminder describes the container only on the first day that counts for them, as their calendar stands that morning, and leaves out its note. Nobody gets two reminders in a morning.
 - "Not mine" changes nothing, and isn't refused, if you've already answered or were never asked. The switch also answers for what's been thrown out, in case that's undone.
 - A claimed container's days in the fridge count from its report.
+- A date that's kept when food is taken is fixed until the flag is cleared or the food is taken again, whatever the giver then does to their days away. Each of the taker's working days until then is a day left and brings a reminder, and at least one day is shown as left.
+- Food that's due can be taken, and stays due if the taker has had the countdown's days too. It can then still be thrown out from a list that's open.
+- "I'll have it" is refused if the label has changed since it was shown.
