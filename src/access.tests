@@ -9,6 +9,7 @@ import ./countdown { march }
 import ./days { Stretch }
 import ./flags { put_in_flagged, skip_days }
 import ./main { play }
+import ./offers { offer }
 import ./people { invited }
 
 // This fails if a user can see or change what's another's, or use what's only for staff. It finds
@@ -78,6 +79,7 @@ fn use_the_fridge(owner: TestClient, name: Str) {
   moving = calls.Edit.of(soup, Label { ..soup, shelf: :door })
   _ = owner.send(Server.containers.relabel(put_in(owner, soup.food), moving))
   owner.send(taking_out(put_in(owner, "{name}'s pie"), "{name}'s pie"))
+  offer(owner, put_in(owner, "{name}'s cake"))
   fridays = Stretch { first: march(15), last: march(31), weekday: 5 }
   _ = owner.send(Server.days.set_stretch(fridays, true))
 }

@@ -17,6 +17,7 @@ pub data Card {
   is_in_my_pause: Bool,  // Only its owner is told that today is one of their paused days.
   is_renewed: Bool,
   protected_through: Date?,
+  is_offered: Bool,
 }
 
 // What someone saw when they chose to act on a container. Their screen may be out of date, so the
@@ -38,6 +39,7 @@ pub fn card_for(db: State, user: User, present: Present, id: Text, container: Co
     is_in_my_pause: is_mine and db.is_own_pause(user, present.today),
     is_renewed: container.is_renewed(),
     protected_through: container.protected_through(present.today),
+    is_offered: container.is_offered,
   }
 }
 
@@ -47,6 +49,7 @@ pub spec fn Card.shows(self, db: State, user: User, container: Container, now: M
     and @is_mine == (container.owner_id == user.id)
     and (@owner is none) == (container.owner_id is none)
     and @is_renewed == (container.renewed_on is not none)
+    and @is_offered == container.is_offered
     and @is_in_my_pause == (@is_mine and db.is_paused(user.id, db.date_of(now)))
     and @countdown == db.progress_of(@id, container, db.present(now))
 }

@@ -9,6 +9,7 @@ import ./cleanouts
 import ./containers
 import ./days
 import ./flags
+import ./offers
 import ./office
 import ./people
 import ./reminders
@@ -31,6 +32,7 @@ pub fn add(edit router: backend.Router) {
   containers.add_routes(edit router)
   days.add_routes(edit router)
   flags.add_routes(edit router)
+  offers.add_routes(edit router)
   office.add_routes(edit router)
   people.add_routes(edit router)
   reports.add_routes(edit router)

@@ -171,6 +171,12 @@ pub State is saved_state.Stored {
       long_leave.all_changes(before.long_leave, (id, _, _) => id == tx.user_id),
     )
     proved require kept_long_leave
+
+    kept_offers = tx.keeps_rule(
+      "only its owner offers a container or takes that back, and never along with another change",
+      keeps_offers(before, after, tx.user_id),
+    )
+    proved require kept_offers
   }
 }
 
@@ -411,5 +417,17 @@ fn keeps_possible_owners(before: State, after: State, user_id: Str) -> Bool {
     saved = new_row else return after.containers.get(id)?.is_unclaimed() != true
     saved.all(person => was.has(person))
       and was.all(person => saved.has(person) or person == user_id)
+  })
+}
+
+// ## Giving food away
+
+// So no edit, flag, renewal or exit ends an offer.
+fn keeps_offers(before: State, after: State, user_id: Str) -> Bool {
+  after.containers.all_changes(before.containers, (_, old_row, new_row) => {
+    saved = new_row else return true
+    was = old_row else return not saved.is_offered
+    saved.is_offered == was.is_offered
+      or (was.owner_id == user_id and saved == Container { ..was, is_offered: saved.is_offered })
   })
 }

@@ -44,6 +44,7 @@ pub data Container {
   flag: Flag? = none,
   renewed_on: Date? = none,
   exit: Exit? = none,
+  is_offered: Bool = false,  // Its owner has marked it as up for grabs.
 }
 
 pub fn Container.is_unclaimed(self) -> Bool { @owner_id is none }

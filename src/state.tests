@@ -408,3 +408,33 @@ test "only you can say that no unlisted food is yours" {
   expect State {}.allows(user, role: :admin, db => db.long_leave.put("ann", true))
     == (user == "ann")
 }
+
+// ## Giving food away
+
+fn State.offer_curry(edit self, is_offered: Bool = true) {
+  @edit_curry(it => { it.is_offered = is_offered })
+}
+
+// Bo has flagged Ann's curry on Monday, March 1, and she has offered it.
+fn with_offered_curry() -> State {
+  var db = with_flagged_curry()
+  db.offer_curry()
+  db
+}
+
+test "only its owner offers a container or takes that back, and never along with another change" {
+  (offered, user) = (with_offered_curry(), each("ann", "bo"))
+  expect with_curry().allows(user, role: :admin, db => db.offer_curry()) == (user == "ann")
+  expect offered.allows(user, role: :admin, db => db.offer_curry(is_offered: false))
+    == (user == "ann")
+  expect not with_reported_curry().allows(user, db => db.offer_curry())
+  expect not State {}.allows("ann", db => db.containers.put("curry", Container {
+    ..curry(),
+    is_offered: true,
+  }))
+
+  expect not offered.allows("ann", db => {
+    db.renew_curry(1)
+    db.offer_curry(is_offered: false)
+  })
+}
