@@ -56,6 +56,16 @@ pub fn Countdown.last_day(self) -> Date {
 // The first day that counts.
 pub fn Countdown.first_day(self) -> Date { Countdown { ..self, length: 1 }.last_day() }
 
+// The days that a kept date leaves the owner, which are their working days until it's over. There's
+// always at least one, since having none would mean that the food is due.
+pub fn Countdown.days_kept(self, kept_through: Date?, today: Date) -> Int {
+  claim result >= 0 and (result > 0) == (kept_through is some(kept) and today <= kept)
+
+  last = kept_through else return 0
+  if today > last { return 0 }
+  max(1, today.through(last).count(day => day > @flagged_on and @calendar.kind(day) is :working))
+}
+
 // All that colleagues are told about a countdown, which leaves out the owner's calendar.
 pub data Progress {
   flagged_on: Date,
@@ -79,11 +89,13 @@ pub fn Countdown.progress(self, today: Date, office_day: Date) -> Progress {
 
 // All the countdowns that one container waits for. `main` is its owner's. If it's unclaimed, that's
 // the countdown of someone who is never away, and `others` are those of its possible owners.
-pub data Wait { main: Countdown, others: List<Countdown> }
+// It also waits for `kept_through`, a date that it had before it changed hands.
+pub data Wait { main: Countdown, others: List<Countdown>, kept_through: Date? = none }
 
 pub fn Wait.has_run_out(self, today: Date) -> Bool {
   claim result == @has_at_most(0, today)
 
+  if @kept_through is some(kept) and today <= kept { return false }
   @main.has_run_out(today) and @others.all(other => other.has_run_out(today))
 }
 
@@ -119,6 +131,8 @@ pub fn Wait.progress(self, today: Date, office_day: Date) -> Progress {
     }
   }
 
+  if @kept_through is some(kept) and kept > shown.last_day { shown.last_day = kept }
+  shown.days_left = max(shown.days_left, @main.days_kept(@kept_through, today))
   shown
 }
 
@@ -146,7 +160,7 @@ spec fn all_have_at_most(main: Countdown, others: [Countdown], days: Int, today:
 }
 
 pub spec fn Wait.has_at_most(self, days: Int, today: Date) -> Bool {
-  all_have_at_most(@main, @others, days, today)
+  all_have_at_most(@main, @others, days, today) and @main.days_kept(@kept_through, today) <= days
 }
 
 // Food is safe for as long as its owner hasn't been back to work, however long that is.

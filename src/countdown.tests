@@ -80,3 +80,23 @@ test "a wait for nobody else is just its main countdown" (today: SpringDay, away
   expect wait.progress(day, day) == main.progress(day, day)
   expect wait.has_run_out(day) == main.has_run_out(day)
 }
+
+test "a wait lasts through a kept date, and its days left are the owner's working days until then" {
+  wait = Wait { main: flagged(1, away: [9, 11]), others: [], kept_through: march(11) }
+  for (day, days_left) in [(1, 6), (2, 6), (5, 3), (6, 2), (9, 1), (11, 1), (12, 0)] {
+    shown = wait.progress(march(day), march(day))
+    expect (shown.days_left, shown.last_day) == (days_left, march(11))
+    expect wait.has_run_out(march(day)) == (day == 12)
+  }
+}
+
+test "a kept date changes nothing unless it's after the countdown's own" (
+  today: SpringDay,
+  away: List<SpringDay>,
+  kept: SpringDay,
+) {
+  (main, day) = (flagged(1, away), march(today))
+  wait = Wait { main, others: [], kept_through: min(march(kept), main.last_day()) }
+  expect wait.progress(day, day) == main.progress(day, day)
+  expect wait.has_run_out(day) == main.has_run_out(day)
+}

@@ -90,7 +90,7 @@ fn State.countdown_on(self, flag: Flag, calendar: Calendar) -> Countdown {
   Countdown { flagged_on: @date_for(flag, flag.raised_at), length: flag.length, calendar }
 }
 
-// Whether none of the countdowns that it waits for has more than this many days to come.
+// Whether neither a kept date nor any countdown that it waits for leaves more than this many days.
 spec fn State.has_at_most(
   self,
   id: Str,
@@ -99,8 +99,13 @@ spec fn State.has_at_most(
   days: Int,
   today: Date,
 ) -> Bool {
-  never_away = @countdown_on(flag, Calendar { closed: @closed_days })
-  (not container.is_unclaimed() or never_away.has_at_most(days, today)) and every person: Text {
+  is_within = if container.owner_id is some(owner_id) {
+    @countdown_on(flag, @calendar_of(owner_id)).days_kept(flag.kept_through, today) <= days
+  } else {
+    @countdown_on(flag, Calendar { closed: @closed_days }).has_at_most(days, today)
+  }
+
+  is_within and every person: Text {
     if @waits_for(id, container, person) {
       @countdown_on(flag, @calendar_of(person)).has_at_most(days, today)
     }
@@ -113,7 +118,8 @@ fn State.wait_of(self, id: Str, container: Container, flag: Flag) -> Wait {
   }
 
   if container.owner_id is some(owner_id) {
-    return Wait { main: @countdown_on(flag, @calendar_of(owner_id)), others: [] }
+    owners = @countdown_on(flag, @calendar_of(owner_id))
+    return Wait { main: owners, others: [], kept_through: flag.kept_through }
   }
 
   main = @countdown_on(flag, Calendar { closed: @closed_days })
@@ -168,13 +174,14 @@ pub fn State.progress_of(self, id: Str, container: Container, present: Present) 
   @wait_of(id, container, flag).progress(@unfinished_day(flag, present), office_day: present.today)
 }
 
-// Whether the container is in the fridge, and every countdown that it waits for has run out.
+// Whether the container is in the fridge, and every countdown and date that it waits for is over.
 pub fn State.is_due(self, id: Str, container: Container, present: Present) -> Bool {
   claim result
     == (container.exit is none
       and container.flag is some(flag)
       and if container.owner_id is some(owner_id) {
         @has_run_out(flag, @calendar_of(owner_id), present)
+          and not (flag.kept_through is some(kept) and @unfinished_day(flag, present) <= kept)
       } else {
         @has_run_out(flag, Calendar { closed: @closed_days }, present) and every person: Text {
           if @may_own(person, id) { @has_run_out(flag, @calendar_of(person), present) }

@@ -35,6 +35,9 @@ pub data Flag {
   raised_at: Moment,
   length: RescueDays,
   time_zone: Text? = none,  // the office's at the time, which the first release didn't save
+
+  // The "safe through" date that it had when it was taken, if the taker's own was sooner.
+  kept_through: Date? = none,
 }
 
 pub data Container {

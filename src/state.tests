@@ -31,6 +31,12 @@ fn State.renew_curry(edit self, day: Int) {
   @edit_curry(it => { (it.flag, it.renewed_on) = (none, march(day)) })
 }
 
+fn State.keep_curry_through(edit self, day: Int) {
+  @edit_curry(it => {
+    it.flag = it.flag.map(flag => Flag { ..flag, kept_through: march(day) })
+  })
+}
+
 fn State.edit_curry(edit self, change: fn(edit Container)) {
   _ = @containers.update("curry", container => change(edit container))
 }
@@ -250,6 +256,13 @@ test "food is thrown out only after its countdown has run out" {
   expect not db.lets_throw_out("cy", day: 4) and db.lets_throw_out("cy", day: 5)
   db.days_away.put("ann", Set.of([march(2), march(3)]))
   expect not db.lets_throw_out("cy", day: 8) and db.lets_throw_out("cy", day: 9)
+}
+
+test "food that has kept a date isn't thrown out until that's over too" {
+  var db = with_flagged_curry()
+  db.open_list("cy", 1)
+  db.keep_curry_through(10)
+  expect not db.lets_throw_out("cy", day: 10) and db.lets_throw_out("cy", day: 11)
 }
 
 test "a cleaner's list has only what was due when she opened it" {
