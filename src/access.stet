@@ -91,6 +91,16 @@ pub fn container_they_reported(db: State, user: User, id: Str) -> Container {
   saved
 }
 
+pub fn container_to_take(db: State, user: User, id: Str) -> Container {
+  saved = container(db, user, id)
+  if is_owner(user, saved) { fail calls.invalid("That's already yours.") }
+  if not saved.is_offered or saved.is_unclaimed() {
+    fail calls.invalid("That isn't up for grabs. Someone may have just taken it.")
+  }
+
+  saved
+}
+
 pub fn own_cleanout(db: State, user: User) -> Cleanout? { db.cleanouts.get(user.id) }
 
 pub fn open_cleanout(db: State, user: User, list_id: Str) -> Cleanout {

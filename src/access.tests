@@ -9,7 +9,7 @@ import ./countdown { march }
 import ./days { Stretch }
 import ./flags { put_in_flagged, skip_days }
 import ./main { play }
-import ./offers { offer }
+import ./offers { give, offer }
 import ./people { invited }
 
 // This fails if a user can see or change what's another's, or use what's only for staff. It finds
@@ -24,6 +24,7 @@ test "each route keeps users apart" with scenarios {
     :shared_reply("/_calls/cleanouts/lists"),
     :shared("/_calls/cleanouts/throw_out"),
     :shared_input("POST /_calls/reports/say_mine", "id"),
+    :shared_input("POST /_calls/offers/accept", "seen"),
     :shared_reply("/_calls/answers/questions"),
     :shared_input("POST /_calls/answers/say_not_mine", "id"),
     :shared_table("possible_owners"),  // A stored rule lets each of them remove only themselves.
@@ -63,6 +64,7 @@ fn set_up_users(name: Str) -> Customer {
   user.send(Server.flags.renew(put_in_flagged(user, "{name}'s rice", leaver)))
   user.send(Server.flags.take_back(put_in_flagged(leaver, "{name}'s jam", user)))
   _ = put_in_flagged(leaver, "{name}'s milk", user)
+  give(leaver, put_in(leaver, "{name}'s tea"), user)
   clean_the_fridge(user, name)
   Customer {
     people: [user],

@@ -72,7 +72,13 @@ export mutation renew(user: User, edit db: State, now: Now, id: Text) {
 
   saved = access.own_container(db, user, id)
   if saved.is_renewed() {
-    fail calls.invalid("You've already renewed that once. To save it, take it out of the fridge.")
+    used = if saved.has_changed_hands {
+      "That has already been renewed once."
+    } else {
+      "You've already renewed that once."
+    }
+
+    fail calls.invalid("{used} To save it, take it out of the fridge.")
   }
 
   if saved.flag is none {

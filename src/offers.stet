@@ -1,7 +1,10 @@
 // Giving food away. Its owner marks it as up for grabs, and a colleague takes it.
-import server/backend { User }
+import calls { Seen }
+import server/backend { Now, User }
 import ./access
-import ./state { Container, State }
+import ./cards { Item }
+import ./containers
+import ./state { Container, Flag, Present, State }
 
 export mutation set_offered(user: User, edit db: State, id: Text, is_offered: Bool) {
   claim succeeds
@@ -12,4 +15,35 @@ export mutation set_offered(user: User, edit db: State, id: Text, is_offered: Bo
 
   saved = access.own_container(db, user, id)
   db.containers.put(id, Container { ..saved, is_offered })
+}
+
+// This is "I'll have it".
+export mutation accept(user: User, edit db: State, now: Now, seen: Seen<Item>) {
+  // State's rules say what else changes.
+  claim succeeds
+    == ((old db).containers.row(seen.value.id) is some(was)
+      and was.is_offered
+      and was.exit is none
+      and was.label == seen.value.label
+      and was.owner_id is some(giver_id)
+      and giver_id != user.id
+      and (old db).containers.count_by(it => it.owner, user.id) < 500)
+  claim if succeeds { db.containers.row(seen.value.id)?.owner_id == user.id }
+
+  id = seen.value.id
+  saved = access.container_to_take(db, user, id)
+  seen.check_unchanged(Item { id, label: saved.label })
+  containers.check_has_room(db, user)
+  db.containers.put(id, taken_by(db, user, db.present(now), id, saved))
+}
+
+// A taker who was at work while the giver was away may have no days left, and the food would be due
+// before the date that everyone was shown. It then keeps that date.
+fn taken_by(db: State, taker: User, present: Present, id: Str, given: Container) -> Container {
+  taken = Container { ..given, owner_id: taker.id, is_offered: false, has_changed_hands: true }
+  flag = given.flag else return taken
+  on_own_days = Container { ..taken, flag: Flag { ..flag, kept_through: none } }
+  shown = db.safe_through(id, given, present)
+  if db.safe_through(id, on_own_days, present) >= shown { return on_own_days }
+  Container { ..taken, flag: Flag { ..flag, kept_through: shown } }
 }

@@ -1,10 +1,14 @@
-import calls
-import server/scenarios { TestClient, anonymous, kill, start }
+import server/scenarios { TestClient, anonymous, kill, start, wait }
 import ../share/labels { Label }
+import ./account { joined }
 import ./cleanouts { throwing_out }
-import ./containers { put_in, taking_out }
-import ./flags { card_of, flag_as_old, skip_days }
+import ./containers { put_in, seen, taking_out }
+import ./countdown { march }
+import ./days { go_away }
+import ./flags { as_seen_by, card_of, flag_as_old, is_listed, put_in_flagged, skip_days }
 import ./main { play }
+import ./people { id_of, time_left }
+import ./reminders { next_mornings_mail }
 import ./reports { Office, new_office, report }
 
 with scenarios
@@ -12,6 +16,23 @@ with scenarios
 pub fn offer(owner: TestClient, id: Str) { owner.send(Server.offers.set_offered(id, true)) }
 
 fn take_offer_back(owner: TestClient, id: Str) { owner.send(Server.offers.set_offered(id, false)) }
+
+pub fn taking(id: Str, food: Str = "Oat milk") -> calls.ExportCall<()> {
+  Server.offers.accept(seen(id, food))
+}
+
+pub fn give(giver: TestClient, id: Str, taker: TestClient) {
+  offer(giver, id)
+  taker.send(Server.offers.accept(as_seen_by(taker, id)))
+}
+
+fn throw_out_milk(cleaner: TestClient, id: Str) {
+  cleaner.send(throwing_out(cleaner.send(Server.cleanouts.open()), id, "Oat milk"))
+}
+
+fn history(owner: TestClient) -> List<Text> {
+  owner.send(Server.containers.my_gone()).map(gone => gone.id)
+}
 
 test "only its owner offers a container or takes that back, and a repeat does nothing" {
   play(() => {
@@ -60,8 +81,178 @@ test "an offer lasts through whatever else is done to a container, and Undo brin
     skip_days(8)
     flag_as_old(bo, milk)
     skip_days(4)
-    bo.send(throwing_out(bo.send(Server.cleanouts.open()), milk, "Oat milk"))
+    throw_out_milk(bo, milk)
     bo.send(Server.containers.put_back(milk))
     expect card_of(bo, milk).is_offered and card_of(ann, milk).is_mine
+  })
+}
+
+// ## Taking
+
+test "an offer is seen by everyone, and what's taken is the taker's and no longer the giver's" {
+  play(() => {
+    Office { ann, bo, cy, admin } = new_office()
+    milk = put_in(ann, "Oat milk")
+    skip_days(2)
+    offer(ann, milk)
+    kill()
+    start([])
+    for person in [copy ann, copy bo, copy cy, admin] {
+      expect card_of(person, milk).is_offered and card_of(person, milk).owner == "ann"
+    }
+
+    skip_days(1)
+    bo.send(taking(milk))
+    card = card_of(bo, milk)
+    expect card.is_mine and card.owner == "bo" and not card.is_offered and card.days_in_fridge == 3
+    expect cy.send(taking(milk)) fails e and e.message.contains("isn't up for grabs")
+
+    change = calls.Edit.of(card.label, Label { food: "Mold" })
+    expect ann.send(Server.containers.relabel(milk, change)) fails e and e.kind is :forbidden
+    expect offer(ann, milk) fails e and e.kind is :forbidden
+    expect ann.send(taking_out(milk, "Oat milk")) fails e and e.kind is :forbidden
+    expect not card_of(ann, milk).is_mine and history(ann).is_empty()
+  })
+}
+
+test "only what's offered can be taken, and only by another colleague" {
+  play(() => {
+    Office { ann, bo, admin, .. } = new_office()
+    milk = put_in(ann, "Oat milk")
+    for other in [copy bo, admin] {
+      expect other.send(taking(milk)) fails e and e.kind is :invalid
+    }
+
+    for _ in 0..2 { offer(ann, milk) }
+    expect ann.send(taking(milk)) fails e and e.message == "That's already yours."
+    expect anonymous().send(taking(milk)) fails e and e.kind is :signed_out
+    take_offer_back(ann, milk)
+    expect bo.send(taking(milk)) fails e and e.message.contains("isn't up for grabs")
+    expect ann.send(taking(report(bo), "Pasta")) fails e and e.kind is :invalid
+  })
+}
+
+test "food that's out of the fridge can't be taken until that's undone, and then has its new note" {
+  play(() => {
+    Office { ann, bo, .. } = new_office()
+    milk = put_in(ann, "Oat milk")
+    offer(ann, milk)
+    noted = Label { food: "Oat milk", note: "Half full" }
+    _ = ann.send(Server.containers.relabel(milk, calls.Edit.of(Label { food: "Oat milk" }, noted)))
+    as_noted = as_seen_by(bo, milk)
+    ann.send(Server.containers.take_out(as_noted))
+    expect bo.send(Server.offers.accept(as_noted)) fails e and e.message.contains("been taken out")
+
+    ann.send(Server.containers.put_back(milk))
+    expect card_of(bo, milk).is_offered
+    expect bo.send(taking(milk)) fails e and e.code == "changed_elsewhere"
+    bo.send(Server.offers.accept(as_noted))
+    expect card_of(bo, milk).is_mine and card_of(bo, milk).label == noted
+  })
+}
+
+test "a flag goes with the food, and so do its reminders and its unused renewal" {
+  play(() => {
+    Office { ann, bo, cy, .. } = new_office()
+    milk = put_in_flagged(ann, "Oat milk", bo)
+    give(ann, milk, cy)
+    expect time_left(ann, milk) == (3, march(4))
+    expect next_mornings_mail() == ["cy - Oat milk is safe through Thursday, March 4."]
+    expect ann.send(Server.flags.renew(milk)) fails e and e.kind is :forbidden
+    cy.send(Server.flags.renew(milk))
+  })
+}
+
+test "the countdown runs on the taker's working days, and the food ends in the taker's history" {
+  play(() => {
+    Office { ann, bo, cy, .. } = new_office()
+    go_away(cy, 2, 5)
+    milk = put_in_flagged(ann, "Oat milk", bo)
+    give(ann, milk, cy)
+    expect time_left(bo, milk) == (3, march(10))
+    skip_days(4)
+    expect throw_out_milk(bo, milk) fails e and e.message.contains("still has time")
+    expect bo.send(Server.cleanouts.lists())?.leave_alone.map(line => line.id) == [milk]
+    skip_days(6)
+    throw_out_milk(bo, milk)
+    expect history(cy) == [milk] and history(ann).is_empty()
+    expect ann.send(Server.containers.put_back(milk)) fails e and e.kind is :forbidden
+  })
+}
+
+test "a renewal that's used stays used, however often the food changes hands" {
+  play(() => {
+    Office { ann, bo, cy, .. } = new_office()
+    milk = put_in_flagged(ann, "Oat milk", bo)
+    renewing = Server.flags.renew(milk)
+    offer(ann, milk)
+    ann.send(renewing)
+    skip_days(1)
+    cy.send(taking(milk))
+    skip_days(6)
+    expect flag_as_old(bo, milk) fails e and e.message.contains("until after March 8")
+
+    skip_days(1)
+    flag_as_old(bo, milk)
+    expect time_left(bo, milk) == (3, march(12))
+    expect cy.send(renewing) fails e and e.message.contains("already been renewed once")
+    give(cy, milk, ann)
+    expect ann.send(renewing) fails e and e.message.contains("already been renewed once")
+  })
+}
+
+test "an offer that nobody takes changes neither the reminders nor the countdown" {
+  play(() => {
+    Office { ann, bo, cy, .. } = new_office()
+    milk = put_in_flagged(ann, "Oat milk", bo)
+    offer(ann, milk)
+    for _ in 2..=4 {
+      expect next_mornings_mail() == ["ann - Oat milk is safe through Thursday, March 4."]
+    }
+
+    expect next_mornings_mail().is_empty()
+    throw_out_milk(bo, milk)
+    expect cy.send(taking(milk)) fails e and e.message.contains("already been thrown out")
+  })
+}
+
+test "food that's taken from someone who is away or disabled keeps its date" {
+  play(() => {
+    Office { ann, bo, cy, admin } = new_office()
+    milk = put_in_flagged(ann, "Oat milk", bo)
+    offer(ann, milk)
+    if each(true, false) {
+      go_away(ann, 2, 12)
+    } else {
+      admin.send(Server.people.set_disabled(id_of(admin, "ann"), true))
+    }
+
+    skip_days(11)  // It's Friday the 12th, and Cy's own three days were over a week ago.
+    expect time_left(cy, milk) == (3, march(17))
+    cy.send(taking(milk))
+    kill()
+    start([])
+    expect time_left(cy, milk) == (4, march(17))
+    wait(1m)
+    for day in 13..=18 {
+      mailed: List<Text> = if day is 15..=17 {
+        ["cy - Oat milk is safe through Wednesday, March 17."]
+      } else {
+        []
+      }
+
+      expect next_mornings_mail() == mailed and is_listed(bo, milk) == (day == 18)
+    }
+  })
+}
+
+test "someone with 500 containers can't take another, but giving one away makes room" {
+  set_time_limit(120s)
+  play(() => {
+    (ann, bo) = (joined("ann"), joined("bo"))
+    (milk, yogurts) = (put_in(ann, "Oat milk"), List.filled_by(500, _ => put_in(bo, "Yogurt")))
+    expect give(ann, milk, bo) fails e and e.message.contains("500 containers")
+    give(bo, yogurts[0], ann)
+    bo.send(taking(milk))
   })
 }

@@ -135,7 +135,7 @@ test "an owner gets each day's reminder once, and not before eight" (
 // ## Unlisted food
 
 // Each mail of the next 24 hours, as whom it's for and its lines about food.
-fn next_mornings_mail() -> List<Text> {
+pub fn next_mornings_mail() -> List<Text> {
   since = checkpoint()
   count = mails_in_next(24h)
   found = ["ann", "bo", "cy", "admin"].filter_map(name => {

@@ -177,6 +177,18 @@ pub State is saved_state.Stored {
       keeps_offers(before, after, tx.user_id),
     )
     proved require kept_offers
+
+    kept_gifts = tx.keeps_rule(
+      "listed food changes hands only if it's offered, to whoever asks, and as it stands",
+      gives_fairly(before, after, tx.user_id),
+    )
+    proved require kept_gifts
+
+    kept_dates = tx.keeps_rule(
+      "taking food never brings its last safe day forward",
+      gifts_stay_safe(before, after, tx.now),
+    )
+    proved require kept_dates
   }
 }
 
@@ -230,7 +242,7 @@ fn respects_owners(before: State, after: State, user_id: Str) -> Bool {
     was = old_row else return new_row?.owner_id is none or new_row?.owner_id == user_id
     is_own_report = was.owner_id is none and before.flaggers.get(id) == user_id
     saved = new_row else return was.exit is not none or is_own_report
-    if is_claimed(was, saved) { return saved.owner_id == user_id }
+    if is_claimed(was, saved) or is_given(was, saved) { return saved.owner_id == user_id }
 
     is_taken_out = saved.exit != was.exit and saved.exit?.way == :taken_out
     needs_owner = saved.label != was.label or saved.renewed_on != was.renewed_on or is_taken_out
@@ -263,6 +275,7 @@ fn starts_fairly(before: State, after: State, now: Moment) -> Bool {
   after.containers.all_changes(before.containers, (_, old_row, new_row) => {
     saved = new_row else return true
     if saved.flag is none or saved.flag == old_row?.flag { return true }
+    if old_row is some(was) and is_given(was, saved) { return has_same_countdown(was, saved) }
     Settings { time_zone, rescue_days, .. } = before.settings
     old_row?.flag is none
       and saved.flag == Flag { raised_at: now, length: rescue_days, time_zone }
@@ -422,12 +435,55 @@ fn keeps_possible_owners(before: State, after: State, user_id: Str) -> Bool {
 
 // ## Giving food away
 
+fn is_given(was: Container, saved: Container) -> Bool {
+  was.owner_id is not none and saved.owner_id is not none and saved.owner_id != was.owner_id
+}
+
+// Their flags may differ only in a kept date.
+fn has_same_countdown(was: Container, saved: Container) -> Bool {
+  flag = was.flag else return saved.flag is none
+  saved.flag == Flag { ..flag, kept_through: saved.flag?.kept_through }
+}
+
 // So no edit, flag, renewal or exit ends an offer.
 fn keeps_offers(before: State, after: State, user_id: Str) -> Bool {
   after.containers.all_changes(before.containers, (_, old_row, new_row) => {
     saved = new_row else return true
     was = old_row else return not saved.is_offered
     saved.is_offered == was.is_offered
+      or is_given(was, saved)
       or (was.owner_id == user_id and saved == Container { ..was, is_offered: saved.is_offered })
+  })
+}
+
+fn gives_fairly(before: State, after: State, user_id: Str) -> Bool {
+  after.containers.all_changes(before.containers, (_, old_row, new_row) => {
+    was = old_row else return true
+    saved = new_row else return true
+    if not is_given(was, saved) { return true }
+    was.is_offered
+      and was.exit is none
+      and has_same_countdown(was, saved)
+      and saved == Container {
+        ..was,
+        owner_id: user_id,
+        flag: saved.flag,
+        is_offered: false,
+        has_changed_hands: true,
+      }
+  })
+}
+
+// Nor does it buy time, since a date is kept only if it's the one that was shown.
+fn gifts_stay_safe(before: State, after: State, now: Moment) -> Bool {
+  after.containers.all_changes(before.containers, (id, old_row, new_row) => {
+    was = old_row else return true
+    saved = new_row else return true
+    if not is_given(was, saved) or was.flag is none { return true }
+    flag = saved.flag else return false
+    present = before.present(now)
+    shown = before.safe_through(id, was, present)
+    before.safe_through(id, saved, present) >= shown
+      and (flag.kept_through is none or flag.kept_through == shown)
   })
 }

@@ -174,6 +174,12 @@ pub fn State.progress_of(self, id: Str, container: Container, present: Present) 
   @wait_of(id, container, flag).progress(@unfinished_day(flag, present), office_day: present.today)
 }
 
+pub fn State.safe_through(self, id: Str, flagged: Container, present: Present) -> Date {
+  require flagged.flag is not none
+
+  @progress_of(id, flagged, present)?.last_day else panic("it's flagged")
+}
+
 // Whether the container is in the fridge, and every countdown and date that it waits for is over.
 pub fn State.is_due(self, id: Str, container: Container, present: Present) -> Bool {
   claim result

@@ -47,7 +47,8 @@ pub data Container {
   flag: Flag? = none,
   renewed_on: Date? = none,
   exit: Exit? = none,
-  is_offered: Bool = false,  // Its owner has marked it as up for grabs.
+  is_offered: Bool = false,         // Its owner has marked it as up for grabs.
+  has_changed_hands: Bool = false,  // So its owner may not be who put it in or renewed it.
 }
 
 pub fn Container.is_unclaimed(self) -> Bool { @owner_id is none }

@@ -451,3 +451,47 @@ test "only its owner offers a container or takes that back, and never along with
     db.offer_curry(is_offered: false)
   })
 }
+
+fn State.give_curry(edit self, taker_id: Str) {
+  @edit_curry(it => {
+    (it.owner_id, it.is_offered, it.has_changed_hands) = (taker_id, false, true)
+  })
+}
+
+test "listed food changes hands only if it's offered, to whoever asks, and as it stands" {
+  var db = with_offered_curry()
+  user = each("ann", "bo", "cy")
+  expect db.allows(user, role: :admin, it => it.give_curry("bo")) == (user == "bo")
+  expect not with_flagged_curry().allows(user, role: :admin, it => it.give_curry("bo"))
+  expect not db.allows("bo", day: 2, it => {
+    it.give_curry("bo")
+    match each(1, 2, 3, 4, 5) {
+      1 => it.offer_curry()
+      2 => it.renew_curry(2)
+      3 => it.flag_curry(2)
+      4 => it.edit_curry(row => { row.flag = none })
+      else => it.edit_curry(row => { row.added_at = noon(2) })
+    }
+  })
+
+  var gone = copy db
+  gone.remove_curry(:taken_out, 1, "ann")
+  expect not gone.allows("bo", it => it.give_curry("bo"))
+  for i in 0..500 {
+    db.containers.insert("{i}", Container { ..curry(), owner_id: "bo" })
+  }
+
+  expect not db.allows("bo", it => it.give_curry("bo"))
+}
+
+test "taking food never brings its last safe day forward, and nothing else keeps a date" {
+  var db = with_offered_curry()
+  db.days_away.put("ann", Set.of(march(2).through(march(5))))
+  expect not db.allows("cy", it => it.give_curry("cy"))
+  kept = each(9, 10, 11)
+  expect not db.allows("ann", it => it.keep_curry_through(kept))
+  expect (kept == 10) == db.allows("cy", it => {
+    it.give_curry("cy")
+    it.keep_curry_through(kept)
+  })
+}
