@@ -1,10 +1,11 @@
+import tasks
 import server/scenarios { TestClient, anonymous, kill, start, wait }
 import ../share/labels { Label }
 import ./account { joined }
 import ./cleanouts { throwing_out }
 import ./containers { put_in, seen, taking_out }
 import ./countdown { march }
-import ./days { go_away }
+import ./days { Stretch, go_away }
 import ./flags { as_seen_by, card_of, flag_as_old, is_listed, put_in_flagged, skip_days }
 import ./main { play }
 import ./people { id_of, time_left }
@@ -254,5 +255,171 @@ test "someone with 500 containers can't take another, but giving one away makes 
     expect give(ann, milk, bo) fails e and e.message.contains("500 containers")
     give(bo, yogurts[0], ann)
     bo.send(taking(milk))
+  })
+}
+
+test "of two takers and an owner who takes it out at once, exactly one succeeds" {
+  play(() => {
+    Office { ann, bo, cy, .. } = new_office()
+    milk = put_in(ann, "Oat milk")
+    offer(ann, milk)
+    attempts = [
+      (copy bo, taking(milk)),
+      (copy cy, taking(milk)),
+      (copy ann, taking_out(milk, "Oat milk")),
+    ]
+    simulate(only: [], () => {
+      statuses = tasks.map_index(3, i => Int(attempts[i].0.post_call(attempts[i].1).status()))
+      expect statuses.sorted() == if statuses[2] == 200 { [200, 400, 400] } else { [200, 400, 403] }
+      expect history(ann).has(milk) == (statuses[2] == 200)
+      for i in 0..2 {
+        cards = attempts[i].0.send(Server.containers.in_fridge())
+        expect cards.any(card => card.is_mine and not card.is_offered) == (statuses[i] == 200)
+      }
+    })
+  })
+}
+
+test "a cleaner's open list spares food that's taken, just if the taker still has days" {
+  play(() => {
+    Office { ann, bo, cy, .. } = new_office()
+    was_away = each(true, false)
+    if was_away { go_away(cy, 4, 4) }
+    milk = put_in_flagged(ann, "Oat milk", bo)
+    skip_days(4)
+    from_open_list = throwing_out(bo.send(Server.cleanouts.open()), milk, "Oat milk")
+    give(ann, milk, cy)
+    if was_away {
+      expect bo.send(from_open_list) fails e and e.message.contains("given more time")
+    } else {
+      bo.send(from_open_list)
+    }
+  })
+}
+
+test "whether a flagger can take a flag back goes by who owns the food now" {
+  play(() => {
+    Office { ann, bo, cy, .. } = new_office()
+    milk = put_in_flagged(ann, "Oat milk", each(copy ann, copy bo))
+    give(ann, milk, bo)
+    expect bo.send(Server.flags.take_back(milk)) fails e and e.kind is :forbidden
+    give(bo, milk, cy)
+    expect [ann, bo].count(person => person.post_call(Server.flags.take_back(milk)).status() == 200)
+      == 1
+  })
+}
+
+// ## Against a model
+
+type Person = Int where 0 <= it <= 2
+type MarchDay = Int where 1 <= it <= 16
+type FewDays = Int where 0 <= it <= 3
+
+type Deed = offers(Bool) | takes | is_given_it | flags | renews | marks_week(MarchDay, Bool)
+
+// Each deed is followed by a wait.
+type Deeds = List<(Person, Deed, FewDays)> where it.size <= 7
+
+// This follows one container. It knows nothing of dates, but only that day 1 is a Monday.
+type Model {
+  id: Text,
+  clients: List<TestClient>,
+  away: List<Set<Int>>,
+  owner: Person = 0,
+  is_offered: Bool = false,
+  flagged_on: Int? = 1,
+  renewed_on: Int? = none,
+  kept_through: Int = 0,
+  today: Int = 1,
+}
+
+fn Model.is_at_work(self, day: Int) -> Bool { (day - 1) % 7 < 5 and not @away[@owner].has(day) }
+
+// This is 0 unless it's flagged.
+fn Model.last_day(self) -> Int {
+  var day = @flagged_on else return 0
+  var counted = 0
+  while counted < 3 {
+    day += 1
+    if @is_at_work(day) { counted += 1 }
+  }
+
+  max(day, @kept_through)
+}
+
+fn Model.tries(self, person: Person, call: calls.ExportCall<()>, is_allowed: Bool) -> Bool {
+  status = @clients[person].post_call(call).status()
+  expect if is_allowed { status == 200 } else { status is 400 | 403 }
+  is_allowed
+}
+
+fn Model.act(edit self, person: Person, deed: Deed) {
+  is_owner = person == @owner
+  match deed {
+    :offers(is_offered) => if @tries(person, Server.offers.set_offered(@id, is_offered), is_owner) {
+      @is_offered = is_offered
+    }
+    :takes => if @tries(person, taking(@id), @is_offered and not is_owner) {
+      shown = @last_day()
+      (@owner, @is_offered, @kept_through) = (person, false, 0)
+      if @last_day() < shown { @kept_through = shown }
+    }
+    :is_given_it => {
+      @act(@owner, :offers(true))
+      @act(person, :takes)
+    }
+    :flags => {
+      is_protected = @renewed_on is some(day) and @today <= day + 7
+      flagging = Server.flags.raise(seen(@id, "Oat milk"))
+      if @tries(person, flagging, @flagged_on is none and not is_protected) { @flagged_on = @today }
+    }
+    :renews => {
+      may_renew = is_owner and @flagged_on is not none and @renewed_on is none
+      if @tries(person, Server.flags.renew(@id), may_renew) {
+        (@flagged_on, @renewed_on, @kept_through) = (none, @today, 0)
+      }
+    }
+    :marks_week(first, is_away) => {
+      week = Stretch { first: march(first), last: march(first + 6) }
+      _ = @clients[person].send(Server.days.set_stretch(week, is_away))
+      for day in first..=first + 6 {
+        if is_away { @away[person].add(day) } else { @away[person].swap_remove(day) }
+      }
+    }
+  }
+}
+
+fn Model.check(self) {
+  (client, last_day) = (@clients[@owner], @last_day())
+  card = card_of(client, @id)
+  expect card.is_mine and card.is_offered == @is_offered and card.days_in_fridge == @today - 1
+  expect card.is_renewed == (@renewed_on is not none)
+  expect card.countdown?.last_day == @flagged_on.map(_ => march(last_day))
+  expect is_listed(client, @id) == (0 < last_day < @today)
+
+  flagged_on = @flagged_on else return
+  var days_left = 0
+  for day in max(@today, flagged_on + 1)..=last_day { days_left += Int(@is_at_work(day)) }
+  expect card.countdown?.days_left == max(days_left, Int(@today <= last_day))
+}
+
+test "a container that's passed around has the right owner, offer, renewal and countdown" (
+  leave_starts: [MarchDay; 3],
+  deeds: Deeds,
+) {
+  set_time_limit(120s)
+  play(() => {
+    clients: List<TestClient> = ["p0", "p1", "p2"].map(joined)
+    id = put_in_flagged(clients[0], "Oat milk", clients[1])
+    var model = Model { id, clients, away: List.filled(3, Set<Int>()) }
+    for person in 0..3 { model.act(person, :marks_week(leave_starts[person], true)) }
+
+    // Whatever is drawn, it changes hands at least once.
+    for (person, deed, days) in [(1, :is_given_it, 1)] + deeds {
+      model.act(person, deed)
+      skip_days(days)
+      model.today += days
+      model.check()
+    }
   })
 }
