@@ -27,7 +27,7 @@
   .with-aside { grid-template-columns: minmax(0, 1fr) }
 }
 .reading-width { width: 100%; max-width: 54rem; margin-inline: auto }
-.list > li > .row { flex: none }
+.list > li > .row { flex: none; max-width: 100% }
 .list > li > .summary + * { margin-inline-start: auto }
 label [role=combobox] { width: 100% }
 .alert { max-width: none; overflow-wrap: anywhere }

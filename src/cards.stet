@@ -18,6 +18,7 @@ pub data Card {
   is_renewed: Bool,
   protected_through: Date?,
   is_offered: Bool,
+  has_changed_hands: Bool,
 }
 
 // What someone saw when they chose to act on a container. Their screen may be out of date, so the
@@ -40,6 +41,7 @@ pub fn card_for(db: State, user: User, present: Present, id: Text, container: Co
     is_renewed: container.is_renewed(),
     protected_through: container.protected_through(present.today),
     is_offered: container.is_offered,
+    has_changed_hands: container.has_changed_hands,
   }
 }
 

@@ -7,6 +7,7 @@ import ./containers { foods_in_fridge, put_in, seen, taking_out }
 import ./days { go_away }
 import ./flags { as_seen_by, flag_as_old, put_in_flagged, skip_days }
 import ./main { play }
+import ./offers { offer }
 import ./reports
 
 with scenarios
@@ -220,6 +221,8 @@ test "every screen fits a phone, even with the longest labels" with test_tabs {
       note: "W".repeat(120),
     })))
 
+    offer(ann, ann.send(Server.containers.in_fridge())[0].id)
+    offer(ann, put_in(ann, "W".repeat(40)))
     _ = ann.send(Server.reports.add(Label { food: "W".repeat(40), note: "W".repeat(120) }))
     skip_days(4)
     _ = ann.send(Server.cleanouts.open())

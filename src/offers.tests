@@ -1,5 +1,6 @@
 import tasks
-import server/scenarios { TestClient, anonymous, kill, start, wait }
+import test_tabs { css }
+import server/scenarios { TestClient, anonymous, becomes_true, kill, start, wait }
 import ../share/labels { Label }
 import ./account { joined }
 import ./cleanouts { throwing_out }
@@ -306,6 +307,96 @@ test "whether a flagger can take a flag back goes by who owns the food now" {
     give(bo, milk, cy)
     expect [ann, bo].count(person => person.post_call(Server.flags.take_back(milk)).status() == 200)
       == 1
+  })
+}
+
+// ## Through the page
+
+test "an owner offers food from either screen, sees that it's up for grabs, and takes that back"
+    with test_tabs {
+  play(() => {
+    (ann, bo) = (joined("ann"), joined("bo"))
+    milk = put_in(ann, "Oat milk")
+    if each(false, true) { flag_as_old(bo, milk) }
+    screen = each("/", "/mine")
+    (tab, colleague) = (ann.open_tab(screen), bo.open_tab("/"))
+    if screen == "/" { tab.click(css(".food", text: "Oat milk")) }
+    tab.click("Give away: Oat milk")
+    expect tab.texts(css(".summary .badge")) == ["Up for grabs"]
+    expect not tab.is_visible("I'll have it")
+    expect becomes_true(15s, () => colleague.texts(css(".tile .success")) == ["Up for grabs"])
+
+    tab.click("Take back offer: Oat milk")
+    expect not tab.has_text(css("body"), "Up for grabs")
+    expect becomes_true(15s, () => not colleague.has_text(css("body"), "Up for grabs"))
+    colleague.click(css(".food", text: "Oat milk"))
+    expect not colleague.is_visible("I'll have it")
+  })
+}
+
+test "a colleague takes food once, and it leaves the giver's screen, even as she edits it"
+    with test_tabs {
+  play(() => {
+    (ann, bo) = (joined("ann"), joined("bo"))
+    offer(ann, put_in(ann, "Oat milk"))
+    skip_days(3)
+    screen = each("/", "/mine")
+    (giver, tab) = (ann.open_tab(screen), bo.open_tab("/"))
+    if screen == "/" { giver.click(css(".food", text: "Oat milk")) }
+    giver.click("Edit Oat milk")
+
+    tab.click(css(".food", text: "Oat milk"))
+    expect tab.is_visible("ann put it in 3 days ago")
+    tab.set_network(each(:ok, :lost_reply(1)))
+    tab.click("I'll have it")
+    wait(45s)
+    expect tab.is_visible("You took it on. It was put in 3 days ago")
+    expect tab.is_visible("Give away: Oat milk") and not tab.has_text(css("body"), "Up for grabs")
+    expect not tab.has_text(css("body"), "already") and not giver.is_visible("Save")
+
+    giver.visit("/mine")
+    expect giver.is_visible("You have nothing in the fridge.") and giver.count(css(".gone")) == 0
+    tab.visit("/mine")
+    expect tab.texts(css(".safe h3")) == ["Oat milk"]
+  })
+}
+
+test "a taker whose press is overtaken is told so" with test_tabs {
+  play(() => {
+    Office { ann, bo, cy, .. } = new_office()
+    milk = put_in(ann, "Oat milk")
+    offer(ann, milk)
+    tab = cy.open_tab("/")
+    tab.click(css(".food", text: "Oat milk"))
+    tab.set_network(:late_request(2s))
+    tab.click("I'll have it")
+    bo.send(taking(milk))
+    expect becomes_true(15s, () => tab.has_text(css("body"), "Someone may have just taken it."))
+    expect becomes_true(15s, () => tab.is_visible("bo took it on. It was put in today"))
+  })
+}
+
+test "a taker sees a kept date as extra time, and isn't told that they used the renewal"
+    with test_tabs {
+  play(() => {
+    Office { ann, bo, cy, .. } = new_office()
+    milk = put_in_flagged(ann, "Oat milk", bo)
+    ann.send(Server.flags.renew(milk))
+    go_away(ann, 10, 19)
+    skip_days(8)
+    flag_as_old(bo, milk)
+    skip_days(6)
+    give(ann, milk, cy)
+
+    tab = cy.open_tab("/mine")
+    expect tab.texts(css(".day-strip strong"))
+      == ["Flagged", "Day 1", "Day 2", "Day 3", "Extra time"]
+    expect tab.texts(css("li[aria-current] small")) == ["Mar 13 – Mar 24"]
+    expect tab.is_visible("8 days left") and tab.is_visible("Safe through Wed, Mar 24.")
+    expect tab.is_visible(
+      "This has been renewed once already. To save it, take it out of the fridge."
+    )
+    expect not tab.is_visible("Renew Oat milk")
   })
 }
 

@@ -262,7 +262,7 @@ test "a colleague can only claim what someone else reported, and it's then their
     tab.click("Claim it")
     wait(45s)
     expect tab.is_visible("Renewed. It can't be flagged until after Mon, Mar 8.")
-    expect tab.texts(css("dialog button:not(.icon)")) == ["Take out", "Edit"]
+    expect tab.texts(css("dialog button:not(.icon)")) == ["Take out", "Give away", "Edit"]
     expect not tab.has_text(css("body"), "already")
   })
 }

@@ -5,9 +5,11 @@ import ../../share/calendar { Calendar, DayKind }
 import ../../src/countdown { Progress }
 
 pub view DayStrip(countdown: Progress, days: Calendar, today: Date) {
+  live own_steps = steps(countdown, days)
+
   <ol class="day-strip" aria-label="The countdown, day by day">
     <Cell first={countdown.flagged_on} last={countdown.flagged_on} today={today} caption="Flagged"/>
-    for i, step in steps(countdown, days) key i {
+    for i, step in @own_steps key i {
       <Cell
         first={step.first}
         last={step.last}
@@ -15,6 +17,18 @@ pub view DayStrip(countdown: Progress, days: Calendar, today: Date) {
         caption={step.caption()}
         class.counts={step.kind is :working}
         class.over={step.last < today}
+      />
+    }
+
+    // Food that was taken may have kept a later date than its owner's days would give it.
+    if @own_steps.last()?.last.plus_days(1) is some(first) and first <= countdown.last_day {
+      <Cell
+        first={first}
+        last={countdown.last_day}
+        today={today}
+        caption="Extra time"
+        class="counts"
+        class.over={countdown.last_day < today}
       />
     }
   </ol>
@@ -42,6 +56,7 @@ data Step { first: Date, last: Date, kind: DayKind, counted: Int }
 fn steps(countdown: Progress, days: Calendar) -> List<Step> {
   var found = List<Step>(), counted = 0
   for day in countdown.flagged_on.through(countdown.last_day) {
+    if counted == countdown.length { break }
     if day == countdown.flagged_on { continue }
     kind = days.kind(day)
     if kind is :working { counted += 1 }

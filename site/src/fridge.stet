@@ -2,6 +2,7 @@
 import ../../share/labels { Shelf }
 import ../../src/cards { Card }
 import ./drawing { Drawing }
+import ./offer { OfferBadge }
 import ./standing { CountdownBadge, owner_of }
 
 // `on.pick` is given the id of the container that's pressed.
@@ -36,6 +37,7 @@ view Tile(card: Card, ...button) {
       <span class="food">{card.label.food}</span>
       <span class="owner">{owner_of(card)}</span>
     </span>
+    if card.is_offered { <OfferBadge/> }
     if card.countdown is some(countdown) { <CountdownBadge countdown={countdown}/> }
   </button>
 }

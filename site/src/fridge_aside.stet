@@ -27,6 +27,7 @@ pub view FridgeAside(cards: List<Card>, on.pick: Text) {
         </li>
         <li>"When time's up, the cleaner may throw it out."</li>
         <li>"Anyone can report unlisted food. It waits for everyone who may own it."</li>
+        <li>"Give away what you won't finish. The first colleague to ask gets it."</li>
       </ol>
     </div>
   </aside>

@@ -9,6 +9,7 @@ import ./dates { days_ago, short_date }
 import ./day_strip { DayStrip }
 import ./label_forms { AddButton, EditDialog }
 import ./layout { Shell }
+import ./offer { OfferBadge }
 import ./owner_buttons { OwnerButtons }
 import ./questions { Questions }
 import ./standing { CountdownBadge, flagged, standing }
@@ -69,12 +70,22 @@ view MyFoodScreen() at "/mine" in Shell {
 view FlaggedCard(card: Card, my_days: MyDays, on.relabel) {
   <article class="card stack">
     countdown = card.countdown else return
-    <div class="row"><Summary label={card.label}><Age card={card}/></Summary></div>
+    <div class="row">
+      <Summary label={card.label}>
+        <Age card={card}/>
+        if card.is_offered { <OfferBadge/> }
+      </Summary>
+    </div>
     <div class="row"><CountdownBadge countdown={countdown}/><p>{standing(card)}</p></div>
     <DayStrip countdown={countdown} days={my_days.calendar} today={my_days.today}/>
     if card.is_renewed {
       <p class="muted">
-        "You've renewed this once already. To save it, take it out of the fridge."
+        if card.has_changed_hands {
+          "This has been renewed once already. "
+        } else {
+          "You've renewed this once already. "
+        }
+        "To save it, take it out of the fridge."
       </p>
     }
     <div class="row">
@@ -89,6 +100,7 @@ view SafeRow(card: Card, on.relabel) {
     <Summary label={card.label}>
       <Age card={card}/>
       if card.is_renewed { <p class="success">{standing(card)}</p> }
+      if card.is_offered { <OfferBadge/> }
     </Summary>
     <OwnerButtons card={card} on.relabel={on.relabel()}/>
   </li>

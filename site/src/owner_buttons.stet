@@ -6,6 +6,7 @@ import widgets/toasts
 import ../../src/cards { Card, Item }
 import ../../src/containers
 import ../../src/flags
+import ./offer { OfferButton }
 
 pub view OwnerButtons(card: Card, on.relabel) {
   live food = card.label.food
@@ -33,6 +34,7 @@ pub view OwnerButtons(card: Card, on.relabel) {
         <Icon name={icons.refresh_cw}/>"Renew"
       </button>
     }
+    <OfferButton card={card}/>
     <button class="ghost" aria-label="Edit {@food}" on.click={on.relabel()}>"Edit"</button>
   </div>
 }
