@@ -10,6 +10,7 @@ import ./cards { Item }
 import ./cleanouts
 import ./containers
 import ./flags
+import ./offers
 import ./reports
 import ./state { State }
 
@@ -203,6 +204,23 @@ pub fn hidden_by_set_long_leave(worlds: Worlds, user: User, is_on: Bool) -> Proo
   claim result
 
   worlds.agree(user, (edit db, _) => answers.set_long_leave(user, edit db, is_on))
+}
+
+pub fn hidden_by_set_offered(
+  worlds: Worlds,
+  user: User,
+  id: Text,
+  is_offered: Bool,
+) -> ProofOnly<Bool> {
+  claim result
+
+  worlds.agree(user, (edit db, _) => offers.set_offered(user, edit db, id, is_offered))
+}
+
+pub fn hidden_by_accept(worlds: Worlds, user: User, seen: Seen<Item>) -> ProofOnly<Bool> {
+  claim result
+
+  worlds.agree(user, (edit db, edit tx) => offers.accept(user, edit db, tx.now, seen))
 }
 
 // ## The flagger's own calls

@@ -211,6 +211,7 @@ pub proof fn paused_looks_like_away(
   }
 
   claim one.progress(today, office_day) == other.progress(today, office_day)
+  claim every kept: Date { one.days_kept(kept, today) == other.days_kept(kept, today) }
 }
 
 // ## Steps for the proof of `last_day`

@@ -30,6 +30,14 @@ export mutation accept(user: User, edit db: State, now: Now, seen: Seen<Item>) {
       and (old db).containers.count_by(it => it.owner, user.id) < 500)
   claim if succeeds { db.containers.row(seen.value.id)?.owner_id == user.id }
 
+  // Nobody takes food that's safe, only to find that it can be thrown out.
+  claim if succeeds
+      and (old db).containers.row(seen.value.id) is some(was)
+      and db.containers.row(seen.value.id) is some(taken)
+      and db.is_due(seen.value.id, taken, db.present(now)) {
+    (old db).is_due(seen.value.id, was, (old db).present(now))
+  }
+
   id = seen.value.id
   saved = access.container_to_take(db, user, id)
   seen.check_unchanged(Item { id, label: saved.label })

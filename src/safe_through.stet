@@ -113,6 +113,13 @@ spec fn takes_no_day(db: State, later: State, id: Str, container: Container) -> 
 
 // ## Steps
 
+spec fn has_same_working_days(db: State, later: State, container: Container) -> Bool {
+  owner_id = container.owner_id else return true
+  every day: Date {
+    db.is_working_day(owner_id, day) == later.is_working_day(owner_id, day)
+  }
+}
+
 proof fn has_no_less(db: State, later: State, person_id: Text, flag: Flag, days: Int, today: Date) {
   require days >= 0 and db.date_for(flag, flag.raised_at) returns _
   require keeps_office_days(db, later) and keeps_days_off(db, later, person_id)
@@ -139,6 +146,9 @@ proof fn waits_no_less(
 ) {
   require days >= 0 and db.date_for(flag, flag.raised_at) returns _
   require takes_no_day(db, later, id, container)
+
+  // A kept date doesn't move, so more days off leave fewer working days before it.
+  require days == 0 or has_same_working_days(db, later, container)
   claim if later.has_at_most(id, container, flag, days, today) {
     db.has_at_most(id, container, flag, days, today)
   }

@@ -102,7 +102,7 @@ spec fn State.has_at_most(
   is_within = if container.owner_id is some(owner_id) {
     @countdown_on(flag, @calendar_of(owner_id)).days_kept(flag.kept_through, today) <= days
   } else {
-    @countdown_on(flag, Calendar { closed: @closed_days }).has_at_most(days, today)
+    days >= 0 and @countdown_on(flag, Calendar { closed: @closed_days }).has_at_most(days, today)
   }
 
   is_within and every person: Text {
@@ -176,6 +176,9 @@ pub fn State.progress_of(self, id: Str, container: Container, present: Present) 
 
 pub fn State.safe_through(self, id: Str, flagged: Container, present: Present) -> Date {
   require flagged.flag is not none
+  claim if not flagged.is_unclaimed() and flagged.flag?.kept_through is some(kept) {
+    result >= kept
+  }
 
   @progress_of(id, flagged, present)?.last_day else panic("it's flagged")
 }

@@ -75,7 +75,10 @@ view FlagButtons(card: Card, is_my_flag: Bool) {
     <button on.click={await Server.flags.take_back(card.id)}>"Take back my flag"</button>
     <small class="muted">"Only you can see that the flag is yours."</small>
   } else if card.countdown is none and card.protected_through is none {
-    <button class.primary={not card.is_mine and not card.is_offered} on.click={await Server.flags.raise(@decision.seen)}>
+    <button
+      class.primary={not card.is_mine and not card.is_offered}
+      on.click={await Server.flags.raise(@decision.seen)}
+    >
       <Icon name={icons.flag}/>"Flag as old"
     </button>
     <small class="muted">
