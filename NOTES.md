@@ -83,6 +83,6 @@ Cleaning:
 - A possible owner who hasn't answered is asked on My food, with their own last day, even once that has passed. Their reminder describes the container only on the first day that counts for them, as their calendar stands that morning, and leaves out its note. Nobody gets two reminders in a morning.
 - "Not mine" changes nothing, and isn't refused, if you've already answered or were never asked. The switch also answers for what's been thrown out, in case that's undone.
 - A claimed container's days in the fridge count from its report.
-- A date that's kept when food is taken is fixed until the flag is cleared or the food is taken again, whatever the giver then does to their days away. Each of the taker's working days until then is a day left and brings a reminder, and at least one day is shown as left.
+- A date that's kept when food is taken doesn't move with anyone's days away or the closed days, though the taker's own countdown may come to end later. The taker sees it as "Extra time" after their own days. Each of the taker's working days until then is a day left and brings a reminder, and at least one day is shown as left.
 - Food that's due can be taken, and stays due if the taker has had the countdown's days too. It can then still be thrown out from a list that's open.
 - "I'll have it" is refused if the label has changed since it was shown.

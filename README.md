@@ -4,16 +4,19 @@ An office fridge list, where food can be thrown out only after its owner has had
 
 Colleagues list their containers and mark their days away. Anyone can flag a container as old, which starts a countdown in its owner's working days. The owner is mailed on each of those mornings, and can take the food out or renew it once. Whoever cleans gets two lists, one to throw out and one to leave alone.
 
-Anyone can also report food that nobody listed. It then waits for everyone who may own it, until each has had their working days or has answered "Not mine". Whoever claims it first gets it, and that uses its renewal. NOTES.md has the rules and the open questions.
+Anyone can also report food that nobody listed. It then waits for everyone who may own it, until each has had their working days or has answered "Not mine". Whoever claims it first gets it, and that uses its renewal.
+
+An owner can give food away by marking it as up for grabs. The first colleague to press "I'll have it" gets it as it stands, with any flag. NOTES.md has the rules and the open questions.
 
 ## Limits that an office should know of
 - **Disabling an account pauses its owner's countdowns for 14 days, and no longer.** Those are the office's date at that moment and the 13 calendar days after it. The app can't know who has left, so later days count even if they're still locked out, and their food can then be flagged and thrown out with no warning. Food that was already due stays due. An account that was disabled before the app had pauses gets none.
+- **Flagged food that's taken from someone on leave keeps its "safe through" date,** however far off that is, and even if the giver comes back early. The taker is mailed on each of their working days until then, unless they take it out or renew it. Food that's already due can be taken, and may be thrown out straight afterward.
 - Colleagues see a pause as days away, though they may guess from its length.
 - **One absent person who doesn't answer holds up every report.** Before long leave, turn on "No unlisted food is mine" on the Days away screen, since nobody can do it for you.
 - Colleagues aren't shown who a report is waiting for, but may guess who from its date.
 - The app can't tell whether a reported container is already listed. If it is, it has two entries, and the report can fall due while the owner's entry is still safe.
 - Whoever can read the server's data or its log can see who flagged or reported what, so it's best run by someone with no food in this fridge. A flag shows at once, so an owner may guess from who is at the fridge, or in a very small office.
-- Owners are trusted. They can stall a countdown by marking days away, up to 60 days back. "Renewed at most once" is about an entry on the list, and doesn't stop them from listing the same food again. With two accounts, they can flag their own food and take the flag back.
+- Owners are trusted. They can stall a countdown by marking days away, up to 60 days back. "Renewed at most once" is about an entry on the list, and doesn't stop them from listing the same food again. With two accounts, they can flag their own food and take the flag back. They can also take back their own flag once they've given the food away.
 - If the time zone moves east, a flag keeps its date. A day can then count though part of it had gone, so a one-day countdown may give just an afternoon.
 - If staff reopen a closed day that hasn't begun, "safe through" dates come forward.
 - Each person can list 500 containers, counting their 30 days of history. The whole office has no limit, so set the work email domain. A report is refused while 100 unclaimed containers are in the fridge.
@@ -37,22 +40,24 @@ These hold for every mutation and job, and are checked again as each change is s
 - A report's possible owners are just those who can sign in then or whose pause covers that day, less anyone whose switch is on. Nobody is added later, only you can answer for yourself, and only you can set your switch.
 - A countdown starts on the day that the flag is raised or the report is made, at the office's full length. It keeps that day and length, even if the time zone changes.
 - A cleaner's new list has all that's due, and nothing else. She can throw out only what's on it, and nothing that has been renewed or claimed since.
-- A container is renewed at most once. A renewal is dated today and clears a flag, and the container can't be flagged in the next seven days. Otherwise, only its flagger clears a flag, and never from their own food.
+- A container is renewed at most once, however often it changes hands. A renewal is dated today and clears a flag, and the container can't be flagged in the next seven days. Otherwise, only its flagger clears a flag, and never from their own food.
 - You can claim a container only for yourself, and only if it has no owner. That's its one renewal. Until then nobody can edit it, clear its flag or take it out, and only its reporter can withdraw it.
 - Only its owner can list a container as theirs, or edit, renew or take it out. Only its owner, or the cleaner who threw it out, can put it back, just as it was and on the day that it left.
-- Nobody can add or claim a container beyond their 500th, counting those in their history. Nothing is reported while 100 unclaimed ones are in the fridge.
+- Only its owner can offer a container or take that back, and no edit, flag, renewal, exit or Undo ends an offer. Unclaimed food can't be offered.
+- Listed food changes hands only while it's offered and in the fridge, and only to whoever is asking. That ends the offer, and keeps its label, its age, its flag and its renewal. Its "safe through" date is then the later of the one that it had and the one by the taker's working days.
+- Nobody can add, claim or take a container beyond their 500th, counting those in their history. Nothing is reported while 100 unclaimed ones are in the fridge.
 - Only you can change your days away, and only staff can change the office's settings and closed days. A closed day can't be reopened once it has begun, even if the time zone changes.
 - A day that's paused stays paused. Only staff can pause days, and only today and the 13 after it.
 
 These are proved of the queries and mutations that there are now, so a new one needs claims of its own:
 
 - **Days.** Marking or clearing a day or a stretch changes just those days, and keeps the rest. So does closing or reopening a day. The calendar that you're sent is your own, as it's saved.
-- **Countdowns.** One doesn't run out while its owner hasn't been back to work, and more days away never shorten it. The fridge shows every container that's in it, with no days left for just those that are due. It says which are yours, which are unclaimed, and which have been renewed.
+- **Countdowns.** One doesn't run out while its owner hasn't been back to work, and more days away never bring its end forward. The fridge shows every container that's in it, with no days left for just those that are due. It says which are yours, which are unclaimed, which are up for grabs, and which have been renewed.
 - **Reports.** A report's card has the latest date and the most days left among the countdowns that remain, and never says that someone is away today. You're asked about just the reports in the fridge that you may own and haven't answered, with your own last day. "Not mine" answers just that report, turning the switch on answers them all, and turning it off takes nothing back.
-- **"Safe through".** Food is never due on or before the date that was sent with it, whatever then happens to the settings. That lasts for as long as it has the same flag, nobody that it waits for clears a day away or answers "Not mine", and staff reopen no closed day. A possible owner's own last day is safe too, whatever the other possible owners answer or clear.
+- **"Safe through".** Food is never due on or before the date that was sent with it, whatever then happens to the settings. That lasts for as long as it has the same flag and owner, nobody that it waits for clears a day away or answers "Not mine", and staff reopen no closed day. Taking food never makes it due, and the taker's date is safe in the same way. A possible owner's own last day is safe too, whatever the other possible owners answer or clear.
 - **Pauses.** The day on which your account is disabled, and the 13 after it, never count against your food. Nothing else pauses a day, not even a repeat or a refused attempt. Disabling or enabling an account brings no "safe through" date forward, and changes no card that isn't waiting for that person. Each person's countdown is the same whether a day is paused or away, and only its owner's card says that it's a pause.
 - **The two lists.** Every container in the fridge is on exactly one of them, once. It's to throw out just if it's on the saved list, is still due and hasn't been renewed or claimed since.
-- **What's allowed succeeds.** That covers adding, taking out, putting back, flagging, taking a flag back, renewing, reporting, withdrawing, claiming, answering, setting the switch, marking days, opening a list and throwing out.
+- **What's allowed succeeds.** That covers adding, taking out, putting back, flagging, taking a flag back, renewing, reporting, withdrawing, claiming, offering, taking an offer back, taking food, answering, setting the switch, marking days, opening a list and throwing out.
 - **Who flagged or reported.** Whichever of two other people flagged or reported a container, each query and mutation about containers, flags, reports or lists gives you the same reply or refusal, and saves the same things. Raising a flag, making a report or taking either back leaves no trace of who did it in the app's other rows. The other exports and the mail never call `is_flagger`, which is the only way that src/secrets.stet has of asking. Nothing is proved about how long a reply takes.
 
 All of these trust Stet's calendar, time zones, store and sign-in, and say nothing of a call that panics. They stop at what the server sends. The stored rules are about changes, so they don't vouch for rows that an earlier release saved.
@@ -63,8 +68,9 @@ That only staff can set someone else's name is checked as each change is saved. 
 - Turning a moment into a zone's date, including when the clocks change, and choosing the zone for Undo.
 - That food which was due stays due when its owner is disabled.
 - That editing a label, saving the settings, disabling or enabling an account and finishing a list succeed, the order of the lists, and an owner's 30 days of history.
+- How many days are shown as left before a date that was kept when food was taken. It's proved that there's at least one.
 - That a report which was thrown out is in nobody's history, and is forgotten after 30 days.
-- The reminder mail, with the date in it and the day on which it describes a report, and the limit on who may join.
+- The reminder mail, with whom it goes to, the date in it and the day on which it describes a report, and the limit on who may join.
 - That visitors see nothing, and that no other reply shows a day away which no countdown reaches, tells a member who is disabled, or tells anyone who else has answered a report or is being waited for.
 - Everything that the page shows. Its tests include screens that are out of date and replies that are lost, and the server's include people acting at once and restarts.
 
