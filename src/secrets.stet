@@ -176,6 +176,9 @@ pub fn State.progress_of(self, id: Str, container: Container, present: Present) 
 
 pub fn State.safe_through(self, id: Str, flagged: Container, present: Present) -> Date {
   require flagged.flag is not none
+
+  // A rule and the code both rely on this, so only its claim would notice a mistake in it.
+  claim @progress_of(id, flagged, present)?.last_day == result
   claim if not flagged.is_unclaimed() and flagged.flag?.kept_through is some(kept) {
     result >= kept
   }
