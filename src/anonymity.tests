@@ -8,6 +8,7 @@ import ./countdown { march }
 import ./days { Stretch, go_away }
 import ./flags { flag_as_old, put_in_flagged, skip_days }
 import ./main { play }
+import ./offers { give, offer, taking }
 import ./people { invited }
 import ./cleanouts { throwing_out }
 import ./answers
@@ -29,6 +30,8 @@ test "neither the owner nor an admin can tell who flagged a container" {
     )
 
     skip_days(4)
+    give(ann, curry, admin)
+    give(admin, curry, ann)
     for outsider in [ann, admin] {
       expect outsider.send(flagging) fails e and e.message.contains("already flagged")
       expect outsider.send(Server.flags.take_back(curry)) fails e and e.kind is :forbidden
@@ -63,6 +66,7 @@ test "nor can they tell once the food has been renewed, taken out, thrown out or
     admin.send(throwing_out(list, jam, "Jam"))
     ann.send(Server.containers.put_back(jam))
     expect ann.send(Server.containers.my_gone()).size == 2
+    give(ann, jam, admin)
 
     // Each of these refusals is compared too.
     for (id, food) in [(rice, "Rice"), (pie, "Pie"), (stew, "Stew")] {
@@ -95,6 +99,8 @@ test "a colleague can't tell whether an owner was disabled or is away for those 
     worlds => {
       ((ann, ann_id), bo, admin) = (invited("ann"), joined("Bo"), signed_in("admin"))
       (curry, stew) = (put_in_flagged(ann, "Curry", bo), put_in_flagged(bo, "Stew", bo))
+      milk = put_in_flagged(ann, "Oat milk", bo)
+      offer(ann, milk)
       _ = worlds.secretly_either(
         owner: admin,
         outsiders: [copy bo, anonymous()],
@@ -105,6 +111,7 @@ test "a colleague can't tell whether an owner was disabled or is away for those 
       )
 
       skip_days(4)
+      bo.send(taking(milk))
       list = bo.send(Server.cleanouts.open())
       bo.send(throwing_out(list, stew, "Stew"))
       bo.send(Server.flags.renew(put_in_flagged(bo, "Rice", bo)))
@@ -135,6 +142,9 @@ test "nobody can tell who made a report, even once it's claimed, thrown out or p
     ids = ann.send(Server.answers.questions()).map(question => question.id)
     skip_days(4)
     ann.send(Server.reports.say_mine(ids[0]))
+    give(ann, ids[0], admin)
+    give(admin, ids[0], ann)
+    ann.send(Server.flags.renew(put_in_flagged(ann, "Rice", admin)))
     for id in ids[1..] { throw_out_pasta(admin, id) }
     admin.send(Server.containers.put_back(ids[2]))
     for outsider in [ann, admin] {
@@ -154,7 +164,8 @@ test "nobody can tell who has answered, who is waited for, or that they're away 
     // The card's date is meant to show, so the same days count for both. Only Bo is away today.
     go_away(bo, 1, 5)
     go_away(cy, 2, 5)
-    pasta = report(ann)
+    (pasta, milk) = (report(ann), put_in(ann, "Oat milk"))
+    offer(ann, milk)
     _ = worlds.secretly_either(
       owner: bo,
       outsiders: [ann, copy admin],
@@ -162,6 +173,7 @@ test "nobody can tell who has answered, who is waited for, or that they're away 
       () => cy.post_call(Server.answers.set_long_leave(true)),
     )
 
+    admin.send(taking(milk))
     expect throw_out_pasta(admin, pasta) fails e and e.message.contains("still has time")
   })
 }
