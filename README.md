@@ -33,10 +33,14 @@ With no mail settings, it prints each mail, including the codes to join. It also
 Start reading at src/state.stet, src/rules.stet and src/countdown.stet. src/access.stet says who may do what, and the screens are in site/src.
 
 ## What's proved
-These hold for every mutation and job, and are checked again as each change is saved (src/rules.stet):
+Food is *due* once it may be thrown out. A report's *possible owners* are the people that it waits for, and the *switch* is "No unlisted food is mine". A *pause* is the 14 days that start when an account is disabled.
 
-- Food that has an owner is marked as thrown out only if it's flagged, and its owner has since had all of the countdown's days. Weekends, their days away, their paused days, closed days, the day of the flag and today are never counted.
-- Unclaimed food is marked as thrown out only once every possible owner who hasn't answered has had all of those days, and so would someone who is never away.
+**Food that's taken while it's flagged is less protected than these rules suggest.** The taker's working days count from the flag, even those before they took it. If it keeps the giver's later date, that date stays put. So it can fall due while the taker is away or in a pause, or the office is closed, even though the page says "Paused". REVIEWS.md has the case.
+
+These hold for every change that the server can make, and are checked again as each is saved (src/rules.stet):
+
+- Food that has an owner is marked as thrown out only if it's flagged, and its owner has had all of the countdown's working days since the flag. Weekends, their days away, their paused days, closed days, the day of the flag and today are never among those.
+- Unclaimed food is marked as thrown out only once every possible owner who hasn't answered has had all of those days. Even if they all answer, it waits as long as it would for someone who is never away.
 - A report's possible owners are just those who can sign in then or whose pause covers that day, less anyone whose switch is on. Nobody is added later, only you can answer for yourself, and only you can set your switch.
 - A countdown starts on the day that the flag is raised or the report is made, at the office's full length. It keeps that day and length, even if the time zone changes.
 - A cleaner's new list has all that's due, and nothing else. She can throw out only what's on it, and nothing that has been renewed or claimed since.
@@ -44,21 +48,21 @@ These hold for every mutation and job, and are checked again as each change is s
 - You can claim a container only for yourself, and only if it has no owner. That's its one renewal. Until then nobody can edit it, clear its flag or take it out, and only its reporter can withdraw it.
 - Only its owner can list a container as theirs, or edit, renew or take it out. Only its owner, or the cleaner who threw it out, can put it back, just as it was and on the day that it left.
 - Only its owner can offer a container or take that back, and no edit, flag, renewal, exit or Undo ends an offer. Unclaimed food can't be offered.
-- Listed food changes hands only while it's offered and in the fridge, and only to whoever is asking. That ends the offer, and keeps its label, its age, its flag and its renewal. Its "safe through" date is then the later of the one that it had and the one by the taker's working days.
+- Listed food changes hands only while it's offered and in the fridge, and only to whoever is asking. That ends the offer, and keeps its label, its age, its flag and its renewal. Its "safe through" date stays as it was, unless the taker's working days give a later one.
 - Nobody can add, claim or take a container beyond their 500th, counting those in their history. Nothing is reported while 100 unclaimed ones are in the fridge.
 - Only you can change your days away, and only staff can change the office's settings and closed days. A closed day can't be reopened once it has begun, even if the time zone changes.
 - A day that's paused stays paused. Only staff can pause days, and only today and the 13 after it.
 
-These are proved of the queries and mutations that there are now, so a new one needs claims of its own:
+These are proved of the requests that the server answers today, so a new kind of request needs claims of its own:
 
 - **Days.** Marking or clearing a day or a stretch changes just those days, and keeps the rest. So does closing or reopening a day. The calendar that you're sent is your own, as it's saved.
-- **Countdowns.** One doesn't run out while its owner hasn't been back to work, and more days away never bring its end forward. The fridge shows every container that's in it, with no days left for just those that are due. It says which are yours, which are unclaimed, which are up for grabs, and which have been renewed.
-- **Reports.** A report's card has the latest date and the most days left among the countdowns that remain, and never says that someone is away today. You're asked about just the reports in the fridge that you may own and haven't answered, with your own last day. "Not mine" answers just that report, turning the switch on answers them all, and turning it off takes nothing back.
-- **"Safe through".** Food is never due on or before the date that was sent with it, whatever then happens to the settings. That lasts for as long as it has the same flag and owner, nobody that it waits for clears a day away or answers "Not mine", and staff reopen no closed day. Taking food never makes it due, and the taker's date is safe in the same way. A possible owner's own last day is safe too, whatever the other possible owners answer or clear.
-- **Pauses.** The day on which your account is disabled, and the 13 after it, never count against your food. Nothing else pauses a day, not even a repeat or a refused attempt. Disabling or enabling an account brings no "safe through" date forward, and changes no card that isn't waiting for that person. Each person's countdown is the same whether a day is paused or away, and only its owner's card says that it's a pause.
-- **The two lists.** Every container in the fridge is on exactly one of them, once. It's to throw out just if it's on the saved list, is still due and hasn't been renewed or claimed since.
+- **Countdowns.** One doesn't run out if its owner has had no working day since the flag, and more days away never bring its end forward. The fridge shows every container that's in it. Those that are due have no days left, and other flagged ones have at least one. It says which are yours, which are unclaimed, which are up for grabs, and which have been renewed.
+- **Reports.** A report's card has the latest date and the most days left among the countdowns that remain, and never says that someone is away today. You're asked about each report in the fridge that you may own and haven't answered, and no others, and told your own last day. "Not mine" answers just that report, turning the switch on answers them all, and turning it off takes nothing back.
+- **"Safe through".** Food is never due on or before the date that was sent with it, whatever then happens to the settings. That promise ends if its flag is cleared, if staff reopen a closed day, or if someone that it waits for clears a day away or answers "Not mine". Taking food never makes it due, and the taker is given a date with the same promise. A possible owner's own last day is safe too, whatever the other possible owners answer or clear.
+- **Pauses.** The day on which your account is disabled, and the 13 after it, are never counted as your working days. Nothing else pauses a day, not even disabling you again while you're disabled, or an attempt that's refused. Disabling or enabling an account brings no "safe through" date forward, and changes no card that isn't waiting for that person. Each person's countdown is the same whether a day is paused or away, and only its owner's card says that it's a pause.
+- **The two lists.** Every container in the fridge is on exactly one of them, once. It's on "Throw out" if it was due when the list was opened, is due now, and hasn't been renewed or claimed since. Otherwise it's on "Leave alone".
 - **What's allowed succeeds.** That covers adding, taking out, putting back, flagging, taking a flag back, renewing, reporting, withdrawing, claiming, offering, taking an offer back, taking food, answering, setting the switch, marking days, opening a list and throwing out.
-- **Who flagged or reported.** Whichever of two other people flagged or reported a container, each query and mutation about containers, flags, reports or lists gives you the same reply or refusal, and saves the same things. Raising a flag, making a report or taking either back leaves no trace of who did it in the app's other rows. The other exports and the mail never call `is_flagger`, which is the only way that src/secrets.stet has of asking. Nothing is proved about how long a reply takes.
+- **Who flagged or reported.** No reply tells you which colleague flagged or reported a container. Whoever it was, each of your requests about containers, flags, reports or lists gets the same reply or refusal, and saves the same things. Raising a flag, making a report or taking either back leaves no trace of who did it in the app's other rows. Other requests and the mail never call `is_flagger`, the one function that can ask. Nothing is proved about how long a reply takes.
 
 All of these trust Stet's calendar, time zones, store and sign-in, and say nothing of a call that panics. They stop at what the server sends. The stored rules are about changes, so they don't vouch for rows that an earlier release saved.
 
@@ -68,6 +72,7 @@ That only staff can set someone else's name is checked as each change is saved. 
 - Turning a moment into a zone's date, including when the clocks change, and choosing the zone for Undo.
 - That food which was due stays due when its owner is disabled.
 - That editing a label, saving the settings, disabling or enabling an account and finishing a list succeed, the order of the lists, and an owner's 30 days of history.
+- The owner's name and the days in the fridge that are sent with each container.
 - How many days are shown as left before a date that was kept when food was taken. It's proved that there's at least one.
 - That a report which was thrown out is in nobody's history, and is forgotten after 30 days.
 - The reminder mail, with whom it goes to, the date in it and the day on which it describes a report, and the limit on who may join.
