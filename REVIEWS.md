@@ -30,3 +30,35 @@ I saw each of these. The rules allow them, but they could hurt someone. Dates ar
 - **Should an owner get to clear their own flag by way of a friend?** Ann flags her own milk, gives it to Cy, takes the flag back, and takes the milk again. She did that three times, with her renewal still unused. Nobody else can flag it meanwhile.
 - **Should moving the time zone east leave part of a day?** With one-day countdowns, food is flagged on Monday at 23:30 UTC, and the office moves to Auckland, where it's Tuesday at 12:30. That afternoon is the owner's whole day.
 - **Should the server's log name who flagged?** It has the caller's id for each flag.
+
+## 2027-01-08, at abeb4d4
+The code is the same as in the review above, so its bug and its questions still stand. I looked where it didn't, and found one small bug. These all went right:
+
+- **Saved data.** I opened four earlier releases' data with this one, then cut short or removed each saved file, reached the folder through a link, and started two servers on it. It kept every container or refused to start.
+- **Mail.** A relay on this machine refused two addresses and put off nine. The other four people got their reminders at once, with 100 reports in each.
+- **Accounts.** I invited an address that's in use, gave ADMIN_EMAIL a member's address, had two admins disable or demote each other at once, and signed in after someone else in one browser.
+- **The page.** I tried five languages in two time zones, odd settings and two people's edits of them, quick presses on a slow or dead network, a list left open for two weeks, and an owner with 500 containers.
+
+I couldn't try `out/backup`, since this toolchain lacks the tool that it's made from.
+
+### Bug: after the time zone moves west, newly flagged or reported food misses its first reminder
+**Input.** The office is on UTC, with countdowns of three days.
+
+1. On Monday, March 1, 2027, the admin chooses Pacific/Auckland by mistake.
+2. At 20:30 UTC, which is 09:30 on Tuesday there, the admin puts it back to UTC. Nobody has had a reminder, since nothing is flagged.
+3. Bo then flags Ann's curry, and reports some pasta. Both are safe through Thursday, March 4.
+
+**The right answer.** On Tuesday at 8 a.m., Ann is mailed about the curry and everyone about the pasta, as they are without step 1. NOTES.md says that an owner is mailed "on each day that counts toward one of their countdowns", and that a possible owner's reminder describes a report on the first day that counts for them. Tuesday counts, and the server and the relay were up throughout.
+
+**What it did.** Nobody was mailed on Tuesday. Ann was mailed about the curry on Wednesday and Thursday, but nobody was ever mailed about the pasta, and Bo threw it out on Friday. With one-day countdowns, Ann's curry was thrown out on Wednesday, and she had had no mail at all.
+
+### For the owner to decide
+I saw each of these, and the rules allow them. Dates are in March 2027, and each starts on Monday the 1st.
+
+- **Should a mistaken claim cost the real owner her days?** Ann is away from the 2nd to the 19th, so her unlisted pasta is safe through the 24th. Cy claims it by mistake, and can't make it unclaimed again. It's flagged on the 9th and thrown out on the 15th, on his days. Ann comes back to no question and no history.
+- **Should a report's only mail be sent late rather than dropped?** Pasta is reported, and the relay is down until 1 a.m. on the 3rd. Nobody is ever mailed about it, and it's thrown out on the 5th. The Fridge screen has no alert for an unanswered report, and the "My food" link has no count.
+- **Should disabling an admin end the invitations that they sent?** Ann, an admin, invites a second address of hers as an admin, and is then disabled. She accepts two days later, and disables the admin who disabled her.
+- **Should a disabled colleague be able to join again?** With the work domain set, Ann is disabled and joins as ann+2@example.com. That works for as long as she gets her mail.
+- **Should a colleague be able to learn of leave that hasn't begun, unseen?** Ann marks the 3rd to the 26th as away. Bo flags her curry, reads "safe through" March 30, and takes the flag back. She gets no mail, and no trace is left on her card.
+- **Should a far-off date show its year?** Ann marks a year away, and pasta is reported. On the 11th its card says "3 days left. Safe through Fri, Mar 3". That's in 2028, but reads as last week.
+- **Should a work domain that can match no address be refused?** "example.com,other.com" is saved with no warning, and di@example.com then can't join. "*.example.com" is saved too.
