@@ -2,7 +2,7 @@ import tasks
 import test_tabs { css }
 import server/scenarios { TestClient, anonymous, becomes_true, kill, start, wait }
 import ../share/labels { Label }
-import ./account { joined }
+import ./account { joined, signed_in }
 import ./cleanouts { throwing_out }
 import ./containers { put_in, seen, taking_out }
 import ./countdown { march }
@@ -307,6 +307,41 @@ test "whether a flagger can take a flag back goes by who owns the food now" {
     give(bo, milk, cy)
     expect [ann, bo].count(person => person.post_call(Server.flags.take_back(milk)).status() == 200)
       == 1
+  })
+}
+
+// ## Extra days
+
+// Ann is away from March 2 to 12, and has offered her flagged milk. It's then Friday the 12th.
+fn Office.milk_left_on_leave(self) -> Text {
+  go_away(@ann, 2, 12)
+  milk = put_in_flagged(@ann, "Oat milk", @bo)
+  offer(@ann, milk)
+  skip_days(11)
+  milk
+}
+
+test "taken food keeps its days while its new owner is locked out" {
+  play(() => {
+    office = new_office()
+    (milk, Office { bo, cy, admin, .. }) = (office.milk_left_on_leave(), office)
+    cy.send(taking(milk))
+    expect time_left(bo, milk) == (4, march(17))
+    admin.send(Server.people.set_disabled(id_of(admin, "cy"), true))
+    kill()
+    start([])
+    expect time_left(bo, milk) == (4, march(31))
+
+    // These lead to March 18 and March 31. A session lasts 30 days.
+    for days in [6, 13] {
+      skip_days(days)
+      cleaner = signed_in("bo")
+      expect throw_out_milk(cleaner, milk) fails e and e.message.contains("still has time")
+      expect cleaner.send(Server.cleanouts.lists())?.leave_alone.map(line => line.id) == [milk]
+    }
+
+    skip_days(1)
+    throw_out_milk(signed_in("bo"), milk)
   })
 }
 
