@@ -176,6 +176,18 @@ pub proof fn safe_until_the_owner_is_back(countdown: Countdown, today: Date) {
   claim not countdown.has_run_out(today)
 }
 
+// A countdown stands still from one working day to the next.
+pub proof fn stands_still_on_days_off(countdown: Countdown, first: Date, today: Date) {
+  claim if every day: Date {
+    not (first <= day < today and countdown.calendar.kind(day) is :working)
+  } {
+    countdown.days_left(today) >= countdown.days_left(first)
+  }
+
+  days_only_add_up(countdown, today, first)
+  if first < today { is_a_prefix(countdown.flagged_on, first, today) }
+}
+
 // More days that are away, closed or paused never cost an owner any time.
 pub proof fn days_away_never_hurt(before: Countdown, after: Countdown, today: Date) {
   require after.flagged_on == before.flagged_on and after.length == before.length

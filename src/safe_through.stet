@@ -55,6 +55,64 @@ pub proof fn never_due_by_own_last_day(
   }
 }
 
+// However the food became its owner's, it has no fewer days left once more days are away, paused or
+// closed.
+pub proof fn more_days_off_cost_no_time(
+  db: State,
+  later: State,
+  id: Text,
+  container: Container,
+  present: Present,
+) {
+  require takes_no_day(db, later, id, container) and later.settings == db.settings
+
+  claim if db.progress_of(id, container, present) returns some(was)
+      and later.progress_of(id, container, present) returns some(shown) {
+    shown.days_left >= was.days_left
+  }
+
+  if container.flag is some(flag)
+      and db.progress_of(id, container, present) returns some(_)
+      and later.progress_of(id, container, present) returns some(shown)
+      and db.unfinished_day(flag, present) returns today {
+    waits_no_less(db, later, id, container, flag, shown.days_left, today)
+  }
+}
+
+// Nor does it lose any while such days go by, so it can't fall due on one of them.
+pub proof fn days_off_use_no_time(
+  db: State,
+  id: Text,
+  container: Container,
+  owner_id: Text,
+  earlier: Present,
+  later: Present,
+) {
+  require container.owner_id == owner_id
+
+  claim if container.flag is some(flag)
+      and db.progress_of(id, container, earlier) returns some(was)
+      and db.progress_of(id, container, later) returns some(shown)
+      and db.unfinished_day(flag, earlier) returns first
+      and db.unfinished_day(flag, later) returns today
+      and every day: Date {
+        not (first <= day < today and db.is_working_day(owner_id, day))
+      } {
+    shown.days_left >= was.days_left
+  }
+
+  if container.flag is some(flag)
+      and db.progress_of(id, container, earlier) returns some(_)
+      and db.unfinished_day(flag, earlier) returns first
+      and db.unfinished_day(flag, later) returns today {
+    countdown.stands_still_on_days_off(
+      db.countdown_on(flag, db.calendar_of(owner_id)),
+      first,
+      today,
+    )
+  }
+}
+
 // Disabling or enabling someone brings no date forward, and changes nobody else's countdown.
 pub proof fn disabling_never_hurts(
   db: State,
