@@ -1,10 +1,7 @@
 # Notes
 
 ## Open questions
-On a few inputs, the ticket on giving food away clashes with a rule below that it doesn't name. The app keeps that rule until the owner decides.
-
-- **May taking flagged food bring its "safe through" date forward?** No. If Ann is on leave and Cy isn't, Cy's working days may be used up already, and the milk would be due the moment that he took it. So it keeps the date that it had, whenever the taker's own would be sooner.
-- **May someone who has 500 containers take another?** No. They're refused, and the offer stays.
+There are none.
 
 ## Rules that must always hold
 Who may see and do what:
@@ -22,8 +19,8 @@ Countdowns:
 
 - Food is thrown out only after it was flagged, and its owner has since had all of the countdown's working days. So the listed food of someone on long leave stays, and nobody can overrule that.
 - A countdown is three whole working days, unless staff choose another length from 1 to 10.
-- Weekends, the owner's days away, their paused days and days when the office is closed never count. Nor does the day of the flag, or a day that isn't over.
-- A countdown keeps the day and the length that it began with, even if the time zone moves east. No change of settings makes it end sooner than it would have under those that it began with.
+- Weekends, the owner's days away, their paused days and days when the office is closed never count, however the food became theirs. Nor does the day of the flag, or a day that isn't over.
+- A countdown keeps the day and the length that it began with, apart from a taker's extra days, even if the time zone moves east. No change of settings makes it end sooner than it would have under those that it began with.
 - Food is never due on or before its "safe through" date. That date comes forward only if its owner or a possible owner clears a day away, a possible owner answers "Not mine", or staff reopen a closed day.
 - Marking or clearing days changes just those days. A closed day can't be reopened once it has begun, even if a change of time zone puts the date back, since that would shorten countdowns.
 - Staff may reopen a closed day that hasn't begun. It then counts for everyone who isn't away or paused that day, so "safe through" comes forward, and the next reminder has the new date.
@@ -61,7 +58,10 @@ Giving food away:
 - Until it's taken it's still its owner's. Editing, flagging, renewing, taking out and throwing out don't end the offer.
 - While it's offered and in the fridge, any other colleague with fewer than 500 containers can **take** it. The first wins, and the offer ends.
 - It's then the taker's as it stands, with its label, its days in the fridge, any flag, and its renewal, used or unused. Taking it isn't a renewal. It isn't in the giver's history, and the taker may offer it again.
-- Its countdown then runs on the taker's working days since the flag, and the reminders go to them. If that would bring "safe through" forward, it keeps the date that it had.
+- Its countdown then runs on the taker's working days since the flag, and the reminders go to them.
+- Taking food never brings its "safe through" date forward. If the taker's countdown would end sooner, it gets **extra days**: just enough of the taker's working days to end on or after that date.
+- Extra days are worked out afresh at each taking, and end with the flag. They count like any others, so days off move the end later, and clearing those brings it forward.
+- Food that was taken before there were extra days keeps at least the date that it had.
 
 Cleaning:
 
@@ -83,6 +83,7 @@ Cleaning:
 - A possible owner who hasn't answered is asked on My food, with their own last day, even once that has passed. Their reminder describes the container only on the first day that counts for them, as their calendar stands that morning, and leaves out its note. Nobody gets two reminders in a morning.
 - "Not mine" changes nothing, and isn't refused, if you've already answered or were never asked. The switch also answers for what's been thrown out, in case that's undone.
 - A claimed container's days in the fridge count from its report.
-- A date that's kept when food is taken doesn't move with anyone's days away or the closed days, though the taker's own countdown may come to end later. The taker sees it as "Extra time" after their own days. Each of the taker's working days until then is a day left and brings a reminder, and at least one day is shown as left.
-- Food that's due can be taken, and stays due if the taker has had the countdown's days too. It can then still be thrown out from a list that's open.
+- A taker sees their extra days as "Extra time" on My food. Colleagues aren't told how many there are, which would give away past days off.
+- Food that was taken before there were extra days has as many as would reach its kept date with no days off. So any days that its taker has had off since the flag move it past that date.
+- Food that's due can be taken, and stays due if the taker has had the countdown's days too, with any extra ones. It can then still be thrown out from a list that's open.
 - "I'll have it" is refused if the label has changed since it was shown.

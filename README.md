@@ -6,11 +6,11 @@ Colleagues list their containers and mark their days away. Anyone can flag a con
 
 Anyone can also report food that nobody listed. It then waits for everyone who may own it, until each has had their working days or has answered "Not mine". Whoever claims it first gets it, and that uses its renewal.
 
-An owner can give food away by marking it as up for grabs. The first colleague to press "I'll have it" gets it as it stands, with any flag. NOTES.md has the rules and the open questions.
+An owner can give food away by marking it as up for grabs. The first colleague to press "I'll have it" gets it as it stands, with any flag. If their own countdown would end sooner, it gets extra days. NOTES.md has the rules.
 
 ## Limits that an office should know of
 - **Disabling an account pauses its owner's countdowns for 14 days, and no longer.** Those are the office's date at that moment and the 13 calendar days after it. The app can't know who has left, so later days count even if they're still locked out, and their food can then be flagged and thrown out with no warning. Food that was already due stays due. An account that was disabled before the app had pauses gets none.
-- **Flagged food that's taken from someone on leave keeps its "safe through" date,** however far off that is, and even if the giver comes back early. The taker is mailed on each of their working days until then, unless they take it out or renew it. Food that's already due can be taken, and may be thrown out straight afterward.
+- **Flagged food that's taken from someone on leave gets enough extra days to reach its "safe through" date,** however far off that is, and keeps them even if the giver comes back early. The taker is mailed on each of their working days until then, unless they take it out or renew it. Food that's already due can be taken, and may be thrown out straight afterward.
 - Colleagues see a pause as days away, though they may guess from its length.
 - **One absent person who doesn't answer holds up every report.** Before long leave, turn on "No unlisted food is mine" on the Days away screen, since nobody can do it for you.
 - Colleagues aren't shown who a report is waiting for, but may guess who from its date.
@@ -33,22 +33,20 @@ With no mail settings, it prints each mail, including the codes to join. It also
 Start reading at src/state.stet, src/rules.stet and src/countdown.stet. src/access.stet says who may do what, and the screens are in site/src.
 
 ## What's proved
-Food is *due* once it may be thrown out. A report's *possible owners* are the people that it waits for, and the *switch* is "No unlisted food is mine". A *pause* is the 14 days that start when an account is disabled.
-
-**Food that's taken while it's flagged is less protected than these rules suggest.** The taker's working days count from the flag, even those before they took it. If it keeps the giver's later date, that date stays put. So it can fall due while the taker is away or in a pause, or the office is closed, even though the page says "Paused". REVIEWS.md has the case.
+Food is *due* once it may be thrown out. A report's *possible owners* are the people that it waits for, and the *switch* is "No unlisted food is mine". A *pause* is the 14 days that start when an account is disabled. A countdown's working days include any *extra days* that it got when the food was taken.
 
 These hold for every change that the server can make, and are checked again as each is saved (src/rules.stet):
 
 - Food that has an owner is marked as thrown out only if it's flagged, and its owner has had all of the countdown's working days since the flag. Weekends, their days away, their paused days, closed days, the day of the flag and today are never among those.
 - Unclaimed food is marked as thrown out only once every possible owner who hasn't answered has had all of those days. Even if they all answer, it waits as long as it would for someone who is never away.
 - A report's possible owners are just those who can sign in then or whose pause covers that day, less anyone whose switch is on. Nobody is added later, only you can answer for yourself, and only you can set your switch.
-- A countdown starts on the day that the flag is raised or the report is made, at the office's full length. It keeps that day and length, even if the time zone changes.
+- A countdown starts on the day that the flag is raised or the report is made, at the office's full length. It keeps that day and length, even if the time zone changes. Only taking the food changes its extra days.
 - A cleaner's new list has all that's due, and nothing else. She can throw out only what's on it, and nothing that has been renewed or claimed since.
 - A container is renewed at most once, however often it changes hands. A renewal is dated today and clears a flag, and the container can't be flagged in the next seven days. Otherwise, only its flagger clears a flag, and never from their own food.
 - You can claim a container only for yourself, and only if it has no owner. That's its one renewal. Until then nobody can edit it, clear its flag or take it out, and only its reporter can withdraw it.
 - Only its owner can list a container as theirs, or edit, renew or take it out. Only its owner, or the cleaner who threw it out, can put it back, just as it was and on the day that it left.
 - Only its owner can offer a container or take that back, and no edit, flag, renewal, exit or Undo ends an offer. Unclaimed food can't be offered.
-- Listed food changes hands only while it's offered and in the fridge, and only to whoever is asking. That ends the offer, and keeps its label, its age, its flag and its renewal. Its "safe through" date stays as it was, unless the taker's working days give a later one.
+- Listed food changes hands only while it's offered and in the fridge, and only to whoever is asking. That ends the offer, and keeps its label, its age, its flag and its renewal. Its "safe through" date doesn't come forward, and it gets no more extra days than that takes.
 - Nobody can add, claim or take a container beyond their 500th, counting those in their history. Nothing is reported while 100 unclaimed ones are in the fridge.
 - Only you can change your days away, and only staff can change the office's settings and closed days. A closed day can't be reopened once it has begun, even if the time zone changes.
 - A day that's paused stays paused. Only staff can pause days, and only today and the 13 after it.
@@ -57,6 +55,7 @@ These are proved of the requests that the server answers today, so a new kind of
 
 - **Days.** Marking or clearing a day or a stretch changes just those days, and keeps the rest. So does closing or reopening a day. The calendar that you're sent is your own, as it's saved.
 - **Countdowns.** One doesn't run out if its owner has had no working day since the flag, and more days away never bring its end forward. The fridge shows every container that's in it. Those that are due have no days left, and other flagged ones have at least one. It says which are yours, which are unclaimed, which are up for grabs, and which have been renewed.
+- **Days off.** However food became yours, the days left on its card don't go down when more days are away, paused or closed, or while such days go by. Food that was taken before there were extra days is safe through the date that it kept.
 - **Reports.** A report's card has the latest date and the most days left among the countdowns that remain, and never says that someone is away today. You're asked about each report in the fridge that you may own and haven't answered, and no others, and told your own last day. "Not mine" answers just that report, turning the switch on answers them all, and turning it off takes nothing back.
 - **"Safe through".** Food is never due on or before the date that was sent with it, whatever then happens to the settings. That promise ends if its flag is cleared, if staff reopen a closed day, or if someone that it waits for clears a day away or answers "Not mine". Taking food never makes it due, and the taker is given a date with the same promise. A possible owner's own last day is safe too, whatever the other possible owners answer or clear.
 - **Pauses.** The day on which your account is disabled, and the 13 after it, are never counted as your working days. Nothing else pauses a day, not even disabling you again while you're disabled, or an attempt that's refused. Disabling or enabling an account brings no "safe through" date forward, and changes no card that isn't waiting for that person. Each person's countdown is the same whether a day is paused or away, and only its owner's card says that it's a pause.
@@ -73,10 +72,9 @@ That only staff can set someone else's name is checked as each change is saved. 
 - That food which was due stays due when its owner is disabled.
 - That editing a label, saving the settings, disabling or enabling an account and finishing a list succeed, the order of the lists, and an owner's 30 days of history.
 - The owner's name and the days in the fridge that are sent with each container.
-- How many days are shown as left before a date that was kept when food was taken. It's proved that there's at least one.
 - That a report which was thrown out is in nobody's history, and is forgotten after 30 days.
 - The reminder mail, with whom it goes to, the date in it and the day on which it describes a report, and the limit on who may join.
-- That visitors see nothing, and that no other reply shows a day away which no countdown reaches, tells a member who is disabled, or tells anyone who else has answered a report or is being waited for.
+- That visitors see nothing, and that no other reply shows a day away which no countdown reaches or which extra days make up for, tells a member who is disabled, or tells anyone who else has answered a report or is being waited for.
 - Everything that the page shows. Its tests include screens that are out of date and replies that are lost, and the server's include people acting at once and restarts.
 
 ## Stet's parts

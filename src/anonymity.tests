@@ -91,6 +91,23 @@ test "nobody else can tell of a day away that no countdown reaches" {
   })
 }
 
+test "nor can they tell from its extra days that a taker has been away" {
+  set_time_limit(5m)
+  two_worlds.run(play, worlds => {
+    Office { ann, bo, cy, admin } = new_office()
+    go_away(ann, 2, 12)
+    milk = put_in_flagged(ann, "Oat milk", bo)
+    skip_days(11)
+    _ = worlds.secretly(
+      owner: cy,
+      outsiders: [copy ann, admin],
+      () => cy.post_call(Server.days.set_away(march(9), true)),
+    )
+
+    give(ann, milk, cy)
+  })
+}
+
 // Signing in is left out, since the test tries Ann's own password, which is meant to tell her.
 test "a colleague can't tell whether an owner was disabled or is away for those days" {
   set_time_limit(5m)

@@ -5,8 +5,14 @@ import ../share/calendar { Calendar, DayKind }
 
 pub type RescueDays = Int where 1 <= it <= 10, "Choose from 1 to 10 days."
 
-// `calendar` is the owner's.
-pub data Countdown { flagged_on: Date, length: RescueDays, calendar: Calendar }
+// `calendar` is the owner's. Food that was taken may have `extra_days`, which count like the
+// others.
+pub data Countdown {
+  flagged_on: Date,
+  length: RescueDays,
+  extra_days: Size = 0,
+  calendar: Calendar,
+}
 
 // The working days that the owner has had since the flag.
 fn Countdown.days_used(self, today: Date) -> Size {
@@ -19,25 +25,25 @@ fn Countdown.days_used(self, today: Date) -> Size {
 
 // This includes today, if it's a working day that counts.
 pub fn Countdown.days_left(self, today: Date) -> Int {
-  claim result == max(0, @length - days_at_work(self, today))
+  claim result == max(0, @length + @extra_days - days_at_work(self, today))
 
-  max(0, @length - @days_used(today))
+  max(0, @length + @extra_days - @days_used(today))
 }
 
 pub fn Countdown.has_run_out(self, today: Date) -> Bool {
-  claim result == (days_at_work(self, today) >= @length)
+  claim result == (days_at_work(self, today) >= @length + @extra_days)
 
   @days_left(today) == 0
 }
 
 // The owner's last day to rescue the food, unless their calendar changes.
 pub fn Countdown.last_day(self) -> Date {
-  claim every today: Date { (days_at_work(self, today) >= @length) == (today > result) }
+  claim every today: Date { @has_at_most(0, today) == (today > result) }
 
   var day = @flagged_on, counted = 0
-  while counted < @length {
+  while counted < @length + @extra_days {
     invariant day >= @flagged_on and counted == worked_through(self, day)
-    invariant days_at_work(self, day) < @length
+    invariant not @has_at_most(0, day)
 
     spec yesterday = day
     day = day.plus_days(1) else break
@@ -45,7 +51,7 @@ pub fn Countdown.last_day(self) -> Date {
     if @calendar.kind(day) is :working { counted += 1 }
   }
 
-  prove every today: Date { (days_at_work(self, today) >= @length) == (today > day) } by {
+  prove every today: Date { @has_at_most(0, today) == (today > day) } by {
     days_only_add_up(self, today, day)
     days_only_add_up(self, day, today)
   }
@@ -54,19 +60,29 @@ pub fn Countdown.last_day(self) -> Date {
 }
 
 // The first day that counts.
-pub fn Countdown.first_day(self) -> Date { Countdown { ..self, length: 1 }.last_day() }
-
-// The days that a kept date leaves the owner, which are their working days until it's over. There's
-// always at least one, since having none would mean that the food is due.
-pub fn Countdown.days_kept(self, kept_through: Date?, today: Date) -> Int {
-  claim result >= 0 and (result > 0) == (kept_through is some(kept) and today <= kept)
-
-  last = kept_through else return 0
-  if today > last { return 0 }
-  max(1, today.through(last).count(day => day > @flagged_on and @calendar.kind(day) is :working))
+pub fn Countdown.first_day(self) -> Date {
+  Countdown { ..self, length: 1, extra_days: 0 }.last_day()
 }
 
-// All that colleagues are told about a countdown, which leaves out the owner's calendar.
+// The fewest extra days with which it would end on or after that date.
+pub fn Countdown.extra_days_to_reach(self, date: Date) -> Size {
+  claim every day: Date {
+    if day <= date { days_at_work(self, day) < @length + result }
+  }
+
+  claim result == 0 or days_at_work(self, date) == @length + result - 1
+
+  prove every day: Date {
+    if day <= date { days_at_work(self, day) <= days_at_work(self, date) }
+  } by {
+    days_only_add_up(self, day, date)
+  }
+
+  max(0, @days_used(date) - (@length - 1))
+}
+
+// All that colleagues are told about a countdown, which leaves out the owner's calendar. `length`
+// leaves out any extra days, since their number would tell of days that the owner has been away.
 pub data Progress {
   flagged_on: Date,
   length: Int,
@@ -89,13 +105,11 @@ pub fn Countdown.progress(self, today: Date, office_day: Date) -> Progress {
 
 // All the countdowns that one container waits for. `main` is its owner's. If it's unclaimed, that's
 // the countdown of someone who is never away, and `others` are those of its possible owners.
-// It also waits for `kept_through`, a date that it had before it changed hands.
-pub data Wait { main: Countdown, others: List<Countdown>, kept_through: Date? = none }
+pub data Wait { main: Countdown, others: List<Countdown> }
 
 pub fn Wait.has_run_out(self, today: Date) -> Bool {
   claim result == @has_at_most(0, today)
 
-  if @kept_through is some(kept) and today <= kept { return false }
   @main.has_run_out(today) and @others.all(other => other.has_run_out(today))
 }
 
@@ -131,8 +145,6 @@ pub fn Wait.progress(self, today: Date, office_day: Date) -> Progress {
     }
   }
 
-  if @kept_through is some(kept) and kept > shown.last_day { shown.last_day = kept }
-  shown.days_left = max(shown.days_left, @main.days_kept(@kept_through, today))
   shown
 }
 
@@ -152,7 +164,7 @@ spec fn days_at_work(countdown: Countdown, today: Date) -> Int {
 
 // Whether no more than this many of its working days are still to come.
 pub spec fn Countdown.has_at_most(self, days: Int, today: Date) -> Bool {
-  @length - days_at_work(self, today) <= days
+  @length + @extra_days - days_at_work(self, today) <= days
 }
 
 spec fn all_have_at_most(main: Countdown, others: [Countdown], days: Int, today: Date) -> Bool {
@@ -160,7 +172,7 @@ spec fn all_have_at_most(main: Countdown, others: [Countdown], days: Int, today:
 }
 
 pub spec fn Wait.has_at_most(self, days: Int, today: Date) -> Bool {
-  all_have_at_most(@main, @others, days, today) and @main.days_kept(@kept_through, today) <= days
+  all_have_at_most(@main, @others, days, today)
 }
 
 // Food is safe for as long as its owner hasn't been back to work, however long that is.
@@ -185,12 +197,24 @@ pub proof fn stands_still_on_days_off(countdown: Countdown, first: Date, today: 
   }
 
   days_only_add_up(countdown, today, first)
-  if first < today { is_a_prefix(countdown.flagged_on, first, today) }
+  if first < today {
+    days = countdown.flagged_on.through(today)
+    split = countdown.flagged_on.through(first).size
+    is_a_prefix(countdown.flagged_on, first, today)
+    leaves_out_today(countdown, first)
+    count_join(days[..split], days[split..], day => day != today and counts(countdown, day))
+    prove every day in days[split..] { first < day <= today }
+    count_range(days[split..], day => day != today and counts(countdown, day))
+    prove days_at_work(countdown, today)
+      == worked_through(countdown, first)
+        + days[split..].count(day => day != today and counts(countdown, day))
+  }
 }
 
 // More days that are away, closed or paused never cost an owner any time.
 pub proof fn days_away_never_hurt(before: Countdown, after: Countdown, today: Date) {
   require after.flagged_on == before.flagged_on and after.length == before.length
+  require after.extra_days == before.extra_days
   require every day in before.calendar.away { after.calendar.away.has(day) }
   require every day in before.calendar.closed { after.calendar.closed.has(day) }
   require every day in before.calendar.paused { after.calendar.paused.has(day) }
@@ -200,6 +224,7 @@ pub proof fn days_away_never_hurt(before: Countdown, after: Countdown, today: Da
 // So the last day that an owner was shown is still safe after that.
 pub proof fn last_day_stays_safe(before: Countdown, after: Countdown, today: Date) {
   require after.flagged_on == before.flagged_on and after.length == before.length
+  require after.extra_days == before.extra_days
   require every day in before.calendar.away { after.calendar.away.has(day) }
   require every day in before.calendar.closed { after.calendar.closed.has(day) }
   require every day in before.calendar.paused { after.calendar.paused.has(day) }
@@ -216,6 +241,7 @@ pub proof fn paused_looks_like_away(
   office_day: Date,
 ) {
   require one.flagged_on == other.flagged_on and one.length == other.length
+  require one.extra_days == other.extra_days
   require every day: Date {
     one.calendar.closed.has(day) == other.calendar.closed.has(day)
       and (one.calendar.away.has(day) or one.calendar.paused.has(day))
@@ -223,7 +249,6 @@ pub proof fn paused_looks_like_away(
   }
 
   claim one.progress(today, office_day) == other.progress(today, office_day)
-  claim every kept: Date { one.days_kept(kept, today) == other.days_kept(kept, today) }
 }
 
 // ## Steps for the proof of `last_day`

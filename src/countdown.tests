@@ -81,22 +81,22 @@ test "a wait for nobody else is just its main countdown" (today: SpringDay, away
   expect wait.has_run_out(day) == main.has_run_out(day)
 }
 
-test "a wait lasts through a kept date, and its days left are the owner's working days until then" {
-  wait = Wait { main: flagged(1, away: [9, 11]), others: [], kept_through: march(11) }
-  for (day, days_left) in [(1, 6), (2, 6), (5, 3), (6, 2), (9, 1), (11, 1), (12, 0)] {
-    shown = wait.progress(march(day), march(day))
-    expect (shown.days_left, shown.last_day) == (days_left, march(11))
-    expect wait.has_run_out(march(day)) == (day == 12)
-  }
+test "extra days count like any others" {
+  countdown = Countdown { ..flagged(1, away: [9, 11]), extra_days: 4 }
+  expect left_on(countdown, [1, 2, 5, 6, 9, 10, 11, 12, 13]) == [7, 7, 4, 3, 2, 2, 1, 1, 0]
+  expect countdown.last_day() == march(12)
+  expect not countdown.has_run_out(march(12)) and countdown.has_run_out(march(13))
 }
 
-test "a kept date changes nothing unless it's after the countdown's own" (
-  today: SpringDay,
+test "extra days are just enough to end on or after a date" (
+  start: SpringDay,
   away: List<SpringDay>,
-  kept: SpringDay,
+  closed: List<SpringDay>,
+  length: RescueDays,
+  date: SpringDay,
 ) {
-  (main, day) = (flagged(1, away), march(today))
-  wait = Wait { main, others: [], kept_through: min(march(kept), main.last_day()) }
-  expect wait.progress(day, day) == main.progress(day, day)
-  expect wait.has_run_out(day) == main.has_run_out(day)
+  plain = flagged(start, away, closed, length)
+  var longer = copy plain
+  while longer.last_day() < march(date) { longer.extra_days += 1 }
+  expect plain.extra_days_to_reach(march(date)) == longer.extra_days
 }

@@ -4,7 +4,7 @@ import server/backend { Now, User }
 import ./access
 import ./cards { Item }
 import ./containers
-import ./state { Container, Flag, Present, State }
+import ./state { Container, Present, State }
 
 export mutation set_offered(user: User, edit db: State, id: Text, is_offered: Bool) {
   claim succeeds
@@ -46,12 +46,9 @@ export mutation accept(user: User, edit db: State, now: Now, seen: Seen<Item>) {
 }
 
 // A taker who was at work while the giver was away may have no days left, and the food would be due
-// before the date that everyone was shown. It then keeps that date.
+// before the date that everyone was shown. It then gets extra days.
 fn taken_by(db: State, taker: User, present: Present, id: Str, given: Container) -> Container {
   taken = Container { ..given, owner_id: taker.id, is_offered: false, has_changed_hands: true }
   flag = given.flag else return taken
-  on_own_days = Container { ..taken, flag: Flag { ..flag, kept_through: none } }
-  shown = db.safe_through(id, given, present)
-  if db.safe_through(id, on_own_days, present) >= shown { return on_own_days }
-  Container { ..taken, flag: Flag { ..flag, kept_through: shown } }
+  Container { ..taken, flag: db.flag_for_taker(taker, flag, db.safe_through(id, given, present)) }
 }

@@ -10,7 +10,7 @@ import ./days { Stretch, go_away }
 import ./flags { as_seen_by, card_of, flag_as_old, is_listed, put_in_flagged, skip_days }
 import ./main { play }
 import ./people { id_of, time_left }
-import ./reminders { next_mornings_mail }
+import ./reminders { mails_in_next, next_mornings_mail }
 import ./reports { Office, new_office, report }
 
 with scenarios
@@ -345,6 +345,72 @@ test "taken food keeps its days while its new owner is locked out" {
   })
 }
 
+test "extra days move with days away and closed days, and each brings a reminder" {
+  play(() => {
+    office = new_office()
+    (milk, Office { bo, cy, admin, .. }) = (office.milk_left_on_leave(), office)
+    wait(1m)  // This morning's mail has gone.
+    cy.send(taking(milk))
+    go_away(cy, 15, 19)
+    expect time_left(bo, milk) == (4, march(24))
+    _ = cy.send(Server.days.set_stretch(Stretch { first: march(15), last: march(19) }, false))
+    expect time_left(bo, milk) == (4, march(17))
+    for day in 15..=17 { admin.send(Server.days.set_closed(march(day), true)) }
+    expect time_left(bo, milk) == (4, march(22))
+
+    expect mails_in_next(30m) == 0
+    for day in 13..=23 {
+      mailed: List<Text> = if day is 18 | 19 | 22 {
+        ["cy - Oat milk is safe through Monday, March 22."]
+      } else {
+        []
+      }
+
+      expect next_mornings_mail() == mailed and is_listed(bo, milk) == (day == 23)
+    }
+
+    throw_out_milk(bo, milk)
+  })
+}
+
+test "a taker who will be away on the food's date has until their first day back" with test_tabs {
+  play(() => {
+    office = new_office()
+    Office { bo, cy, .. } = office
+    go_away(cy, 15, 19)
+    milk = office.milk_left_on_leave()
+    cy.send(taking(milk))
+    expect time_left(bo, milk) == (2, march(22))
+
+    skip_days(4)
+    tab = cy.open_tab("/mine")
+    expect tab.is_visible("1 day left")
+      and tab.is_visible("Paused while you're away. Safe through Mon, Mar 22.")
+
+    skip_days(6)
+    expect not is_listed(bo, milk)
+    expect bo.send(Server.cleanouts.lists())?.leave_alone.map(line => line.id) == [milk]
+    skip_days(1)
+    expect is_listed(bo, milk)
+  })
+}
+
+test "extra days are worked out afresh at each taking, and end with the flag" {
+  play(() => {
+    office = new_office()
+    Office { bo, cy, .. } = office
+    go_away(bo, 2, 5)
+    milk = office.milk_left_on_leave()
+    cy.send(taking(milk))
+    give(cy, milk, bo)
+    expect time_left(cy, milk) == (4, march(17))
+    bo.send(Server.flags.renew(milk))
+    skip_days(10)
+    flag_as_old(cy, milk)
+    expect time_left(cy, milk) == (3, march(25))
+  })
+}
+
 // ## Through the page
 
 test "an owner offers food from either screen, sees that it's up for grabs, and takes that back"
@@ -411,7 +477,7 @@ test "a taker whose press is overtaken is told so" with test_tabs {
   })
 }
 
-test "a taker sees a kept date as extra time, and isn't told that they used the renewal"
+test "a taker sees extra days as extra time, and isn't told that they used the renewal"
     with test_tabs {
   play(() => {
     Office { ann, bo, cy, .. } = new_office()
@@ -455,7 +521,7 @@ type Model {
   is_offered: Bool = false,
   flagged_on: Int? = 1,
   renewed_on: Int? = none,
-  kept_through: Int = 0,
+  extra_days: Int = 0,
   today: Int = 1,
 }
 
@@ -465,12 +531,12 @@ fn Model.is_at_work(self, day: Int) -> Bool { (day - 1) % 7 < 5 and not @away[@o
 fn Model.last_day(self) -> Int {
   var day = @flagged_on else return 0
   var counted = 0
-  while counted < 3 {
+  while counted < 3 + @extra_days {
     day += 1
     if @is_at_work(day) { counted += 1 }
   }
 
-  max(day, @kept_through)
+  day
 }
 
 fn Model.tries(self, person: Person, call: calls.ExportCall<()>, is_allowed: Bool) -> Bool {
@@ -487,8 +553,8 @@ fn Model.act(edit self, person: Person, deed: Deed) {
     }
     :takes => if @tries(person, taking(@id), @is_offered and not is_owner) {
       shown = @last_day()
-      (@owner, @is_offered, @kept_through) = (person, false, 0)
-      if @last_day() < shown { @kept_through = shown }
+      (@owner, @is_offered, @extra_days) = (person, false, 0)
+      while @last_day() < shown { @extra_days += 1 }
     }
     :is_given_it => {
       @act(@owner, :offers(true))
@@ -502,7 +568,7 @@ fn Model.act(edit self, person: Person, deed: Deed) {
     :renews => {
       may_renew = is_owner and @flagged_on is not none and @renewed_on is none
       if @tries(person, Server.flags.renew(@id), may_renew) {
-        (@flagged_on, @renewed_on, @kept_through) = (none, @today, 0)
+        (@flagged_on, @renewed_on, @extra_days) = (none, @today, 0)
       }
     }
     :marks_week(first, is_away) => {
@@ -526,7 +592,7 @@ fn Model.check(self) {
   flagged_on = @flagged_on else return
   var days_left = 0
   for day in max(@today, flagged_on + 1)..=last_day { days_left += Int(@is_at_work(day)) }
-  expect card.countdown?.days_left == max(days_left, Int(@today <= last_day))
+  expect card.countdown?.days_left == days_left
 }
 
 test "a container that's passed around has the right owner, offer, renewal and countdown" (

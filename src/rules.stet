@@ -439,10 +439,11 @@ fn is_given(was: Container, saved: Container) -> Bool {
   was.owner_id is not none and saved.owner_id is not none and saved.owner_id != was.owner_id
 }
 
-// Their flags may differ only in a kept date.
+// Their flags may differ only in extra days, which also take the place of a kept date.
 fn has_same_countdown(was: Container, saved: Container) -> Bool {
   flag = was.flag else return saved.flag is none
-  saved.flag == Flag { ..flag, kept_through: saved.flag?.kept_through }
+  saved.flag is some(taken)
+    and taken == Flag { ..flag, extra_days: taken.extra_days, kept_through: none }
 }
 
 // So no edit, flag, renewal or exit ends an offer.
@@ -474,16 +475,17 @@ fn gives_fairly(before: State, after: State, user_id: Str) -> Bool {
   })
 }
 
-// Nor does it buy time, since a date is kept only if it's the one that was shown.
+// Nor does it buy time, since extra days leave the taker just one day on the date that was shown.
 fn gifts_stay_safe(before: State, after: State, now: Moment) -> Bool {
   after.containers.all_changes(before.containers, (id, old_row, new_row) => {
     was = old_row else return true
     saved = new_row else return true
     if not is_given(was, saved) or was.flag is none { return true }
-    flag = saved.flag else return false
+    (some(flag), some(taker_id)) = (saved.flag, saved.owner_id) else return false
     present = before.present(now)
     shown = before.safe_through(id, was, present)
-    before.safe_through(id, saved, present) >= shown
-      and (flag.kept_through is none or flag.kept_through == shown)
+    if before.safe_through(id, saved, present) < shown { return false }
+    flag.extra_days == 0
+      or before.countdown_on(flag, before.calendar_of(taker_id)).days_left(shown) == 1
   })
 }

@@ -113,6 +113,26 @@ pub proof fn days_off_use_no_time(
   }
 }
 
+// Food that was taken before there were extra days is safe through the date that it kept.
+pub proof fn kept_dates_stay_safe(db: State, id: Text, container: Container, present: Present) {
+  claim if container.owner_id is not none
+      and container.flag?.kept_through is some(kept)
+      and db.progress_of(id, container, present) returns some(shown) {
+    shown.last_day >= kept
+  }
+
+  if container.owner_id is some(owner_id)
+      and container.flag is some(flag)
+      and flag.kept_through is some(kept)
+      and db.date_for(flag, flag.raised_at) returns _ {
+    countdown.days_away_never_hurt(
+      db.countdown_on(flag, Calendar {}),
+      db.countdown_on(flag, db.calendar_of(owner_id)),
+      kept,
+    )
+  }
+}
+
 // Disabling or enabling someone brings no date forward, and changes nobody else's countdown.
 pub proof fn disabling_never_hurts(
   db: State,
@@ -171,13 +191,6 @@ spec fn takes_no_day(db: State, later: State, id: Str, container: Container) -> 
 
 // ## Steps
 
-spec fn has_same_working_days(db: State, later: State, container: Container) -> Bool {
-  owner_id = container.owner_id else return true
-  every day: Date {
-    db.is_working_day(owner_id, day) == later.is_working_day(owner_id, day)
-  }
-}
-
 proof fn has_no_less(db: State, later: State, person_id: Text, flag: Flag, days: Int, today: Date) {
   require days >= 0 and db.date_for(flag, flag.raised_at) returns _
   require keeps_office_days(db, later) and keeps_days_off(db, later, person_id)
@@ -204,9 +217,6 @@ proof fn waits_no_less(
 ) {
   require days >= 0 and db.date_for(flag, flag.raised_at) returns _
   require takes_no_day(db, later, id, container)
-
-  // A kept date doesn't move, so more days off leave fewer working days before it.
-  require days == 0 or has_same_working_days(db, later, container)
   claim if later.has_at_most(id, container, flag, days, today) {
     db.has_at_most(id, container, flag, days, today)
   }

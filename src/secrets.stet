@@ -87,10 +87,40 @@ pub spec fn State.waits_for(self, id: Str, container: Container, person_id: Str)
 }
 
 fn State.countdown_on(self, flag: Flag, calendar: Calendar) -> Countdown {
-  Countdown { flagged_on: @date_for(flag, flag.raised_at), length: flag.length, calendar }
+  flagged_on = @date_for(flag, flag.raised_at)
+  Countdown {
+    flagged_on,
+    length: flag.length,
+    extra_days: flag.all_extra_days(flagged_on),
+    calendar,
+  }
 }
 
-// Whether neither a kept date nor any countdown that it waits for leaves more than this many days.
+// A kept date stands for the extra days that would reach it with no days off. So the food is safe
+// through that date whatever is cleared, and each day off still moves its end later.
+fn Flag.all_extra_days(self, flagged_on: Date) -> Size {
+  claim if @kept_through is none { result == @extra_days }
+
+  kept = @kept_through else return @extra_days
+  Countdown { flagged_on, length: @length, calendar: Calendar {} }.extra_days_to_reach(kept)
+}
+
+// The flag that food has once the user takes it, if it was shown as safe through that date.
+pub fn State.flag_for_taker(self, taker: User, flag: Flag, shown: Date) -> Flag {
+  spec taken = @countdown_on(result, @calendar_of(taker.id))
+  claim result == Flag { ..flag, extra_days: result.extra_days, kept_through: none }
+  claim every day: Date {
+    if taken.has_at_most(0, day) { day > shown }
+  }
+
+  claim result.extra_days == 0 or taken.has_at_most(1, shown)
+
+  plain = Flag { ..flag, extra_days: 0, kept_through: none }
+  theirs = @countdown_on(plain, @calendar_of(taker.id))
+  Flag { ..plain, extra_days: theirs.extra_days_to_reach(shown) }
+}
+
+// Whether no countdown that it waits for leaves more than this many days.
 spec fn State.has_at_most(
   self,
   id: Str,
@@ -99,11 +129,8 @@ spec fn State.has_at_most(
   days: Int,
   today: Date,
 ) -> Bool {
-  is_within = if container.owner_id is some(owner_id) {
-    @countdown_on(flag, @calendar_of(owner_id)).days_kept(flag.kept_through, today) <= days
-  } else {
-    days >= 0 and @countdown_on(flag, Calendar { closed: @closed_days }).has_at_most(days, today)
-  }
+  is_within = not container.is_unclaimed()
+    or @countdown_on(flag, Calendar { closed: @closed_days }).has_at_most(days, today)
 
   is_within and every person: Text {
     if @waits_for(id, container, person) {
@@ -118,8 +145,7 @@ fn State.wait_of(self, id: Str, container: Container, flag: Flag) -> Wait {
   }
 
   if container.owner_id is some(owner_id) {
-    owners = @countdown_on(flag, @calendar_of(owner_id))
-    return Wait { main: owners, others: [], kept_through: flag.kept_through }
+    return Wait { main: @countdown_on(flag, @calendar_of(owner_id)), others: [] }
   }
 
   main = @countdown_on(flag, Calendar { closed: @closed_days })
@@ -179,21 +205,22 @@ pub fn State.safe_through(self, id: Str, flagged: Container, present: Present) -
 
   // A rule and the code both rely on this, so only its claim would notice a mistake in it.
   claim @progress_of(id, flagged, present)?.last_day == result
-  claim if not flagged.is_unclaimed() and flagged.flag?.kept_through is some(kept) {
-    result >= kept
+  claim if flagged.owner_id is some(owner_id) and flagged.flag is some(flag) {
+    every day: Date {
+      (day > result) == @countdown_on(flag, @calendar_of(owner_id)).has_at_most(0, day)
+    }
   }
 
   @progress_of(id, flagged, present)?.last_day else panic("it's flagged")
 }
 
-// Whether the container is in the fridge, and every countdown and date that it waits for is over.
+// Whether the container is in the fridge, and every countdown that it waits for is over.
 pub fn State.is_due(self, id: Str, container: Container, present: Present) -> Bool {
   claim result
     == (container.exit is none
       and container.flag is some(flag)
       and if container.owner_id is some(owner_id) {
         @has_run_out(flag, @calendar_of(owner_id), present)
-          and not (flag.kept_through is some(kept) and @unfinished_day(flag, present) <= kept)
       } else {
         @has_run_out(flag, Calendar { closed: @closed_days }, present) and every person: Text {
           if @may_own(person, id) { @has_run_out(flag, @calendar_of(person), present) }
@@ -209,6 +236,7 @@ spec fn State.has_run_out(self, flag: Flag, calendar: Calendar, present: Present
   Countdown {
     flagged_on: @date_for(flag, flag.raised_at),
     length: flag.length,
+    extra_days: flag.all_extra_days(@date_for(flag, flag.raised_at)),
     calendar,
   }.has_run_out(@unfinished_day(flag, present))
 }

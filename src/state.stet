@@ -36,7 +36,10 @@ pub data Flag {
   length: RescueDays,
   time_zone: Text? = none,  // the office's at the time, which the first release didn't save
 
-  // The "safe through" date that it had when it was taken, if the taker's own was sooner.
+  // The working days that its taker was given, so that taking it brought no date forward.
+  extra_days: Size = 0,
+
+  // An earlier release saved the "safe through" date that it had, in place of extra days.
   kept_through: Date? = none,
 }
 

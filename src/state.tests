@@ -31,6 +31,13 @@ fn State.renew_curry(edit self, day: Int) {
   @edit_curry(it => { (it.flag, it.renewed_on) = (none, march(day)) })
 }
 
+fn State.give_extra_days(edit self, extra_days: Size) {
+  @edit_curry(it => {
+    it.flag = it.flag.map(flag => Flag { ..flag, extra_days, kept_through: none })
+  })
+}
+
+// This is what an earlier release saved in place of extra days.
 fn State.keep_curry_through(edit self, day: Int) {
   @edit_curry(it => {
     it.flag = it.flag.map(flag => Flag { ..flag, kept_through: march(day) })
@@ -258,11 +265,13 @@ test "food is thrown out only after its countdown has run out" {
   expect not db.lets_throw_out("cy", day: 8) and db.lets_throw_out("cy", day: 9)
 }
 
-test "food that has kept a date isn't thrown out until that's over too" {
+test "food with extra days or a kept date isn't thrown out until its owner has had those days too" {
   var db = with_flagged_curry()
   db.open_list("cy", 1)
-  db.keep_curry_through(10)
+  if each(true, false) { db.give_extra_days(4) } else { db.keep_curry_through(10) }
   expect not db.lets_throw_out("cy", day: 10) and db.lets_throw_out("cy", day: 11)
+  db.days_away.put("ann", Set.of([march(9), march(10)]))
+  expect not db.lets_throw_out("cy", day: 12) and db.lets_throw_out("cy", day: 13)
 }
 
 test "a cleaner's list has only what was due when she opened it" {
@@ -484,14 +493,23 @@ test "listed food changes hands only if it's offered, to whoever asks, and as it
   expect not db.allows("bo", it => it.give_curry("bo"))
 }
 
-test "taking food never brings its last safe day forward, and nothing else keeps a date" {
+test "taking food gives just the extra days that reach its last safe day, and nothing else does" {
   var db = with_offered_curry()
-  db.days_away.put("ann", Set.of(march(2).through(march(5))))
+  match each(1, 2, 3) {
+    1 => db.days_away.put("ann", Set.of(march(2).through(march(5))))
+    2 => db.give_extra_days(4)
+    else => db.keep_curry_through(10)
+  }
+
+  // It's safe through March 10, which is Cy's sixth working day.
+  db.days_away.put("cy", Set.of([march(3)]))
   expect not db.allows("cy", it => it.give_curry("cy"))
-  kept = each(9, 10, 11)
-  expect not db.allows("ann", it => it.keep_curry_through(kept))
-  expect (kept == 10) == db.allows("cy", it => {
+  extra_days: Size = each(0, 2, 3, 4)
+  expect (extra_days == 3) == db.allows("cy", it => {
     it.give_curry("cy")
-    it.keep_curry_through(kept)
+    it.give_extra_days(extra_days)
   })
+
+  expect not db.allows("ann", it => it.give_extra_days(5))
+  expect not db.allows("ann", it => it.keep_curry_through(11))
 }
