@@ -83,7 +83,7 @@ Cleaning:
 - A possible owner who hasn't answered is asked on My food, with their own last day, even once that has passed. Their reminder describes the container only on the first day that counts for them, as their calendar stands that morning, and leaves out its note. Nobody gets two reminders in a morning.
 - "Not mine" changes nothing, and isn't refused, if you've already answered or were never asked. The switch also answers for what's been thrown out, in case that's undone.
 - A claimed container's days in the fridge count from its report.
-- A taker sees their extra days as "Extra time" on My food. Colleagues aren't told how many there are, which would give away past days off.
+- A taker sees their extra days as "Extra time" on My food, broken by any days that are away, closed or paused. Colleagues aren't told how many there are, which would give away past days off.
 - Food that was taken before there were extra days has as many as would reach its kept date with no days off. So any days that its taker has had off since the flag move it past that date.
 - Food that's due can be taken, and stays due if the taker has had the countdown's days too, with any extra ones. It can then still be thrown out from a list that's open.
 - "I'll have it" is refused if the label has changed since it was shown.

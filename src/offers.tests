@@ -386,6 +386,11 @@ test "a taker who will be away on the food's date has until their first day back
     tab = cy.open_tab("/mine")
     expect tab.is_visible("1 day left")
       and tab.is_visible("Paused while you're away. Safe through Mon, Mar 22.")
+    expect tab.texts(css(".day-strip strong"))
+      == ["Flagged", "Day 1", "Day 2", "Day 3", "Extra time", "Away", "Extra time"]
+    expect tab.texts(css(".day-strip .counts small"))
+      == ["Tue 2", "Wed 3", "Thu 4", "Mar 5 – Mar 12", "Mon 22"]
+    expect tab.texts(css("li[aria-current] small")) == ["Mar 13 – Mar 21"]
 
     skip_days(6)
     expect not is_listed(bo, milk)

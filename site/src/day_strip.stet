@@ -5,11 +5,9 @@ import ../../share/calendar { Calendar, DayKind }
 import ../../src/countdown { Progress }
 
 pub view DayStrip(countdown: Progress, days: Calendar, today: Date) {
-  live own_steps = steps(countdown, days)
-
   <ol class="day-strip" aria-label="The countdown, day by day">
     <Cell first={countdown.flagged_on} last={countdown.flagged_on} today={today} caption="Flagged"/>
-    for i, step in @own_steps key i {
+    for i, step in with_extra_time(steps(countdown, days), countdown.length) key i {
       <Cell
         first={step.first}
         last={step.last}
@@ -17,18 +15,6 @@ pub view DayStrip(countdown: Progress, days: Calendar, today: Date) {
         caption={step.caption()}
         class.counts={step.kind is :working}
         class.over={step.last < today}
-      />
-    }
-
-    // Food that was taken may have kept a later date than its owner's days would give it.
-    if @own_steps.last()?.last.plus_days(1) is some(first) and first <= countdown.last_day {
-      <Cell
-        first={first}
-        last={countdown.last_day}
-        today={today}
-        caption="Extra time"
-        class="counts"
-        class.over={countdown.last_day < today}
       />
     }
   </ol>
@@ -49,14 +35,13 @@ fn dates_text(first: Date, last: Date) -> Text {
   "{locale.date(first, :month_and_day)} – {locale.date(last, :month_and_day)}"
 }
 
-// A step is one working day, or a whole run of days off. `counted` is how many working days there
-// have been by its end.
-data Step { first: Date, last: Date, kind: DayKind, counted: Int }
+// A step is one working day, a whole run of days off, or a run of extra days. `counted` is how many
+// working days there have been by its end.
+data Step { first: Date, last: Date, kind: DayKind, counted: Int, is_extra: Bool = false }
 
 fn steps(countdown: Progress, days: Calendar) -> List<Step> {
   var found = List<Step>(), counted = 0
   for day in countdown.flagged_on.through(countdown.last_day) {
-    if counted == countdown.length { break }
     if day == countdown.flagged_on { continue }
     kind = days.kind(day)
     if kind is :working { counted += 1 }
@@ -70,6 +55,34 @@ fn steps(countdown: Progress, days: Calendar) -> List<Step> {
   found
 }
 
+// Food that was taken may have months of extra days, so those share a step with the weekends among
+// them. Other days off keep their own.
+fn with_extra_time(day_by_day: [Step], length: Int) -> List<Step> {
+  var found = List<Step>()
+  for step in day_by_day {
+    is_extra = match step.kind {
+      :working => step.counted > length
+      :weekend => step.counted >= length
+      else => false
+    }
+
+    if not is_extra {
+      found.push(step)
+      continue
+    }
+
+    first = if found.last()?.is_extra == true {
+      found.remove(found.size - 1).first
+    } else {
+      step.first
+    }
+
+    found.push(Step { ..step, first, kind: :working, is_extra })
+  }
+
+  found
+}
+
 // A run is named for its paused days if it has any, or else its days away, or else its closed days.
 fn Step.extend_to(edit self, day: Date, kind: DayKind) {
   @last = day
@@ -78,7 +91,7 @@ fn Step.extend_to(edit self, day: Date, kind: DayKind) {
 
 fn Step.caption(self) -> Text {
   match @kind {
-    :working => "Day {@counted}"
+    :working => if @is_extra { "Extra time" } else { "Day {@counted}" }
     :weekend => "Weekend"
     :closed => "Closed"
     :away => "Away"
