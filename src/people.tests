@@ -68,6 +68,31 @@ test "an admin can disable another, even the first, but not themselves" with sce
   })
 }
 
+// ## Invitations
+
+// Returns the code in the link that they're mailed.
+fn send_invitation(sender: TestClient, name: Str, role: Role = :member) -> Text {
+  since = checkpoint()
+  sender.send(Server.people.invite(name, "{name}@example.com", role))
+  mailed_code(name, since)
+}
+
+fn is_let_in(code: Str) -> Bool {
+  status = anonymous().post_call(Server.reset.set_password(code, "a-password")).status()
+  expect status is 200 | 403
+  status == 200
+}
+
+test "a disabled admin can't get back in by an invitation that she sent" with scenarios {
+  play(() => {
+    (ann, ann_id) = invited("ann", :admin)
+    code = send_invitation(ann, "ann2", :admin)
+    signed_in("admin").send(Server.people.set_disabled(ann_id, true))
+    skip_days(2)
+    expect not is_let_in(code)
+  })
+}
+
 // ## The pause that disabling starts
 
 // It's Monday, March 1, and Ann has listed a curry.
