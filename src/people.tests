@@ -93,6 +93,124 @@ test "a disabled admin can't get back in by an invitation that she sent" with sc
   })
 }
 
+type Host = Int where 0 <= it <= 1
+type Guest = Int where 0 <= it <= 2
+
+type Move =
+  | invites(Host, Guest, Role)
+  | accepts(Guest)
+  | is_deleted(Guest)
+  | gets_role(Host, Role)
+  | is_disabled(Host, Bool)
+  | restarts
+
+type Moves = List<Move> where it.size <= 6
+
+data HostAccount { client: TestClient, id: Text, role: Role = :admin, is_disabled: Bool = false }
+data Waiting { host: Host, role: Role, code: Text }
+
+// Two hosts send invitations, and the first admin changes their accounts.
+type Lobby {
+  admin: TestClient,
+  hosts: List<HostAccount>,
+  waiting: Map<Guest, Waiting> = Map(),
+  accepted: Set<Guest> = Set(),
+  dead_codes: List<Text> = [],
+}
+
+fn Lobby.end_invitation(edit self, guest: Guest) {
+  if @waiting.swap_remove(guest) is some(ended) { @dead_codes.push(ended.code) }
+}
+
+fn Lobby.end_invitations_from(edit self, host: Host) {
+  for guest in @waiting.keys() {
+    if @waiting[guest].host == host { @end_invitation(guest) }
+  }
+}
+
+fn Lobby.act(edit self, move: Move) {
+  match move {
+    :invites(host, guest, role) => {
+      sender = copy @hosts[host]
+      is_for_member = role is :member and (@waiting.get(guest)?.role else :member) is :member
+      has_rank = sender.role is :admin or (sender.role is :staff and is_for_member)
+      if sender.is_disabled or not has_rank or @accepted.has(guest) {
+        expect send_invitation(sender.client, "guest{guest}", role) fails _
+        return
+      }
+
+      @end_invitation(guest)
+      @waiting[guest] = Waiting {
+        host,
+        role,
+        code: send_invitation(sender.client, "guest{guest}", role),
+      }
+    }
+    :accepts(guest) => if @waiting.swap_remove(guest) is some(invitation) {
+      expect is_let_in(invitation.code)
+      @accepted.add(guest)
+    }
+    :is_deleted(guest) => if @waiting.has(guest) {
+      @admin.send(Server.people.withdraw(id_of(@admin, "guest{guest}")))
+      @end_invitation(guest)
+    }
+    :gets_role(host, role) => {
+      @admin.send(Server.people.set_role(@hosts[host].id, role))
+      if Int(role) < Int(@hosts[host].role) { @end_invitations_from(host) }
+      @hosts[host].role = role
+    }
+    :is_disabled(host, is_disabled) => {
+      @admin.send(Server.people.set_disabled(@hosts[host].id, is_disabled))
+      if is_disabled {
+        @end_invitations_from(host)
+      } else {
+        @hosts[host].client = signed_in("host{host}")
+      }
+
+      @hosts[host].is_disabled = is_disabled
+    }
+    :restarts => {
+      kill()
+      start([])
+    }
+  }
+}
+
+test "an invitation works just until its latest sender is disabled or demoted" (
+  roles: [Role; 3],
+  earlier: Moves,
+  demoted_to: Role?,
+  later: Moves,
+) with scenarios {
+  set_time_limit(120s)
+  play(() => {
+    hosts = List.filled_by(2, host => {
+      (client, id) = invited("host{host}", :admin)
+      HostAccount { client, id }
+    })
+
+    var lobby = Lobby { admin: signed_in("admin"), hosts }
+    for guest in 0..3 { lobby.act(:invites(guest % 2, guest, roles[guest])) }
+
+    // Whatever is drawn, the first host is disabled or given a role.
+    change: Move = if demoted_to is some(role) {
+      :gets_role(0, role)
+    } else {
+      :is_disabled(0, true)
+    }
+
+    for move in earlier + [change] + later { lobby.act(move) }
+
+    for code in lobby.dead_codes { expect not is_let_in(code) }
+    everyone = lobby.admin.send(Server.people.list())
+    for guest in 0..3 {
+      is_there = lobby.waiting.has(guest) or lobby.accepted.has(guest)
+      expect everyone.any(person => person.name == "guest{guest}") == is_there
+      lobby.act(:accepts(guest))
+    }
+  })
+}
+
 // ## The pause that disabling starts
 
 // It's Monday, March 1, and Ann has listed a curry.
