@@ -8,6 +8,8 @@ Who may see and do what:
 
 - A visitor sees nothing but the sign-in form.
 - Anyone who can reach the site and confirm an email address can join, until staff set a work email domain. After that, other addresses need an invitation.
+- Once someone is disabled or demoted, no waiting invitation of theirs lets anyone in. Each is withdrawn, and enabling or promoting them brings none back.
+- An invitation belongs to whoever sent it last. One that was sent before the app saved senders is nobody's, and stays.
 - Every colleague sees each container in the fridge, whose it is, and how its countdown stands. Any of them may flag a container, and any of them may clean the fridge.
 - Only its owner can list a container as theirs, edit it, renew it or take it out.
 - Nobody lists, claims or takes more than 500 containers, counting those in their history. There's no limit for the whole office.
@@ -76,6 +78,7 @@ Cleaning:
 - You may flag your own food, but can't take that flag back, since that would be a second way to renew. That goes by who owns it now, so a flagger who takes the food can't either, and one who gives it away can.
 - Days away are taken on trust, and can be marked from 60 days back to a year ahead. A closed day can be marked as away too.
 - A container that has left the fridge stays in its owner's history for 30 days. Once it's too late for Undo, "Add again" lists it as a new container, on trust that the food is new.
+- Going from admin to staff is a demotion too, and withdraws even the invitations that staff may send. A withdrawn invitation leaves the People screen, and its address can be invited anew. Someone who asks for a lost link again keeps the same sender.
 - Staff are warned that anyone can join only until they change any setting.
 - A cleaner has one list open at a time, on all her devices. Several people can clean at once.
 - On every day of a pause, even a weekend or a day away, an owner who is back is told that it's because their account was disabled. The People screen tells staff of the pause.

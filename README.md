@@ -28,7 +28,7 @@ It's written in Stet, and its tests and `stet run --watch` need Node 22.15 or la
     stet test
     stet prove
 
-With no mail settings, it prints each mail, including the codes to join. It also starts with no admin, but only an admin or staff can open Office settings. **Set the time zone and your work email domain there first.** Until then, days end at midnight UTC, and anyone who finds the site can join. Admins give roles, and can demote or disable each other.
+With no mail settings, it prints each mail, including the codes to join. It also starts with no admin, but only an admin or staff can open Office settings. **Set the time zone and your work email domain there first.** Until then, days end at midnight UTC, and anyone who finds the site can join. Admins give roles, and can demote or disable each other. Disabling or demoting someone withdraws their invitations that nobody has accepted, apart from any that were sent before the app saved senders.
 
 Start reading at src/state.stet, src/rules.stet and src/countdown.stet. src/access.stet says who may do what, and the screens are in site/src.
 
@@ -49,6 +49,7 @@ These hold for every change that the server can make, and are checked again as e
 - Listed food changes hands only while it's offered and in the fridge, and only to whoever is asking. That ends the offer, and keeps its label, its age, its flag and its renewal. Its "safe through" date doesn't come forward, and it gets no more extra days than that takes.
 - Nobody can add, claim or take a container beyond their 500th, counting those in their history. Nothing is reported while 100 unclaimed ones are in the fridge.
 - Only you can change your days away, and only staff can change the office's settings and closed days. A closed day can't be reopened once it has begun, even if the time zone changes.
+- An invitation is only ever saved in the name of whoever is sending it.
 - A day that's paused stays paused. Only staff can pause days, and only today and the 13 after it.
 
 These are proved of the requests that the server answers today, so a new kind of request needs claims of its own:
@@ -66,8 +67,9 @@ These are proved of the requests that the server answers today, so a new kind of
 All of these trust Stet's calendar, time zones, store and sign-in, and say nothing of a call that panics. They stop at what the server sends. The stored rules are about changes, so they don't vouch for rows that an earlier release saved.
 
 ## What's only checked or tested
-That only staff can set someone else's name is checked as each change is saved. These are only tested:
+Two rules are checked as each change is saved: only staff can set someone else's name, and an invitation keeps its sender until it's accepted or withdrawn. It's proved that disabling or demoting someone leaves none in their name. These are only tested:
 
+- That inviting someone saves the sender, and that a withdrawn invitation's link is dead.
 - Turning a moment into a zone's date, including when the clocks change, and choosing the zone for Undo.
 - That food which was due stays due when its owner is disabled.
 - That editing a label, saving the settings, disabling or enabling an account and finishing a list succeed, the order of the lists, and an owner's 30 days of history.

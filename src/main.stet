@@ -11,6 +11,7 @@ import server/config
 import server/earlier_pages
 import server/http
 import server/members
+import server/password_reset
 import server/saved_state
 import ./anonymity  // A release proves the modules that are imported.
 import ./answers
@@ -42,6 +43,11 @@ claim never uses state.State.set_away except [days.set_away, days.set_stretch]
 // Nothing else disables an account or starts a pause, and this one claims that they go together.
 claim never uses members.disable except [people.set_disabled]
 claim never uses state.State.start_pause except [people.set_disabled]
+
+// Nothing else sends an invitation or gives a role, so each invitation has a sender, and ends when
+// they're demoted.
+claim never uses password_reset.invite except [people.Invitation.save]
+claim never uses members.set_role except [people.Invitation.save, people.set_role]
 
 fn main() {
   system.private_file_modes()  // so that this machine's other users can't read what it saves

@@ -66,6 +66,7 @@ Invitation is backend.Change {
     member = password_reset.invite(edit tx, @email, members.as_staff(staff), database)
     members.set_role(edit tx, member.id, @role.rank(), members.as_staff(staff), database)
     db.names.put(member.id, @name)
+    db.inviters.put(member.id, tx.user_id)
   }
 }
 
@@ -73,11 +74,52 @@ Invitation is backend.Change {
 export mutation withdraw(staff: Staff, edit db: State, edit tx: Tx, id: Text) {
   members.withdraw_invitation(edit tx, id, members.as_staff(staff), database)
   db.names.remove(id)
+  db.inviters.remove(id)
 }
 
-export mutation set_role(staff: Staff, edit _db: State, edit tx: Tx, id: Text, role: Role) {
+// Otherwise someone who is disabled or demoted could come back by an invitation to themselves.
+fn withdraw_invitations_from(staff: Staff, edit db: State, edit tx: Tx, sender_id: Str) {
+  claim if succeeds {
+    every id: Text {
+      db.inviters.row(id)
+        == if (old db).inviters.row(id) == sender_id { none } else { (old db).inviters.row(id) }
+    }
+  }
+
+  claim every id: Text {
+    db.names.row(id) == (old db).names.row(id) or (old db).inviters.row(id) == sender_id
+  }
+
+  spec before = db
+  ids = db.inviters.keys_in(:all)
+  for done, id in ids {
+    invariant every other_id: Text {
+      db.inviters.row(other_id)
+        == if before.inviters.row(other_id) == sender_id and ids[..done].has(other_id) {
+          none
+        } else {
+          before.inviters.row(other_id)
+        }
+    }
+
+    if db.inviters.get(id) != sender_id { continue }
+    if tx.members.get(id)?.invited == true {
+      withdraw(staff, edit db, edit tx, id)
+    } else {
+      db.inviters.remove(id)
+    }
+  }
+}
+
+export mutation set_role(staff: Staff, edit db: State, edit tx: Tx, id: Text, role: Role) {
+  claim if succeeds and (old tx).members.get(id) is some(was) and role.rank() < was.role {
+    every invitee_id: Text { db.inviters.row(invitee_id) != id }
+  }
+
   roles.check_at_least(staff.role, :admin)
+  is_demoted = tx.members.get(id) is some(member) and role.rank() < member.role
   members.set_role(edit tx, id, role.rank(), members.as_staff(staff), database)
+  if is_demoted { withdraw_invitations_from(staff, edit db, edit tx, id) }
 }
 
 // For someone who has left. They're signed out and can't sign in, and their rows stay. They can't
@@ -99,7 +141,7 @@ export mutation set_disabled(
     }
   }
 
-  // No other day is paused, and nothing else changes. safe_through.stet shows what follows.
+  // No other day is paused, and no food changes. safe_through.stet shows what follows.
   claim db.only_adds_paused_days(old db, id)
   claim every day: Date {
     if db.is_paused(id, day) and not (old db).is_paused(id, day) {
@@ -107,9 +149,15 @@ export mutation set_disabled(
     }
   }
 
+  // Their invitations go. A stored rule checks that none goes while its link still works.
+  claim if succeeds and is_disabled {
+    every invitee_id: Text { db.inviters.row(invitee_id) != id }
+  }
+
   if is_disabled {
     was_enabled = tx.members.get(id)?.disabled == false
     members.disable(edit tx, id, members.as_staff(staff), database)
+    withdraw_invitations_from(staff, edit db, edit tx, id)
     if was_enabled { db.start_pause(id, tx.now) }
   } else {
     members.enable(edit tx, id, members.as_staff(staff), database)

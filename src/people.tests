@@ -1,6 +1,6 @@
 import tasks
 import test_tabs { css, open_tab }
-import server/scenarios { TestClient, anonymous, checkpoint, kill, move_clock, start }
+import server/scenarios { TestClient, anonymous, checkpoint, kill, move_clock, start, wait }
 import ./account { joined, mailed_code, signed_in }
 import ./cleanouts { throwing_out }
 import ./containers { put_in, seen }
@@ -78,9 +78,9 @@ fn send_invitation(sender: TestClient, name: Str, role: Role = :member) -> Text 
 }
 
 fn is_let_in(code: Str) -> Bool {
-  status = anonymous().post_call(Server.reset.set_password(code, "a-password")).status()
-  expect status is 200 | 403
-  status == 200
+  reply = anonymous().post_call(Server.reset.set_password(code, "a-password"))
+  expect reply.status() == 200 or reply.text_at("code") == "bad-link"
+  reply.status() == 200
 }
 
 test "a disabled admin can't get back in by an invitation that she sent" with scenarios {
@@ -90,6 +90,97 @@ test "a disabled admin can't get back in by an invitation that she sent" with sc
     signed_in("admin").send(Server.people.set_disabled(ann_id, true))
     skip_days(2)
     expect not is_let_in(code)
+  })
+}
+
+test "disabling or demoting someone withdraws just their waiting invitations, for good"
+    with scenarios, test_tabs {
+  play(() => {
+    (admin, (ann, ann_id), (bo, bo_id)) =
+      (signed_in("admin"), invited("ann", :admin), invited("bo", :staff))
+    (di, ed) = (send_invitation(ann, "di", :admin), send_invitation(ann, "ed"))
+    _ = send_invitation(ann, "flo")
+    expect is_let_in(ed)
+    (flo, gus) = (send_invitation(admin, "flo"), send_invitation(bo, "gus"))
+    kill()
+    start([])
+
+    tab = admin.open_tab("/people")
+    expect tab.has_text(css("main"), "also withdraws their invitations that nobody has accepted.")
+    expect tab.has_text(css("main"), "di@example.com")
+    tab.click("Disable ann@example.com")
+    admin.send(Server.people.set_disabled(ann_id, false))
+    expect not is_let_in(di) and not tab.has_text(css("main"), "di@example.com")
+    expect is_let_in(send_invitation(admin, "di"))
+    expect signed_in("ed").send(Server.account.my_name()) == "ed" and is_let_in(flo)
+
+    expect tab.has_text(css("main"), "gus@example.com")
+    admin.send(Server.people.set_role(bo_id, :member))
+    expect not is_let_in(gus)
+  })
+}
+
+test "an invitation is withdrawn even if it's since been promoted, disabled or mailed anew"
+    with scenarios {
+  play(() => {
+    (admin, (bo, bo_id)) = (signed_in("admin"), invited("bo", :staff))
+    var code = send_invitation(bo, "gus")
+    match each(1, 2, 3) {
+      1 => admin.send(Server.people.set_role(id_of(admin, "gus"), :admin))
+      2 => admin.send(Server.people.set_disabled(id_of(admin, "gus"), true))
+      else => {
+        skip_days(1)
+        since = checkpoint()
+        anonymous().send(Server.reset.send_link("gus@example.com"))
+        code = mailed_code("gus", since)
+      }
+    }
+
+    admin.send(Server.people.set_disabled(bo_id, true))
+    expect not is_let_in(code) and admin.send(Server.people.list()).size == 2
+  })
+}
+
+test "an invitation that's still on its way when its sender is disabled or demoted is refused"
+    with scenarios {
+  play(() => {
+    (admin, (ann, ann_id)) = (signed_in("admin"), invited("ann", :admin))
+    change = each(Server.people.set_disabled(ann_id, true), Server.people.set_role(ann_id, :member))
+    inviting = Server.people.invite("di", "di@example.com", :member)
+    statuses = tasks.map_index(2, i => {
+      if i == 0 {
+        return Int(ann.with_slow_body(4s).post_call(inviting).status())
+      }
+
+      wait(1s)
+      Int(admin.post_call(change).status())
+    })
+
+    // The server has it sent again, since its caller has changed.
+    expect statuses == [503, 200]
+    expect ann.send(inviting) fails e and e.kind is :signed_out | :forbidden
+    expect admin.send(Server.people.list()).size == 2
+  })
+}
+
+test "no invitation is left waiting if one is sent and one accepted as their sender goes"
+    with scenarios {
+  play(() => {
+    (admin, (ann, ann_id)) = (signed_in("admin"), invited("ann", :admin))
+    attempts = [
+      (
+        copy admin,
+        each(Server.people.set_disabled(ann_id, true), Server.people.set_role(ann_id, :member)),
+      ),
+      (anonymous(), Server.reset.set_password(send_invitation(ann, "di"), "a-password")),
+      (copy ann, Server.people.invite("ed", "ed@example.com", :admin)),
+    ]
+    simulate(only: [], () => {
+      statuses = tasks.map_index(3, i => Int(attempts[i].0.post_call(attempts[i].1).status()))
+      everyone = admin.send(Server.people.list())
+      expect statuses[0] == 200 and not everyone.any(person => person.is_invited)
+      expect everyone.any(person => person.name == "di") == (statuses[1] == 200)
+    })
   })
 }
 

@@ -16,6 +16,7 @@ pub State is saved_state.Stored {
       names,
       containers: _,
       cleanouts: _,
+      inviters,
       zone_of_old_flags: _,
       day_reached: _,
       days_away,
@@ -28,6 +29,24 @@ pub State is saved_state.Stored {
     is_staff = tx.role >= Role.staff.rank()
     only_own_name = names.all_changes(before.names, (id, _, _) => id == tx.user_id)
     tx.guard_rule("only staff can set someone else's name", only_own_name or is_staff)
+
+    kept_inviters = tx.keeps_rule(
+      "an invitation is in the name of whoever last sent it",
+      inviters.all_changes(
+        before.inviters,
+        (_, _, sender_id) => sender_id is none or sender_id == tx.user_id,
+      ),
+    )
+    proved require kept_inviters
+
+    // This can't be proved, since Stet's accounts don't claim what withdrawing does.
+    tx.guard_rule(
+      "an invitation keeps its sender until it's accepted or withdrawn",
+      inviters.all_changes(
+        before.inviters,
+        (id, _, sender_id) => sender_id is not none or tx.members.get(id)?.invited != true,
+      ),
+    )
 
     kept_settings = tx.keeps_rule(
       "only staff can change the office's settings and closed days",

@@ -70,10 +70,14 @@ pub fn State.start_pause(edit self, person_id: Str, now: Moment) {
   @paused_days.put(person_id, earlier.union(Set.of(first.through(last))))
 }
 
-// Nothing has changed since `before`, except that this person may have more paused days.
+// Nothing has changed since `before`, except that this person may have more paused days, and that
+// their invitations may have gone, along with the names on them.
 pub spec fn State.only_adds_paused_days(self, before: State, person_id: Str) -> Bool {
-  identical(self, State { ..before, paused_days: @paused_days })
+  identical(self, State { ..before, paused_days: @paused_days, names: @names, inviters: @inviters })
     and @paused_days.differs_only_at(before.paused_days, person_id)
+    and every id: Text {
+      @names.row(id) == before.names.row(id) or before.inviters.row(id) == person_id
+    }
     and every day: Date {
       if before.is_paused(person_id, day) { @is_paused(person_id, day) }
     }

@@ -121,6 +121,9 @@ pub type State {
   pub containers: store.Table<Text, Container, store.InMemory, ContainerIndexes> = store.Table(),
   pub cleanouts: store.Table<Text, Cleanout> = store.Table(),  // by the cleaner's id
 
+  // Who last invited each person, by that person's id. Early releases didn't save this.
+  pub inviters: store.Table<Text, Text> = store.Table(),
+
   // The zone of each flag that doesn't have its own. It's none until the settings are next saved.
   pub readonly zone_of_old_flags: Text? = none,
 

@@ -1,5 +1,6 @@
 // These tests break each rule in rules.stet on purpose. The mutations never do, so nothing else
 // would notice if a rule were weakened or removed.
+import server/password_reset
 import ./countdown { march }
 
 fn noon(day: Int) -> Moment { march(day).start_of_day() + 12h }
@@ -66,6 +67,24 @@ test "only staff can set someone else's name" {
   expect State {}.allows("ann", db => db.names.put("ann", "Ann"))
   expect not State {}.allows("bo", db => db.names.put("ann", "Ann"))
   expect State {}.allows("bo", role: :staff, db => db.names.put("ann", "Ann"))
+}
+
+test "an invitation is in the name of whoever last sent it" {
+  user = each("ann", "bo")
+  expect State {}.allows(user, role: :admin, db => db.inviters.put("di", "ann")) == (user == "ann")
+}
+
+test "an invitation keeps its sender until it's accepted or withdrawn" {
+  var db = State {}, tx = saved_state.fake_tx("ann", noon(1), Role.admin.rank())
+  di = password_reset.invite(edit tx, "di@example.com", members.allowed_by_app(), database)
+  db.inviters.put(di.id, "ann")
+  is_withdrawn = each(false, true)
+  if is_withdrawn {
+    members.withdraw_invitation(edit tx, di.id, members.allowed_by_app(), database)
+  }
+
+  saved_state.run_rules(db, State {}, edit tx)
+  expect (tx.broken_rule is none) == is_withdrawn
 }
 
 test "only its owner can list, edit, renew or take out a container" {

@@ -15,6 +15,9 @@ view PeopleScreen() at "/people" in Shell {
     <p class="muted">
       "Disabling someone pauses their countdowns for {days_in_pause} days. After that they run again, even if the account is still disabled."
     </p>
+    <p class="muted">
+      "Disabling or demoting someone also withdraws their invitations that nobody has accepted."
+    </p>
     <ul class="list">
       for person in @everyone { <PersonRow person={person} is_admin={@is_admin}/> }
     </ul>
