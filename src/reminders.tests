@@ -134,10 +134,12 @@ test "an owner gets each day's reminder once, and not before eight" (
 
 // ## Unlisted food
 
-// Each mail of the next 24 hours, as whom it's for and its lines about food.
-pub fn next_mornings_mail() -> List<Text> {
+pub fn next_mornings_mail() -> List<Text> { mail_in_next(24h) }
+
+// Each mail, as whom it's for and its lines about food.
+fn mail_in_next(span: Duration) -> List<Text> {
   since = checkpoint()
-  count = mails_in_next(24h)
+  count = mails_in_next(span)
   found = ["ann", "bo", "cy", "admin"].filter_map(name => {
     mails = since.outgoing_calls("MAIL {name}@example.com")
     if mails.is_empty() { return none }
@@ -197,5 +199,41 @@ test "an odd label in a report can't stop someone else's reminder" {
     (ann, admin) = (joined("ann"), signed_in("admin"))
     _ = (put_in_flagged(ann, "Curry", admin), report(admin, "a\u{0}\r\n.\r\n\rb🍝"))
     expect next_mornings_mail()[0].starts_with("ann - Curry is safe through Thursday, March 4.")
+  })
+}
+
+// ## A date that comes round again
+
+test "food that's flagged or reported after the time zone moves west gets its first reminder" {
+  play(() => {
+    Office { ann, bo, cy, admin } = new_office()
+    set_settings(admin, Settings { time_zone: "Pacific/Auckland" })
+    _ = put_in_flagged(cy, "Jam", bo)
+    jam = "- Jam is safe through Thursday, March 4."
+    expect mail_in_next(9h + 55m).is_empty()
+    expect mail_in_next(5m) == ["cy {jam}"]  // It's 8 a.m. on March 2 there.
+
+    expect mail_in_next(1h + 28m).is_empty()
+    set_settings(admin, Settings {})  // It's 20:30 on March 1.
+    _ = put_in_flagged(ann, "Curry", bo)
+    is_reported = each(false, true)
+    if is_reported { _ = report(bo) }
+    if each(false, true) {
+      kill()
+      start([])
+    }
+
+    curry = "- Curry is safe through Thursday, March 4."
+    pasta = "- Pasta (Blue tub, Middle shelf). Your last day to claim it is Thursday, March 4."
+    expected: List<Text> = if is_reported {
+      ["ann {curry} {pasta}", "bo {pasta}", "cy {jam} {pasta}", "admin {pasta}"]
+    } else {
+      ["ann {curry}"]
+    }
+
+    expect mail_in_next(11h + 25m).is_empty()
+    expect mail_in_next(5m) == expected
+    expect mail_in_next(12h).is_empty()
+    expect mail_in_next(12h) == ["ann {curry}", "cy {jam}"]
   })
 }
