@@ -1,4 +1,6 @@
-import server/scenarios { checkpoint, kill, last_as_reply, move_clock, set_peer, start, wait }
+import server/scenarios {
+  TestClient, checkpoint, kill, last_as_reply, move_clock, set_peer, start, wait,
+}
 import ./account { joined, signed_in }
 import ./containers { put_in, taking_out }
 import ./days { go_away }
@@ -235,5 +237,94 @@ test "food that's flagged or reported after the time zone moves west gets its fi
     expect mail_in_next(5m) == expected
     expect mail_in_next(12h).is_empty()
     expect mail_in_next(12h) == ["ann {curry}", "cy {jam}"]
+  })
+}
+
+type Happening = moves_to(HoursEast) | ann_is_flagged | admin_is_flagged | is_reported
+type Wait = Int where 0 <= it <= 24
+
+// Each is followed by a wait of that many hours.
+type Happenings = List<(Happening, Wait)> where it.size <= 4
+
+// `owner` is none for a report.
+data Food { name: Text, owner: Text?, flagged_on: Int }
+
+// This knows nothing of dates, but only that day 1 is a Monday.
+type Postroom {
+  ann: TestClient,
+  admin: TestClient,
+  hour: Int = 9,  // from the start of day 1 in UTC
+  east: Int = 0,
+  foods: List<Food> = [],
+  named: Set<(Text, Int, Text)> = Set(),  // to whom, on which day, and what
+}
+
+fn Postroom.today(self) -> Int { 1 + (@hour + @east).floor_div(24) }
+
+fn Postroom.act(edit self, happening: Happening) {
+  name = "Food{@foods.size}"
+  var owner: Text? = none
+  match happening {
+    :moves_to(east) => {
+      set_settings(@admin, zone_at(east))
+      @east = east
+      return
+    }
+    :ann_is_flagged => (_, owner) = (put_in_flagged(@ann, name, @admin), "ann")
+    :admin_is_flagged => (_, owner) = (put_in_flagged(@admin, name, @ann), "admin")
+    :is_reported => _ = report(@ann, name)
+  }
+
+  @foods.push(Food { name, owner, flagged_on: @today() })
+}
+
+// An owner hears on each of their three days, and everyone hears of a report on its first.
+fn Food.is_news(self, person: Str, today: Int) -> Bool {
+  var counted = 0
+  for day in @flagged_on + 1..=today { counted += Int((day - 1).floor_mod(7) < 5) }
+  (today - 1).floor_mod(7) < 5
+    and if @owner is none { counted == 1 } else { @owner == person and counted is 1..=3 }
+}
+
+fn Postroom.check_mail(edit self, hours: Wait) {
+  since = checkpoint()
+  _ = mails_in_next(1h * hours)
+  @hour += hours
+  today = @today()
+  for person in ["ann", "admin"] {
+    news = @foods.filter(food => food.is_news(person, today)).map(food => food.name)
+    is_mailed = hours > 0
+      and (@hour + @east).floor_mod(24) >= 8
+      and news.any(name => not @named.has((person, today, name)))
+    mails = since.outgoing_calls("MAIL {person}@example.com")
+    expect mails.size == Int(is_mailed)
+    if not is_mailed { continue }
+
+    expect @foods.map(food => food.name).filter(name => mails[0].contains("- {name} ")) == news
+    for name in news { @named.add((person, today, name)) }
+  }
+}
+
+test "however the time zone moves, everyone hears of each day's food, and no mail is a mere repeat" (
+  earlier: Happenings,
+  west: HoursEast,
+  later: Happenings,
+) {
+  set_time_limit(120s)
+  play(() => {
+    var room = Postroom { ann: joined("ann"), admin: signed_in("admin") }
+
+    // Whatever is drawn, the office goes as far east as it can for a while.
+    trip: List<(Happening, Wait)> = [
+      (:moves_to(14), 10),
+      (:moves_to(west), 0),
+      (:ann_is_flagged, 0),
+    ]
+    for (happening, hours) in earlier + trip + later {
+      room.act(happening)
+      room.check_mail(hours)
+    }
+
+    for _ in 0..4 { room.check_mail(12) }
   })
 }
