@@ -33,6 +33,7 @@ claim never uses state.State.is_flagger except [
 
 // Nothing else can ask whether someone other than the caller is a possible owner.
 claim never uses state.State.last_day_to_mail except [reminders.queue_if_due, reminders.send_queued]
+claim never uses state.State.was_mailed except [reminders.send_queued]
 
 // Nothing else answers "Not mine", and these two claim just what they answer.
 claim never uses state.State.answer_not_mine except [answers.say_not_mine, answers.set_long_leave]

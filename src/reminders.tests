@@ -328,3 +328,16 @@ test "however the time zone moves, everyone hears of each day's food, and no mai
     for _ in 0..4 { room.check_mail(12) }
   })
 }
+
+test "a mail that was held up isn't taken as sent when its date comes round again" {
+  play(() => {
+    admin = signed_in("admin")
+    set_settings(admin, Settings { time_zone: "Pacific/Auckland" })
+    _ = put_in_flagged(admin, "Jam", admin)
+    set_peer("smtp", :down)
+    _ = mails_in_next(11h)
+    set_settings(admin, Settings {})
+    set_peer("smtp", :ok)
+    expect [1h, 10h, 2h, 1h].map(mails_in_next) == [0, 0, 1, 0]
+  })
+}

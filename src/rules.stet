@@ -24,6 +24,7 @@ pub State is saved_state.Stored {
       flaggers: _,
       possible_owners: _,
       long_leave,
+      mailed: _,
     } = after
 
     is_staff = tx.role >= Role.staff.rank()

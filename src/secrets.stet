@@ -349,6 +349,24 @@ pub fn State.forget_possible_owners(edit self, container_id: Str) {
   @possible_owners.remove(container_id)
 }
 
+// ## What reminders have named
+// That tells who may own a report, so it's only for their own reminder.
+
+pub fn State.was_mailed(self, person_id: Str, day: Date, container_ids: [Text]) -> Bool {
+  named = @mailed.get(person_id)?.get(day) else Set()
+  container_ids.all(id => named.has(id))
+}
+
+pub fn State.set_mailed(edit self, person_id: Str, day: Date, container_ids: [Text]) {
+  var by_day = @mailed.get(person_id) else Map()
+
+  // No two zones are more than 26 hours apart, so by 8 a.m. only yesterday can come round again.
+  by_day.retain((earlier, _) => time.days_between(earlier, day) <= 1)
+  edit named = by_day.get_or_insert(day, Set())
+  for id in container_ids { named.add(id) }
+  @mailed.put(person_id, by_day)
+}
+
 // ## Who flagged what
 // Nothing here returns a flagger's id. Whoever reports a container is its flagger.
 

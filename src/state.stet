@@ -114,7 +114,9 @@ pub data Settings {
 pub type State {
   pub settings: Settings = Settings {},
   pub closed_days: Set<Date> = Set(),
-  pub reminded_on: Date? = none,  // the last day on which reminders were queued
+
+  // The last day on which reminders were queued. It's cleared if the office's date goes back.
+  pub reminded_on: Date? = none,
 
   // By user id. Show these to others, and not email addresses.
   pub names: store.Table<Text, UserName> = store.Table(),
@@ -140,6 +142,9 @@ pub type State {
 
   // By user id. This is the switch "No unlisted food is mine".
   long_leave: store.Table<Text, Bool> = store.Table(),
+
+  // By user id. These are the containers that their latest reminders named, by the day of the mail.
+  mailed: store.Table<Text, Map<Date, Set<Text>>> = store.Table(),
 }
 
 pub State is store.Tables
@@ -194,6 +199,7 @@ pub fn State.date_for_exit(self, exit: Exit, at: Moment) -> Date {
 }
 
 pub fn State.set_settings(edit self, take settings: Settings, now: Moment) {
+  if local_time(settings.time_zone, now).date < @date_of(now) { @reminded_on = none }
   @day_reached = @latest_day_begun(now)
   @zone_of_old_flags = @old_flags_zone()
   @settings = settings
