@@ -8,6 +8,7 @@ import ./countdown { march }
 import ./days { go_away }
 import ./flags { card_of, flag_as_old, skip_days }
 import ./main { play }
+import ./office { Settings, set_settings }
 import ./people { id_of, time_left }
 import ./answers
 
@@ -89,6 +90,22 @@ test "a report waits for someone who is disabled, just if their pause covers its
     admin.send(Server.people.set_disabled(id_of(admin, "ann"), true))
     skip_days(day - 1)
     expect time_left(bo, report(bo)) == (3, march(last_day))
+  })
+}
+
+test "a report waits for someone whose pause is still to begin, unless their switch is on" {
+  play(() => {
+    Office { ann, bo, cy, admin } = new_office()
+    has_switch_on = each(false, true)
+    ann.send(Server.answers.set_long_leave(has_switch_on))
+    move_clock(16h)  // It's Tuesday in UTC, but still Monday in Los Angeles.
+    admin.send(Server.people.set_disabled(id_of(admin, "ann"), true))
+    set_settings(admin, Settings { time_zone: "America/Los_Angeles" })
+    pasta = report(bo)
+    expected = (3, march(if has_switch_on { 4 } else { 18 }))
+    expect time_left(bo, pasta) == expected
+    for other in [copy bo, cy, admin] { other.send(Server.answers.say_not_mine(pasta)) }
+    expect time_left(bo, pasta) == expected
   })
 }
 
