@@ -163,7 +163,7 @@ pub State is saved_state.Stored {
     proved require kept_listed
 
     kept_reports = tx.keeps_rule(
-      "a report is flagged, and waits for just those who can sign in or are in a pause",
+      "a report is flagged, and waits for just those who can sign in or whose pause isn't over",
       reports_fairly(before, after, tx.members, tx.now),
     )
     proved require kept_reports
@@ -415,7 +415,8 @@ fn are_possible_owners(db: State, ids: Set<Text>, everyone: [Member], now: Momen
 
 fn is_waited_for(db: State, person: Member, today: Date) -> Bool {
   if db.long_leave.get(person.id) == true { return false }
-  not (person.disabled or person.invited) or db.paused_days.get(person.id)?.has(today) == true
+  if not (person.disabled or person.invited) { return true }
+  db.paused_days.get(person.id) is some(paused) and not paused.all(day => day < today)
 }
 
 fn limits_reports(before: State, after: State) -> Bool {

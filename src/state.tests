@@ -349,7 +349,7 @@ test "unclaimed food is thrown out only after each possible owner has had their 
   expect not db.lets_throw_out("cy", day: 4) and db.lets_throw_out("cy", day: 5)
 }
 
-test "a report is flagged, and waits for just those who can sign in or are in a pause" {
+test "a report is flagged, and waits for just those who can sign in or whose pause isn't over" {
   expect State {}.allows("bo", db => db.report_curry())
   expect not State {}.allows("bo", db => {
     db.report_curry()
@@ -362,7 +362,8 @@ test "a report is flagged, and waits for just those who can sign in or are in a 
 
   // A fake Tx has no members, so this asks the rule's own test.
   var db = State {}
-  db.start_pause("bo", noon(1))
+  db.start_pause("bo", noon(each(-12, 1, 2, 3)))
+  db.start_pause("cy", noon(-13))
   everyone = [
     Member { id: "ann", name: "", role: 0 },
     Member { id: "bo", name: "", role: 0, disabled: true },
