@@ -46,7 +46,7 @@ Unlisted food:
 - Any colleague can **report** a container, unless 100 unclaimed ones are in the fridge. It's flagged at once, has no owner, and counts toward nobody's 500. Undo may bring back a 101st.
 - Nobody is shown who reported a container. Only they can withdraw it, while it's unclaimed and in the fridge, and it then vanishes.
 - Until it's claimed, nobody can edit it, renew it, offer it, take it out or clear its flag.
-- Its **possible owners** are fixed when it's reported: everyone who can sign in then, and anyone whose pause covers that day. Someone who is only invited isn't one, unless they're in a pause. Each has their own countdown from the report.
+- Its **possible owners** are fixed when it's reported: everyone who can sign in then, and anyone whose pause isn't over yet, even if a change of time zone means that it's still to begin. Someone who is only invited isn't one, unless they have such a pause. Each has their own countdown from the report.
 - "Not mine" drops that person's countdown for good. However many answer, it still waits for the countdown of someone who is never away.
 - Only you can set your switch "No unlisted food is mine", which starts off. It answers all present reports, and each new one while it's on. Turning it off takes no answer back.
 - Its card shows the latest "safe through" and the most days left among the countdowns that remain. Nobody is shown who else has answered, who is being waited for, or that a possible owner is away today.

@@ -39,7 +39,7 @@ These hold for every change that the server can make, and are checked again as e
 
 - Food that has an owner is marked as thrown out only if it's flagged, and its owner has had all of the countdown's working days since the flag. Weekends, their days away, their paused days, closed days, the day of the flag and today are never among those.
 - Unclaimed food is marked as thrown out only once every possible owner who hasn't answered has had all of those days. Even if they all answer, it waits as long as it would for someone who is never away.
-- A report's possible owners are just those who can sign in then or whose pause covers that day, less anyone whose switch is on. Nobody is added later, only you can answer for yourself, and only you can set your switch.
+- A report's possible owners are just those who can sign in then or whose pause isn't over yet, less anyone whose switch is on. Nobody is added later, only you can answer for yourself, and only you can set your switch.
 - A countdown starts on the day that the flag is raised or the report is made, at the office's full length. It keeps that day and length, even if the time zone changes. Only taking the food changes its extra days.
 - A cleaner's new list has all that's due, and nothing else. She can throw out only what's on it, and nothing that has been renewed or claimed since.
 - A container is renewed at most once, however often it changes hands. A renewal is dated today and clears a flag, and the container can't be flagged in the next seven days. Otherwise, only its flagger clears a flag, and never from their own food.

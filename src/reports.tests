@@ -82,7 +82,7 @@ test "a visitor can't report anything" {
   })
 }
 
-test "a report waits for someone who is disabled, just if their pause covers its day" {
+test "a report waits for someone who is disabled, just if their pause isn't over" {
   play(() => {
     Office { ann, bo, admin, .. } = new_office()
     (day, last_day) = each((1, 17), (14, 30), (15, 18))

@@ -33,11 +33,14 @@ fn State.calendar_of(self, person_id: Str) -> Calendar {
 
 pub fn State.own_calendar(self, user: User) -> Calendar { @calendar_of(user.id) }
 
-fn State.is_in_pause(self, person_id: Str, day: Date) -> Bool {
-  @paused_days.get(person_id)?.has(day) == true
+pub fn State.is_own_pause(self, user: User, day: Date) -> Bool {
+  @paused_days.get(user.id)?.has(day) == true
 }
 
-pub fn State.is_own_pause(self, user: User, day: Date) -> Bool { @is_in_pause(user.id, day) }
+// The pause may be still to begin, if a change of time zone has put the office's date back.
+fn State.has_pause_left(self, person_id: Str, today: Date) -> Bool {
+  @paused_days.get(person_id) is some(paused) and paused.any(day => day >= today)
+}
 
 pub fn State.set_away(edit self, user: User, days: [Date], is_away: Bool) {
   claim every day: Date {
@@ -281,7 +284,7 @@ pub fn State.set_possible_owners(edit self, container_id: Str, everyone: [Member
   today = @date_of(now)
   people = everyone.filter(person => {
     can_sign_in = not person.disabled and not person.invited
-    (can_sign_in or @is_in_pause(person.id, today)) and @long_leave.get(person.id) != true
+    (can_sign_in or @has_pause_left(person.id, today)) and @long_leave.get(person.id) != true
   })
 
   @possible_owners.insert(container_id, Set.of(people.map(person => person.id)))
