@@ -2,7 +2,7 @@ import server/scenarios {
   TestClient, checkpoint, kill, last_as_reply, move_clock, set_peer, start, wait,
 }
 import ./account { joined, signed_in }
-import ./containers { put_in, taking_out }
+import ./containers { foods_in_fridge, put_in, taking_out }
 import ./days { go_away }
 import ./countdown { march }
 import ./flags { put_in_flagged, skip_days }
@@ -201,6 +201,20 @@ test "an odd label in a report can't stop someone else's reminder" {
     (ann, admin) = (joined("ann"), signed_in("admin"))
     _ = (put_in_flagged(ann, "Curry", admin), report(admin, "a\u{0}\r\n.\r\n\rb🍝"))
     expect next_mornings_mail()[0].starts_with("ann - Curry is safe through Thursday, March 4.")
+  })
+}
+
+// ## Odd names
+
+test "a line break in a food's name adds no line to anyone's reminder" {
+  play(() => {
+    Office { bo, cy, .. } = new_office()
+    _ = (report(bo, "Pasta\n\nsecond line"), put_in_flagged(cy, "Jam\ntart", bo))
+    pasta = "- Pasta second line (Blue tub, Middle shelf). Your last day to claim it is Thursday, March 4."
+    jam = "- Jam tart is safe through Thursday, March 4."
+    expect next_mornings_mail()
+      == ["ann {pasta}", "bo {pasta}", "cy {jam} {pasta}", "admin {pasta}"]
+    expect foods_in_fridge(bo) == ["Pasta\n\nsecond line", "Jam\ntart"]
   })
 }
 
