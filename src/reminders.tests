@@ -218,6 +218,60 @@ test "a line break in a food's name adds no line to anyone's reminder" {
   })
 }
 
+// These are Unicode's control characters, and its two other line breaks.
+type ControlCode = u32 where it <= 0x1f or 0x7f <= it <= 0x9f or it == 0x2028 or it == 0x2029
+type Piece = control(ControlCode) | line_break | letter | space | accent | cook
+type Pieces = List<Piece> where it.size <= 5
+
+table Piece.text(self) -> Text {
+  :control(code) => "{Char.of(code) else panic("it's a character")}"
+  :line_break    => "\r\n"
+  :letter        => "a"
+  :space         => " "
+  :accent        => "\u{a0}é"
+  :cook          => "👩\u{200d}🍳"
+}
+
+fn check_one_line_each(pieces: [Piece]) {
+  var name = "", shown = "", is_in_run = false
+  for piece in pieces {
+    is_control = piece is :control(_) | :line_break
+    name.add(piece.text())
+    if not is_control { shown.add(piece.text()) } else if not is_in_run { shown.add(" ") }
+    is_in_run = is_control
+  }
+
+  play(() => {
+    admin = signed_in("admin")
+    _ = (put_in_flagged(admin, name, admin), report(admin, name))
+    since = checkpoint()
+    expect mails_in_next(24h) == 1
+    expect last_as_reply(since.outgoing_calls("MAIL")).body
+        .lines()
+        .filter(line => not line.is_empty())
+      == [
+        "This has been flagged as old:",
+        "- {shown} is safe through Thursday, March 4.",
+        "Is this yours? Nobody listed it, and it has been reported:",
+        "- {shown} (Blue tub, Middle shelf). Your last day to claim it is Thursday, March 4.",
+        "To rescue it, or to say that you're away today, go to https://app.example/mine",
+      ]
+  })
+}
+
+test "each container takes one line of a reminder, whatever its name" (start: Pieces, end: Pieces) {
+  check_one_line_each(start + [:letter] + end)
+}
+
+test "the first and last of each range of control characters are shown as a space" {
+  var pieces: List<Piece> = [:letter]
+  for code in [0, 0x1f, 0x7f, 0x85, 0x9f, 0x2028, 0x2029] {
+    pieces += [:control(u32(code)), :letter]
+  }
+
+  check_one_line_each(pieces)
+}
+
 // ## A date that comes round again
 
 test "food that's flagged or reported after the time zone moves west gets its first reminder" {
