@@ -84,6 +84,7 @@ Cleaning:
 - On every day of a pause, even a weekend or a day away, an owner who is back is told that it's because their account was disabled. The People screen tells staff of the pause.
 - An owner is mailed at 8 a.m. on each day that counts toward one of their countdowns, unless their account is disabled. A mail that's held up goes later that day, or is dropped. The countdown runs whether or not the mail arrives.
 - A possible owner who hasn't answered is asked on My food, with their own last day, even once that has passed. Their reminder describes the container only on the first day that counts for them, as their calendar stands that morning, and leaves out its note. Flagged and reported food share one mail.
+- Each container takes one line of a reminder. Each run of line breaks or other control characters in its name is shown there as one space, and the name is saved as it was typed. Marks that set the direction of text are left alone.
 - When a change of time zone brings a date round again, its reminders go again at 8 a.m., or within 15 minutes if that has passed. Someone who was already mailed for that date is mailed again only if there's food that no earlier mail of that date named. That mail lists all of the day's food.
 - "Not mine" changes nothing, and isn't refused, if you've already answered or were never asked. The switch also answers for what's been thrown out, in case that's undone.
 - A claimed container's days in the fridge count from its report.

@@ -75,7 +75,7 @@ Two rules are checked as each change is saved: only staff can set someone else's
 - That editing a label, saving the settings, disabling or enabling an account and finishing a list succeed, the order of the lists, and an owner's 30 days of history.
 - The owner's name and the days in the fridge that are sent with each container.
 - That a report which was thrown out is in nobody's history, and is forgotten after 30 days.
-- The reminder mail, with whom it goes to, the date in it, the day on which it describes a report and what's sent when a date comes round again, and the limit on who may join.
+- The reminder mail, with whom it goes to, the date in it, that each container takes one line, the day on which it describes a report and what's sent when a date comes round again, and the limit on who may join.
 - That visitors see nothing, and that no other reply shows a day away which no countdown reaches or which extra days make up for, tells a member who is disabled, or tells anyone who else has answered a report or is being waited for.
 - Everything that the page shows. Its tests include screens that are out of date and replies that are lost, and the server's include people acting at once and restarts.
 

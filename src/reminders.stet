@@ -4,6 +4,7 @@
 import error
 import smtp
 import time { Date }
+import unicode
 import zone
 import server/backend { Tx }
 import server/jobs
@@ -119,5 +120,18 @@ fn reported_lines(db: State, person_id: Str, today: Date) -> List<Line> {
 fn long_date(day: Date) -> Text { zone.format("%A, %B %-d", day.start_of_day()) }
 
 fn section(heading: Str, lines: [Line]) -> Text {
-  if lines.is_empty() { "" } else { "{heading}\n\n{lines.map(line => line.text).join("\n")}\n\n" }
+  if lines.is_empty() {
+    ""
+  } else {
+    "{heading}\n\n{lines.map(line => on_one_line(line.text)).join("\n")}\n\n"
+  }
+}
+
+// Anyone can name a report, so a name mustn't be able to add lines to other people's mail.
+fn on_one_line(text: Str) -> Text {
+  parts = unicode.split_where(
+    text,
+    c => unicode.category(c) is :control | :line_separator | :paragraph_separator,
+  )
+  parts.filter(part => not part.is_empty()).join(" ")
 }
