@@ -13,6 +13,11 @@ An owner can give food away by marking it as up for grabs. The first colleague t
 - **Flagged food that's taken from someone on leave gets enough extra days to reach its "safe through" date,** however far off that is, and keeps them even if the giver comes back early. The taker is mailed on each of their working days until then, unless they take it out or renew it. Food that's already due can be taken, and may be thrown out straight afterward.
 - Colleagues see a pause as days away, though they may guess from its length.
 - **One absent person who doesn't answer holds up every report.** Before long leave, turn on "No unlisted food is mine" on the Days away screen, since nobody can do it for you.
+- **A leaver's days away still hold up reports.** A report that's waiting for someone goes on waiting through their days away after they're disabled, though they can no longer sign in to answer.
+- **A mistaken claim can't be undone.** The food then runs on the claimer's days, and can go while its real owner is still away.
+- **A report's one mail can be missed.** It goes only on the first day that counts for each possible owner, so it's lost if the server or the mail relay is down for the rest of that day, or if they clear that day away after 8 a.m. The question stays on My food.
+- **A flag can reveal coming leave.** Its "safe through" date skips the owner's days away, so a colleague can flag their food, read the date and take the flag back, and leave no trace on its card.
+- **A disabled colleague can join under another address,** such as ann+2@example.com, for as long as they get its mail. Setting the work email domain doesn't stop an address that's in it.
 - Colleagues aren't shown who a report is waiting for, but may guess who from its date.
 - The app can't tell whether a reported container is already listed. If it is, it has two entries, and the report can fall due while the owner's entry is still safe.
 - Whoever can read the server's data or its log can see who flagged or reported what, so it's best run by someone with no food in this fridge. A flag shows at once, so an owner may guess from who is at the fridge, or in a very small office.
