@@ -73,8 +73,10 @@ fn send(mailer: Mailer, site_url: Href, owner_id: Str) -> Sent? {
   if owner.disabled or local.time.hour < sending_hour { return none }
 
   (flagged, reported) = (flagged_lines(db, owner_id, now), reported_lines(db, owner_id, local.date))
+
+  // There may be no food to name, or none that an earlier mail of this date didn't.
   container_ids = (flagged + reported).map(line => line.container_id)
-  if db.was_mailed(owner_id, local.date, container_ids) { return none }  // There's nothing new.
+  if db.was_mailed(owner_id, local.date, container_ids) { return none }
 
   news = section("This has been flagged as old:", flagged)
     + section("Is this yours? Nobody listed it, and it has been reported:", reported)
