@@ -64,7 +64,7 @@ These are proved of the requests that the server answers today, so a new kind of
 - **Days off.** However food became yours, the days left on its card don't go down when more days are away, paused or closed, or while such days go by. Food that was taken before there were extra days is safe through the date that it kept.
 - **Reports.** A report's card has the latest date and the most days left among the countdowns that remain, and never says that someone is away today. You're asked about each report in the fridge that you may own and haven't answered, and no others, and told your own last day. "Not mine" answers just that report, turning the switch on answers them all, and turning it off takes nothing back.
 - **"Safe through".** Food is never due on or before the date that was sent with it, whatever then happens to the settings. That promise ends if its flag is cleared, if staff reopen a closed day, or if someone that it waits for clears a day away or answers "Not mine". Taking food never makes it due, and the taker is given a date with the same promise. A possible owner's own last day is safe too, whatever the other possible owners answer or clear.
-- **Pauses.** The day on which your account is disabled, and the 13 after it, are never counted as your working days. Nothing else pauses a day, not even disabling you again while you're disabled, or an attempt that's refused. Disabling or enabling an account brings no "safe through" date forward, and changes no card that isn't waiting for that person. Each person's countdown is the same whether a day is paused or away, and only its owner's card says that it's a pause.
+- **Pauses.** The day on which your account is disabled, and the 13 after it, are never counted as your working days. Nothing else pauses a day, not even disabling you again while you're disabled, or an attempt that's refused. Disabling or enabling an account brings no "safe through" date forward, and changes the countdown of no food that isn't waiting for that person. Each person's countdown is the same whether a day is paused or away, and only its owner's card says that it's a pause.
 - **The two lists.** Every container in the fridge is on exactly one of them, once. It's on "Throw out" if it was due when the list was opened, is due now, and hasn't been renewed or claimed since. Otherwise it's on "Leave alone".
 - **What's allowed succeeds.** That covers adding, taking out, putting back, flagging, taking a flag back, renewing, reporting, withdrawing, claiming, offering, taking an offer back, taking food, answering, setting the switch, marking days, opening a list and throwing out.
 - **Who flagged or reported.** No reply tells you which colleague flagged or reported a container. Whoever it was, each of your requests about containers, flags, reports or lists gets the same reply or refusal, and saves the same things. Raising a flag, making a report or taking either back leaves no trace of who did it in the app's other rows. Other requests and the mail never call `is_flagger`, the one function that can ask. Nothing is proved about how long a reply takes.
