@@ -2,15 +2,16 @@ import server/access_test { Customer }
 import server/scenarios { TestClient, anonymous }
 import server/two_worlds
 import ../share/labels { Label }
-import ./account { joined, signed_in }
-import ./cleanouts { throwing_out }
-import ./containers { put_in, taking_out }
-import ./countdown { march }
+import ./cleanouts
+import ./containers
 import ./days { Stretch }
-import ./flags { put_in_flagged, skip_days }
+import ./flags
+import ./helpers {
+  give, invited, joined, march, offer, put_in, put_in_flagged, signed_in, skip_days, taking_out,
+  throwing_out,
+}
 import ./main { play }
-import ./offers { give, offer }
-import ./people { invited }
+import ./people
 
 // This fails if a user can see or change what's another's, or use what's only for staff. It finds
 // each export by itself. What colleagues are meant to share is listed here.

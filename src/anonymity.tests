@@ -2,17 +2,15 @@
 // outsider something different.
 import server/scenarios { Reply, TestClient, anonymous }
 import server/two_worlds
-import ./account { joined, signed_in }
-import ./containers { put_in, seen, taking_out }
-import ./countdown { march }
-import ./days { Stretch, go_away }
-import ./flags { flag_as_old, put_in_flagged, skip_days }
-import ./main { play }
-import ./offers { give, offer, taking }
-import ./people { invited }
-import ./cleanouts { throwing_out }
 import ./answers
-import ./reports { Office, new_office, report, throw_out_pasta }
+import ./days { Stretch }
+import ./helpers {
+  Office, flag_as_old, give, go_away, invited, joined, march, new_office, offer, put_in,
+  put_in_flagged, report, seen, signed_in, skip_days, taking, taking_out, throw_out_pasta,
+  throwing_out,
+}
+import ./main { play }
+import ./people
 
 with scenarios
 

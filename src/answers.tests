@@ -1,16 +1,16 @@
 import tasks
 import test_tabs { css }
 import server/scenarios { TestClient, becomes_true, kill, move_clock, start, wait }
-import ./account { joined, signed_in }
-import ./cleanouts { throwing_out }
-import ./countdown { march }
-import ./days { go_away }
-import ./flags { card_of, is_listed, put_in_flagged, skip_days }
-import ./main { play }
-import ./people { id_of, time_left }
-import ./reminders { mails_in_next }
-import ./reports { Office, new_office, report, throw_out_pasta }
+import ./cleanouts
 import ./containers
+import ./days
+import ./helpers {
+  Office, card_of, go_away, id_of, is_listed, joined, mails_in_next, march, new_office,
+  put_in_flagged, report, signed_in, skip_days, throw_out_pasta, throwing_out, time_left,
+}
+import ./main { play }
+import ./people
+import ./reports
 
 with scenarios
 

@@ -2,12 +2,13 @@ import tasks
 import test_tabs { css }
 import server/scenarios { TestClient, anonymous, becomes_true, kill, start, wait }
 import ../share/labels { Label }
-import ./account { joined, signed_in }
-import ./containers { foods_in_fridge, put_in, seen, taking_out }
-import ./days { go_away }
-import ./flags { as_seen_by, flag_as_old, put_in_flagged, skip_days }
+import ./account
+import ./flags
+import ./helpers {
+  as_seen_by, flag_as_old, foods_in_fridge, go_away, joined, offer, put_in, put_in_flagged,
+  signed_in, skip_days, taking_out, throwing_out,
+}
 import ./main { play }
-import ./offers { offer }
 import ./reports
 
 with scenarios
@@ -22,10 +23,6 @@ fn friday() -> Friday {
   skip_days(4)
   list = cy.send(Server.cleanouts.open())
   Friday { ann, bo, cy, curry, list }
-}
-
-pub fn throwing_out(list: Str, id: Str, food: Str = "Curry") -> calls.ExportCall<()> {
-  Server.cleanouts.throw_out(list, seen(id, food))
 }
 
 test "only food whose countdown has run out can be thrown out, even by an admin" {

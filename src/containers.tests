@@ -1,28 +1,14 @@
 import tasks
 import test_tabs { css, open_tab }
-import server/scenarios { TestClient, anonymous, becomes_true, kill, move_clock, start, wait }
-import ./account { join_by_form, joined, signed_in }
-import ./countdown { march }
+import server/scenarios { anonymous, becomes_true, kill, move_clock, start, wait }
+import ./helpers {
+  HoursEast, foods_in_fridge, join_by_form, joined, march, put_in, set_settings, signed_in,
+  taking_out, zone_at,
+}
 import ./main { play }
-import ./office { HoursEast, Settings, set_settings, zone_at }
+import ./office { Settings }
 
 with scenarios
-
-// Lists a container, and returns its id.
-pub fn put_in(owner: TestClient, food: Str) -> Text {
-  owner.send(Server.containers.add(Label { food }))
-}
-
-// A container from `put_in`, as a page would have seen it.
-pub fn seen(id: Str, food: Str) -> Seen<Item> { Seen.of(Item { id, label: Label { food } }) }
-
-pub fn taking_out(id: Str, food: Str) -> calls.ExportCall<()> {
-  Server.containers.take_out(seen(id, food))
-}
-
-pub fn foods_in_fridge(colleague: TestClient) -> List<Text> {
-  colleague.send(Server.containers.in_fridge()).map(card => Text(card.label.food))
-}
 
 test "colleagues see what's in the fridge, even after a restart, and visitors don't" {
   play(() => {

@@ -1,8 +1,4 @@
-// March 1, 2027 is a Monday, and it's the day on which every scene starts. A number outside the
-// month runs on into the months around it.
-pub fn march(day: Int) -> Date {
-  Date { year: 2027, month: 3, day: 1 }.plus_days(day - 1) else panic("that's too far away")
-}
+import ./helpers { march }
 
 fn flagged(day: Int, away: [Int] = [], closed: [Int] = [], length: RescueDays = 3) -> Countdown {
   Countdown {

@@ -1,28 +1,12 @@
 import test_tabs { css }
-import server/scenarios { TestClient, kill, move_clock, start }
-import ./account { joined, signed_in }
-import ./countdown { march }
-import ./flags { card_of, put_in_flagged }
+import server/scenarios { kill, move_clock, start }
+import ./helpers {
+  card_of, days_that_are, go_away, joined, march, put_in_flagged, set_settings, signed_in,
+}
 import ./main { play }
-import ./office { Settings, set_settings }
+import ./office { Settings }
 
 with scenarios
-
-// Marks them as away from one day of March through another.
-pub fn go_away(colleague: TestClient, first: Int, last: Int) {
-  _ = colleague.send(
-    Server.days.set_stretch(Stretch { first: march(first), last: march(last) }, true)
-  )
-}
-
-// The days of March that are of this kind for them.
-pub fn days_that_are(kind: calendar.DayKind, colleague: TestClient) -> List<Int> {
-  days = colleague.send(Server.days.mine())
-  march(1)
-    .through(march(31))
-    .filter(day => days.calendar.kind(day) == kind)
-    .map(day => Int(day.day))
-}
 
 test "days away are marked and cleared for one person, and closed days for everyone" {
   play(() => {

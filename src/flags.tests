@@ -1,38 +1,17 @@
 import tasks
 import test_tabs { BrowserTab, css }
 import server/scenarios { TestClient, anonymous, becomes_true, kill, move_clock, start, wait }
-import ./account { joined, signed_in }
-import ./cards { Card }
 import ./cleanouts
-import ./containers { put_in, seen, taking_out }
-import ./countdown { march }
-import ./days { go_away }
+import ./containers
+import ./days
+import ./helpers {
+  card_of, flag_as_old, go_away, is_listed, joined, march, put_in, put_in_flagged, seen,
+  set_settings, signed_in, skip_days, taking_out, throwing_out,
+}
 import ./main { play }
-import ./office { Settings, set_settings }
+import ./office { Settings }
 
 with scenarios
-
-pub fn card_of(colleague: TestClient, id: Str) -> Card {
-  in_fridge = colleague.send(Server.containers.in_fridge())
-  in_fridge.first_where(card => card.id == id) else panic("it isn't in the fridge")
-}
-
-pub fn as_seen_by(colleague: TestClient, id: Str) -> Seen<Item> {
-  Seen.of(Item { id, label: card_of(colleague, id).label })
-}
-
-pub fn flag_as_old(colleague: TestClient, id: Str) {
-  colleague.send(Server.flags.raise(as_seen_by(colleague, id)))
-}
-
-// Lists a container and has it flagged. Returns its id.
-pub fn put_in_flagged(owner: TestClient, food: Str, flagger: TestClient) -> Text {
-  id = put_in(owner, food)
-  flag_as_old(flagger, id)
-  id
-}
-
-pub fn skip_days(days: Int) { move_clock(24h * days) }
 
 fn days_left(colleague: TestClient, id: Str) -> Int? { card_of(colleague, id).countdown?.days_left }
 
@@ -75,12 +54,6 @@ test "days begin and end by the office's clocks" {
     move_clock(2m)
     expect days_left(ann, curry) == 0
   })
-}
-
-// Whether a list that's opened now has this container to throw out.
-pub fn is_listed(cleaner: TestClient, id: Str) -> Bool {
-  _ = cleaner.send(Server.cleanouts.open())
-  cleaner.send(Server.cleanouts.lists())?.throw_out.any(line => line.id == id) == true
 }
 
 test "a countdown ends at the office's midnight after the clocks have gone forward" {
@@ -355,9 +328,7 @@ test "an owner's history always offers just one way to bring a container back" (
     curry = put_in_flagged(ann, "Curry", ann)
     skip_days(4)
     list = ann.send(Server.cleanouts.open())
-    ann.send(
-      if is_thrown_out { cleanouts.throwing_out(list, curry) } else { taking_out(curry, "Curry") }
-    )
+    ann.send(if is_thrown_out { throwing_out(list, curry) } else { taking_out(curry, "Curry") })
     move_clock(1h * hours)
 
     tab = ann.open_tab("/mine")

@@ -2,31 +2,20 @@ import tasks
 import test_tabs { css }
 import server/scenarios { TestClient, anonymous, becomes_true, kill, start, wait }
 import ../share/labels { Label }
-import ./account { joined, signed_in }
-import ./cleanouts { throwing_out }
-import ./containers { put_in, seen, taking_out }
-import ./countdown { march }
-import ./days { Stretch, go_away }
-import ./flags { as_seen_by, card_of, flag_as_old, is_listed, put_in_flagged, skip_days }
+import ./cleanouts
+import ./days { Stretch }
+import ./flags
+import ./helpers {
+  Office, as_seen_by, card_of, flag_as_old, give, go_away, id_of, is_listed, joined, mails_in_next,
+  march, new_office, next_mornings_mail, offer, put_in, put_in_flagged, report, seen, signed_in,
+  skip_days, taking, taking_out, throwing_out, time_left,
+}
 import ./main { play }
-import ./people { id_of, time_left }
-import ./reminders { mails_in_next, next_mornings_mail }
-import ./reports { Office, new_office, report }
+import ./people
 
 with scenarios
 
-pub fn offer(owner: TestClient, id: Str) { owner.send(Server.offers.set_offered(id, true)) }
-
 fn take_offer_back(owner: TestClient, id: Str) { owner.send(Server.offers.set_offered(id, false)) }
-
-pub fn taking(id: Str, food: Str = "Oat milk") -> calls.ExportCall<()> {
-  Server.offers.accept(seen(id, food))
-}
-
-pub fn give(giver: TestClient, id: Str, taker: TestClient) {
-  offer(giver, id)
-  taker.send(Server.offers.accept(as_seen_by(taker, id)))
-}
 
 fn throw_out_milk(cleaner: TestClient, id: Str) {
   cleaner.send(throwing_out(cleaner.send(Server.cleanouts.open()), id, "Oat milk"))

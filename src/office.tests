@@ -1,21 +1,10 @@
 import test_tabs { role }
-import server/scenarios { TestClient, anonymous }
-import ./account { joined, signed_in }
+import server/scenarios { anonymous }
+import ./account
+import ./helpers { invited, joined, set_settings, signed_in }
 import ./main { play }
-import ./people { invited }
 
 with scenarios
-
-pub fn set_settings(staff: TestClient, chosen: Settings) {
-  _ = staff.send(Server.office.update(Edit.of(staff.send(Server.office.settings()), chosen)))
-}
-
-pub type HoursEast = Int where -12 <= it <= 14
-
-// These zones' names count hours to the west.
-pub fn zone_at(east: HoursEast) -> Settings {
-  Settings { time_zone: if east > 0 { "Etc/GMT-{east}" } else { "Etc/GMT+{-east}" } }
-}
 
 test "staff choose the time zone and a countdown's length" with test_tabs {
   play(() => {

@@ -1,31 +1,19 @@
 import tasks
-import test_tabs { css, open_tab }
+import test_tabs { css }
 import server/scenarios { TestClient, anonymous, checkpoint, kill, move_clock, start, wait }
-import ./account { joined, mailed_code, signed_in }
-import ./cleanouts { throwing_out }
-import ./containers { put_in, seen }
-import ./countdown { march }
-import ./flags { card_of, flag_as_old, is_listed, put_in_flagged, skip_days }
+import ./cleanouts
+import ./days { Stretch }
+import ./flags
+import ./helpers {
+  HoursEast, days_that_are, flag_as_old, go_away, id_of, invited, is_listed, joined, mailed_code,
+  mails_in_next, march, put_in, put_in_flagged, seen, set_settings, signed_in, skip_days,
+  throwing_out, time_left, zone_at,
+}
 import ./main { play }
-import ./office { HoursEast, Settings, set_settings, zone_at }
+import ./office { Settings }
 import ./people
-import ./reminders { mails_in_next }
 import ./reset
 import ./roles { Role }
-import ./days { Stretch, days_that_are, go_away }
-
-// Returns someone whom the admin has invited, and their account's id.
-pub fn invited(name: Str, role: Role = :member) -> (TestClient, Text) {
-  (admin, since) = (signed_in("admin"), checkpoint())
-  admin.send(Server.people.invite(name, "{name}@example.com", role))
-  anonymous().send(Server.reset.set_password(mailed_code(name, since), "a-password"))
-  (signed_in(name), id_of(admin, name))
-}
-
-pub fn id_of(staff: TestClient, name: Str) -> Text {
-  everyone = staff.send(Server.people.list())
-  copy (everyone.first_where(it => it.email == "{name}@example.com") else panic("not listed")).id
-}
 
 test "an admin invites someone as staff, demotes them, and disables them"
     with scenarios, test_tabs {
@@ -321,12 +309,6 @@ fn locked_out() -> Monday {
   office.disable_ann()
   flag_as_old(office.admin, office.curry)
   office
-}
-
-// The days that are left, and the date that it's safe through.
-pub fn time_left(colleague: TestClient, id: Str) -> (Int, Date) {
-  shown = card_of(colleague, id).countdown else panic("it isn't flagged")
-  (shown.days_left, shown.last_day)
 }
 
 test "food isn't thrown out in the week that its owner was locked out" with scenarios {

@@ -1,16 +1,15 @@
 import server/scenarios {
   TestClient, checkpoint, kill, last_as_reply, move_clock, set_peer, start, wait,
 }
-import ./account { joined, signed_in }
-import ./containers { foods_in_fridge, put_in, taking_out }
-import ./days { go_away }
-import ./countdown { march }
-import ./flags { put_in_flagged, skip_days }
-import ./main { play }
-import ./office { HoursEast, Settings, set_settings, zone_at }
-import ./people { time_left }
-import ./reports { Office, new_office, report }
 import ./answers
+import ./helpers {
+  HoursEast, Office, foods_in_fridge, go_away, joined, mail_in_next, mails_in_next, march,
+  new_office, next_mornings_mail, put_in, put_in_flagged, report, set_settings, signed_in,
+  skip_days, taking_out, time_left, zone_at,
+}
+import ./main { play }
+import ./office { Settings }
+import ./reports
 
 with scenarios
 
@@ -94,13 +93,6 @@ test "reminders don't pile up while the mail relay is down" {
   })
 }
 
-pub fn mails_in_next(span: Duration) -> Int {
-  since = checkpoint()
-  move_clock(span)
-  wait(30s)
-  since.outgoing_calls("MAIL").size
-}
-
 // A scene below has 16 steps of six hours, and one of them begins with a surprise.
 type Step = Int where 1 <= it <= 16
 type Surprise = new_zone(HoursEast) | relay_is_back
@@ -135,22 +127,6 @@ test "an owner gets each day's reminder once, and not before eight" (
 }
 
 // ## Unlisted food
-
-pub fn next_mornings_mail() -> List<Text> { mail_in_next(24h) }
-
-// Each mail, as whom it's for and its lines about food.
-fn mail_in_next(span: Duration) -> List<Text> {
-  since = checkpoint()
-  count = mails_in_next(span)
-  found = ["ann", "bo", "cy", "admin"].filter_map(name => {
-    mails = since.outgoing_calls("MAIL {name}@example.com")
-    if mails.is_empty() { return none }
-    "{name} {last_as_reply(mails).body.lines().filter(line => line.starts_with("- ")).join(" ")}"
-  })
-
-  expect found.size == count
-  found
-}
 
 test "a possible owner is mailed once, on their first day, along with their own flagged food" {
   play(() => {

@@ -1,34 +1,18 @@
 import tasks
 import test_tabs { css }
-import server/scenarios { TestClient, anonymous, move_clock, wait }
-import ./account { joined, signed_in }
-import ./cleanouts { throwing_out }
-import ./containers { foods_in_fridge, put_in, taking_out }
-import ./countdown { march }
-import ./days { go_away }
-import ./flags { card_of, flag_as_old, skip_days }
-import ./main { play }
-import ./office { Settings, set_settings }
-import ./people { id_of, time_left }
+import server/scenarios { anonymous, move_clock, wait }
 import ./answers
+import ./cleanouts
+import ./flags
+import ./helpers {
+  Office, card_of, flag_as_old, foods_in_fridge, go_away, id_of, joined, march, new_office, put_in,
+  report, set_settings, signed_in, skip_days, taking_out, throw_out_pasta, throwing_out, time_left,
+}
+import ./main { play }
+import ./office { Settings }
+import ./people
 
 with scenarios
-
-// The people of the ticket's cases.
-pub data Office { ann: TestClient, bo: TestClient, cy: TestClient, admin: TestClient }
-
-pub fn new_office() -> Office {
-  Office { ann: joined("ann"), bo: joined("bo"), cy: joined("cy"), admin: signed_in("admin") }
-}
-
-// Reports a container, and returns its id.
-pub fn report(reporter: TestClient, food: Str = "Pasta") -> Text {
-  reporter.send(Server.reports.add(Label { food }))
-}
-
-pub fn throw_out_pasta(cleaner: TestClient, id: Str) {
-  cleaner.send(throwing_out(cleaner.send(Server.cleanouts.open()), id, "Pasta"))
-}
 
 test "a report waits for those who were there, and then only its cleaner can undo throwing it out" {
   play(() => {

@@ -1,7 +1,7 @@
 // These tests break each rule in rules.stet on purpose. The mutations never do, so nothing else
 // would notice if a rule were weakened or removed.
 import server/password_reset
-import ./countdown { march }
+import ./helpers { march }
 
 fn noon(day: Int) -> Moment { march(day).start_of_day() + 12h }
 

@@ -1,0 +1,237 @@
+// The helpers that the test files share. `play`, which starts a scene, is in main.tests, since it
+// calls main.
+//
+// `Server.FILE.NAME(…)` makes the call that the page would. A client's `send` sends it and returns
+// the result, or fails as it would on the page. `post_call` returns the whole reply.
+import calls { Edit, Seen }
+import test_tabs { BrowserTab }
+import time { Date }
+import server/scenarios {
+  Checkpoint, Reply, TestClient, anonymous, as_user, becomes_true, checkpoint, last_as_reply,
+  move_clock, wait,
+}
+import ../share/calendar
+import ../share/joining { anyone_may_join }
+import ../share/labels { Label }
+import ./account
+import ./cards { Card, Item }
+import ./cleanouts
+import ./containers
+import ./days { Stretch }
+import ./flags
+import ./offers
+import ./office { Settings }
+import ./people
+import ./reports
+import ./reset
+import ./roles { Role }
+
+// ## People
+
+// Three colleagues, and the admin.
+pub data Office { ann: TestClient, bo: TestClient, cy: TestClient, admin: TestClient }
+
+pub fn new_office() -> Office {
+  Office { ann: joined("ann"), bo: joined("bo"), cy: joined("cy"), admin: signed_in("admin") }
+}
+
+pub fn joined(name: Str) -> TestClient {
+  if not anyone_may_join { return invited(name).0 }
+  since = checkpoint()
+  _ = post_join(name, none)
+  as_user(name).with_login(post_join(name, mailed_code(name, since)))
+}
+
+pub fn post_join(name: Str, code: Text?) -> Reply {
+  anonymous().post_call(Server.account.join(name, "{name}@example.com", "a-password", code))
+}
+
+// The settings in `play` add an admin, who is `signed_in("admin")`.
+pub fn signed_in(name: Str) -> TestClient {
+  signing_in = Server.account.sign_in("{name}@example.com", "a-password")
+  as_user(name).with_login(anonymous().post_call(signing_in))
+}
+
+pub fn join_by_form(tab: BrowserTab, name: Str) {
+  if not anyone_may_join {
+    _ = invited(name)
+    return sign_in_by_form(tab, name, "a-password")
+  }
+
+  tab.click("Create an account")
+  tab.type("Email", "{name}@example.com")
+  tab.type("Name", name)
+  tab.type("Password", "a-password")
+  since = checkpoint()
+  tab.click("Join")
+  tab.type("Code", mailed_code(name, since))
+  tab.click("Join")
+}
+
+pub fn sign_in_by_form(tab: BrowserTab, name: Str, password: Str) {
+  tab.type("Email", "{name}@example.com")
+  tab.type("Password", password)
+  tab.click("Sign in")
+}
+
+// Returns someone whom the admin has invited, and their account's id.
+pub fn invited(name: Str, role: Role = :member) -> (TestClient, Text) {
+  (admin, since) = (signed_in("admin"), checkpoint())
+  admin.send(Server.people.invite(name, "{name}@example.com", role))
+  anonymous().send(Server.reset.set_password(mailed_code(name, since), "a-password"))
+  (signed_in(name), id_of(admin, name))
+}
+
+pub fn id_of(staff: TestClient, name: Str) -> Text {
+  everyone = staff.send(Server.people.list())
+  copy (everyone.first_where(it => it.email == "{name}@example.com") else panic("not listed")).id
+}
+
+// ## Days and settings
+
+// March 1, 2027 is a Monday, and it's the day on which every scene starts. A number outside the
+// month runs on into the months around it.
+pub fn march(day: Int) -> Date {
+  Date { year: 2027, month: 3, day: 1 }.plus_days(day - 1) else panic("that's too far away")
+}
+
+pub fn skip_days(days: Int) { move_clock(24h * days) }
+
+// Marks them as away from one day of March through another.
+pub fn go_away(colleague: TestClient, first: Int, last: Int) {
+  _ = colleague.send(
+    Server.days.set_stretch(Stretch { first: march(first), last: march(last) }, true)
+  )
+}
+
+// The days of March that are of this kind for them.
+pub fn days_that_are(kind: calendar.DayKind, colleague: TestClient) -> List<Int> {
+  days = colleague.send(Server.days.mine())
+  march(1)
+    .through(march(31))
+    .filter(day => days.calendar.kind(day) == kind)
+    .map(day => Int(day.day))
+}
+
+pub fn set_settings(staff: TestClient, chosen: Settings) {
+  _ = staff.send(Server.office.update(Edit.of(staff.send(Server.office.settings()), chosen)))
+}
+
+pub type HoursEast = Int where -12 <= it <= 14
+
+// These zones' names count hours to the west.
+pub fn zone_at(east: HoursEast) -> Settings {
+  Settings { time_zone: if east > 0 { "Etc/GMT-{east}" } else { "Etc/GMT+{-east}" } }
+}
+
+// ## Looking in the fridge
+
+pub fn foods_in_fridge(colleague: TestClient) -> List<Text> {
+  colleague.send(Server.containers.in_fridge()).map(card => Text(card.label.food))
+}
+
+pub fn card_of(colleague: TestClient, id: Str) -> Card {
+  in_fridge = colleague.send(Server.containers.in_fridge())
+  in_fridge.first_where(card => card.id == id) else panic("it isn't in the fridge")
+}
+
+// The days that are left, and the date that it's safe through.
+pub fn time_left(colleague: TestClient, id: Str) -> (Int, Date) {
+  shown = card_of(colleague, id).countdown else panic("it isn't flagged")
+  (shown.days_left, shown.last_day)
+}
+
+// A container from `put_in`, as a page would have seen it.
+pub fn seen(id: Str, food: Str) -> Seen<Item> { Seen.of(Item { id, label: Label { food } }) }
+
+pub fn as_seen_by(colleague: TestClient, id: Str) -> Seen<Item> {
+  Seen.of(Item { id, label: card_of(colleague, id).label })
+}
+
+// ## Listing, flagging, reporting and giving
+
+// Lists a container, and returns its id.
+pub fn put_in(owner: TestClient, food: Str) -> Text {
+  owner.send(Server.containers.add(Label { food }))
+}
+
+pub fn flag_as_old(colleague: TestClient, id: Str) {
+  colleague.send(Server.flags.raise(as_seen_by(colleague, id)))
+}
+
+// Lists a container and has it flagged. Returns its id.
+pub fn put_in_flagged(owner: TestClient, food: Str, flagger: TestClient) -> Text {
+  id = put_in(owner, food)
+  flag_as_old(flagger, id)
+  id
+}
+
+// Reports a container, and returns its id.
+pub fn report(reporter: TestClient, food: Str = "Pasta") -> Text {
+  reporter.send(Server.reports.add(Label { food }))
+}
+
+pub fn offer(owner: TestClient, id: Str) { owner.send(Server.offers.set_offered(id, true)) }
+
+pub fn give(giver: TestClient, id: Str, taker: TestClient) {
+  offer(giver, id)
+  taker.send(Server.offers.accept(as_seen_by(taker, id)))
+}
+
+pub fn taking(id: Str, food: Str = "Oat milk") -> calls.ExportCall<()> {
+  Server.offers.accept(seen(id, food))
+}
+
+pub fn taking_out(id: Str, food: Str) -> calls.ExportCall<()> {
+  Server.containers.take_out(seen(id, food))
+}
+
+// ## Cleaning
+
+// Whether a list that's opened now has this container to throw out.
+pub fn is_listed(cleaner: TestClient, id: Str) -> Bool {
+  _ = cleaner.send(Server.cleanouts.open())
+  cleaner.send(Server.cleanouts.lists())?.throw_out.any(line => line.id == id) == true
+}
+
+pub fn throwing_out(list: Str, id: Str, food: Str = "Curry") -> calls.ExportCall<()> {
+  Server.cleanouts.throw_out(list, seen(id, food))
+}
+
+pub fn throw_out_pasta(cleaner: TestClient, id: Str) {
+  cleaner.send(throwing_out(cleaner.send(Server.cleanouts.open()), id, "Pasta"))
+}
+
+// ## Mail
+
+// Returns the code in the newest mail to them, which starts with that or with a link that ends in
+// it.
+pub fn mailed_code(name: Str, since: Checkpoint) -> Text {
+  to_them: Text = "MAIL {name.lower_ascii()}@example.com"
+  expect becomes_true(20s, () => not since.outgoing_calls(to_them).is_empty())
+  line = copy last_as_reply(since.outgoing_calls(to_them)).body.lines()[0]
+  Text(line.cut('#').1 else line)
+}
+
+pub fn mails_in_next(span: Duration) -> Int {
+  since = checkpoint()
+  move_clock(span)
+  wait(30s)
+  since.outgoing_calls("MAIL").size
+}
+
+pub fn next_mornings_mail() -> List<Text> { mail_in_next(24h) }
+
+// Each mail, as whom it's for and its lines about food.
+pub fn mail_in_next(span: Duration) -> List<Text> {
+  since = checkpoint()
+  count = mails_in_next(span)
+  found = ["ann", "bo", "cy", "admin"].filter_map(name => {
+    mails = since.outgoing_calls("MAIL {name}@example.com")
+    if mails.is_empty() { return none }
+    "{name} {last_as_reply(mails).body.lines().filter(line => line.starts_with("- ")).join(" ")}"
+  })
+
+  expect found.size == count
+  found
+}
