@@ -2,13 +2,12 @@ import server/access_test { Customer }
 import server/scenarios { TestClient, anonymous }
 import server/two_worlds
 import ../share/labels { Label }
-import ./cleanouts
 import ./containers
 import ./days { Stretch }
 import ./flags
 import ./helpers {
-  give, invited, joined, march, offer, put_in, put_in_flagged, signed_in, skip_days, taking_out,
-  throwing_out,
+  give, invited, joined, march, offer, open_and_throw_out, put_in, put_in_flagged, signed_in,
+  skip_days, taking_out,
 }
 import ./main { play }
 import ./people
@@ -90,5 +89,5 @@ fn use_the_fridge(owner: TestClient, name: Str) {
 fn clean_the_fridge(cleaner: TestClient, name: Str) {
   stew = put_in_flagged(cleaner, "{name}'s stew", cleaner)
   skip_days(7)
-  cleaner.send(throwing_out(cleaner.send(Server.cleanouts.open()), stew, "{name}'s stew"))
+  open_and_throw_out(cleaner, stew, "{name}'s stew")
 }

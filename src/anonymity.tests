@@ -5,9 +5,8 @@ import server/two_worlds
 import ./answers
 import ./days { Stretch }
 import ./helpers {
-  Office, flag_as_old, give, go_away, invited, joined, march, new_office, offer, put_in,
-  put_in_flagged, report, seen, signed_in, skip_days, taking, taking_out, throw_out_pasta,
-  throwing_out,
+  Office, flag_as_old, give, go_away, invited, joined, march, new_office, offer, open_and_throw_out,
+  put_in, put_in_flagged, report, seen, signed_in, skip_days, taking, taking_out, throwing_out,
 }
 import ./main { play }
 import ./people
@@ -126,11 +125,11 @@ test "a colleague can't tell whether an owner was disabled or is away for those 
       )
 
       skip_days(4)
-      bo.send(taking(milk))
+      bo.send(taking(milk, "Oat milk"))
       list = bo.send(Server.cleanouts.open())
       bo.send(throwing_out(list, stew, "Stew"))
       bo.send(Server.flags.renew(put_in_flagged(bo, "Rice", bo)))
-      expect bo.send(throwing_out(list, curry)) fails e and e.kind is :invalid
+      expect bo.send(throwing_out(list, curry, "Curry")) fails e and e.kind is :invalid
     },
     except: ["POST /_calls/account/sign_in"],
   )
@@ -139,7 +138,7 @@ test "a colleague can't tell whether an owner was disabled or is away for those 
 // ## Unlisted food
 
 fn report_three(reporter: TestClient) -> Reply {
-  for _ in 0..3 { _ = report(reporter) }
+  for _ in 0..3 { _ = report(reporter, "Pasta") }
   reporter.post_call(Server.reports.mine())
 }
 
@@ -160,7 +159,7 @@ test "nobody can tell who made a report, even once it's claimed, thrown out or p
     give(ann, ids[0], admin)
     give(admin, ids[0], ann)
     ann.send(Server.flags.renew(put_in_flagged(ann, "Rice", admin)))
-    for id in ids[1..] { throw_out_pasta(admin, id) }
+    for id in ids[1..] { open_and_throw_out(admin, id, "Pasta") }
     admin.send(Server.containers.put_back(ids[2]))
     for outsider in [ann, admin] {
       for i, id in ids {
@@ -179,7 +178,7 @@ test "nobody can tell who has answered, who is waited for, or that they're away 
     // The card's date is meant to show, so the same days count for both. Only Bo is away today.
     go_away(bo, 1, 5)
     go_away(cy, 2, 5)
-    (pasta, milk) = (report(ann), put_in(ann, "Oat milk"))
+    (pasta, milk) = (report(ann, "Pasta"), put_in(ann, "Oat milk"))
     offer(ann, milk)
     _ = worlds.secretly_either(
       owner: bo,
@@ -188,7 +187,8 @@ test "nobody can tell who has answered, who is waited for, or that they're away 
       () => cy.post_call(Server.answers.set_long_leave(true)),
     )
 
-    admin.send(taking(milk))
-    expect throw_out_pasta(admin, pasta) fails e and e.message.contains("still has time")
+    admin.send(taking(milk, "Oat milk"))
+    expect open_and_throw_out(admin, pasta, "Pasta") fails e
+      and e.message.contains("still has time")
   })
 }

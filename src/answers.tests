@@ -6,7 +6,7 @@ import ./containers
 import ./days
 import ./helpers {
   Office, card_of, go_away, id_of, is_listed, joined, mails_in_next, march, new_office,
-  put_in_flagged, report, signed_in, skip_days, throw_out_pasta, throwing_out, time_left,
+  open_and_throw_out, put_in_flagged, report, signed_in, skip_days, throwing_out, time_left,
 }
 import ./main { play }
 import ./people
@@ -24,7 +24,7 @@ test "a report waits for the last of its possible owners, until they say that it
     Office { ann, bo, cy, admin } = new_office()
     go_away(ann, 2, 5)
     go_away(cy, 3, 12)
-    pasta = report(bo)
+    pasta = report(bo, "Pasta")
     expect time_left(bo, pasta) == (3, march(16))
     expect last_days(ann) == [march(10)] and last_days(bo) == [march(4)]
 
@@ -42,7 +42,7 @@ test "a report waits for the last of its possible owners, until they say that it
     expect time_left(bo, pasta) == (0, march(10)) and last_days(cy).is_empty()
     expect admin.send(throwing_out(early, pasta, "Pasta")) fails e
       and e.message.contains("wasn't on your list")
-    throw_out_pasta(admin, pasta)
+    open_and_throw_out(admin, pasta, "Pasta")
     expect last_days(ann).is_empty()
 
     admin.send(Server.containers.put_back(pasta))
@@ -54,7 +54,7 @@ test "a report waits for the last of its possible owners, until they say that it
 test "when everyone has answered, it waits as for someone who is never away, and can be claimed" {
   play(() => {
     Office { ann, bo, cy, admin } = new_office()
-    pasta = report(bo)
+    pasta = report(bo, "Pasta")
     for person in [copy ann, copy bo, cy, copy admin] {
       person.send(Server.answers.say_not_mine(pasta))
     }
@@ -72,7 +72,7 @@ test "an answer is about one report, and a repeat or a newcomer's changes nothin
   play(() => {
     (ann, bo) = (joined("ann"), joined("bo"))
     go_away(ann, 2, 5)
-    (pasta, soup) = (report(bo), report(bo, "Soup"))
+    (pasta, soup) = (report(bo, "Pasta"), report(bo, "Soup"))
     for person in [copy bo, copy bo, joined("di")] {
       person.send(Server.answers.say_not_mine(pasta))
     }
@@ -85,7 +85,7 @@ test "an answer is about one report, and a repeat or a newcomer's changes nothin
 test "when three people answer at once, no answer is lost" {
   play(() => {
     Office { ann, bo, cy, admin } = new_office()
-    (pasta, absent) = (report(bo), [ann, bo, cy])
+    (pasta, absent) = (report(bo, "Pasta"), [ann, bo, cy])
     for person in absent { go_away(person, 2, 26) }
     go_away(admin, 2, 2)
     simulate(only: [], () => {
@@ -107,7 +107,7 @@ test "the switch answers present and new reports, and turning it off takes no an
     go_away(cy, 2, 26)
     curry = put_in_flagged(cy, "Curry", bo)
     cy.send(Server.answers.set_long_leave(true))
-    pasta = report(bo)
+    pasta = report(bo, "Pasta")
     expect time_left(bo, pasta) == (3, march(4))
 
     skip_days(1)
@@ -125,9 +125,9 @@ test "the switch answers present and new reports, and turning it off takes no an
 test "the switch also answers for what was thrown out, and is then put back" {
   play(() => {
     (ann, bo) = (joined("ann"), joined("bo"))
-    pasta = report(bo)
+    pasta = report(bo, "Pasta")
     skip_days(4)
-    throw_out_pasta(bo, pasta)
+    open_and_throw_out(bo, pasta, "Pasta")
     ann.send(Server.answers.set_long_leave(true))
     bo.send(Server.containers.put_back(pasta))
     expect last_days(ann).is_empty() and last_days(bo) == [march(4)]
@@ -140,7 +140,7 @@ test "My food asks about each unanswered report, with the reader's own last day"
   play(() => {
     (ann, bo) = (joined("ann"), joined("bo"))
     go_away(bo, 2, 26)
-    _ = report(bo)
+    _ = report(bo, "Pasta")
     skip_days(4)
     _ = report(bo, "Soup")
     expect not joined("di").open_tab("/mine").is_visible("Is this yours?")
@@ -161,7 +161,7 @@ test "My food asks about each unanswered report, with the reader's own last day"
 test "someone whose claim is overtaken is told so" with test_tabs {
   play(() => {
     (ann, bo) = (joined("ann"), joined("bo"))
-    pasta = report(bo)
+    pasta = report(bo, "Pasta")
     tab = ann.open_tab("/mine")
     tab.click("That's mine: Pasta")
     tab.set_network(:late_request(2s))
@@ -174,7 +174,7 @@ test "someone whose claim is overtaken is told so" with test_tabs {
 test "the Days away screen has the switch, which shows what's saved" with test_tabs {
   play(() => {
     (ann, switch) = (joined("ann"), "No unlisted food is mine")
-    _ = report(ann)
+    _ = report(ann, "Pasta")
     tab = ann.open_tab("/away")
     expect not tab.is_checked(switch)
     tab.click(switch)
@@ -240,7 +240,7 @@ fn Model.act(edit self, person: Person, deed: Deed) {
           and not @people[i].has_switch_on
       })
 
-      @reports.push(Reported { id: report(@admin), day: @today, waits_for })
+      @reports.push(Reported { id: report(@admin, "Pasta"), day: @today, waits_for })
     }
     :answers => if not @reports.is_empty() {
       @clients[person].send(Server.answers.say_not_mine(@reports[0].id))

@@ -5,8 +5,8 @@ import ../share/labels { Label }
 import ./account
 import ./flags
 import ./helpers {
-  as_seen_by, flag_as_old, foods_in_fridge, go_away, joined, offer, put_in, put_in_flagged,
-  signed_in, skip_days, taking_out, throwing_out,
+  as_seen_by, flag_as_old, foods_in_fridge, go_away, joined, offer, open_and_throw_out, put_in,
+  put_in_flagged, signed_in, skip_days, taking_out, throwing_out,
 }
 import ./main { play }
 import ./reports
@@ -31,15 +31,16 @@ test "only food whose countdown has run out can be thrown out, even by an admin"
     (curry, milk) = (put_in_flagged(ann, "Curry", admin), put_in(ann, "Milk"))
     skip_days(3)
     early = admin.send(Server.cleanouts.open())
-    expect admin.send(throwing_out(early, curry)) fails e and e.message.contains("still has time")
+    expect admin.send(throwing_out(early, curry, "Curry")) fails e
+      and e.message.contains("still has time")
     skip_days(1)
-    expect admin.send(throwing_out(early, curry)) fails e
+    expect admin.send(throwing_out(early, curry, "Curry")) fails e
       and e.message.contains("wasn't on your list")
 
     list = admin.send(Server.cleanouts.open())
     expect admin.send(throwing_out(list, milk, "Milk")) fails e
       and e.message.contains("still has time")
-    admin.send(throwing_out(list, curry))
+    admin.send(throwing_out(list, curry, "Curry"))
     expect foods_in_fridge(ann) == ["Milk"]
   })
 }
@@ -48,19 +49,22 @@ test "a renewed container can't be thrown out from an older list, even when it's
   play(() => {
     Friday { ann, bo, cy, curry, list } = friday()
     ann.send(Server.flags.renew(curry))
-    expect cy.send(throwing_out(list, curry)) fails e and e.message.contains("renewed it after")
+    expect cy.send(throwing_out(list, curry, "Curry")) fails e
+      and e.message.contains("renewed it after")
 
     kill()
     start([])
     skip_days(10)
     flag_as_old(bo, curry)
     skip_days(4)
-    expect cy.send(throwing_out(list, curry)) fails e and e.message.contains("renewed it after")
+    expect cy.send(throwing_out(list, curry, "Curry")) fails e
+      and e.message.contains("renewed it after")
 
     new_list = cy.send(Server.cleanouts.open())
-    expect cy.send(throwing_out(list, curry)) fails e and e.message.contains("no longer open")
+    expect cy.send(throwing_out(list, curry, "Curry")) fails e
+      and e.message.contains("no longer open")
     cy.send(Server.cleanouts.finish(list))
-    cy.send(throwing_out(new_list, curry))
+    cy.send(throwing_out(new_list, curry, "Curry"))
   })
 }
 
@@ -75,7 +79,7 @@ test "a listed container is spared by a day away, a flag that's taken back, or b
     }
 
     reason = if rescue == 3 { "already been taken out" } else { "given more time" }
-    expect cy.send(throwing_out(list, curry)) fails e and e.message.contains(reason)
+    expect cy.send(throwing_out(list, curry, "Curry")) fails e and e.message.contains(reason)
     expect cy.send(Server.cleanouts.lists())?.throw_out.size == 0
   })
 }
@@ -83,13 +87,15 @@ test "a listed container is spared by a day away, a flag that's taken back, or b
 test "a list works only for its own cleaner, until she finishes" {
   play(() => {
     Friday { bo, cy, curry, list, .. } = friday()
-    expect anonymous().send(throwing_out(list, curry)) fails e and e.kind is :signed_out
-    expect bo.send(throwing_out(list, curry)) fails e and e.message.contains("no longer open")
+    expect anonymous().send(throwing_out(list, curry, "Curry")) fails e and e.kind is :signed_out
+    expect bo.send(throwing_out(list, curry, "Curry")) fails e
+      and e.message.contains("no longer open")
     bo.send(Server.cleanouts.finish(list))
     expect cy.send(Server.cleanouts.lists()) is not none
       and bo.send(Server.cleanouts.lists()) is none
     cy.send(Server.cleanouts.finish(list))
-    expect cy.send(throwing_out(list, curry)) fails e and e.message.contains("no longer open")
+    expect cy.send(throwing_out(list, curry, "Curry")) fails e
+      and e.message.contains("no longer open")
   })
 }
 
@@ -98,8 +104,8 @@ test "when an owner renews as two cleaners throw out, exactly one of the three s
     Friday { ann, bo, cy, curry, list } = friday()
     attempts = [
       (copy ann, Server.flags.renew(curry)),
-      (copy bo, throwing_out(bo.send(Server.cleanouts.open()), curry)),
-      (copy cy, throwing_out(list, curry)),
+      (copy bo, throwing_out(bo.send(Server.cleanouts.open()), curry, "Curry")),
+      (copy cy, throwing_out(list, curry, "Curry")),
     ]
     simulate(only: [], () => {
       statuses = tasks.map_index(3, i => Int(attempts[i].0.post_call(attempts[i].1).status()))
@@ -114,7 +120,7 @@ test "a cleaner has to look again at a container that was moved since she saw it
     Friday { ann, cy, curry, list, .. } = friday()
     moving = calls.Edit.of(Label { food: "Curry" }, Label { food: "Curry", shelf: :door })
     _ = ann.send(Server.containers.relabel(curry, moving))
-    expect cy.send(throwing_out(list, curry)) fails e and e.code == "changed_elsewhere"
+    expect cy.send(throwing_out(list, curry, "Curry")) fails e and e.code == "changed_elsewhere"
     cy.send(Server.cleanouts.throw_out(list, as_seen_by(cy, curry)))
   })
 }
@@ -122,7 +128,7 @@ test "a cleaner has to look again at a container that was moved since she saw it
 test "what another cleaner threw out leaves her list, and isn't hers to undo" {
   play(() => {
     Friday { bo, cy, curry, .. } = friday()
-    bo.send(throwing_out(bo.send(Server.cleanouts.open()), curry))
+    open_and_throw_out(bo, curry, "Curry")
     expect cy.send(Server.cleanouts.lists())?.throw_out.size == 0
     expect cy.send(Server.containers.put_back(curry)) fails e and e.kind is :forbidden
   })

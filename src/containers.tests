@@ -2,7 +2,7 @@ import tasks
 import test_tabs { css, open_tab }
 import server/scenarios { anonymous, becomes_true, kill, move_clock, start, wait }
 import ./helpers {
-  HoursEast, foods_in_fridge, join_by_form, joined, march, put_in, set_settings, signed_in,
+  HoursEast, foods_in_fridge, history, join_by_form, joined, march, put_in, set_settings, signed_in,
   taking_out, zone_at,
 }
 import ./main { play }
@@ -214,7 +214,7 @@ test "an owner's history is in order within a day too" {
     ann.send(taking_out(soup, "Soup"))
     move_clock(1h)
     ann.send(taking_out(curry, "Curry"))
-    expect ann.send(Server.containers.my_gone()).map(gone => gone.id) == [curry, soup]
+    expect history(ann) == [curry, soup]
   })
 }
 
@@ -231,7 +231,7 @@ test "an owner's history is the reverse of the order in which things left" (
       left.push(id)
     }
 
-    expect ann.send(Server.containers.my_gone()).map(gone => gone.id) == left.reversed()
+    expect history(ann) == left.reversed()
   })
 }
 

@@ -6,14 +6,12 @@ import ./containers
 import ./days
 import ./helpers {
   card_of, flag_as_old, go_away, is_listed, joined, march, put_in, put_in_flagged, seen,
-  set_settings, signed_in, skip_days, taking_out, throwing_out,
+  set_settings, signed_in, skip_days, taking_out, throwing_out, time_left,
 }
 import ./main { play }
 import ./office { Settings }
 
 with scenarios
-
-fn days_left(colleague: TestClient, id: Str) -> Int? { card_of(colleague, id).countdown?.days_left }
 
 test "a countdown runs on its owner's working days, whoever else is away, and through a restart" {
   play(() => {
@@ -26,7 +24,7 @@ test "a countdown runs on its owner's working days, whoever else is away, and th
 
     // These are Monday the 1st to Tuesday the 9th. The 2nd, 5th and 8th count.
     for expected in [3, 3, 2, 2, 2, 1, 1, 1, 0] {
-      expect days_left(bo, curry) == expected
+      expect time_left(bo, curry) == (expected, march(8))
       skip_days(1)
     }
   })
@@ -37,9 +35,9 @@ test "an owner who was ill gets those days back, even after the countdown has ru
     ann = joined("Ann")
     curry = put_in_flagged(ann, "Curry", joined("Bo"))
     skip_days(4)
-    expect days_left(ann, curry) == 0
+    expect time_left(ann, curry) == (0, march(4))
     go_away(ann, 3, 4)
-    expect days_left(ann, curry) == 2
+    expect time_left(ann, curry) == (2, march(8))
   })
 }
 
@@ -50,9 +48,9 @@ test "days begin and end by the office's clocks" {
     move_clock(16h)  // It's 5 p.m. on Monday there, but Tuesday in UTC.
     curry = put_in_flagged(ann, "Curry", admin)
     move_clock(30h + 58m)
-    expect days_left(ann, curry) == 1
+    expect time_left(ann, curry) == (1, march(2))
     move_clock(2m)
-    expect days_left(ann, curry) == 0
+    expect time_left(ann, curry) == (0, march(2))
   })
 }
 
@@ -75,9 +73,9 @@ test "reopening a closed day that's still ahead brings the last day forward, but
     admin.send(Server.days.set_closed(march(4), true))
     curry = put_in_flagged(ann, "Curry", admin)
     skip_days(2)
-    expect card_of(ann, curry).countdown?.last_day == march(5) and days_left(ann, curry) == 2
+    expect time_left(ann, curry) == (2, march(5))
     admin.send(Server.days.set_closed(march(4), false))
-    expect card_of(ann, curry).countdown?.last_day == march(4) and days_left(ann, curry) == 2
+    expect time_left(ann, curry) == (2, march(4))
   })
 }
 
@@ -95,7 +93,7 @@ test "a time zone to the west doesn't move the day of a flag" {
     expect not is_listed(admin, curry)
     expect card_of(ann, curry).countdown?.last_day == march(5)
     move_clock(14h + 58m)  // Friday is over in UTC, but has two minutes to go there.
-    expect not is_listed(admin, curry) and days_left(ann, curry) == 1
+    expect not is_listed(admin, curry) and time_left(ann, curry) == (1, march(5))
     move_clock(2m)
     expect is_listed(admin, curry)
   })
@@ -109,7 +107,7 @@ test "a time zone to the east doesn't cut a countdown's last day short" {
     set_settings(admin, Settings { time_zone: "Pacific/Auckland" })
     expect not is_listed(admin, curry)
     move_clock(11h + 58m)
-    expect not is_listed(admin, curry) and days_left(ann, curry) == 1
+    expect not is_listed(admin, curry) and time_left(ann, curry) == (1, march(4))
     move_clock(2m)
     expect is_listed(admin, curry)
   })
@@ -123,7 +121,7 @@ test "neither a new setting nor taking it out and putting it back changes a coun
     set_settings(admin, Settings { rescue_days: 1 })
     ann.send(taking_out(curry, "Curry"))
     ann.send(Server.containers.put_back(curry))
-    expect days_left(ann, curry) == 2
+    expect time_left(ann, curry) == (2, march(4))
   })
 }
 
@@ -136,7 +134,7 @@ test "a renewal clears the flag for a week, and there's only one" {
     flag_as_old(bo, curry)
     expect bo.send(renewing) fails e and e.kind is :forbidden
     ann.send(renewing)
-    expect days_left(bo, curry) is none
+    expect card_of(bo, curry).countdown is none
 
     skip_days(7)
     expect flag_as_old(bo, curry) fails e and e.message.contains("until after March 8")
@@ -155,7 +153,7 @@ test "only whoever raised a flag can take it back, and never from their own food
     expect ann.send(taking_back) fails e and e.kind is :forbidden
     expect admin.send(taking_back) fails e and e.kind is :forbidden
     bo.send(taking_back)
-    expect days_left(ann, curry) is none
+    expect card_of(ann, curry).countdown is none
 
     flag_as_old(ann, curry)
     expect ann.send(taking_back) fails e and e.kind is :forbidden
@@ -328,7 +326,9 @@ test "an owner's history always offers just one way to bring a container back" (
     curry = put_in_flagged(ann, "Curry", ann)
     skip_days(4)
     list = ann.send(Server.cleanouts.open())
-    ann.send(if is_thrown_out { throwing_out(list, curry) } else { taking_out(curry, "Curry") })
+    ann.send(
+      if is_thrown_out { throwing_out(list, curry, "Curry") } else { taking_out(curry, "Curry") }
+    )
     move_clock(1h * hours)
 
     tab = ann.open_tab("/mine")

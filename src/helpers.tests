@@ -3,6 +3,9 @@
 //
 // `Server.FILE.NAME(…)` makes the call that the page would. A client's `send` sends it and returns
 // the result, or fails as it would on the page. `post_call` returns the whole reply.
+//
+// Most helpers send their call. `taking`, `taking_out` and `throwing_out` only make one, so that a
+// test can send it late, twice or beside another. They take the food's name as its sender saw it.
 import calls { Edit, Seen }
 import test_tabs { BrowserTab }
 import time { Date }
@@ -141,6 +144,11 @@ pub fn time_left(colleague: TestClient, id: Str) -> (Int, Date) {
   (shown.days_left, shown.last_day)
 }
 
+// The ids of their containers that have left the fridge, starting with the latest.
+pub fn history(owner: TestClient) -> List<Text> {
+  owner.send(Server.containers.my_gone()).map(gone => gone.id)
+}
+
 // A container from `put_in`, as a page would have seen it.
 pub fn seen(id: Str, food: Str) -> Seen<Item> { Seen.of(Item { id, label: Label { food } }) }
 
@@ -167,7 +175,7 @@ pub fn put_in_flagged(owner: TestClient, food: Str, flagger: TestClient) -> Text
 }
 
 // Reports a container, and returns its id.
-pub fn report(reporter: TestClient, food: Str = "Pasta") -> Text {
+pub fn report(reporter: TestClient, food: Str) -> Text {
   reporter.send(Server.reports.add(Label { food }))
 }
 
@@ -178,9 +186,7 @@ pub fn give(giver: TestClient, id: Str, taker: TestClient) {
   taker.send(Server.offers.accept(as_seen_by(taker, id)))
 }
 
-pub fn taking(id: Str, food: Str = "Oat milk") -> calls.ExportCall<()> {
-  Server.offers.accept(seen(id, food))
-}
+pub fn taking(id: Str, food: Str) -> calls.ExportCall<()> { Server.offers.accept(seen(id, food)) }
 
 pub fn taking_out(id: Str, food: Str) -> calls.ExportCall<()> {
   Server.containers.take_out(seen(id, food))
@@ -194,12 +200,18 @@ pub fn is_listed(cleaner: TestClient, id: Str) -> Bool {
   cleaner.send(Server.cleanouts.lists())?.throw_out.any(line => line.id == id) == true
 }
 
-pub fn throwing_out(list: Str, id: Str, food: Str = "Curry") -> calls.ExportCall<()> {
+pub fn throwing_out(list: Str, id: Str, food: Str) -> calls.ExportCall<()> {
   Server.cleanouts.throw_out(list, seen(id, food))
 }
 
-pub fn throw_out_pasta(cleaner: TestClient, id: Str) {
-  cleaner.send(throwing_out(cleaner.send(Server.cleanouts.open()), id, "Pasta"))
+pub fn open_and_throw_out(cleaner: TestClient, id: Str, food: Str) {
+  cleaner.send(throwing_out(cleaner.send(Server.cleanouts.open()), id, food))
+}
+
+// The ids on "Leave alone", in the list that she has open.
+pub fn left_alone(cleaner: TestClient) -> List<Text> {
+  lists = cleaner.send(Server.cleanouts.lists()) else panic("she has no list open")
+  lists.leave_alone.map(line => line.id)
 }
 
 // ## Mail

@@ -6,9 +6,10 @@ import ./cleanouts
 import ./days { Stretch }
 import ./flags
 import ./helpers {
-  Office, as_seen_by, card_of, flag_as_old, give, go_away, id_of, is_listed, joined, mails_in_next,
-  march, new_office, next_mornings_mail, offer, put_in, put_in_flagged, report, seen, signed_in,
-  skip_days, taking, taking_out, throwing_out, time_left,
+  Office, as_seen_by, card_of, flag_as_old, give, go_away, history, id_of, is_listed, joined,
+  left_alone, mails_in_next, march, new_office, next_mornings_mail, offer, open_and_throw_out,
+  put_in, put_in_flagged, report, seen, signed_in, skip_days, taking, taking_out, throwing_out,
+  time_left,
 }
 import ./main { play }
 import ./people
@@ -16,14 +17,6 @@ import ./people
 with scenarios
 
 fn take_offer_back(owner: TestClient, id: Str) { owner.send(Server.offers.set_offered(id, false)) }
-
-fn throw_out_milk(cleaner: TestClient, id: Str) {
-  cleaner.send(throwing_out(cleaner.send(Server.cleanouts.open()), id, "Oat milk"))
-}
-
-fn history(owner: TestClient) -> List<Text> {
-  owner.send(Server.containers.my_gone()).map(gone => gone.id)
-}
 
 test "only its owner offers a container or takes that back, and a repeat does nothing" {
   play(() => {
@@ -49,7 +42,7 @@ test "only its owner offers a container or takes that back, and a repeat does no
       expect not card_of(bo, milk).is_offered
     }
 
-    pasta = report(bo)
+    pasta = report(bo, "Pasta")
     for person in [ann, bo, admin] { expect offer(person, pasta) fails e and e.kind is :forbidden }
   })
 }
@@ -72,7 +65,7 @@ test "an offer lasts through whatever else is done to a container, and Undo brin
     skip_days(8)
     flag_as_old(bo, milk)
     skip_days(4)
-    throw_out_milk(bo, milk)
+    open_and_throw_out(bo, milk, "Oat milk")
     bo.send(Server.containers.put_back(milk))
     expect card_of(bo, milk).is_offered and card_of(ann, milk).is_mine
   })
@@ -93,10 +86,10 @@ test "an offer is seen by everyone, and what's taken is the taker's and no longe
     }
 
     skip_days(1)
-    bo.send(taking(milk))
+    bo.send(taking(milk, "Oat milk"))
     card = card_of(bo, milk)
     expect card.is_mine and card.owner == "bo" and not card.is_offered and card.days_in_fridge == 3
-    expect cy.send(taking(milk)) fails e and e.message.contains("isn't up for grabs")
+    expect cy.send(taking(milk, "Oat milk")) fails e and e.message.contains("isn't up for grabs")
 
     change = calls.Edit.of(card.label, Label { food: "Mold" })
     expect ann.send(Server.containers.relabel(milk, change)) fails e and e.kind is :forbidden
@@ -111,15 +104,15 @@ test "only what's offered can be taken, and only by another colleague" {
     Office { ann, bo, admin, .. } = new_office()
     milk = put_in(ann, "Oat milk")
     for other in [copy bo, admin] {
-      expect other.send(taking(milk)) fails e and e.kind is :invalid
+      expect other.send(taking(milk, "Oat milk")) fails e and e.kind is :invalid
     }
 
     for _ in 0..2 { offer(ann, milk) }
-    expect ann.send(taking(milk)) fails e and e.message == "That's already yours."
-    expect anonymous().send(taking(milk)) fails e and e.kind is :signed_out
+    expect ann.send(taking(milk, "Oat milk")) fails e and e.message == "That's already yours."
+    expect anonymous().send(taking(milk, "Oat milk")) fails e and e.kind is :signed_out
     take_offer_back(ann, milk)
-    expect bo.send(taking(milk)) fails e and e.message.contains("isn't up for grabs")
-    expect ann.send(taking(report(bo), "Pasta")) fails e and e.kind is :invalid
+    expect bo.send(taking(milk, "Oat milk")) fails e and e.message.contains("isn't up for grabs")
+    expect ann.send(taking(report(bo, "Pasta"), "Pasta")) fails e and e.kind is :invalid
   })
 }
 
@@ -136,7 +129,7 @@ test "food that's out of the fridge can't be taken until that's undone, and then
 
     ann.send(Server.containers.put_back(milk))
     expect card_of(bo, milk).is_offered
-    expect bo.send(taking(milk)) fails e and e.code == "changed_elsewhere"
+    expect bo.send(taking(milk, "Oat milk")) fails e and e.code == "changed_elsewhere"
     bo.send(Server.offers.accept(as_noted))
     expect card_of(bo, milk).is_mine and card_of(bo, milk).label == noted
   })
@@ -162,10 +155,10 @@ test "the countdown runs on the taker's working days, and the food ends in the t
     give(ann, milk, cy)
     expect time_left(bo, milk) == (3, march(10))
     skip_days(4)
-    expect throw_out_milk(bo, milk) fails e and e.message.contains("still has time")
-    expect bo.send(Server.cleanouts.lists())?.leave_alone.map(line => line.id) == [milk]
+    expect open_and_throw_out(bo, milk, "Oat milk") fails e and e.message.contains("still has time")
+    expect left_alone(bo) == [milk]
     skip_days(6)
-    throw_out_milk(bo, milk)
+    open_and_throw_out(bo, milk, "Oat milk")
     expect history(cy) == [milk] and history(ann).is_empty()
     expect ann.send(Server.containers.put_back(milk)) fails e and e.kind is :forbidden
   })
@@ -179,7 +172,7 @@ test "a renewal that's used stays used, however often the food changes hands" {
     offer(ann, milk)
     ann.send(renewing)
     skip_days(1)
-    cy.send(taking(milk))
+    cy.send(taking(milk, "Oat milk"))
     skip_days(6)
     expect flag_as_old(bo, milk) fails e and e.message.contains("until after March 8")
 
@@ -202,8 +195,9 @@ test "an offer that nobody takes changes neither the reminders nor the countdown
     }
 
     expect next_mornings_mail().is_empty()
-    throw_out_milk(bo, milk)
-    expect cy.send(taking(milk)) fails e and e.message.contains("already been thrown out")
+    open_and_throw_out(bo, milk, "Oat milk")
+    expect cy.send(taking(milk, "Oat milk")) fails e
+      and e.message.contains("already been thrown out")
   })
 }
 
@@ -220,7 +214,7 @@ test "food that's taken from someone who is away or disabled keeps its date" {
 
     skip_days(11)  // It's Friday the 12th, and Cy's own three days were over a week ago.
     expect time_left(cy, milk) == (3, march(17))
-    cy.send(taking(milk))
+    cy.send(taking(milk, "Oat milk"))
     kill()
     start([])
     expect time_left(cy, milk) == (4, march(17))
@@ -244,7 +238,7 @@ test "someone with 500 containers can't take another, but giving one away makes 
     (milk, yogurts) = (put_in(ann, "Oat milk"), List.filled_by(500, _ => put_in(bo, "Yogurt")))
     expect give(ann, milk, bo) fails e and e.message.contains("500 containers")
     give(bo, yogurts[0], ann)
-    bo.send(taking(milk))
+    bo.send(taking(milk, "Oat milk"))
   })
 }
 
@@ -254,8 +248,8 @@ test "of two takers and an owner who takes it out at once, exactly one succeeds"
     milk = put_in(ann, "Oat milk")
     offer(ann, milk)
     attempts = [
-      (copy bo, taking(milk)),
-      (copy cy, taking(milk)),
+      (copy bo, taking(milk, "Oat milk")),
+      (copy cy, taking(milk, "Oat milk")),
       (copy ann, taking_out(milk, "Oat milk")),
     ]
     simulate(only: [], () => {
@@ -314,7 +308,7 @@ test "taken food keeps its days while its new owner is locked out" {
   play(() => {
     office = new_office()
     (milk, Office { bo, cy, admin, .. }) = (office.milk_left_on_leave(), office)
-    cy.send(taking(milk))
+    cy.send(taking(milk, "Oat milk"))
     expect time_left(bo, milk) == (4, march(17))
     admin.send(Server.people.set_disabled(id_of(admin, "cy"), true))
     kill()
@@ -325,12 +319,13 @@ test "taken food keeps its days while its new owner is locked out" {
     for days in [6, 13] {
       skip_days(days)
       cleaner = signed_in("bo")
-      expect throw_out_milk(cleaner, milk) fails e and e.message.contains("still has time")
-      expect cleaner.send(Server.cleanouts.lists())?.leave_alone.map(line => line.id) == [milk]
+      expect open_and_throw_out(cleaner, milk, "Oat milk") fails e
+        and e.message.contains("still has time")
+      expect left_alone(cleaner) == [milk]
     }
 
     skip_days(1)
-    throw_out_milk(signed_in("bo"), milk)
+    open_and_throw_out(signed_in("bo"), milk, "Oat milk")
   })
 }
 
@@ -339,7 +334,7 @@ test "extra days move with days away and closed days, and each brings a reminder
     office = new_office()
     (milk, Office { bo, cy, admin, .. }) = (office.milk_left_on_leave(), office)
     wait(1m)  // This morning's mail has gone.
-    cy.send(taking(milk))
+    cy.send(taking(milk, "Oat milk"))
     go_away(cy, 15, 19)
     expect time_left(bo, milk) == (4, march(24))
     _ = cy.send(Server.days.set_stretch(Stretch { first: march(15), last: march(19) }, false))
@@ -358,7 +353,7 @@ test "extra days move with days away and closed days, and each brings a reminder
       expect next_mornings_mail() == mailed and is_listed(bo, milk) == (day == 23)
     }
 
-    throw_out_milk(bo, milk)
+    open_and_throw_out(bo, milk, "Oat milk")
   })
 }
 
@@ -368,7 +363,7 @@ test "a taker who will be away on the food's date has until their first day back
     Office { bo, cy, .. } = office
     go_away(cy, 15, 19)
     milk = office.milk_left_on_leave()
-    cy.send(taking(milk))
+    cy.send(taking(milk, "Oat milk"))
     expect time_left(bo, milk) == (2, march(22))
 
     skip_days(4)
@@ -383,7 +378,7 @@ test "a taker who will be away on the food's date has until their first day back
 
     skip_days(6)
     expect not is_listed(bo, milk)
-    expect bo.send(Server.cleanouts.lists())?.leave_alone.map(line => line.id) == [milk]
+    expect left_alone(bo) == [milk]
     skip_days(1)
     expect is_listed(bo, milk)
   })
@@ -395,7 +390,7 @@ test "extra days are worked out afresh at each taking, and end with the flag" {
     Office { bo, cy, .. } = office
     go_away(bo, 2, 5)
     milk = office.milk_left_on_leave()
-    cy.send(taking(milk))
+    cy.send(taking(milk, "Oat milk"))
     give(cy, milk, bo)
     expect time_left(cy, milk) == (4, march(17))
     bo.send(Server.flags.renew(milk))
@@ -465,7 +460,7 @@ test "a taker whose press is overtaken is told so" with test_tabs {
     tab.click(css(".food", text: "Oat milk"))
     tab.set_network(:late_request(2s))
     tab.click("I'll have it")
-    bo.send(taking(milk))
+    bo.send(taking(milk, "Oat milk"))
     expect becomes_true(15s, () => tab.has_text(css("body"), "Someone may have just taken it."))
     expect becomes_true(15s, () => tab.is_visible("bo took it on. It was put in today"))
   })
@@ -545,7 +540,7 @@ fn Model.act(edit self, person: Person, deed: Deed) {
     :offers(is_offered) => if @tries(person, Server.offers.set_offered(@id, is_offered), is_owner) {
       @is_offered = is_offered
     }
-    :takes => if @tries(person, taking(@id), @is_offered and not is_owner) {
+    :takes => if @tries(person, taking(@id, "Oat milk"), @is_offered and not is_owner) {
       shown = @last_day()
       (@owner, @is_offered, @extra_days) = (person, false, 0)
       while @last_day() < shown { @extra_days += 1 }

@@ -5,9 +5,9 @@ import ./cleanouts
 import ./days { Stretch }
 import ./flags
 import ./helpers {
-  HoursEast, days_that_are, flag_as_old, go_away, id_of, invited, is_listed, joined, mailed_code,
-  mails_in_next, march, put_in, put_in_flagged, seen, set_settings, signed_in, skip_days,
-  throwing_out, time_left, zone_at,
+  HoursEast, days_that_are, flag_as_old, go_away, id_of, invited, is_listed, joined, left_alone,
+  mailed_code, mails_in_next, march, open_and_throw_out, put_in, put_in_flagged, seen, set_settings,
+  signed_in, skip_days, throwing_out, time_left, zone_at,
 }
 import ./main { play }
 import ./office { Settings }
@@ -315,8 +315,7 @@ test "food isn't thrown out in the week that its owner was locked out" with scen
   play(() => {
     office = locked_out()
     skip_days(4)
-    list = office.admin.send(Server.cleanouts.open())
-    expect office.admin.send(throwing_out(list, office.curry)) fails e
+    expect open_and_throw_out(office.admin, office.curry, "Curry") fails e
       and e.message.contains("still has time")
   })
 }
@@ -335,12 +334,13 @@ test "a leaver's food can go once the pause and then its countdown are over"
     for days in [3, 12] {
       skip_days(days)
       list = bo.send(Server.cleanouts.open())
-      expect bo.send(Server.cleanouts.lists())?.leave_alone.map(line => line.id) == [curry]
-      expect bo.send(throwing_out(list, curry)) fails e and e.message.contains("still has time")
+      expect left_alone(bo) == [curry]
+      expect bo.send(throwing_out(list, curry, "Curry")) fails e
+        and e.message.contains("still has time")
     }
 
     skip_days(1)
-    bo.send(throwing_out(bo.send(Server.cleanouts.open()), curry))
+    open_and_throw_out(bo, curry, "Curry")
   })
 }
 
@@ -377,7 +377,7 @@ test "food that was due stays due when its owner is disabled" with scenarios {
     move_clock(1h)
     office.disable_ann()
     expect time_left(bo, curry) == (0, march(4))
-    bo.send(throwing_out(list, curry))
+    bo.send(throwing_out(list, curry, "Curry"))
   })
 }
 

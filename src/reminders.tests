@@ -133,7 +133,7 @@ test "a possible owner is mailed once, on their first day, along with their own 
     Office { ann, bo, cy, admin } = new_office()
     _ = put_in_flagged(ann, "Curry", bo)
     go_away(cy, 2, 5)
-    id = report(bo)
+    id = report(bo, "Pasta")
     admin.send(Server.answers.say_not_mine(id))
     expect time_left(bo, id) == (3, march(10))
 
@@ -155,7 +155,7 @@ test "a possible owner is mailed once, on their first day, along with their own 
 test "a change of time zone doesn't repeat the mail about a report" {
   play(() => {
     admin = signed_in("admin")
-    _ = report(admin)
+    _ = report(admin, "Pasta")
     set_settings(admin, Settings { time_zone: "Pacific/Auckland" })
 
     // These are 9 a.m. there from Tuesday, when it's still the day before in UTC.
@@ -166,8 +166,8 @@ test "a change of time zone doesn't repeat the mail about a report" {
 test "nobody is mailed about a report that was claimed or withdrawn" {
   play(() => {
     (ann, bo) = (joined("ann"), joined("bo"))
-    ann.send(Server.reports.say_mine(report(bo)))
-    bo.send(Server.reports.withdraw(report(bo)))
+    ann.send(Server.reports.say_mine(report(bo, "Pasta")))
+    bo.send(Server.reports.withdraw(report(bo, "Pasta")))
     expect mails_in_next(24h) == 0
   })
 }
@@ -263,7 +263,7 @@ test "food that's flagged or reported after the time zone moves west gets its fi
     set_settings(admin, Settings {})  // It's 20:30 on March 1.
     _ = put_in_flagged(ann, "Curry", bo)
     is_reported = each(false, true)
-    if is_reported { _ = report(bo) }
+    if is_reported { _ = report(bo, "Pasta") }
     if each(false, true) {
       kill()
       start([])

@@ -5,8 +5,9 @@ import ./answers
 import ./cleanouts
 import ./flags
 import ./helpers {
-  Office, card_of, flag_as_old, foods_in_fridge, go_away, id_of, joined, march, new_office, put_in,
-  report, set_settings, signed_in, skip_days, taking_out, throw_out_pasta, throwing_out, time_left,
+  Office, card_of, flag_as_old, foods_in_fridge, go_away, history, id_of, joined, left_alone, march,
+  new_office, open_and_throw_out, put_in, report, set_settings, signed_in, skip_days, taking_out,
+  throwing_out, time_left,
 }
 import ./main { play }
 import ./office { Settings }
@@ -17,7 +18,7 @@ with scenarios
 test "a report waits for those who were there, and then only its cleaner can undo throwing it out" {
   play(() => {
     Office { ann, bo, cy, admin } = new_office()
-    pasta = report(bo)
+    pasta = report(bo, "Pasta")
     expect card_of(ann, pasta).owner is none and time_left(ann, pasta) == (3, march(4))
 
     skip_days(1)
@@ -26,18 +27,18 @@ test "a report waits for those who were there, and then only its cleaner can und
     expect time_left(di, pasta) == (3, march(4)) and di.send(Server.answers.questions()).is_empty()
 
     skip_days(2)
-    expect throw_out_pasta(cy, pasta) fails e and e.message.contains("still has time")
-    expect cy.send(Server.cleanouts.lists())?.leave_alone.map(line => line.id) == [pasta]
+    expect open_and_throw_out(cy, pasta, "Pasta") fails e and e.message.contains("still has time")
+    expect left_alone(cy) == [pasta]
 
     skip_days(1)
-    throw_out_pasta(cy, pasta)
+    open_and_throw_out(cy, pasta, "Pasta")
     for other in [copy bo, copy admin] {
       expect other.send(Server.containers.put_back(pasta)) fails e and e.kind is :forbidden
     }
 
     cy.send(Server.containers.put_back(pasta))
     expect time_left(ann, pasta) == (0, march(4))
-    throw_out_pasta(cy, pasta)
+    open_and_throw_out(cy, pasta, "Pasta")
     skip_days(1)
     expect cy.send(Server.containers.put_back(pasta)) fails e and e.message.contains("too late")
     expect [ann, bo, cy, admin].all(person => person.send(Server.containers.my_gone()).is_empty())
@@ -47,7 +48,7 @@ test "a report waits for those who were there, and then only its cleaner can und
 test "nobody can edit, renew, flag, unflag or take out what's unclaimed" {
   play(() => {
     Office { bo, admin, .. } = new_office()
-    pasta = report(bo)
+    pasta = report(bo, "Pasta")
     change = calls.Edit.of(Label { food: "Pasta" }, Label { food: "Mold" })
     for person in [bo, admin] {
       expect person.send(Server.containers.relabel(pasta, change)) fails e and e.kind is :forbidden
@@ -61,7 +62,7 @@ test "nobody can edit, renew, flag, unflag or take out what's unclaimed" {
 
 test "a visitor can't report anything" {
   play(() => {
-    expect report(anonymous()) fails e and e.kind is :signed_out
+    expect report(anonymous(), "Pasta") fails e and e.kind is :signed_out
     expect foods_in_fridge(signed_in("admin")).is_empty()
   })
 }
@@ -73,7 +74,7 @@ test "a report waits for someone who is disabled, just if their pause isn't over
     if day > 1 { go_away(ann, 16, 26) }
     admin.send(Server.people.set_disabled(id_of(admin, "ann"), true))
     skip_days(day - 1)
-    expect time_left(bo, report(bo)) == (3, march(last_day))
+    expect time_left(bo, report(bo, "Pasta")) == (3, march(last_day))
   })
 }
 
@@ -85,7 +86,7 @@ test "a report waits for someone whose pause is still to begin, unless their swi
     move_clock(16h)  // It's Tuesday in UTC, but still Monday in Los Angeles.
     admin.send(Server.people.set_disabled(id_of(admin, "ann"), true))
     set_settings(admin, Settings { time_zone: "America/Los_Angeles" })
-    pasta = report(bo)
+    pasta = report(bo, "Pasta")
     expected = (3, march(if has_switch_on { 4 } else { 18 }))
     expect time_left(bo, pasta) == expected
     for other in [copy bo, cy, admin] { other.send(Server.answers.say_not_mine(pasta)) }
@@ -97,7 +98,7 @@ test "a report doesn't wait for someone who had only been invited" {
   play(() => {
     admin = signed_in("admin")
     admin.send(Server.people.invite("di", "di@example.com", :member))
-    pasta = report(admin)
+    pasta = report(admin, "Pasta")
     admin.send(Server.people.set_disabled(id_of(admin, "di"), true))
     expect time_left(admin, pasta) == (3, march(4))
 
@@ -111,7 +112,7 @@ test "a report doesn't wait for someone who had only been invited" {
 test "only its reporter can withdraw a report, and it then leaves the fridge and every list" {
   play(() => {
     Office { ann, bo, cy, admin } = new_office()
-    pasta = report(bo)
+    pasta = report(bo, "Pasta")
     _ = ann.send(Server.cleanouts.open())
     skip_days(4)
     list = cy.send(Server.cleanouts.open())
@@ -134,9 +135,9 @@ test "only its reporter can withdraw a report, and it then leaves the fridge and
 test "a report that's thrown out can't be withdrawn, and is forgotten after 30 days" {
   play(() => {
     bo = joined("bo")
-    pasta = report(bo)
+    pasta = report(bo, "Pasta")
     skip_days(4)
-    throw_out_pasta(bo, pasta)
+    open_and_throw_out(bo, pasta, "Pasta")
     for (days, reason) in [(29, "already been thrown out"), (1, "no longer in the fridge")] {
       skip_days(days)
       wait(5s)
@@ -151,7 +152,7 @@ test "a report that's thrown out can't be withdrawn, and is forgotten after 30 d
 test "a claim is the one renewal, so the food can't be thrown out from an older list" {
   play(() => {
     Office { ann, bo, cy, admin } = new_office()
-    pasta = report(bo)
+    pasta = report(bo, "Pasta")
     skip_days(4)
     from_old_list = throwing_out(cy.send(Server.cleanouts.open()), pasta, "Pasta")
     move_clock(1h)
@@ -170,15 +171,15 @@ test "a claim is the one renewal, so the food can't be thrown out from an older 
 
     skip_days(4)
     expect cy.send(from_old_list) fails e and e.message.contains("renewed it after")
-    throw_out_pasta(cy, pasta)
-    expect ann.send(Server.containers.my_gone()).map(gone => gone.id) == [pasta]
+    open_and_throw_out(cy, pasta, "Pasta")
+    expect history(ann) == [pasta]
   })
 }
 
 test "of two claims, a withdrawal and a throwing out at once, exactly one succeeds" {
   play(() => {
     Office { ann, bo, cy, admin } = new_office()
-    pasta = report(bo)
+    pasta = report(bo, "Pasta")
     skip_days(4)
     attempts = [
       (copy ann, Server.reports.say_mine(pasta)),
@@ -202,23 +203,23 @@ test "the fridge takes 100 reports, and someone with 500 containers can report b
   set_time_limit(120s)
   play(() => {
     (ann, bo) = (joined("ann"), joined("bo"))
-    reported = List.filled_by(99, _ => report(ann))
+    reported = List.filled_by(99, _ => report(ann, "Pasta"))
     for _ in 0..499 { _ = put_in(ann, "Yogurt") }
     reporting = Server.reports.add(Label { food: "Jam" })
     expect tasks.map_index(3, _ => Int(bo.post_call(reporting).status())).sorted()
       == [200, 400, 400]
-    expect report(ann) fails e and e.message.contains("100 unclaimed")
+    expect report(ann, "Pasta") fails e and e.message.contains("100 unclaimed")
 
     ann.send(Server.reports.say_mine(reported[0]))
-    expect ann.send(Server.reports.say_mine(report(ann))) fails e
+    expect ann.send(Server.reports.say_mine(report(ann, "Pasta"))) fails e
       and e.message.contains("500 containers")
 
     // Throwing one out makes room too, and that can be undone even once the room has been taken.
     skip_days(4)
-    throw_out_pasta(bo, reported[1])
-    _ = report(ann)
+    open_and_throw_out(bo, reported[1], "Pasta")
+    _ = report(ann, "Pasta")
     bo.send(Server.containers.put_back(reported[1]))
-    expect report(ann) fails e and e.message.contains("100 unclaimed")
+    expect report(ann, "Pasta") fails e and e.message.contains("100 unclaimed")
   })
 }
 
@@ -254,7 +255,7 @@ test "a container is reported once, from the Fridge or Cleanout screen, and is t
 test "a colleague can only claim what someone else reported, and it's then theirs" with test_tabs {
   play(() => {
     (ann, bo) = (joined("ann"), joined("bo"))
-    _ = report(bo)
+    _ = report(bo, "Pasta")
     tab = ann.open_tab("/")
     tab.click(css(".food", text: "Pasta"))
     expect tab.texts(css("dialog button:not(.icon)")) == ["That's mine"]
@@ -271,7 +272,7 @@ test "a colleague can only claim what someone else reported, and it's then their
 test "reports are on the cleaner's two lists, like any container" with test_tabs {
   play(() => {
     bo = joined("bo")
-    _ = report(bo)
+    _ = report(bo, "Pasta")
     skip_days(4)
     _ = report(bo, "Soup")
     tab = bo.open_tab("/clean")
