@@ -1,15 +1,14 @@
-import tasks
 import test_tabs { css }
-import server/scenarios { TestClient, becomes_true, kill, move_clock, start, wait }
+import server/scenarios { TestClient, becomes_true, move_clock, wait }
 import ./cleanouts
 import ./containers
 import ./days
 import ./helpers {
-  Office, card_of, go_away, id_of, is_listed, joined, mails_in_next, march, new_office,
-  open_and_throw_out, put_in_flagged, report, signed_in, skip_days, throwing_out, time_left,
+  Office, card_of, disable, enable, go_away, is_listed, joined, mails_in_next, march, new_office,
+  open_and_throw_out, put_in_flagged, report, restart, send_at_once, signed_in, skip_days,
+  throwing_out, time_left,
 }
 import ./main { play }
-import ./people
 import ./reports
 
 with scenarios
@@ -37,8 +36,7 @@ test "a report waits for the last of its possible owners, until they say that it
 
     move_clock(1h)
     cy.send(Server.answers.say_not_mine(pasta))
-    kill()
-    start([])
+    restart()
     expect time_left(bo, pasta) == (0, march(10)) and last_days(cy).is_empty()
     expect admin.send(throwing_out(early, pasta, "Pasta")) fails e
       and e.message.contains("wasn't on your list")
@@ -89,10 +87,8 @@ test "when three people answer at once, no answer is lost" {
     for person in absent { go_away(person, 2, 26) }
     go_away(admin, 2, 2)
     simulate(only: [], () => {
-      statuses = tasks.map_index(
-        3,
-        i => Int(absent[i].post_call(Server.answers.say_not_mine(pasta)).status()),
-      )
+      statuses =
+        send_at_once(absent.map(person => (copy person, Server.answers.say_not_mine(pasta))))
       expect statuses == [200, 200, 200] and time_left(admin, pasta) == (3, march(5))
     })
   })
@@ -259,7 +255,7 @@ fn Model.act(edit self, person: Person, deed: Deed) {
     }
     :is_disabled | :is_enabled => {
       is_disabled = deed is :is_disabled
-      @admin.send(Server.people.set_disabled(id_of(@admin, "p{person}"), is_disabled))
+      if is_disabled { disable(@admin, "p{person}") } else { enable(@admin, "p{person}") }
       if is_disabled and not @people[person].is_disabled {
         for day in 0..14 { @people[person].paused.add(@today + day) }
       }

@@ -1,12 +1,11 @@
-import tasks
 import test_tabs { css }
-import server/scenarios { TestClient, anonymous, becomes_true, kill, start, wait }
+import server/scenarios { TestClient, anonymous, becomes_true, wait }
 import ../share/labels { Label }
 import ./account
 import ./flags
 import ./helpers {
   as_seen_by, flag_as_old, foods_in_fridge, go_away, joined, offer, open_and_throw_out, put_in,
-  put_in_flagged, signed_in, skip_days, taking_out, throwing_out,
+  put_in_flagged, restart, send_at_once, signed_in, skip_days, taking_out, throwing_out,
 }
 import ./main { play }
 import ./reports
@@ -52,8 +51,7 @@ test "a renewed container can't be thrown out from an older list, even when it's
     expect cy.send(throwing_out(list, curry, "Curry")) fails e
       and e.message.contains("renewed it after")
 
-    kill()
-    start([])
+    restart()
     skip_days(10)
     flag_as_old(bo, curry)
     skip_days(4)
@@ -108,7 +106,7 @@ test "when an owner renews as two cleaners throw out, exactly one of the three s
       (copy cy, throwing_out(list, curry, "Curry")),
     ]
     simulate(only: [], () => {
-      statuses = tasks.map_index(3, i => Int(attempts[i].0.post_call(attempts[i].1).status()))
+      statuses = send_at_once(attempts)
       expect statuses.sorted() == [200, 400, 400]
       expect foods_in_fridge(ann).has("Curry") == (statuses[0] == 200)
     })

@@ -1,9 +1,8 @@
-import tasks
 import test_tabs { css, open_tab }
-import server/scenarios { anonymous, becomes_true, kill, move_clock, start, wait }
+import server/scenarios { anonymous, becomes_true, move_clock, wait }
 import ./helpers {
-  HoursEast, foods_in_fridge, history, join_by_form, joined, march, put_in, set_settings, signed_in,
-  taking_out, zone_at,
+  HoursEast, foods_in_fridge, history, join_by_form, joined, march, put_in, restart, send_at_once,
+  set_settings, signed_in, taking_out, zone_at,
 }
 import ./main { play }
 import ./office { Settings }
@@ -14,8 +13,7 @@ test "colleagues see what's in the fridge, even after a restart, and visitors do
   play(() => {
     (ann, bo) = (joined("Ann"), joined("Bo"))
     _ = put_in(ann, "Curry")
-    kill()
-    start([])
+    restart()
     expect foods_in_fridge(bo) == ["Curry"]
     expect foods_in_fridge(anonymous()) fails e and e.kind is :signed_out
     expect put_in(anonymous(), "Spam") fails e and e.kind is :signed_out
@@ -253,7 +251,7 @@ test "one person can list 500 containers and no more, until some are forgotten" 
     for _ in 0..498 { _ = put_in(ann, "Yogurt") }
     ann.send(taking_out(put_in(ann, "Curry"), "Curry"))
     adding = Server.containers.add(Label { food: "Jam" })
-    expect tasks.map_index(3, _ => Int(ann.post_call(adding).status())).sorted() == [200, 400, 400]
+    expect send_at_once(List.filled(3, (copy ann, copy adding))).sorted() == [200, 400, 400]
     expect ann.send(adding) fails e and e.message.contains("500 containers")
     _ = put_in(joined("Bo"), "Soup")
 

@@ -1,7 +1,7 @@
 import test_tabs { css }
-import server/scenarios { kill, move_clock, start }
+import server/scenarios { move_clock }
 import ./helpers {
-  card_of, days_that_are, go_away, joined, march, put_in_flagged, set_settings, signed_in,
+  card_of, days_that_are, go_away, joined, march, put_in_flagged, restart, set_settings, signed_in,
 }
 import ./main { play }
 import ./office { Settings }
@@ -54,8 +54,7 @@ test "a closed day that has begun can't be reopened from a time zone where it ha
     curry = put_in_flagged(ann, "Curry", admin)
     move_clock(25h)  // It's 7 p.m. on the closed day in Tokyo, but still March 1 in Pago Pago.
     set_settings(admin, Settings { ..tokyo, time_zone: "Pacific/Pago_Pago" })
-    kill()
-    start([])
+    restart()
     reply = admin.post_call(Server.days.set_closed(march(2), false))
     set_settings(admin, tokyo)
     move_clock(6h)

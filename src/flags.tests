@@ -1,12 +1,11 @@
-import tasks
 import test_tabs { BrowserTab, css }
-import server/scenarios { TestClient, anonymous, becomes_true, kill, move_clock, start, wait }
+import server/scenarios { TestClient, anonymous, becomes_true, move_clock, wait }
 import ./cleanouts
 import ./containers
 import ./days
 import ./helpers {
-  card_of, flag_as_old, go_away, is_listed, joined, march, put_in, put_in_flagged, seen,
-  set_settings, signed_in, skip_days, taking_out, throwing_out, time_left,
+  card_of, flag_as_old, go_away, is_listed, joined, march, put_in, put_in_flagged, restart, seen,
+  send_at_once, set_settings, signed_in, skip_days, taking_out, throwing_out, time_left,
 }
 import ./main { play }
 import ./office { Settings }
@@ -19,8 +18,7 @@ test "a countdown runs on its owner's working days, whoever else is away, and th
     go_away(ann, 3, 4)
     go_away(bo, 1, 31)
     curry = put_in_flagged(ann, "Curry", bo)
-    kill()
-    start([])
+    restart()
 
     // These are Monday the 1st to Tuesday the 9th. The 2nd, 5th and 8th count.
     for expected in [3, 3, 2, 2, 2, 1, 1, 1, 0] {
@@ -88,8 +86,7 @@ test "a time zone to the west doesn't move the day of a flag" {
 
     move_clock(24h * 3 + 16h)  // It's 9 a.m. on Friday there.
     set_settings(admin, Settings { time_zone: "America/Los_Angeles" })
-    kill()
-    start([])
+    restart()
     expect not is_listed(admin, curry)
     expect card_of(ann, curry).countdown?.last_day == march(5)
     move_clock(14h + 58m)  // Friday is over in UTC, but has two minutes to go there.
@@ -179,11 +176,11 @@ test "when three people flag a container at once, just one flag is raised" {
     curry = put_in(joined("Ann"), "Curry")
     flaggers = ["Bo", "Cy", "Di"].map(joined)
     simulate(only: [], () => {
-      replies =
-        tasks.map_index(3, i => flaggers[i].post_call(Server.flags.raise(seen(curry, "Curry"))))
-      expect replies.count(reply => reply.status() == 200) == 1
+      flagging = Server.flags.raise(seen(curry, "Curry"))
+      statuses = send_at_once(flaggers.map(flagger => (copy flagger, copy flagging)))
+      expect statuses.count(status => status == 200) == 1
       for i, flagger in flaggers {
-        expect flagger.send(Server.flags.mine()).has(curry) == (replies[i].status() == 200)
+        expect flagger.send(Server.flags.mine()).has(curry) == (statuses[i] == 200)
       }
     })
   })

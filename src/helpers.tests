@@ -7,11 +7,12 @@
 // Most helpers send their call. `taking`, `taking_out` and `throwing_out` only make one, so that a
 // test can send it late, twice or beside another. They take the food's name as its sender saw it.
 import calls { Edit, Seen }
+import tasks
 import test_tabs { BrowserTab }
 import time { Date }
 import server/scenarios {
-  Checkpoint, Reply, TestClient, anonymous, as_user, becomes_true, checkpoint, last_as_reply,
-  move_clock, wait,
+  Checkpoint, Reply, TestClient, anonymous, as_user, becomes_true, checkpoint, kill, last_as_reply,
+  move_clock, start, wait,
 }
 import ../share/calendar
 import ../share/joining { anyone_may_join }
@@ -28,6 +29,18 @@ import ./people
 import ./reports
 import ./reset
 import ./roles { Role }
+
+// ## The server
+
+pub fn restart() {
+  kill()
+  start([])
+}
+
+// Each client sends its call at the same time. Returns the replies' statuses, in the same order.
+pub fn send_at_once<T: Owned>(attempts: [(TestClient, calls.ExportCall<T>)]) -> List<Int> {
+  tasks.map_index(attempts.size, i => Int(attempts[i].0.post_call(attempts[i].1).status()))
+}
 
 // ## People
 
@@ -79,15 +92,30 @@ pub fn sign_in_by_form(tab: BrowserTab, name: Str, password: Str) {
 
 // Returns someone whom the admin has invited, and their account's id.
 pub fn invited(name: Str, role: Role = :member) -> (TestClient, Text) {
-  (admin, since) = (signed_in("admin"), checkpoint())
-  admin.send(Server.people.invite(name, "{name}@example.com", role))
-  anonymous().send(Server.reset.set_password(mailed_code(name, since), "a-password"))
+  admin = signed_in("admin")
+  anonymous().send(Server.reset.set_password(send_invitation(admin, name, role), "a-password"))
   (signed_in(name), id_of(admin, name))
+}
+
+// Returns the code in the link that they're mailed.
+pub fn send_invitation(sender: TestClient, name: Str, role: Role = :member) -> Text {
+  since = checkpoint()
+  sender.send(Server.people.invite(name, "{name}@example.com", role))
+  mailed_code(name, since)
 }
 
 pub fn id_of(staff: TestClient, name: Str) -> Text {
   everyone = staff.send(Server.people.list())
   copy (everyone.first_where(it => it.email == "{name}@example.com") else panic("not listed")).id
+}
+
+// To test a refusal, send the call itself, since these two look up the id first.
+pub fn disable(staff: TestClient, name: Str) {
+  staff.send(Server.people.set_disabled(id_of(staff, name), true))
+}
+
+pub fn enable(staff: TestClient, name: Str) {
+  staff.send(Server.people.set_disabled(id_of(staff, name), false))
 }
 
 // ## Days and settings
@@ -104,6 +132,12 @@ pub fn skip_days(days: Int) { move_clock(24h * days) }
 pub fn go_away(colleague: TestClient, first: Int, last: Int) {
   _ = colleague.send(
     Server.days.set_stretch(Stretch { first: march(first), last: march(last) }, true)
+  )
+}
+
+pub fn clear_days_away(colleague: TestClient, first: Int, last: Int) {
+  _ = colleague.send(
+    Server.days.set_stretch(Stretch { first: march(first), last: march(last) }, false)
   )
 }
 

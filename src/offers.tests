@@ -1,18 +1,16 @@
-import tasks
 import test_tabs { css }
-import server/scenarios { TestClient, anonymous, becomes_true, kill, start, wait }
+import server/scenarios { TestClient, anonymous, becomes_true, wait }
 import ../share/labels { Label }
 import ./cleanouts
 import ./days { Stretch }
 import ./flags
 import ./helpers {
-  Office, as_seen_by, card_of, flag_as_old, give, go_away, history, id_of, is_listed, joined,
-  left_alone, mails_in_next, march, new_office, next_mornings_mail, offer, open_and_throw_out,
-  put_in, put_in_flagged, report, seen, signed_in, skip_days, taking, taking_out, throwing_out,
-  time_left,
+  Office, as_seen_by, card_of, clear_days_away, disable, flag_as_old, give, go_away, history,
+  is_listed, joined, left_alone, mails_in_next, march, new_office, next_mornings_mail, offer,
+  open_and_throw_out, put_in, put_in_flagged, report, restart, seen, send_at_once, signed_in,
+  skip_days, taking, taking_out, throwing_out, time_left,
 }
 import ./main { play }
-import ./people
 
 with scenarios
 
@@ -34,8 +32,7 @@ test "only its owner offers a container or takes that back, and a repeat does no
       expect take_offer_back(other, milk) fails e and e.kind is :forbidden
     }
 
-    kill()
-    start([])
+    restart()
     expect card_of(bo, milk).is_offered
     for _ in 0..2 {
       take_offer_back(ann, milk)
@@ -79,8 +76,7 @@ test "an offer is seen by everyone, and what's taken is the taker's and no longe
     milk = put_in(ann, "Oat milk")
     skip_days(2)
     offer(ann, milk)
-    kill()
-    start([])
+    restart()
     for person in [copy ann, copy bo, copy cy, admin] {
       expect card_of(person, milk).is_offered and card_of(person, milk).owner == "ann"
     }
@@ -206,17 +202,12 @@ test "food that's taken from someone who is away or disabled keeps its date" {
     Office { ann, bo, cy, admin } = new_office()
     milk = put_in_flagged(ann, "Oat milk", bo)
     offer(ann, milk)
-    if each(true, false) {
-      go_away(ann, 2, 12)
-    } else {
-      admin.send(Server.people.set_disabled(id_of(admin, "ann"), true))
-    }
+    if each(true, false) { go_away(ann, 2, 12) } else { disable(admin, "ann") }
 
     skip_days(11)  // It's Friday the 12th, and Cy's own three days were over a week ago.
     expect time_left(cy, milk) == (3, march(17))
     cy.send(taking(milk, "Oat milk"))
-    kill()
-    start([])
+    restart()
     expect time_left(cy, milk) == (4, march(17))
     wait(1m)
     for day in 13..=18 {
@@ -253,7 +244,7 @@ test "of two takers and an owner who takes it out at once, exactly one succeeds"
       (copy ann, taking_out(milk, "Oat milk")),
     ]
     simulate(only: [], () => {
-      statuses = tasks.map_index(3, i => Int(attempts[i].0.post_call(attempts[i].1).status()))
+      statuses = send_at_once(attempts)
       expect statuses.sorted() == if statuses[2] == 200 { [200, 400, 400] } else { [200, 400, 403] }
       expect history(ann).has(milk) == (statuses[2] == 200)
       for i in 0..2 {
@@ -310,9 +301,8 @@ test "taken food keeps its days while its new owner is locked out" {
     (milk, Office { bo, cy, admin, .. }) = (office.milk_left_on_leave(), office)
     cy.send(taking(milk, "Oat milk"))
     expect time_left(bo, milk) == (4, march(17))
-    admin.send(Server.people.set_disabled(id_of(admin, "cy"), true))
-    kill()
-    start([])
+    disable(admin, "cy")
+    restart()
     expect time_left(bo, milk) == (4, march(31))
 
     // These lead to March 18 and March 31. A session lasts 30 days.
@@ -337,7 +327,7 @@ test "extra days move with days away and closed days, and each brings a reminder
     cy.send(taking(milk, "Oat milk"))
     go_away(cy, 15, 19)
     expect time_left(bo, milk) == (4, march(24))
-    _ = cy.send(Server.days.set_stretch(Stretch { first: march(15), last: march(19) }, false))
+    clear_days_away(cy, 15, 19)
     expect time_left(bo, milk) == (4, march(17))
     for day in 15..=17 { admin.send(Server.days.set_closed(march(day), true)) }
     expect time_left(bo, milk) == (4, march(22))

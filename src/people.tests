@@ -1,19 +1,20 @@
 import tasks
 import test_tabs { css }
-import server/scenarios { TestClient, anonymous, checkpoint, kill, move_clock, start, wait }
+import server/scenarios { TestClient, anonymous, checkpoint, move_clock, wait }
 import ./cleanouts
-import ./days { Stretch }
 import ./flags
 import ./helpers {
-  HoursEast, days_that_are, flag_as_old, go_away, id_of, invited, is_listed, joined, left_alone,
-  mailed_code, mails_in_next, march, open_and_throw_out, put_in, put_in_flagged, seen, set_settings,
-  signed_in, skip_days, throwing_out, time_left, zone_at,
+  HoursEast, clear_days_away, days_that_are, disable, enable, flag_as_old, go_away, id_of, invited,
+  is_listed, joined, left_alone, mailed_code, mails_in_next, march, open_and_throw_out, put_in,
+  put_in_flagged, restart, seen, send_at_once, send_invitation, set_settings, signed_in, skip_days,
+  throwing_out, time_left, zone_at,
 }
 import ./main { play }
 import ./office { Settings }
 import ./people
 import ./reset
 import ./roles { Role }
+import ./days
 
 test "an admin invites someone as staff, demotes them, and disables them"
     with scenarios, test_tabs {
@@ -50,20 +51,13 @@ test "staff can't give a role, or change their equals or an admin" with scenario
 test "an admin can disable another, even the first, but not themselves" with scenarios {
   play(() => {
     ((ann, ann_id), first) = (invited("ann", :admin), signed_in("admin"))
-    ann.send(Server.people.set_disabled(id_of(ann, "admin"), true))
+    disable(ann, "admin")
     expect first.send(Server.people.list()) fails e and e.kind is :signed_out
     expect ann.send(Server.people.set_disabled(ann_id, true)) fails e and e.kind is :forbidden
   })
 }
 
 // ## Invitations
-
-// Returns the code in the link that they're mailed.
-fn send_invitation(sender: TestClient, name: Str, role: Role = :member) -> Text {
-  since = checkpoint()
-  sender.send(Server.people.invite(name, "{name}@example.com", role))
-  mailed_code(name, since)
-}
 
 fn is_let_in(code: Str) -> Bool {
   reply = anonymous().post_call(Server.reset.set_password(code, "a-password"))
@@ -73,9 +67,9 @@ fn is_let_in(code: Str) -> Bool {
 
 test "a disabled admin can't get back in by an invitation that she sent" with scenarios {
   play(() => {
-    (ann, ann_id) = invited("ann", :admin)
+    (ann, _) = invited("ann", :admin)
     code = send_invitation(ann, "ann2", :admin)
-    signed_in("admin").send(Server.people.set_disabled(ann_id, true))
+    disable(signed_in("admin"), "ann")
     skip_days(2)
     expect not is_let_in(code)
   })
@@ -84,20 +78,19 @@ test "a disabled admin can't get back in by an invitation that she sent" with sc
 test "disabling or demoting someone withdraws just their waiting invitations, for good"
     with scenarios, test_tabs {
   play(() => {
-    (admin, (ann, ann_id), (bo, bo_id)) =
+    (admin, (ann, _), (bo, bo_id)) =
       (signed_in("admin"), invited("ann", :admin), invited("bo", :staff))
     (di, ed) = (send_invitation(ann, "di", :admin), send_invitation(ann, "ed"))
     _ = send_invitation(ann, "flo")
     expect is_let_in(ed)
     (flo, gus) = (send_invitation(admin, "flo"), send_invitation(bo, "gus"))
-    kill()
-    start([])
+    restart()
 
     tab = admin.open_tab("/people")
     expect tab.has_text(css("main"), "also withdraws their invitations that nobody has accepted.")
     expect tab.has_text(css("main"), "di@example.com")
     tab.click("Disable ann@example.com")
-    admin.send(Server.people.set_disabled(ann_id, false))
+    enable(admin, "ann")
     expect not is_let_in(di) and not tab.has_text(css("main"), "di@example.com")
     expect is_let_in(send_invitation(admin, "di"))
     expect signed_in("ed").send(Server.account.my_name()) == "ed" and is_let_in(flo)
@@ -111,11 +104,11 @@ test "disabling or demoting someone withdraws just their waiting invitations, fo
 test "an invitation is withdrawn even if it's since been promoted, disabled or mailed anew"
     with scenarios {
   play(() => {
-    (admin, (bo, bo_id)) = (signed_in("admin"), invited("bo", :staff))
+    (admin, (bo, _)) = (signed_in("admin"), invited("bo", :staff))
     var code = send_invitation(bo, "gus")
     match each(1, 2, 3) {
       1 => admin.send(Server.people.set_role(id_of(admin, "gus"), :admin))
-      2 => admin.send(Server.people.set_disabled(id_of(admin, "gus"), true))
+      2 => disable(admin, "gus")
       else => {
         skip_days(1)
         since = checkpoint()
@@ -124,7 +117,7 @@ test "an invitation is withdrawn even if it's since been promoted, disabled or m
       }
     }
 
-    admin.send(Server.people.set_disabled(bo_id, true))
+    disable(admin, "bo")
     expect not is_let_in(code) and admin.send(Server.people.list()).size == 2
   })
 }
@@ -164,7 +157,7 @@ test "no invitation is left waiting if one is sent and one accepted as their sen
       (copy ann, Server.people.invite("ed", "ed@example.com", :admin)),
     ]
     simulate(only: [], () => {
-      statuses = tasks.map_index(3, i => Int(attempts[i].0.post_call(attempts[i].1).status()))
+      statuses = send_at_once(attempts)
       everyone = admin.send(Server.people.list())
       expect statuses[0] == 200 and not everyone.any(person => person.is_invited)
       expect everyone.any(person => person.name == "di") == (statuses[1] == 200)
@@ -239,19 +232,17 @@ fn Lobby.act(edit self, move: Move) {
       @hosts[host].role = role
     }
     :is_disabled(host, is_disabled) => {
-      @admin.send(Server.people.set_disabled(@hosts[host].id, is_disabled))
       if is_disabled {
+        disable(@admin, "host{host}")
         @end_invitations_from(host)
       } else {
+        enable(@admin, "host{host}")
         @hosts[host].client = signed_in("host{host}")
       }
 
       @hosts[host].is_disabled = is_disabled
     }
-    :restarts => {
-      kill()
-      start([])
-    }
+    :restarts => restart()
   }
 }
 
@@ -300,13 +291,10 @@ fn monday() -> Monday {
   Monday { admin, ann_id: id_of(admin, "ann"), bo, curry: put_in(ann, "Curry") }
 }
 
-fn Monday.disable_ann(self) { @admin.send(Server.people.set_disabled(@ann_id, true)) }
-fn Monday.enable_ann(self) { @admin.send(Server.people.set_disabled(@ann_id, false)) }
-
 // The admin has then disabled her, and flagged it.
 fn locked_out() -> Monday {
   office = monday()
-  office.disable_ann()
+  disable(office.admin, "ann")
   flag_as_old(office.admin, office.curry)
   office
 }
@@ -352,7 +340,7 @@ test "a pause keeps the days that have counted, and leaves other people's food a
     flag_as_old(bo, curry)
     soup = put_in_flagged(joined("cy"), "Soup", bo)
     move_clock(24h * 2 + 7h)
-    office.disable_ann()
+    disable(office.admin, "ann")
     expect time_left(bo, curry) == (2, march(18)) and time_left(bo, soup) == (2, march(4))
   })
 }
@@ -362,7 +350,7 @@ test "a pause that starts in a countdown's last hour gives that day back" with s
     office = monday()
     flag_as_old(office.bo, office.curry)
     move_clock(24h * 3 + 14h)
-    office.disable_ann()
+    disable(office.admin, "ann")
     expect time_left(office.bo, office.curry) == (1, march(18))
   })
 }
@@ -375,7 +363,7 @@ test "food that was due stays due when its owner is disabled" with scenarios {
     skip_days(4)
     list = bo.send(Server.cleanouts.open())
     move_clock(1h)
-    office.disable_ann()
+    disable(office.admin, "ann")
     expect time_left(bo, curry) == (0, march(4))
     bo.send(throwing_out(list, curry, "Curry"))
   })
@@ -385,10 +373,10 @@ test "disabling someone again starts a new pause only if they were enabled betwe
   play(() => {
     office = locked_out()
     skip_days(7)
-    office.disable_ann()
+    disable(office.admin, "ann")
     expect time_left(office.bo, office.curry) == (3, march(17))
-    office.enable_ann()
-    office.disable_ann()
+    enable(office.admin, "ann")
+    disable(office.admin, "ann")
     expect time_left(office.bo, office.curry) == (3, march(24))
   })
 }
@@ -397,10 +385,10 @@ test "an owner who is back keeps the whole pause, and is reminded once it's over
   play(() => {
     office = locked_out()
     skip_days(1)
-    office.enable_ann()
+    enable(office.admin, "ann")
     ann = signed_in("ann")
     expect time_left(ann, office.curry) == (3, march(17)) and days_that_are(:away, ann) == []
-    _ = ann.send(Server.days.set_stretch(Stretch { first: march(2), last: march(12) }, false))
+    clear_days_away(ann, 2, 12)
     expect time_left(ann, office.curry) == (3, march(17))
 
     for _ in 3..=14 { expect mails_in_next(24h) == 0 }
@@ -418,8 +406,7 @@ test "neither a new time zone nor a restart moves a pause" with scenarios {
 
     // It was still February in Honolulu when Ann was disabled.
     set_settings(admin, Settings { time_zone: each("Asia/Tokyo", "Pacific/Honolulu") })
-    kill()
-    start([])
+    restart()
     expect time_left(bo, curry) == (3, march(17))
   })
 }
@@ -431,7 +418,7 @@ test "a pause starts on the office's date, even if a change of zone has put that
     flag_as_old(office.bo, office.curry)
     move_clock(16h)  // It's Tuesday in UTC, but still Monday in Los Angeles.
     set_settings(office.admin, Settings { time_zone: "America/Los_Angeles" })
-    office.disable_ann()
+    disable(office.admin, "ann")
     expect time_left(office.bo, office.curry) == (3, march(17))
   })
 }
@@ -456,7 +443,7 @@ test "when two people disable an owner as a third flags her food, it gets one pa
       (copy bo, Server.flags.raise(seen(curry, "Curry"))),
     ]
     simulate(only: [], () => {
-      statuses = tasks.map_index(3, i => Int(attempts[i].0.post_call(attempts[i].1).status()))
+      statuses = send_at_once(attempts)
       expect statuses == [200, 200, 200] and time_left(bo, curry) == (3, march(17))
     })
   })
@@ -497,9 +484,9 @@ test "an owner's calendar shows just their own days away, which they can change 
   play(() => {
     office = monday()
     go_away(signed_in("ann"), 12, 15)
-    office.disable_ann()
+    disable(office.admin, "ann")
     flag_as_old(office.bo, office.curry)
-    office.enable_ann()
+    enable(office.admin, "ann")
     tab = signed_in("ann").open_tab("/away")
     expect tab.texts(css(".day-away span")) == ["12", "15"]
     tab.click("Friday, March 12, 2027")
@@ -548,12 +535,12 @@ fn Model.days_that_count(self, flagged_on: Int) -> List<Int> {
 fn Monday.act(edit self, edit model: Model, event: Event, hours: Hours) {
   match event {
     :disable => {
-      @disable_ann()
+      disable(@admin, "ann")
       if not model.is_disabled { model.disabled_on.push(model.day_at(model.east)) }
       model.is_disabled = true
     }
     :enable => {
-      @enable_ann()
+      enable(@admin, "ann")
       model.is_disabled = false
     }
     :refused_disable => {
@@ -567,10 +554,7 @@ fn Monday.act(edit self, edit model: Model, event: Event, hours: Hours) {
       set_settings(@admin, zone_at(east))
       model.east = east
     }
-    :restart => {
-      kill()
-      start([])
-    }
+    :restart => restart()
   }
 
   move_clock(1h * hours)

@@ -1,10 +1,8 @@
-import server/scenarios {
-  TestClient, checkpoint, kill, last_as_reply, move_clock, set_peer, start, wait,
-}
+import server/scenarios { TestClient, checkpoint, last_as_reply, move_clock, set_peer, wait }
 import ./answers
 import ./helpers {
   HoursEast, Office, foods_in_fridge, go_away, joined, mail_in_next, mails_in_next, march,
-  new_office, next_mornings_mail, put_in, put_in_flagged, report, set_settings, signed_in,
+  new_office, next_mornings_mail, put_in, put_in_flagged, report, restart, set_settings, signed_in,
   skip_days, taking_out, time_left, zone_at,
 }
 import ./main { play }
@@ -40,8 +38,7 @@ test "one mail goes at eight, office time, and lists just the owner's flagged fo
     wait(30s)
     expect since.outgoing_calls("MAIL").is_empty()
     wait(11m)
-    kill()
-    start([])
+    restart()
     wait(20m)
 
     mails = since.outgoing_calls("MAIL Ann@example.com")
@@ -264,10 +261,7 @@ test "food that's flagged or reported after the time zone moves west gets its fi
     _ = put_in_flagged(ann, "Curry", bo)
     is_reported = each(false, true)
     if is_reported { _ = report(bo, "Pasta") }
-    if each(false, true) {
-      kill()
-      start([])
-    }
+    if each(false, true) { restart() }
 
     curry = "- Curry is safe through Thursday, March 4."
     pasta = "- Pasta (Blue tub, Middle shelf). Your last day to claim it is Thursday, March 4."

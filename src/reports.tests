@@ -1,13 +1,12 @@
-import tasks
 import test_tabs { css }
 import server/scenarios { anonymous, move_clock, wait }
 import ./answers
 import ./cleanouts
 import ./flags
 import ./helpers {
-  Office, card_of, flag_as_old, foods_in_fridge, go_away, history, id_of, joined, left_alone, march,
-  new_office, open_and_throw_out, put_in, report, set_settings, signed_in, skip_days, taking_out,
-  throwing_out, time_left,
+  Office, card_of, disable, flag_as_old, foods_in_fridge, go_away, history, joined, left_alone,
+  march, new_office, open_and_throw_out, put_in, report, send_at_once, set_settings, signed_in,
+  skip_days, taking_out, throwing_out, time_left,
 }
 import ./main { play }
 import ./office { Settings }
@@ -72,7 +71,7 @@ test "a report waits for someone who is disabled, just if their pause isn't over
     Office { ann, bo, admin, .. } = new_office()
     (day, last_day) = each((1, 17), (14, 30), (15, 18))
     if day > 1 { go_away(ann, 16, 26) }
-    admin.send(Server.people.set_disabled(id_of(admin, "ann"), true))
+    disable(admin, "ann")
     skip_days(day - 1)
     expect time_left(bo, report(bo, "Pasta")) == (3, march(last_day))
   })
@@ -84,7 +83,7 @@ test "a report waits for someone whose pause is still to begin, unless their swi
     has_switch_on = each(false, true)
     ann.send(Server.answers.set_long_leave(has_switch_on))
     move_clock(16h)  // It's Tuesday in UTC, but still Monday in Los Angeles.
-    admin.send(Server.people.set_disabled(id_of(admin, "ann"), true))
+    disable(admin, "ann")
     set_settings(admin, Settings { time_zone: "America/Los_Angeles" })
     pasta = report(bo, "Pasta")
     expected = (3, march(if has_switch_on { 4 } else { 18 }))
@@ -99,7 +98,7 @@ test "a report doesn't wait for someone who had only been invited" {
     admin = signed_in("admin")
     admin.send(Server.people.invite("di", "di@example.com", :member))
     pasta = report(admin, "Pasta")
-    admin.send(Server.people.set_disabled(id_of(admin, "di"), true))
+    disable(admin, "di")
     expect time_left(admin, pasta) == (3, march(4))
 
     // Her pause covers this one.
@@ -188,7 +187,7 @@ test "of two claims, a withdrawal and a throwing out at once, exactly one succee
       (copy cy, throwing_out(cy.send(Server.cleanouts.open()), pasta, "Pasta")),
     ]
     simulate(only: [], () => {
-      statuses = tasks.map_index(4, i => Int(attempts[i].0.post_call(attempts[i].1).status()))
+      statuses = send_at_once(attempts)
       refusal = if statuses[2] == 200 { 404 } else { 400 }
       expect statuses.sorted() == [200, refusal, refusal, refusal]
       for i in 0..2 {
@@ -206,8 +205,7 @@ test "the fridge takes 100 reports, and someone with 500 containers can report b
     reported = List.filled_by(99, _ => report(ann, "Pasta"))
     for _ in 0..499 { _ = put_in(ann, "Yogurt") }
     reporting = Server.reports.add(Label { food: "Jam" })
-    expect tasks.map_index(3, _ => Int(bo.post_call(reporting).status())).sorted()
-      == [200, 400, 400]
+    expect send_at_once(List.filled(3, (copy bo, reporting))).sorted() == [200, 400, 400]
     expect report(ann, "Pasta") fails e and e.message.contains("100 unclaimed")
 
     ann.send(Server.reports.say_mine(reported[0]))
