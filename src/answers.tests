@@ -4,7 +4,7 @@ import ./cleanouts
 import ./containers
 import ./days
 import ./helpers {
-  Office, card_of, disable, enable, go_away, is_listed, joined, mails_in_next, march, new_office,
+  Office, card_of, disable, enable, go_away, is_listed, joined, mail_in_next, march, new_office,
   open_and_throw_out, put_in_flagged, report, restart, send_at_once, signed_in, skip_days,
   throwing_out, time_left,
 }
@@ -59,7 +59,7 @@ test "when everyone has answered, it waits as for someone who is never away, and
 
     admin.send(Server.days.set_closed(march(3), true))
     expect time_left(bo, pasta) == (3, march(5))
-    for _ in 2..=8 { expect mails_in_next(24h) == 0 }
+    for _ in 2..=8 { expect mail_in_next(24h).is_empty() }
     ann.send(Server.reports.say_mine(pasta))
     expect card_of(ann, pasta).is_mine
     expect bo.send(Server.answers.say_not_mine(pasta)) fails e and e.message.contains("claimed")

@@ -259,25 +259,29 @@ pub fn mailed_code(name: Str, since: Checkpoint) -> Text {
   Text(line.cut('#').1 else line)
 }
 
-pub fn mails_in_next(span: Duration) -> Int {
+// `to` is the address without "@example.com", and `lines` leaves out the blank ones.
+pub data Mail { to: Text, subject: Text, lines: List<Text> }
+
+// Lets that much time pass, and 30 seconds more for sending. Returns each mail that went, in the
+// order of their addresses.
+pub fn mail_in_next(span: Duration) -> List<Mail> {
   since = checkpoint()
   move_clock(span)
   wait(30s)
-  since.outgoing_calls("MAIL").size
+  mail_since(since)
 }
 
-pub fn next_mornings_mail() -> List<Text> { mail_in_next(24h) }
-
-// Each mail, as whom it's for and its lines about food.
-pub fn mail_in_next(span: Duration) -> List<Text> {
-  since = checkpoint()
-  count = mails_in_next(span)
-  found = ["ann", "bo", "cy", "admin"].filter_map(name => {
-    mails = since.outgoing_calls("MAIL {name}@example.com")
-    if mails.is_empty() { return none }
-    "{name} {last_as_reply(mails).body.lines().filter(line => line.starts_with("- ")).join(" ")}"
+pub fn mail_since(since: Checkpoint) -> List<Mail> {
+  sent = since.outgoing_calls("MAIL").map(call => Mail {
+    to: call.text.words().list()[1].replace("@example.com", ""),
+    subject: call.header("subject"),
+    lines: call.body.lines().filter(line => not line.is_empty()).map(line => Text(line)),
   })
 
-  expect found.size == count
-  found
+  sent.sorted_by(mail => mail.to[..])
+}
+
+// Each mail as one text, with whom it's for and its lines about food.
+pub fn in_brief(mails: [Mail]) -> List<Text> {
+  mails.map(mail => "{mail.to} {mail.lines.filter(line => line.starts_with("- ")).join(" ")}")
 }

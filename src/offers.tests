@@ -6,7 +6,7 @@ import ./days { Stretch }
 import ./flags
 import ./helpers {
   Office, as_seen_by, card_of, clear_days_away, disable, flag_as_old, give, go_away, history,
-  is_listed, joined, left_alone, mails_in_next, march, new_office, next_mornings_mail, offer,
+  in_brief, is_listed, joined, left_alone, mail_in_next, march, new_office, offer,
   open_and_throw_out, put_in, put_in_flagged, report, restart, seen, send_at_once, signed_in,
   skip_days, taking, taking_out, throwing_out, time_left,
 }
@@ -137,7 +137,7 @@ test "a flag goes with the food, and so do its reminders and its unused renewal"
     milk = put_in_flagged(ann, "Oat milk", bo)
     give(ann, milk, cy)
     expect time_left(ann, milk) == (3, march(4))
-    expect next_mornings_mail() == ["cy - Oat milk is safe through Thursday, March 4."]
+    expect in_brief(mail_in_next(24h)) == ["cy - Oat milk is safe through Thursday, March 4."]
     expect ann.send(Server.flags.renew(milk)) fails e and e.kind is :forbidden
     cy.send(Server.flags.renew(milk))
   })
@@ -187,10 +187,10 @@ test "an offer that nobody takes changes neither the reminders nor the countdown
     milk = put_in_flagged(ann, "Oat milk", bo)
     offer(ann, milk)
     for _ in 2..=4 {
-      expect next_mornings_mail() == ["ann - Oat milk is safe through Thursday, March 4."]
+      expect in_brief(mail_in_next(24h)) == ["ann - Oat milk is safe through Thursday, March 4."]
     }
 
-    expect next_mornings_mail().is_empty()
+    expect mail_in_next(24h).is_empty()
     open_and_throw_out(bo, milk, "Oat milk")
     expect cy.send(taking(milk, "Oat milk")) fails e
       and e.message.contains("already been thrown out")
@@ -217,7 +217,7 @@ test "food that's taken from someone who is away or disabled keeps its date" {
         []
       }
 
-      expect next_mornings_mail() == mailed and is_listed(bo, milk) == (day == 18)
+      expect in_brief(mail_in_next(24h)) == mailed and is_listed(bo, milk) == (day == 18)
     }
   })
 }
@@ -332,7 +332,7 @@ test "extra days move with days away and closed days, and each brings a reminder
     for day in 15..=17 { admin.send(Server.days.set_closed(march(day), true)) }
     expect time_left(bo, milk) == (4, march(22))
 
-    expect mails_in_next(30m) == 0
+    expect mail_in_next(30m).is_empty()
     for day in 13..=23 {
       mailed: List<Text> = if day is 18 | 19 | 22 {
         ["cy - Oat milk is safe through Monday, March 22."]
@@ -340,7 +340,7 @@ test "extra days move with days away and closed days, and each brings a reminder
         []
       }
 
-      expect next_mornings_mail() == mailed and is_listed(bo, milk) == (day == 23)
+      expect in_brief(mail_in_next(24h)) == mailed and is_listed(bo, milk) == (day == 23)
     }
 
     open_and_throw_out(bo, milk, "Oat milk")

@@ -2,10 +2,11 @@ import tasks
 import test_tabs { css }
 import server/scenarios { TestClient, anonymous, checkpoint, move_clock, wait }
 import ./cleanouts
+import ./days
 import ./flags
 import ./helpers {
   HoursEast, clear_days_away, days_that_are, disable, enable, flag_as_old, go_away, id_of, invited,
-  is_listed, joined, left_alone, mailed_code, mails_in_next, march, open_and_throw_out, put_in,
+  is_listed, joined, left_alone, mail_in_next, mailed_code, march, open_and_throw_out, put_in,
   put_in_flagged, restart, seen, send_at_once, send_invitation, set_settings, signed_in, skip_days,
   throwing_out, time_left, zone_at,
 }
@@ -14,7 +15,6 @@ import ./office { Settings }
 import ./people
 import ./reset
 import ./roles { Role }
-import ./days
 
 test "an admin invites someone as staff, demotes them, and disables them"
     with scenarios, test_tabs {
@@ -391,9 +391,9 @@ test "an owner who is back keeps the whole pause, and is reminded once it's over
     clear_days_away(ann, 2, 12)
     expect time_left(ann, office.curry) == (3, march(17))
 
-    for _ in 3..=14 { expect mails_in_next(24h) == 0 }
-    expect mails_in_next(22h + 50m) == 0  // With the waits, it's then 07:56 on March 15.
-    expect mails_in_next(4m) == 1
+    for _ in 3..=14 { expect mail_in_next(24h).is_empty() }
+    expect mail_in_next(22h + 50m).is_empty()  // With the waits, it's then 07:56 on March 15.
+    expect mail_in_next(4m).size == 1
     go_away(ann, 16, 16)
     expect time_left(ann, office.curry) == (3, march(18))
   })

@@ -1,9 +1,9 @@
-import server/scenarios { TestClient, checkpoint, last_as_reply, move_clock, set_peer, wait }
+import server/scenarios { TestClient, checkpoint, set_peer, wait }
 import ./answers
 import ./helpers {
-  HoursEast, Office, foods_in_fridge, go_away, joined, mail_in_next, mails_in_next, march,
-  new_office, next_mornings_mail, put_in, put_in_flagged, report, restart, set_settings, signed_in,
-  skip_days, taking_out, time_left, zone_at,
+  HoursEast, Office, foods_in_fridge, go_away, in_brief, joined, mail_in_next, mail_since, march,
+  new_office, put_in, put_in_flagged, report, restart, set_settings, signed_in, taking_out,
+  time_left, zone_at,
 }
 import ./main { play }
 import ./office { Settings }
@@ -18,12 +18,7 @@ test "an owner gets one mail on each day that counts, and none on any other" {
     _ = (put_in_flagged(ann, "Curry", bo), put_in_flagged(ann, "Jam", bo))
 
     // These are Tuesday the 2nd to Tuesday the 9th.
-    for expected in [1, 0, 0, 1, 0, 0, 1, 0] {
-      since = checkpoint()
-      skip_days(1)
-      wait(30s)
-      expect since.outgoing_calls("MAIL").size == expected
-    }
+    for expected in [1, 0, 0, 1, 0, 0, 1, 0] { expect mail_in_next(24h).size == expected }
   })
 }
 
@@ -33,17 +28,15 @@ test "one mail goes at eight, office time, and lists just the owner's flagged fo
     set_settings(signed_in("admin"), Settings { time_zone: "America/New_York" })
     _ = (put_in_flagged(ann, "Curry", bo), put_in(ann, "Milk"), put_in_flagged(bo, "Soup", ann))
     ann.send(taking_out(put_in_flagged(ann, "Pie", bo), "Pie"))
+    expect mail_in_next(27h + 50m).is_empty()
     since = checkpoint()
-    move_clock(27h + 50m)
-    wait(30s)
-    expect since.outgoing_calls("MAIL").is_empty()
     wait(11m)
     restart()
     wait(20m)
 
-    mails = since.outgoing_calls("MAIL Ann@example.com")
+    mails = mail_since(since).filter(it => it.to == "Ann")
     expect mails.size == 1
-    expect last_as_reply(mails).body.lines().filter(line => not line.is_empty()) == [
+    expect mails[0].lines == [
       "This has been flagged as old:",
       "- Curry is safe through Thursday, March 4.",
       "To rescue it, or to say that you're away today, go to https://app.example/mine",
@@ -59,10 +52,7 @@ test "after a change of time zone, mail still goes on just the days that count" 
 
     // These are 9 a.m. there from Tuesday to Friday, when it's still the day before in UTC.
     for day, expected in [1, 1, 1, 0] {
-      since = checkpoint()
-      move_clock(if day == 0 { 11h } else { 24h })
-      wait(30s)
-      expect since.outgoing_calls("MAIL").size == expected
+      expect mail_in_next(if day == 0 { 11h } else { 24h }).size == expected
     }
   })
 }
@@ -74,9 +64,9 @@ test "a time zone to the west doesn't repeat an owner's reminders" {
     set_settings(admin, Settings { time_zone: "Pacific/Auckland" })
 
     // It's then 9 a.m. on Wednesday there, and 8 p.m. on Tuesday in UTC.
-    for hours in [11, 24] { expect mails_in_next(1h * hours) == 1 }
+    for hours in [11, 24] { expect mail_in_next(1h * hours).size == 1 }
     set_settings(admin, Settings {})
-    expect [1h, 12h, 24h].map(mails_in_next) == [0, 0, 1]
+    expect [1h, 12h, 24h].map(span => mail_in_next(span).size) == [0, 0, 1]
   })
 }
 
@@ -84,9 +74,9 @@ test "reminders don't pile up while the mail relay is down" {
   play(() => {
     _ = put_in_flagged(joined("Ann"), "Curry", joined("Bo"))
     set_peer("smtp", :down)
-    for _ in 0..3 { _ = mails_in_next(24h) }
+    for _ in 0..3 { _ = mail_in_next(24h) }
     set_peer("smtp", :ok)
-    expect mails_in_next(1h) + mails_in_next(1h) == 1
+    expect mail_in_next(1h).size + mail_in_next(1h).size == 1
   })
 }
 
@@ -117,7 +107,7 @@ test "an owner gets each day's reminder once, and not before eight" (
       hour = 9 + 6 * step + east  // from the start of March 1 at the office
       day = 1 + hour / 24
       is_sent = can_send and day is 2..=4 and hour % 24 >= 8 and not mailed_days.has(day)
-      expect mails_in_next(6h) == Int(is_sent)
+      expect mail_in_next(6h).size == Int(is_sent)
       if is_sent { mailed_days.add(day) }
     }
   })
@@ -144,7 +134,7 @@ test "a possible owner is mailed once, on their first day, along with their own 
         else => []
       }
 
-      expect next_mornings_mail() == expected
+      expect in_brief(mail_in_next(24h)) == expected
     }
   })
 }
@@ -156,7 +146,7 @@ test "a change of time zone doesn't repeat the mail about a report" {
     set_settings(admin, Settings { time_zone: "Pacific/Auckland" })
 
     // These are 9 a.m. there from Tuesday, when it's still the day before in UTC.
-    expect [11h, 24h, 24h].map(mails_in_next) == [1, 0, 0]
+    expect [11h, 24h, 24h].map(span => mail_in_next(span).size) == [1, 0, 0]
   })
 }
 
@@ -165,7 +155,7 @@ test "nobody is mailed about a report that was claimed or withdrawn" {
     (ann, bo) = (joined("ann"), joined("bo"))
     ann.send(Server.reports.say_mine(report(bo, "Pasta")))
     bo.send(Server.reports.withdraw(report(bo, "Pasta")))
-    expect mails_in_next(24h) == 0
+    expect mail_in_next(24h).is_empty()
   })
 }
 
@@ -173,7 +163,9 @@ test "an odd label in a report can't stop someone else's reminder" {
   play(() => {
     (ann, admin) = (joined("ann"), signed_in("admin"))
     _ = (put_in_flagged(ann, "Curry", admin), report(admin, "a\u{0}\r\n.\r\n\rb🍝"))
-    expect next_mornings_mail()[0].starts_with("ann - Curry is safe through Thursday, March 4.")
+    mails = in_brief(mail_in_next(24h))
+    expect mails.size == 2
+    expect mails[1].starts_with("ann - Curry is safe through Thursday, March 4.")
   })
 }
 
@@ -185,8 +177,8 @@ test "a line break in a food's name adds no line to anyone's reminder" {
     _ = (report(bo, "Pasta\n\nsecond line"), put_in_flagged(cy, "Jam\ntart", bo))
     pasta = "- Pasta second line (Blue tub, Middle shelf). Your last day to claim it is Thursday, March 4."
     jam = "- Jam tart is safe through Thursday, March 4."
-    expect next_mornings_mail()
-      == ["ann {pasta}", "bo {pasta}", "cy {jam} {pasta}", "admin {pasta}"]
+    expect in_brief(mail_in_next(24h))
+      == ["admin {pasta}", "ann {pasta}", "bo {pasta}", "cy {jam} {pasta}"]
     expect foods_in_fridge(bo) == ["Pasta\n\nsecond line", "Jam\ntart"]
   })
 }
@@ -217,18 +209,15 @@ fn check_one_line_each(pieces: [Piece]) {
   play(() => {
     admin = signed_in("admin")
     _ = (put_in_flagged(admin, name, admin), report(admin, name))
-    since = checkpoint()
-    expect mails_in_next(24h) == 1
-    expect last_as_reply(since.outgoing_calls("MAIL")).body
-        .lines()
-        .filter(line => not line.is_empty())
-      == [
-        "This has been flagged as old:",
-        "- {shown} is safe through Thursday, March 4.",
-        "Is this yours? Nobody listed it, and it has been reported:",
-        "- {shown} (Blue tub, Middle shelf). Your last day to claim it is Thursday, March 4.",
-        "To rescue it, or to say that you're away today, go to https://app.example/mine",
-      ]
+    mails = mail_in_next(24h)
+    expect mails.size == 1
+    expect mails[0].lines == [
+      "This has been flagged as old:",
+      "- {shown} is safe through Thursday, March 4.",
+      "Is this yours? Nobody listed it, and it has been reported:",
+      "- {shown} (Blue tub, Middle shelf). Your last day to claim it is Thursday, March 4.",
+      "To rescue it, or to say that you're away today, go to https://app.example/mine",
+    ]
   })
 }
 
@@ -254,7 +243,7 @@ test "food that's flagged or reported after the time zone moves west gets its fi
     _ = put_in_flagged(cy, "Jam", bo)
     jam = "- Jam is safe through Thursday, March 4."
     expect mail_in_next(9h + 55m).is_empty()
-    expect mail_in_next(5m) == ["cy {jam}"]  // It's 8 a.m. on March 2 there.
+    expect in_brief(mail_in_next(5m)) == ["cy {jam}"]  // It's 8 a.m. on March 2 there.
 
     expect mail_in_next(1h + 28m).is_empty()
     set_settings(admin, Settings {})  // It's 20:30 on March 1.
@@ -266,15 +255,15 @@ test "food that's flagged or reported after the time zone moves west gets its fi
     curry = "- Curry is safe through Thursday, March 4."
     pasta = "- Pasta (Blue tub, Middle shelf). Your last day to claim it is Thursday, March 4."
     expected: List<Text> = if is_reported {
-      ["ann {curry} {pasta}", "bo {pasta}", "cy {jam} {pasta}", "admin {pasta}"]
+      ["admin {pasta}", "ann {curry} {pasta}", "bo {pasta}", "cy {jam} {pasta}"]
     } else {
       ["ann {curry}"]
     }
 
     expect mail_in_next(11h + 25m).is_empty()
-    expect mail_in_next(5m) == expected
+    expect in_brief(mail_in_next(5m)) == expected
     expect mail_in_next(12h).is_empty()
-    expect mail_in_next(12h) == ["ann {curry}", "cy {jam}"]
+    expect in_brief(mail_in_next(12h)) == ["ann {curry}", "cy {jam}"]
   })
 }
 
@@ -325,8 +314,7 @@ fn Food.is_news(self, person: Str, today: Int) -> Bool {
 }
 
 fn Postroom.check_mail(edit self, hours: Wait) {
-  since = checkpoint()
-  _ = mails_in_next(1h * hours)
+  sent = mail_in_next(1h * hours)
   @hour += hours
   today = @today()
   for person in ["ann", "admin"] {
@@ -334,11 +322,12 @@ fn Postroom.check_mail(edit self, hours: Wait) {
     is_mailed = hours > 0
       and (@hour + @east).floor_mod(24) >= 8
       and news.any(name => not @named.has((person, today, name)))
-    mails = since.outgoing_calls("MAIL {person}@example.com")
+    mails = sent.filter(it => it.to == person)
     expect mails.size == Int(is_mailed)
     if not is_mailed { continue }
 
-    expect @foods.map(food => food.name).filter(name => mails[0].contains("- {name} ")) == news
+    brief = in_brief(mails).join("")
+    expect @foods.map(food => food.name).filter(name => brief.contains("- {name} ")) == news
     for name in news { @named.add((person, today, name)) }
   }
 }
@@ -373,9 +362,9 @@ test "a mail that was held up isn't taken as sent when its date comes round agai
     set_settings(admin, Settings { time_zone: "Pacific/Auckland" })
     _ = put_in_flagged(admin, "Jam", admin)
     set_peer("smtp", :down)
-    _ = mails_in_next(11h)
+    _ = mail_in_next(11h)
     set_settings(admin, Settings {})
     set_peer("smtp", :ok)
-    expect [1h, 10h, 2h, 1h].map(mails_in_next) == [0, 0, 1, 0]
+    expect [1h, 10h, 2h, 1h].map(span => mail_in_next(span).size) == [0, 0, 1, 0]
   })
 }
