@@ -1,11 +1,13 @@
 import test_tabs { BrowserTab, css }
 import server/scenarios { TestClient, anonymous, becomes_true, move_clock, wait }
+import ../share/labels { Label }
 import ./cleanouts
 import ./containers
 import ./days
 import ./helpers {
-  card_of, flag_as_old, go_away, is_listed, joined, march, put_in, put_in_flagged, restart, seen,
-  send_at_once, set_settings, signed_in, skip_days, taking_out, throwing_out, time_left,
+  Office, card_of, flag_as_old, go_away, in_brief, is_listed, joined, mail_in_next, march,
+  new_office, put_in, put_in_flagged, restart, seen, send_at_once, set_settings, signed_in,
+  skip_days, taking_out, throwing_out, time_left,
 }
 import ./main { play }
 import ./office { Settings }
@@ -122,6 +124,23 @@ test "neither a new setting nor taking it out and putting it back changes a coun
   })
 }
 
+test "a new label leaves a flag as it was, and the reminder has the new name" {
+  play(() => {
+    Office { ann, bo, .. } = new_office()
+    curry = put_in_flagged(ann, "Curry", bo)
+    skip_days(2)
+    wait(1m)  // This morning's mail has gone.
+    change = calls.Edit.of(Label { food: "Curry" }, Label { food: "Dal", shelf: :door })
+    _ = ann.send(Server.containers.relabel(curry, change))
+    expect time_left(bo, curry) == (2, march(4))
+
+    mails = mail_in_next(24h)
+    expect in_brief(mails) == ["ann - Dal is safe through Thursday, March 4."]
+    expect mails[0].subject == "Your food in the office fridge needs rescuing"
+    bo.send(Server.flags.take_back(curry))
+  })
+}
+
 test "a renewal clears the flag for a week, and there's only one" {
   play(() => {
     (ann, bo) = (joined("Ann"), joined("Bo"))
@@ -155,6 +174,19 @@ test "only whoever raised a flag can take it back, and never from their own food
     flag_as_old(ann, curry)
     expect ann.send(taking_back) fails e and e.kind is :forbidden
     expect bo.send(taking_back) fails e and e.kind is :forbidden
+  })
+}
+
+test "a flag that follows one that was taken back is its own flagger's, and starts afresh" {
+  play(() => {
+    Office { ann, bo, cy, .. } = new_office()
+    curry = put_in_flagged(ann, "Curry", bo)
+    skip_days(3)
+    bo.send(Server.flags.take_back(curry))
+    flag_as_old(cy, curry)
+    expect time_left(bo, curry) == (3, march(9))
+    expect bo.send(Server.flags.take_back(curry)) fails e and e.kind is :forbidden
+    ann.send(Server.flags.renew(curry))
   })
 }
 

@@ -390,6 +390,21 @@ test "extra days are worked out afresh at each taking, and end with the flag" {
   })
 }
 
+test "extra days last through an Undo, and end when the flag is taken back" {
+  play(() => {
+    office = new_office()
+    (milk, Office { bo, cy, .. }) = (office.milk_left_on_leave(), office)
+    cy.send(taking(milk, "Oat milk"))
+    cy.send(taking_out(milk, "Oat milk"))
+    cy.send(Server.containers.put_back(milk))
+    expect time_left(bo, milk) == (4, march(17))
+    bo.send(Server.flags.take_back(milk))
+    skip_days(3)
+    flag_as_old(bo, milk)
+    expect time_left(bo, milk) == (3, march(18))
+  })
+}
+
 // ## Through the page
 
 test "an owner offers food from either screen, sees that it's up for grabs, and takes that back"

@@ -1,7 +1,10 @@
 import test_tabs { role }
 import server/scenarios { anonymous }
 import ./account
-import ./helpers { invited, joined, set_settings, signed_in }
+import ./helpers {
+  Office, invited, joined, march, new_office, open_and_throw_out, put_in_flagged, set_settings,
+  signed_in, skip_days, time_left,
+}
 import ./main { play }
 
 with scenarios
@@ -23,6 +26,28 @@ test "staff choose the time zone and a countdown's length" with test_tabs {
       == Settings { time_zone: "America/New_York", rescue_days: 5 }
     tab.click("Fridge")
     expect not tab.is_visible("Set up your office")
+  })
+}
+
+test "the longest countdown is ten days, and one from a Saturday takes two whole weeks"
+    with test_tabs {
+  play(() => {
+    Office { ann, bo, admin, .. } = new_office()
+    tab = admin.open_tab("/office")
+    tab.type("Working days to rescue food", "11")
+    tab.click("Save")
+    expect tab.is_visible("Choose from 1 to 10 days.")
+    tab.type("Working days to rescue food", "10")
+    tab.click("Save")
+    tab.close()
+
+    skip_days(5)
+    curry = put_in_flagged(ann, "Curry", bo)
+    expect time_left(bo, curry) == (10, march(19))
+    skip_days(13)
+    expect open_and_throw_out(bo, curry, "Curry") fails e and e.message.contains("still has time")
+    skip_days(1)
+    open_and_throw_out(bo, curry, "Curry")
   })
 }
 

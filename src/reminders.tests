@@ -1,13 +1,15 @@
 import server/scenarios { TestClient, checkpoint, set_peer, wait }
+import ../share/labels { Label }
 import ./answers
 import ./helpers {
-  HoursEast, Office, foods_in_fridge, go_away, in_brief, joined, mail_in_next, mail_since, march,
-  new_office, put_in, put_in_flagged, report, restart, set_settings, signed_in, taking_out,
-  time_left, zone_at,
+  HoursEast, Office, disable, enable, foods_in_fridge, go_away, in_brief, joined, mail_in_next,
+  mail_since, march, new_office, open_and_throw_out, put_in, put_in_flagged, report, restart,
+  set_settings, signed_in, taking_out, time_left, zone_at,
 }
 import ./main { play }
 import ./office { Settings }
 import ./reports
+import ./days
 
 with scenarios
 
@@ -67,6 +69,41 @@ test "a time zone to the west doesn't repeat an owner's reminders" {
     for hours in [11, 24] { expect mail_in_next(1h * hours).size == 1 }
     set_settings(admin, Settings {})
     expect [1h, 12h, 24h].map(span => mail_in_next(span).size) == [0, 0, 1]
+  })
+}
+
+test "an owner isn't mailed while she's disabled, though her countdown runs once the pause is over" {
+  play(() => {
+    Office { ann, bo, admin, .. } = new_office()
+    curry = put_in_flagged(ann, "Curry", bo)
+    disable(admin, "ann")
+    for _ in 2..=16 { expect mail_in_next(24h).is_empty() }
+    expect time_left(bo, curry) == (2, march(17))
+
+    var expected = List<Text>()
+    if each(false, true) {
+      enable(admin, "ann")
+      expected.push("ann - Curry is safe through Wednesday, March 17.")
+    }
+
+    expect in_brief(mail_in_next(24h)) == expected
+    expect mail_in_next(24h).is_empty()
+    open_and_throw_out(bo, curry, "Curry")
+  })
+}
+
+test "once a closed day is reopened, the reminders have the earlier date" {
+  play(() => {
+    Office { ann, bo, admin, .. } = new_office()
+    admin.send(Server.days.set_closed(march(4), true))
+    _ = put_in_flagged(ann, "Curry", bo)
+    expect in_brief(mail_in_next(24h)) == ["ann - Curry is safe through Friday, March 5."]
+    admin.send(Server.days.set_closed(march(4), false))
+    for _ in 3..=4 {
+      expect in_brief(mail_in_next(24h)) == ["ann - Curry is safe through Thursday, March 4."]
+    }
+
+    for _ in 5..=12 { expect mail_in_next(24h).is_empty() }
   })
 }
 
@@ -136,6 +173,26 @@ test "a possible owner is mailed once, on their first day, along with their own 
 
       expect in_brief(mail_in_next(24h)) == expected
     }
+  })
+}
+
+test "a report's mail leaves out its note, and goes again to someone who marks that day as away" {
+  play(() => {
+    Office { bo, cy, .. } = new_office()
+    _ = bo.send(Server.reports.add(Label { food: "Pasta", note: "Behind the milk" }))
+    pasta = "- Pasta (Blue tub, Middle shelf). Your last day to claim it is"
+    mails = mail_in_next(24h)
+    expect mails.map(it => it.to) == ["admin", "ann", "bo", "cy"]
+    expect mails[3].subject == "Is this food in the office fridge yours?"
+    expect mails[3].lines == [
+      "Is this yours? Nobody listed it, and it has been reported:",
+      "{pasta} Thursday, March 4.",
+      "To rescue it, or to say that you're away today, go to https://app.example/mine",
+    ]
+
+    go_away(cy, 2, 2)
+    expect in_brief(mail_in_next(24h)) == ["cy {pasta} Friday, March 5."]
+    for _ in 4..=12 { expect mail_in_next(24h).is_empty() }
   })
 }
 

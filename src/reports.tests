@@ -267,6 +267,18 @@ test "a colleague can only claim what someone else reported, and it's then their
   })
 }
 
+test "claimed food's age counts from its report, and its week from the claim" with test_tabs {
+  play(() => {
+    Office { ann, bo, .. } = new_office()
+    pasta = report(bo, "Pasta")
+    skip_days(2)
+    ann.send(Server.reports.say_mine(pasta))
+    tab = ann.open_tab("/mine")
+    expect tab.is_visible("Put in 2 days ago")
+    expect tab.is_visible("Renewed. It can't be flagged until after Wed, Mar 10.")
+  })
+}
+
 test "reports are on the cleaner's two lists, like any container" with test_tabs {
   play(() => {
     bo = joined("bo")
