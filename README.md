@@ -35,7 +35,7 @@ It's written in Stet, and its tests and `stet run --watch` need Node 22.15 or la
 
 With no mail settings, it prints each mail, including the codes to join. It also starts with no admin, but only an admin or staff can open Office settings. **Set the time zone and your work email domain there first.** Until then, days end at midnight UTC, and anyone who finds the site can join. Admins give roles, and can demote or disable each other. Disabling or demoting someone withdraws their invitations that nobody has accepted, apart from any that were sent before the app saved senders.
 
-Start reading at src/state.stet, src/rules.stet and src/countdown.stet. src/access.stet says who may do what, and the screens are in site/src.
+Start reading at src/state.stet, src/due.stet, src/countdown.stet and src/rules.stet. src/access.stet says who may do what, and the screens are in site/src.
 
 ## What's proved
 Food is *due* once it may be thrown out. A report's *possible owners* are the people that it waits for, and the *switch* is "No unlisted food is mine". A *pause* is the 14 days that start when an account is disabled. A countdown's working days include any *extra days* that it got when the food was taken.

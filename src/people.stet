@@ -141,7 +141,7 @@ export mutation set_disabled(
     }
   }
 
-  // No other day is paused, and no food changes. safe_through.stet shows what follows.
+  // No other day is paused, and no food changes. due_proofs.stet shows what follows.
   claim db.only_adds_paused_days(old db, id)
   claim every day: Date {
     if db.is_paused(id, day) and not (old db).is_paused(id, day) {

@@ -1,7 +1,9 @@
 // What the server saves. Rows are held in memory, and each change is synced to a log on disk before
-// the reply is sent. rules.stet says which changes are allowed.
+// the reply is sent. rules.stet says which changes are allowed, and due.stet when food may be
+// thrown out.
+part due
+part due_proofs
 part rules
-part safe_through
 part secrets
 
 import time { Date }
@@ -132,7 +134,7 @@ pub type State {
   // The latest day that had begun when the settings were last saved.
   pub readonly day_reached: Date? = none,
 
-  // Other modules reach what follows only through secrets.stet.
+  // What follows is private, and is reached through secrets.stet.
   days_away: store.Table<Text, Set<Date>> = store.Table(),  // by user id
   paused_days: store.Table<Text, Set<Date>> = store.Table(),  // by user id
   flaggers: store.Table<Text, Text> = store.Table(),  // who flagged or reported, by container

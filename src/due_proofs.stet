@@ -1,5 +1,7 @@
-// Proves that an owner can rely on the "safe through" date. Nothing calls this code.
+// Proves what people can rely on about when food is due. Nothing calls this code.
 part of state
+
+// ## The date that's shown is safe
 
 // The owner is shown the date in `db`. By `later`, anything may have happened to the settings, and
 // more days may have been marked, but none has been cleared or reopened, and nobody has answered.
@@ -54,6 +56,8 @@ pub proof fn never_due_by_own_last_day(
     has_no_less(db, later, user.id, flag, 0, today)
   }
 }
+
+// ## Days off cost no time
 
 // However the food became its owner's, it has no fewer days left once more days are away, paused or
 // closed.
@@ -132,6 +136,8 @@ pub proof fn kept_dates_stay_safe(db: State, id: Text, container: Container, pre
     )
   }
 }
+
+// ## Disabling
 
 // Disabling or enabling someone brings no date forward, and changes nobody else's countdown.
 pub proof fn disabling_never_hurts(
