@@ -4,6 +4,13 @@
 part due
 part due_proofs
 part rules
+part rules/accounts
+part rules/cleaning
+part rules/containers
+part rules/days
+part rules/flags
+part rules/offers
+part rules/reports
 part secrets
 
 import time { Date }

@@ -191,7 +191,7 @@ test "only staff start a pause, and only for today and the 13 days after it" {
     == (role is :staff and first == 2)
 }
 
-test "a countdown starts now, at full length, and never in a renewal's week" {
+test "a countdown starts now, at full length, outside a renewal's week, and only taking alters it" {
   expect with_curry().allows("bo", day: 5, db => db.flag_curry(5))
   expect not with_curry().allows("bo", day: 5, db => db.flag_curry(1))
   expect not with_curry().allows("bo", day: 5, db => db.flag_curry(5, length: 1))
