@@ -1,5 +1,5 @@
-// These tests break each rule in rules.stet on purpose. The mutations never do, so nothing else
-// would notice if a rule were weakened or removed.
+// These tests break each stored rule on purpose, with a section for each file in rules/. The
+// mutations never do, so nothing else would notice if a rule were weakened or removed.
 import server/password_reset
 import ./helpers { march }
 
@@ -63,6 +63,8 @@ fn State.allows(
   tx.broken_rule is none
 }
 
+// ## Accounts
+
 test "only staff can set someone else's name" {
   expect State {}.allows("ann", db => db.names.put("ann", "Ann"))
   expect not State {}.allows("bo", db => db.names.put("ann", "Ann"))
@@ -87,6 +89,68 @@ test "an invitation keeps its sender until it's accepted or withdrawn" {
   expect (tx.broken_rule is none) == is_withdrawn
 }
 
+test "a pause always runs its full length" {
+  var db = State {}
+  db.start_pause("ann", noon(1))
+  (user, day) = (each("ann", "bo"), each(1, 8, 40))
+  expect db.allows(user, day: day, role: :admin, it => it.start_pause("ann", noon(day)))
+  expect not db.allows(user, day: day, role: :admin, it => it.paused_days.remove("ann"))
+  for shorter in [march(1).through(march(13)), march(2).through(march(14))] {
+    expect not db.allows(user, day: day, role: :admin, it => {
+      it.paused_days.put("ann", Set.of(shorter))
+    })
+  }
+}
+
+test "only staff start a pause, and only for today and the 13 days after it" {
+  (role, first) = (each(Role.member, Role.staff), each(1, 2, 3))
+  expect State {}.allows("bo", day: 2, role: role, db => db.start_pause("ann", noon(first)))
+    == (role is :staff and first == 2)
+}
+
+// ## Days
+
+test "only staff can change the office's settings and closed days" {
+  role = each(Role.member, Role.staff)
+  expect State {}.allows("bo", role: role, db => { db.settings.rescue_days = 1 })
+    == (role is :staff)
+  expect State {}.allows("bo", role: role, db => db.closed_days.add(march(2))) == (role is :staff)
+}
+
+test "a day that has begun stays begun, whatever happens to the settings" {
+  var db = State {}
+  db.closed_days = Set.of([march(2), march(3)])
+  db.set_settings(Settings { time_zone: "Pacific/Auckland" }, noon(1))  // It's March 2 there.
+  expect not db.allows("bo", role: :staff, it => { it.settings = Settings {} })
+  expect db.allows("bo", role: :staff, it => it.set_settings(Settings {}, noon(1)))
+
+  db.set_settings(Settings {}, noon(1))
+  db.set_settings(Settings { rescue_days: 1 }, noon(1))
+  day = each(2, 3)
+  expect db.allows("bo", role: :staff, it => { it.closed_days.swap_remove(march(day)) })
+    == (day == 3)
+}
+
+test "a closed day that has begun stays closed" {
+  var db = State {}
+  db.closed_days.add(march(2))
+  reopen = each(1, 2, 3)
+  expect db.allows("bo", day: reopen, role: :admin, it => it.closed_days.clear()) == (reopen == 1)
+
+  // It's already March 2 there.
+  db.set_settings(Settings { time_zone: "Pacific/Auckland" }, noon(1))
+  expect not db.allows("bo", role: :admin, it => it.closed_days.clear())
+}
+
+test "only you can change your days away" {
+  var on_leave = State {}
+  on_leave.days_away.put("ann", Set.of([march(2)]))
+  user = each("ann", "bo")
+  expect on_leave.allows(user, role: :admin, db => db.days_away.remove("ann")) == (user == "ann")
+}
+
+// ## Containers
+
 test "only its owner can list, edit, renew or take out a container" {
   user = each("ann", "bo")
   expect State {}.allows(user, db => db.containers.put("curry", curry())) == (user == "ann")
@@ -108,38 +172,6 @@ test "nobody lists more than 500 containers, counting their history" {
   // Someone who is already over the limit can still take theirs out.
   db.containers.insert("curry", curry())
   expect db.allows("ann", it => it.remove_curry(:taken_out, 1, "ann"))
-}
-
-test "only staff can change the office's settings and closed days" {
-  role = each(Role.member, Role.staff)
-  expect State {}.allows("bo", role: role, db => { db.settings.rescue_days = 1 })
-    == (role is :staff)
-  expect State {}.allows("bo", role: role, db => db.closed_days.add(march(2))) == (role is :staff)
-}
-
-test "a closed day that has begun stays closed" {
-  var db = State {}
-  db.closed_days.add(march(2))
-  reopen = each(1, 2, 3)
-  expect db.allows("bo", day: reopen, role: :admin, it => it.closed_days.clear()) == (reopen == 1)
-
-  // It's already March 2 there.
-  db.set_settings(Settings { time_zone: "Pacific/Auckland" }, noon(1))
-  expect not db.allows("bo", role: :admin, it => it.closed_days.clear())
-}
-
-test "a day that has begun stays begun, whatever happens to the settings" {
-  var db = State {}
-  db.closed_days = Set.of([march(2), march(3)])
-  db.set_settings(Settings { time_zone: "Pacific/Auckland" }, noon(1))  // It's March 2 there.
-  expect not db.allows("bo", role: :staff, it => { it.settings = Settings {} })
-  expect db.allows("bo", role: :staff, it => it.set_settings(Settings {}, noon(1)))
-
-  db.set_settings(Settings {}, noon(1))
-  db.set_settings(Settings { rescue_days: 1 }, noon(1))
-  day = each(2, 3)
-  expect db.allows("bo", role: :staff, it => { it.closed_days.swap_remove(march(day)) })
-    == (day == 3)
 }
 
 fn State.remove_curry(edit self, way: WayOut, day: Int, by: Str, time_zone: Text? = "UTC") {
@@ -165,31 +197,7 @@ test "only its owner or whoever removed it puts a container back, as it was and 
   }))
 }
 
-test "only you can change your days away" {
-  var on_leave = State {}
-  on_leave.days_away.put("ann", Set.of([march(2)]))
-  user = each("ann", "bo")
-  expect on_leave.allows(user, role: :admin, db => db.days_away.remove("ann")) == (user == "ann")
-}
-
-test "a pause always runs its full length" {
-  var db = State {}
-  db.start_pause("ann", noon(1))
-  (user, day) = (each("ann", "bo"), each(1, 8, 40))
-  expect db.allows(user, day: day, role: :admin, it => it.start_pause("ann", noon(day)))
-  expect not db.allows(user, day: day, role: :admin, it => it.paused_days.remove("ann"))
-  for shorter in [march(1).through(march(13)), march(2).through(march(14))] {
-    expect not db.allows(user, day: day, role: :admin, it => {
-      it.paused_days.put("ann", Set.of(shorter))
-    })
-  }
-}
-
-test "only staff start a pause, and only for today and the 13 days after it" {
-  (role, first) = (each(Role.member, Role.staff), each(1, 2, 3))
-  expect State {}.allows("bo", day: 2, role: role, db => db.start_pause("ann", noon(first)))
-    == (role is :staff and first == 2)
-}
+// ## Flags
 
 test "a countdown starts now, at full length, outside a renewal's week, and only taking alters it" {
   expect with_curry().allows("bo", day: 5, db => db.flag_curry(5))
@@ -203,21 +211,6 @@ test "a countdown starts now, at full length, outside a renewal's week, and only
   renewed.renew_curry(2)
   expect not renewed.allows("bo", day: 9, db => db.flag_curry(9))
   expect renewed.allows("bo", day: 10, db => db.flag_curry(10))
-}
-
-test "a flag that was saved without a time zone keeps the one that it has had" {
-  var db = with_curry()
-  db.flag_curry(1, time_zone: none)
-  auckland = Settings { time_zone: "Pacific/Auckland" }  // Noon in UTC is the next day there.
-  expect not db.allows("bo", role: :staff, it => { it.settings = auckland })
-  expect db.allows("bo", role: :staff, it => it.set_settings(auckland, noon(1)))
-
-  db.set_settings(auckland, noon(1))
-  db.set_settings(Settings { ..auckland, rescue_days: 1 }, noon(1))
-  flagged = db.containers.get("curry") else panic("it's in the fridge")
-  expect db.progress_of("curry", flagged, db.present(noon(2)))?.flagged_on == march(1)
-  expect not db.is_due("curry", flagged, db.present(noon(4)))
-    and db.is_due("curry", flagged, db.present(noon(5)))
 }
 
 test "only a renewal or its flagger clears a flag" {
@@ -263,6 +256,8 @@ test "a renewal is dated today, and clears a flag" {
     renewed_on: march(1),
   }))
 }
+
+// ## Cleaning
 
 fn State.open_list(edit self, cleaner_id: Str, day: Int, renewed_on: Date? = none) {
   to_throw_out: List<Listed> = [Listed { id: "curry", renewed_on }]
@@ -322,7 +317,7 @@ test "a cleaner throws out only what's on her list and wasn't renewed since" {
   expect not db.lets_throw_out("cy", day: 19)
 }
 
-// ## Unlisted food
+// ## Reports
 
 // Bo has reported a curry on Monday, March 1, and it may be his or Ann's.
 fn with_reported_curry() -> State {
@@ -451,7 +446,7 @@ test "only you can say that no unlisted food is yours" {
     == (user == "ann")
 }
 
-// ## Giving food away
+// ## Offers
 
 fn State.offer_curry(edit self, is_offered: Bool = true) {
   @edit_curry(it => { it.is_offered = is_offered })
@@ -532,4 +527,21 @@ test "taking food gives just the extra days that reach its last safe day, and no
 
   expect not db.allows("ann", it => it.give_extra_days(5))
   expect not db.allows("ann", it => it.keep_curry_through(11))
+}
+
+// ## Old data
+
+test "a flag that was saved without a time zone keeps the one that it has had" {
+  var db = with_curry()
+  db.flag_curry(1, time_zone: none)
+  auckland = Settings { time_zone: "Pacific/Auckland" }  // Noon in UTC is the next day there.
+  expect not db.allows("bo", role: :staff, it => { it.settings = auckland })
+  expect db.allows("bo", role: :staff, it => it.set_settings(auckland, noon(1)))
+
+  db.set_settings(auckland, noon(1))
+  db.set_settings(Settings { ..auckland, rescue_days: 1 }, noon(1))
+  flagged = db.containers.get("curry") else panic("it's in the fridge")
+  expect db.progress_of("curry", flagged, db.present(noon(2)))?.flagged_on == march(1)
+  expect not db.is_due("curry", flagged, db.present(noon(4)))
+    and db.is_due("curry", flagged, db.present(noon(5)))
 }
