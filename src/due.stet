@@ -113,31 +113,22 @@ fn State.countdown_on(self, flag: Flag, calendar: Calendar) -> Countdown {
   Countdown {
     flagged_on,
     length: flag.length,
-    extra_days: flag.all_extra_days(flagged_on),
+    extra_days: flag.read_extra_days(flagged_on),
     calendar,
   }
-}
-
-// A kept date stands for the extra days that would reach it with no days off. So the food is safe
-// through that date whatever is cleared, and each day off still moves its end later.
-fn Flag.all_extra_days(self, flagged_on: Date) -> Size {
-  claim if @kept_through is none { result == @extra_days }
-
-  kept = @kept_through else return @extra_days
-  Countdown { flagged_on, length: @length, calendar: Calendar {} }.extra_days_to_reach(kept)
 }
 
 // The first day that isn't over. If the office has changed its zone since the flag, a day has to be
 // over in both, so that the change can't cut it short.
 fn State.unfinished_day(self, flag: Flag, present: Present) -> Date {
-  claim if @zone_of(flag) == @settings.time_zone {
+  claim if @zone_of_flag(flag) == @settings.time_zone {
     result == present.today
   } else {
     time.epoch_day(result)
       == min(time.epoch_day(present.today), time.epoch_day(@date_for(flag, present.now)))
   }
 
-  if @zone_of(flag) == @settings.time_zone { return present.today }
+  if @zone_of_flag(flag) == @settings.time_zone { return present.today }
   by_old_clocks = @date_for(flag, present.now)
   if by_old_clocks < present.today { by_old_clocks } else { present.today }
 }
@@ -147,16 +138,15 @@ fn State.unfinished_day(self, flag: Flag, present: Present) -> Date {
 // The flag that food has once the user takes it, if it was shown as safe through that date.
 pub fn State.flag_for_taker(self, taker: User, flag: Flag, shown: Date) -> Flag {
   spec taken = @countdown_on(result, @calendar_of(taker.id))
-  claim result == Flag { ..flag, extra_days: result.extra_days, kept_through: none }
+  claim result.only_replaces_extra_days_of(flag)
   claim every day: Date {
     if taken.has_at_most(0, day) { day > shown }
   }
 
   claim result.extra_days == 0 or taken.has_at_most(1, shown)
 
-  plain = Flag { ..flag, extra_days: 0, kept_through: none }
-  theirs = @countdown_on(plain, @calendar_of(taker.id))
-  Flag { ..plain, extra_days: theirs.extra_days_to_reach(shown) }
+  theirs = @countdown_on(flag.with_extra_days(0), @calendar_of(taker.id))
+  flag.with_extra_days(theirs.extra_days_to_reach(shown))
 }
 
 // ## A possible owner's own last day
@@ -220,7 +210,7 @@ spec fn State.has_run_out(self, flag: Flag, calendar: Calendar, present: Present
   Countdown {
     flagged_on: @date_for(flag, flag.raised_at),
     length: flag.length,
-    extra_days: flag.all_extra_days(@date_for(flag, flag.raised_at)),
+    extra_days: flag.read_extra_days(@date_for(flag, flag.raised_at)),
     calendar,
   }.has_run_out(@unfinished_day(flag, present))
 }

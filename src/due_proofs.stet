@@ -117,26 +117,6 @@ pub proof fn days_off_use_no_time(
   }
 }
 
-// Food that was taken before there were extra days is safe through the date that it kept.
-pub proof fn kept_dates_stay_safe(db: State, id: Text, container: Container, present: Present) {
-  claim if container.owner_id is not none
-      and container.flag?.kept_through is some(kept)
-      and db.progress_of(id, container, present) returns some(shown) {
-    shown.last_day >= kept
-  }
-
-  if container.owner_id is some(owner_id)
-      and container.flag is some(flag)
-      and flag.kept_through is some(kept)
-      and db.date_for(flag, flag.raised_at) returns _ {
-    countdown.days_away_never_hurt(
-      db.countdown_on(flag, Calendar {}),
-      db.countdown_on(flag, db.calendar_of(owner_id)),
-      kept,
-    )
-  }
-}
-
 // ## Disabling
 
 // Disabling or enabling someone brings no date forward, and changes nobody else's countdown.

@@ -39,8 +39,8 @@ pub State is saved_state.Stored {
     check_reports(before, after, edit tx)
     check_offers(before, after, edit tx)
 
-    // One rule has to stay here, since a function passes on the `proved require` lines of those
-    // that it calls only if it has one of its own.
+    // This is for old_data.stet. One rule has to stay here, since a function passes on the
+    // `proved require` lines of those that it calls only if it has one of its own.
     kept_zones = tx.keeps_rule(
       "a flag that was saved without a time zone keeps the one that it has had",
       keeps_zones(before, after),
@@ -50,15 +50,3 @@ pub State is saved_state.Stored {
 }
 
 fn is_by_staff(tx: Tx) -> Bool { tx.role >= Role.staff.rank() }
-
-fn keeps_zones(before: State, after: State) -> Bool {
-  after.old_flags_zone() == before.old_flags_zone()
-}
-
-// So whatever happens to the settings, the day of a flag never moves.
-pub proof fn flags_keep_their_day(before: State, after: State, flag: Flag) {
-  require keeps_zones(before, after)
-  claim if before.date_for(flag, flag.raised_at) returns day {
-    after.date_for(flag, flag.raised_at) == day
-  }
-}

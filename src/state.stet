@@ -3,6 +3,7 @@
 // thrown out.
 part due
 part due_proofs
+part old_data
 part rules
 part rules/accounts
 part rules/cleaning
@@ -36,20 +37,19 @@ pub data Exit {
   way: WayOut,
   at: Moment,
   by: Text,
-  time_zone: Text? = none,  // the office's at the time, which early releases didn't save
+  time_zone: Text? = none,  // the office's at the time, or none in old data
 }
 
 // A flag doesn't say who raised it. That's in State's private table `flaggers`.
 pub data Flag {
   raised_at: Moment,
   length: RescueDays,
-  time_zone: Text? = none,  // the office's at the time, which the first release didn't save
+  time_zone: Text? = none,  // the office's at the time, or none in old data
 
   // The working days that its taker was given, so that taking it brought no date forward.
   extra_days: Size = 0,
 
-  // An earlier release saved the "safe through" date that it had, in place of extra days.
-  kept_through: Date? = none,
+  kept_through: Date? = none,  // only for old_data.stet
 }
 
 pub data Container {
@@ -132,11 +132,10 @@ pub type State {
   pub containers: store.Table<Text, Container, store.InMemory, ContainerIndexes> = store.Table(),
   pub cleanouts: store.Table<Text, Cleanout> = store.Table(),  // by the cleaner's id
 
-  // Who last invited each person, by that person's id. Early releases didn't save this.
+  // Who last invited each person, by that person's id.
   pub inviters: store.Table<Text, Text> = store.Table(),
 
-  // The zone of each flag that doesn't have its own. It's none until the settings are next saved.
-  pub readonly zone_of_old_flags: Text? = none,
+  pub readonly zone_of_old_flags: Text? = none,  // only for old_data.stet
 
   // The latest day that had begun when the settings were last saved.
   pub readonly day_reached: Date? = none,
@@ -195,22 +194,18 @@ pub fn State.new_flag(self, now: Moment) -> Flag {
   Flag { raised_at: now, length: @settings.rescue_days, time_zone: @settings.time_zone }
 }
 
-fn State.old_flags_zone(self) -> Text { @zone_of_old_flags else @settings.time_zone }
-
-fn State.zone_of(self, flag: Flag) -> Text { flag.time_zone else @old_flags_zone() }
-
 // The date by the clocks that the office had when this flag was raised.
-fn State.date_for(self, flag: Flag, at: Moment) -> Date { local_time(@zone_of(flag), at).date }
+fn State.date_for(self, flag: Flag, at: Moment) -> Date { local_time(@zone_of_flag(flag), at).date }
 
 // The date by the clocks that the office had when a container left.
 pub fn State.date_for_exit(self, exit: Exit, at: Moment) -> Date {
-  local_time(exit.time_zone else @settings.time_zone, at).date
+  local_time(@zone_of_exit(exit), at).date
 }
 
 pub fn State.set_settings(edit self, take settings: Settings, now: Moment) {
   if local_time(settings.time_zone, now).date < @date_of(now) { @reminded_on = none }
   @day_reached = @latest_day_begun(now)
-  @zone_of_old_flags = @old_flags_zone()
+  @pin_old_flags_zone()
   @settings = settings
 }
 

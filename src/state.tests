@@ -38,7 +38,7 @@ fn State.give_extra_days(edit self, extra_days: Size) {
   })
 }
 
-// This is what an earlier release saved in place of extra days.
+// old_data.stet says what a kept date is.
 fn State.keep_curry_through(edit self, day: Int) {
   @edit_curry(it => {
     it.flag = it.flag.map(flag => Flag { ..flag, kept_through: march(day) })

@@ -54,11 +54,10 @@ fn gives_fairly(before: State, after: State, user_id: Str) -> Bool {
   })
 }
 
-// Their flags may differ only in extra days, which also take the place of a kept date.
+// Their flags may differ only in extra days.
 fn has_same_countdown(was: Container, saved: Container) -> Bool {
   flag = was.flag else return saved.flag is none
-  saved.flag is some(taken)
-    and taken == Flag { ..flag, extra_days: taken.extra_days, kept_through: none }
+  saved.flag is some(taken) and taken.only_replaces_extra_days_of(flag)
 }
 
 // Nor does it buy time, since extra days leave the taker just one day on the date that was shown.
