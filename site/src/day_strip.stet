@@ -7,13 +7,13 @@ import ../../src/countdown { Progress }
 pub view DayStrip(countdown: Progress, days: Calendar, today: Date) {
   <ol class="day-strip" aria-label="The countdown, day by day">
     <Cell first={countdown.flagged_on} last={countdown.flagged_on} today={today} caption="Flagged"/>
-    for i, step in with_extra_time(steps(countdown, days), countdown.length) key i {
+    for i, step in steps(countdown, days) key i {
       <Cell
         first={step.first}
         last={step.last}
         today={today}
-        caption={step.caption()}
-        class.counts={step.kind is :working}
+        caption={step.kind.caption()}
+        class.counts={step.kind is :counted_day(_) | :extra_time}
         class.over={step.last < today}
       />
     }
@@ -35,66 +35,50 @@ fn dates_text(first: Date, last: Date) -> Text {
   "{locale.date(first, :month_and_day)} – {locale.date(last, :month_and_day)}"
 }
 
-// A step is one working day, a whole run of days off, or a run of extra days. `counted` is how many
-// working days there have been by its end.
-data Step { first: Date, last: Date, kind: DayKind, counted: Int, is_extra: Bool = false }
+// Food that was taken may have months of extra days, so those share one step of `extra_time` with
+// the weekends among them. Other days off keep their own.
+type StepKind = counted_day(Int) | extra_time | weekend | closed | away | paused
+
+// A step is one of the countdown's own days, a whole run of days off, or a run of extra time.
+data Step { first: Date, last: Date, kind: StepKind }
 
 fn steps(countdown: Progress, days: Calendar) -> List<Step> {
-  var found = List<Step>(), counted = 0
-  for day in countdown.flagged_on.through(countdown.last_day) {
-    if day == countdown.flagged_on { continue }
-    kind = days.kind(day)
-    if kind is :working { counted += 1 }
-    if kind is not :working and found.last() is some(previous) and previous.kind is not :working {
-      found[found.size - 1].extend_to(day, kind)
+  dates = countdown.flagged_on.through(countdown.last_day)
+  var found = List<Step>(), worked = 0, start = 1  // The day of the flag isn't a step.
+  while start < dates.size {
+    // This takes one working day, or else all the days off before the next.
+    rest = dates[start..]
+    days_off = rest.find_where(day => days.kind(day) is :working) else rest.size
+    run = rest[..max(1, days_off)]
+    kind = kind_of(run.map(day => days.kind(day)), worked, countdown.length)
+    if kind is :extra_time and found.last()?.kind == :extra_time {
+      found[found.size - 1].last = run[run.size - 1]
     } else {
-      found.push(Step { first: day, last: day, kind, counted })
+      found.push(Step { first: run[0], last: run[run.size - 1], kind })
     }
+
+    if days_off == 0 { worked += 1 }
+    start += run.size
   }
 
   found
 }
 
-// Food that was taken may have months of extra days, so those share a step with the weekends among
-// them. Other days off keep their own.
-fn with_extra_time(day_by_day: [Step], length: Int) -> List<Step> {
-  var found = List<Step>()
-  for step in day_by_day {
-    is_extra = match step.kind {
-      :working => step.counted > length
-      :weekend => step.counted >= length
-      else => false
-    }
-
-    if not is_extra {
-      found.push(step)
-      continue
-    }
-
-    first = if found.last()?.is_extra == true {
-      found.remove(found.size - 1).first
-    } else {
-      step.first
-    }
-
-    found.push(Step { ..step, first, kind: :working, is_extra })
-  }
-
-  found
+// `worked` is how many working days came before the run. Days off are named for their paused days
+// if they have any, or else their days away, or else their closed days.
+fn kind_of(run: [DayKind], worked: Int, length: Int) -> StepKind {
+  if run.has(:paused) { return :paused }
+  if run.has(:away) { return :away }
+  if run.has(:closed) { return :closed }
+  if worked >= length { return :extra_time }
+  if run.has(:working) { :counted_day(worked + 1) } else { :weekend }
 }
 
-// A run is named for its paused days if it has any, or else its days away, or else its closed days.
-fn Step.extend_to(edit self, day: Date, kind: DayKind) {
-  @last = day
-  if @kind is not :paused and (kind is :paused | :away or @kind is :weekend) { @kind = kind }
-}
-
-fn Step.caption(self) -> Text {
-  match @kind {
-    :working => if @is_extra { "Extra time" } else { "Day {@counted}" }
-    :weekend => "Weekend"
-    :closed => "Closed"
-    :away => "Away"
-    :paused => "Paused"
-  }
+table StepKind.caption(self) -> Text {
+  :counted_day(number) => "Day {number}"
+  :extra_time          => "Extra time"
+  :weekend             => "Weekend"
+  :closed              => "Closed"
+  :away                => "Away"
+  :paused              => "Paused"
 }
