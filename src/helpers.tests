@@ -15,7 +15,6 @@ import server/scenarios {
   move_clock, start, wait,
 }
 import ../share/calendar
-import ../share/joining { anyone_may_join }
 import ../share/labels { Label }
 import ./account
 import ./cards { Card, Item }
@@ -52,7 +51,6 @@ pub fn new_office() -> Office {
 }
 
 pub fn joined(name: Str) -> TestClient {
-  if not anyone_may_join { return invited(name).0 }
   since = checkpoint()
   _ = post_join(name, none)
   as_user(name).with_login(post_join(name, mailed_code(name, since)))
@@ -69,11 +67,6 @@ pub fn signed_in(name: Str) -> TestClient {
 }
 
 pub fn join_by_form(tab: BrowserTab, name: Str) {
-  if not anyone_may_join {
-    _ = invited(name)
-    return sign_in_by_form(tab, name, "a-password")
-  }
-
   tab.click("Create an account")
   tab.type("Email", "{name}@example.com")
   tab.type("Name", name)
