@@ -212,25 +212,13 @@ pub proof fn stands_still_on_days_off(countdown: Countdown, first: Date, today: 
 }
 
 // More days that are away, closed or paused never cost an owner any time.
-pub proof fn days_away_never_hurt(before: Countdown, after: Countdown, today: Date) {
+pub proof fn days_off_never_hurt(before: Countdown, after: Countdown, today: Date) {
   require after.flagged_on == before.flagged_on and after.length == before.length
   require after.extra_days == before.extra_days
   require every day in before.calendar.away { after.calendar.away.has(day) }
   require every day in before.calendar.closed { after.calendar.closed.has(day) }
   require every day in before.calendar.paused { after.calendar.paused.has(day) }
   claim after.days_left(today) >= before.days_left(today)
-}
-
-// So the last day that an owner was shown is still safe after that.
-pub proof fn last_day_stays_safe(before: Countdown, after: Countdown, today: Date) {
-  require after.flagged_on == before.flagged_on and after.length == before.length
-  require after.extra_days == before.extra_days
-  require every day in before.calendar.away { after.calendar.away.has(day) }
-  require every day in before.calendar.closed { after.calendar.closed.has(day) }
-  require every day in before.calendar.paused { after.calendar.paused.has(day) }
-  claim if after.has_run_out(today) { today > before.last_day() }
-
-  days_away_never_hurt(before, after, today)
 }
 
 // Colleagues are told the same, whichever of an owner's days off are paused and whichever are away.
@@ -251,7 +239,7 @@ pub proof fn paused_looks_like_away(
   claim one.progress(today, office_day) == other.progress(today, office_day)
 }
 
-// ## Steps for the proof of `last_day`
+// ## Steps that the proofs above share
 
 spec fn counts(countdown: Countdown, day: Date) -> Bool {
   day != countdown.flagged_on and countdown.calendar.kind(day) is :working

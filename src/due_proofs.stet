@@ -128,7 +128,7 @@ pub proof fn disabling_never_hurts(
   container: Container,
   present: Present,
 ) {
-  require later.only_adds_paused_days(db, person_id)  // people.set_disabled claims this.
+  require later.only_pauses_and_ends_invitations(db, person_id)  // people.set_disabled claims this.
 
   claim if db.progress_of(id, container, present) returns some(was)
       and later.progress_of(id, container, present) returns some(shown) {
@@ -185,7 +185,7 @@ proof fn has_no_less(db: State, later: State, person_id: Text, flag: Flag, days:
   }
 
   flags_keep_their_day(db, later, flag)
-  countdown.days_away_never_hurt(
+  countdown.days_off_never_hurt(
     db.countdown_on(flag, db.calendar_of(person_id)),
     later.countdown_on(flag, later.calendar_of(person_id)),
     today,
@@ -208,7 +208,7 @@ proof fn waits_no_less(
   }
 
   flags_keep_their_day(db, later, flag)
-  countdown.days_away_never_hurt(
+  countdown.days_off_never_hurt(
     db.countdown_on(flag, Calendar { closed: db.closed_days }),
     later.countdown_on(flag, Calendar { closed: later.closed_days }),
     today,

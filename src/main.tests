@@ -2,7 +2,8 @@
 import server/scenarios
 import ./helpers { joined }  // so that stet eval has it
 
-// Starts the server and runs a scene. Put any settings that the server needs here, as in "LIMIT=5".
+// Starts the server, with an admin and a mail relay, and runs a scene. The other helpers are in
+// helpers.tests.
 pub fn play(scene: fn()) {
   settings: [Str] = [
     "ADMIN_EMAIL=admin@example.com",

@@ -5,6 +5,8 @@ import server/backend { Now, Staff }
 import ./countdown { RescueDays }
 import ./state { EmailDomain, State }
 
+// This is what the form shows and sends. It's apart from the saved `state.Settings`, so that a
+// field which is added there isn't sent to the page, or set by it, until it's added here too.
 pub data Settings {
   time_zone: Text = "UTC",
   rescue_days: RescueDays = 3,

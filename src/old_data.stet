@@ -67,7 +67,7 @@ pub proof fn kept_dates_stay_safe(db: State, id: Text, container: Container, pre
       and container.flag is some(flag)
       and flag.kept_through is some(kept)
       and db.date_for(flag, flag.raised_at) returns _ {
-    countdown.days_away_never_hurt(
+    countdown.days_off_never_hurt(
       db.countdown_on(flag, Calendar {}),
       db.countdown_on(flag, db.calendar_of(owner_id)),
       kept,

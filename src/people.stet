@@ -142,7 +142,7 @@ export mutation set_disabled(
   }
 
   // No other day is paused, and no food changes. due_proofs.stet shows what follows.
-  claim db.only_adds_paused_days(old db, id)
+  claim db.only_pauses_and_ends_invitations(old db, id)
   claim every day: Date {
     if db.is_paused(id, day) and not (old db).is_paused(id, day) {
       succeeds and locks_out and 0 <= time.days_between(today, day) <= 13

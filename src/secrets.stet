@@ -75,7 +75,7 @@ pub fn State.start_pause(edit self, person_id: Str, now: Moment) {
 
 // Nothing has changed since `before`, except that this person may have more paused days, and that
 // their invitations may have gone, along with the names on them.
-pub spec fn State.only_adds_paused_days(self, before: State, person_id: Str) -> Bool {
+pub spec fn State.only_pauses_and_ends_invitations(self, before: State, person_id: Str) -> Bool {
   identical(self, State { ..before, paused_days: @paused_days, names: @names, inviters: @inviters })
     and @paused_days.differs_only_at(before.paused_days, person_id)
     and every id: Text {
