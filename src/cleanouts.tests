@@ -1,11 +1,12 @@
-import test_tabs { css }
+import test_tabs { css, open_tab }
 import server/scenarios { TestClient, anonymous, becomes_true, wait }
 import ../share/labels { Label }
 import ./account
 import ./flags
 import ./helpers {
-  as_seen_by, flag_as_old, foods_in_fridge, go_away, joined, offer, open_and_throw_out, put_in,
-  put_in_flagged, restart, send_at_once, signed_in, skip_days, taking_out, throwing_out,
+  as_seen_by, flag_as_old, foods_in_fridge, go_away, join_by_form, joined, offer,
+  open_and_throw_out, put_in, put_in_flagged, restart, send_at_once, signed_in, skip_days,
+  taking_out, throwing_out,
 }
 import ./main { play }
 import ./reports
@@ -133,6 +134,33 @@ test "what another cleaner threw out leaves her list, and isn't hers to undo" {
 }
 
 // ## Through the page
+
+test "the example in README.md runs as it's shown" with test_tabs {
+  play(() => {
+    (ann, bo) = (open_tab("/"), open_tab("/", browser: "private"))
+    join_by_form(ann, "Ann")
+    for food in ["Curry", "Milk"] {
+      ann.click("Add a container")
+      ann.type("What's in it", food)
+      ann.click("Put it in")
+    }
+
+    join_by_form(bo, "Bo")
+    bo.click(css(".food", text: "Curry"))
+    bo.click("Flag as old")
+    expect bo.has_text(css("dialog"), "3 days left") and bo.is_visible("Safe through Thu, Mar 4.")
+    bo.click("Close")
+    bo.click("Cleanout")
+    bo.click("Open my list")
+    expect bo.count(css(".throw-out h3")) == 0
+    expect bo.texts(css(".leave-alone h3")) == ["Curry", "Milk"]
+
+    skip_days(4)
+    bo.click("Open a new list")
+    expect bo.texts(css(".throw-out h3")) == ["Curry"] and bo.is_visible("Ann had until Thu, Mar 4")
+    expect bo.texts(css(".leave-alone h3")) == ["Milk"]
+  })
+}
 
 test "a cleaner gets two lists in shelf order, and the owner sees what was thrown out"
     with test_tabs {
