@@ -20,7 +20,7 @@ Who may see and do what:
 Countdowns:
 
 - Listed food is thrown out only after it was flagged, and its owner has since had all of the countdown's working days. Nobody can overrule that.
-- A **working day** is a whole weekday after the day of the flag, on which the office isn't closed, and the owner is neither away nor paused. No other day counts, however the food became theirs.
+- A **working day** is a weekday after the day of the flag, on which the office isn't closed, and the owner is neither away nor paused. It counts once it's over, and no other day counts, however the food became theirs.
 - A countdown is three working days, unless staff have chosen another length from 1 to 10. It keeps the day and the length that it began with, apart from a taker's extra days, and no change of settings makes it end sooner.
 - Food is never due on or before its "safe through" date. That date comes forward only if its owner or a possible owner clears a day away, a possible owner answers "Not mine", or staff reopen a closed day.
 - A closed day can be reopened only until it begins, even if a change of time zone then puts the date back.

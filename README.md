@@ -56,7 +56,7 @@ These are proved of the requests that the server answers today, so a new kind of
 - Days that are away, paused or closed never lower the days left on a card, however the food became its owner's.
 - The fridge shows every container that's in it. Each is on exactly one of the cleaner's two lists, and is on "Throw out" just if she may throw it out.
 - You're asked about just the reports that you may own and haven't answered. Marking or clearing days changes just those days.
-- Disabling an account pauses that day and the 13 after it, and brings no date forward. Disabling or demoting someone leaves no invitation in their name.
+- Locking someone out by disabling their account pauses that day and the 13 after it, and brings no date forward. Disabling or demoting someone leaves no invitation in their name.
 - Each change to food, days away or a cleaner's list succeeds whenever it's allowed. For editing a label and finishing a list, that's only tested.
 - **No reply tells you which colleague flagged or reported a container.** Nothing is proved about how long a reply takes.
 
